@@ -1,0 +1,102 @@
+// A conversation chart: who may say what in each state.
+import ./counters { Change, Condition, Range }
+
+pub type Side = first | second
+
+pub fn Side.other(self) -> Side {
+  if self is :first { :second } else { :first }
+}
+
+// One value for each side.
+pub data PerSide<T> { first: T, second: T }
+
+pub fn PerSide.of(self, side: Side) -> edit T {
+  if side is :first { @first } else { @second }
+}
+
+pub data Counter { name: Text, range: Range }
+
+// Something that a side may say in a state.
+pub data Move {
+  side: Side,
+  word: Text,
+  condition: Condition,
+  transition: Transition?,  // A move without one is a remark, which changes nothing.
+  line: Int,                // where the chart's file declares it
+} where if transition is some(to) { to.changes.size == condition.ranges.size }
+
+// `target` is an index into the chart's states, and there's a change for each counter.
+pub data Transition { target: Size, changes: List<Change> }
+
+pub fn Move.matches(self, side: Side, word: Str, values: [Int]) -> Bool {
+  @side == side and @word == word and @condition.holds(values)
+}
+
+// The line that a new one clashes with, and values of the counters for which both would apply.
+pub data Ambiguity { line: Int, values: List<Int> }
+
+pub type State { pub readonly name: Text, pub readonly moves: List<Move> = [] }
+  // Whatever is said, and whatever the counters hold, at most one move matches.
+  claim every i in 0..@moves.size {
+    every j in 0..i { are_distinct(@moves[j], @moves[i]) }
+  }
+
+spec fn are_distinct(a: Move, b: Move) -> Bool {
+  every values: List<Int> {
+    not (a.matches(b.side, b.word, values) and b.condition.holds(values))
+  }
+}
+
+pub fn State.new(name: Str) -> State { State { name } }
+
+pub fn State.add_move(edit self, move: Move) fails Ambiguity {
+  // A move is refused only if it really is ambiguous.
+  claim succeeds == every earlier in old @moves { are_distinct(earlier, move) }
+  claim if succeeds { @moves == old @moves + [move] }
+
+  for earlier in @moves {
+    if earlier.side != move.side or earlier.word != move.word { continue }
+    if earlier.condition.overlap(move.condition) is some(values) {
+      fail Ambiguity { line: earlier.line, values }
+    }
+  }
+
+  @moves.push(move)
+}
+
+// The conversation is over when it reaches a state in which nothing can be said.
+pub fn State.is_end(self) -> Bool { @moves.is_empty() }
+
+pub data Chart { name: Text, sides: PerSide<Text>, counters: List<Counter>, states: List<State> }
+
+// Where a conversation stands: the index of a state, and the value of each counter.
+pub data Position { state: Size, values: List<Int> }
+
+pub fn Chart.start(self) -> Position {
+  Position { state: 0, values: @counters.map(counter => Int(counter.range.low)) }
+}
+
+pub fn Chart.side_named(self, name: Str) -> Side? {
+  if name == @sides.first { :first } else if name == @sides.second { :second } else { none }
+}
+
+pub fn Chart.find_move(self, at: Position, side: Side, word: Str) -> read Move? {
+  (try @states.get(at.state)).moves.first_where(move => move.matches(side, word, at.values))
+}
+
+// Returns the position after `side` says `word`, or none if it may not.
+pub fn Chart.step(self, at: Position, side: Side, word: Str) -> Position? {
+  move = try @find_move(at, side, word)
+  transition = move.transition else return at
+  Position {
+    state: transition.target,
+    values: List.filled_by(at.values.size, i => transition.changes[i].apply(at.values[i])),
+  }
+}
+
+// Returns a text such as "idle cases=3".
+pub fn Chart.describe(self, at: Position) -> Text {
+  var text = @states[at.state].name
+  for i, counter in @counters { text.add(" {counter.name}={at.values[i]}") }
+  text
+}
