@@ -35,7 +35,11 @@ pub fn Move.matches(self, side: Side, word: Str, values: [Int]) -> Bool {
 // The line that a new one clashes with, and values of the counters for which both would apply.
 pub data Ambiguity { line: Int, values: List<Int> }
 
-pub type State { pub readonly name: Text, pub readonly moves: List<Move> = [] }
+pub type State {
+  pub readonly name: Text,
+  pub readonly is_end: Bool,  // The conversation is over when it gets here.
+  pub readonly moves: List<Move> = [],
+}
   // Whatever is said, and whatever the counters hold, at most one move matches.
   claim every i in 0..@moves.size {
     every j in 0..i { are_distinct(@moves[j], @moves[i]) }
@@ -47,7 +51,7 @@ spec fn are_distinct(a: Move, b: Move) -> Bool {
   }
 }
 
-pub fn State.new(name: Str) -> State { State { name } }
+pub fn State.new(name: Str, is_end: Bool = false) -> State { State { name, is_end } }
 
 pub fn State.add_move(edit self, move: Move) fails Ambiguity {
   // A move is refused only if it really is ambiguous.
@@ -63,9 +67,6 @@ pub fn State.add_move(edit self, move: Move) fails Ambiguity {
 
   @moves.push(move)
 }
-
-// The conversation is over when it reaches a state in which nothing can be said.
-pub fn State.is_end(self) -> Bool { @moves.is_empty() }
 
 pub data Chart { name: Text, sides: PerSide<Text>, counters: List<Counter>, states: List<State> }
 

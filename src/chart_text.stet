@@ -38,11 +38,11 @@ pub fn parse(text: Str) -> Chart fails Refusal {
       fail heading.refusal("there's already a state named {name}")
     }
 
-    chart.states.push(State(name))
+    chart.states.push(State(name, is_end: heading.words[0] == "end"))
   }
 
   for index, section in sections { chart.states[index] = parse_state(chart, index, section) }
-  if chart.states.is_empty() or chart.states[0].is_end() {
+  if chart.states.is_empty() or chart.states[0].is_end {
     fail Refusal { line: none, why: "a chart has to start with a state that isn't an end" }
   }
 
@@ -91,13 +91,13 @@ fn parse_state(chart: Chart, index: Size, section: [Line]) -> State {
     }
   }
 
-  heading = section[0]
-  if heading.words[0] == "end" and section.size > 1 {
-    fail section[1].refusal("nothing can happen in an end")
+  // An end may have remarks, for messages that crossed the last one.
+  if state.is_end and state.moves.first_where(move => move.transition is not none) is some(exit) {
+    fail Refusal { line: exit.line, why: "no move can lead out of an end" }
   }
 
-  if heading.words[0] == "state" and state.is_end() {
-    fail heading.refusal("nothing can be said here. To end a conversation, write `end NAME`")
+  if not state.is_end and state.moves.is_empty() {
+    fail section[0].refusal("nothing can be said here. To end a conversation, write `end NAME`")
   }
 
   state

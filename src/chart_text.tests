@@ -99,7 +99,7 @@ test "a mistake in the outline is refused" {
     (sides + "counter n from 1 to 0", "line 3: 1 is above 0"),
     (sides + counter + counter, "line 4: there's already a counter named n"),
     (header, "line 4: nothing can be said here. To end a conversation, write `end NAME`"),
-    (header + "a says x\nend e\na says y", "line 7: nothing can happen in an end"),
+    (header + "a says x\nend e\na says y -> s", "line 7: no move can lead out of an end"),
   ] {
     expect verdict_on(text) == why
   }

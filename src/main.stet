@@ -1,19 +1,50 @@
-// Reads the settings, and starts the listener.
+// Reads the settings and the charts, and starts the listener.
 import cli
+import io
 import net
 import tasks
 import server/config
 import server/listener
+import ./chart { Chart }
+import ./chart_text
 import ./talk
 
 // Relays two machines' messages, and checks them against a chart.
 // TOKENS lists who may sign in, as in conveyor:TOKEN,robot:TOKEN.
-data Options is cli.Cli {
-  listen: net.Address,  // where the controllers dial in
+data Options {
+  chart_files: ChartFiles,
+  listen: net.Address?,  // where the controllers dial in. Without it, the charts are only checked
+}
+
+Options is cli.Cli { chart_files as "CHART" }
+
+type ChartFiles = List<cli.File> where it.size > 0
+
+fn load_charts(files: [cli.File]) -> List<Chart> {
+  var charts = List<Chart>()
+  for file in files {
+    chart = chart_text.parse(io.read_text(file.path())) catch chart_text.Refusal(refusal) {
+      fail config.exit_error(2, "refused {file}: {refusal}")
+    }
+
+    if charts.any(earlier => earlier.name == chart.name) {
+      fail config.exit_error(2, "refused {file}: there's already a chart named {chart.name}")
+    }
+
+    charts.push(chart)
+  }
+
+  charts
 }
 
 fn main() {
-  Options { listen: address } = cli.read<Options>("referee")
+  Options { chart_files, listen } = cli.read<Options>("referee")
+  charts = load_charts(chart_files)
+  address = listen else {
+    for chart in charts { Console.line("accepted {chart.name}") }
+    return
+  }
+
   tokens = config.tokens_from_env("TOKENS")
   has_listened = listener.serve(
     address.host,

@@ -1,10 +1,17 @@
 // These tests run the real main on a simulated network and clock.
-import server/scenarios { checkpoint, send_sigterm, write_bytes }
+import server/scenarios { checkpoint, run_command, send_sigterm, write_bytes }
 
 const tokens = "TOKENS=conveyor:conveyor-token-for-tests,robot:robot-token-for-tests"
+const palletizer: [u8] = embed "../charts/palletizer.chart"
+const ambiguous = "chart c\nsides a b\nstate s\na says x -> s\na says x -> e\nend e\n"
 
 fn with_relay(scenario: fn()) {
-  scenarios.run(main, settings: [tokens, "--listen", "127.0.0.1:8090"], scenario)
+  scenarios.run(
+    main,
+    settings: [tokens, "--listen", "127.0.0.1:8090", "palletizer.chart"],
+    files: [("palletizer.chart", palletizer)],
+    scenario,
+  )
 }
 
 // Sends text on the named connection, and returns what arrives. This takes 100 ms.
@@ -43,5 +50,17 @@ test "a shutdown doesn't wait for an idle client" with scenarios {
     expect since.exit_codes() == [0]
     expect checkpoint().at - since.at < 1000
     expect receive("a") == "error the relay is shutting down\n"
+  })
+}
+
+test "an ambiguous chart is refused before the relay listens" with scenarios {
+  files = [("good", palletizer), ("bad", ambiguous.bytes)]
+  scenarios.run(main, autostart: false, settings: [tokens], files: files, () => {
+    expect run_command("good").stdout == "accepted palletizer\n"
+
+    refused = run_command("--listen 127.0.0.1:8090 good bad")
+    expect refused.exit_code == 2 and refused.stdout == ""
+    expect refused.stderr.contains("line 5: ambiguous with line 4, since both apply in s")
+    expect run_command("good good").stderr.contains("there's already a chart named palletizer")
   })
 }

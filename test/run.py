@@ -6,6 +6,7 @@ import subprocess
 
 PORT = int(os.environ["PORT"])
 NAMES = ["conveyor", "robot"]
+PALLETIZER = os.path.join(os.path.dirname(__file__), "..", "charts", "palletizer.chart")
 
 
 class Client:
@@ -31,7 +32,7 @@ class Client:
 def main():
     tokens = ",".join(f"{name}:{name}-token-for-tests" for name in NAMES)
     relay = subprocess.Popen(
-        [os.environ["PROGRAM"], "--listen", f"127.0.0.1:{PORT}"],
+        [os.environ["PROGRAM"], "--listen", f"127.0.0.1:{PORT}", PALLETIZER],
         env={**os.environ, "TOKENS": tokens},
         stdout=subprocess.PIPE,
     )
