@@ -1,0 +1,155 @@
+// Judges one conversation against its chart.
+//
+// Messages take time to travel, so each side has its own view of the conversation, made from what
+// it has sent and what it says it has seen. A message is judged in its sender's view. If it crossed
+// some from the other side, the two machines go through those messages in different orders. That's
+// harmless if both orders are legal and end in the same position.
+import ./chart { Chart, PerSide, Position, Side }
+import ./verdict { Verdict }
+
+// The most messages that a side may have been sent and not yet confirmed.
+pub const max_unseen = 10_000
+
+pub data View {
+  position: Position,
+  seen: Int = 0,            // how many of the other side's messages this side has confirmed
+  unseen: List<Text> = [],  // the words of those that have been forwarded since
+}
+
+// Returns how many messages have been forwarded to this side.
+pub fn View.forwarded(self) -> Int { @seen + @unseen.size }
+
+pub type Referee {
+  pub readonly chart: Frozen<Chart>,
+  pub readonly position: Position,  // after all the forwarded messages, in the order they arrived
+  pub readonly views: PerSide<View>,
+}
+  // Each side will find every message that's on its way to it legal, and will then stand where the
+  // relay and the other side do.
+  claim after(@chart.value, @views.first.position, :second, @views.first.unseen) == @position
+  claim after(@chart.value, @views.second.position, :first, @views.second.unseen) == @position
+
+pub fn Referee.new(chart: Frozen<Chart>) -> Referee {
+  position = chart.start()
+  view = View { position }
+  Referee { chart, position, views: PerSide { first: view, second: view } }
+}
+
+// Records that `side` has read `seen` of the other side's messages.
+pub fn Referee.confirm(edit self, side: Side, seen: Int) fails Verdict {
+  claim succeeds == (old self).could_have_seen(side, seen)
+  spec before = (old @views).of(side)
+  claim if succeeds {
+    @views.of(side).position == (old self).view_after(side, seen)
+      and @views.of(side).seen == seen
+      and @views.of(side).unseen == before.unseen[seen - before.seen..]
+  }
+
+  edit view = @views.of(side)
+  if not (view.seen <= seen <= view.forwarded()) {
+    fail Verdict.miscount(side, view.seen, view.forwarded())
+  }
+
+  count = seen - view.seen
+  proof after_splits(@chart.value, view.position, side.other(), view.unseen, count)
+  view.position = replay(@chart.value, view.position, side.other(), view.unseen[..count])
+    else panic("a forwarded message is legal for its receiver")
+  view.unseen.remove_range(0, count)
+  view.seen = seen
+}
+
+// Accepts a message for forwarding, and returns how many of the other side's it crossed.
+pub fn Referee.accept(edit self, side: Side, seen: Int, word: Str) -> Size fails Verdict {
+  // Only the sender can be blamed, and it's blamed exactly when its count is impossible or the
+  // message is illegal after those that it had seen.
+  claim (fails :miscount(_, _, _)) == not (old self).could_have_seen(side, seen)
+  claim (fails :illegal(_, _))
+    == ((old self).could_have_seen(side, seen) and (old self).having_said(side, seen, word) is none)
+  claim if fails Verdict(verdict) { verdict.blamed() != side.other() }
+
+  // A legal message that crossed nothing, or crossed harmlessly, is accepted if there's room.
+  spec has_room = (old @views).of(side.other()).unseen.size < max_unseen
+  claim succeeds == ((old self).is_harmless(side, seen, word) and has_room)
+  claim if fails :collision(_, _) { seen < (old @views).of(side).forwarded() }
+
+  // The message enters its sender's view at once, and its receiver's only when that confirms it.
+  claim if succeeds {
+    @views.of(side).position == (old self).having_said(side, seen, word)
+  }
+
+  claim @views.of(side.other()).position == (old @views).of(side.other()).position
+  claim @views.of(side.other()).seen == (old @views).of(side.other()).seen
+  claim if succeeds {
+    @views.of(side.other()).unseen == (old @views).of(side.other()).unseen + [word]
+  }
+
+  @confirm(side, seen)
+  view = @views.of(side)
+  sent = @chart.step(view.position, side, word) else fail Verdict.illegal(side, view.position)
+
+  for_sender = replay(@chart.value, sent, side.other(), view.unseen)
+  for_receiver = @chart.step(@position, side, word)
+  agreed = (if for_sender == for_receiver { for_receiver } else { none })
+    else fail Verdict.collision(side, view.position)
+  if @views.of(side.other()).unseen.size >= max_unseen { fail Verdict.backlog(side.other()) }
+
+  @position = agreed
+  @views.of(side).position = sent
+  @views.of(side.other()).unseen.push(word)
+  @views.of(side).unseen.size
+}
+
+// Returns the position after `side` says each of `words`, or none if one of them is illegal.
+fn replay(chart: Chart, from: Position, side: Side, words: [Text]) -> Position? {
+  claim result == after(chart, from, side, words)
+
+  var position = from
+  for index, word in words {
+    invariant after(chart, from, side, words[..index]) == position
+
+    proof after_splits(chart, from, side, words, index + 1)
+    position = try chart.step(position, side, word)
+  }
+
+  position
+}
+
+spec fn after(chart: Chart, from: Position, side: Side, words: [Text]) -> Position? {
+  last = words.last() else return from
+  chart.step(try after(chart, from, side, words[..words.size - 1]), side, last)
+}
+
+spec fn Referee.could_have_seen(self, side: Side, seen: Int) -> Bool {
+  0 <= seen - @views.of(side).seen <= @views.of(side).unseen.size
+}
+
+// Where `side` stands once it has read `seen` messages. The later ones play no part in this.
+spec fn Referee.view_after(self, side: Side, seen: Int) -> Position? {
+  if not @could_have_seen(side, seen) { return none }
+  view = @views.of(side)
+  after(@chart.value, view.position, side.other(), view.unseen[..seen - view.seen])
+}
+
+spec fn Referee.having_said(self, side: Side, seen: Int, word: Str) -> Position? {
+  @chart.step(try @view_after(side, seen), side, word)
+}
+
+// Both machines' orders of the messages are legal, and they end in the same position.
+spec fn Referee.is_harmless(self, side: Side, seen: Int, word: Str) -> Bool {
+  sent = @having_said(side, seen, word) else return false
+  received = @chart.step(@position, side, word) else return false
+  view = @views.of(side)
+  after(@chart.value, sent, side.other(), view.unseen[seen - view.seen..]) == received
+}
+
+proof fn after_splits(chart: Chart, from: Position, side: Side, words: [Text], count: Int) {
+  require 0 <= count <= words.size
+  claim after(chart, from, side, words) == match after(chart, from, side, words[..count]) {
+    some(middle) => after(chart, middle, side, words[count..])
+    none => none
+  }
+
+  if count < words.size {
+    after_splits(chart, from, side, words[..words.size - 1], count)
+  }
+}

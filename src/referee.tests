@@ -1,0 +1,119 @@
+import ./chart_text
+
+const palletizer: [u8] = embed "../charts/palletizer.chart"
+
+fn referee_for(text: Str) -> Referee { Referee(Frozen.of(chart_text.parse(text))) }
+
+fn palletizing() -> Referee { referee_for(palletizer.utf8_lossy()) }
+
+test "a reply to a message that its sender hadn't seen is illegal" {
+  var referee = palletizing()
+  expect referee.accept(:first, 0, "offer") == 0
+  expect referee.accept(:second, 0, "picked") fails :illegal(:second, _)
+  expect referee.accept(:second, 1, "picked") == 0
+}
+
+test "an offer and a fault cross harmlessly, whichever arrives first" {
+  var messages: List<(Side, Text)> = [(:first, "offer"), (:second, "fault")]
+  if each(false, true) { messages.reverse() }
+
+  var referee = palletizing()
+  for index, (side, word) in messages { expect referee.accept(side, 0, word) == index }
+  expect referee.chart.describe(referee.position) == "halting cases=0"
+}
+
+test "a count can't run ahead or go back" {
+  var referee = palletizing()
+  for _ in 0..2 { _ = referee.accept(:first, 0, "status") }
+  referee.confirm(:second, 1)
+  expect referee.accept(:second, each(0, 3, Int.max_value()), "status") fails :miscount(
+    :second,
+    1,
+    2,
+  )
+}
+
+test "only so many messages may be unconfirmed" {
+  var referee = palletizing()
+  referee.views.second.unseen = List.filled(max_unseen - 1, "status")
+  _ = referee.accept(:first, 0, "status")
+  expect referee.accept(:first, 0, "status") fails :backlog(:second)
+  referee.confirm(:second, 1)
+  expect referee.accept(:first, 0, "status") == 0
+}
+
+const tank = """
+  chart tank
+  sides pump valve
+  counter level from 0 to 2
+  state open
+    pump says fill -> open with level += 1
+    pump says shut if level > 0 -> shut
+    valve says draw -> open with level -= 1
+    valve says dump -> open with level = 0
+  state shut
+    pump says open -> open
+    valve says draw -> shut with level -= 1
+  """
+
+// The model has the tank's rules written out by hand. It returns none for an illegal history.
+fn run_tank(history: [Text]) -> Text? {
+  var state = "open", level = 0
+  for word in history {
+    match (state[..], word[..]) {
+      ("open", "fill") if level < 2 => level += 1
+      ("open", "shut") if level > 0 => state = "shut"
+      ("open", "dump") => level = 0
+      ("shut", "open") => state = "open"
+      (_, "draw") if level > 0 => level -= 1
+      else => return none
+    }
+  }
+
+  "{state} level={level}"
+}
+
+// A machine remembers all that it has sent and read, in the order that it did so.
+data Machine { history: List<Text> = [], inbox: List<Text> = [], seen: Int = 0 }
+
+// Tries every run of `depth` sends and reads, and counts each kind of outcome in `tally`.
+fn explore(referee: Referee, machines: PerSide<Machine>, depth: Int, edit tally: Map<Text, Int>) {
+  if depth == 0 { return }
+  for side in Side.all {
+    if machines.of(side).inbox.is_empty() { continue }
+    var next = machines
+    edit reader = next.of(side)
+    reader.history.push(reader.inbox.remove(0))
+    reader.seen += 1
+    explore(referee, next, depth - 1, edit tally)
+  }
+
+  for word in ["fill", "shut", "open", "draw", "dump"] {
+    side: Side = if word is "draw" | "dump" { :second } else { :first }
+    var next = machines, judge = referee
+    next.of(side).history.push(word)
+    next.of(side.other()).inbox.push(word)
+    sender = next.of(side)
+    receiver = next.of(side.other())
+    ending = run_tank(sender.history + sender.inbox)
+
+    if run_tank(sender.history) is none {
+      expect judge.accept(side, sender.seen, word) fails :illegal(_, _)
+      tally.increment("illegal")
+    } else if ending is none or ending != run_tank(receiver.history + receiver.inbox) {
+      expect judge.accept(side, sender.seen, word) fails :collision(_, _)
+      tally.increment("collision")
+    } else {
+      expect judge.accept(side, sender.seen, word) == sender.inbox.size
+      expect judge.chart.describe(judge.position) == ending
+      tally.increment("crossed {sender.inbox.size}")
+      explore(judge, next, depth - 1, edit tally)
+    }
+  }
+}
+
+test "every short run is judged as two machines with their whole histories would judge it" {
+  var tally = Map<Text, Int>()
+  explore(referee_for(tank), PerSide { first: Machine {}, second: Machine {} }, 8, edit tally)
+  expect ["illegal", "collision", "crossed 0", "crossed 3"].all(outcome => tally.has(outcome))
+}
