@@ -7,7 +7,14 @@ import server/config
 import server/listener
 import ./chart { Chart }
 import ./chart_text
+import ./hub { Shared }
+import ./referee
 import ./talk
+
+// A message is forwarded only if the referee has just accepted it from that side.
+claim before hub.Hub.forward(_, _, sender, message, _) inside hub.Hub.hear {
+  last referee.Referee.accept(_, sender.side, message.seen, message.word) returned _
+}
 
 // Relays two machines' messages, and checks them against a chart.
 // TOKENS lists who may sign in, as in conveyor:TOKEN,robot:TOKEN.
@@ -20,8 +27,8 @@ Options is cli.Cli { chart_files as "CHART" }
 
 type ChartFiles = List<cli.File> where it.size > 0
 
-fn load_charts(files: [cli.File]) -> List<Chart> {
-  var charts = List<Chart>()
+fn load_charts(files: [cli.File]) -> List<Frozen<Chart>> {
+  var charts = List<Frozen<Chart>>()
   for file in files {
     chart = chart_text.parse(io.read_text(file.path())) catch chart_text.Refusal(refusal) {
       fail config.exit_error(2, "refused {file}: {refusal}")
@@ -31,7 +38,7 @@ fn load_charts(files: [cli.File]) -> List<Chart> {
       fail config.exit_error(2, "refused {file}: there's already a chart named {chart.name}")
     }
 
-    charts.push(chart)
+    charts.push(Frozen.of(chart))
   }
 
   charts
@@ -46,13 +53,15 @@ fn main() {
   }
 
   tokens = config.tokens_from_env("TOKENS")
-  has_listened = listener.serve(
-    address.host,
-    address.port,
-    talk.options,
-    port => Console.line("listening on {address.line_with_port(port)}"),
-    connection => talk.handle_connection(edit connection, tokens),
-    talk.send_goodbye,
-  )
-  if not has_listened { tasks.quit(1) }
+  with Shared = hub.new() {
+    has_listened = listener.serve(
+      address.host,
+      address.port,
+      talk.options,
+      port => Console.line("listening on {address.line_with_port(port)}"),
+      connection => talk.handle_connection(edit connection, tokens, charts),
+      talk.send_goodbye,
+    )
+    if not has_listened { tasks.quit(1) }
+  }
 }

@@ -1,15 +1,27 @@
 // These tests run the real main on a simulated network and clock.
-import server/scenarios { checkpoint, run_command, send_sigterm, write_bytes }
+import tasks
+import server/scenarios { checkpoint, close, run_command, send_sigterm, write_bytes }
 
-const tokens = "TOKENS=conveyor:conveyor-token-for-tests,robot:robot-token-for-tests"
+const tokens = "TOKENS=conveyor:conveyor-token-for-tests,robot:robot-token-for-tests,capper:capper-token-for-tests"
 const palletizer: [u8] = embed "../charts/palletizer.chart"
 const ambiguous = "chart c\nsides a b\nstate s\na says x -> s\na says x -> e\nend e\n"
+
+// Either side may take the gate, so two that try at once collide.
+const gate = """
+  chart gate
+  sides conveyor robot
+  state free
+    conveyor says mine -> taken
+    robot says mine -> taken
+  state taken
+    conveyor says done -> free
+  """
 
 fn with_relay(scenario: fn()) {
   scenarios.run(
     main,
-    settings: [tokens, "--listen", "127.0.0.1:8090", "palletizer.chart"],
-    files: [("palletizer.chart", palletizer)],
+    settings: [tokens, "--listen", "127.0.0.1:8090", "palletizer.chart", "gate.chart"],
+    files: [("palletizer.chart", palletizer), ("gate.chart", gate.bytes)],
     scenario,
   )
 }
@@ -20,6 +32,27 @@ fn send(connection: Str, text: Str) -> Text {
 }
 
 fn receive(connection: Str) -> Text { send(connection, "") }
+
+// Signs in as `side` on the named connection, and returns the reply to joining.
+fn join(connection: Str, side: Str, what: Str = "line-1 palletizer") -> Text {
+  send(connection, "hello {side}-token-for-tests\njoin {what}\n").trim_prefix("hello {side}\n")
+}
+
+// Pairs the connections named "conveyor" and "robot".
+fn pair_up(chart_name: Str = "palletizer") {
+  expect join("conveyor", "conveyor", "line-1 {chart_name}") == "waiting\n"
+  start = join("robot", "robot", "line-1 {chart_name}")
+  expect start.starts_with("start ") and receive("conveyor") == start
+}
+
+// Sends text as `side`, and expects both machines to get the same stop and nothing else.
+fn expect_stop(side: Str, text: Str, verdict: Str) {
+  reply = write_bytes(side, text, 100ms)
+  other = write_bytes(if side == "robot" { "conveyor" } else { "robot" }, "", 100ms)
+  expect reply.bytes().utf8_lossy().cut('\n').0 == "stop {verdict}"
+  expect other.bytes() == reply.bytes()
+  expect reply.is_closed() and other.is_closed()
+}
 
 test "a token says who is calling" with scenarios {
   with_relay(() => {
@@ -62,5 +95,102 @@ test "an ambiguous chart is refused before the relay listens" with scenarios {
     expect refused.exit_code == 2 and refused.stdout == ""
     expect refused.stderr.contains("line 5: ambiguous with line 4, since both apply in s")
     expect run_command("good good").stderr.contains("there's already a chart named palletizer")
+  })
+}
+
+test "legal messages are forwarded with their data, up to the end" with scenarios {
+  with_relay(() => {
+    pair_up()
+    expect send("conveyor", "say 0 offer lot  7\n") == "ok 1\n"
+    expect receive("robot") == "msg 1 0 offer lot  7\n"
+    expect send("robot", "seen 1\nsay 1 picked\n") == "ok 1\n"
+    expect receive("conveyor") == "msg 1 1 picked\n"
+    expect send("conveyor", "say 1 bye\n").starts_with("ok 2\nstop finished\n")
+    expect receive("robot").starts_with("msg 2 1 bye\nstop finished\n")
+  })
+}
+
+test "neither a violation nor what follows it reaches the other machine" with scenarios {
+  (line, kind) = each(
+    ("say 0 picked", "illegal"),
+    ("say 0 offer", "illegal"),
+    ("say 1 status", "miscount"),
+    ("seen 1", "miscount"),
+    ("status", "garbled"),
+  )
+  with_relay(() => {
+    pair_up()
+    expect_stop("robot", "{line}\nsay 0 status\n", "{kind} blame robot")
+  })
+}
+
+// Sends both lines at the same time, and returns what the conveyor and the robot then get.
+fn send_together(conveyor: Str, robot: Str) -> List<Text> {
+  lines = [("conveyor", conveyor), ("robot", robot)]
+  simulate(only: [], () => tasks.map(lines, ((side, line)) => send(side, line)))
+}
+
+test "a harmless crossing is forwarded both ways" with scenarios {
+  with_relay(() => {
+    pair_up()
+    replies = send_together("say 0 offer\n", "say 0 fault\n")
+    expect replies == ["ok 1\nmsg 1 0 fault\n", "msg 1 0 offer\nok 1 crossed 1\n"]
+      or replies == ["msg 1 0 fault\nok 1 crossed 1\n", "ok 1\nmsg 1 0 offer\n"]
+    expect send("conveyor", "say 1 stopped\n") == "ok 2\n"
+  })
+}
+
+test "a collision blames nobody, and only its first message is forwarded" with scenarios {
+  with_relay(() => {
+    pair_up("gate")
+    replies = send_together("say 0 mine\n", "say 0 mine\n").sorted()
+    expect replies[0].starts_with("msg 1 0 mine\nstop collision\n")
+    expect replies[1].starts_with("ok 1\nstop collision\n")
+  })
+}
+
+test "a machine can join only a free side of its own, on the same chart" with scenarios {
+  with_relay(() => {
+    replies = simulate(only: [], () => tasks.map_index(2, i => join("robot-{i}", "robot")))
+    expect replies.sorted() == ["error that side of line-1 is taken\n", "waiting\n"]
+    expect join("a", "conveyor", "line-1 gate")
+      == "error line-1 is waiting with the chart palletizer\n"
+    expect join("b", "conveyor", "line-1 other") == "error no such chart\n"
+    expect join("c", "conveyor", "line:1 gate")
+      == "error a name has only letters, digits, _ and -\n"
+    expect join("d", "capper") == "error palletizer has no side named capper\n"
+    expect join("e", "conveyor") == "start idle cases=0\n"
+    expect join("f", "conveyor") == "error that side of line-1 is taken\n"
+  })
+}
+
+test "a machine that leaves or speaks while it waits frees its side" with scenarios {
+  with_relay(() => {
+    expect join("a", "robot") == "waiting\n"
+    close("a")
+    expect join("b", "robot") == "waiting\n"
+    expect send("b", "say 0 status\n") == "error wait for start\n"
+    pair_up()
+  })
+}
+
+test "a lost connection or an overlong line stops the pair, which can dial in again"
+    with scenarios {
+  with_relay(() => {
+    pair_up()
+    close("robot")
+    expect receive("conveyor").starts_with("stop disconnected blame robot\n")
+    close("conveyor")
+
+    pair_up()
+    expect_stop("conveyor", "say 0 offer {"x".repeat(1013)}\n", "garbled blame conveyor")
+  })
+}
+
+test "a shutdown blames neither machine" with scenarios {
+  with_relay(() => {
+    pair_up()
+    send_sigterm()
+    expect_stop("robot", "", "interrupted")
   })
 }

@@ -35,6 +35,8 @@ pub fn Referee.new(chart: Frozen<Chart>) -> Referee {
   Referee { chart, position, views: PerSide { first: view, second: view } }
 }
 
+pub fn Referee.has_ended(self) -> Bool { @chart.states[@position.state].is_end }
+
 // Records that `side` has read `seen` of the other side's messages.
 pub fn Referee.confirm(edit self, side: Side, seen: Int) fails Verdict {
   claim succeeds == (old self).could_have_seen(side, seen)

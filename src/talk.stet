@@ -4,8 +4,10 @@ import tasks
 import server/auth_throttle
 import server/config
 import server/listener { Connection, EndReason }
-
-const max_line_size = 1024
+import ./chart { Chart }
+import ./machine
+import ./names { is_name }
+import ./protocol { max_line_size }
 
 pub const options: listener.Options = listener.Options {
   shutdown_timeout: 4s,
@@ -13,16 +15,37 @@ pub const options: listener.Options = listener.Options {
   limits: tasks.Limits { cpu: :per_slice(10s), memory: 64 << 20 },
 }
 
-pub fn handle_connection(edit connection: Connection, tokens: config.Tokens) {
+pub fn handle_connection(
+  edit connection: Connection,
+  tokens: config.Tokens,
+  charts: [Frozen<Chart>],
+) {
   greeting = read_command(edit connection)
   ["hello", token] =
     greeting.words().list() else return connection.send("error expected: hello TOKEN\n")
 
-  match auth_throttle.verify_token_text(connection.socket, token, tokens) {
-    :valid(name) => connection.send("hello {name}\n")
-    :invalid => connection.send("error wrong token\n")
-    :try_later => connection.send("error try later\n")
+  caller = match auth_throttle.verify_token_text(connection.socket, token, tokens) {
+    :valid(name) => name
+    :invalid => return connection.send("error wrong token\n")
+    :try_later => return connection.send("error try later\n")
   }
+
+  connection.send("hello {caller}\n")
+  command = read_command(edit connection)
+  ["join", pair, chart_name] =
+    command.words().list() else return connection.send("error expected: join PAIR CHART\n")
+
+  if not is_name(pair) {
+    return connection.send("error a name has only letters, digits, _ and -\n")
+  }
+
+  chart = charts.first_where(loaded => loaded.name == chart_name)
+    else return connection.send("error no such chart\n")
+
+  // The token decides the side, so that one supplier can't speak for the other.
+  side = chart.side_named(caller)
+    else return connection.send("error {chart.name} has no side named {caller}\n")
+  machine.serve(edit connection, pair, chart, side)
 }
 
 fn read_command(edit connection: Connection) -> Text {

@@ -1,15 +1,35 @@
 // Why a pair stopped, and whose fault that was.
-import ./chart { Position, Side }
+import ./chart { Chart, Position, Side }
 
 pub type Verdict =
+  | finished                                     // The conversation reached an end.
   | illegal(sender: Side, view: Position)        // The chart forbids the message in that view.
   | miscount(sender: Side, low: Int, high: Int)  // It can only have seen from `low` to `high`.
   | collision(sender: Side, view: Position)      // Legal messages crossed, and they disagree.
   | backlog(receiver: Side)                      // Too many messages are unconfirmed.
+  | garbled(sender: Side)                        // The line isn't part of the protocol.
+  | disconnected(side: Side)
+  | interrupted  // The relay couldn't go on.
 
 pub fn Verdict.blamed(self) -> Side? {
   match self {
-    :illegal(side, _) | :miscount(side, _, _) => side
-    :collision(_, _) | :backlog(_) => none
+    :illegal(side, _) | :miscount(side, _, _) | :garbled(side) | :disconnected(side) => side
+    :finished | :collision(_, _) | :backlog(_) | :interrupted => none
   }
+}
+
+// Returns a text such as "illegal blame robot".
+pub fn Verdict.summary(self, chart: Chart) -> Text {
+  kind = match self {
+    :finished => "finished"
+    :illegal(_, _) => "illegal"
+    :miscount(_, _, _) => "miscount"
+    :collision(_, _) => "collision"
+    :backlog(_) => "backlog"
+    :garbled(_) => "garbled"
+    :disconnected(_) => "disconnected"
+    :interrupted => "interrupted"
+  }
+
+  if @blamed() is some(side) { "{kind} blame {chart.sides.of(side)}" } else { kind }
 }

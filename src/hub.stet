@@ -1,0 +1,147 @@
+// The state that all connections share: who is waiting, who is paired, and what each has yet to be
+// sent.
+import shared_state { Queue, SharedState, Table, Tx, Visitor }
+import tasks
+import ./chart { Chart, PerSide, Side }
+import ./protocol { Message }
+import ./referee { Referee }
+import ./verdict { Verdict }
+
+pub shared port Shared = SharedState<Hub>
+
+// A connection's place in a pair. A pair's name is used again after it stops, but an id never is.
+pub data Seat { id: Int, pair: Text, side: Side }
+
+const seat_changed = tasks.Notify.new()
+
+// This is woken whenever the seat has been told something.
+pub fn Seat.news(self) -> tasks.Notify { seat_changed.derive(@id) }
+
+data Waiter { seat: Seat, chart_name: Text }
+data Pair { seats: PerSide<Seat>, referee: Referee }
+
+// An outbox needs no limit of its own, since the referee limits how far a machine may fall behind.
+data Outbox { lines: Queue<Text> = Queue() }
+
+fn Outbox.visit_tables(edit self, edit visitor: Visitor) { @lines.visit(edit visitor) }
+
+pub type Hub {
+  waiters: Table<Text, Waiter> = Table(),
+  pairs: Table<Text, Pair> = Table(),
+  outboxes: Table<Int, Outbox> = Table(),
+  last_seat_id: Int = 0,
+}
+
+fn Hub.visit_tables(edit self, edit visitor: Visitor) {
+  @waiters.visit(edit visitor)
+  @pairs.visit(edit visitor)
+  @outboxes.visit_with_rows(edit visitor, Outbox.visit_tables)
+}
+
+pub fn new() -> SharedState<Hub> { shared_state.new(Hub {}, Hub.visit_tables) }
+
+pub type JoinError = taken | other_chart(Text)
+
+// Seats a machine, and starts the pair if the other side is already waiting.
+pub fn Hub.join(edit self, edit tx: Tx, name: Str, chart: Frozen<Chart>, side: Side) -> Seat
+    fails JoinError {
+  if @pairs.has(name) { fail JoinError.taken }
+  @last_seat_id += 1
+  seat = Seat { id: @last_seat_id, pair: name, side }
+  @outboxes.put(seat.id, Outbox {})
+
+  waiter = @waiters.get(name) else {
+    @waiters.put(name, Waiter { seat, chart_name: chart.name })
+    @tell(edit tx, seat, "waiting")
+    return seat
+  }
+
+  if waiter.chart_name != chart.name { fail JoinError.other_chart(waiter.chart_name) }
+  if waiter.seat.side == side { fail JoinError.taken }
+  seats = match side {
+    :first => PerSide { first: seat, second: waiter.seat }
+    :second => PerSide { first: waiter.seat, second: seat }
+  }
+
+  @waiters.remove(name)
+  @pairs.put(name, Pair { seats, referee: Referee(chart) })
+  @tell_both(edit tx, seats, "start {chart.describe(chart.start())}")
+  seat
+}
+
+fn Hub.is_waiting(self, seat: Seat) -> Bool { @waiters.get(seat.pair)?.seat == seat }
+
+fn Hub.is_paired(self, seat: Seat) -> Bool {
+  @pairs.get(seat.pair) is some(pair) and pair.seats.of(seat.side) == seat
+}
+
+// Handles a line from a seated machine. It's dropped if the pair has stopped.
+pub fn Hub.hear(edit self, edit tx: Tx, seat: Seat, line: [u8]) {
+  if @is_waiting(seat) {
+    @waiters.remove(seat.pair)
+    @tell(edit tx, seat, "error wait for start")
+  } else if @is_paired(seat) {
+    @relay(edit tx, seat, line) catch verdict { @stop(edit tx, seat.pair, verdict) }
+  }
+}
+
+fn Hub.relay(edit self, edit tx: Tx, seat: Seat, line: [u8]) fails Verdict {
+  edit pair = @pairs.at_to_edit(seat.pair)
+  match protocol.parse(line) else fail Verdict.garbled(seat.side) {
+    :seen(count) => pair.referee.confirm(seat.side, count)
+    :say(message) => {
+      crossed = pair.referee.accept(seat.side, message.seen, message.word)
+      has_ended = pair.referee.has_ended()
+      @forward(edit tx, seat, message, crossed)
+      if has_ended { fail Verdict.finished }
+    }
+  }
+}
+
+fn Hub.forward(edit self, edit tx: Tx, sender: Seat, message: Message, crossed: Size) {
+  pair = @pairs.at(sender.pair)
+  receiver = pair.seats.of(sender.side.other())
+  number = pair.referee.views.of(receiver.side).forwarded()
+  @tell(edit tx, receiver, "msg {number} {message.seen} {message.body()}")
+  @tell(edit tx, sender, if crossed == 0 { "ok {number}" } else { "ok {number} crossed {crossed}" })
+}
+
+// Gives up a seat, and stops its pair with `verdict`. A second call does nothing.
+pub fn Hub.withdraw(edit self, edit tx: Tx, seat: Seat, verdict: Verdict) {
+  if @is_waiting(seat) { @waiters.remove(seat.pair) }
+  if @is_paired(seat) { @stop(edit tx, seat.pair, verdict) }
+}
+
+// Forgets a seat whose connection is over. If its pair is still running, the relay itself ended
+// the connection, so neither machine is blamed.
+pub fn Hub.leave(edit self, edit tx: Tx, seat: Seat) {
+  @withdraw(edit tx, seat, :interrupted)
+  @outboxes.remove(seat.id)
+}
+
+fn Hub.stop(edit self, edit tx: Tx, name: Str, verdict: Verdict) {
+  pair = copy @pairs.at(name)
+  @pairs.remove(name)
+  @tell_both(edit tx, pair.seats, "stop {verdict.summary(pair.referee.chart.value)}")
+}
+
+fn Hub.tell_both(edit self, edit tx: Tx, seats: PerSide<Seat>, line: Str) {
+  for side in Side.all { @tell(edit tx, seats.of(side), line) }
+}
+
+fn Hub.tell(edit self, edit tx: Tx, seat: Seat, line: Str) {
+  @outboxes.at_to_edit(seat.id).lines.push_back(line)
+  tx.wake_all(seat.news())
+}
+
+pub fn Hub.has_output(self, seat: Seat) -> Bool { not @outboxes.at(seat.id).lines.is_empty() }
+
+// If `is_last` is set, the connection ends after the text.
+pub data Output { text: Text, is_last: Bool }
+
+pub fn Hub.take_output(edit self, seat: Seat) -> Output {
+  var text = ""
+  edit outbox = @outboxes.at_to_edit(seat.id)
+  while outbox.lines.pop_front() is some(line) { text.add("{line}\n") }
+  Output { text, is_last: not @is_waiting(seat) and not @is_paired(seat) }
+}
