@@ -32,6 +32,9 @@ pub fn Move.matches(self, side: Side, word: Str, values: [Int]) -> Bool {
   @side == side and @word == word and @condition.holds(values)
 }
 
+// While `condition` holds, `side` owes a transition within `time` of the last one.
+pub data Limit { side: Side, time: Duration, condition: Condition, line: Int }
+
 // The line that a new one clashes with, and values of the counters for which both would apply.
 pub data Ambiguity { line: Int, values: List<Int> }
 
@@ -39,10 +42,15 @@ pub type State {
   pub readonly name: Text,
   pub readonly is_end: Bool,  // The conversation is over when it gets here.
   pub readonly moves: List<Move> = [],
+  pub readonly limits: List<Limit> = [],
 }
   // Whatever is said, and whatever the counters hold, at most one move matches.
   claim every i in 0..@moves.size {
     every j in 0..i { are_distinct(@moves[j], @moves[i]) }
+  }
+  // Nor do two time limits ever apply at once, so there's no doubt about who owes.
+  claim every i in 0..@limits.size {
+    every j in 0..i { @limits[j].condition.excludes(@limits[i].condition) }
   }
 
 spec fn are_distinct(a: Move, b: Move) -> Bool {
@@ -66,6 +74,19 @@ pub fn State.add_move(edit self, move: Move) fails Ambiguity {
   }
 
   @moves.push(move)
+}
+
+pub fn State.add_limit(edit self, limit: Limit) fails Ambiguity {
+  claim succeeds == every earlier in old @limits { earlier.condition.excludes(limit.condition) }
+  claim if succeeds { @limits == old @limits + [limit] }
+
+  for earlier in @limits {
+    if earlier.condition.overlap(limit.condition) is some(values) {
+      fail Ambiguity { line: earlier.line, values }
+    }
+  }
+
+  @limits.push(limit)
 }
 
 pub data Chart { name: Text, sides: PerSide<Text>, counters: List<Counter>, states: List<State> }
@@ -93,6 +114,15 @@ pub fn Chart.step(self, at: Position, side: Side, word: Str) -> Position? {
     state: transition.target,
     values: List.filled_by(at.values.size, i => transition.changes[i].apply(at.values[i])),
   }
+}
+
+pub fn Chart.limit_at(self, at: Position) -> read Limit? {
+  @states[at.state].limits.first_where(limit => limit.condition.holds(at.values))
+}
+
+// Returns the moves that `side` may make.
+pub fn Chart.choices(self, at: Position, side: Side) -> List<Move> {
+  @states[at.state].moves.filter(move => move.side == side and move.condition.holds(at.values))
 }
 
 // Returns a text such as "idle cases=3".

@@ -1,5 +1,8 @@
 // Reads a chart from its text. README.md describes the format.
-import ./chart { Ambiguity, Chart, Counter, Move, PerSide, Position, Side, State, Transition }
+import time
+import ./chart {
+  Ambiguity, Chart, Counter, Limit, Move, PerSide, Position, Side, State, Transition,
+}
 import ./counters { Change, Condition, Count, Range }
 import ./names { is_name }
 
@@ -91,6 +94,18 @@ fn parse_state(chart: Chart, index: Size, section: [Line]) -> State {
     }
   }
 
+  for limit in state.limits {
+    can_be_met = state.moves.any(move => {
+      move.side == limit.side
+        and move.transition is not none
+        and move.condition.overlap(limit.condition) is not none
+    })
+
+    if not can_be_met {
+      fail Refusal { line: limit.line, why: "that side has no move with a `->` to meet this limit" }
+    }
+  }
+
   // An end may have remarks, for messages that crossed the last one.
   if state.is_end and state.moves.first_where(move => move.transition is not none) is some(exit) {
     fail Refusal { line: exit.line, why: "no move can lead out of an end" }
@@ -106,7 +121,22 @@ fn parse_state(chart: Chart, index: Size, section: [Line]) -> State {
 fn Line.add_to(self, edit state: State, chart: Chart) {
   match @words {
     [side, "says", word, ..] => state.add_move(@move(chart, side, word, @words[3..]))
-    else => fail @refusal("expected `SIDE says WORD`")
+    [side, "owes", "within", duration, ..] =>
+      state.add_limit(@limit(chart, side, duration, @words[4..]))
+    else => fail @refusal("expected `SIDE says WORD` or `SIDE owes within TIME`")
+  }
+}
+
+fn Line.limit(self, chart: Chart, side: Str, duration: Str, rest: [Text]) -> Limit {
+  allowed = time.parse_duration(duration)
+    else fail @refusal("expected a time like 500ms or 2s, and not `{duration}`")
+
+  if allowed <= 0s { fail @refusal("a time limit has to be more than 0") }
+  Limit {
+    side: @side(chart, side),
+    time: allowed,
+    condition: @condition(chart, rest),
+    line: @number,
   }
 }
 

@@ -39,6 +39,13 @@ expect verdict_on(header + "a says x if n <= 2 -> s\na says x if n > 1")
 
 expect verdict_on(header + "a says x -> s with n += 1\na says x if n == 3") == "accepted"
 
+test "two time limits can't apply at once" {
+  start = header + "a says x -> s\nb says x -> s\na owes within 1s if n < 2\n"
+  expect verdict_on(start + "b owes within 1s if n >= 2") == "accepted"
+  expect verdict_on(start + "b owes within 1s if n >= 1")
+    == "line 8: ambiguous with line 7, since both apply in s n=1"
+}
+
 fn compares(value: Int, operator: Str, number: Int) -> Bool {
   (operator.has('<') and value < number)
     or (operator.has('=') and value == number)
@@ -61,7 +68,13 @@ test "two conditions are ambiguous exactly when some value meets both" {
 
 test "a mistake in a state is refused with its line" {
   for (body, why) in [
-    ("a sez x", "expected `SIDE says WORD`"),
+    ("a sez x", "expected `SIDE says WORD` or `SIDE owes within TIME`"),
+    ("a owes within 5", "expected a time like 500ms or 2s, and not `5`"),
+    ("a owes within 0s", "a time limit has to be more than 0"),
+    (
+      "a owes within 1s\na says x\nb says x -> s",
+      "that side has no move with a `->` to meet this limit",
+    ),
     ("c says x", "there's no side named c"),
     ("a says x!", "a name has only letters, digits, _ and -, unlike `x!`"),
     ("a says x with n += 1", "didn't expect `with`"),

@@ -27,12 +27,14 @@ pub fn Condition.holds(self, values: [Int]) -> Bool {
   values.size == @ranges.size and every i in 0..values.size { @ranges[i].has(values[i]) }
 }
 
+pub spec fn Condition.excludes(self, other: Condition) -> Bool {
+  every values: List<Int> { not (@holds(values) and other.holds(values)) }
+}
+
 // Returns values for which both conditions hold, or none if there aren't any.
 pub fn Condition.overlap(self, other: Condition) -> List<Int>? {
   claim if result is some(values) { @holds(values) and other.holds(values) }
-  claim if result is none {
-    every values: List<Int> { not (@holds(values) and other.holds(values)) }
-  }
+  claim if result is none { @excludes(other) }
 
   if @ranges.size != other.ranges.size { return none }
   lowest = List.filled_by(@ranges.size, i => Int(max(@ranges[i].low, other.ranges[i].low)))

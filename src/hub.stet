@@ -18,7 +18,9 @@ const seat_changed = tasks.Notify.new()
 pub fn Seat.news(self) -> tasks.Notify { seat_changed.derive(@id) }
 
 data Waiter { seat: Seat, chart_name: Text }
-data Pair { seats: PerSide<Seat>, referee: Referee }
+data Pair { seats: PerSide<Seat>, referee: Referee, started: MonotonicTime }
+
+fn Pair.age(self) -> Duration { Clock.monotonic() - @started }
 
 // An outbox needs no limit of its own, since the referee limits how far a machine may fall behind.
 data Outbox { lines: Queue<Text> = Queue() }
@@ -64,7 +66,7 @@ pub fn Hub.join(edit self, edit tx: Tx, name: Str, chart: Frozen<Chart>, side: S
   }
 
   @waiters.remove(name)
-  @pairs.put(name, Pair { seats, referee: Referee(chart) })
+  @pairs.put(name, Pair { seats, referee: Referee(chart), started: Clock.monotonic() })
   @tell_both(edit tx, seats, "start {chart.describe(chart.start())}")
   seat
 }
@@ -75,8 +77,24 @@ fn Hub.is_paired(self, seat: Seat) -> Bool {
   @pairs.get(seat.pair) is some(pair) and pair.seats.of(seat.side) == seat
 }
 
+pub fn Hub.deadline(self, seat: Seat) -> MonotonicTime? {
+  if not @is_paired(seat) { return none }
+  pair = @pairs.at(seat.pair)
+  pair.started + (try pair.referee.deadline())
+}
+
+// Stops the seat's pair if its time has run out. This also comes before any other event, so that a
+// verdict doesn't depend on how promptly a timer fires.
+pub fn Hub.check_clock(edit self, edit tx: Tx, seat: Seat) {
+  if not @is_paired(seat) { return }
+  pair = @pairs.at(seat.pair)
+  verdict = pair.referee.overdue(pair.age()) else return
+  @stop(edit tx, seat.pair, verdict)
+}
+
 // Handles a line from a seated machine. It's dropped if the pair has stopped.
 pub fn Hub.hear(edit self, edit tx: Tx, seat: Seat, line: [u8]) {
+  @check_clock(edit tx, seat)
   if @is_waiting(seat) {
     @waiters.remove(seat.pair)
     @tell(edit tx, seat, "error wait for start")
@@ -90,7 +108,7 @@ fn Hub.relay(edit self, edit tx: Tx, seat: Seat, line: [u8]) fails Verdict {
   match protocol.parse(line) else fail Verdict.garbled(seat.side) {
     :seen(count) => pair.referee.confirm(seat.side, count)
     :say(message) => {
-      crossed = pair.referee.accept(seat.side, message.seen, message.word)
+      crossed = pair.referee.accept(seat.side, message.seen, message.word, pair.age())
       has_ended = pair.referee.has_ended()
       @forward(edit tx, seat, message, crossed)
       if has_ended { fail Verdict.finished }
@@ -108,6 +126,7 @@ fn Hub.forward(edit self, edit tx: Tx, sender: Seat, message: Message, crossed: 
 
 // Gives up a seat, and stops its pair with `verdict`. A second call does nothing.
 pub fn Hub.withdraw(edit self, edit tx: Tx, seat: Seat, verdict: Verdict) {
+  @check_clock(edit tx, seat)
   if @is_waiting(seat) { @waiters.remove(seat.pair) }
   if @is_paired(seat) { @stop(edit tx, seat.pair, verdict) }
 }

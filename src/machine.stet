@@ -1,5 +1,6 @@
 // Serves a controller that has asked to join a pair.
 import shared_state
+import tasks
 import server/config
 import server/listener { Connection, EndReason }
 import ./chart { Chart, Side }
@@ -25,7 +26,10 @@ pub fn serve(edit connection: Connection, pair: Str, chart: Frozen<Chart>, side:
 
   occupant = Occupant { seat }
   connection.idle_timeout = forever  // Only the chart says how long a machine may be silent.
-  carry_lines(edit connection, occupant.seat) catch reason {
+  tasks.cancel_when(
+    () => carry_lines(edit connection, occupant.seat),
+    () => keep_time(seat),
+  ) catch reason {
     verdict = verdict_for(reason, side)
     shared_state.change(Shared, (hub, tx) => hub.withdraw(edit tx, seat, verdict))
 
@@ -56,6 +60,20 @@ fn carry_lines(edit connection: Connection, seat: Seat) {
     ) else continue
     shared_state.change(Shared, (hub, tx) => hub.hear(edit tx, seat, line))
   }
+}
+
+// This runs beside the connection, so that a machine that stops reading can't stop the clock.
+fn keep_time(seat: Seat) {
+  while not tasks.is_canceled() {
+    deadline = deadline_of(seat)
+    time_left = deadline.map(due => due - Clock.monotonic()) else forever
+    _ = seat.news().wait_until(time_left, () => deadline_of(seat) != deadline)
+    shared_state.change(Shared, (hub, tx) => hub.check_clock(edit tx, seat))
+  }
+}
+
+fn deadline_of(seat: Seat) -> MonotonicTime? {
+  shared_state.read(Shared, hub => hub.deadline(seat))
 }
 
 fn verdict_for(reason: EndReason, side: Side) -> Verdict {

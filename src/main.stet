@@ -13,7 +13,7 @@ import ./talk
 
 // A message is forwarded only if the referee has just accepted it from that side.
 claim before hub.Hub.forward(_, _, sender, message, _) inside hub.Hub.hear {
-  last referee.Referee.accept(_, sender.side, message.seen, message.word) returned _
+  last referee.Referee.accept(_, sender.side, message.seen, message.word, _) returned _
 }
 
 // Relays two machines' messages, and checks them against a chart.

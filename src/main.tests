@@ -1,6 +1,8 @@
 // These tests run the real main on a simulated network and clock.
 import tasks
-import server/scenarios { checkpoint, close, run_command, send_sigterm, write_bytes }
+import server/scenarios {
+  checkpoint, close, move_clock, run_command, send_sigterm, wait, write_bytes,
+}
 
 const tokens = "TOKENS=conveyor:conveyor-token-for-tests,robot:robot-token-for-tests,capper:capper-token-for-tests"
 const palletizer: [u8] = embed "../charts/palletizer.chart"
@@ -192,5 +194,37 @@ test "a shutdown blames neither machine" with scenarios {
     pair_up()
     send_sigterm()
     expect_stop("robot", "", "interrupted")
+  })
+}
+
+test "a robot that sends only heartbeats is blamed when its time is up" with scenarios {
+  with_relay(() => {
+    pair_up()
+    expect send("conveyor", "say 0 offer\n") == "ok 1\n"
+    move_clock(1h)
+    wait(9.5s)
+    expect send("robot", "say 1 status\n") == "msg 1 0 offer\nok 1\n"
+    expect receive("conveyor") == "msg 1 1 status\n"
+    wait(400ms)
+    expect_stop("robot", "", "timeout blame robot")
+  })
+}
+
+test "a shorter limit on the other side takes over" with scenarios {
+  with_relay(() => {
+    pair_up()
+    expect send("conveyor", "say 0 offer\n") == "ok 1\n"
+    expect send("robot", "say 1 fault\n") == "msg 1 0 offer\nok 1\n"
+    expect send("conveyor", "say 1 stopp") == "msg 1 1 fault\n"
+    wait(2s)
+    expect_stop("conveyor", "ed\n", "timeout blame conveyor")
+  })
+}
+
+test "a pair may be silent for as long as nobody owes anything" with scenarios {
+  with_relay(() => {
+    pair_up()
+    wait(8h)
+    expect send("conveyor", "say 0 offer\n") == "ok 1\n"
   })
 }

@@ -4,6 +4,8 @@
 // it has sent and what it says it has seen. A message is judged in its sender's view. If it crossed
 // some from the other side, the two machines go through those messages in different orders. That's
 // harmless if both orders are legal and end in the same position.
+//
+// Times are counted from the start of the conversation.
 import ./chart { Chart, PerSide, Position, Side }
 import ./verdict { Verdict }
 
@@ -23,6 +25,7 @@ pub type Referee {
   pub readonly chart: Frozen<Chart>,
   pub readonly position: Position,  // after all the forwarded messages, in the order they arrived
   pub readonly views: PerSide<View>,
+  pub readonly moved_at: Duration = 0s,  // the time of the last transition
 }
   // Each side will find every message that's on its way to it legal, and will then stand where the
   // relay and the other side do.
@@ -36,6 +39,36 @@ pub fn Referee.new(chart: Frozen<Chart>) -> Referee {
 }
 
 pub fn Referee.has_ended(self) -> Bool { @chart.states[@position.state].is_end }
+
+// Returns when the next transition is due, if a side owes one.
+pub fn Referee.deadline(self) -> Duration? { @moved_at + (try @chart.limit_at(@position)).time }
+
+// Returns the verdict if time has run out.
+pub fn Referee.overdue(self, now: Duration) -> Verdict? {
+  require @position.state < @chart.states.size
+
+  spec state = @chart.states[@position.state]
+  claim (result is not none) == any limit in state.limits {
+    limit.condition.holds(@position.values) and now >= @moved_at + limit.time
+  }
+
+  // It's blamed on the side that owed, unless nothing that it could have said would have helped.
+  claim if result is some(verdict) {
+    every limit in state.limits {
+      if limit.condition.holds(@position.values) {
+        verdict.blamed() != limit.side.other()
+          and (verdict.blamed() == limit.side) == any move in state.moves {
+            move.matches(limit.side, move.word, @position.values) and move.transition is not none
+          }
+      }
+    }
+  }
+
+  limit = try @chart.limit_at(@position)
+  if now < @moved_at + limit.time { return none }
+  could_move = @chart.choices(@position, limit.side).any(move => move.transition is not none)
+  if could_move { :timeout(limit.side, limit.time) } else { :stuck(limit.side) }
+}
 
 // Records that `side` has read `seen` of the other side's messages.
 pub fn Referee.confirm(edit self, side: Side, seen: Int) fails Verdict {
@@ -61,7 +94,8 @@ pub fn Referee.confirm(edit self, side: Side, seen: Int) fails Verdict {
 }
 
 // Accepts a message for forwarding, and returns how many of the other side's it crossed.
-pub fn Referee.accept(edit self, side: Side, seen: Int, word: Str) -> Size fails Verdict {
+pub fn Referee.accept(edit self, side: Side, seen: Int, word: Str, now: Duration) -> Size
+    fails Verdict {
   // Only the sender can be blamed, and it's blamed exactly when its count is impossible or the
   // message is illegal after those that it had seen.
   claim (fails :miscount(_, _, _)) == not (old self).could_have_seen(side, seen)
@@ -85,6 +119,9 @@ pub fn Referee.accept(edit self, side: Side, seen: Int, word: Str) -> Size fails
     @views.of(side.other()).unseen == (old @views).of(side.other()).unseen + [word]
   }
 
+  // Nobody is charged for time that passed before the conversation reached its position.
+  claim @moved_at == now or (@moved_at == old @moved_at and @position == old @position)
+
   @confirm(side, seen)
   view = @views.of(side)
   sent = @chart.step(view.position, side, word) else fail Verdict.illegal(side, view.position)
@@ -94,6 +131,11 @@ pub fn Referee.accept(edit self, side: Side, seen: Int, word: Str) -> Size fails
   agreed = (if for_sender == for_receiver { for_receiver } else { none })
     else fail Verdict.collision(side, view.position)
   if @views.of(side.other()).unseen.size >= max_unseen { fail Verdict.backlog(side.other()) }
+
+  // A remark leaves the clock running, or a stalled machine's heartbeats would hide the stall.
+  if @chart.find_move(@position, side, word) is some(move) and move.transition is not none {
+    @moved_at = now
+  }
 
   @position = agreed
   @views.of(side).position = sent

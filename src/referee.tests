@@ -8,9 +8,9 @@ fn palletizing() -> Referee { referee_for(palletizer.utf8_lossy()) }
 
 test "a reply to a message that its sender hadn't seen is illegal" {
   var referee = palletizing()
-  expect referee.accept(:first, 0, "offer") == 0
-  expect referee.accept(:second, 0, "picked") fails :illegal(:second, _)
-  expect referee.accept(:second, 1, "picked") == 0
+  expect referee.accept(:first, 0, "offer", 0s) == 0
+  expect referee.accept(:second, 0, "picked", 0s) fails :illegal(:second, _)
+  expect referee.accept(:second, 1, "picked", 0s) == 0
 }
 
 test "an offer and a fault cross harmlessly, whichever arrives first" {
@@ -18,28 +18,69 @@ test "an offer and a fault cross harmlessly, whichever arrives first" {
   if each(false, true) { messages.reverse() }
 
   var referee = palletizing()
-  for index, (side, word) in messages { expect referee.accept(side, 0, word) == index }
+  for index, (side, word) in messages { expect referee.accept(side, 0, word, 0s) == index }
   expect referee.chart.describe(referee.position) == "halting cases=0"
 }
 
 test "a count can't run ahead or go back" {
   var referee = palletizing()
-  for _ in 0..2 { _ = referee.accept(:first, 0, "status") }
+  for _ in 0..2 { _ = referee.accept(:first, 0, "status", 0s) }
   referee.confirm(:second, 1)
-  expect referee.accept(:second, each(0, 3, Int.max_value()), "status") fails :miscount(
-    :second,
-    1,
-    2,
-  )
+  seen = each(0, 3, Int.max_value())
+  expect referee.accept(:second, seen, "status", 0s) fails :miscount(:second, 1, 2)
 }
 
 test "only so many messages may be unconfirmed" {
   var referee = palletizing()
   referee.views.second.unseen = List.filled(max_unseen - 1, "status")
-  _ = referee.accept(:first, 0, "status")
-  expect referee.accept(:first, 0, "status") fails :backlog(:second)
+  _ = referee.accept(:first, 0, "status", 0s)
+  expect referee.accept(:first, 0, "status", 0s) fails :backlog(:second)
   referee.confirm(:second, 1)
-  expect referee.accept(:first, 0, "status") == 0
+  expect referee.accept(:first, 0, "status", 0s) == 0
+}
+
+test "a transition restarts the clock, and a remark doesn't" {
+  var referee = palletizing()
+  expect referee.deadline() is none and referee.overdue(1000h) is none
+  _ = referee.accept(:first, 0, "offer", 1h)
+  _ = referee.accept(:second, each(0, 1), "status", 1h + 9s)
+  _ = referee.accept(:first, 0, "status", 1h + 9s)
+  expect referee.deadline() == 1h + 10s
+  expect referee.overdue(1h + 10s - 1us) is none
+  expect referee.overdue(1h + 10s) == :timeout(:second, 10s)
+
+  _ = referee.accept(:second, 2, "fault", 1h + 9s)
+  expect referee.overdue(1h + 10s) is none
+  expect referee.overdue(1h + 11s) == :timeout(:first, 2s)
+}
+
+test "the counters decide who owes" {
+  var referee = palletizing()
+  for done in 0..12 {
+    expect referee.deadline() is none
+    _ = referee.accept(:first, done, "offer", 0s)
+    _ = referee.accept(:second, done + 1, "picked", 0s)
+  }
+
+  expect referee.overdue(5s) == :timeout(:second, 5s)
+  expect referee.accept(:first, 12, "offer", 0s) fails :illegal(:first, _)
+  _ = referee.accept(:second, 12, "full", 0s)
+  expect referee.overdue(60s) == :timeout(:first, 60s)
+}
+
+test "a side that had no move isn't blamed for keeping silent" {
+  var referee = referee_for("""
+    chart c
+    sides a b
+    counter n from 0 to 1
+    state s
+      a owes within 1s
+      a says up -> s with n += 1
+      a says status
+    """)
+  expect referee.overdue(1s) == :timeout(:first, 1s)
+  _ = referee.accept(:first, 0, "up", 0s)
+  expect referee.overdue(1s) == :stuck(:first)
 }
 
 const tank = """
@@ -98,13 +139,13 @@ fn explore(referee: Referee, machines: PerSide<Machine>, depth: Int, edit tally:
     ending = run_tank(sender.history + sender.inbox)
 
     if run_tank(sender.history) is none {
-      expect judge.accept(side, sender.seen, word) fails :illegal(_, _)
+      expect judge.accept(side, sender.seen, word, 0s) fails :illegal(_, _)
       tally.increment("illegal")
     } else if ending is none or ending != run_tank(receiver.history + receiver.inbox) {
-      expect judge.accept(side, sender.seen, word) fails :collision(_, _)
+      expect judge.accept(side, sender.seen, word, 0s) fails :collision(_, _)
       tally.increment("collision")
     } else {
-      expect judge.accept(side, sender.seen, word) == sender.inbox.size
+      expect judge.accept(side, sender.seen, word, 0s) == sender.inbox.size
       expect judge.chart.describe(judge.position) == ending
       tally.increment("crossed {sender.inbox.size}")
       explore(judge, next, depth - 1, edit tally)

@@ -6,15 +6,18 @@ pub type Verdict =
   | illegal(sender: Side, view: Position)        // The chart forbids the message in that view.
   | miscount(sender: Side, low: Int, high: Int)  // It can only have seen from `low` to `high`.
   | collision(sender: Side, view: Position)      // Legal messages crossed, and they disagree.
-  | backlog(receiver: Side)                      // Too many messages are unconfirmed.
-  | garbled(sender: Side)                        // The line isn't part of the protocol.
+  | timeout(debtor: Side, limit: Duration)
+  | stuck(debtor: Side)      // Time ran out, but the chart gave it no move.
+  | backlog(receiver: Side)  // Too many messages are unconfirmed.
+  | garbled(sender: Side)    // The line isn't part of the protocol.
   | disconnected(side: Side)
   | interrupted  // The relay couldn't go on.
 
 pub fn Verdict.blamed(self) -> Side? {
   match self {
-    :illegal(side, _) | :miscount(side, _, _) | :garbled(side) | :disconnected(side) => side
-    :finished | :collision(_, _) | :backlog(_) | :interrupted => none
+    :illegal(side, _) | :miscount(side, _, _) | :timeout(side, _) => side
+    :garbled(side) | :disconnected(side) => side
+    :finished | :collision(_, _) | :stuck(_) | :backlog(_) | :interrupted => none
   }
 }
 
@@ -25,6 +28,8 @@ pub fn Verdict.summary(self, chart: Chart) -> Text {
     :illegal(_, _) => "illegal"
     :miscount(_, _, _) => "miscount"
     :collision(_, _) => "collision"
+    :timeout(_, _) => "timeout"
+    :stuck(_) => "stuck"
     :backlog(_) => "backlog"
     :garbled(_) => "garbled"
     :disconnected(_) => "disconnected"
