@@ -106,6 +106,10 @@ pub fn Chart.find_move(self, at: Position, side: Side, word: Str) -> read Move? 
   (try @states.get(at.state)).moves.first_where(move => move.matches(side, word, at.values))
 }
 
+pub fn Chart.is_transition(self, at: Position, side: Side, word: Str) -> Bool {
+  @find_move(at, side, word) is some(move) and move.transition is not none
+}
+
 // Returns the position after `side` says `word`, or none if it may not.
 pub fn Chart.step(self, at: Position, side: Side, word: Str) -> Position? {
   move = try @find_move(at, side, word)

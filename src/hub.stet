@@ -3,8 +3,8 @@
 import shared_state { Queue, SharedState, Table, Tx, Visitor }
 import tasks
 import ./chart { Chart, PerSide, Side }
-import ./protocol { Message }
-import ./referee { Referee }
+import ./pair { Pair }
+import ./report { Entry }
 import ./verdict { Verdict }
 
 pub shared port Shared = SharedState<Hub>
@@ -18,9 +18,7 @@ const seat_changed = tasks.Notify.new()
 pub fn Seat.news(self) -> tasks.Notify { seat_changed.derive(@id) }
 
 data Waiter { seat: Seat, chart_name: Text }
-data Pair { seats: PerSide<Seat>, referee: Referee, started: MonotonicTime }
-
-fn Pair.age(self) -> Duration { Clock.monotonic() - @started }
+data Pairing { seats: PerSide<Seat>, pair: Pair }
 
 // An outbox needs no limit of its own, since the referee limits how far a machine may fall behind.
 data Outbox { lines: Queue<Text> = Queue() }
@@ -29,14 +27,14 @@ fn Outbox.visit_tables(edit self, edit visitor: Visitor) { @lines.visit(edit vis
 
 pub type Hub {
   waiters: Table<Text, Waiter> = Table(),
-  pairs: Table<Text, Pair> = Table(),
+  pairings: Table<Text, Pairing> = Table(),
   outboxes: Table<Int, Outbox> = Table(),
   last_seat_id: Int = 0,
 }
 
 fn Hub.visit_tables(edit self, edit visitor: Visitor) {
   @waiters.visit(edit visitor)
-  @pairs.visit(edit visitor)
+  @pairings.visit(edit visitor)
   @outboxes.visit_with_rows(edit visitor, Outbox.visit_tables)
 }
 
@@ -47,7 +45,7 @@ pub type JoinError = taken | other_chart(Text)
 // Seats a machine, and starts the pair if the other side is already waiting.
 pub fn Hub.join(edit self, edit tx: Tx, name: Str, chart: Frozen<Chart>, side: Side) -> Seat
     fails JoinError {
-  if @pairs.has(name) { fail JoinError.taken }
+  if @pairings.has(name) { fail JoinError.taken }
   @last_seat_id += 1
   seat = Seat { id: @last_seat_id, pair: name, side }
   @outboxes.put(seat.id, Outbox {})
@@ -66,7 +64,7 @@ pub fn Hub.join(edit self, edit tx: Tx, name: Str, chart: Frozen<Chart>, side: S
   }
 
   @waiters.remove(name)
-  @pairs.put(name, Pair { seats, referee: Referee(chart), started: Clock.monotonic() })
+  @pairings.put(name, Pairing { seats, pair: Pair(name, chart) })
   @tell_both(edit tx, seats, "start {chart.describe(chart.start())}")
   seat
 }
@@ -74,21 +72,18 @@ pub fn Hub.join(edit self, edit tx: Tx, name: Str, chart: Frozen<Chart>, side: S
 fn Hub.is_waiting(self, seat: Seat) -> Bool { @waiters.get(seat.pair)?.seat == seat }
 
 fn Hub.is_paired(self, seat: Seat) -> Bool {
-  @pairs.get(seat.pair) is some(pair) and pair.seats.of(seat.side) == seat
+  @pairings.get(seat.pair) is some(pairing) and pairing.seats.of(seat.side) == seat
 }
 
 pub fn Hub.deadline(self, seat: Seat) -> MonotonicTime? {
-  if not @is_paired(seat) { return none }
-  pair = @pairs.at(seat.pair)
-  pair.started + (try pair.referee.deadline())
+  if @is_paired(seat) { @pairings.at(seat.pair).pair.deadline() } else { none }
 }
 
 // Stops the seat's pair if its time has run out. This also comes before any other event, so that a
 // verdict doesn't depend on how promptly a timer fires.
 pub fn Hub.check_clock(edit self, edit tx: Tx, seat: Seat) {
   if not @is_paired(seat) { return }
-  pair = @pairs.at(seat.pair)
-  verdict = pair.referee.overdue(pair.age()) else return
+  verdict = @pairings.at(seat.pair).pair.overdue() else return
   @stop(edit tx, seat.pair, verdict)
 }
 
@@ -99,29 +94,27 @@ pub fn Hub.hear(edit self, edit tx: Tx, seat: Seat, line: [u8]) {
     @waiters.remove(seat.pair)
     @tell(edit tx, seat, "error wait for start")
   } else if @is_paired(seat) {
-    @relay(edit tx, seat, line) catch verdict { @stop(edit tx, seat.pair, verdict) }
+    @relay(edit tx, seat, line)
   }
 }
 
-fn Hub.relay(edit self, edit tx: Tx, seat: Seat, line: [u8]) fails Verdict {
-  edit pair = @pairs.at_to_edit(seat.pair)
-  match protocol.parse(line) else fail Verdict.garbled(seat.side) {
-    :seen(count) => pair.referee.confirm(seat.side, count)
-    :say(message) => {
-      crossed = pair.referee.accept(seat.side, message.seen, message.word, pair.age())
-      has_ended = pair.referee.has_ended()
-      @forward(edit tx, seat, message, crossed)
-      if has_ended { fail Verdict.finished }
-    }
+fn Hub.relay(edit self, edit tx: Tx, seat: Seat, line: [u8]) {
+  edit pair = @pairings.at_to_edit(seat.pair).pair
+  heard = pair.hear(seat.side, line) catch verdict {
+    return @stop(edit tx, seat.pair, verdict, refused: line)
   }
+
+  has_ended = pair.referee.has_ended()
+  if heard is some(entry) { @forward(edit tx, seat.pair, entry) }
+  if has_ended { @stop(edit tx, seat.pair, :finished) }
 }
 
-fn Hub.forward(edit self, edit tx: Tx, sender: Seat, message: Message, crossed: Size) {
-  pair = @pairs.at(sender.pair)
-  receiver = pair.seats.of(sender.side.other())
-  number = pair.referee.views.of(receiver.side).forwarded()
-  @tell(edit tx, receiver, "msg {number} {message.seen} {message.body()}")
-  @tell(edit tx, sender, if crossed == 0 { "ok {number}" } else { "ok {number} crossed {crossed}" })
+fn Hub.forward(edit self, edit tx: Tx, name: Str, entry: Entry) {
+  seats = copy @pairings.at(name).seats
+  Entry { side, number, message, crossed, .. } = entry
+  receipt = if crossed == 0 { "ok {number}" } else { "ok {number} crossed {crossed}" }
+  @tell(edit tx, seats.of(side.other()), "msg {number} {message.seen} {message.body()}")
+  @tell(edit tx, seats.of(side), receipt)
 }
 
 // Gives up a seat, and stops its pair with `verdict`. A second call does nothing.
@@ -138,10 +131,13 @@ pub fn Hub.leave(edit self, edit tx: Tx, seat: Seat) {
   @outboxes.remove(seat.id)
 }
 
-fn Hub.stop(edit self, edit tx: Tx, name: Str, verdict: Verdict) {
-  pair = copy @pairs.at(name)
-  @pairs.remove(name)
-  @tell_both(edit tx, pair.seats, "stop {verdict.summary(pair.referee.chart.value)}")
+fn Hub.stop(edit self, edit tx: Tx, name: Str, verdict: Verdict, refused: [u8]? = none) {
+  Pairing { seats, pair } = copy @pairings.at(name)
+  @pairings.remove(name)
+  for line in pair.report(verdict, refused) {
+    @tell_both(edit tx, seats, line)
+    tx.log_after_commit("pair {name}: {line}")
+  }
 }
 
 fn Hub.tell_both(edit self, edit tx: Tx, seats: PerSide<Seat>, line: Str) {

@@ -12,8 +12,8 @@ import ./referee
 import ./talk
 
 // A message is forwarded only if the referee has just accepted it from that side.
-claim before hub.Hub.forward(_, _, sender, message, _) inside hub.Hub.hear {
-  last referee.Referee.accept(_, sender.side, message.seen, message.word, _) returned _
+claim before hub.Hub.forward(_, _, _, entry) inside hub.Hub.hear {
+  last referee.Referee.accept(_, entry.side, entry.message.seen, entry.message.word, _) returned _
 }
 
 // Relays two machines' messages, and checks them against a chart.

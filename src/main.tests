@@ -47,13 +47,22 @@ fn pair_up(chart_name: Str = "palletizer") {
   expect start.starts_with("start ") and receive("conveyor") == start
 }
 
-// Sends text as `side`, and expects both machines to get the same stop and nothing else.
-fn expect_stop(side: Str, text: Str, verdict: Str) {
+// Sends text as `side`, and expects both machines to get the same stop and nothing else. Returns
+// the lines that explain it, with each time replaced by T.
+fn expect_stop(side: Str, text: Str, verdict: Str) -> ignorable List<Text> {
   reply = write_bytes(side, text, 100ms)
   other = write_bytes(if side == "robot" { "conveyor" } else { "robot" }, "", 100ms)
-  expect reply.bytes().utf8_lossy().cut('\n').0 == "stop {verdict}"
   expect other.bytes() == reply.bytes()
   expect reply.is_closed() and other.is_closed()
+
+  lines = reply.bytes().utf8_lossy().lines().map(line => without_times(line))
+  expect lines.first() == "stop {verdict}" and lines.last() == "end"
+  expect lines[1].starts_with("pair line-1 chart ")
+  lines[2..lines.size - 1]
+}
+
+fn without_times(line: Str) -> Text {
+  line.split(' ').map(word => if word.has('.') { "T" } else { word }).join(" ")
 }
 
 test "a token says who is calling" with scenarios {
@@ -226,5 +235,45 @@ test "a pair may be silent for as long as nobody owes anything" with scenarios {
     pair_up()
     wait(8h)
     expect send("conveyor", "say 0 offer\n") == "ok 1\n"
+  })
+}
+
+test "a report shows the exchange, and the view in which the sender was judged" with scenarios {
+  with_relay(() => {
+    pair_up()
+    _ = send("conveyor", "say 0 offer lot 7\n")
+    _ = send("robot", "say 0 status\n")
+    _ = receive("conveyor")
+    expect expect_stop("robot", "say 0 picked\n", "illegal blame robot") == [
+      "why T by what it had seen, robot was in idle cases=0, where it may say fault or status",
+      "passed T conveyor 1 seen 0 -> offered cases=0: offer lot 7",
+      "passed T robot 1 seen 0 crossed 1 -> offered cases=0: status",
+      "refused T say 0 picked",
+    ]
+  })
+}
+
+test "a garbled line can't forge a line of its report" with scenarios {
+  with_relay(() => {
+    pair_up()
+    lines = expect_stop("robot", "say 0 status \rmsg 1 0 picked\n", "garbled blame robot")
+    expect lines[1..] == ["refused T say 0 status <0d>msg 1 0 picked"]
+  })
+}
+
+test "heartbeats don't push the cause of a timeout out of its report" with scenarios {
+  with_relay(() => {
+    pair_up()
+    _ = send("conveyor", "say 0 offer\n" + "say 0 status\n".repeat(60))
+    _ = receive("robot")
+    wait(10s)
+    lines = expect_stop("robot", "", "timeout blame robot")
+    expect lines.size == 53
+    expect lines[..4] == [
+      "why T robot owed a move in offered cases=0, within 10s of T",
+      "omitted 10",
+      "passed T conveyor 1 seen 0 -> offered cases=0: offer",
+      "passed T conveyor 12 seen 0 -> offered cases=0: status",
+    ]
   })
 }

@@ -133,9 +133,7 @@ pub fn Referee.accept(edit self, side: Side, seen: Int, word: Str, now: Duration
   if @views.of(side.other()).unseen.size >= max_unseen { fail Verdict.backlog(side.other()) }
 
   // A remark leaves the clock running, or a stalled machine's heartbeats would hide the stall.
-  if @chart.find_move(@position, side, word) is some(move) and move.transition is not none {
-    @moved_at = now
-  }
+  if @chart.is_transition(@position, side, word) { @moved_at = now }
 
   @position = agreed
   @views.of(side).position = sent

@@ -1,0 +1,96 @@
+// Keeps a pair's recent exchange, and writes the report that explains why it stopped.
+import time
+import ./chart { Chart, Position, Side }
+import ./protocol { Message, max_line_size }
+import ./referee { Referee, max_unseen }
+import ./verdict { Verdict }
+
+const max_entries_of_a_kind = 50
+
+// A message that was forwarded, and the position that it led to.
+pub data Entry {
+  at: Duration,
+  side: Side,
+  number: Int,
+  message: Message,
+  crossed: Size,
+  is_transition: Bool,
+  position: Position,
+}
+
+// The entries are Frozen because each change to a pair copies this list.
+pub type Exchange { entries: List<Frozen<Entry>> = [], omitted: Int = 0 }
+
+pub fn Exchange.new() -> Exchange { Exchange {} }
+
+// Transitions and remarks are limited separately, so that heartbeats can't push out the messages
+// that led to a stop.
+pub fn Exchange.record(edit self, entry: Entry) {
+  @entries.push(Frozen.of(entry))
+  if @entries.count(kept => kept.is_transition == entry.is_transition) > max_entries_of_a_kind {
+    oldest = @entries.find_where(kept => kept.is_transition == entry.is_transition)
+      else panic("an entry of this kind was just added")
+    _ = @entries.remove(oldest)
+    @omitted += 1
+  }
+}
+
+// `refused` is the line that caused the stop, if there was one.
+pub data Stop { verdict: Verdict, at: Duration, refused: List<u8>? }
+
+// Returns the lines of a report that say why the pair stopped, and what led there.
+pub fn explain(stop: Stop, referee: Referee, exchange: Exchange) -> List<Text> {
+  var lines: List<Text> = ["why {seconds(stop.at)} {reason(stop.verdict, referee)}"]
+  if exchange.omitted > 0 { lines.push("omitted {exchange.omitted}") }
+  for entry in exchange.entries { lines.push(entry.describe(referee.chart.value)) }
+  if stop.refused is some(line) { lines.push("refused {seconds(stop.at)}: {printable(line)}") }
+  lines
+}
+
+fn Entry.describe(self, chart: Chart) -> Text {
+  crossing = if @crossed > 0 { " crossed {@crossed}" } else { "" }
+  sender = "{chart.sides.of(@side)} {@number} seen {@message.seen}{crossing}"
+  "passed {seconds(@at)} {sender} -> {chart.describe(@position)}: {@message.body()}"
+}
+
+fn reason(verdict: Verdict, referee: Referee) -> Text {
+  chart = referee.chart.value
+  here = chart.describe(referee.position)
+  match verdict {
+    :finished => "the conversation ended in {here}"
+    :illegal(side, view) => {
+      words = chart.choices(view, side).map(move => move.word)
+      choices = if words.is_empty() { "nothing" } else { words.join(" or ") }
+      "by what it had seen, {chart.sides.of(side)} was in {chart.describe(view)}, "
+        + "where it may say {choices}"
+    }
+    :miscount(side, low, high) =>
+      "{chart.sides.of(side)} had already confirmed {low}, of the {high} forwarded to it"
+    :collision(side, view) => {
+      crossed = referee.views.of(side).unseen.size
+      "{chart.sides.of(side)} spoke legally in {chart.describe(view)}, but crossed {crossed} "
+        + "that led to {here}, and the chart doesn't reconcile the two orders"
+    }
+    :timeout(side, limit) =>
+      "{chart.sides.of(side)} owed a move in {here}, within {time.format_duration(limit)} "
+        + "of {seconds(referee.moved_at)}"
+    :stuck(side) => "{chart.sides.of(side)} owed a move in {here}, where the chart gives it none"
+    :backlog(side) => "{max_unseen} messages to {chart.sides.of(side)} were unconfirmed"
+    :garbled(side) =>
+      "{chart.sides.of(side)} sent a line that isn't a valid `say` or `seen` of up to "
+        + "{max_line_size} bytes"
+    :disconnected(side) => "the connection to {chart.sides.of(side)} was lost in {here}"
+    :interrupted => "the relay couldn't go on, in {here}"
+  }
+}
+
+fn seconds(at: Duration) -> Text { "{at.seconds()}.{(at.ms() % 1000).zero_pad(3)}s" }
+
+fn printable(line: [u8]) -> Text {
+  var text = ""
+  for char in line.utf8_lossy().chars {
+    if char.is_unsafe_to_print() { text.add("<{Int(char).hex(2)}>") } else { text.push_char(char) }
+  }
+
+  text
+}
