@@ -1,11 +1,13 @@
-// The state that all connections share: who is waiting, who is paired, and what each has yet to be
-// sent.
+// The state that all connections share: who is waiting, who is paired, what each has yet to be
+// sent, and the latest reports.
 import shared_state { Queue, SharedState, Table, Tx, Visitor }
 import tasks
 import ./chart { Chart, PerSide, Side }
 import ./pair { Pair }
 import ./report { Entry }
 import ./verdict { Verdict }
+
+const max_reports = 1000
 
 pub shared port Shared = SharedState<Hub>
 
@@ -17,8 +19,9 @@ const seat_changed = tasks.Notify.new()
 // This is woken whenever the seat has been told something.
 pub fn Seat.news(self) -> tasks.Notify { seat_changed.derive(@id) }
 
-data Waiter { seat: Seat, chart_name: Text }
+data Waiter { seat: Seat, chart: Frozen<Chart> }
 data Pairing { seats: PerSide<Seat>, pair: Pair }
+data Report { number: Int, headline: Text, lines: List<Text> }
 
 // An outbox needs no limit of its own, since the referee limits how far a machine may fall behind.
 data Outbox { lines: Queue<Text> = Queue() }
@@ -29,12 +32,15 @@ pub type Hub {
   waiters: Table<Text, Waiter> = Table(),
   pairings: Table<Text, Pairing> = Table(),
   outboxes: Table<Int, Outbox> = Table(),
+  reports: Queue<Report> = Queue(),
   last_seat_id: Int = 0,
+  last_report_number: Int = 0,
 }
 
 fn Hub.visit_tables(edit self, edit visitor: Visitor) {
   @waiters.visit(edit visitor)
   @pairings.visit(edit visitor)
+  @reports.visit(edit visitor)
   @outboxes.visit_with_rows(edit visitor, Outbox.visit_tables)
 }
 
@@ -51,12 +57,12 @@ pub fn Hub.join(edit self, edit tx: Tx, name: Str, chart: Frozen<Chart>, side: S
   @outboxes.put(seat.id, Outbox {})
 
   waiter = @waiters.get(name) else {
-    @waiters.put(name, Waiter { seat, chart_name: chart.name })
+    @waiters.put(name, Waiter { seat, chart })
     @tell(edit tx, seat, "waiting")
     return seat
   }
 
-  if waiter.chart_name != chart.name { fail JoinError.other_chart(waiter.chart_name) }
+  if waiter.chart.name != chart.name { fail JoinError.other_chart(waiter.chart.name) }
   if waiter.seat.side == side { fail JoinError.taken }
   seats = match side {
     :first => PerSide { first: seat, second: waiter.seat }
@@ -134,10 +140,19 @@ pub fn Hub.leave(edit self, edit tx: Tx, seat: Seat) {
 fn Hub.stop(edit self, edit tx: Tx, name: Str, verdict: Verdict, refused: [u8]? = none) {
   Pairing { seats, pair } = copy @pairings.at(name)
   @pairings.remove(name)
-  for line in pair.report(verdict, refused) {
+  lines = pair.report(verdict, refused)
+  @last_report_number += 1
+  number = @last_report_number
+  for line in lines {
     @tell_both(edit tx, seats, line)
-    tx.log_after_commit("pair {name}: {line}")
+    tx.log_after_commit("report {number}: {line}")
   }
+
+  @tell_both(edit tx, seats, "end")
+
+  headline = "report {number} {Clock.now()} {name} {verdict.summary(pair.referee.chart.value)}"
+  @reports.push_back(Report { number, headline, lines })
+  if @reports.size() > max_reports { @reports.pop_front() }
 }
 
 fn Hub.tell_both(edit self, edit tx: Tx, seats: PerSide<Seat>, line: Str) {
@@ -159,4 +174,26 @@ pub fn Hub.take_output(edit self, seat: Seat) -> Output {
   edit outbox = @outboxes.at_to_edit(seat.id)
   while outbox.lines.pop_front() is some(line) { text.add("{line}\n") }
   Output { text, is_last: not @is_waiting(seat) and not @is_paired(seat) }
+}
+
+pub fn Hub.describe_pairs(self) -> List<Text> {
+  var lines = List<Text>()
+  @pairings.each((name, pairing) => lines.push("running {name} in {pairing.pair.describe()}"))
+  @waiters.each((name, waiter) => {
+    lines.push("waiting {name} for {waiter.chart.sides.of(waiter.seat.side.other())}")
+  })
+
+  lines.sorted()
+}
+
+pub fn Hub.headlines(self) -> List<Text> {
+  var lines = List<Text>()
+  @reports.each(report => lines.push(report.headline))
+  lines
+}
+
+pub fn Hub.report(self, number: Int) -> List<Text>? {
+  require number >= 0
+
+  @reports.get(number - (try @reports.first()).number)?.lines
 }

@@ -7,6 +7,7 @@ import server/config
 import server/listener
 import ./chart { Chart }
 import ./chart_text
+import ./engineer
 import ./hub { Shared }
 import ./referee
 import ./talk
@@ -17,7 +18,7 @@ claim before hub.Hub.forward(_, _, _, entry) inside hub.Hub.hear {
 }
 
 // Relays two machines' messages, and checks them against a chart.
-// TOKENS lists who may sign in, as in conveyor:TOKEN,robot:TOKEN.
+// TOKENS lists who may sign in, as in conveyor:TOKEN,robot:TOKEN,engineer:TOKEN.
 data Options {
   chart_files: ChartFiles,
   listen: net.Address?,  // where the controllers dial in. Without it, the charts are only checked
@@ -36,6 +37,10 @@ fn load_charts(files: [cli.File]) -> List<Frozen<Chart>> {
 
     if charts.any(earlier => earlier.name == chart.name) {
       fail config.exit_error(2, "refused {file}: there's already a chart named {chart.name}")
+    }
+
+    if chart.side_named(engineer.token_name) is not none {
+      fail config.exit_error(2, "refused {file}: a side can't be named {engineer.token_name}")
     }
 
     charts.push(Frozen.of(chart))

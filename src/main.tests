@@ -4,7 +4,8 @@ import server/scenarios {
   checkpoint, close, move_clock, run_command, send_sigterm, wait, write_bytes,
 }
 
-const tokens = "TOKENS=conveyor:conveyor-token-for-tests,robot:robot-token-for-tests,capper:capper-token-for-tests"
+const callers: List<Text> = ["conveyor", "robot", "capper", "engineer"]
+const tokens: Text = "TOKENS=" + callers.map(name => "{name}:{name}-token-for-tests").join(",")
 const palletizer: [u8] = embed "../charts/palletizer.chart"
 const ambiguous = "chart c\nsides a b\nstate s\na says x -> s\na says x -> e\nend e\n"
 
@@ -275,5 +276,33 @@ test "heartbeats don't push the cause of a timeout out of its report" with scena
       "passed T conveyor 1 seen 0 -> offered cases=0: offer",
       "passed T conveyor 12 seen 0 -> offered cases=0: status",
     ]
+  })
+}
+
+test "an engineer can see each pair, and read a report once its machines have gone" with scenarios {
+  with_relay(() => {
+    pair_up()
+    _ = join("a", "conveyor", "line-2 palletizer")
+    _ = join("b", "robot", "line-2 palletizer")
+    _ = join("c", "robot", "line-3 gate")
+    _ = send("a", "say 0 offer\n")
+    report = send("robot", "say 0 picked\n")
+
+    expect send("eve", "hello engineer-token-for-tests\n") == "hello engineer\n"
+    expect send("eve", "pairs\n")
+      == "running line-2 in offered cases=0 owed by robot\nwaiting line-3 for conveyor\nend\n"
+    expect without_times(send("eve", "reports\n")) == "report 1 T line-1 illegal blame robot\nend\n"
+    expect send("eve", "report 1\n") == report
+    expect send("eve", "report 0\nreport 2\n") == "error no such report\n".repeat(2)
+    expect send("eve", "join line-3 gate\n") == "error expected: pairs, reports or report NUMBER\n"
+    expect send("d", "hello capper-token-for-tests\nreport 1\n")
+      == "hello capper\nerror expected: join PAIR CHART\n"
+  })
+}
+
+test "a chart can't give the engineer a side" with scenarios {
+  files = [("c", "chart c\nsides a engineer\nstate s\na says x\n".bytes)]
+  scenarios.run(main, autostart: false, files: files, () => {
+    expect run_command("c").stderr.contains("a side can't be named engineer")
   })
 }

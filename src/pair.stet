@@ -44,6 +44,14 @@ fn Pair.accept(edit self, side: Side, message: Message) -> Entry {
   entry
 }
 
+// Returns a text such as "offered cases=3 owed by robot".
+pub fn Pair.describe(self) -> Text {
+  chart = @referee.chart.value
+  here = chart.describe(@referee.position)
+  limit = chart.limit_at(@referee.position) else return here
+  "{here} owed by {chart.sides.of(limit.side)}"
+}
+
 pub fn Pair.report(self, verdict: Verdict, refused: [u8]?) -> List<Text> {
   chart = @referee.chart.value
   var lines: List<Text> = [
@@ -52,6 +60,5 @@ pub fn Pair.report(self, verdict: Verdict, refused: [u8]?) -> List<Text> {
   ]
 
   lines.append(report.explain(Stop { verdict, at: @age(), refused }, @referee, @exchange))
-  lines.push("end")
   lines
 }

@@ -5,6 +5,7 @@ import server/auth_throttle
 import server/config
 import server/listener { Connection, EndReason }
 import ./chart { Chart }
+import ./engineer
 import ./machine
 import ./names { is_name }
 import ./protocol { max_line_size }
@@ -31,6 +32,20 @@ pub fn handle_connection(
   }
 
   connection.send("hello {caller}\n")
+  if caller == engineer.token_name {
+    serve_engineer(edit connection)
+  } else {
+    serve_machine(edit connection, caller, charts)
+  }
+}
+
+fn serve_engineer(edit connection: Connection) {
+  connection.idle_timeout = 1h  // A person may be reading a report.
+  while engineer.answer(read_command(edit connection)) is some(answer) { connection.send(answer) }
+  connection.send("error expected: pairs, reports or report NUMBER\n")
+}
+
+fn serve_machine(edit connection: Connection, caller: Str, charts: [Frozen<Chart>]) {
   command = read_command(edit connection)
   ["join", pair, chart_name] =
     command.words().list() else return connection.send("error expected: join PAIR CHART\n")
