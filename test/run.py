@@ -1,11 +1,13 @@
 #!/usr/bin/env python3
-"""Tries the built relay on real sockets."""
+"""Tries the built relay on real sockets, with a real clock and its largest sizes."""
 import os
 import socket
 import subprocess
+import time
+from concurrent.futures import ThreadPoolExecutor
 
 PORT = int(os.environ["PORT"])
-NAMES = ["conveyor", "robot"]
+NAMES = ["conveyor", "robot", "engineer"]
 PALLETIZER = os.path.join(os.path.dirname(__file__), "..", "charts", "palletizer.chart")
 
 
@@ -28,17 +30,96 @@ class Client:
         line = self.read()
         assert line == expected, f"expected {expected!r}, got {line!r}"
 
+    def listing(self):
+        return list(iter(self.read, "end"))
+
+
+def pair_up(name, chart="palletizer"):
+    conveyor, robot = Client("conveyor"), Client("robot")
+    conveyor.send(f"join {name} {chart}")
+    conveyor.expect("waiting")
+    robot.send(f"join {name} {chart}")
+    start = robot.read()
+    assert start.startswith("start "), start
+    conveyor.expect(start)
+    return conveyor, robot
+
+
+def stack_cases(number):
+    """Both sides send without waiting, so that every status crosses an offer."""
+    conveyor, robot = pair_up(f"line-{number}")
+    for case in range(12):
+        conveyor.send(f"say {2 * case} offer {number}")
+        robot.send(f"say {case} status")
+        assert f"msg {case + 1} {2 * case} offer {number}" in [robot.read(), robot.read()]
+        robot.send(f"say {case + 1} picked")
+        robot.expect(f"ok {2 * case + 2}")
+        assert f"msg {2 * case + 1} {case} status" in [conveyor.read(), conveyor.read()]
+        conveyor.expect(f"msg {2 * case + 2} {case + 1} picked")
+    conveyor.send("say 24 offer")
+    report = robot.listing()
+    assert report[0] == "stop illegal blame conveyor" and conveyor.listing() == report
+
+
+def many_pairs_at_once():
+    with ThreadPoolExecutor(200) as pool:
+        list(pool.map(stack_cases, range(1001)))
+    engineer = Client("engineer")
+    engineer.send("reports\nreport 1\nreport 1001")
+    assert [int(line.split()[1]) for line in engineer.listing()] == list(range(2, 1002))
+    engineer.expect("error no such report")
+    engineer.expect("stop illegal blame conveyor")
+
+
+def largest_backlog():
+    """The robot reads nothing until it has crossed 10,000 of the longest messages."""
+    conveyor, robot = pair_up("backlog")
+    line = "say 0 status ".ljust(1024, "x")
+    for number in range(1, 10_001):
+        conveyor.send(line)
+        conveyor.expect(f"ok {number}")
+    robot.send("say 0 status")
+    for number in range(1, 10_001):
+        robot.expect(f"msg {number} {line[4:]}")
+    robot.expect("ok 1 crossed 10000")
+    conveyor.expect("msg 1 0 status")
+    conveyor.send(line)
+    report = robot.listing()
+    assert report[0] == "stop backlog" and conveyor.listing() == report
+
+
+def timeout():
+    began = time.monotonic()
+    conveyor, robot = pair_up("slow", "ring")
+    conveyor.expect("stop timeout blame robot")
+    assert time.monotonic() - began >= 0.3
+    robot.expect("stop timeout blame robot")
+
+
+def write_large_chart(path, states=5000):
+    with open(path, "w") as file:
+        file.write("chart ring\nsides conveyor robot\ncounter n from 0 to 9\n")
+        for state in range(states):
+            file.write(f"state s{state}\nrobot owes within 300ms\n")
+            for n in range(10):
+                file.write(f"robot says next if n == {n} -> s{(state + n) % states}\n")
+
 
 def main():
+    write_large_chart("ring.chart")
     tokens = ",".join(f"{name}:{name}-token-for-tests" for name in NAMES)
     relay = subprocess.Popen(
-        [os.environ["PROGRAM"], "--listen", f"127.0.0.1:{PORT}", PALLETIZER],
+        [os.environ["PROGRAM"], "--listen", f"127.0.0.1:{PORT}", PALLETIZER, "ring.chart"],
         env={**os.environ, "TOKENS": tokens},
         stdout=subprocess.PIPE,
+        stderr=open("relay.log", "w"),
     )
     try:
         assert relay.stdout.readline().startswith(b"listening")
-        Client("robot")
+        for check in [many_pairs_at_once, largest_backlog, timeout]:
+            began = time.monotonic()
+            check()
+            print(f"{check.__name__}: {time.monotonic() - began:.2f} s")
         relay.terminate()
         assert relay.wait(10) == 0
     finally:
