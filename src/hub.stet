@@ -4,10 +4,14 @@ import shared_state { Queue, SharedState, Table, Tx, Visitor }
 import tasks
 import ./chart { Chart, PerSide, Side }
 import ./pair { Pair }
+import ./referee { max_unseen }
 import ./report { Entry }
 import ./verdict { Verdict }
 
 const max_reports = 1000
+
+// The referee limits what a silent machine can be sent. This limits one that talks without reading.
+const max_unsent_lines = 2 * max_unseen
 
 pub shared port Shared = SharedState<Hub>
 
@@ -16,14 +20,13 @@ pub data Seat { id: Int, pair: Text, side: Side }
 
 const seat_changed = tasks.Notify.new()
 
-// This is woken whenever the seat has been told something.
+// This is woken whenever the seat has been told something, or is given up.
 pub fn Seat.news(self) -> tasks.Notify { seat_changed.derive(@id) }
 
 data Waiter { seat: Seat, chart: Frozen<Chart> }
 data Pairing { seats: PerSide<Seat>, pair: Pair }
 data Report { number: Int, headline: Text, lines: List<Text> }
 
-// An outbox needs no limit of its own, since the referee limits how far a machine may fall behind.
 data Outbox { lines: Queue<Text> = Queue() }
 
 fn Outbox.visit_tables(edit self, edit visitor: Visitor) { @lines.visit(edit visitor) }
@@ -75,7 +78,9 @@ pub fn Hub.join(edit self, edit tx: Tx, name: Str, chart: Frozen<Chart>, side: S
   seat
 }
 
-fn Hub.is_waiting(self, seat: Seat) -> Bool { @waiters.get(seat.pair)?.seat == seat }
+pub fn Hub.is_seated(self, seat: Seat) -> Bool { @is_waiting(seat) or @is_paired(seat) }
+
+pub fn Hub.is_waiting(self, seat: Seat) -> Bool { @waiters.get(seat.pair)?.seat == seat }
 
 fn Hub.is_paired(self, seat: Seat) -> Bool {
   @pairings.get(seat.pair) is some(pairing) and pairing.seats.of(seat.side) == seat
@@ -105,6 +110,10 @@ pub fn Hub.hear(edit self, edit tx: Tx, seat: Seat, line: [u8]) {
 }
 
 fn Hub.relay(edit self, edit tx: Tx, seat: Seat, line: [u8]) {
+  if @outboxes.at(seat.id).lines.size() >= max_unsent_lines {
+    return @stop(edit tx, seat.pair, :backlog(seat.side), refused: line)
+  }
+
   edit pair = @pairings.at_to_edit(seat.pair).pair
   heard = pair.hear(seat.side, line) catch verdict {
     return @stop(edit tx, seat.pair, verdict, refused: line)
@@ -128,6 +137,7 @@ pub fn Hub.withdraw(edit self, edit tx: Tx, seat: Seat, verdict: Verdict) {
   @check_clock(edit tx, seat)
   if @is_waiting(seat) { @waiters.remove(seat.pair) }
   if @is_paired(seat) { @stop(edit tx, seat.pair, verdict) }
+  tx.wake_all(seat.news())
 }
 
 // Forgets a seat whose connection is over. If its pair is still running, the relay itself ended
@@ -164,7 +174,9 @@ fn Hub.tell(edit self, edit tx: Tx, seat: Seat, line: Str) {
   tx.wake_all(seat.news())
 }
 
-pub fn Hub.has_output(self, seat: Seat) -> Bool { not @outboxes.at(seat.id).lines.is_empty() }
+pub fn Hub.has_output(self, seat: Seat) -> Bool {
+  not @outboxes.at(seat.id).lines.is_empty() or not @is_seated(seat)
+}
 
 // If `is_last` is set, the connection ends after the text.
 pub data Output { text: Text, is_last: Bool }
@@ -173,7 +185,7 @@ pub fn Hub.take_output(edit self, seat: Seat) -> Output {
   var text = ""
   edit outbox = @outboxes.at_to_edit(seat.id)
   while outbox.lines.pop_front() is some(line) { text.add("{line}\n") }
-  Output { text, is_last: not @is_waiting(seat) and not @is_paired(seat) }
+  Output { text, is_last: not @is_seated(seat) }
 }
 
 pub fn Hub.describe_pairs(self) -> List<Text> {

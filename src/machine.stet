@@ -1,4 +1,5 @@
 // Serves a controller that has asked to join a pair.
+import net
 import shared_state
 import tasks
 import server/config
@@ -8,6 +9,8 @@ import ./hub { Seat, Shared }
 import ./protocol { max_line_size }
 import ./verdict { Verdict }
 
+const write_timeout = 60s
+
 // However the connection ends, even in a panic, this frees its seat.
 unique type Occupant { seat: Seat } cleanup leave(seat)
 
@@ -16,6 +19,7 @@ fn leave(seat: Seat) {
 }
 
 pub fn serve(edit connection: Connection, pair: Str, chart: Frozen<Chart>, side: Side) {
+  connection.flush()  // Earlier replies have to go out before write_output takes over.
   if not config.has_memory_for_growth() { fail EndReason.full }
   seat = shared_state.change(Shared, (hub, tx) => hub.join(edit tx, pair, chart, side)) catch e {
     return connection.send(match e {
@@ -26,43 +30,56 @@ pub fn serve(edit connection: Connection, pair: Str, chart: Frozen<Chart>, side:
 
   occupant = Occupant { seat }
   connection.idle_timeout = forever  // Only the chart says how long a machine may be silent.
-  tasks.cancel_when(
-    () => carry_lines(edit connection, occupant.seat),
+
+  // Reading, writing and timing each have a task. So a machine that's slow to read can't stop the
+  // clock, and an answer that it sends in time is heard in time.
+  socket = connection.socket
+  _ = tasks.cancel_when(
+    () => tasks.all(
+      () => read_input(edit connection, occupant.seat),
+      // A shutdown cancels these tasks, but the verdict still has to go out.
+      () => as_cleanup(() => write_output(socket, seat)),
+    ),
     () => keep_time(seat),
-  ) catch reason {
-    verdict = verdict_for(reason, side)
-    shared_state.change(Shared, (hub, tx) => hub.withdraw(edit tx, seat, verdict))
-
-    // If the machine is still listening, it gets the verdict too, though a shutdown may already
-    // have canceled this task.
-    output = shared_state.change(Shared, (hub, _) => hub.take_output(seat))
-    if reason is :aborted or output.text.is_empty() { fail reason }
-    as_cleanup(() => {
-      connection.send(output.text)
-      connection.flush()
-    })
-
-    connection.mark_idle()
-  }
+  )
 }
 
-fn carry_lines(edit connection: Connection, seat: Seat) {
-  loop {
-    output = shared_state.change(Shared, (hub, _) => hub.take_output(seat))
-    connection.send(output.text)
-    if output.is_last { return }
-
+fn read_input(edit connection: Connection, seat: Seat) {
+  while is_seated(seat) {
     connection.mark_idle()
-    line = connection.read_line_or(
+    input = connection.read_line_or(
       max_line_size,
       seat.news(),
-      () => shared_state.read(Shared, hub => hub.has_output(seat)),
-    ) else continue
-    shared_state.change(Shared, (hub, tx) => hub.hear(edit tx, seat, line))
+      () => not is_seated(seat),
+    ) catch reason {
+      // A machine that wasn't paired yet gets no report, so the listener tells it why.
+      was_waiting = shared_state.read(Shared, hub => hub.is_waiting(seat))
+      withdraw(seat, reason)
+      if was_waiting { fail reason }
+      return
+    }
+
+    if input is some(line) {
+      shared_state.change(Shared, (hub, tx) => hub.hear(edit tx, seat, line))
+    }
   }
 }
 
-// This runs beside the connection, so that a machine that stops reading can't stop the clock.
+fn write_output(socket: net.ConnId, seat: Seat) {
+  // This only writes, so the listener's checks on what a client sends still apply.
+  var connection = listener.wrap_outgoing(socket, write_timeout)
+  while seat.news()
+      .wait_until(forever, () => shared_state.read(Shared, hub => hub.has_output(seat))) {
+    output = shared_state.change(Shared, (hub, _) => hub.take_output(seat))
+    connection.send(output.text) catch reason {
+      withdraw(seat, reason)
+      fail reason
+    }
+
+    if output.is_last { return }
+  }
+}
+
 fn keep_time(seat: Seat) {
   while not tasks.is_canceled() {
     deadline = deadline_of(seat)
@@ -74,6 +91,13 @@ fn keep_time(seat: Seat) {
 
 fn deadline_of(seat: Seat) -> MonotonicTime? {
   shared_state.read(Shared, hub => hub.deadline(seat))
+}
+
+fn is_seated(seat: Seat) -> Bool { shared_state.read(Shared, hub => hub.is_seated(seat)) }
+
+fn withdraw(seat: Seat, reason: EndReason) {
+  verdict = verdict_for(reason, seat.side)
+  shared_state.change(Shared, (hub, tx) => hub.withdraw(edit tx, seat, verdict))
 }
 
 fn verdict_for(reason: EndReason, side: Side) -> Verdict {

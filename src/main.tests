@@ -306,3 +306,26 @@ test "a chart can't give the engineer a side" with scenarios {
     expect run_command("c").stderr.contains("a side can't be named engineer")
   })
 }
+
+test "a robot that answers in time isn't blamed, however much it has yet to read" with scenarios {
+  with_relay(() => {
+    pair_up()
+    _ = send("conveyor", "say 0 offer\n")
+    _ = receive("robot")
+    for _ in 0..6 {
+      _ = send("conveyor", "say 0 status {"x".repeat(1000)}\n".repeat(50))
+    }
+
+    _ = write_bytes("robot", "say 1 picked\n", 0s)
+    wait(11s)
+    expect receive("conveyor") == "msg 1 1 picked\n"
+  })
+}
+
+test "a waiting machine is told of a shutdown" with scenarios {
+  with_relay(() => {
+    expect join("robot", "robot") == "waiting\n"
+    send_sigterm()
+    expect receive("robot") == "error the relay is shutting down\n"
+  })
+}

@@ -75,7 +75,8 @@ fn reason(verdict: Verdict, referee: Referee) -> Text {
       "{chart.sides.of(side)} owed a move in {here}, within {time.format_duration(limit)} "
         + "of {seconds(referee.moved_at)}"
     :stuck(side) => "{chart.sides.of(side)} owed a move in {here}, where the chart gives it none"
-    :backlog(side) => "{max_unseen} messages to {chart.sides.of(side)} were unconfirmed"
+    :backlog(side) =>
+      "at least {max_unseen} lines to {chart.sides.of(side)} were unread or unconfirmed"
     :garbled(side) =>
       "{chart.sides.of(side)} sent a line that isn't a valid `say` or `seen` of up to "
         + "{max_line_size} bytes"

@@ -120,7 +120,9 @@ def main():
             began = time.monotonic()
             check()
             print(f"{check.__name__}: {time.monotonic() - began:.2f} s")
+        machines = pair_up("last")
         relay.terminate()
+        assert [machine.listing()[0] for machine in machines] == ["stop interrupted"] * 2
         assert relay.wait(10) == 0
     finally:
         relay.kill()

@@ -1,0 +1,49 @@
+import ./chart_text
+
+const palletizer: [u8] = embed "../charts/palletizer.chart"
+
+// Returns the conveyor's seat and the robot's, with nothing in their outboxes.
+fn Hub.pair_up(edit self, edit tx: Tx) -> (Seat, Seat) {
+  chart = Frozen.of(chart_text.parse(palletizer.utf8_lossy()))
+  conveyor = @join(edit tx, "line-1", chart, :first)
+  robot = @join(edit tx, "line-1", chart, :second)
+  for seat in [conveyor, robot] { _ = @take_output(seat) }
+  (conveyor, robot)
+}
+
+test "a passed deadline comes before a late answer or a lost connection, even with no timer" {
+  var hub = Hub {}, tx = Tx.for_test()
+  (conveyor, robot) = hub.pair_up(edit tx)
+  hub.hear(edit tx, conveyor, "say 0 offer")
+  _ = tasks.sleep(10s)
+  if each(false, true) {
+    hub.hear(edit tx, robot, "say 1 picked")
+  } else {
+    hub.withdraw(edit tx, conveyor, :disconnected(:first))
+  }
+
+  expect hub.take_output(conveyor).text.starts_with("ok 1\nstop timeout blame robot\n")
+}
+
+test "a stopped pair's connections can't touch the next pair with its name" {
+  var hub = Hub {}, tx = Tx.for_test()
+  (old_conveyor, old_robot) = hub.pair_up(edit tx)
+  hub.leave(edit tx, old_robot)
+  (conveyor, robot) = hub.pair_up(edit tx)
+  hub.hear(edit tx, old_conveyor, "say 0 offer")
+  hub.leave(edit tx, old_conveyor)
+  expect not hub.has_output(conveyor) and not hub.has_output(robot)
+}
+
+test "a machine that talks without reading can't fill the relay's memory" {
+  var hub = Hub {}, tx = Tx.for_test()
+  (conveyor, robot) = hub.pair_up(edit tx)
+  for number in 1..=max_unsent_lines {
+    hub.hear(edit tx, conveyor, "say 0 status")
+    expect hub.take_output(robot).text == "msg {number} 0 status\n"
+    hub.hear(edit tx, robot, "seen {number}")
+  }
+
+  hub.hear(edit tx, conveyor, "say 0 status")
+  expect hub.take_output(robot).text.starts_with("stop backlog\n")
+}
