@@ -80,6 +80,9 @@ pub fn Referee.confirm(edit self, side: Side, seen: Int) fails Verdict {
       and @views.of(side).unseen == before.unseen[seen - before.seen..]
   }
 
+  claim @views.of(side.other()) == (old @views).of(side.other())
+  claim @position == old @position and @moved_at == old @moved_at
+
   edit view = @views.of(side)
   if not (view.seen <= seen <= view.forwarded()) {
     fail Verdict.miscount(side, view.seen, view.forwarded())
@@ -117,6 +120,12 @@ pub fn Referee.accept(edit self, side: Side, seen: Int, word: Str, now: Duration
   claim @views.of(side.other()).seen == (old @views).of(side.other()).seen
   claim if succeeds {
     @views.of(side.other()).unseen == (old @views).of(side.other()).unseen + [word]
+  }
+
+  // The sender has still to read the messages that this one crossed.
+  spec before = (old @views).of(side)
+  claim if succeeds {
+    @views.of(side).seen == seen and @views.of(side).unseen == before.unseen[seen - before.seen..]
   }
 
   // Nobody is charged for time that passed before the conversation reached its position.

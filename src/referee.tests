@@ -83,6 +83,26 @@ test "a side that had no move isn't blamed for keeping silent" {
   expect referee.overdue(1s) == :stuck(:first)
 }
 
+type Act = reads(Side) | speaks(Side, choice: u8)
+
+test "machines that keep to the palletizer's chart are never stopped" (acts: List<Act>) {
+  var referee = palletizing()
+  for act in acts {
+    if referee.has_ended() { return }
+    match act {
+      :reads(side) => {
+        view = referee.views.of(side)
+        if not view.unseen.is_empty() { referee.confirm(side, view.seen + 1) }
+      }
+      :speaks(side, choice) => {
+        view = referee.views.of(side)
+        moves = referee.chart.choices(view.position, side)
+        _ = referee.accept(side, view.seen, moves[Int(choice) % moves.size].word, 0s)
+      }
+    }
+  }
+}
+
 const tank = """
   chart tank
   sides pump valve
