@@ -2,7 +2,9 @@
 
 ## Open questions
 - **Who is to blame when two legal messages cross and disagree?** The spec names only harmless crossings. Here the pair stops and nobody is blamed, since the fault is the chart's. Such a chart isn't refused as ambiguous.
-- **Does a time limit include the network?** Here it does. It's measured at the relay, and runs whether or not the side that owes has confirmed the message that started it. Otherwise a side could escape every limit by keeping silent.
+- **Does a time limit include the network?** Here it does. It's measured as the relay reads each line, so a slow network or a stalled relay counts against the side that owes. It runs whether or not the side that owes has confirmed the message that started it. Otherwise a side could escape every limit by keeping silent.
+- **Can a machine's count be trusted?** The relay refuses an impossible one, but can't tell that a machine had really read more than it says. Such a machine could pass a violation off as a collision. Its message still isn't forwarded, and the report's times show how old the crossed messages were.
+- **Should charts load while the relay runs, and reports survive a restart?** Here charts are files that are read at startup, so a new one needs a restart, which stops every pair. Reports outlive the process only in its log.
 
 ## Rules that must always hold
 1. A machine is judged only on what it had sent and seen. A message that was still on its way to it is never held against it.
@@ -11,3 +13,16 @@
 4. A timeout is blamed on the side that owed the next message, and never before its time is up.
 5. An ambiguous chart is refused before any pairing.
 6. After a stop nothing more is forwarded, and both machines are shown the same verdict and the exchange that led there.
+
+## Other rules
+- A message that arrives exactly at its deadline is late. A deadline that has passed comes before any other reason to stop.
+- Either side's transition restarts the clock, even one that leads back to the same state.
+- Ambiguity is judged over the counters' whole ranges, including values that no conversation could reach.
+- A name has only ASCII letters, digits, `_` and `-`, and its case matters. No side may be named `engineer`. A chart's numbers are within a billion of 0.
+- A chart is also refused for a move that can never apply, a state with no moves, or a time limit whose side never has a transition to meet it.
+- The fields of `say` and `seen` are separated by one space. A blank line is garbled, and so is one with a control character, even a tab in its data.
+- A pair can't be resumed. Its name is free as soon as it stops, and the next pair with that name starts the chart afresh.
+- A second connection can't take a side that's held, even by a dead connection that TCP hasn't yet noticed.
+- A line that arrives after a stop, even a `finished`, is dropped and gets no `ok`.
+- A report shows the last 50 transitions and the last 50 remarks, and `omitted N` counts the rest. Its times are from the pair's start. Reports are numbered from 1 at each startup, and the log cuts their lines at 1,000 bytes.
+- Every `error` but `no such report` closes the connection. So does a minute of silence before joining, an hour of it from an engineer, or a minute in which a client takes nothing that's being written to it.
