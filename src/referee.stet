@@ -158,7 +158,6 @@ fn replay(chart: Chart, from: Position, side: Side, words: [Text]) -> Position? 
   for index, word in words {
     invariant after(chart, from, side, words[..index]) == position
 
-    proof after_splits(chart, from, side, words, index + 1)
     position = try chart.step(position, side, word)
   }
 
