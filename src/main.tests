@@ -254,6 +254,16 @@ test "a report shows the exchange, and the view in which the sender was judged" 
   })
 }
 
+test "a miscount's report gives the counts that were possible" with scenarios {
+  with_relay(() => {
+    pair_up()
+    _ = send("conveyor", "say 0 status\n".repeat(2))
+    _ = send("robot", "seen 1\n")
+    expect expect_stop("robot", "say 0 status\n", "miscount blame robot")[0]
+      == "why T robot gave an impossible count, since it had confirmed 1 and been sent 2"
+  })
+}
+
 test "a garbled line can't forge a line of its report" with scenarios {
   with_relay(() => {
     pair_up()

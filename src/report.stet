@@ -65,7 +65,8 @@ fn reason(verdict: Verdict, referee: Referee) -> Text {
         + "where it may say {choices}"
     }
     :miscount(side, low, high) =>
-      "{chart.sides.of(side)} had already confirmed {low}, of the {high} forwarded to it"
+      "{chart.sides.of(side)} gave an impossible count, since it had confirmed {low} "
+        + "and been sent {high}"
     :collision(side, view) => {
       crossed = referee.views.of(side).unseen.size
       "{chart.sides.of(side)} spoke legally in {chart.describe(view)}, but crossed {crossed} "
