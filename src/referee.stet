@@ -41,7 +41,16 @@ pub fn Referee.new(chart: Frozen<Chart>) -> Referee {
 pub fn Referee.has_ended(self) -> Bool { @chart.states[@position.state].is_end }
 
 // Returns when the next transition is due, if a side owes one.
-pub fn Referee.deadline(self) -> Duration? { @moved_at + (try @chart.limit_at(@position)).time }
+pub fn Referee.deadline(self) -> Duration? {
+  require @position.state < @chart.states.size
+
+  // A timer that's set by this fires neither early nor late.
+  claim every now: Duration {
+    (@overdue(now) is not none) == (result is some(due) and now >= due)
+  }
+
+  @moved_at + (try @chart.limit_at(@position)).time
+}
 
 // Returns the verdict if time has run out.
 pub fn Referee.overdue(self, now: Duration) -> Verdict? {
@@ -131,6 +140,11 @@ pub fn Referee.accept(edit self, side: Side, seen: Int, word: Str, now: Duration
   // Nobody is charged for time that passed before the conversation reached its position.
   claim @moved_at == now or (@moved_at == old @moved_at and @position == old @position)
 
+  // The clock restarts exactly when an accepted message is a transition where its receiver will
+  // read it, even if it leads back to the same position. What it was for its sender plays no part.
+  spec restarts = (old self).has_transition(side, word)
+  claim @moved_at == if succeeds and restarts { now } else { old @moved_at }
+
   @confirm(side, seen)
   view = @views.of(side)
   sent = @chart.step(view.position, side, word) else fail Verdict.illegal(side, view.position)
@@ -182,6 +196,14 @@ spec fn Referee.view_after(self, side: Side, seen: Int) -> Position? {
 
 spec fn Referee.having_said(self, side: Side, seen: Int, word: Str) -> Position? {
   @chart.step(try @view_after(side, seen), side, word)
+}
+
+// The chart has a move with a `->` for this message, after all those that have been forwarded.
+spec fn Referee.has_transition(self, side: Side, word: Str) -> Bool {
+  state = @chart.states.get(@position.state) else return false
+  any move in state.moves {
+    move.matches(side, word, @position.values) and move.transition is not none
+  }
 }
 
 // Both machines' orders of the messages are legal, and they end in the same position.

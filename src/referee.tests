@@ -54,6 +54,45 @@ test "a transition restarts the clock, and a remark doesn't" {
   expect referee.overdue(1h + 11s) == :timeout(:first, 2s)
 }
 
+test "a transition back to the same position restarts the clock" {
+  var referee = referee_for("""
+    chart c
+    sides a b
+    state s
+      a owes within 2s
+      a says ping -> s
+      b says pong -> s
+    """)
+  (side, word) = each((Side.first, "ping"), (Side.second, "pong"))
+  _ = referee.accept(side, 0, word, 1s)
+  expect referee.overdue(3s - 1us) is none
+  expect referee.overdue(3s) == :timeout(:first, 2s)
+}
+
+test "an offer that crossed a fault is void, and gains the conveyor no time to stop" {
+  var referee = palletizing()
+  _ = referee.accept(:second, 0, "fault", 10s)
+  expect referee.accept(:first, 0, "offer", 11s) == 1
+  expect referee.deadline() == 12s
+  expect referee.overdue(12s) == :timeout(:first, 2s)
+}
+
+test "a remark that became a transition by crossing restarts the clock" {
+  var referee = referee_for("""
+    chart c
+    sides a b
+    state idle
+      a says ask -> asked
+      b says ready
+    state asked
+      b owes within 2s
+      b says ready -> asked
+    """)
+  _ = referee.accept(:first, 0, "ask", 10s)
+  expect referee.accept(:second, 0, "ready", 11s) == 1
+  expect referee.deadline() == 13s
+}
+
 test "the counters decide who owes" {
   var referee = palletizing()
   for done in 0..12 {
