@@ -289,6 +289,28 @@ test "heartbeats don't push the cause of a timeout out of its report" with scena
   })
 }
 
+test "a long run's report has its last 50 transitions, and keeps an early remark" with scenarios {
+  with_relay(() => {
+    pair_up()
+    _ = send("robot", "say 0 status early\n")
+    for round in 0..20 {
+      _ = send("robot", "say {round} fault\n")
+      _ = send("conveyor", "say {2 * round + 2} stopped\n")
+      _ = send("robot", "say {round + 1} ready\n")
+    }
+
+    _ = receive("conveyor")
+    lines = expect_stop("robot", "say 20 picked\n", "illegal blame robot")
+    expect lines.size == 54
+    expect lines[1..4] == [
+      "omitted 10",
+      "passed T robot 1 seen 0 -> idle cases=0: status early",
+      "passed T conveyor 4 seen 8 -> halted cases=0: stopped",
+    ]
+    expect lines[52] == "passed T robot 41 seen 20 -> idle cases=0: ready"
+  })
+}
+
 test "an engineer can see each pair, and read a report once its machines have gone" with scenarios {
   with_relay(() => {
     pair_up()

@@ -20,12 +20,27 @@ pub data Entry {
 
 // The entries are Frozen because each change to a pair copies this list.
 pub type Exchange { entries: List<Frozen<Entry>> = [], omitted: Int = 0 }
+  // However long a pair runs, its record has at most 50 transitions and 50 remarks.
+  claim @entries.count(kept => kept.is_transition) <= 50
+  claim @entries.count(kept => not kept.is_transition) <= 50
 
 pub fn Exchange.new() -> Exchange { Exchange {} }
 
 // Transitions and remarks are limited separately, so that heartbeats can't push out the messages
 // that led to a stop.
 pub fn Exchange.record(edit self, entry: Entry) {
+  // The entry goes last, and the others keep their order. One is dropped only if there were 50 of
+  // this kind. It's the oldest of those, and it's counted.
+  spec all = old @entries + [Frozen.of(entry)]
+  spec is_full = (old @entries).count(kept => kept.is_transition == entry.is_transition) == 50
+  claim if is_full {
+    all.find_where(kept => kept.is_transition == entry.is_transition) is some(oldest)
+      and @entries == all.without(oldest)
+      and @omitted == old @omitted + 1
+  } else {
+    @entries == all and @omitted == old @omitted
+  }
+
   @entries.push(Frozen.of(entry))
   if @entries.count(kept => kept.is_transition == entry.is_transition) > max_entries_of_a_kind {
     oldest = @entries.find_where(kept => kept.is_transition == entry.is_transition)
