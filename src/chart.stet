@@ -1,9 +1,11 @@
 // A conversation chart: who may say what in each state.
-import ./counters { Change, Condition, Range }
+import ./counters { Change, Condition, Range, is_met }
 
 pub type Side = first | second
 
 pub fn Side.other(self) -> Side {
+  claim result != self
+
   if self is :first { :second } else { :first }
 }
 
@@ -29,7 +31,24 @@ pub data Move {
 pub data Transition { target: Size, changes: List<Change> }
 
 pub fn Move.matches(self, side: Side, word: Str, values: [Int]) -> Bool {
+  claim result == (@side == side and @word == word and is_met(@condition, values))
+
   @side == side and @word == word and @condition.holds(values)
+}
+
+// This spells out what a move does, with none of the code that does it.
+spec fn Move.leads(self, from: Position, to: Position) -> Bool {
+  transition = @transition else return to == from
+  to.state == transition.target
+    and to.values.size == from.values.size
+    and from.values.size == transition.changes.size
+    and every i, change in transition.changes {
+      match change {
+        :keep => to.values[i] == from.values[i]
+        :add(amount) => to.values[i] == from.values[i] + amount
+        :set(value) => to.values[i] == value
+      }
+    }
 }
 
 // While `condition` holds, `side` owes a transition within `time` of the last one.
@@ -95,6 +114,9 @@ pub data Chart { name: Text, sides: PerSide<Text>, counters: List<Counter>, stat
 pub data Position { state: Size, values: List<Int> }
 
 pub fn Chart.start(self) -> Position {
+  claim result.state == 0 and result.values.size == @counters.size
+  claim every i, counter in @counters { result.values[i] == counter.range.low }
+
   Position { state: 0, values: @counters.map(counter => Int(counter.range.low)) }
 }
 
@@ -112,6 +134,16 @@ pub fn Chart.is_transition(self, at: Position, side: Side, word: Str) -> Bool {
 
 // Returns the position after `side` says `word`, or none if it may not.
 pub fn Chart.step(self, at: Position, side: Side, word: Str) -> Position? {
+  // A message is legal exactly when one of the state's moves matches it, and does what that says.
+  claim (result is not none)
+    == (@states.get(at.state) is some(state)
+      and any move in state.moves { move.matches(side, word, at.values) })
+  claim if result is some(next) {
+    every move in @states[at.state].moves {
+      if move.matches(side, word, at.values) { move.leads(at, next) }
+    }
+  }
+
   move = try @find_move(at, side, word)
   transition = move.transition else return at
   Position {

@@ -66,6 +66,30 @@ test "two conditions are ambiguous exactly when some value meets both" {
   }
 }
 
+test "a move applies when its test holds and its change stays in range, and does just that" {
+  operator = each("<", "<=", "==", ">=", ">")
+  for (change, outcomes) in [
+    ("n += 1", [1, 2, 3, 4]),
+    ("n += -1", [-1, 0, 1, 2]),
+    ("n -= 2", [-2, -1, 0, 1]),
+    ("n = 3", [3, 3, 3, 3]),
+  ] {
+    for number in 0..=3 {
+      legal = [0, 1, 2, 3].filter(n => compares(n, operator, number) and 0 <= outcomes[n] <= 3)
+      text = header + "a says x if n {operator} {number} -> e with {change}\nend e"
+      expect (verdict_on(text) == "accepted") == not legal.is_empty()
+      if legal.is_empty() { continue }
+
+      chart = parse(text)
+      for n in 0..=3 {
+        next = chart.step(Position { state: 0, values: [n] }, :first, "x")
+        expect (next is not none) == legal.has(n)
+        if next is some(at) { expect chart.describe(at) == "e n={outcomes[n]}" }
+      }
+    }
+  }
+}
+
 test "a mistake in a state is refused with its line" {
   for (body, why) in [
     ("a sez x", "expected `SIDE says WORD` or `SIDE owes within TIME`"),

@@ -23,7 +23,15 @@ pub fn Range.intersection(self, other: Range) -> Range {
 // another, which is what lets `overlap` be exact.
 pub data Condition { ranges: List<Range> }
 
+// This spells out what a condition means, with none of the code that tests it.
+pub spec fn is_met(condition: Condition, values: [Int]) -> Bool {
+  values.size == condition.ranges.size
+    and every i, range in condition.ranges { range.low <= values[i] and values[i] <= range.high }
+}
+
 pub fn Condition.holds(self, values: [Int]) -> Bool {
+  claim result == is_met(self, values)
+
   values.size == @ranges.size and every i in 0..values.size { @ranges[i].has(values[i]) }
 }
 
