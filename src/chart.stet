@@ -18,6 +18,11 @@ pub fn PerSide.of(self, side: Side) -> edit T {
 
 pub data Counter { name: Text, range: Range }
 
+pub spec fn are_in_range(counters: [Counter], values: [Int]) -> Bool {
+  values.size == counters.size
+    and every i, counter in counters { counter.range.low <= values[i] <= counter.range.high }
+}
+
 // Something that a side may say in a state.
 pub data Move {
   side: Side,
@@ -51,6 +56,22 @@ spec fn Move.leads(self, from: Position, to: Position) -> Bool {
     }
 }
 
+// Whatever values meet the move's condition, its changes leave each counter in its range.
+pub spec fn Move.stays_within(self, counters: [Counter]) -> Bool {
+  transition = @transition else return true
+  transition.changes.size == counters.size
+    and @condition.ranges.size == counters.size
+    and every i, counter in counters {
+      from = @condition.ranges[i]
+      match transition.changes[i] {
+        :keep => true
+        :add(amount) =>
+          counter.range.low <= from.low + amount and from.high + amount <= counter.range.high
+        :set(value) => counter.range.low <= value <= counter.range.high
+      }
+    }
+}
+
 // While `condition` holds, `side` owes a transition within `time` of the last one.
 pub data Limit { side: Side, time: Duration, condition: Condition, line: Int }
 
@@ -78,9 +99,9 @@ spec fn are_distinct(a: Move, b: Move) -> Bool {
   }
 }
 
-pub fn State.new(name: Str, is_end: Bool = false) -> State { State { name, is_end } }
+fn State.new(name: Str, is_end: Bool = false) -> State { State { name, is_end } }
 
-pub fn State.add_move(edit self, move: Move) fails Ambiguity {
+fn State.add_move(edit self, move: Move) fails Ambiguity {
   // A move is refused only if it really is ambiguous.
   claim succeeds == every earlier in old @moves { are_distinct(earlier, move) }
   claim if succeeds { @moves == old @moves + [move] }
@@ -95,7 +116,7 @@ pub fn State.add_move(edit self, move: Move) fails Ambiguity {
   @moves.push(move)
 }
 
-pub fn State.add_limit(edit self, limit: Limit) fails Ambiguity {
+fn State.add_limit(edit self, limit: Limit) fails Ambiguity {
   claim succeeds == every earlier in old @limits { earlier.condition.excludes(limit.condition) }
   claim if succeeds { @limits == old @limits + [limit] }
 
@@ -108,7 +129,37 @@ pub fn State.add_limit(edit self, limit: Limit) fails Ambiguity {
   @limits.push(limit)
 }
 
-pub data Chart { name: Text, sides: PerSide<Text>, counters: List<Counter>, states: List<State> }
+pub type Chart {
+  pub readonly name: Text,
+  pub readonly sides: PerSide<Text>,
+  pub readonly counters: List<Counter>,
+  pub readonly states: List<State> = [],
+}
+  claim every counter in @counters { counter.range.low <= counter.range.high }
+  // No move can take a counter out of its range.
+  claim every state in @states {
+    every move in state.moves { move.stays_within(@counters) }
+  }
+
+pub fn Chart.new(name: Str, sides: PerSide<Text>, counters: List<Counter>) -> Chart {
+  proved require every counter in counters { counter.range.low <= counter.range.high }
+
+  Chart { name, sides, counters }
+}
+
+pub fn Chart.add_state(edit self, name: Str, is_end: Bool = false) {
+  @states.push(State(name, is_end))
+}
+
+pub fn Chart.add_move(edit self, state: Size, move: Move) fails Ambiguity {
+  proved require move.stays_within(@counters)
+
+  @states[state].add_move(move)
+}
+
+pub fn Chart.add_limit(edit self, state: Size, limit: Limit) fails Ambiguity {
+  @states[state].add_limit(limit)
+}
 
 // Where a conversation stands: the index of a state, and the value of each counter.
 pub data Position { state: Size, values: List<Int> }
@@ -142,6 +193,10 @@ pub fn Chart.step(self, at: Position, side: Side, word: Str) -> Position? {
     every move in @states[at.state].moves {
       if move.matches(side, word, at.values) { move.leads(at, next) }
     }
+  }
+
+  claim if result is some(next) and are_in_range(@counters, at.values) {
+    are_in_range(@counters, next.values)
   }
 
   move = try @find_move(at, side, word)

@@ -20,14 +20,10 @@ test "two moves clash if they share a side, a word and even one value" {
 }
 
 test "a step needs the right side, word and counters" {
-  var state = State("idle")
-  state.add_move(counting(:first, "offer", 0, 0))
-  chart = Chart {
-    name: "one",
-    sides: PerSide { first: "conveyor", second: "robot" },
-    counters: [Counter { name: "cases", range: Range { low: 0, high: 1 } }],
-    states: [state],
-  }
+  cases = Counter { name: "cases", range: Range { low: 0, high: 1 } }
+  var chart = Chart("one", PerSide { first: "conveyor", second: "robot" }, [cases])
+  chart.add_state("idle")
+  chart.add_move(0, counting(:first, "offer", 0, 0))
 
   expect chart.step(chart.start(), :second, "offer") is none
   expect chart.step(chart.start(), :first, "status") is none

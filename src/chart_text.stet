@@ -1,8 +1,6 @@
 // Reads a chart from its text. README.md describes the format.
 import time
-import ./chart {
-  Ambiguity, Chart, Counter, Limit, Move, PerSide, Position, Side, State, Transition,
-}
+import ./chart { Ambiguity, Chart, Counter, Limit, Move, PerSide, Position, Side, Transition }
 import ./counters { Change, Condition, Count, Range }
 import ./names { is_name }
 
@@ -41,10 +39,10 @@ pub fn parse(text: Str) -> Chart fails Refusal {
       fail heading.refusal("there's already a state named {name}")
     }
 
-    chart.states.push(State(name, is_end: heading.words[0] == "end"))
+    chart.add_state(name, is_end: heading.words[0] == "end")
   }
 
-  for index, section in sections { chart.states[index] = parse_state(chart, index, section) }
+  for index, section in sections { parse_state(edit chart, index, section) }
   if chart.states.is_empty() or chart.states[0].is_end {
     fail Refusal { line: none, why: "a chart has to start with a state that isn't an end" }
   }
@@ -69,12 +67,11 @@ fn parse_header(lines: [Line]) -> Chart {
     counters.push(counter)
   }
 
-  Chart {
-    name: title.name(name),
-    sides: PerSide { first: sides.name(first), second: sides.name(second) },
+  Chart(
+    title.name(name),
+    PerSide { first: sides.name(first), second: sides.name(second) },
     counters,
-    states: [],
-  }
+  )
 }
 
 fn Line.counter(self) -> Counter {
@@ -85,15 +82,15 @@ fn Line.counter(self) -> Counter {
   Counter { name: @name(name), range }
 }
 
-fn parse_state(chart: Chart, index: Size, section: [Line]) -> State {
-  var state = chart.states[index]
+fn parse_state(edit chart: Chart, index: Size, section: [Line]) {
   for line in section[1..] {
-    line.add_to(edit state, chart) catch Ambiguity(clash) {
+    line.add_to(edit chart, index) catch Ambiguity(clash) {
       example = chart.describe(Position { state: index, values: clash.values })
       fail line.refusal("ambiguous with line {clash.line}, since both apply in {example}")
     }
   }
 
+  state = chart.states[index]
   for limit in state.limits {
     can_be_met = state.moves.any(move => {
       move.side == limit.side
@@ -114,15 +111,13 @@ fn parse_state(chart: Chart, index: Size, section: [Line]) -> State {
   if not state.is_end and state.moves.is_empty() {
     fail section[0].refusal("nothing can be said here. To end a conversation, write `end NAME`")
   }
-
-  state
 }
 
-fn Line.add_to(self, edit state: State, chart: Chart) {
+fn Line.add_to(self, edit chart: Chart, state: Size) {
   match @words {
-    [side, "says", word, ..] => state.add_move(@move(chart, side, word, @words[3..]))
+    [side, "says", word, ..] => chart.add_move(state, @move(chart, side, word, @words[3..]))
     [side, "owes", "within", duration, ..] =>
-      state.add_limit(@limit(chart, side, duration, @words[4..]))
+      chart.add_limit(state, @limit(chart, side, duration, @words[4..]))
     else => fail @refusal("expected `SIDE says WORD` or `SIDE owes within TIME`")
   }
 }
@@ -142,6 +137,8 @@ fn Line.limit(self, chart: Chart, side: Str, duration: Str, rest: [Text]) -> Lim
 
 // `rest` is `if CONDITION -> STATE with CHANGES`, or some of those three parts.
 fn Line.move(self, chart: Chart, side: Str, word: Str, rest: [Text]) -> Move {
+  claim if succeeds { result.stays_within(chart.counters) }
+
   arrow = rest.find("->") else rest.size
   var condition = @condition(chart, rest[..arrow])
   transition: Transition? = if arrow < rest.size {
@@ -150,21 +147,36 @@ fn Line.move(self, chart: Chart, side: Str, word: Str, rest: [Text]) -> Move {
     none
   }
 
-  // A move doesn't apply where it would take a counter out of its range.
-  if transition is some(to) {
-    for i, change in to.changes {
-      :add(amount) = change else continue
-      whole = chart.counters[i].range
-      has_room = Range { low: whole.low - amount, high: whole.high - amount }
-      condition.ranges[i] = condition.ranges[i].intersection(has_room)
-    }
-  }
-
+  if transition is some(to) { leave_room(edit condition, to.changes, chart.counters) }
   if condition.ranges.any(range => range.is_empty()) {
     fail @refusal("this would always take a counter out of its range")
   }
 
   Move { side: @side(chart, side), word: @name(word), condition, transition, line: @number }
+}
+
+// A move doesn't apply where adding would take a counter out of its range.
+fn leave_room(edit condition: Condition, changes: [Change], counters: [Counter]) {
+  require changes.size == counters.size and condition.ranges.size == counters.size
+
+  // It rules out those values, and no others.
+  claim condition.ranges.size == counters.size
+  claim every i, counter in counters {
+    was = (old condition).ranges[i]
+    if changes[i] is :add(amount) {
+      condition.ranges[i].low == max(was.low, counter.range.low - amount)
+        and condition.ranges[i].high == min(was.high, counter.range.high - amount)
+    } else {
+      condition.ranges[i] == was
+    }
+  }
+
+  for i, change in changes {
+    :add(amount) = change else continue
+    whole = counters[i].range
+    has_room = Range { low: whole.low - amount, high: whole.high - amount }
+    condition.ranges[i] = condition.ranges[i].intersection(has_room)
+  }
 }
 
 fn Line.condition(self, chart: Chart, words: [Text]) -> Condition {
@@ -193,6 +205,12 @@ fn Line.condition(self, chart: Chart, words: [Text]) -> Condition {
 }
 
 fn Line.transition(self, chart: Chart, words: [Text]) -> Transition {
+  claim if succeeds {
+    result.changes.size == chart.counters.size and every i, counter in chart.counters {
+      if result.changes[i] is :set(value) { counter.range.has(value) }
+    }
+  }
+
   if words is not ([_] | [_, "with", ..]) {
     fail @refusal("expected `-> STATE` or `-> STATE with CHANGES`")
   }

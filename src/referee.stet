@@ -6,7 +6,7 @@
 // harmless if both orders are legal and end in the same position.
 //
 // Times are counted from the start of the conversation.
-import ./chart { Chart, PerSide, Position, Side }
+import ./chart { Chart, PerSide, Position, Side, are_in_range }
 import ./verdict { Verdict }
 
 // The most messages that a side may have been sent and not yet confirmed.
@@ -31,6 +31,10 @@ pub type Referee {
   // relay and the other side do.
   claim after(@chart.value, @views.first.position, :second, @views.first.unseen) == @position
   claim after(@chart.value, @views.second.position, :first, @views.second.unseen) == @position
+  // Every counter is always in its range, for the relay and for each side.
+  claim are_in_range(@chart.counters, @position.values)
+  claim are_in_range(@chart.counters, @views.first.position.values)
+  claim are_in_range(@chart.counters, @views.second.position.values)
 
 pub fn Referee.new(chart: Frozen<Chart>) -> Referee {
   position = chart.start()
@@ -167,6 +171,9 @@ pub fn Referee.accept(edit self, side: Side, seen: Int, word: Str, now: Duration
 // Returns the position after `side` says each of `words`, or none if one of them is illegal.
 fn replay(chart: Chart, from: Position, side: Side, words: [Text]) -> Position? {
   claim result == after(chart, from, side, words)
+  claim if result is some(to) and are_in_range(chart.counters, from.values) {
+    are_in_range(chart.counters, to.values)
+  }
 
   var position = from
   for index, word in words {
