@@ -35,8 +35,16 @@ pub type Referee {
   claim are_in_range(@chart.counters, @position.values)
   claim are_in_range(@chart.counters, @views.first.position.values)
   claim are_in_range(@chart.counters, @views.second.position.values)
+  claim every method { identical(@chart, old @chart) }
 
 pub fn Referee.new(chart: Frozen<Chart>) -> Referee {
+  // Both sides begin at the chart's start, with nothing sent, and the clock runs from then.
+  claim identical(result.chart, chart) and result.position == chart.start()
+  claim result.moved_at == 0s
+  claim every side: Side {
+    result.views.of(side) == View { position: result.position, seen: 0 }
+  }
+
   position = chart.start()
   view = View { position }
   Referee { chart, position, views: PerSide { first: view, second: view } }
@@ -77,6 +85,8 @@ pub fn Referee.overdue(self, now: Duration) -> Verdict? {
     }
   }
 
+  claim if result is some(verdict) { verdict is :timeout(_, _) | :stuck(_) }
+
   limit = try @chart.limit_at(@position)
   if now < @moved_at + limit.time { return none }
   could_move = @chart.choices(@position, limit.side).any(move => move.transition is not none)
@@ -86,6 +96,7 @@ pub fn Referee.overdue(self, now: Duration) -> Verdict? {
 // Records that `side` has read `seen` of the other side's messages.
 pub fn Referee.confirm(edit self, side: Side, seen: Int) fails Verdict {
   claim succeeds == (old self).could_have_seen(side, seen)
+  claim if fails Verdict(verdict) { verdict is :miscount(_, _, _) and verdict.blamed() == side }
   spec before = (old @views).of(side)
   claim if succeeds {
     @views.of(side).position == (old self).view_after(side, seen)
@@ -118,11 +129,24 @@ pub fn Referee.accept(edit self, side: Side, seen: Int, word: Str, now: Duration
   claim (fails :illegal(_, _))
     == ((old self).could_have_seen(side, seen) and (old self).having_said(side, seen, word) is none)
   claim if fails Verdict(verdict) { verdict.blamed() != side.other() }
+  claim if fails Verdict(verdict) {
+    (verdict.blamed() == side) == ((old self).having_said(side, seen, word) is none)
+  }
 
   // A legal message that crossed nothing, or crossed harmlessly, is accepted if there's room.
   spec has_room = (old @views).of(side.other()).unseen.size < max_unseen
   claim succeeds == ((old self).is_harmless(side, seen, word) and has_room)
   claim if fails :collision(_, _) { seen < (old @views).of(side).forwarded() }
+  claim (fails :collision(_, _))
+    == ((old self).having_said(side, seen, word) is not none
+      and not (old self).is_harmless(side, seen, word))
+  claim (fails :backlog(_)) == ((old self).is_harmless(side, seen, word) and not has_room)
+  claim if succeeds { result == (old @views).of(side).forwarded() - seen }
+
+  // A message that's refused leaves no trace on the relay's position or on its receiver.
+  claim if fails {
+    @position == old @position and @views.of(side.other()) == (old @views).of(side.other())
+  }
 
   // The message enters its sender's view at once, and its receiver's only when that confirms it.
   claim if succeeds {
