@@ -25,6 +25,30 @@ pub fn Pair.overdue(self) -> Verdict? { @referee.overdue(@age()) }
 
 // Judges a line from `side`, and returns what there is to forward.
 pub fn Pair.hear(edit self, side: Side, line: [u8]) -> Entry? fails Verdict {
+  // There's something to forward exactly when the line is a message that this side may send.
+  claim (succeeds and result is not none) == (old self).would_pass(side, line)
+  claim if fails Verdict(verdict) { verdict.blamed() != side.other() }
+
+  // It's that message, from that side, and it has the side's next number.
+  claim if succeeds and result is some(entry) {
+    entry.side == side
+      and protocol.parse(line) == :say(entry.message)
+      and entry.number == (old self).sent_by(side) + 1
+  }
+
+  claim if succeeds {
+    @sent_by(side) == (old self).sent_by(side) + Int(result is not none)
+      and @sent_by(side.other()) == (old self).sent_by(side.other())
+  }
+
+  // The record gets each message that's forwarded, once, and no others.
+  claim Exchange.record.calls.size == Int(succeeds and result is not none)
+  claim if succeeds and result is some(entry) {
+    Exchange.record(entry: entry) called
+      and entry.position == @referee.position
+      and entry.is_transition == (old @referee).has_transition(side, entry.message.word)
+  }
+
   match protocol.parse(line) else fail Verdict.garbled(side) {
     :say(message) => @accept(side, message)
     :seen(count) => {
@@ -42,6 +66,18 @@ fn Pair.accept(edit self, side: Side, message: Message) -> Entry {
   entry = Entry { at, side, number, message, crossed, is_transition, position: @referee.position }
   @exchange.record(entry)
   entry
+}
+
+pub spec fn Pair.would_pass(self, side: Side, line: [u8]) -> Bool {
+  protocol.parse(line) is some(:say(message))
+    and @referee.is_harmless(side, message.seen, message.word)
+    and @referee.has_room_for(side.other())
+}
+
+// Returns how many of this side's messages have been forwarded.
+pub spec fn Pair.sent_by(self, side: Side) -> Int {
+  view = @referee.views.of(side.other())
+  view.seen + view.unseen.size
 }
 
 // Returns a text such as "offered cases=3 owed by robot".

@@ -134,7 +134,7 @@ pub fn Referee.accept(edit self, side: Side, seen: Int, word: Str, now: Duration
   }
 
   // A legal message that crossed nothing, or crossed harmlessly, is accepted if there's room.
-  spec has_room = (old @views).of(side.other()).unseen.size < max_unseen
+  spec has_room = (old self).has_room_for(side.other())
   claim succeeds == ((old self).is_harmless(side, seen, word) and has_room)
   claim if fails :collision(_, _) { seen < (old @views).of(side).forwarded() }
   claim (fails :collision(_, _))
@@ -229,8 +229,12 @@ spec fn Referee.having_said(self, side: Side, seen: Int, word: Str) -> Position?
   @chart.step(try @view_after(side, seen), side, word)
 }
 
+pub spec fn Referee.has_room_for(self, receiver: Side) -> Bool {
+  @views.of(receiver).unseen.size < max_unseen
+}
+
 // The chart has a move with a `->` for this message, after all those that have been forwarded.
-spec fn Referee.has_transition(self, side: Side, word: Str) -> Bool {
+pub spec fn Referee.has_transition(self, side: Side, word: Str) -> Bool {
   state = @chart.states.get(@position.state) else return false
   any move in state.moves {
     move.matches(side, word, @position.values) and move.transition is not none
@@ -238,7 +242,7 @@ spec fn Referee.has_transition(self, side: Side, word: Str) -> Bool {
 }
 
 // Both machines' orders of the messages are legal, and they end in the same position.
-spec fn Referee.is_harmless(self, side: Side, seen: Int, word: Str) -> Bool {
+pub spec fn Referee.is_harmless(self, side: Side, seen: Int, word: Str) -> Bool {
   sent = @having_said(side, seen, word) else return false
   received = @chart.step(@position, side, word) else return false
   view = @views.of(side)
