@@ -3,6 +3,7 @@
 import shared_state { Queue, SharedState, Table, Tx, Visitor }
 import tasks
 import ./chart { Chart, PerSide, Side }
+import ./outbox { Outbox }
 import ./pair { Pair }
 import ./referee { max_unseen }
 import ./report { Entry }
@@ -27,10 +28,6 @@ data Waiter { seat: Seat, chart: Frozen<Chart> }
 data Pairing { seats: PerSide<Seat>, pair: Pair }
 data Report { number: Int, headline: Text, lines: List<Text> }
 
-data Outbox { lines: Queue<Text> = Queue() }
-
-fn Outbox.visit_tables(edit self, edit visitor: Visitor) { @lines.visit(edit visitor) }
-
 pub type Hub {
   waiters: Table<Text, Waiter> = Table(),
   pairings: Table<Text, Pairing> = Table(),
@@ -38,6 +35,54 @@ pub type Hub {
   reports: Queue<Report> = Queue(),
   last_seat_id: Int = 0,
   last_report_number: Int = 0,
+}
+  // A seat is kept under its own pair's name and its own side.
+  claim every name: Text {
+    if @waiters.get(name) is some(waiter) { waiter.seat.pair == name and not @pairings.has(name) }
+  }
+  claim every name: Text {
+    if @pairings.get(name) is some(pairing) {
+      pairing.seats.first.pair == name
+        and pairing.seats.first.side == :first
+        and pairing.seats.second.pair == name
+        and pairing.seats.second.side == :second
+    }
+  }
+  // No two machines share an outbox.
+  claim every seat: Seat {
+    if @is_seated(seat) { seat.id <= @last_seat_id }
+  }
+  claim every a: Seat {
+    every b: Seat {
+      if @is_seated(a) and @is_seated(b) and a.id == b.id { a == b }
+    }
+  }
+  // Once a machine has lost its seat, it never gets it back, and is never told anything more.
+  claim every pub method {
+    every id: Int {
+      if (old self).is_retired(id) {
+        @is_retired(id) and (not @outboxes.has(id) or @told(id) == (old self).told(id))
+      }
+    }
+  }
+
+// Returns every line that has been put in the outbox with this id.
+spec fn Hub.told(self, id: Int) -> [Text] {
+  outbox = @outboxes.get(id) else return []
+  outbox.history
+}
+
+// Every outbox but these two is as it was.
+spec fn Hub.has_only_told(self, was: Hub, seats: PerSide<Seat>) -> Bool {
+  every id: Int {
+    id == seats.first.id
+      or id == seats.second.id
+      or identical(@outboxes.get(id), was.outboxes.get(id))
+  }
+}
+
+spec fn Hub.is_retired(self, id: Int) -> Bool {
+  id <= @last_seat_id and every seat: Seat { not (@is_seated(seat) and seat.id == id) }
 }
 
 fn Hub.visit_tables(edit self, edit visitor: Visitor) {
@@ -57,7 +102,7 @@ pub fn Hub.join(edit self, edit tx: Tx, name: Str, chart: Frozen<Chart>, side: S
   if @pairings.has(name) { fail JoinError.taken }
   @last_seat_id += 1
   seat = Seat { id: @last_seat_id, pair: name, side }
-  @outboxes.put(seat.id, Outbox {})
+  @outboxes.put(seat.id, Outbox())
 
   waiter = @waiters.get(name) else {
     @waiters.put(name, Waiter { seat, chart })
@@ -110,7 +155,12 @@ pub fn Hub.hear(edit self, edit tx: Tx, seat: Seat, line: [u8]) {
 }
 
 fn Hub.relay(edit self, edit tx: Tx, seat: Seat, line: [u8]) {
-  if @outboxes.at(seat.id).lines.size() >= max_unsent_lines {
+  proved require @is_paired(seat)
+
+  claim @has_only_told(old self, (old @pairings).at(seat.pair).seats)
+  claim every other: Seat { if @is_seated(other) { (old self).is_seated(other) } }
+
+  if @outboxes.at(seat.id).size() >= max_unsent_lines {
     return @stop(edit tx, seat.pair, :backlog(seat.side), refused: line)
   }
 
@@ -148,12 +198,37 @@ pub fn Hub.leave(edit self, edit tx: Tx, seat: Seat) {
 }
 
 fn Hub.stop(edit self, edit tx: Tx, name: Str, verdict: Verdict, refused: [u8]? = none) {
+  proved require @pairings.has(name)
+
+  spec both = (old @pairings).at(name).seats
+  claim @is_retired(both.first.id) and @is_retired(both.second.id)
+
+  // Both machines are told the whole report on this verdict, and then `end`.
+  claim any Pair.report(_, reported, _) returned report {
+    reported == verdict
+      and @told(both.first.id) == (old self).told(both.first.id) + report + ["end"]
+      and @told(both.second.id) == (old self).told(both.second.id) + report + ["end"]
+  }
+
+  claim @has_only_told(old self, both)
+  claim every seat: Seat {
+    @is_seated(seat) == ((old self).is_seated(seat) and seat.pair != name)
+  }
+
+  claim every other: Text {
+    other == name or identical(@pairings.get(other), (old @pairings).get(other))
+  }
+
   Pairing { seats, pair } = copy @pairings.at(name)
   @pairings.remove(name)
   lines = pair.report(verdict, refused)
   @last_report_number += 1
   number = @last_report_number
-  for line in lines {
+  for index, line in lines {
+    invariant @has_only_told(old self, seats)
+    invariant @told(seats.first.id) == (old self).told(seats.first.id) + lines[..index]
+    invariant @told(seats.second.id) == (old self).told(seats.second.id) + lines[..index]
+
     @tell_both(edit tx, seats, line)
     tx.log_after_commit("report {number}: {line}")
   }
@@ -166,25 +241,29 @@ fn Hub.stop(edit self, edit tx: Tx, name: Str, verdict: Verdict, refused: [u8]? 
 }
 
 fn Hub.tell_both(edit self, edit tx: Tx, seats: PerSide<Seat>, line: Str) {
-  for side in Side.all { @tell(edit tx, seats.of(side), line) }
+  @tell(edit tx, seats.first, line)
+  @tell(edit tx, seats.second, line)
 }
 
 fn Hub.tell(edit self, edit tx: Tx, seat: Seat, line: Str) {
-  @outboxes.at_to_edit(seat.id).lines.push_back(line)
+  claim @told(seat.id) == (old self).told(seat.id) + [line]
+  claim every id: Int {
+    id == seat.id or identical(@outboxes.get(id), (old @outboxes).get(id))
+  }
+
+  @outboxes.at_to_edit(seat.id).add(line)
   tx.wake_all(seat.news())
 }
 
 pub fn Hub.has_output(self, seat: Seat) -> Bool {
-  not @outboxes.at(seat.id).lines.is_empty() or not @is_seated(seat)
+  @outboxes.at(seat.id).size() > 0 or not @is_seated(seat)
 }
 
 // If `is_last` is set, the connection ends after the text.
 pub data Output { text: Text, is_last: Bool }
 
 pub fn Hub.take_output(edit self, seat: Seat) -> Output {
-  var text = ""
-  edit outbox = @outboxes.at_to_edit(seat.id)
-  while outbox.lines.pop_front() is some(line) { text.add("{line}\n") }
+  text = @outboxes.at_to_edit(seat.id).take_text()
   Output { text, is_last: not @is_seated(seat) }
 }
 
