@@ -5,6 +5,7 @@ import tasks
 import ./chart { Chart, PerSide, Side }
 import ./outbox { Outbox }
 import ./pair { Pair }
+import ./protocol
 import ./referee { max_unseen }
 import ./report { Entry }
 import ./verdict { Verdict }
@@ -35,6 +36,7 @@ pub type Hub {
   reports: Queue<Report> = Queue(),
   last_seat_id: Int = 0,
   last_report_number: Int = 0,
+  last_report: ProofOnly<List<Text>> = proof_only([]),
 }
   // A seat is kept under its own pair's name and its own side.
   claim every name: Text {
@@ -65,25 +67,16 @@ pub type Hub {
       }
     }
   }
-
-// Returns every line that has been put in the outbox with this id.
-spec fn Hub.told(self, id: Int) -> [Text] {
-  outbox = @outboxes.get(id) else return []
-  outbox.history
-}
-
-// Every outbox but these two is as it was.
-spec fn Hub.has_only_told(self, was: Hub, seats: PerSide<Seat>) -> Bool {
-  every id: Int {
-    id == seats.first.id
-      or id == seats.second.id
-      or identical(@outboxes.get(id), was.outboxes.get(id))
+  // Only `hear` moves a pair on or forwards anything. Any other event can at most stop it.
+  claim every pub method except [hear] {
+    every seat: Seat {
+      if (old self).is_paired(seat) {
+        (not @outboxes.has(seat.id) or @has_told(old self, seat, []))
+          and (not @is_paired(seat)
+            or identical(@pairings.get(seat.pair), (old @pairings).get(seat.pair)))
+      }
+    }
   }
-}
-
-spec fn Hub.is_retired(self, id: Int) -> Bool {
-  id <= @last_seat_id and every seat: Seat { not (@is_seated(seat) and seat.id == id) }
-}
 
 fn Hub.visit_tables(edit self, edit visitor: Visitor) {
   @waiters.visit(edit visitor)
@@ -138,6 +131,13 @@ pub fn Hub.deadline(self, seat: Seat) -> MonotonicTime? {
 // Stops the seat's pair if its time has run out. This also comes before any other event, so that a
 // verdict doesn't depend on how promptly a timer fires.
 pub fn Hub.check_clock(edit self, edit tx: Tx, seat: Seat) {
+  claim (Pair.overdue called) == (old self).is_paired(seat)
+  claim if Pair.overdue returned some(_) {
+    @has_stopped(old self, seat.pair)
+  } else {
+    identical(self, old self)
+  }
+
   if not @is_paired(seat) { return }
   verdict = @pairings.at(seat.pair).pair.overdue() else return
   @stop(edit tx, seat.pair, verdict)
@@ -145,6 +145,38 @@ pub fn Hub.check_clock(edit self, edit tx: Tx, seat: Seat) {
 
 // Handles a line from a seated machine. It's dropped if the pair has stopped.
 pub fn Hub.hear(edit self, edit tx: Tx, seat: Seat, line: [u8]) {
+  claim if not (old self).is_seated(seat) { identical(self, old self) }
+
+  // A line is judged only as its sender's, and only if its pair's time hasn't run out.
+  claim before Pair.hear(_, side, heard) {
+    side == seat.side and heard == line and last Pair.overdue returned none
+  }
+
+  // No other pair is changed, or told anything.
+  claim @has_same_pairs_but(old self, seat.pair)
+  claim if (old self).pairing_of(seat) is some(was) { @has_only_told(old self, was.seats) }
+
+  // A message passes exactly when it's in time, the chart allows it and there's room.
+  claim (Pair.hear returned some(_))
+    == ((old self).would_pass(seat, line) and not (Pair.overdue returned some(_)))
+
+  // Then it's forwarded, and otherwise nothing is.
+  claim every Pair.hear(_, _, _) returned heard {
+    if heard is some(entry) { @has_forwarded(old self, seat, line, entry) }
+  }
+
+  claim if (old self).pairing_of(seat) is some(was) and not (Pair.hear returned some(_)) {
+    @has_forwarded_nothing(old self, was.seats)
+  }
+
+  // A pair that goes on has counted the message, so the next one gets the next number.
+  claim if (old self).pairing_of(seat) is some(was) and @pairing_of(seat) is some(now) {
+    now.seats == was.seats
+      and now.pair.sent_by(seat.side)
+        == was.pair.sent_by(seat.side) + Int(Pair.hear returned some(_))
+      and now.pair.sent_by(seat.side.other()) == was.pair.sent_by(seat.side.other())
+  }
+
   @check_clock(edit tx, seat)
   if @is_waiting(seat) {
     @waiters.remove(seat.pair)
@@ -157,8 +189,27 @@ pub fn Hub.hear(edit self, edit tx: Tx, seat: Seat, line: [u8]) {
 fn Hub.relay(edit self, edit tx: Tx, seat: Seat, line: [u8]) {
   proved require @is_paired(seat)
 
-  claim @has_only_told(old self, (old @pairings).at(seat.pair).seats)
-  claim every other: Seat { if @is_seated(other) { (old self).is_seated(other) } }
+  claim (Pair.hear returned some(_)) == (old self).would_pass(seat, line)
+  claim every Pair.hear(_, _, _) returned heard {
+    if heard is some(entry) { @has_forwarded(old self, seat, line, entry) }
+  }
+
+  claim if (old self).pairing_of(seat) is some(was) and not (Pair.hear returned some(_)) {
+    @has_forwarded_nothing(old self, was.seats)
+  }
+
+  claim @has_same_pairs_but(old self, seat.pair)
+  claim if (old self).pairing_of(seat) is some(was) { @has_only_told(old self, was.seats) }
+  claim every other: Seat {
+    if @is_seated(other) { (old self).is_seated(other) }
+  }
+
+  claim if (old self).pairing_of(seat) is some(was) and @pairing_of(seat) is some(now) {
+    now.seats == was.seats
+      and now.pair.sent_by(seat.side)
+        == was.pair.sent_by(seat.side) + Int(Pair.hear returned some(_))
+      and now.pair.sent_by(seat.side.other()) == was.pair.sent_by(seat.side.other())
+  }
 
   if @outboxes.at(seat.id).size() >= max_unsent_lines {
     return @stop(edit tx, seat.pair, :backlog(seat.side), refused: line)
@@ -176,10 +227,16 @@ fn Hub.relay(edit self, edit tx: Tx, seat: Seat, line: [u8]) {
 
 fn Hub.forward(edit self, edit tx: Tx, name: Str, entry: Entry) {
   seats = copy @pairings.at(name).seats
-  Entry { side, number, message, crossed, .. } = entry
-  receipt = if crossed == 0 { "ok {number}" } else { "ok {number} crossed {crossed}" }
-  @tell(edit tx, seats.of(side.other()), "msg {number} {message.seen} {message.body()}")
-  @tell(edit tx, seats.of(side), receipt)
+  @tell(edit tx, seats.of(entry.side.other()), delivery(entry))
+  @tell(edit tx, seats.of(entry.side), receipt(entry))
+}
+
+fn delivery(entry: Entry) -> Text {
+  "msg {entry.number} {entry.message.seen} {entry.message.body()}"
+}
+
+fn receipt(entry: Entry) -> Text {
+  if entry.crossed == 0 { "ok {entry.number}" } else { "ok {entry.number} crossed {entry.crossed}" }
 }
 
 // Gives up a seat, and stops its pair with `verdict`. A second call does nothing.
@@ -200,28 +257,23 @@ pub fn Hub.leave(edit self, edit tx: Tx, seat: Seat) {
 fn Hub.stop(edit self, edit tx: Tx, name: Str, verdict: Verdict, refused: [u8]? = none) {
   proved require @pairings.has(name)
 
-  spec both = (old @pairings).at(name).seats
-  claim @is_retired(both.first.id) and @is_retired(both.second.id)
-
-  // Both machines are told the whole report on this verdict, and then `end`.
-  claim any Pair.report(_, reported, _) returned report {
-    reported == verdict
-      and @told(both.first.id) == (old self).told(both.first.id) + report + ["end"]
-      and @told(both.second.id) == (old self).told(both.second.id) + report + ["end"]
+  claim @has_stopped(old self, name)
+  claim any Pair.report(_, reported, _) returned lines {
+    reported == verdict and lines == @last_report
   }
 
-  claim @has_only_told(old self, both)
+  claim if (old @pairings).get(name) is some(was) {
+    @is_retired(was.seats.first.id) and @is_retired(was.seats.second.id)
+  }
+
   claim every seat: Seat {
     @is_seated(seat) == ((old self).is_seated(seat) and seat.pair != name)
-  }
-
-  claim every other: Text {
-    other == name or identical(@pairings.get(other), (old @pairings).get(other))
   }
 
   Pairing { seats, pair } = copy @pairings.at(name)
   @pairings.remove(name)
   lines = pair.report(verdict, refused)
+  @last_report = proof_only(lines)
   @last_report_number += 1
   number = @last_report_number
   for index, line in lines {
@@ -287,4 +339,72 @@ pub fn Hub.report(self, number: Int) -> List<Text>? {
   require number >= 0
 
   @reports.get(number - (try @reports.first()).number)?.lines
+}
+
+// Returns every line that has been put in the outbox with this id.
+spec fn Hub.told(self, id: Int) -> [Text] {
+  outbox = @outboxes.get(id) else return []
+  outbox.history
+}
+
+// Since `was`, the seat has been told just `lines`, and then a report if its pair has stopped.
+spec fn Hub.has_told(self, was: Hub, seat: Seat, lines: [Text]) -> Bool {
+  if @is_paired(seat) {
+    @told(seat.id) == was.told(seat.id) + lines
+  } else {
+    @told(seat.id) == was.told(seat.id) + lines + @last_report + ["end"]
+  }
+}
+
+// Since `was`, this pair has stopped and its machines have been told so, and nothing else.
+spec fn Hub.has_stopped(self, was: Hub, name: Str) -> Bool {
+  was.pairings.get(name) is some(pairing)
+    and not @pairings.has(name)
+    and @has_same_pairs_but(was, name)
+    and @has_only_told(was, pairing.seats)
+    and @has_forwarded_nothing(was, pairing.seats)
+}
+
+// Since `was`, the line's message has been put once in the other side's outbox, with its sender's
+// next number, and its receipt in the sender's.
+spec fn Hub.has_forwarded(self, was: Hub, seat: Seat, line: [u8], entry: Entry) -> Bool {
+  was.pairing_of(seat) is some(pairing)
+    and protocol.parse(line) == :say(entry.message)
+    and entry.number == pairing.pair.sent_by(seat.side) + 1
+    and @has_told(was, pairing.seats.of(seat.side.other()), [delivery(entry)])
+    and @has_told(was, seat, [receipt(entry)])
+}
+
+spec fn Hub.has_forwarded_nothing(self, was: Hub, seats: PerSide<Seat>) -> Bool {
+  @has_told(was, seats.first, []) and @has_told(was, seats.second, [])
+}
+
+spec fn Hub.has_same_pairs_but(self, was: Hub, name: Str) -> Bool {
+  every other: Text {
+    other == name or identical(@pairings.get(other), was.pairings.get(other))
+  }
+}
+
+// Every outbox but these two is as it was.
+spec fn Hub.has_only_told(self, was: Hub, seats: PerSide<Seat>) -> Bool {
+  every id: Int {
+    id == seats.first.id
+      or id == seats.second.id
+      or identical(@outboxes.get(id), was.outboxes.get(id))
+  }
+}
+
+spec fn Hub.pairing_of(self, seat: Seat) -> Pairing? {
+  if @is_paired(seat) { @pairings.get(seat.pair) } else { none }
+}
+
+spec fn Hub.would_pass(self, seat: Seat, line: [u8]) -> Bool {
+  @pairing_of(seat) is some(pairing)
+    and pairing.pair.would_pass(seat.side, line)
+    and @outboxes.get(seat.id) is some(outbox)
+    and outbox.size() < max_unsent_lines
+}
+
+spec fn Hub.is_retired(self, id: Int) -> Bool {
+  id <= @last_seat_id and every seat: Seat { not (@is_seated(seat) and seat.id == id) }
 }
