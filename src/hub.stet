@@ -92,6 +92,10 @@ pub type JoinError = taken | other_chart(Text)
 // Seats a machine, and starts the pair if the other side is already waiting.
 pub fn Hub.join(edit self, edit tx: Tx, name: Str, chart: Frozen<Chart>, side: Side) -> Seat
     fails JoinError {
+  claim if succeeds {
+    result.pair == name and result.side == side and @is_seated(result)
+  }
+
   if @pairings.has(name) { fail JoinError.taken }
   @last_seat_id += 1
   seat = Seat { id: @last_seat_id, pair: name, side }
@@ -152,6 +156,12 @@ pub fn Hub.hear(edit self, edit tx: Tx, seat: Seat, line: [u8]) {
     side == seat.side and heard == line and last Pair.overdue returned none
   }
 
+  // A line that's refused stops the pair. It stops for no other reason than these.
+  claim if Pair.hear failed _ { not @is_seated(seat) }
+  claim before Hub.stop(hub, _, _, verdict, _) {
+    Pair.overdue returned some(verdict) or hub.is_caused_by_line(verdict, seat)
+  }
+
   // No other pair is changed, or told anything.
   claim @has_same_pairs_but(old self, seat.pair)
   claim if (old self).pairing_of(seat) is some(was) { @has_only_told(old self, was.seats) }
@@ -189,6 +199,8 @@ pub fn Hub.hear(edit self, edit tx: Tx, seat: Seat, line: [u8]) {
 fn Hub.relay(edit self, edit tx: Tx, seat: Seat, line: [u8]) {
   proved require @is_paired(seat)
 
+  claim before Hub.stop(hub, _, _, verdict, _) { hub.is_caused_by_line(verdict, seat) }
+  claim if Pair.hear failed _ { not @is_seated(seat) }
   claim (Pair.hear returned some(_)) == (old self).would_pass(seat, line)
   claim every Pair.hear(_, _, _) returned heard {
     if heard is some(entry) { @has_forwarded(old self, seat, line, entry) }
@@ -241,6 +253,8 @@ fn receipt(entry: Entry) -> Text {
 
 // Gives up a seat, and stops its pair with `verdict`. A second call does nothing.
 pub fn Hub.withdraw(edit self, edit tx: Tx, seat: Seat, verdict: Verdict) {
+  claim not @is_seated(seat)
+
   @check_clock(edit tx, seat)
   if @is_waiting(seat) { @waiters.remove(seat.pair) }
   if @is_paired(seat) { @stop(edit tx, seat.pair, verdict) }
@@ -401,8 +415,17 @@ spec fn Hub.pairing_of(self, seat: Seat) -> Pairing? {
 spec fn Hub.would_pass(self, seat: Seat, line: [u8]) -> Bool {
   @pairing_of(seat) is some(pairing)
     and pairing.pair.would_pass(seat.side, line)
-    and @outboxes.get(seat.id) is some(outbox)
-    and outbox.size() < max_unsent_lines
+    and @has_room(seat)
+}
+
+spec fn Hub.is_caused_by_line(self, verdict: Verdict, seat: Seat) -> Bool {
+  Pair.hear failed verdict
+    or (verdict == :backlog(seat.side) and not @has_room(seat))
+    or (verdict == :finished and @pairing_of(seat) is some(pairing) and pairing.pair.is_at_an_end())
+}
+
+spec fn Hub.has_room(self, seat: Seat) -> Bool {
+  @outboxes.get(seat.id) is some(outbox) and outbox.size() < max_unsent_lines
 }
 
 spec fn Hub.is_retired(self, id: Int) -> Bool {

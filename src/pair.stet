@@ -21,13 +21,18 @@ fn Pair.age(self) -> Duration { Clock.monotonic() - @started }
 
 pub fn Pair.deadline(self) -> MonotonicTime? { @started + (try @referee.deadline()) }
 
-pub fn Pair.overdue(self) -> Verdict? { @referee.overdue(@age()) }
+pub fn Pair.overdue(self) -> Verdict? {
+  claim any Referee.overdue(_, now) returned verdict { verdict == result and @is_age(now) }
+
+  @referee.overdue(@age())
+}
 
 // Judges a line from `side`, and returns what there is to forward.
 pub fn Pair.hear(edit self, side: Side, line: [u8]) -> Entry? fails Verdict {
   // There's something to forward exactly when the line is a message that this side may send.
   claim (succeeds and result is not none) == (old self).would_pass(side, line)
   claim if fails Verdict(verdict) { verdict.blamed() != side.other() }
+  claim before Referee.accept(_, _, _, _, now) { (old self).is_age(now) }
 
   // It's that message, from that side, and it has the side's next number.
   claim if succeeds and result is some(entry) {
@@ -40,6 +45,13 @@ pub fn Pair.hear(edit self, side: Side, line: [u8]) -> Entry? fails Verdict {
     @sent_by(side) == (old self).sent_by(side) + Int(result is not none)
       and @sent_by(side.other()) == (old self).sent_by(side.other())
   }
+
+  // A confirmation is refused only if its count is impossible.
+  claim if protocol.parse(line) is some(:seen(count)) {
+    succeeds == (old @referee).could_have_seen(side, count)
+  }
+
+  claim (fails :garbled(_)) == (protocol.parse(line) is none)
 
   // The record gets each message that's forwarded, once, and no others.
   claim Exchange.record.calls.size == Int(succeeds and result is not none)
@@ -68,10 +80,19 @@ fn Pair.accept(edit self, side: Side, message: Message) -> Entry {
   entry
 }
 
+// This is the time since the pair started, by a clock that nobody can set.
+spec fn Pair.is_age(self, age: Duration) -> Bool {
+  last Clock.monotonic returned now and age == now - @started
+}
+
 pub spec fn Pair.would_pass(self, side: Side, line: [u8]) -> Bool {
   protocol.parse(line) is some(:say(message))
     and @referee.is_harmless(side, message.seen, message.word)
     and @referee.has_room_for(side.other())
+}
+
+pub spec fn Pair.is_at_an_end(self) -> Bool {
+  @referee.chart.states.get(@referee.position.state) is some(state) and state.is_end
 }
 
 // Returns how many of this side's messages have been forwarded.

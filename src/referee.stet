@@ -214,7 +214,7 @@ spec fn after(chart: Chart, from: Position, side: Side, words: [Text]) -> Positi
   chart.step(try after(chart, from, side, words[..words.size - 1]), side, last)
 }
 
-spec fn Referee.could_have_seen(self, side: Side, seen: Int) -> Bool {
+pub spec fn Referee.could_have_seen(self, side: Side, seen: Int) -> Bool {
   0 <= seen - @views.of(side).seen <= @views.of(side).unseen.size
 }
 
