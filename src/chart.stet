@@ -154,10 +154,16 @@ pub fn Chart.add_state(edit self, name: Str, is_end: Bool = false) {
 pub fn Chart.add_move(edit self, state: Size, move: Move) fails Ambiguity {
   proved require move.stays_within(@counters)
 
+  claim if succeeds { @states[state].moves == (old @states)[state].moves + [move] }
+
   @states[state].add_move(move)
 }
 
 pub fn Chart.add_limit(edit self, state: Size, limit: Limit) fails Ambiguity {
+  claim if succeeds {
+    @states[state].limits == (old @states)[state].limits + [limit]
+  }
+
   @states[state].add_limit(limit)
 }
 

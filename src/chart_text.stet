@@ -18,6 +18,9 @@ data Line { number: Int, words: List<Text> }
 fn Line.refusal(self, why: Str) -> Refusal { Refusal { line: @number, why } }
 
 pub fn parse(text: Str) -> Chart fails Refusal {
+  // An ambiguous line refuses the whole chart, and is never just left out.
+  claim if succeeds { Chart.add_move never failed and Chart.add_limit never failed }
+
   var lines = List<Line>()
   for index, line in text.lines() {
     words: List<Text> = line.cut('#').0.words().map(word => copy word)

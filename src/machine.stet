@@ -5,7 +5,7 @@ import tasks
 import server/config
 import server/listener { Connection, EndReason }
 import ./chart { Chart, Side }
-import ./hub { Seat, Shared }
+import ./hub { Hub, Seat, Shared }
 import ./protocol { max_line_size }
 import ./verdict { Verdict }
 
@@ -19,6 +19,14 @@ fn leave(seat: Seat) {
 }
 
 pub fn serve(edit connection: Connection, pair: Str, chart: Frozen<Chart>, side: Side) {
+  // A machine joins as the side that it was given, and speaks and listens only from that seat.
+  claim before Hub.join(_, _, name, joined, as_side) {
+    name == pair and identical(joined, chart) and as_side == side
+  }
+
+  claim before read_input(_, reader) { Hub.join returned reader }
+  claim before write_output(_, writer) { Hub.join returned writer }
+
   connection.flush()  // Earlier replies have to go out before write_output takes over.
   if not config.has_memory_for_growth() { fail EndReason.full }
   seat = shared_state.change(Shared, (hub, tx) => hub.join(edit tx, pair, chart, side)) catch e {
@@ -45,6 +53,10 @@ pub fn serve(edit connection: Connection, pair: Str, chart: Frozen<Chart>, side:
 }
 
 fn read_input(edit connection: Connection, seat: Seat) {
+  claim before Hub.hear(_, _, sender, line) {
+    sender == seat and last Connection.read_line_or returned some(line)
+  }
+
   while is_seated(seat) {
     connection.mark_idle()
     input = connection.read_line_or(
@@ -66,6 +78,10 @@ fn read_input(edit connection: Connection, seat: Seat) {
 }
 
 fn write_output(socket: net.ConnId, seat: Seat) {
+  claim before Connection.send(_, bytes) {
+    last Hub.take_output(_, receiver) returned output and receiver == seat and bytes == output.text
+  }
+
   // This only writes, so the listener's checks on what a client sends still apply.
   var connection = listener.wrap_outgoing(socket, write_timeout)
   while seat.news()

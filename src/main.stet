@@ -9,6 +9,7 @@ import ./chart { Chart }
 import ./chart_text
 import ./engineer
 import ./hub { Shared }
+import ./machine
 import ./referee
 import ./talk
 
@@ -16,6 +17,11 @@ import ./talk
 claim before hub.Hub.forward(_, _, _, entry) inside hub.Hub.hear {
   last referee.Referee.accept(_, entry.side, entry.message.seen, entry.message.word, _) returned _
 }
+
+// A line gets to the hub, and leaves it, only by the functions that tie a seat to a connection.
+claim never uses hub.Hub.hear except [machine.read_input]
+claim never uses hub.Hub.take_output except [machine.write_output]
+claim never uses machine.serve except [talk.handle_connection]
 
 // Relays two machines' messages, and checks them against a chart.
 // TOKENS lists who may sign in, as in conveyor:TOKEN,robot:TOKEN,engineer:TOKEN.
@@ -50,6 +56,9 @@ fn load_charts(files: [cli.File]) -> List<Frozen<Chart>> {
 }
 
 fn main() {
+  // The relay doesn't listen unless every chart was accepted.
+  claim before listener.serve { load_charts returned _ and chart_text.parse never failed }
+
   Options { chart_files, listen } = cli.read<Options>("referee")
   charts = load_charts(chart_files)
   address = listen else {

@@ -21,6 +21,15 @@ pub fn handle_connection(
   tokens: config.Tokens,
   charts: [Frozen<Chart>],
 ) {
+  // A caller speaks only for the side that its token names, and only the engineer's asks questions.
+  claim before machine.serve(_, _, chart, side) {
+    last auth_throttle.verify_token_text returned :valid(name) and chart.sides.of(side) == name
+  }
+
+  claim before engineer.answer(_) {
+    last auth_throttle.verify_token_text returned :valid(name) and name == "engineer"
+  }
+
   greeting = read_command(edit connection)
   ["hello", token] =
     greeting.words().list() else return connection.send("error expected: hello TOKEN\n")
