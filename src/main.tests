@@ -23,8 +23,8 @@ const gate = """
 fn with_relay(scenario: fn()) {
   scenarios.run(
     main,
-    settings: [tokens, "--listen", "127.0.0.1:8090", "palletizer.chart", "gate.chart"],
-    files: [("palletizer.chart", palletizer), ("gate.chart", gate.bytes)],
+    settings: [tokens, "--listen", "127.0.0.1:8090", "palletizer", "gate", "belt"],
+    files: [("palletizer", palletizer), ("gate", gate.bytes), ("belt", belt.bytes)],
     scenario,
   )
 }
@@ -359,5 +359,239 @@ test "a waiting machine is told of a shutdown" with scenarios {
     expect join("robot", "robot") == "waiting\n"
     send_sigterm()
     expect receive("robot") == "error the relay is shutting down\n"
+  })
+}
+
+const belt = """
+  chart belt
+  sides conveyor robot
+  counter cases from 0 to 2
+  state running
+    robot owes within 1h if cases > 0
+    conveyor says put -> running with cases += 1
+    conveyor says clear -> running with cases = 0
+    conveyor says beat
+    robot says pick -> running with cases -= 1
+    robot says busy -> running
+    robot says halt -> halted with cases = 0
+    robot says beat
+  state halted
+    conveyor owes within 1h
+    conveyor says go -> running
+    conveyor says bye -> closed
+    conveyor says put
+    conveyor says beat
+    robot says beat
+  end closed
+    robot says beat
+  """
+
+// This model has the belt's rules written out by hand, and shares no code with the relay.
+// `is_fresh` says that the last word restarted the clock.
+data Belt { state: Text = "running", cases: Int = 0, is_fresh: Bool = false }
+
+// Returns none for an illegal history.
+fn run_belt(history: [Text]) -> Belt? {
+  var now = Belt {}
+  for word in history {
+    now = match (now.state[..], word[..]) {
+      ("running", "put") if now.cases < 2 => Belt { cases: now.cases + 1, is_fresh: true }
+      ("running", "pick") if now.cases > 0 => Belt { cases: now.cases - 1, is_fresh: true }
+      ("running", "busy") => Belt { ..now, is_fresh: true }
+      ("running", "clear") | ("halted", "go") => Belt { is_fresh: true }
+      ("running", "halt") => Belt { state: "halted", is_fresh: true }
+      ("halted", "bye") => Belt { state: "closed", is_fresh: true }
+      ("halted", "put") | (_, "beat") => Belt { ..now, is_fresh: false }
+      else => return none
+    }
+  }
+
+  now
+}
+
+table Role | words: List<Text> {
+  conveyor | ["put", "clear", "go", "beat", "bye"]
+  robot    | ["pick", "busy", "halt", "beat"]
+}
+
+// A controller remembers all that it has sent and read. It has yet to read its `inbox`, and `due`
+// is what the relay should write to it next.
+data Controller {
+  history: List<Text> = [],
+  inbox: List<Text> = [],
+  seen: Int = 0,
+  sent: Int = 0,
+  due: Text = "",
+}
+
+data ModelPair {
+  name: Text,
+  controllers: [Controller; 2] = [Controller {}, Controller {}],
+  quiet_for: Duration = 0s,
+  stop: Text? = none,
+}
+
+fn ModelPair.start(name: Str) -> ModelPair {
+  expect join("{name} conveyor", "conveyor", "{name} belt") == "waiting\n"
+  expect join("{name} robot", "robot", "{name} belt") == "start running cases=0\n"
+  expect receive("{name} conveyor") == "start running cases=0\n"
+  ModelPair { name }
+}
+
+// Returns the line that says `word`.
+fn ModelPair.say(edit self, role: Role, word: Str) -> Text {
+  var sender = @controllers[Int(role)], receiver = @controllers[1 - Int(role)]
+  sender.history.push(word)
+  receiver.inbox.push(word)
+  sender.sent += 1
+  body = "{sender.seen} {word} {@name} {role.name} {sender.sent}"
+
+  if run_belt(sender.history) is none {
+    @stop = "illegal blame {role.name}"
+  } else if run_belt(sender.history + sender.inbox) is some(ours)
+      and run_belt(receiver.history + receiver.inbox) is some(theirs)
+      and (ours.state, ours.cases) == (theirs.state, theirs.cases) {
+    crossing = if sender.inbox.is_empty() { "" } else { " crossed {sender.inbox.size}" }
+    sender.due.add("ok {sender.sent}{crossing}\n")
+    receiver.due.add("msg {sender.sent} {body}\n")
+    if theirs.is_fresh { @quiet_for = 0s }
+    if theirs.state == "closed" { @stop = "finished" }
+  } else {
+    @stop = "collision"
+  }
+
+  @controllers[Int(role)] = sender
+  @controllers[1 - Int(role)] = receiver
+  "say {body}\n"
+}
+
+fn ModelPair.pass_time(edit self, time: Duration) {
+  @quiet_for += time
+  if @quiet_for < 1h { return }
+  now = run_belt(@controllers[0].history + @controllers[0].inbox) else panic("it was all legal")
+  if now.state == "halted" { @stop = "timeout blame conveyor" }
+  if now.cases > 0 { @stop = "timeout blame robot" }
+}
+
+// Expects each machine to get just what's due, and then the same report if the pair has stopped.
+fn ModelPair.check(edit self) {
+  var endings = List<Text>()
+  for role in Role.all {
+    reply = write_bytes("{@name} {role.name}", "", 100ms)
+    text = reply.bytes().utf8_lossy()
+    due = replace(edit @controllers[Int(role)].due, "")
+    expect text.first_bytes(due.size) == due and reply.is_closed() == (@stop is not none)
+    endings.push(text[due.size..])
+  }
+
+  expect endings[0] == endings[1]
+  if @stop is some(verdict) {
+    lines = endings[0].lines()
+    expect lines[0] == "stop {verdict}" and lines.find("end") == lines.size - 1
+    expect lines[1].starts_with("pair {@name} chart belt ")
+    for role in Role.all { close("{@name} {role.name}") }
+    self = ModelPair.start(copy @name)
+  } else {
+    expect endings[0] == ""
+  }
+}
+
+type Line = north | south
+
+// `says` picks a word that's legal for its sender, and `blurts` picks any of that side's words.
+type Event =
+  | says(Line, Role, u8)
+  | blurts(Line, Role, u8)
+  | reads(Line, Role, confirms: Bool)
+  | lull
+
+fn play(events: [Event]) {
+  var pairs = Line.all.map(line => ModelPair.start(line.name))
+  for event in events {
+    match event {
+      :says(line, role, choice) | :blurts(line, role, choice) => {
+        edit pair = pairs[Int(line)]
+        history = pair.controllers[Int(role)].history
+        words =
+          role.words.filter(word => event is :blurts(..) or run_belt(history + [word]) is not none)
+        text = pair.say(role, words[Int(choice) % words.size])
+        _ = write_bytes("{line.name} {role.name}", text, 0s)
+      }
+      :reads(line, role, confirms) => {
+        edit reader = pairs[Int(line)].controllers[Int(role)]
+        if reader.inbox.is_empty() { continue }
+        reader.history.push(reader.inbox.remove(0))
+        reader.seen += 1
+        if confirms {
+          _ = write_bytes("{line.name} {role.name}", "seen {reader.seen}\n", 0s)
+        }
+      }
+      // The other events take a second or so, which never adds up to the rest of the hour.
+      :lull => {
+        wait(40m)
+        for edit pair in pairs { pair.pass_time(40m) }
+      }
+    }
+
+    wait(10ms)
+    for edit pair in pairs { pair.check() }
+  }
+}
+
+type Events = List<Event> where it.size <= 60
+
+test "two pairs get just the lines that a model gives them" (events: Events) with scenarios {
+  with_relay(() => play(events))
+}
+
+test "the model agrees on each way of crossing and stopping" with scenarios {
+  (put, clear, bye): (u8, u8, u8) = (0, 1, 4)
+  (pick, busy, halt): (u8, u8, u8) = (0, 1, 2)
+  conveyor_reads = Event.reads(:north, :conveyor, true)
+  robot_reads = Event.reads(:north, :robot, false)
+  with_relay(() => play([
+    // A `busy` restarts the clock, and a `put` that crossed a `halt` doesn't.
+    :blurts(:north, :conveyor, put),
+    :lull,
+    :blurts(:north, :robot, busy),
+    :lull,
+    :blurts(:north, :robot, halt),
+    :lull,
+    :blurts(:north, :conveyor, put),
+    :lull,
+    // A `clear` collides with a `pick`, while the other pair breaks the chart.
+    :blurts(:north, :conveyor, put),
+    robot_reads,
+    :blurts(:south, :robot, pick),
+    :blurts(:north, :conveyor, clear),
+    :blurts(:north, :robot, pick),
+    :blurts(:north, :robot, halt),
+    conveyor_reads,
+    :blurts(:north, :conveyor, bye),
+  ]))
+}
+
+test "four machines that talk at once each get their partner's messages, once and in order"
+    with scenarios {
+  with_relay(() => {
+    for line in Line.all { _ = ModelPair.start(line.name) }
+    names = ["north conveyor", "north robot", "south conveyor", "south robot"]
+    replies = simulate(only: [], () => tasks.map(names, name => {
+      var text = ""
+      for burst in 0..3 {
+        text.add(
+          send(name, "say 0 beat {name} {2 * burst + 1}\nsay 0 beat {name} {2 * burst + 2}\n")
+        )
+      }
+
+      text
+    }))
+
+    for index, name in names {
+      lines = (replies[index] + receive(name)).lines()
+      expect lines.size == 12
+      expect lines.filter(line => line.starts_with("msg ")).map(line => copy line)
+        == [1, 2, 3, 4, 5, 6].map(number => "msg {number} 0 beat {names[index ^ 1]} {number}")
+    }
   })
 }
