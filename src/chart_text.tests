@@ -94,6 +94,8 @@ test "a mistake in a state is refused with its line" {
   for (body, why) in [
     ("a sez x", "expected `SIDE says WORD` or `SIDE owes within TIME`"),
     ("a owes within 5", "expected a time like 500ms or 2s, and not `5`"),
+    ("a owes within 320255974h", "expected a time like 500ms or 2s, and not `320255974h`"),
+    ("a owes within 2000000000h", "expected a time like 500ms or 2s, and not `2000000000h`"),
     ("a owes within 0s", "a time limit has to be more than 0"),
     (
       "a owes within 1s\na says x\nb says x -> s",
@@ -129,6 +131,8 @@ test "a mistake in the outline is refused" {
   counter = "counter n from 0 to 1\n"
   for (text, why) in [
     ("", "a chart begins with `chart NAME` and `sides NAME NAME`"),
+    ("chart\nsides a b", "a chart begins with `chart NAME` and `sides NAME NAME`"),
+    ("chart c\nsides a", "a chart begins with `chart NAME` and `sides NAME NAME`"),
     ("chart c\nsides a a", "line 2: the two sides need different names"),
     (sides, "a chart has to start with a state that isn't an end"),
     (sides + "end e", "a chart has to start with a state that isn't an end"),

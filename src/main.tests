@@ -595,3 +595,94 @@ test "four machines that talk at once each get their partner's messages, once an
     }
   })
 }
+
+test "a machine that takes nothing for a minute is disconnected, and blamed" with scenarios {
+  with_relay(() => {
+    pair_up()
+    for _ in 0..6 {
+      _ = send("conveyor", "say 0 status {"x".repeat(1000)}\n".repeat(50))
+    }
+
+    wait(55s)
+    expect receive("conveyor") == ""
+    wait(10s)
+    expect receive("conveyor").starts_with("stop disconnected blame robot\n")
+  })
+}
+
+fn with_chart(body: Str, scenario: fn()) {
+  chart = "chart c\nsides conveyor robot\n{body}"
+  settings: List<Text> = [tokens, "--listen", "127.0.0.1:8090", "c"]
+  scenarios.run(main, settings: settings, files: [("c", chart.bytes)], () => {
+    pair_up("c")
+    scenario()
+  })
+}
+
+const one_shot = """
+  counter n from 0 to 1
+  state s
+    robot owes within 1s
+    robot says up -> s with n += 1
+  """
+
+test "a report blames nobody when the chart left the side that owed no move" with scenarios {
+  with_chart(one_shot, () => {
+    expect send("robot", "say 0 up\n") == "ok 1\n"
+    _ = receive("conveyor")
+    wait(1s)
+    expect expect_stop("robot", "", "stuck")[0]
+      == "why T robot owed a move in s n=1, where the chart gives it none"
+  })
+}
+
+test "a report says so when the sender could have said nothing" with scenarios {
+  with_chart(one_shot, () => {
+    expect expect_stop("conveyor", "say 0 up\n", "illegal blame conveyor")[0]
+      == "why T by what it had seen, conveyor was in s n=0, where it may say nothing"
+  })
+}
+
+test "a limit far in the future doesn't run out" with scenarios {
+  hours = each(100_000, 1_000_000, 2_000_000, 320_255_973)  // A chart can't give more.
+  with_chart("state s\nrobot owes within {hours}h\nrobot says up -> s\n", () => {
+    wait(8h)
+    expect send("robot", "say 0 up\n") == "ok 1\n"
+    wait(8h)
+    expect send("robot", "say 0 up\n") == "ok 2\n"
+  })
+}
+
+test "a pair's clock starts when its second machine joins" with scenarios {
+  with_relay(() => {
+    expect join("robot", "robot", "line-1 gate") == "waiting\n"
+    wait(8h)
+    expect join("conveyor", "conveyor", "line-1 gate") == "start free\n"
+    expect receive("robot") == "start free\n"
+    lines = send("robot", "say 0 done\n").lines().map(line => copy line)
+    expect lines[2].starts_with("why 0.")
+  })
+}
+
+test "a stop is logged, line for line" with scenarios {
+  with_relay(() => {
+    pair_up()
+    since = checkpoint()
+    report = send("robot", "say 0 picked\n")
+    expect report.lines().size == 5
+    for line in report.lines()[..4] { expect since.was_logged(line) }
+  })
+}
+
+test "a connection is closed after a minute's silence, or an engineer's after an hour's"
+    with scenarios {
+  (greeting, limit) =
+    each(("", 1m), ("hello robot-token-for-tests\n", 1m), ("hello engineer-token-for-tests\n", 1h))
+  with_relay(() => {
+    _ = send("a", greeting)
+    wait(limit - 5s)
+    expect not write_bytes("a", "", 100ms).is_closed()
+    wait(10s)
+    expect write_bytes("a", "", 100ms).is_closed()
+  })
+}
