@@ -272,6 +272,18 @@ test "a garbled line can't forge a line of its report" with scenarios {
   })
 }
 
+test "a machine that signs in again doesn't give its token away in the report" with scenarios {
+  greeting = each("hello ", " hello  ", "hello\t")
+  with_relay(() => {
+    since = checkpoint()
+    pair_up()
+    lines = expect_stop("robot", "{greeting}robot-token-for-tests\n", "garbled blame robot")
+    expect lines[1..] == ["refused T hello <hidden>"]
+    expect not send("eve", "hello engineer-token-for-tests\nreport 1\n").contains("token-for-tests")
+    expect not since.was_logged("token-for-tests")
+  })
+}
+
 test "heartbeats don't push the cause of a timeout out of its report" with scenarios {
   with_relay(() => {
     pair_up()

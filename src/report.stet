@@ -58,7 +58,7 @@ pub fn explain(stop: Stop, referee: Referee, exchange: Exchange) -> List<Text> {
   var lines: List<Text> = ["why {seconds(stop.at)} {reason(stop.verdict, referee)}"]
   if exchange.omitted > 0 { lines.push("omitted {exchange.omitted}") }
   for entry in exchange.entries { lines.push(entry.describe(referee.chart.value)) }
-  if stop.refused is some(line) { lines.push("refused {seconds(stop.at)}: {printable(line)}") }
+  if stop.refused is some(line) { lines.push("refused {seconds(stop.at)}: {shown(line)}") }
   lines
 }
 
@@ -102,6 +102,12 @@ fn reason(verdict: Verdict, referee: Referee) -> Text {
 }
 
 fn seconds(at: Duration) -> Text { "{at.seconds()}.{(at.ms() % 1000).zero_pad(3)}s" }
+
+// A controller that restarts may sign in again on the same connection. The other supplier reads the
+// report, and could speak for this side if it had the token.
+fn shown(line: [u8]) -> Text {
+  if line.words().first() == "hello" { "hello <hidden>" } else { printable(line) }
+}
 
 fn printable(line: [u8]) -> Text {
   var text = ""
