@@ -90,6 +90,23 @@ test "a move applies when its test holds and its change stays in range, and does
   }
 }
 
+test "every test in a condition has to hold, even two of one counter" {
+  first = each("<", "<=", "==", ">=", ">")
+  second = each("<", "<=", "==", ">=", ">")
+  for (x, y) in [(1, 1), (1, 2), (2, 1)] {
+    legal = [0, 1, 2, 3].filter(n => compares(n, first, x) and compares(n, second, y))
+    text = header + "a says x if n {first} {x} and n {second} {y}"
+    if legal.is_empty() {
+      expect verdict_on(text) == "line 5: n can never meet this condition"
+    } else {
+      chart = parse(text)
+      expect legal == [0, 1, 2, 3].filter(
+        n => chart.step(Position { state: 0, values: [n] }, :first, "x") is not none
+      )
+    }
+  }
+}
+
 test "a mistake in a state is refused with its line" {
   for (body, why) in [
     ("a sez x", "expected `SIDE says WORD` or `SIDE owes within TIME`"),

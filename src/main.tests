@@ -254,6 +254,17 @@ test "a report shows the exchange, and the view in which the sender was judged" 
   })
 }
 
+test "a collision's report shows where each order of the messages led" with scenarios {
+  with_relay(() => {
+    pair_up("gate")
+    _ = send("conveyor", "say 0 mine\n")
+    _ = receive("robot")
+    expect expect_stop("robot", "say 0 mine\n", "collision")[0]
+      == "why T robot spoke legally in free, but crossed 1 that led to taken, "
+        + "and the chart doesn't reconcile the two orders"
+  })
+}
+
 test "a miscount's report gives the counts that were possible" with scenarios {
   with_relay(() => {
     pair_up()
@@ -652,6 +663,14 @@ test "a report says so when the sender could have said nothing" with scenarios {
   with_chart(one_shot, () => {
     expect expect_stop("conveyor", "say 0 up\n", "illegal blame conveyor")[0]
       == "why T by what it had seen, conveyor was in s n=0, where it may say nothing"
+  })
+}
+
+test "the timer fires at the deadline, to the millisecond" with scenarios {
+  with_chart("state s\nrobot owes within 1050ms\nrobot says up -> s\n", () => {
+    wait(5s)
+    expect receive("conveyor").lines()[2]
+      == "why 1.050s robot owed a move in s, within 1.05s of 0.000s"
   })
 }
 

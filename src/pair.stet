@@ -19,7 +19,13 @@ pub fn Pair.new(name: Str, chart: Frozen<Chart>) -> Pair {
 
 fn Pair.age(self) -> Duration { Clock.monotonic() - @started }
 
-pub fn Pair.deadline(self) -> MonotonicTime? { @started + (try @referee.deadline()) }
+pub fn Pair.deadline(self) -> MonotonicTime? {
+  claim any Referee.deadline(_) returned due {
+    if due is some(age) { result == @started + age } else { result is none }
+  }
+
+  @started + (try @referee.deadline())
+}
 
 pub fn Pair.overdue(self) -> Verdict? {
   claim any Referee.overdue(_, now) returned verdict { verdict == result and @is_age(now) }
