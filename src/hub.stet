@@ -255,6 +255,13 @@ fn receipt(entry: Entry) -> Text {
 pub fn Hub.withdraw(edit self, edit tx: Tx, seat: Seat, verdict: Verdict) {
   claim not @is_seated(seat)
 
+  // A seat that isn't paired costs no other machine its place, even one with the same pair's name.
+  claim if not (old self).is_paired(seat) {
+    every other: Seat {
+      other == seat or @is_seated(other) == (old self).is_seated(other)
+    }
+  }
+
   @check_clock(edit tx, seat)
   if @is_waiting(seat) { @waiters.remove(seat.pair) }
   if @is_paired(seat) { @stop(edit tx, seat.pair, verdict) }
@@ -264,6 +271,8 @@ pub fn Hub.withdraw(edit self, edit tx: Tx, seat: Seat, verdict: Verdict) {
 // Forgets a seat whose connection is over. If its pair is still running, the relay itself ended
 // the connection, so neither machine is blamed.
 pub fn Hub.leave(edit self, edit tx: Tx, seat: Seat) {
+  claim not @is_seated(seat) and not @outboxes.has(seat.id)
+
   @withdraw(edit tx, seat, :interrupted)
   @outboxes.remove(seat.id)
 }
@@ -278,10 +287,6 @@ fn Hub.stop(edit self, edit tx: Tx, name: Str, verdict: Verdict, refused: [u8]? 
 
   claim if (old @pairings).get(name) is some(was) {
     @is_retired(was.seats.first.id) and @is_retired(was.seats.second.id)
-  }
-
-  claim every seat: Seat {
-    @is_seated(seat) == ((old self).is_seated(seat) and seat.pair != name)
   }
 
   Pairing { seats, pair } = copy @pairings.at(name)
@@ -374,6 +379,9 @@ spec fn Hub.has_told(self, was: Hub, seat: Seat, lines: [Text]) -> Bool {
 spec fn Hub.has_stopped(self, was: Hub, name: Str) -> Bool {
   was.pairings.get(name) is some(pairing)
     and not @pairings.has(name)
+    and every seat: Seat {
+      @is_seated(seat) == (was.is_seated(seat) and seat.pair != name)
+    }
     and @has_same_pairs_but(was, name)
     and @has_only_told(was, pairing.seats)
     and @has_forwarded_nothing(was, pairing.seats)

@@ -35,10 +35,28 @@ test "a stopped pair's connections can't touch the next pair with its name" {
   expect not hub.has_output(conveyor) and not hub.has_output(robot)
 }
 
+test "a stopped pair's connections can't unseat a machine that waits with its name" {
+  var hub = Hub {}, tx = Tx.for_test()
+  (old_conveyor, old_robot) = hub.pair_up(edit tx)
+  hub.leave(edit tx, old_robot)
+  chart = Frozen.of(chart_text.parse(palletizer.utf8_lossy()))
+  conveyor = hub.join(edit tx, "line-1", chart, :first)
+  hub.hear(edit tx, old_conveyor, "say 0 offer")
+  hub.leave(edit tx, old_conveyor)
+  expect hub.take_output(conveyor) == Output { text: "waiting\n", is_last: false }
+}
+
+test "a connection that the relay itself ends blames nobody" {
+  var hub = Hub {}, tx = Tx.for_test()
+  (conveyor, robot) = hub.pair_up(edit tx)
+  hub.leave(edit tx, robot)
+  expect hub.take_output(conveyor).text.starts_with("stop interrupted\n")
+}
+
 test "a machine that talks without reading can't fill the relay's memory" {
   var hub = Hub {}, tx = Tx.for_test()
   (conveyor, robot) = hub.pair_up(edit tx)
-  for number in 1..=max_unsent_lines {
+  for number in 1..=20_000 {
     hub.hear(edit tx, conveyor, "say 0 status")
     expect hub.take_output(robot).text == "msg {number} 0 status\n"
     hub.hear(edit tx, robot, "seen {number}")

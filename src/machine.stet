@@ -117,6 +117,10 @@ fn withdraw(seat: Seat, reason: EndReason) {
 }
 
 fn verdict_for(reason: EndReason, side: Side) -> Verdict {
+  // The other machine is never blamed, and nor is this one if the relay ended the connection.
+  claim result.blamed() != side.other()
+  claim if reason is :full | :draining | :stopped(_) { result.blamed() is none }
+
   if listener.is_draining() { return :interrupted }
   match reason {
     :too_long => :garbled(side)

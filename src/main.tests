@@ -186,6 +186,15 @@ test "a machine that leaves or speaks while it waits frees its side" with scenar
   })
 }
 
+test "a waiting machine that sends an overlong line is told so at once" with scenarios {
+  with_relay(() => {
+    expect join("a", "robot") == "waiting\n"
+    reply = write_bytes("a", "x".repeat(2000), 100ms)
+    expect reply.bytes() == "error the line is too long\n" and reply.is_closed()
+    pair_up()
+  })
+}
+
 test "a lost connection or an overlong line stops the pair, which can dial in again"
     with scenarios {
   with_relay(() => {
