@@ -4,6 +4,7 @@
 - **Who is to blame when two legal messages cross and disagree?** The spec names only harmless crossings. Here the pair stops and nobody is blamed, since the fault is the chart's. Such a chart isn't refused as ambiguous.
 - **Does a time limit include the network?** Here it does. It's measured as the relay reads each line, so a slow network or a stalled relay counts against the side that owes. It runs whether or not the side that owes has confirmed the message that started it. Otherwise a side could escape every limit by keeping silent.
 - **Can a machine's count be trusted?** The relay refuses an impossible one, but can't tell that a machine had really read more than it says. Such a machine could pass a violation off as a collision. Its message still isn't forwarded, and the report's times show how old the crossed messages were.
+- **May a report quote an illegal message to the other machine?** The spec says that such a message never reaches it, and also that the exchange is shown. Here it's never forwarded as a `msg`, but both machines get it, with its data, in the report's `refused` line.
 - **Should charts load while the relay runs, and reports survive a restart?** Here charts are files that are read at startup, so a new one needs a restart, which stops every pair. Reports outlive the process only in its log.
 
 ## Rules that must always hold
@@ -16,7 +17,7 @@
 
 ## Other rules
 - A message that arrives exactly at its deadline is late. A deadline that has passed comes before any other reason to stop.
-- Either side's transition restarts the clock, even one that leads back to the same state.
+- Either side's transition restarts the clock, even one that leads back to the same state. A message that crossed others counts as what it is where its receiver reads it. So an offer that a fault has made void doesn't restart the clock, and a remark that has become a transition does.
 - Ambiguity is judged over the counters' whole ranges, including values that no conversation could reach.
 - A name has only ASCII letters, digits, `_` and `-`, and its case matters. No side may be named `engineer`. A chart's numbers are within a billion of 0.
 - A chart is also refused for a move that can never apply, a state with no moves, or a time limit whose side never has a transition to meet it.

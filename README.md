@@ -90,11 +90,43 @@ A refused request gets `error …`. A stop begins with `stop KIND [blame SIDE]`,
 
 ## What's proved
 
-- No state holds two moves, or two time limits, that could apply at once. A move or a limit is called ambiguous only if it does overlap another.
-- The referee calls a message illegal exactly when the chart forbids it after what its sender had sent and seen. It never blames the receiver for a message.
-- The referee accepts every legal message that crossed nothing or crossed harmlessly, unless the receiver has 10,000 unconfirmed. It accepts no others.
-- A message is handed on for forwarding only after the referee has accepted it.
-- Each accepted message is legal at the point where its receiver reads it. Once both sides have read everything, they agree on the state and the counters.
-- The referee finds a pair overdue exactly when a limit that applies has run out. It blames the side that owed if that side had a transition to make, and never the other.
+**Charts**
+- No state holds two moves, or two time limits, that could apply at once. A move or a limit is called ambiguous only if it does overlap another. One that is refuses its whole chart, and the relay doesn't listen if any chart was refused.
+- A message is legal in a position exactly when a move there has its side and word, and that move's condition holds. It then leads to the move's target, with just the move's changes.
+- No counter ever leaves its range, for the relay or in either side's view.
 
-These take for granted what one condition or one move means, which is only tested. So are reading charts and lines, which moves restart the clock, that the timer fires, that lines reach the right socket in order, that nothing follows a stop, signing in, and the reports. The tests also compare every run of up to eight steps on a small chart with a separate model, and put 1,001 pairs through the built relay, up to 200 at a time.
+These start from the conditions, changes and limits that were read. That they're what the chart's text says is only tested.
+
+**Judging**
+- The referee calls a message illegal exactly when the chart forbids it after what its sender had sent and seen. It never blames the receiver for a message, and blames nobody for a collision.
+- The referee accepts every legal message that crossed nothing or crossed harmlessly, unless the receiver has 10,000 unconfirmed. It accepts no others.
+- Each accepted message is legal at the point where its receiver reads it. Once both sides have read everything, they agree on the state and the counters.
+
+**Time**
+- The referee restarts the clock exactly when it accepts a message that's a transition where its receiver reads it.
+- It finds a pair overdue exactly when a limit that applies has run out. It blames the side that owed if that side had a transition to make, and never the other.
+- A pair's deadline is the first moment at which it's overdue. No line is judged until the pair has been found not to be overdue.
+
+That the timer fires at that deadline is only tested.
+
+**Forwarding.** Each machine has an outbox, which holds the lines that are waiting for its socket.
+- A machine joins as the side that its token names, and a line from its connection is judged only as that side's. Only the engineer's token can ask about pairs and reports.
+- A message is forwarded exactly when the referee accepts it, its pair isn't overdue, and its sender's outbox isn't full. It's put once in the outbox of that pair's other side, with its sender's next number, so the order is kept.
+- A paired machine's outbox gets nothing but those messages, its own receipts and a report. A line from one pair changes no other pair, and adds nothing to its outboxes.
+- A line that the referee refuses stops the pair. A line stops it only for that, a deadline that has passed, a full outbox or an end.
+- At a stop, both outboxes get the same report, and then `end`. Nothing is ever added to either again.
+- A pair's record holds at most 50 transitions and 50 remarks. Each forwarded message is added to it, and only the oldest of a kind is dropped, and counted.
+
+These stop at the outbox. That its lines come out in order and reach the right socket is only tested. So are checking a token, reading a line, the wording of `msg`, `ok` and the reports, which verdicts name someone to blame, and keeping tokens out of reports and the log.
+
+## What's checked at run time
+
+Indexes, sums and the lookups of a pair or an outbox are checked as they run, where the compiler couldn't rule out a mistake. Nothing proves that those checks never fail. If one did, its change would be dropped and its connection would end.
+
+## What's tested
+
+- Every run of up to eight steps on a small chart is compared with a separate model of two machines.
+- Generated runs of two pairs, with crossings, violations and timeouts, go through the whole relay on a simulated network. Each `msg`, `ok` and verdict that a machine gets is compared with a second model. In another test, four machines talk at once.
+- test/run.py puts 1,001 pairs through the built relay, up to 200 at a time, and tries the largest backlog and a chart of 5,000 states.
+
+No test fills the relay's memory or its connections, or makes enough wrong guesses at a token to be told `try later`.
