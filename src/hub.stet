@@ -197,7 +197,7 @@ pub fn Hub.hear(edit self, edit tx: Tx, seat: Seat, line: [u8]) {
 }
 
 fn Hub.relay(edit self, edit tx: Tx, seat: Seat, line: [u8]) {
-  proved require @is_paired(seat)
+  require @is_paired(seat)
 
   claim before Hub.stop(hub, _, _, verdict, _) { hub.is_caused_by_line(verdict, seat) }
   claim if Pair.hear failed _ { not @is_seated(seat) }
@@ -238,6 +238,11 @@ fn Hub.relay(edit self, edit tx: Tx, seat: Seat, line: [u8]) {
 }
 
 fn Hub.forward(edit self, edit tx: Tx, name: Str, entry: Entry) {
+  claim (old @pairings).get(name) is some(pairing)
+    and @has_only_told(old self, pairing.seats)
+    and @has_told(old self, pairing.seats.of(entry.side.other()), [delivery(entry)])
+    and @has_told(old self, pairing.seats.of(entry.side), [receipt(entry)])
+
   seats = copy @pairings.at(name).seats
   @tell(edit tx, seats.of(entry.side.other()), delivery(entry))
   @tell(edit tx, seats.of(entry.side), receipt(entry))
@@ -254,6 +259,7 @@ fn receipt(entry: Entry) -> Text {
 // Gives up a seat, and stops its pair with `verdict`. A second call does nothing.
 pub fn Hub.withdraw(edit self, edit tx: Tx, seat: Seat, verdict: Verdict) {
   claim not @is_seated(seat)
+  claim if (old self).is_paired(seat) { @has_stopped(old self, seat.pair) }
 
   // A seat that isn't paired costs no other machine its place, even one with the same pair's name.
   claim if not (old self).is_paired(seat) {
@@ -278,7 +284,7 @@ pub fn Hub.leave(edit self, edit tx: Tx, seat: Seat) {
 }
 
 fn Hub.stop(edit self, edit tx: Tx, name: Str, verdict: Verdict, refused: [u8]? = none) {
-  proved require @pairings.has(name)
+  require @pairings.has(name)
 
   claim @has_stopped(old self, name)
   claim any Pair.report(_, reported, _) returned lines {

@@ -18,6 +18,9 @@ claim before hub.Hub.forward(_, _, _, entry) inside hub.Hub.hear {
   last referee.Referee.accept(_, entry.side, entry.message.seen, entry.message.word, _) returned _
 }
 
+// The relay doesn't listen unless every chart was accepted.
+claim before listener.serve { load_charts returned _ }
+
 // A line gets to the hub, and leaves it, only by the functions that tie a seat to a connection.
 claim never uses hub.Hub.hear except [machine.read_input]
 claim never uses hub.Hub.take_output except [machine.write_output]
@@ -35,6 +38,8 @@ Options is cli.Cli { chart_files as "CHART" }
 type ChartFiles = List<cli.File> where it.size > 0
 
 fn load_charts(files: [cli.File]) -> List<Frozen<Chart>> {
+  claim if succeeds { chart_text.parse never failed and result.size == files.size }
+
   var charts = List<Frozen<Chart>>()
   for file in files {
     chart = chart_text.parse(io.read_text(file.path())) catch chart_text.Refusal(refusal) {
@@ -56,9 +61,6 @@ fn load_charts(files: [cli.File]) -> List<Frozen<Chart>> {
 }
 
 fn main() {
-  // The relay doesn't listen unless every chart was accepted.
-  claim before listener.serve { load_charts returned _ and chart_text.parse never failed }
-
   Options { chart_files, listen } = cli.read<Options>("referee")
   charts = load_charts(chart_files)
   address = listen else {
