@@ -136,6 +136,7 @@ pub fn Hub.deadline(self, seat: Seat) -> MonotonicTime? {
 // verdict doesn't depend on how promptly a timer fires.
 pub fn Hub.check_clock(edit self, edit tx: Tx, seat: Seat) {
   claim (Pair.overdue called) == (old self).is_paired(seat)
+  claim if not (old self).is_paired(seat) { identical(self, old self) }
   claim if Pair.overdue returned some(_) {
     @has_stopped(old self, seat.pair)
   } else {
