@@ -136,6 +136,16 @@ test "neither a violation nor what follows it reaches the other machine" with sc
   })
 }
 
+test "an illegal message doesn't reach the other machine inside the report" with scenarios {
+  with_relay(() => {
+    pair_up()
+    expect send("robot", "say 0 picked lot 7\n").contains("picked lot 7")
+    report = receive("conveyor")
+    expect report.starts_with("stop illegal blame robot\n")
+    expect not report.contains("picked") and not report.contains("lot 7")
+  })
+}
+
 // Sends both lines at the same time, and returns what the conveyor and the robot then get.
 fn send_together(conveyor: Str, robot: Str) -> List<Text> {
   lines = [("conveyor", conveyor), ("robot", robot)]
