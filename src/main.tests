@@ -146,6 +146,30 @@ test "an illegal message doesn't reach the other machine inside the report" with
   })
 }
 
+test "the other machine learns only the kind of a refused line" (marks: [u32; 2]) with scenarios {
+  (start, verdict) = each(
+    ("say 0 x", "illegal blame robot"),
+    ("say 1 mine ", "illegal blame robot"),
+    ("say 0 mine ", "collision"),
+    ("say 2 mine ", "miscount blame robot"),
+    ("seen 2", "miscount blame robot"),
+    ("say 0 mine \t", "garbled blame robot"),
+    ("", "garbled blame robot"),
+  )
+  with_relay(() => {
+    reports = marks.map(mark => {
+      pair_up("gate")
+      expect send("conveyor", "say 0 mine\n") == "ok 1\n"
+      expect send("robot", "{start}{mark}\n").ends_with("{mark}\nend\n")
+      report = receive("conveyor").lines().map(line => without_times(line))
+      for side in ["conveyor", "robot"] { close(side) }
+      report
+    })
+
+    expect reports[0][0] == "stop {verdict}" and reports[0] == reports[1]
+  })
+}
+
 // Sends both lines at the same time, and returns what the conveyor and the robot then get.
 fn send_together(conveyor: Str, robot: Str) -> List<Text> {
   lines = [("conveyor", conveyor), ("robot", robot)]
