@@ -4,12 +4,11 @@
 - **Who is to blame when two legal messages cross and disagree?** The spec names only harmless crossings. Here the pair stops and nobody is blamed, since the fault is the chart's. Such a chart isn't refused as ambiguous.
 - **Does a time limit include the network?** Here it does. It's measured as the relay reads each line, so a slow network or a stalled relay counts against the side that owes. It runs whether or not the side that owes has confirmed the message that started it. Otherwise a side could escape every limit by keeping silent.
 - **Can a machine's count be trusted?** The relay refuses an impossible one, but can't tell that a machine had really read more than it says. Such a machine could pass a violation off as a collision. Its message still isn't forwarded, and the report's times show how old the crossed messages were.
-- **May a report quote an illegal message to the other machine?** The spec says that such a message never reaches it, and also that the exchange is shown. Here it's never forwarded as a `msg`, but both machines get it, with its data, in the report's `refused` line.
 - **Should charts load while the relay runs, and reports survive a restart?** Here charts are files that are read at startup, so a new one needs a restart, which stops every pair. Reports outlive the process only in its log.
 
 ## Rules that must always hold
 1. A machine is judged only on what it had sent and seen. A message that was still on its way to it is never held against it.
-2. An illegal message never reaches the other machine. What does reach it is legal at the point where it reads it.
+2. An illegal message never reaches the other machine, even as a quotation in a report. What does reach it is legal at the point where it reads it.
 3. A harmless crossing never stops the pair, and once both machines have read everything, they agree on the state and the counters.
 4. A timeout is blamed on the side that owed the next message, and never before its time is up.
 5. An ambiguous chart is refused before any pairing.

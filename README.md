@@ -25,7 +25,7 @@ Open two connections to the port. Here `>` marks what each one sends:
     msg 1 0 fault gripper            ok 1 crossed 1
                                      > say 1 picked
 
-The robot's `0` says that it hadn't seen the offer when it reported the fault. That crossing is harmless. Picking after a fault isn't, so the conveyor never gets that message, and both sides get this:
+The robot's `0` says that it hadn't seen the offer when it reported the fault. That crossing is harmless. Picking after a fault isn't, so the conveyor never gets that message. The robot gets this, and the conveyor gets it without the `refused` line:
 
     stop illegal blame robot
     pair line-1 chart palletizer started 2027-01-07T09:00:00.167922Z
@@ -73,7 +73,7 @@ Each line is UTF-8, has up to 1,024 bytes, and ends with LF or CR LF.
 | `seen SEEN` | Confirms messages without saying anything. It has no reply. |
 | `pairs`, `reports`, `report NUMBER` | For `engineer` only: lists the pairs, lists the last 1,000 stops, or shows one. Each answer closes with `end`. |
 
-A refused request gets `error …`. A stop begins with `stop KIND [blame SIDE]`, goes to the log too, and closes both connections.
+A refused request gets `error …`. A stop begins with `stop KIND [blame SIDE]`, goes to the log too, and closes both connections. The line that was refused is shown only to its sender, to the engineer and in the log.
 
 | Kind | Cause | Blame |
 |-|-|-|
@@ -114,7 +114,7 @@ That the timer fires at that deadline is only tested.
 - A message is forwarded exactly when the referee accepts it, its pair isn't overdue, and its sender's outbox isn't full. It's put once in the outbox of that pair's other side, with its sender's next number, so the order is kept.
 - A paired machine's outbox gets nothing but those messages, its own receipts and a report. A line from one pair changes no other pair, and adds nothing to its outboxes.
 - A line that the referee refuses stops the pair. A line stops it only for that, a deadline that has passed, a full outbox or an end.
-- At a stop, both outboxes get the same report, and then `end`. Nothing is ever added to either again.
+- At a stop, both outboxes get the same report, which is written without the refused line. Only the sender's then gets that line, and both get `end`. Nothing is ever added to either again.
 - A pair's record holds at most 50 transitions and 50 remarks. Each forwarded message is added to it, and only the oldest of a kind is dropped, and counted.
 
 These stop at the outbox. That its lines come out in order and reach the right socket is only tested. So are checking a token, reading a line, the wording of `msg`, `ok` and the reports, which verdicts name someone to blame, and keeping tokens out of reports and the log.

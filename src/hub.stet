@@ -29,6 +29,9 @@ data Waiter { seat: Seat, chart: Frozen<Chart> }
 data Pairing { seats: PerSide<Seat>, pair: Pair }
 data Report { number: Int, headline: Text, lines: List<Text> }
 
+// The line of a report that shows what was refused. The other machine mustn't get it.
+data Quote { sender: Side, text: Text }
+
 pub type Hub {
   waiters: Table<Text, Waiter> = Table(),
   pairings: Table<Text, Pairing> = Table(),
@@ -37,6 +40,7 @@ pub type Hub {
   last_seat_id: Int = 0,
   last_report_number: Int = 0,
   last_report: ProofOnly<List<Text>> = proof_only([]),
+  last_quote: ProofOnly<Quote?> = proof_only(none),
 }
   // A seat is kept under its own pair's name and its own side.
   claim every name: Text {
@@ -163,6 +167,9 @@ pub fn Hub.hear(edit self, edit tx: Tx, seat: Seat, line: [u8]) {
     Pair.overdue returned some(verdict) or hub.is_caused_by_line(verdict, seat)
   }
 
+  // It's quoted only to its sender.
+  claim before Hub.stop(_, _, _, _, quote) { quote?.sender != seat.side.other() }
+
   // No other pair is changed, or told anything.
   claim @has_same_pairs_but(old self, seat.pair)
   claim if (old self).pairing_of(seat) is some(was) { @has_only_told(old self, was.seats) }
@@ -201,6 +208,7 @@ fn Hub.relay(edit self, edit tx: Tx, seat: Seat, line: [u8]) {
   require @is_paired(seat)
 
   claim before Hub.stop(hub, _, _, verdict, _) { hub.is_caused_by_line(verdict, seat) }
+  claim before Hub.stop(_, _, _, _, quote) { quote?.sender != seat.side.other() }
   claim if Pair.hear failed _ { not @is_seated(seat) }
   claim (Pair.hear returned some(_)) == (old self).would_pass(seat, line)
   claim every Pair.hear(_, _, _) returned heard {
@@ -225,17 +233,21 @@ fn Hub.relay(edit self, edit tx: Tx, seat: Seat, line: [u8]) {
   }
 
   if @outboxes.at(seat.id).size() >= max_unsent_lines {
-    return @stop(edit tx, seat.pair, :backlog(seat.side), refused: line)
+    return @stop(edit tx, seat.pair, :backlog(seat.side), @quote(seat, line))
   }
 
   edit pair = @pairings.at_to_edit(seat.pair).pair
   heard = pair.hear(seat.side, line) catch verdict {
-    return @stop(edit tx, seat.pair, verdict, refused: line)
+    return @stop(edit tx, seat.pair, verdict, @quote(seat, line))
   }
 
   has_ended = pair.referee.has_ended()
   if heard is some(entry) { @forward(edit tx, seat.pair, entry) }
   if has_ended { @stop(edit tx, seat.pair, :finished) }
+}
+
+fn Hub.quote(self, seat: Seat, line: [u8]) -> Quote {
+  Quote { sender: seat.side, text: @pairings.at(seat.pair).pair.quote(line) }
 }
 
 fn Hub.forward(edit self, edit tx: Tx, name: Str, entry: Entry) {
@@ -284,11 +296,12 @@ pub fn Hub.leave(edit self, edit tx: Tx, seat: Seat) {
   @outboxes.remove(seat.id)
 }
 
-fn Hub.stop(edit self, edit tx: Tx, name: Str, verdict: Verdict, refused: [u8]? = none) {
+fn Hub.stop(edit self, edit tx: Tx, name: Str, verdict: Verdict, quote: Quote? = none) {
   require @pairings.has(name)
 
   claim @has_stopped(old self, name)
-  claim any Pair.report(_, reported, _) returned lines {
+  claim @last_quote == quote
+  claim any Pair.report(_, reported) returned lines {
     reported == verdict and lines == @last_report
   }
 
@@ -298,24 +311,39 @@ fn Hub.stop(edit self, edit tx: Tx, name: Str, verdict: Verdict, refused: [u8]? 
 
   Pairing { seats, pair } = copy @pairings.at(name)
   @pairings.remove(name)
-  lines = pair.report(verdict, refused)
+  var lines = pair.report(verdict)
   @last_report = proof_only(lines)
+  @last_quote = proof_only(quote)
+  @tell_report(edit tx, seats, lines, quote)
+
+  if quote is some(refused) { lines.push(refused.text) }
   @last_report_number += 1
   number = @last_report_number
+  for line in lines { tx.log_after_commit("report {number}: {line}") }
+  headline = "report {number} {Clock.now()} {name} {verdict.summary(pair.referee.chart.value)}"
+  @reports.push_back(Report { number, headline, lines })
+  if @reports.size() > max_reports { @reports.pop_front() }
+}
+
+fn Hub.tell_report(edit self, edit tx: Tx, seats: PerSide<Seat>, lines: [Text], quote: Quote?) {
+  require seats.first.id != seats.second.id
+
+  claim @has_only_told(old self, seats)
+  claim every side: Side {
+    @told(seats.of(side).id)
+      == (old self).told(seats.of(side).id) + lines + quoted_to(side, quote) + ["end"]
+  }
+
   for index, line in lines {
     invariant @has_only_told(old self, seats)
     invariant @told(seats.first.id) == (old self).told(seats.first.id) + lines[..index]
     invariant @told(seats.second.id) == (old self).told(seats.second.id) + lines[..index]
 
     @tell_both(edit tx, seats, line)
-    tx.log_after_commit("report {number}: {line}")
   }
 
+  if quote is some(refused) { @tell(edit tx, seats.of(refused.sender), refused.text) }
   @tell_both(edit tx, seats, "end")
-
-  headline = "report {number} {Clock.now()} {name} {verdict.summary(pair.referee.chart.value)}"
-  @reports.push_back(Report { number, headline, lines })
-  if @reports.size() > max_reports { @reports.pop_front() }
 }
 
 fn Hub.tell_both(edit self, edit tx: Tx, seats: PerSide<Seat>, line: Str) {
@@ -378,8 +406,13 @@ spec fn Hub.has_told(self, was: Hub, seat: Seat, lines: [Text]) -> Bool {
   if @is_paired(seat) {
     @told(seat.id) == was.told(seat.id) + lines
   } else {
-    @told(seat.id) == was.told(seat.id) + lines + @last_report + ["end"]
+    @told(seat.id)
+      == was.told(seat.id) + lines + @last_report + quoted_to(seat.side, @last_quote) + ["end"]
   }
+}
+
+spec fn quoted_to(side: Side, quote: Quote?) -> [Text] {
+  if quote is some(refused) and refused.sender == side { [refused.text] } else { [] }
 }
 
 // Since `was`, this pair has stopped and its machines have been told so, and nothing else.

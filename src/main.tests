@@ -48,18 +48,22 @@ fn pair_up(chart_name: Str = "palletizer") {
   expect start.starts_with("start ") and receive("conveyor") == start
 }
 
-// Sends text as `side`, and expects both machines to get the same stop and nothing else. Returns
-// the lines that explain it, with each time replaced by T.
+// Sends text as `side`, and expects both machines to get the same stop and nothing else, apart from
+// the sender's refused line. Returns the lines that explain it, with each time replaced by T.
 fn expect_stop(side: Str, text: Str, verdict: Str) -> ignorable List<Text> {
   reply = write_bytes(side, text, 100ms)
   other = write_bytes(if side == "robot" { "conveyor" } else { "robot" }, "", 100ms)
-  expect other.bytes() == reply.bytes()
+  expect other.bytes() == without_quote(reply.bytes().utf8_lossy())
   expect reply.is_closed() and other.is_closed()
 
   lines = reply.bytes().utf8_lossy().lines().map(line => without_times(line))
   expect lines.first() == "stop {verdict}" and lines.last() == "end"
   expect lines[1].starts_with("pair line-1 chart ")
   lines[2..lines.size - 1]
+}
+
+fn without_quote(report: Str) -> Text {
+  report.split('\n').filter(line => not line.starts_with("refused ")).join("\n")
 }
 
 fn without_times(line: Str) -> Text {
@@ -495,6 +499,7 @@ data ModelPair {
   controllers: [Controller; 2] = [Controller {}, Controller {}],
   quiet_for: Duration = 0s,
   stop: Text? = none,
+  refused: (Role, Text)? = none,
 }
 
 fn ModelPair.start(name: Str) -> ModelPair {
@@ -514,6 +519,7 @@ fn ModelPair.say(edit self, role: Role, word: Str) -> Text {
 
   if run_belt(sender.history) is none {
     @stop = "illegal blame {role.name}"
+    @refused = (role, "say {body}")
   } else if run_belt(sender.history + sender.inbox) is some(ours)
       and run_belt(receiver.history + receiver.inbox) is some(theirs)
       and (ours.state, ours.cases) == (theirs.state, theirs.cases) {
@@ -524,6 +530,7 @@ fn ModelPair.say(edit self, role: Role, word: Str) -> Text {
     if theirs.state == "closed" { @stop = "finished" }
   } else {
     @stop = "collision"
+    @refused = (role, "say {body}")
   }
 
   @controllers[Int(role)] = sender
@@ -548,6 +555,12 @@ fn ModelPair.check(edit self) {
     due = replace(edit @controllers[Int(role)].due, "")
     expect text.first_bytes(due.size) == due and reply.is_closed() == (@stop is not none)
     endings.push(text[due.size..])
+  }
+
+  if @refused is some((sender, line)) {
+    edit ending = endings[Int(sender)]
+    expect without_times(ending.lines().last_items(2)[0]) == "refused T {line}"
+    ending = without_quote(ending)
   }
 
   expect endings[0] == endings[1]

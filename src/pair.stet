@@ -2,7 +2,7 @@
 import ./chart { Chart, Side }
 import ./protocol { Message }
 import ./referee { Referee }
-import ./report { Entry, Exchange, Stop }
+import ./report { Entry, Exchange }
 import ./verdict { Verdict }
 
 pub type Pair {
@@ -115,13 +115,16 @@ pub fn Pair.describe(self) -> Text {
   "{here} owed by {chart.sides.of(limit.side)}"
 }
 
-pub fn Pair.report(self, verdict: Verdict, refused: [u8]?) -> List<Text> {
+// Both machines get these lines, so they quote no message that wasn't forwarded.
+pub fn Pair.report(self, verdict: Verdict) -> List<Text> {
   chart = @referee.chart.value
   var lines: List<Text> = [
     "stop {verdict.summary(chart)}",
     "pair {@name} chart {chart.name} started {@start_date}",
   ]
 
-  lines.append(report.explain(Stop { verdict, at: @age(), refused }, @referee, @exchange))
+  lines.append(report.explain(verdict, @age(), @referee, @exchange))
   lines
 }
+
+pub fn Pair.quote(self, refused: [u8]) -> Text { report.quote(refused, @age()) }

@@ -50,15 +50,11 @@ pub fn Exchange.record(edit self, entry: Entry) {
   }
 }
 
-// `refused` is the line that caused the stop, if there was one.
-pub data Stop { verdict: Verdict, at: Duration, refused: List<u8>? }
-
 // Returns the lines of a report that say why the pair stopped, and what led there.
-pub fn explain(stop: Stop, referee: Referee, exchange: Exchange) -> List<Text> {
-  var lines: List<Text> = ["why {seconds(stop.at)} {reason(stop.verdict, referee)}"]
+pub fn explain(verdict: Verdict, at: Duration, referee: Referee, exchange: Exchange) -> List<Text> {
+  var lines: List<Text> = ["why {seconds(at)} {reason(verdict, referee)}"]
   if exchange.omitted > 0 { lines.push("omitted {exchange.omitted}") }
   for entry in exchange.entries { lines.push(entry.describe(referee.chart.value)) }
-  if stop.refused is some(line) { lines.push("refused {seconds(stop.at)}: {shown(line)}") }
   lines
 }
 
@@ -102,6 +98,8 @@ fn reason(verdict: Verdict, referee: Referee) -> Text {
 }
 
 fn seconds(at: Duration) -> Text { "{at.seconds()}.{(at.ms() % 1000).zero_pad(3)}s" }
+
+pub fn quote(line: [u8], at: Duration) -> Text { "refused {seconds(at)}: {shown(line)}" }
 
 // A controller that restarts may sign in again on the same connection. The other supplier reads the
 // report, and could speak for this side if it had the token.

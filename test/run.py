@@ -45,6 +45,12 @@ def pair_up(name, chart="palletizer"):
     return conveyor, robot
 
 
+def expect_refusal(sender, other, line, verdict):
+    *report, quote = sender.listing()
+    assert report[0] == f"stop {verdict}" and other.listing() == report
+    assert quote.startswith("refused ") and quote.endswith(f": {line}")
+
+
 def stack_cases(number):
     """Both sides send without waiting, so that every status crosses an offer."""
     conveyor, robot = pair_up(f"line-{number}")
@@ -57,8 +63,7 @@ def stack_cases(number):
         assert f"msg {2 * case + 1} {case} status" in [conveyor.read(), conveyor.read()]
         conveyor.expect(f"msg {2 * case + 2} {case + 1} picked")
     conveyor.send("say 24 offer")
-    report = robot.listing()
-    assert report[0] == "stop illegal blame conveyor" and conveyor.listing() == report
+    expect_refusal(conveyor, robot, "say 24 offer", "illegal blame conveyor")
 
 
 def many_pairs_at_once():
@@ -84,8 +89,7 @@ def largest_backlog():
     robot.expect("ok 1 crossed 10000")
     conveyor.expect("msg 1 0 status")
     conveyor.send(line)
-    report = robot.listing()
-    assert report[0] == "stop backlog" and conveyor.listing() == report
+    expect_refusal(conveyor, robot, line, "backlog")
 
 
 def timeout():
