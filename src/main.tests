@@ -342,6 +342,16 @@ test "a machine that signs in again doesn't give its token away in the report" w
   })
 }
 
+test "a controller that restarts in the middle of a line doesn't get its token logged"
+    with scenarios {
+  with_relay(() => {
+    since = checkpoint()
+    pair_up()
+    expect_stop("robot", "say 0 stahello robot-token-for-tests\n", "illegal blame robot")
+    expect not since.was_logged("token-for-tests")
+  })
+}
+
 test "heartbeats don't push the cause of a timeout out of its report" with scenarios {
   with_relay(() => {
     pair_up()
