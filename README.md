@@ -117,7 +117,7 @@ That the timer fires at that deadline is only tested.
 - At a stop, both outboxes get the same report, which is written without the refused line. Only the sender's then gets that line, and both get `end`. Nothing is ever added to either again.
 - A pair's record holds at most 50 transitions and 50 remarks. Each forwarded message is added to it, and only the oldest of a kind is dropped, and counted.
 
-These stop at the outbox. That its lines come out in order and reach the right socket is only tested. So are checking a token, reading a line, the wording of `msg`, `ok` and the reports, which verdicts name someone to blame, and keeping tokens out of reports and the log.
+These stop at the outbox. That its lines come out in order and reach the right socket is only tested. So are checking a token, reading a line, the wording of `msg`, `ok` and the reports, which verdicts name someone to blame, and hiding tokens in a refused line.
 
 ## What's checked at run time
 

@@ -152,8 +152,9 @@ pub fn Hub.check_clock(edit self, edit tx: Tx, seat: Seat) {
   @stop(edit tx, seat.pair, verdict)
 }
 
-// Handles a line from a seated machine. It's dropped if the pair has stopped.
-pub fn Hub.hear(edit self, edit tx: Tx, seat: Seat, line: [u8]) {
+// Handles a line from a seated machine. It's dropped if the pair has stopped. `token` is the
+// machine's, and is kept out of the report.
+pub fn Hub.hear(edit self, edit tx: Tx, seat: Seat, line: [u8], token: Str) {
   claim if not (old self).is_seated(seat) { identical(self, old self) }
 
   // A line is judged only as its sender's, and only if its pair's time hasn't run out.
@@ -200,11 +201,11 @@ pub fn Hub.hear(edit self, edit tx: Tx, seat: Seat, line: [u8]) {
     @waiters.remove(seat.pair)
     @tell(edit tx, seat, "error wait for start")
   } else if @is_paired(seat) {
-    @relay(edit tx, seat, line)
+    @relay(edit tx, seat, line, token)
   }
 }
 
-fn Hub.relay(edit self, edit tx: Tx, seat: Seat, line: [u8]) {
+fn Hub.relay(edit self, edit tx: Tx, seat: Seat, line: [u8], token: Str) {
   require @is_paired(seat)
 
   claim before Hub.stop(hub, _, _, verdict, _) { hub.is_caused_by_line(verdict, seat) }
@@ -233,12 +234,12 @@ fn Hub.relay(edit self, edit tx: Tx, seat: Seat, line: [u8]) {
   }
 
   if @outboxes.at(seat.id).size() >= max_unsent_lines {
-    return @stop(edit tx, seat.pair, :backlog(seat.side), @quote(seat, line))
+    return @stop(edit tx, seat.pair, :backlog(seat.side), @quote(seat, line, token))
   }
 
   edit pair = @pairings.at_to_edit(seat.pair).pair
   heard = pair.hear(seat.side, line) catch verdict {
-    return @stop(edit tx, seat.pair, verdict, @quote(seat, line))
+    return @stop(edit tx, seat.pair, verdict, @quote(seat, line, token))
   }
 
   has_ended = pair.referee.has_ended()
@@ -246,8 +247,8 @@ fn Hub.relay(edit self, edit tx: Tx, seat: Seat, line: [u8]) {
   if has_ended { @stop(edit tx, seat.pair, :finished) }
 }
 
-fn Hub.quote(self, seat: Seat, line: [u8]) -> Quote {
-  Quote { sender: seat.side, text: @pairings.at(seat.pair).pair.quote(line) }
+fn Hub.quote(self, seat: Seat, line: [u8], token: Str) -> Quote {
+  Quote { sender: seat.side, text: @pairings.at(seat.pair).pair.quote(line, token) }
 }
 
 fn Hub.forward(edit self, edit tx: Tx, name: Str, entry: Entry) {

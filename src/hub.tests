@@ -1,6 +1,7 @@
 import ./chart_text
 
 const palletizer: [u8] = embed "../charts/palletizer.chart"
+const token = "token-for-tests"
 
 // Returns the conveyor's seat and the robot's, with nothing in their outboxes.
 fn Hub.pair_up(edit self, edit tx: Tx) -> (Seat, Seat) {
@@ -14,10 +15,10 @@ fn Hub.pair_up(edit self, edit tx: Tx) -> (Seat, Seat) {
 test "a passed deadline comes before a late answer or a lost connection, even with no timer" {
   var hub = Hub {}, tx = Tx.for_test()
   (conveyor, robot) = hub.pair_up(edit tx)
-  hub.hear(edit tx, conveyor, "say 0 offer")
+  hub.hear(edit tx, conveyor, "say 0 offer", token)
   _ = tasks.sleep(10s)
   if each(false, true) {
-    hub.hear(edit tx, robot, "say 1 picked")
+    hub.hear(edit tx, robot, "say 1 picked", token)
   } else {
     hub.withdraw(edit tx, conveyor, :disconnected(:first))
   }
@@ -30,7 +31,7 @@ test "a stopped pair's connections can't touch the next pair with its name" {
   (old_conveyor, old_robot) = hub.pair_up(edit tx)
   hub.leave(edit tx, old_robot)
   (conveyor, robot) = hub.pair_up(edit tx)
-  hub.hear(edit tx, old_conveyor, "say 0 offer")
+  hub.hear(edit tx, old_conveyor, "say 0 offer", token)
   hub.leave(edit tx, old_conveyor)
   expect not hub.has_output(conveyor) and not hub.has_output(robot)
 }
@@ -41,7 +42,7 @@ test "a stopped pair's connections can't unseat a machine that waits with its na
   hub.leave(edit tx, old_robot)
   chart = Frozen.of(chart_text.parse(palletizer.utf8_lossy()))
   conveyor = hub.join(edit tx, "line-1", chart, :first)
-  hub.hear(edit tx, old_conveyor, "say 0 offer")
+  hub.hear(edit tx, old_conveyor, "say 0 offer", token)
   hub.leave(edit tx, old_conveyor)
   expect hub.take_output(conveyor) == Output { text: "waiting\n", is_last: false }
 }
@@ -57,11 +58,11 @@ test "a machine that talks without reading can't fill the relay's memory" {
   var hub = Hub {}, tx = Tx.for_test()
   (conveyor, robot) = hub.pair_up(edit tx)
   for number in 1..=20_000 {
-    hub.hear(edit tx, conveyor, "say 0 status")
+    hub.hear(edit tx, conveyor, "say 0 status", token)
     expect hub.take_output(robot).text == "msg {number} 0 status\n"
-    hub.hear(edit tx, robot, "seen {number}")
+    hub.hear(edit tx, robot, "seen {number}", token)
   }
 
-  hub.hear(edit tx, conveyor, "say 0 status")
+  hub.hear(edit tx, conveyor, "say 0 status", token)
   expect hub.take_output(robot).text.starts_with("stop backlog\n")
 }

@@ -18,13 +18,13 @@ fn leave(seat: Seat) {
   shared_state.change(Shared, (hub, tx) => hub.leave(edit tx, seat))
 }
 
-pub fn serve(edit connection: Connection, pair: Str, chart: Frozen<Chart>, side: Side) {
+pub fn serve(edit connection: Connection, pair: Str, chart: Frozen<Chart>, side: Side, token: Str) {
   // A machine joins as the side that it was given, and speaks and listens only from that seat.
   claim before Hub.join(_, _, name, joined, as_side) {
     name == pair and identical(joined, chart) and as_side == side
   }
 
-  claim before read_input(_, reader) { Hub.join returned reader }
+  claim before read_input(_, reader, _) { Hub.join returned reader }
   claim before write_output(_, writer) { Hub.join returned writer }
 
   connection.flush()  // Earlier replies have to go out before write_output takes over.
@@ -44,7 +44,7 @@ pub fn serve(edit connection: Connection, pair: Str, chart: Frozen<Chart>, side:
   socket = connection.socket
   _ = tasks.cancel_when(
     () => tasks.all(
-      () => read_input(edit connection, occupant.seat),
+      () => read_input(edit connection, occupant.seat, token),
       // A shutdown cancels these tasks, but the verdict still has to go out.
       () => as_cleanup(() => write_output(socket, seat)),
     ),
@@ -52,8 +52,8 @@ pub fn serve(edit connection: Connection, pair: Str, chart: Frozen<Chart>, side:
   )
 }
 
-fn read_input(edit connection: Connection, seat: Seat) {
-  claim before Hub.hear(_, _, sender, line) {
+fn read_input(edit connection: Connection, seat: Seat, token: Str) {
+  claim before Hub.hear(_, _, sender, line, _) {
     sender == seat and last Connection.read_line_or returned some(line)
   }
 
@@ -72,7 +72,7 @@ fn read_input(edit connection: Connection, seat: Seat) {
     }
 
     if input is some(line) {
-      shared_state.change(Shared, (hub, tx) => hub.hear(edit tx, seat, line))
+      shared_state.change(Shared, (hub, tx) => hub.hear(edit tx, seat, line, token))
     }
   }
 }

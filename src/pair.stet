@@ -127,4 +127,4 @@ pub fn Pair.report(self, verdict: Verdict) -> List<Text> {
   lines
 }
 
-pub fn Pair.quote(self, refused: [u8]) -> Text { report.quote(refused, @age()) }
+pub fn Pair.quote(self, refused: [u8], token: Str) -> Text { report.quote(refused, token, @age()) }

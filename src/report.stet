@@ -99,12 +99,16 @@ fn reason(verdict: Verdict, referee: Referee) -> Text {
 
 fn seconds(at: Duration) -> Text { "{at.seconds()}.{(at.ms() % 1000).zero_pad(3)}s" }
 
-pub fn quote(line: [u8], at: Duration) -> Text { "refused {seconds(at)}: {shown(line)}" }
+// `token` is the one that the line's sender signed in with.
+pub fn quote(line: [u8], token: Str, at: Duration) -> Text {
+  "refused {seconds(at)}: {shown(line, token)}"
+}
 
-// A controller that restarts may sign in again on the same connection. The other supplier reads the
-// report, and could speak for this side if it had the token.
-fn shown(line: [u8]) -> Text {
-  if line.words().first() == "hello" { "hello <hidden>" } else { printable(line) }
+// A controller that restarts may sign in again on the same connection, perhaps with a new token.
+// Whoever found a token in the log could speak for its side.
+fn shown(line: [u8], token: Str) -> Text {
+  if line.words().first() == "hello" { return "hello <hidden>" }
+  printable(line.replace(token, "<hidden>"))
 }
 
 fn printable(line: [u8]) -> Text {

@@ -22,7 +22,7 @@ pub fn handle_connection(
   charts: [Frozen<Chart>],
 ) {
   // A caller speaks only for the side that its token names, and only the engineer's asks questions.
-  claim before machine.serve(_, _, chart, side) {
+  claim before machine.serve(_, _, chart, side, _) {
     last auth_throttle.verify_token_text returned :valid(name) and chart.sides.of(side) == name
   }
 
@@ -44,7 +44,7 @@ pub fn handle_connection(
   if caller == engineer.token_name {
     serve_engineer(edit connection)
   } else {
-    serve_machine(edit connection, caller, charts)
+    serve_machine(edit connection, caller, token, charts)
   }
 }
 
@@ -54,7 +54,7 @@ fn serve_engineer(edit connection: Connection) {
   connection.send("error expected: pairs, reports or report NUMBER\n")
 }
 
-fn serve_machine(edit connection: Connection, caller: Str, charts: [Frozen<Chart>]) {
+fn serve_machine(edit connection: Connection, caller: Str, token: Str, charts: [Frozen<Chart>]) {
   command = read_command(edit connection)
   ["join", pair, chart_name] =
     command.words().list() else return connection.send("error expected: join PAIR CHART\n")
@@ -69,7 +69,7 @@ fn serve_machine(edit connection: Connection, caller: Str, charts: [Frozen<Chart
   // The token decides the side, so that one supplier can't speak for the other.
   side = chart.side_named(caller)
     else return connection.send("error {chart.name} has no side named {caller}\n")
-  machine.serve(edit connection, pair, chart, side)
+  machine.serve(edit connection, pair, chart, side, token)
 }
 
 fn read_command(edit connection: Connection) -> Text {
