@@ -1,6 +1,7 @@
 #!/usr/bin/env python3
 """Tries the built relay on real sockets, with a real clock and its largest sizes."""
 import os
+import signal
 import socket
 import subprocess
 import time
@@ -32,6 +33,18 @@ class Client:
 
     def listing(self):
         return list(iter(self.read, "end"))
+
+    def close(self):
+        self.lines.close()
+        self.socket.close()
+
+    def send_and_hang_up(self, line, relay):
+        """Pauses the relay, so that it can't answer before the socket has closed."""
+        relay.send_signal(signal.SIGSTOP)
+        os.waitpid(relay.pid, os.WUNTRACED)
+        self.send(line)
+        self.close()
+        relay.send_signal(signal.SIGCONT)
 
 
 def pair_up(name, chart="palletizer"):
@@ -100,6 +113,14 @@ def timeout():
     robot.expect("stop timeout blame robot")
 
 
+def goodbye_and_hang_up(relay):
+    """The relay's receipts meet a closed socket, which the simulated network doesn't show."""
+    conveyor, robot = pair_up("goodbye")
+    conveyor.send_and_hang_up("say 0 status\nsay 0 status\nsay 0 bye", relay)
+    lines = robot.listing()[:4]
+    assert lines == ["msg 1 0 status", "msg 2 0 status", "msg 3 0 bye", "stop finished"], lines
+
+
 def write_large_chart(path, states=5000):
     with open(path, "w") as file:
         file.write("chart ring\nsides conveyor robot\ncounter n from 0 to 9\n")
@@ -124,6 +145,7 @@ def main():
             began = time.monotonic()
             check()
             print(f"{check.__name__}: {time.monotonic() - began:.2f} s")
+        goodbye_and_hang_up(relay)
         machines = pair_up("last")
         relay.terminate()
         assert [machine.listing()[0] for machine in machines] == ["stop interrupted"] * 2
