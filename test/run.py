@@ -1,5 +1,6 @@
 #!/usr/bin/env python3
 """Tries the built relay on real sockets, with a real clock and its largest sizes."""
+import itertools
 import os
 import signal
 import socket
@@ -121,6 +122,30 @@ def goodbye_and_hang_up(relay):
     assert lines == ["msg 1 0 status", "msg 2 0 status", "msg 3 0 bye", "stop finished"], lines
 
 
+def last_words(relay):
+    """However a machine hangs up, all that had arrived from it is judged first."""
+    for count, has_unread, (last, ending) in itertools.product(
+        [0, 1, 2, 10, 500],
+        [False, True],  # Closing with a line unread resets the connection.
+        [
+            ("say 0 bye", "stop finished"),
+            ("say 0 picked", "stop illegal blame conveyor"),
+            ("seen 0", "stop disconnected blame conveyor"),
+        ],
+    ):
+        conveyor, robot = pair_up("last-words")
+        if has_unread:
+            robot.send("say 0 status")
+            robot.expect("ok 1")
+            conveyor.socket.recv(1, socket.MSG_PEEK)
+        conveyor.send_and_hang_up("say 0 status\n" * count + last, relay)
+        for number in range(1, count + 1):
+            robot.expect(f"msg {number} 0 status")
+        if ending == "stop finished":
+            robot.expect(f"msg {count + 1} 0 bye")
+        robot.expect(ending)
+
+
 def write_large_chart(path, states=5000):
     with open(path, "w") as file:
         file.write("chart ring\nsides conveyor robot\ncounter n from 0 to 9\n")
@@ -145,6 +170,7 @@ def main():
             began = time.monotonic()
             check()
             print(f"{check.__name__}: {time.monotonic() - began:.2f} s")
+        last_words(relay)
         goodbye_and_hang_up(relay)
         machines = pair_up("last")
         relay.terminate()
