@@ -23,6 +23,7 @@
 - The fields of `say` and `seen` are separated by one space. A blank line is garbled, and so is one with a control character, even a tab in its data.
 - A pair can't be resumed. Its name is free as soon as it stops, and the next pair with that name starts the chart afresh.
 - A second connection can't take a side that's held, even by a dead connection that TCP hasn't yet noticed.
+- Every whole line that arrived before a connection was lost is judged first, so a machine may hang up straight after its last message. Half a line is dropped.
 - A line that arrives after a stop, even a `finished`, is dropped and gets no `ok`.
 - A report shows the last 50 transitions and the last 50 remarks, and `omitted N` counts the rest. Its times are from the pair's start. Reports are numbered from 1 at each startup, and the log cuts their lines at 1,000 bytes.
 - A refused line is quoted with its sender's token replaced by `<hidden>`. One that begins with the word `hello` is quoted as `hello <hidden>`. A legal message's data is forwarded, reported and logged as it came, whatever it holds.

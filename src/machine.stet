@@ -78,21 +78,22 @@ fn read_input(edit connection: Connection, seat: Seat, token: Str) {
 }
 
 fn write_output(socket: net.ConnId, seat: Seat) {
-  claim before Connection.send(_, bytes) {
+  claim before net.write_counted(_, bytes, _) {
     last Hub.take_output(_, receiver) returned output and receiver == seat and bytes == output.text
   }
 
-  // This only writes, so the listener's checks on what a client sends still apply.
-  var connection = listener.wrap_outgoing(socket, write_timeout)
   while seat.news()
       .wait_until(forever, () => shared_state.read(Shared, hub => hub.has_output(seat))) {
     output = shared_state.change(Shared, (hub, _) => hub.take_output(seat))
-    connection.send(output.text) catch reason {
-      withdraw(seat, reason)
-      fail reason
+    match net.write_counted(socket, output.text, write_timeout).0 {
+      :sent => if output.is_last { return }
+      // read_input reports a lost connection, once it has judged the lines that came before.
+      :closed | :malformed => return
+      :timed_out | :canceled => {
+        withdraw(seat, :aborted)
+        fail EndReason.aborted
+      }
     }
-
-    if output.is_last { return }
   }
 }
 
