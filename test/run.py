@@ -1,5 +1,6 @@
 #!/usr/bin/env python3
 """Tries the built relay on real sockets, with a real clock and its largest sizes."""
+import contextlib
 import itertools
 import os
 import signal
@@ -11,6 +12,11 @@ from concurrent.futures import ThreadPoolExecutor
 PORT = int(os.environ["PORT"])
 NAMES = ["conveyor", "robot", "engineer"]
 PALLETIZER = os.path.join(os.path.dirname(__file__), "..", "charts", "palletizer.chart")
+LONGEST_STATUS = "say 0 status ".ljust(1024, "x")
+
+
+class RelayFull(Exception):
+    pass
 
 
 class Client:
@@ -26,6 +32,8 @@ class Client:
     def read(self):
         line = self.lines.readline()
         assert line, "the relay closed the connection"
+        if line == "error the relay is full\n":
+            raise RelayFull
         return line.rstrip("\n")
 
     def expect(self, expected):
@@ -93,7 +101,7 @@ def many_pairs_at_once():
 def largest_backlog():
     """The robot reads nothing until it has crossed 10,000 of the longest messages."""
     conveyor, robot = pair_up("backlog")
-    line = "say 0 status ".ljust(1024, "x")
+    line = LONGEST_STATUS
     for number in range(1, 10_001):
         conveyor.send(line)
         conveyor.expect(f"ok {number}")
@@ -155,17 +163,63 @@ def write_large_chart(path, states=5000):
                 file.write(f"robot says next if n == {n} -> s{(state + n) % states}\n")
 
 
-def main():
-    write_large_chart("ring.chart")
+@contextlib.contextmanager
+def running_relay(*charts, **settings):
     tokens = ",".join(f"{name}:{name}-token-for-tests" for name in NAMES)
     relay = subprocess.Popen(
-        [os.environ["PROGRAM"], "--listen", f"127.0.0.1:{PORT}", PALLETIZER, "ring.chart"],
-        env={**os.environ, "TOKENS": tokens},
+        [os.environ["PROGRAM"], "--listen", f"127.0.0.1:{PORT}", PALLETIZER, *charts],
+        env={**os.environ, "TOKENS": tokens, **settings},
         stdout=subprocess.PIPE,
         stderr=open("relay.log", "w"),
     )
     try:
         assert relay.stdout.readline().startswith(b"listening")
+        yield relay
+    finally:
+        relay.kill()
+        relay.wait()
+
+
+def full_memory():
+    """Robots that read nothing would need several times the relay's memory."""
+    bystanders = pair_up("bystanders")
+    floods = [pair_up(f"flood-{number}") for number in range(8)]
+    for conveyor, _ in floods:
+        reply = "ok"
+        while reply.startswith("ok"):
+            conveyor.send(LONGEST_STATUS)
+            reply = conveyor.read()
+        assert reply == "stop interrupted", reply
+    offer(*bystanders)
+
+
+def all_stop_with_full_memory(relay):
+    """As many pairs as the relay takes fill their records, and then stop at the same time."""
+    pairs = []
+    with contextlib.suppress(RelayFull):
+        while True:
+            pairs.append(pair_up(f"line-{len(pairs)}"))
+    assert len(pairs) >= 15, len(pairs)
+    for conveyor, robot in pairs:
+        for number in range(1, 51):
+            conveyor.send(LONGEST_STATUS)
+            conveyor.expect(f"ok {number}")
+            robot.expect(f"msg {number} {LONGEST_STATUS[4:]}")
+    relay.terminate()
+    for conveyor, robot in pairs:
+        report = robot.listing()
+        assert report[0] == "stop interrupted" and conveyor.listing() == report
+
+
+def offer(conveyor, robot):
+    conveyor.send("say 0 offer")
+    conveyor.expect("ok 1")
+    robot.expect("msg 1 0 offer")
+
+
+def main():
+    write_large_chart("ring.chart")
+    with running_relay("ring.chart") as relay:
         for check in [many_pairs_at_once, largest_backlog, timeout]:
             began = time.monotonic()
             check()
@@ -176,8 +230,11 @@ def main():
         relay.terminate()
         assert [machine.listing()[0] for machine in machines] == ["stop interrupted"] * 2
         assert relay.wait(10) == 0
-    finally:
-        relay.kill()
+
+    with running_relay(STET_MEMORY="16M"):
+        full_memory()
+    with running_relay(STET_MEMORY="16M") as relay:
+        all_stop_with_full_memory(relay)
 
 
 main()
