@@ -24,6 +24,7 @@ pub fn serve(edit connection: Connection, pair: Str, chart: Frozen<Chart>, side:
     name == pair and identical(joined, chart) and as_side == side
   }
 
+  claim before Hub.join { last config.has_memory_for_growth returned true }
   claim before read_input(_, reader, _) { Hub.join returned reader }
   claim before write_output(_, writer) { Hub.join returned writer }
 
@@ -56,6 +57,9 @@ fn read_input(edit connection: Connection, seat: Seat, token: Str) {
   claim before Hub.hear(_, _, sender, line, _) {
     sender == seat and last Connection.read_line_or returned some(line)
   }
+
+  // A hub that ran out of memory couldn't even stop a pair, since that adds a report.
+  claim before Hub.hear { last config.has_memory_for_growth returned true }
 
   while is_seated(seat) {
     connection.mark_idle()
