@@ -25,6 +25,7 @@
 - A second connection can't take a side that's held, even by a dead connection that TCP hasn't yet noticed.
 - Every whole line that arrived before a connection was lost is judged first, so a machine may hang up straight after its last message. Half a line is dropped.
 - A line that arrives after a stop, even a `finished`, is dropped and gets no `ok`.
+- As memory runs short, newcomers get `error the relay is full`, and a pair is stopped as `interrupted` at its next line, sooner if it has a backlog. A machine that has megabytes unread may lose its connection without the report.
 - A report shows the last 50 transitions and the last 50 remarks, and `omitted N` counts the rest. Its times are from the pair's start. Reports are numbered from 1 at each startup, and the log cuts their lines at 1,000 bytes.
 - A refused line is quoted with its sender's token replaced by `<hidden>`. One that begins with the word `hello` is quoted as `hello <hidden>`. A legal message's data is forwarded, reported and logged as it came, whatever it holds.
 - Every `error` but `no such report` closes the connection. So does a minute of silence before joining, an hour of it from an engineer, or a minute in which a client takes nothing that's being written to it.

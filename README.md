@@ -9,7 +9,7 @@ A TCP relay between two machines. It checks their messages against a chart of wh
     export TOKENS=conveyor:demo-conveyor-token,robot:demo-robot-token,engineer:demo-engineer-token
     tmp/main --listen 127.0.0.1:7400 charts/palletizer.chart
 
-A token's name is the side that its holder speaks for. In a plant, use random tokens and a trusted network, since nothing is encrypted. You can list several charts. If one is refused, the relay says why and exits with 2 before it listens.
+A token's name is the side that its holder speaks for. In a plant, use random tokens and a trusted network, since nothing is encrypted. You can list several charts. If one is refused, the relay says why and exits with 2 before it listens. Allow it 256 MB of memory, and 1 MB more for each pair.
 
 Open two connections to the port. Here `>` marks what each one sends:
 
@@ -85,7 +85,7 @@ A refused request gets `error …`. A stop begins with `stop KIND [blame SIDE]`,
 | `collision` | Legal messages crossed, and not harmlessly. | nobody |
 | `stuck` | A time limit ran out, but the chart gave that side no transition. | nobody |
 | `backlog` | A side had 10,000 messages unconfirmed, or 20,000 lines unread. | nobody |
-| `interrupted` | The relay shut down, or couldn't go on. | nobody |
+| `interrupted` | The relay shut down, or was short of memory. | nobody |
 | `finished` | The conversation reached an end. | nobody |
 
 ## What's proved
@@ -114,6 +114,7 @@ That the timer fires at that deadline is only tested.
 - A message is forwarded exactly when the referee accepts it, its pair isn't overdue, and its sender's outbox isn't full. It's put once in the outbox of that pair's other side, with its sender's next number, so the order is kept.
 - A paired machine's outbox gets nothing but those messages, its own receipts and a report. A line from one pair changes no other pair, and adds nothing to its outboxes.
 - A line that the referee refuses stops the pair. A line stops it only for that, a deadline that has passed, a full outbox or an end.
+- No machine joins, and no line is judged, unless the relay has just found that it has memory to spare. The rules above are about the lines that pass that check. That the reserve is big enough is only tested.
 - At a stop, both outboxes get the same report, which is written without the refused line. Only the sender's then gets that line, and both get `end`. Nothing is ever added to either again.
 - A pair's record holds at most 50 transitions and 50 remarks. Each forwarded message is added to it, and only the oldest of a kind is dropped, and counted.
 
@@ -128,5 +129,6 @@ Indexes, sums and the lookups of a pair or an outbox are checked as they run, wh
 - Every run of up to eight steps on a small chart is compared with a separate model of two machines.
 - Generated runs of two pairs, with crossings, violations and timeouts, go through the whole relay on a simulated network. Each `msg`, `ok` and verdict that a machine gets is compared with a second model. In another test, four machines talk at once.
 - test/run.py puts 1,001 pairs through the built relay, up to 200 at a time, and tries the largest backlog and a chart of 5,000 states.
+- It also fills the relay's memory, with machines that don't read and with pairs that all stop at once.
 
-No test fills the relay's memory or its connections, or makes enough wrong guesses at a token to be told `try later`.
+No test fills the relay's connections, or makes enough wrong guesses at a token to be told `try later`.

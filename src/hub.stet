@@ -15,6 +15,9 @@ const max_reports = 1000
 // The referee limits what a silent machine can be sent. This limits one that talks without reading.
 const max_unsent_lines = 2 * max_unseen
 
+// A record or a report that has 100 of the longest messages takes about this much memory.
+const report_bytes = 128 << 10
+
 pub shared port Shared = SharedState<Hub>
 
 // A connection's place in a pair. A pair's name is used again after it stops, but an id never is.
@@ -134,6 +137,19 @@ fn Hub.is_paired(self, seat: Seat) -> Bool {
 
 pub fn Hub.deadline(self, seat: Seat) -> MonotonicTime? {
   if @is_paired(seat) { @pairings.at(seat.pair).pair.deadline() } else { none }
+}
+
+// Returns how many bytes have to be free for a machine to join. That leaves the running pairs room
+// to fill their records, so that newcomers are turned away before any of those is stopped.
+pub fn Hub.reserve_for_join(self) -> Int { 4 * report_bytes * @pairings.size() }
+
+// Returns how many have to be free to hear a line. That's enough to send every pair's two reports,
+// and to write out the receiver's backlog, so that a pair with a backlog is stopped before others.
+pub fn Hub.reserve_for_line(self, seat: Seat) -> Int {
+  if not @is_paired(seat) { return 0 }
+  receiver = @pairings.at(seat.pair).seats.of(seat.side.other())
+  backlog = @outboxes.at(receiver.id).size()
+  2 * report_bytes * @pairings.size() + 3 * protocol.max_line_size * backlog
 }
 
 // Stops the seat's pair if its time has run out. This also comes before any other event, so that a

@@ -29,7 +29,7 @@ pub fn serve(edit connection: Connection, pair: Str, chart: Frozen<Chart>, side:
   claim before write_output(_, writer) { Hub.join returned writer }
 
   connection.flush()  // Earlier replies have to go out before write_output takes over.
-  if not config.has_memory_for_growth() { fail EndReason.full }
+  if not has_memory_for(hub => hub.reserve_for_join()) { fail EndReason.full }
   seat = shared_state.change(Shared, (hub, tx) => hub.join(edit tx, pair, chart, side)) catch e {
     return connection.send(match e {
       :taken => "error that side of {pair} is taken\n"
@@ -75,10 +75,14 @@ fn read_input(edit connection: Connection, seat: Seat, token: Str) {
       return
     }
 
-    if input is some(line) {
-      shared_state.change(Shared, (hub, tx) => hub.hear(edit tx, seat, line, token))
-    }
+    line = input else continue
+    if not has_memory_for(hub => hub.reserve_for_line(seat)) { return withdraw(seat, :full) }
+    shared_state.change(Shared, (hub, tx) => hub.hear(edit tx, seat, line, token))
   }
+}
+
+fn has_memory_for(reserve: pure fn(Hub) -> Int) -> Bool {
+  config.has_memory_for_growth(shared_state.read(Shared, reserve))
 }
 
 fn write_output(socket: net.ConnId, seat: Seat) {

@@ -219,7 +219,7 @@ def offer(conveyor, robot):
 
 def main():
     write_large_chart("ring.chart")
-    with running_relay("ring.chart") as relay:
+    with running_relay("ring.chart", STET_MEMORY="456M") as relay:
         for check in [many_pairs_at_once, largest_backlog, timeout]:
             began = time.monotonic()
             check()
