@@ -129,6 +129,4 @@ Indexes, sums and the lookups of a pair or an outbox are checked as they run, wh
 - Every run of up to eight steps on a small chart is compared with a separate model of two machines.
 - Generated runs of two pairs, with crossings, violations and timeouts, go through the whole relay on a simulated network. Each `msg`, `ok` and verdict that a machine gets is compared with a second model. In another test, four machines talk at once.
 - test/run.py puts 1,001 pairs through the built relay, up to 200 at a time, and tries the largest backlog and a chart of 5,000 states.
-- It also fills the relay's memory, with machines that don't read and with pairs that all stop at once.
-
-No test fills the relay's connections, or makes enough wrong guesses at a token to be told `try later`.
+- It also hangs up with lines in flight, fills the relay's connections, and fills its memory, both with machines that don't read and with pairs that all stop at once.

@@ -91,6 +91,23 @@ test "a caller that doesn't sign in is turned away" with scenarios {
   })
 }
 
+test "thirty wrong guesses hold up the next, but not a machine with its token" with scenarios {
+  guesses = List.filled_by(31, number => "{number}") + ["robot-token-for-tests"]
+  with_relay(() => {
+    for guess in guesses { _ = receive(guess) }
+    for guess in guesses {
+      // Only an Internet address is limited.
+      Net.peer_key.answer_next(net.PeerKey { network: 1, subnet: 1, is_public: true })
+      _ = write_bytes(guess, "hello {guess}\n", 0s)
+      wait(10ms)
+    }
+
+    for guess in guesses[..30] { expect receive(guess) == "error wrong token\n" }
+    expect receive(guesses[30]) == "error try later\n"
+    expect receive(guesses[31]) == "hello robot\n"
+  })
+}
+
 test "a shutdown doesn't wait for an idle client" with scenarios {
   with_relay(() => {
     expect receive("a") == ""

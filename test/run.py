@@ -211,6 +211,18 @@ def all_stop_with_full_memory(relay):
         assert report[0] == "stop interrupted" and conveyor.listing() == report
 
 
+def full_connections():
+    """One supplier takes every connection that its address can get."""
+    bystanders, waiters = pair_up("bystanders"), []
+    with contextlib.suppress(RelayFull):
+        while True:
+            waiters.append(Client("robot"))
+            waiters[-1].send(f"join line-{len(waiters)} palletizer")
+            waiters[-1].expect("waiting")
+    assert len(waiters) >= 300, len(waiters)
+    offer(*bystanders)
+
+
 def offer(conveyor, robot):
     conveyor.send("say 0 offer")
     conveyor.expect("ok 1")
@@ -233,6 +245,8 @@ def main():
 
     with running_relay(STET_MEMORY="16M"):
         full_memory()
+    with running_relay(STET_MEMORY="16M"):
+        full_connections()
     with running_relay(STET_MEMORY="16M") as relay:
         all_stop_with_full_memory(relay)
 
