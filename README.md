@@ -111,9 +111,10 @@ That the timer fires at that deadline is only tested.
 
 **Forwarding.** Each machine has an outbox, which holds the lines that are waiting for its socket.
 - A machine joins as the side that its token names, and a line from its connection is judged only as that side's. Only the engineer's token can ask about pairs and reports.
+- A machine is refused its place in a pair exactly when its side is taken, or its partner is waiting with another chart. If its partner is waiting with the same one, they're paired.
 - A message is forwarded exactly when the referee accepts it, its pair isn't overdue, and its sender's outbox isn't full. It's put once in the outbox of that pair's other side, with its sender's next number, so the order is kept.
 - A paired machine's outbox gets nothing but those messages, its own receipts and a report. A line from one pair changes no other pair, and adds nothing to its outboxes.
-- A line that the referee refuses stops the pair. A line stops it only for that, a deadline that has passed, a full outbox or an end.
+- A line that the referee refuses stops the pair, and so does reaching an end. A line stops it only for those, a deadline that has passed or a full outbox.
 - No machine joins, and no line is judged, unless the relay has just found that it has memory to spare. The rules above are about the lines that pass that check. That the reserve is big enough is only tested.
 - At a stop, both outboxes get the same report, which is written without the refused line. Only the sender's then gets that line, and both get `end`. Nothing is ever added to either again.
 - A pair's record holds at most 50 transitions and 50 remarks. Each forwarded message is added to it, and only the oldest of a kind is dropped, and counted.

@@ -103,6 +103,16 @@ pub fn Hub.join(edit self, edit tx: Tx, name: Str, chart: Frozen<Chart>, side: S
     result.pair == name and result.side == side and @is_seated(result)
   }
 
+  // It's refused only if its side is taken, or the other side asked for another chart.
+  claim succeeds == match (old @waiters).get(name) {
+    some(other) => other.seat.side != side and other.chart.name == chart.name
+    none => not (old @pairings).has(name)
+  }
+
+  claim if succeeds and (old @waiters).get(name) is some(other) {
+    @is_paired(other.seat) and @is_paired(result)
+  }
+
   if @pairings.has(name) { fail JoinError.taken }
   @last_seat_id += 1
   seat = Seat { id: @last_seat_id, pair: name, side }
@@ -136,6 +146,8 @@ fn Hub.is_paired(self, seat: Seat) -> Bool {
 }
 
 pub fn Hub.deadline(self, seat: Seat) -> MonotonicTime? {
+  claim if @is_paired(seat) { Pair.deadline returned result } else { result is none }
+
   if @is_paired(seat) { @pairings.at(seat.pair).pair.deadline() } else { none }
 }
 
@@ -184,7 +196,10 @@ pub fn Hub.hear(edit self, edit tx: Tx, seat: Seat, line: [u8], token: Str) {
     Pair.overdue returned some(verdict) or hub.is_caused_by_line(verdict, seat)
   }
 
-  // It's quoted only to its sender.
+  // A pair doesn't go on once it has reached an end.
+  claim if @pairing_of(seat) is some(now) { not now.pair.is_at_an_end() }
+
+  // A refused line is quoted only to its sender.
   claim before Hub.stop(_, _, _, _, quote) { quote?.sender != seat.side.other() }
 
   // No other pair is changed, or told anything.
@@ -227,6 +242,7 @@ fn Hub.relay(edit self, edit tx: Tx, seat: Seat, line: [u8], token: Str) {
   claim before Hub.stop(hub, _, _, verdict, _) { hub.is_caused_by_line(verdict, seat) }
   claim before Hub.stop(_, _, _, _, quote) { quote?.sender != seat.side.other() }
   claim if Pair.hear failed _ { not @is_seated(seat) }
+  claim if @pairing_of(seat) is some(now) { not now.pair.is_at_an_end() }
   claim (Pair.hear returned some(_)) == (old self).would_pass(seat, line)
   claim every Pair.hear(_, _, _) returned heard {
     if heard is some(entry) { @has_forwarded(old self, seat, line, entry) }
@@ -290,6 +306,11 @@ fn receipt(entry: Entry) -> Text {
 pub fn Hub.withdraw(edit self, edit tx: Tx, seat: Seat, verdict: Verdict) {
   claim not @is_seated(seat)
   claim if (old self).is_paired(seat) { @has_stopped(old self, seat.pair) }
+
+  // The verdict is the one that was given, unless a deadline had passed.
+  claim before Hub.stop(_, _, _, reported, _) {
+    Pair.overdue returned some(reported) or (Pair.overdue returned none and reported == verdict)
+  }
 
   // A seat that isn't paired costs no other machine its place, even one with the same pair's name.
   claim if not (old self).is_paired(seat) {
@@ -490,7 +511,7 @@ spec fn Hub.is_caused_by_line(self, verdict: Verdict, seat: Seat) -> Bool {
 }
 
 spec fn Hub.has_room(self, seat: Seat) -> Bool {
-  @outboxes.get(seat.id) is some(outbox) and outbox.size() < max_unsent_lines
+  @outboxes.get(seat.id) is some(outbox) and outbox.size() < 20_000
 }
 
 spec fn Hub.is_retired(self, id: Int) -> Bool {

@@ -26,6 +26,11 @@ claim never uses hub.Hub.hear except [machine.read_input]
 claim never uses hub.Hub.take_output except [machine.write_output]
 claim never uses machine.serve except [talk.handle_connection]
 
+// Pairs and reports are read only to answer the engineer.
+claim never uses hub.Hub.describe_pairs except [engineer.answer]
+claim never uses hub.Hub.headlines except [engineer.answer]
+claim never uses hub.Hub.report except [engineer.answer]
+
 // Relays two machines' messages, and checks them against a chart.
 // TOKENS lists who may sign in, as in conveyor:TOKEN,robot:TOKEN,engineer:TOKEN.
 data Options {

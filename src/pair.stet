@@ -55,6 +55,7 @@ pub fn Pair.hear(edit self, side: Side, line: [u8]) -> Entry? fails Verdict {
   // A confirmation is refused only if its count is impossible.
   claim if protocol.parse(line) is some(:seen(count)) {
     succeeds == (old @referee).could_have_seen(side, count)
+      and if succeeds { @referee.views.of(side).seen == count }
   }
 
   claim (fails :garbled(_)) == (protocol.parse(line) is none)

@@ -230,7 +230,7 @@ spec fn Referee.having_said(self, side: Side, seen: Int, word: Str) -> Position?
 }
 
 pub spec fn Referee.has_room_for(self, receiver: Side) -> Bool {
-  @views.of(receiver).unseen.size < max_unseen
+  @views.of(receiver).unseen.size < 10_000
 }
 
 // The chart has a move with a `->` for this message, after all those that have been forwarded.
