@@ -2,12 +2,14 @@
 
 ## Open questions
 - **Who is to blame when two legal messages cross and disagree?** The spec names only harmless crossings. Here the pair stops and nobody is blamed, since the fault is the chart's. Such a chart isn't refused as ambiguous.
-- **Does a time limit include the network?** Here it does. It's measured as the relay reads each line, so a slow network or a stalled relay counts against the side that owes. It runs whether or not the side that owes has confirmed the message that started it. Otherwise a side could escape every limit by keeping silent.
+- **Does a time limit include the network?** Here it does. It's measured as the relay reads each line, so a slow network or a stalled relay counts against the side that owes. It runs whether or not the side that owes has confirmed the message that started it. Otherwise a side could escape every limit by keeping silent. So a machine is blamed if its answer sat in the socket of a paused relay, or if its partner queued megabytes ahead of the message that it owed an answer to. The alternative is to blame nobody when the relay was late, or hadn't yet written that message.
 - **Can a machine's count be trusted?** The relay refuses an impossible one, but can't tell that a machine had really read more than it says. Such a machine could pass a violation off as a collision. Its message still isn't forwarded, and the report's times show how old the crossed messages were.
+- **Should an end wait for messages that crossed it?** Here the pair finishes as soon as the relay reads the last transition. So a `fault` that crosses a `bye` is forwarded if it arrives first, and is dropped unjudged if it arrives second. The alternative is to wait until the other side confirms the last message, which would need a time limit of its own.
+- **Should old reports give way when memory is short?** Here the last 1,000 are always kept, and can take 130 MB. With less memory than README.md asks for, they can keep the relay full until it's restarted. The alternative is to drop them early, and rely on the log.
 - **Should charts load while the relay runs, and reports survive a restart?** Here charts are files that are read at startup, so a new one needs a restart, which stops every pair. Reports outlive the process only in its log.
 
 ## Rules that must always hold
-1. A machine is judged only on what it had sent and seen. A message that was still on its way to it is never held against it.
+1. What a machine says is judged only on what it had sent and seen, and never on a message that was still on its way to it.
 2. An illegal message never reaches the other machine, even as a quotation in a report. What does reach it is legal at the point where it reads it.
 3. A harmless crossing never stops the pair, and once both machines have read everything, they agree on the state and the counters.
 4. A timeout is blamed on the side that owed the next message, and never before its time is up.
@@ -20,7 +22,7 @@
 - Ambiguity is judged over the counters' whole ranges, including values that no conversation could reach.
 - A name has only ASCII letters, digits, `_` and `-`, and its case matters. No side may be named `engineer`. A chart's numbers are within a billion of 0.
 - A chart is also refused for a move that can never apply, a state with no moves, or a time limit whose side never has a transition to meet it.
-- The fields of `say` and `seen` are separated by one space. A blank line is garbled, and so is one with a control character, even a tab in its data.
+- The fields of `say` and `seen` are separated by one space. A blank line is garbled, and so is one with a control character, even a tab or a right-to-left mark in its data.
 - A pair can't be resumed. Its name is free as soon as it stops, and the next pair with that name starts the chart afresh.
 - A second connection can't take a side that's held, even by a dead connection that TCP hasn't yet noticed.
 - Every whole line that arrived before a connection was lost is judged first, so a machine may hang up straight after its last message. Half a line is dropped.

@@ -63,7 +63,7 @@ The robot's `0` says that it hadn't seen the offer when it reported the fault. T
 
 ## The protocol
 
-Each line is UTF-8, has up to 1,024 bytes, and ends with LF or CR LF.
+Each line that you send is UTF-8, has up to 1,024 bytes, and ends with LF or CR LF. The relay's lines end with LF and can be longer, since a `msg` adds a number, and a report's can take several kilobytes.
 
 | Send | Meaning |
 |-|-|
