@@ -373,15 +373,16 @@ type Noise = List<u8> where it.size <= 100
 
 test "no refused line shows its sender's token" (before: Noise, after: Noise) with scenarios {
   start = each("", "HELLO ", "say 0 x", "say 9 status ", "seen ")
-  line = concat([start, before, "robot-token-for-tests", after]).replace("\n", "\r")
+  token = "robot-token-for-tests"
+  line = concat([start, before, token, after]).replace("\n", "\r")
   with_relay(() => {
     since = checkpoint()
     pair_up()
     report = write_bytes("robot", concat([line, line, "\n"]), 100ms).bytes().utf8_lossy()
-    expect report.contains("<hidden>") and not report.contains("token-for-tests")
+    expect report.contains("<hidden>") and not report.contains(token)
     expect receive("conveyor") == without_quote(report)
     expect send("eve", "hello engineer-token-for-tests\nreport 1\n") == "hello engineer\n{report}"
-    expect not since.was_logged("token-for-tests")
+    expect not since.was_logged(token)
   })
 }
 
