@@ -1,7 +1,7 @@
 // These tests run the real main on a simulated network and clock.
 import tasks
 import server/scenarios {
-  checkpoint, close, move_clock, run_command, send_sigterm, wait, write_bytes,
+  checkpoint, close, main_host, move_clock, run_command, send_sigterm, wait, write_bytes,
 }
 
 const callers: List<Text> = ["conveyor", "robot", "capper", "engineer"]
@@ -35,6 +35,11 @@ fn send(connection: Str, text: Str) -> Text {
 }
 
 fn receive(connection: Str) -> Text { send(connection, "") }
+
+fn wait_until(time: MonotonicTime) { wait(time - Clock.monotonic()) }
+
+// Freezes the relay, and returns at once.
+fn pause_until(time: MonotonicTime) { main_host().pause(time - Clock.monotonic()) }
 
 // Signs in as `side` on the named connection, and returns the reply to joining.
 fn join(connection: Str, side: Str, what: Str = "line-1 palletizer") -> Text {
@@ -815,5 +820,45 @@ test "a connection is closed after a minute's silence, or an engineer's after an
     expect not write_bytes("a", "", 100ms).is_closed()
     wait(10s)
     expect write_bytes("a", "", 100ms).is_closed()
+  })
+}
+
+test "a conveyor isn't blamed for a deadline that passed while the relay was paused"
+    with scenarios {
+  (resumes_at, answer) = each((3s, "say 1 stopped\n"), (2050ms, "say 1 stopped\n"), (3s, ""))
+  with_relay(() => {
+    pair_up()
+    began = Clock.monotonic()
+    expect send("robot", "say 0 fault\n") == "ok 1\n"
+    expect receive("conveyor") == "msg 1 0 fault\n"
+    pause_until(began + resumes_at)
+    expect send("conveyor", answer) == ""
+    wait_until(began + resumes_at)
+    expect expect_stop("robot", "", "interrupted") == [
+      "why T the relay was paused when time ran out in halting cases=0",
+      "passed T robot 1 seen 0 -> halting cases=0: fault",
+    ]
+  })
+}
+
+test "a pause that's over before the deadline changes nothing" with scenarios {
+  answers = each(false, true)
+  with_relay(() => {
+    pair_up()
+    began = Clock.monotonic()
+    expect send("conveyor", "say 0 offer\n") == "ok 1\n"
+    expect receive("robot") == "msg 1 0 offer\n"
+    wait_until(began + 1s)
+    pause_until(began + 2s)
+    wait_until(began + 1.5s)
+    if answers { expect send("robot", "say 1 picked\n") == "" }
+    wait_until(began + 9.8s)
+    expect receive("robot") == if answers { "ok 1\n" } else { "" }
+    wait_until(began + 10s)
+    if answers {
+      expect send("conveyor", "say 1 offer\n") == "msg 1 1 picked\nok 2\n"
+    } else {
+      expect_stop("robot", "", "timeout blame robot")
+    }
   })
 }
