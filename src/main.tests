@@ -862,3 +862,68 @@ test "a pause that's over before the deadline changes nothing" with scenarios {
     }
   })
 }
+
+// A time in tens of milliseconds.
+type Ticks = Int where 0 <= it <= 120
+
+test "whatever waits for a paused relay, a deadline in a long pause blames nobody" (
+  first: Ticks,
+  between: Ticks,
+  second: Ticks,
+) with scenarios {
+  // The robot sends this during the pause that takes in its deadline. With `none`, it hangs up.
+  line: Text? = each("", "seen 0\n", "say 0 up\n", "say 0 down\n", "x".repeat(2000), none)
+  with_chart("state s\nrobot owes within 1505ms\nrobot says up -> s\n", () => {
+    began = Clock.monotonic()
+    expect send("robot", "say 0 up\n") == "ok 1\n" and receive("conveyor") == "msg 1 0 up\n"
+    deadline = began + 1505ms
+    var from = began + 500ms, verdicts: List<Text> = ["stop timeout blame robot"]
+    for length in [10ms * first, 10ms * second] {
+      wait_until(from)
+      pause_until(from + length)
+      if from < deadline < from + length {
+        if line is some(text) { _ = write_bytes("robot", text, 0s) } else { close("robot") }
+        if length >= 500ms { verdicts.clear() }  // A shorter pause may count against the robot.
+        verdicts.push("stop interrupted")
+      }
+
+      from += length + 10ms * between
+    }
+
+    wait_until(max(from, deadline))
+    report = receive("conveyor")
+    expect verdicts.has(report.lines()[0])
+    if line is not none { expect receive("robot") == report }
+  })
+}
+
+test "half a second is a pause, however narrowly it takes in the deadline" with scenarios {
+  (from, verdict) = each(
+    (498ms, "timeout blame robot"),
+    (502ms, "interrupted"),
+    (998ms, "interrupted"),
+    (1002ms, "timeout blame robot"),
+  )
+  with_chart("state s\nrobot owes within 1s\nrobot says up -> s\n", () => {
+    began = Clock.monotonic()
+    expect send("robot", "say 0 up\n") == "ok 1\n" and receive("conveyor") == "msg 1 0 up\n"
+    wait_until(began + from)
+    pause_until(began + from + 500ms)
+    wait(1s)
+    expect_stop("robot", "", verdict)
+  })
+}
+
+test "a machine isn't blamed if its minute to take a line runs out in a pause" with scenarios {
+  with_relay(() => {
+    pair_up()
+    for _ in 0..6 {
+      _ = send("conveyor", "say 0 status {"x".repeat(1000)}\n".repeat(50))
+    }
+
+    wait(55s)
+    main_host().pause(20s)
+    wait(25s)
+    expect receive("conveyor").lines()[0] == "stop interrupted"
+  })
+}
