@@ -2,7 +2,6 @@
 
 ## Open questions
 - **Who is to blame when two legal messages cross and disagree?** The spec names only harmless crossings. Here the pair stops and nobody is blamed, since the fault is the chart's. Such a chart isn't refused as ambiguous.
-- **Does a time limit include the network?** Here it does. It's measured as the relay reads each line, so a slow network or a stalled relay counts against the side that owes. It runs whether or not the side that owes has confirmed the message that started it. Otherwise a side could escape every limit by keeping silent. So a machine is blamed if its answer sat in the socket of a paused relay, or if its partner queued megabytes ahead of the message that it owed an answer to. The alternative is to blame nobody when the relay was late, or hadn't yet written that message.
 - **Can a machine's count be trusted?** The relay refuses an impossible one, but can't tell that a machine had really read more than it says. Such a machine could pass a violation off as a collision. Its message still isn't forwarded, and the report's times show how old the crossed messages were.
 - **Should an end wait for messages that crossed it?** Here the pair finishes as soon as the relay reads the last transition. So a `fault` that crosses a `bye` is forwarded if it arrives first, and is dropped unjudged if it arrives second. The alternative is to wait until the other side confirms the last message, which would need a time limit of its own.
 - **Should old reports give way when memory is short?** Here the last 1,000 are always kept, and can take 130 MB. With less memory than README.md asks for, they can keep the relay full until it's restarted. The alternative is to drop them early, and rely on the log.
@@ -15,9 +14,12 @@
 4. A timeout is blamed on the side that owed the next message, and never before its time is up.
 5. An ambiguous chart is refused before any pairing.
 6. After a stop nothing more is forwarded, and both machines are shown the same verdict and the exchange that led there.
+7. No machine is blamed for a deadline that passed while the relay was paused for half a second or more.
 
 ## Other rules
 - A message that arrives exactly at its deadline is late. A deadline that has passed comes before any other reason to stop.
+- A limit includes the network, and the time that a machine takes to read what was queued ahead. It's measured as the relay reads each line, and runs whether or not the side that owes has confirmed the message that started it.
+- The relay looks at its clock every 20 ms, and a pause is a gap between two looks. So one that's a little under half a second may count too.
 - Either side's transition restarts the clock, even one that leads back to the same state. A message that crossed others counts as what it is where its receiver reads it. So an offer that a fault has made void doesn't restart the clock, and a remark that has become a transition does.
 - Ambiguity is judged over the counters' whole ranges, including values that no conversation could reach.
 - A name has only ASCII letters, digits, `_` and `-`, and its case matters. No side may be named `engineer`. A chart's numbers are within a billion of 0.
@@ -30,4 +32,4 @@
 - As memory runs short, newcomers get `error the relay is full`, and a pair is stopped as `interrupted` at its next line, sooner if it has a backlog. A machine that has megabytes unread may lose its connection without the report.
 - A report shows the last 50 transitions and the last 50 remarks, and `omitted N` counts the rest. Its times are from the pair's start. Reports are numbered from 1 at each startup, and the log cuts their lines at 1,000 bytes.
 - A refused line is quoted with its sender's token replaced by `<hidden>`. One that begins with the word `hello` is quoted as `hello <hidden>`. A legal message's data is forwarded, reported and logged as it came, whatever it holds.
-- Every `error` but `no such report` closes the connection. So does a minute of silence before joining, an hour of it from an engineer, or a minute in which a client takes nothing that's being written to it.
+- Every `error` but `no such report` closes the connection. So does a minute of silence before joining, an hour of it from an engineer, or a minute in which a client takes nothing that's being written to it. If that last minute runs out in a pause, or within half a second of one, the pair stops as `interrupted` and not as `disconnected`.

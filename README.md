@@ -85,8 +85,12 @@ A refused request gets `error …`. A stop begins with `stop KIND [blame SIDE]`,
 | `collision` | Legal messages crossed, and not harmlessly. | nobody |
 | `stuck` | A time limit ran out, but the chart gave that side no transition. | nobody |
 | `backlog` | A side had 10,000 messages unconfirmed, or 20,000 lines unread. | nobody |
-| `interrupted` | The relay shut down, or was short of memory. | nobody |
+| `interrupted` | The relay shut down, was short of memory, or was paused at a deadline. | nobody |
 | `finished` | The conversation reached an end. | nobody |
+
+### If the relay is paused
+
+The relay can't tell when a line arrived if it was suspended or frozen at the time. So if a deadline passes while it's paused for half a second or more, that pair stops as `interrupted`, whether or not an answer is waiting, and the `why` line says that the relay was paused. A pause that's over before the deadline changes nothing, and adds no time. A shorter pause may still count against the side that owes.
 
 ## What's proved
 
@@ -105,9 +109,10 @@ These start from the conditions, changes and limits that were read. That they're
 **Time**
 - The referee restarts the clock exactly when it accepts a message that's a transition where its receiver reads it.
 - It finds a pair overdue exactly when a limit that applies has run out. It blames the side that owed if that side had a transition to make, and never the other.
+- The relay notices a pause as a gap of half a second or more between its own beats. Nobody is blamed for a time limit that ran out before such a gap was over. Otherwise the referee's verdict stands.
 - A pair's deadline is the first moment at which it's overdue. No line is judged until the pair has been found not to be overdue.
 
-That the timer fires at that deadline is only tested.
+That the timer fires at that deadline is only tested. So is that the relay beats whenever it's running, and that each pair is judged by those beats.
 
 **Forwarding.** Each machine has an outbox, which holds the lines that are waiting for its socket.
 - A machine joins as the side that its token names, and a line from its connection is judged only as that side's. Only the engineer's token can ask about pairs and reports.
@@ -129,5 +134,6 @@ Indexes, sums and the lookups of a pair or an outbox are checked as they run, wh
 
 - Every run of up to eight steps on a small chart is compared with a separate model of two machines.
 - Generated runs of two pairs, with crossings, violations and timeouts, go through the whole relay on a simulated network. Each `msg`, `ok` and verdict that a machine gets is compared with a second model. In another test, four machines talk at once.
+- Generated pauses fall before, across and after a deadline, with each kind of input waiting.
 - test/run.py puts 1,001 pairs through the built relay, up to 200 at a time, and tries the largest backlog and a chart of 5,000 states.
-- It also hangs up with lines in flight, fills the relay's connections, and fills its memory, both with machines that don't read and with pairs that all stop at once.
+- It also suspends the relay across 100 deadlines, hangs up with lines in flight, fills the relay's connections, and fills its memory, both with machines that don't read and with pairs that all stop at once.

@@ -6,6 +6,7 @@ import ./chart { Chart, PerSide, Side }
 import ./outbox { Outbox }
 import ./pair { Pair }
 import ./protocol
+import ./pulse { Pulse }
 import ./referee { max_unseen }
 import ./report { Entry }
 import ./verdict { Verdict }
@@ -166,7 +167,7 @@ pub fn Hub.reserve_for_line(self, seat: Seat) -> Int {
 
 // Stops the seat's pair if its time has run out. This also comes before any other event, so that a
 // verdict doesn't depend on how promptly a timer fires.
-pub fn Hub.check_clock(edit self, edit tx: Tx, seat: Seat) {
+pub fn Hub.check_clock(edit self, edit tx: Tx, seat: Seat, pulse: Pulse) {
   claim (Pair.overdue called) == (old self).is_paired(seat)
   claim if not (old self).is_paired(seat) { identical(self, old self) }
   claim if Pair.overdue returned some(_) {
@@ -176,13 +177,13 @@ pub fn Hub.check_clock(edit self, edit tx: Tx, seat: Seat) {
   }
 
   if not @is_paired(seat) { return }
-  verdict = @pairings.at(seat.pair).pair.overdue() else return
+  verdict = @pairings.at(seat.pair).pair.overdue(pulse) else return
   @stop(edit tx, seat.pair, verdict)
 }
 
 // Handles a line from a seated machine. It's dropped if the pair has stopped. `token` is the
 // machine's, and is kept out of the report.
-pub fn Hub.hear(edit self, edit tx: Tx, seat: Seat, line: [u8], token: Str) {
+pub fn Hub.hear(edit self, edit tx: Tx, seat: Seat, line: [u8], token: Str, pulse: Pulse) {
   claim if not (old self).is_seated(seat) { identical(self, old self) }
 
   // A line is judged only as its sender's, and only if its pair's time hasn't run out.
@@ -227,7 +228,7 @@ pub fn Hub.hear(edit self, edit tx: Tx, seat: Seat, line: [u8], token: Str) {
       and now.pair.sent_by(seat.side.other()) == was.pair.sent_by(seat.side.other())
   }
 
-  @check_clock(edit tx, seat)
+  @check_clock(edit tx, seat, pulse)
   if @is_waiting(seat) {
     @waiters.remove(seat.pair)
     @tell(edit tx, seat, "error wait for start")
@@ -303,7 +304,7 @@ fn receipt(entry: Entry) -> Text {
 }
 
 // Gives up a seat, and stops its pair with `verdict`. A second call does nothing.
-pub fn Hub.withdraw(edit self, edit tx: Tx, seat: Seat, verdict: Verdict) {
+pub fn Hub.withdraw(edit self, edit tx: Tx, seat: Seat, verdict: Verdict, pulse: Pulse) {
   claim not @is_seated(seat)
   claim if (old self).is_paired(seat) { @has_stopped(old self, seat.pair) }
 
@@ -319,7 +320,7 @@ pub fn Hub.withdraw(edit self, edit tx: Tx, seat: Seat, verdict: Verdict) {
     }
   }
 
-  @check_clock(edit tx, seat)
+  @check_clock(edit tx, seat, pulse)
   if @is_waiting(seat) { @waiters.remove(seat.pair) }
   if @is_paired(seat) { @stop(edit tx, seat.pair, verdict) }
   tx.wake_all(seat.news())
@@ -327,10 +328,10 @@ pub fn Hub.withdraw(edit self, edit tx: Tx, seat: Seat, verdict: Verdict) {
 
 // Forgets a seat whose connection is over. If its pair is still running, the relay itself ended
 // the connection, so neither machine is blamed.
-pub fn Hub.leave(edit self, edit tx: Tx, seat: Seat) {
+pub fn Hub.leave(edit self, edit tx: Tx, seat: Seat, pulse: Pulse) {
   claim not @is_seated(seat) and not @outboxes.has(seat.id)
 
-  @withdraw(edit tx, seat, :interrupted)
+  @withdraw(edit tx, seat, :interrupted, pulse)
   @outboxes.remove(seat.id)
 }
 

@@ -3,6 +3,9 @@ import ./chart_text
 const palletizer: [u8] = embed "../charts/palletizer.chart"
 const token = "token-for-tests"
 
+// The pulse of a relay that has never been paused.
+fn steady() -> Pulse { Pulse(Clock.monotonic()) }
+
 // Returns the conveyor's seat and the robot's, with nothing in their outboxes.
 fn Hub.pair_up(edit self, edit tx: Tx) -> (Seat, Seat) {
   chart = Frozen.of(chart_text.parse(palletizer.utf8_lossy()))
@@ -15,12 +18,12 @@ fn Hub.pair_up(edit self, edit tx: Tx) -> (Seat, Seat) {
 test "a passed deadline comes before a late answer or a lost connection, even with no timer" {
   var hub = Hub {}, tx = Tx.for_test()
   (conveyor, robot) = hub.pair_up(edit tx)
-  hub.hear(edit tx, conveyor, "say 0 offer", token)
+  hub.hear(edit tx, conveyor, "say 0 offer", token, steady())
   _ = tasks.sleep(10s)
   if each(false, true) {
-    hub.hear(edit tx, robot, "say 1 picked", token)
+    hub.hear(edit tx, robot, "say 1 picked", token, steady())
   } else {
-    hub.withdraw(edit tx, conveyor, :disconnected(:first))
+    hub.withdraw(edit tx, conveyor, :disconnected(:first), steady())
   }
 
   expect hub.take_output(conveyor).text.starts_with("ok 1\nstop timeout blame robot\n")
@@ -29,28 +32,28 @@ test "a passed deadline comes before a late answer or a lost connection, even wi
 test "a stopped pair's connections can't touch the next pair with its name" {
   var hub = Hub {}, tx = Tx.for_test()
   (old_conveyor, old_robot) = hub.pair_up(edit tx)
-  hub.leave(edit tx, old_robot)
+  hub.leave(edit tx, old_robot, steady())
   (conveyor, robot) = hub.pair_up(edit tx)
-  hub.hear(edit tx, old_conveyor, "say 0 offer", token)
-  hub.leave(edit tx, old_conveyor)
+  hub.hear(edit tx, old_conveyor, "say 0 offer", token, steady())
+  hub.leave(edit tx, old_conveyor, steady())
   expect not hub.has_output(conveyor) and not hub.has_output(robot)
 }
 
 test "a stopped pair's connections can't unseat a machine that waits with its name" {
   var hub = Hub {}, tx = Tx.for_test()
   (old_conveyor, old_robot) = hub.pair_up(edit tx)
-  hub.leave(edit tx, old_robot)
+  hub.leave(edit tx, old_robot, steady())
   chart = Frozen.of(chart_text.parse(palletizer.utf8_lossy()))
   conveyor = hub.join(edit tx, "line-1", chart, :first)
-  hub.hear(edit tx, old_conveyor, "say 0 offer", token)
-  hub.leave(edit tx, old_conveyor)
+  hub.hear(edit tx, old_conveyor, "say 0 offer", token, steady())
+  hub.leave(edit tx, old_conveyor, steady())
   expect hub.take_output(conveyor) == Output { text: "waiting\n", is_last: false }
 }
 
 test "a connection that the relay itself ends blames nobody" {
   var hub = Hub {}, tx = Tx.for_test()
   (conveyor, robot) = hub.pair_up(edit tx)
-  hub.leave(edit tx, robot)
+  hub.leave(edit tx, robot, steady())
   expect hub.take_output(conveyor).text.starts_with("stop interrupted\n")
 }
 
@@ -58,11 +61,11 @@ test "a machine that talks without reading can't fill the relay's memory" {
   var hub = Hub {}, tx = Tx.for_test()
   (conveyor, robot) = hub.pair_up(edit tx)
   for number in 1..=20_000 {
-    hub.hear(edit tx, conveyor, "say 0 status", token)
+    hub.hear(edit tx, conveyor, "say 0 status", token, steady())
     expect hub.take_output(robot).text == "msg {number} 0 status\n"
-    hub.hear(edit tx, robot, "seen {number}", token)
+    hub.hear(edit tx, robot, "seen {number}", token, steady())
   }
 
-  hub.hear(edit tx, conveyor, "say 0 status", token)
+  hub.hear(edit tx, conveyor, "say 0 status", token, steady())
   expect hub.take_output(robot).text.starts_with("stop backlog\n")
 }

@@ -7,6 +7,7 @@ import server/listener { Connection, EndReason }
 import ./chart { Chart, Side }
 import ./hub { Hub, Seat, Shared }
 import ./protocol { max_line_size }
+import ./pulse { beat, shortest_pause }
 import ./verdict { Verdict }
 
 const write_timeout = 60s
@@ -15,7 +16,8 @@ const write_timeout = 60s
 unique type Occupant { seat: Seat } cleanup leave(seat)
 
 fn leave(seat: Seat) {
-  shared_state.change(Shared, (hub, tx) => hub.leave(edit tx, seat))
+  pulse = beat()
+  shared_state.change(Shared, (hub, tx) => hub.leave(edit tx, seat, pulse))
 }
 
 pub fn serve(edit connection: Connection, pair: Str, chart: Frozen<Chart>, side: Side, token: Str) {
@@ -54,7 +56,7 @@ pub fn serve(edit connection: Connection, pair: Str, chart: Frozen<Chart>, side:
 }
 
 fn read_input(edit connection: Connection, seat: Seat, token: Str) {
-  claim before Hub.hear(_, _, sender, line, _) {
+  claim before Hub.hear(_, _, sender, line, _, _) {
     sender == seat and last Connection.read_line_or returned some(line)
   }
 
@@ -70,14 +72,18 @@ fn read_input(edit connection: Connection, seat: Seat, token: Str) {
     ) catch reason {
       // A machine that wasn't paired yet gets no report, so the listener tells it why.
       was_waiting = shared_state.read(Shared, hub => hub.is_waiting(seat))
-      withdraw(seat, reason)
+      withdraw(seat, verdict_for(reason, seat.side))
       if was_waiting { fail reason }
       return
     }
 
     line = input else continue
-    if not has_memory_for(hub => hub.reserve_for_line(seat)) { return withdraw(seat, :full) }
-    shared_state.change(Shared, (hub, tx) => hub.hear(edit tx, seat, line, token))
+    if not has_memory_for(hub => hub.reserve_for_line(seat)) {
+      return withdraw(seat, verdict_for(:full, seat.side))
+    }
+
+    pulse = beat()
+    shared_state.change(Shared, (hub, tx) => hub.hear(edit tx, seat, line, token, pulse))
   }
 }
 
@@ -98,7 +104,7 @@ fn write_output(socket: net.ConnId, seat: Seat) {
       // read_input reports a lost connection, once it has judged the lines that came before.
       :closed | :malformed => return
       :timed_out | :canceled => {
-        withdraw(seat, :aborted)
+        withdraw(seat, if has_just_resumed() { :paused } else { verdict_for(:aborted, seat.side) })
         fail EndReason.aborted
       }
     }
@@ -110,7 +116,8 @@ fn keep_time(seat: Seat) {
     deadline = deadline_of(seat)
     time_left = deadline.map(due => due - Clock.monotonic()) else forever
     _ = seat.news().wait_until(time_left, () => deadline_of(seat) != deadline)
-    shared_state.change(Shared, (hub, tx) => hub.check_clock(edit tx, seat))
+    pulse = beat()
+    shared_state.change(Shared, (hub, tx) => hub.check_clock(edit tx, seat, pulse))
   }
 }
 
@@ -120,9 +127,15 @@ fn deadline_of(seat: Seat) -> MonotonicTime? {
 
 fn is_seated(seat: Seat) -> Bool { shared_state.read(Shared, hub => hub.is_seated(seat)) }
 
-fn withdraw(seat: Seat, reason: EndReason) {
-  verdict = verdict_for(reason, seat.side)
-  shared_state.change(Shared, (hub, tx) => hub.withdraw(edit tx, seat, verdict))
+fn withdraw(seat: Seat, verdict: Verdict) {
+  pulse = beat()
+  shared_state.change(Shared, (hub, tx) => hub.withdraw(edit tx, seat, verdict, pulse))
+}
+
+// A write doesn't say when its time ran out, but after a pause it gives up as the relay resumes.
+fn has_just_resumed() -> Bool {
+  now = Clock.monotonic()
+  beat().excuses(now - shortest_pause, now)
 }
 
 fn verdict_for(reason: EndReason, side: Side) -> Verdict {

@@ -10,6 +10,7 @@ import ./chart_text
 import ./engineer
 import ./hub { Shared }
 import ./machine
+import ./pulse { Heart, Pulse }
 import ./referee
 import ./talk
 
@@ -74,7 +75,7 @@ fn main() {
   }
 
   tokens = config.tokens_from_env("TOKENS")
-  with Shared = hub.new() {
+  with Shared = hub.new(), Heart = Pulse(Clock.monotonic()) {
     has_listened = listener.serve(
       address.host,
       address.port,
@@ -82,6 +83,7 @@ fn main() {
       port => Console.line("listening on {address.line_with_port(port)}"),
       connection => talk.handle_connection(edit connection, tokens, charts),
       talk.send_goodbye,
+      background: pulse.keep_beating,
     )
     if not has_listened { tasks.quit(1) }
   }

@@ -1,6 +1,7 @@
 // A running pair: its referee, its clock and the record of its exchange.
 import ./chart { Chart, Side }
 import ./protocol { Message }
+import ./pulse { Pulse }
 import ./referee { Referee }
 import ./report { Entry, Exchange }
 import ./verdict { Verdict }
@@ -27,10 +28,32 @@ pub fn Pair.deadline(self) -> MonotonicTime? {
   @started + (try @referee.deadline())
 }
 
-pub fn Pair.overdue(self) -> Verdict? {
-  claim any Referee.overdue(_, now) returned verdict { verdict == result and @is_age(now) }
+pub fn Pair.overdue(self, pulse: Pulse) -> Verdict? {
+  // The referee's verdict stands, unless a pause excuses the deadline.
+  claim any Referee.overdue(_, age) returned verdict {
+    @is_age(age)
+      and result == if verdict is not none and @is_excused(pulse) { :paused } else { verdict }
+  }
 
-  @referee.overdue(@age())
+  // Nobody is blamed unless the relay has been running since before the deadline.
+  claim if result?.blamed() is not none {
+    last Clock.monotonic returned now
+      and now - pulse.beat_at < 500ms
+      and @referee.deadline() is some(due)
+      and pulse.resumed_at < @started + due
+  }
+
+  // The clock is read once, or a pause between two readings could go unnoticed.
+  now = Clock.monotonic()
+  verdict = try @referee.overdue(now - @started)
+  due = @deadline() else panic("an overdue pair has a deadline")
+  if pulse.excuses(due, now) { :paused } else { verdict }
+}
+
+spec fn Pair.is_excused(self, pulse: Pulse) -> Bool {
+  last Clock.monotonic returned now
+    and @referee.deadline() is some(due)
+    and pulse.excuses(@started + due, now)
 }
 
 // Judges a line from `side`, and returns what there is to forward.

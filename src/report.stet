@@ -94,6 +94,7 @@ fn reason(verdict: Verdict, referee: Referee) -> Text {
         + "{max_line_size} bytes"
     :disconnected(side) => "the connection to {chart.sides.of(side)} was lost in {here}"
     :interrupted => "the relay couldn't go on, in {here}"
+    :paused => "the relay was paused when time ran out in {here}"
   }
 }
 

@@ -12,12 +12,13 @@ pub type Verdict =
   | garbled(sender: Side)    // The line isn't part of the protocol.
   | disconnected(side: Side)
   | interrupted  // The relay couldn't go on.
+  | paused       // Time ran out while the relay was paused.
 
 pub fn Verdict.blamed(self) -> Side? {
   match self {
     :illegal(side, _) | :miscount(side, _, _) | :timeout(side, _) => side
     :garbled(side) | :disconnected(side) => side
-    :finished | :collision(_, _) | :stuck(_) | :backlog(_) | :interrupted => none
+    :finished | :collision(_, _) | :stuck(_) | :backlog(_) | :interrupted | :paused => none
   }
 }
 
@@ -33,7 +34,7 @@ pub fn Verdict.summary(self, chart: Chart) -> Text {
     :backlog(_) => "backlog"
     :garbled(_) => "garbled"
     :disconnected(_) => "disconnected"
-    :interrupted => "interrupted"
+    :interrupted | :paused => "interrupted"
   }
 
   if @blamed() is some(side) { "{kind} blame {chart.sides.of(side)}" } else { kind }

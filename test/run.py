@@ -49,11 +49,17 @@ class Client:
 
     def send_and_hang_up(self, line, relay):
         """Pauses the relay, so that it can't answer before the socket has closed."""
-        relay.send_signal(signal.SIGSTOP)
-        os.waitpid(relay.pid, os.WUNTRACED)
-        self.send(line)
-        self.close()
-        relay.send_signal(signal.SIGCONT)
+        with paused(relay):
+            self.send(line)
+            self.close()
+
+
+@contextlib.contextmanager
+def paused(relay):
+    relay.send_signal(signal.SIGSTOP)
+    os.waitpid(relay.pid, os.WUNTRACED)
+    yield
+    relay.send_signal(signal.SIGCONT)
 
 
 def pair_up(name, chart="palletizer"):
@@ -120,6 +126,23 @@ def timeout():
     conveyor.expect("stop timeout blame robot")
     assert time.monotonic() - began >= 0.3
     robot.expect("stop timeout blame robot")
+
+
+def deadlines_in_a_pause(relay):
+    """Half of the conveyors answer, so their lines race the timers as the relay resumes."""
+    pairs = [pair_up(f"paused-{number}") for number in range(100)]
+    for conveyor, robot in pairs:
+        robot.send("say 0 fault")
+        robot.expect("ok 1")
+        conveyor.expect("msg 1 0 fault")
+    with paused(relay):
+        for conveyor, _ in pairs[::2]:
+            conveyor.send("say 1 stopped")
+        time.sleep(2.05)
+    for conveyor, robot in pairs:
+        report = robot.listing()
+        assert report[0] == "stop interrupted" and "the relay was paused" in report[2], report
+        assert conveyor.listing() == report
 
 
 def goodbye_and_hang_up(relay):
@@ -236,6 +259,7 @@ def main():
             began = time.monotonic()
             check()
             print(f"{check.__name__}: {time.monotonic() - began:.2f} s")
+        deadlines_in_a_pause(relay)
         last_words(relay)
         goodbye_and_hang_up(relay)
         machines = pair_up("last")

@@ -1,0 +1,50 @@
+// Notices when the relay itself has been paused, as by a signal or a frozen virtual machine.
+//
+// A program isn't told that. So the relay beats often, and takes a long gap for a pause.
+import tasks
+
+pub const shortest_pause = 500ms
+
+// A gap can be this much longer than the pause in it.
+const beat_interval = 20ms
+
+// This isn't part of the hub, since the beats have to go on when memory is too full to change that.
+pub shared port Heart = Pulse { beat }
+
+pub type Pulse {
+  pub readonly beat_at: MonotonicTime,
+  pub readonly resumed_at: MonotonicTime = MonotonicTime.distant_past(),  // from the last pause
+} where resumed_at <= beat_at
+
+pub fn Pulse.new(now: MonotonicTime) -> Pulse { Pulse { beat_at: now } }
+
+pub fn Pulse.beat(edit self, now: MonotonicTime) -> Pulse {
+  claim never panics
+  claim result == self and @beat_at == max(old @beat_at, now)
+
+  // A beat neither forgets a pause nor makes one up.
+  claim every due: MonotonicTime { @excuses(due, now) == (old self).excuses(due, now) }
+
+  self = Pulse { beat_at: max(@beat_at, now), resumed_at: @paused_until(now) }
+  self
+}
+
+// Says whether a pause kept the relay from acting on a deadline that has passed. A deadline is
+// acted on at once, so one that's older than the end of a pause fell in that pause.
+pub fn Pulse.excuses(self, due: MonotonicTime, now: MonotonicTime) -> Bool {
+  claim if due <= now { result == (due <= @resumed_at or now - @beat_at >= 500ms) }
+
+  due <= @paused_until(now)
+}
+
+// A pause can come between any two instructions, so there may have been one since the last beat.
+fn Pulse.paused_until(self, now: MonotonicTime) -> MonotonicTime {
+  if now - @beat_at >= shortest_pause { now } else { @resumed_at }
+}
+
+// Each event beats too, so that a relay that's only busy isn't taken to be paused.
+pub fn beat() -> Pulse { Heart.beat(Clock.monotonic()) }
+
+pub fn keep_beating() {
+  while tasks.sleep(beat_interval) is :woke { _ = beat() }
+}
