@@ -927,3 +927,40 @@ test "a machine isn't blamed if its minute to take a line runs out in a pause" w
     expect receive("conveyor").lines()[0] == "stop interrupted"
   })
 }
+
+test "a fault that crosses the goodbye is forwarded and recorded" with scenarios {
+  with_relay(() => {
+    pair_up()
+    expect send("conveyor", "say 0 bye\n") == "ok 1\n"
+    expect send("robot", "say 0 fault gripper\n") == "msg 1 0 bye\nok 1 crossed 1\n"
+    expect receive("conveyor") == "msg 1 0 fault gripper\n"
+    expect expect_stop("robot", "seen 1\n", "finished") == [
+      "why T the conversation ended in closed cases=0",
+      "passed T conveyor 1 seen 0 -> closed cases=0: bye",
+      "passed T robot 1 seen 0 crossed 1 -> closed cases=0: fault gripper",
+    ]
+  })
+}
+
+test "an illegal message that crosses the goodbye is blamed" with scenarios {
+  with_relay(() => {
+    pair_up()
+    _ = send("conveyor", "say 0 bye\n")
+    expect send("robot", "say 0 picked\n").starts_with("msg 1 0 bye\nstop illegal blame robot\n")
+    report = receive("conveyor")
+    expect report.starts_with("stop illegal blame robot\n") and not report.contains("picked")
+  })
+}
+
+test "a fault that the end doesn't allow collides with the goodbye, whichever arrives first"
+    with scenarios {
+  var lines: List<(Text, Text)> = [("conveyor", "say 0 bye\n"), ("robot", "say 0 fault\n")]
+  if each(false, true) { lines.reverse() }
+
+  body = palletizer.utf8_lossy().lines()[3..].join("\n").replace("robot says fault  #", "#")
+  with_chart(body, () => {
+    expect send(lines[0].0, lines[0].1) == "ok 1\n"
+    _ = receive(lines[1].0)
+    expect_stop(lines[1].0, lines[1].1, "collision")
+  })
+}
