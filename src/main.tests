@@ -489,6 +489,7 @@ const belt = """
     robot owes within 1h if cases > 0
     conveyor says put -> running with cases += 1
     conveyor says clear -> running with cases = 0
+    conveyor says bye if cases == 2 -> closed with cases = 0
     conveyor says beat
     robot says pick -> running with cases -= 1
     robot says busy -> running
@@ -502,6 +503,8 @@ const belt = """
     conveyor says beat
     robot says beat
   end closed
+    robot says pick
+    robot says halt
     robot says beat
   """
 
@@ -519,8 +522,12 @@ fn run_belt(history: [Text]) -> Belt? {
       ("running", "busy") => Belt { ..now, is_fresh: true }
       ("running", "clear") | ("halted", "go") => Belt { is_fresh: true }
       ("running", "halt") => Belt { state: "halted", is_fresh: true }
+      ("running", "bye") if now.cases == 2 => Belt { state: "closed", is_fresh: true }
       ("halted", "bye") => Belt { state: "closed", is_fresh: true }
-      ("halted", "put") | (_, "beat") => Belt { ..now, is_fresh: false }
+      ("halted", "put") | ("closed", "pick" | "halt") | (_, "beat") => Belt {
+        ..now,
+        is_fresh: false,
+      }
       else => return none
     }
   }
@@ -534,19 +541,25 @@ table Role | words: List<Text> {
 }
 
 // A controller remembers all that it has sent and read. It has yet to read its `inbox`, and `due`
-// is what the relay should write to it next.
+// is what the relay should write to it next. It's done once it has let the relay know that it's in
+// an end, or has hung up.
 data Controller {
   history: List<Text> = [],
   inbox: List<Text> = [],
   seen: Int = 0,
   sent: Int = 0,
   due: Text = "",
+  is_done: Bool = false,
+  has_hung_up: Bool = false,
 }
+
+fn Controller.is_in_end(self) -> Bool { run_belt(@history)?.state == "closed" }
 
 data ModelPair {
   name: Text,
   controllers: [Controller; 2] = [Controller {}, Controller {}],
   quiet_for: Duration = 0s,
+  ended_at: MonotonicTime? = none,
   stop: Text? = none,
   refused: (Role, Text)? = none,
 }
@@ -561,7 +574,13 @@ fn ModelPair.start(name: Str) -> ModelPair {
 // Returns the line that says `word`.
 fn ModelPair.say(edit self, role: Role, word: Str) -> Text {
   var sender = @controllers[Int(role)], receiver = @controllers[1 - Int(role)]
+  if sender.is_in_end() {
+    @controllers[Int(role)].is_done = true
+    return "say {sender.seen} {word}\n"
+  }
+
   sender.history.push(word)
+  sender.is_done = sender.is_in_end()
   receiver.inbox.push(word)
   sender.sent += 1
   body = "{sender.seen} {word} {@name} {role.name} {sender.sent}"
@@ -576,7 +595,7 @@ fn ModelPair.say(edit self, role: Role, word: Str) -> Text {
     sender.due.add("ok {sender.sent}{crossing}\n")
     receiver.due.add("msg {sender.sent} {body}\n")
     if theirs.is_fresh { @quiet_for = 0s }
-    if theirs.state == "closed" { @stop = "finished" }
+    if theirs.state == "closed" and @ended_at is none { @ended_at = Clock.monotonic() }
   } else {
     @stop = "collision"
     @refused = (role, "say {body}")
@@ -595,29 +614,47 @@ fn ModelPair.pass_time(edit self, time: Duration) {
   if now.cases > 0 { @stop = "timeout blame robot" }
 }
 
+// Too little of the second after an end is left to check the pair before it runs out.
+fn ModelPair.is_nearly_over(self) -> Bool {
+  @ended_at is some(time) and Clock.monotonic() > time + 750ms
+}
+
 // Expects each machine to get just what's due, and then the same report if the pair has stopped.
 fn ModelPair.check(edit self) {
+  if @stop is none and @controllers.all(controller => controller.is_done) { @stop = "finished" }
+  if @stop is none and @is_nearly_over() {
+    wait(260ms)
+    @stop = "finished"
+  }
+
   var endings = List<Text>()
   for role in Role.all {
-    reply = write_bytes("{@name} {role.name}", "", 100ms)
+    if @controllers[Int(role)].has_hung_up { continue }
+    reply = write_bytes("{@name} {role.name}", "", 5ms)
     text = reply.bytes().utf8_lossy()
     due = replace(edit @controllers[Int(role)].due, "")
     expect text.first_bytes(due.size) == due and reply.is_closed() == (@stop is not none)
-    endings.push(text[due.size..])
+    var ending: Text = text[due.size..]
+    if @refused is some((sender, line)) and sender == role {
+      expect without_times(ending.lines().last_items(2)[0]) == "refused T {line}"
+      ending = without_quote(ending)
+    }
+
+    endings.push(ending)
   }
 
-  if @refused is some((sender, line)) {
-    edit ending = endings[Int(sender)]
-    expect without_times(ending.lines().last_items(2)[0]) == "refused T {line}"
-    ending = without_quote(ending)
-  }
-
-  expect endings[0] == endings[1]
+  expect endings.all(ending => ending == endings[0])
   if @stop is some(verdict) {
-    lines = endings[0].lines()
-    expect lines[0] == "stop {verdict}" and lines.find("end") == lines.size - 1
-    expect lines[1].starts_with("pair {@name} chart belt ")
-    for role in Role.all { close("{@name} {role.name}") }
+    for ending in endings {
+      lines = ending.lines()
+      expect lines[0] == "stop {verdict}" and lines.find("end") == lines.size - 1
+      expect lines[1].starts_with("pair {@name} chart belt ")
+    }
+
+    for role in Role.all {
+      if not @controllers[Int(role)].has_hung_up { close("{@name} {role.name}") }
+    }
+
     self = ModelPair.start(copy @name)
   } else {
     expect endings[0] == ""
@@ -631,6 +668,7 @@ type Event =
   | says(Line, Role, u8)
   | blurts(Line, Role, u8)
   | reads(Line, Role, confirms: Bool)
+  | leaves_if_ended(Line, Role)
   | lull
 
 fn play(events: [Event]) {
@@ -639,20 +677,33 @@ fn play(events: [Event]) {
     match event {
       :says(line, role, choice) | :blurts(line, role, choice) => {
         edit pair = pairs[Int(line)]
-        history = pair.controllers[Int(role)].history
-        words =
-          role.words.filter(word => event is :blurts(..) or run_belt(history + [word]) is not none)
+        sender = pair.controllers[Int(role)]
+        if sender.has_hung_up { continue }
+        words = role.words.filter(word => {
+          event is :blurts(..)
+            or sender.is_in_end()
+            or run_belt(sender.history + [word]) is not none
+        })
+
         text = pair.say(role, words[Int(choice) % words.size])
         _ = write_bytes("{line.name} {role.name}", text, 0s)
       }
       :reads(line, role, confirms) => {
         edit reader = pairs[Int(line)].controllers[Int(role)]
-        if reader.inbox.is_empty() { continue }
+        if reader.inbox.is_empty() or reader.has_hung_up { continue }
         reader.history.push(reader.inbox.remove(0))
         reader.seen += 1
         if confirms {
+          reader.is_done = reader.is_in_end()
           _ = write_bytes("{line.name} {role.name}", "seen {reader.seen}\n", 0s)
         }
+      }
+      :leaves_if_ended(line, role) => {
+        edit pair = pairs[Int(line)]
+        if pair.ended_at is none or pair.controllers[Int(role)].has_hung_up { continue }
+        pair.controllers[Int(role)].has_hung_up = true
+        pair.controllers[Int(role)].is_done = true
+        close("{line.name} {role.name}")
       }
       // The other events take a second or so, which never adds up to the rest of the hour.
       :lull => {
@@ -662,7 +713,10 @@ fn play(events: [Event]) {
     }
 
     wait(10ms)
-    for edit pair in pairs { pair.check() }
+    loop {
+      for edit pair in pairs { pair.check() }
+      if not pairs.any(pair => pair.is_nearly_over()) { break }
+    }
   }
 }
 
@@ -670,6 +724,15 @@ type Events = List<Event> where it.size <= 60
 
 test "two pairs get just the lines that a model gives them" (events: Events) with scenarios {
   with_relay(() => play(events))
+}
+
+type FewEvents = List<Event> where it.size <= 12
+
+test "whatever follows an end is judged as the model judges it" (events: FewEvents) with scenarios {
+  (put, bye): (u8, u8) = (0, 4)
+  ending = [put, put, bye].map(word => Event.blurts(:north, :conveyor, word))
+  reads = List.filled(each(0..=3), Event.reads(:north, :robot, false))
+  with_relay(() => play(ending + reads + events))
 }
 
 test "the model agrees on each way of crossing and stopping" with scenarios {
