@@ -3,7 +3,6 @@
 ## Open questions
 - **Who is to blame when two legal messages cross and disagree?** The spec names only harmless crossings. Here the pair stops and nobody is blamed, since the fault is the chart's. Such a chart isn't refused as ambiguous.
 - **Can a machine's count be trusted?** The relay refuses an impossible one, but can't tell that a machine had really read more than it says. Such a machine could pass a violation off as a collision. Its message still isn't forwarded, and the report's times show how old the crossed messages were.
-- **Should an end wait for messages that crossed it?** Here the pair finishes as soon as the relay reads the last transition. So a `fault` that crosses a `bye` is forwarded if it arrives first, and is dropped unjudged if it arrives second. The alternative is to wait until the other side confirms the last message, which would need a time limit of its own.
 - **Should old reports give way when memory is short?** Here the last 1,000 are always kept, and can take 130 MB. With less memory than README.md asks for, they can keep the relay full until it's restarted. The alternative is to drop them early, and rely on the log.
 - **Should charts load while the relay runs, and reports survive a restart?** Here charts are files that are read at startup, so a new one needs a restart, which stops every pair. Reports outlive the process only in its log.
 
@@ -15,6 +14,7 @@
 5. An ambiguous chart is refused before any pairing.
 6. After a stop nothing more is forwarded, and both machines are shown the same verdict and the exchange that led there.
 7. No machine is blamed for a deadline that passed while the relay was paused for half a second or more.
+8. A message that crosses the last one, and arrives within a second of the end, is judged like any other crossing.
 
 ## Other rules
 - A message that arrives exactly at its deadline is late. A deadline that has passed comes before any other reason to stop.
@@ -29,6 +29,7 @@
 - A second connection can't take a side that's held, even by a dead connection that TCP hasn't yet noticed.
 - Every whole line that arrived before a connection was lost is judged first, so a machine may hang up straight after its last message. Half a line is dropped.
 - A line that arrives after a stop, even a `finished`, is dropped and gets no `ok`.
+- A pair that's waiting at an end is still running, so a shutdown stops it as `interrupted`.
 - As memory runs short, newcomers get `error the relay is full`, and a pair is stopped as `interrupted` at its next line, sooner if it has a backlog. A machine that has megabytes unread may lose its connection without the report.
 - A report shows the last 50 transitions and the last 50 remarks, and `omitted N` counts the rest. Its times are from the pair's start. Reports are numbered from 1 at each startup, and the log cuts their lines at 1,000 bytes.
 - A refused line is quoted with its sender's token replaced by `<hidden>`. One that begins with the word `hello` is quoted as `hello <hidden>`. A legal message's data is forwarded, reported and logged as it came, whatever it holds.

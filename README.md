@@ -54,7 +54,7 @@ The robot's `0` says that it hadn't seen the offer when it reported the fault. T
       robot says picked -> idle with cases += 1
       robot says status
 
-    end done                       # Getting here stops the pair, with no blame.
+    end done                       # Getting here finishes the pair, with no blame.
 
 - A condition compares a counter with a number, by `<`, `<=`, `==`, `>=` or `>`. A change is `=`, `+=` or `-=`. Join several of either with `and`. A move that would take a counter out of its range isn't allowed.
 - A move with `->` is a *transition*, and restarts the clock. One without is a *remark*, which changes nothing and leaves the clock running, so heartbeats can't hide a stall.
@@ -81,12 +81,20 @@ A refused request gets `error …`. A stop begins with `stop KIND [blame SIDE]`,
 | `miscount` | SEEN went down, or is more than was forwarded. | the sender |
 | `garbled` | The line isn't a valid `say` or `seen`. | the sender |
 | `timeout` | A time limit ran out. | the side that owed |
-| `disconnected` | A connection was lost. | its side |
+| `disconnected` | A connection was lost before an end. | its side |
 | `collision` | Legal messages crossed, and not harmlessly. | nobody |
 | `stuck` | A time limit ran out, but the chart gave that side no transition. | nobody |
 | `backlog` | A side had 10,000 messages unconfirmed, or 20,000 lines unread. | nobody |
 | `interrupted` | The relay shut down, was short of memory, or was paused at a deadline. | nobody |
-| `finished` | The conversation reached an end. | nobody |
+| `finished` | The conversation reached an end, and the wait there is over. | nobody |
+
+### At an end
+
+A pair that reaches an end waits for messages that are still on their way. **Confirm the last message with `seen` to avoid the wait.**
+
+- A side is *done* once what it has sent and confirmed puts it in an end, or once its connection is lost, which isn't blamed now.
+- Lines from a side that's done are dropped with no reply. So is a `say` whose own SEEN makes its sender done. Any other line is judged as usual, even if the other machine has hung up.
+- The pair stops as `finished` as soon as both sides are done, or else one second after it reached the end. Nothing extends that second, and it's a deadline under the rule for pauses. Until then the pair holds its name, and is listed as running.
 
 ### If the relay is paused
 
@@ -97,6 +105,7 @@ The relay can't tell when a line arrived if it was suspended or frozen at the ti
 **Charts**
 - No state holds two moves, or two time limits, that could apply at once. A move or a limit is called ambiguous only if it does overlap another. One that is refuses its whole chart, and the relay doesn't listen if any chart was refused.
 - A message is legal in a position exactly when a move there has its side and word, and that move's condition holds. It then leads to the move's target, with just the move's changes.
+- No transition leads out of an end.
 - No counter ever leaves its range, for the relay or in either side's view.
 
 These start from the conditions, changes and limits that were read. That they're what the chart's text says is only tested.
@@ -108,7 +117,8 @@ These start from the conditions, changes and limits that were read. That they're
 
 **Time**
 - The referee restarts the clock exactly when it accepts a message that's a transition where its receiver reads it.
-- It finds a pair overdue exactly when a limit that applies has run out. It blames the side that owed if that side had a transition to make, and never the other.
+- Before an end, it finds a pair overdue exactly when a limit that applies has run out. It blames the side that owed if that side had a transition to make, and never the other.
+- At an end, it finds the pair finished exactly when a second has passed since the transition that led there.
 - The relay notices a pause as a gap of half a second or more between its own beats. Nobody is blamed for a time limit that ran out before such a gap was over. Otherwise the referee's verdict stands.
 - A pair's deadline is the first moment at which it's overdue. No line is judged until the pair has been found not to be overdue.
 
@@ -117,14 +127,15 @@ That the timer fires at that deadline is only tested. So is that the relay beats
 **Forwarding.** Each machine has an outbox, which holds the lines that are waiting for its socket.
 - A machine joins as the side that its token names, and a line from its connection is judged only as that side's. Only the engineer's token can ask about pairs and reports.
 - A machine is refused its place in a pair exactly when its side is taken, or its partner is waiting with another chart. If its partner is waiting with the same one, they're paired.
-- A message is forwarded exactly when the referee accepts it, its pair isn't overdue, and its sender's outbox isn't full. It's put once in the outbox of that pair's other side, with its sender's next number, so the order is kept.
+- A message is forwarded exactly when it's one that the referee accepts, its pair isn't overdue, its sender isn't done or made so by its SEEN, and its sender's outbox isn't full. It's put once in the outbox of that pair's other side, with its sender's next number, so the order is kept.
 - A paired machine's outbox gets nothing but those messages, its own receipts and a report. A line from one pair changes no other pair, and adds nothing to its outboxes.
-- A line that the referee refuses stops the pair, and so does reaching an end. A line stops it only for those, a deadline that has passed or a full outbox.
+- A line that the referee refuses stops the pair, and so does one that leaves both sides done. A line stops it only for those, a deadline that has passed or a full outbox.
+- A line from a side that's done, or a `say` whose SEEN makes it done, is neither forwarded nor refused. A connection that's lost at an end makes its side done, and isn't blamed.
 - No machine joins, and no line is judged, unless the relay has just found that it has memory to spare. The rules above are about the lines that pass that check. That the reserve is big enough is only tested.
 - At a stop, both outboxes get the same report, which is written without the refused line. Only the sender's then gets that line, and both get `end`. Nothing is ever added to either again.
 - A pair's record holds at most 50 transitions and 50 remarks. Each forwarded message is added to it, and only the oldest of a kind is dropped, and counted.
 
-These stop at the outbox. That its lines come out in order and reach the right socket is only tested. So are checking a token, reading a line, the wording of `msg`, `ok` and the reports, which verdicts name someone to blame, and hiding tokens in a refused line.
+These stop at the outbox. That its lines come out in order and reach the right socket is only tested. So are keeping a machine's place through the wait at an end, checking a token, reading a line, the wording of `msg`, `ok` and the reports, which verdicts name someone to blame, and hiding tokens in a refused line.
 
 ## What's checked at run time
 
@@ -133,7 +144,7 @@ Indexes, sums and the lookups of a pair or an outbox are checked as they run, wh
 ## What's tested
 
 - Every run of up to eight steps on a small chart is compared with a separate model of two machines.
-- Generated runs of two pairs, with crossings, violations and timeouts, go through the whole relay on a simulated network. Each `msg`, `ok` and verdict that a machine gets is compared with a second model. In another test, four machines talk at once.
+- Generated runs of two pairs, with crossings, violations, timeouts and waits at an end, go through the whole relay on a simulated network. Each `msg`, `ok` and verdict that a machine gets is compared with a second model. In another test, four machines talk at once.
 - Generated pauses fall before, across and after a deadline, with each kind of input waiting.
 - test/run.py puts 1,001 pairs through the built relay, up to 200 at a time, and tries the largest backlog and a chart of 5,000 states.
 - It also suspends the relay across 100 deadlines, hangs up with lines in flight, fills the relay's connections, and fills its memory, both with machines that don't read and with pairs that all stop at once.

@@ -1,6 +1,8 @@
 // Reads a chart from its text. README.md describes the format.
 import time
-import ./chart { Ambiguity, Chart, Counter, Limit, Move, PerSide, Position, Side, Transition }
+import ./chart {
+  Ambiguity, Chart, Counter, Limit, Move, PerSide, Position, Side, State, Transition,
+}
 import ./counters { Change, Condition, Count, Range }
 import ./names { is_name }
 
@@ -21,6 +23,11 @@ pub fn parse(text: Str) -> Chart fails Refusal {
   // An ambiguous line refuses the whole chart, and is never just left out.
   claim if succeeds { Chart.add_move never failed and Chart.add_limit never failed }
 
+  // No transition leads out of an end, so nothing restarts the clock once a pair is there.
+  claim if succeeds {
+    every state in result.states { has_no_exit_if_end(state) }
+  }
+
   var lines = List<Line>()
   for index, line in text.lines() {
     words: List<Text> = line.cut('#').0.words().map(word => copy word)
@@ -35,7 +42,9 @@ pub fn parse(text: Str) -> Chart fails Refusal {
   }
 
   var chart = parse_header(header)
-  for section in sections {
+  for index, section in sections {
+    invariant chart.states.size == index
+
     heading = section[0]
     name = heading.name(heading.words[1])
     if chart.states.any(state => state.name == name) {
@@ -45,7 +54,13 @@ pub fn parse(text: Str) -> Chart fails Refusal {
     chart.add_state(name, is_end: heading.words[0] == "end")
   }
 
-  for index, section in sections { parse_state(edit chart, index, section) }
+  for index, section in sections {
+    invariant chart.states.size == sections.size
+    invariant every i in 0..index { has_no_exit_if_end(chart.states[i]) }
+
+    parse_state(edit chart, index, section)
+  }
+
   if chart.states.is_empty() or chart.states[0].is_end {
     fail Refusal { line: none, why: "a chart has to start with a state that isn't an end" }
   }
@@ -54,6 +69,8 @@ pub fn parse(text: Str) -> Chart fails Refusal {
 }
 
 fn parse_header(lines: [Line]) -> Chart {
+  claim if succeeds { result.states.is_empty() }
+
   bad_start = Refusal { line: none, why: "a chart begins with `chart NAME` and `sides NAME NAME`" }
   [title, sides, ..] = lines else fail bad_start
   ["chart", name] = title.words else fail bad_start
@@ -86,6 +103,13 @@ fn Line.counter(self) -> Counter {
 }
 
 fn parse_state(edit chart: Chart, index: Size, section: [Line]) {
+  claim chart.states.size == (old chart).states.size
+  claim every i in 0..chart.states.size {
+    i == index or identical(chart.states[i], (old chart).states[i])
+  }
+
+  claim if succeeds { has_no_exit_if_end(chart.states[index]) }
+
   for line in section[1..] {
     line.add_to(edit chart, index) catch Ambiguity(clash) {
       example = chart.describe(Position { state: index, values: clash.values })
@@ -114,6 +138,10 @@ fn parse_state(edit chart: Chart, index: Size, section: [Line]) {
   if not state.is_end and state.moves.is_empty() {
     fail section[0].refusal("nothing can be said here. To end a conversation, write `end NAME`")
   }
+}
+
+spec fn has_no_exit_if_end(state: State) -> Bool {
+  not state.is_end or every move in state.moves { move.transition is none }
 }
 
 fn Line.add_to(self, edit chart: Chart, state: Size) {

@@ -75,13 +75,13 @@ pub type Hub {
       }
     }
   }
-  // Only `hear` moves a pair on or forwards anything. Any other event can at most stop it.
+  // Only `hear` moves a pair on or forwards anything. Any other event can at most stop it, or note
+  // a lost connection.
   claim every pub method except [hear] {
     every seat: Seat {
       if (old self).is_paired(seat) {
         (not @outboxes.has(seat.id) or @has_told(old self, seat, []))
-          and (not @is_paired(seat)
-            or identical(@pairings.get(seat.pair), (old @pairings).get(seat.pair)))
+          and (not @is_paired(seat) or @has_not_moved(old self, seat.pair))
       }
     }
   }
@@ -146,6 +146,15 @@ fn Hub.is_paired(self, seat: Seat) -> Bool {
   @pairings.get(seat.pair) is some(pairing) and pairing.seats.of(seat.side) == seat
 }
 
+// A side that's done keeps its seat until its pair stops, but nothing that it sends matters.
+pub fn Hub.is_heard(self, seat: Seat) -> Bool {
+  claim result
+    == (@is_waiting(seat)
+      or (@pairing_of(seat) is some(pairing) and not pairing.pair.has_said_all(seat.side)))
+
+  @is_waiting(seat) or (@is_paired(seat) and not @pairings.at(seat.pair).pair.is_done(seat.side))
+}
+
 pub fn Hub.deadline(self, seat: Seat) -> MonotonicTime? {
   claim if @is_paired(seat) { Pair.deadline returned result } else { result is none }
 
@@ -181,8 +190,8 @@ pub fn Hub.check_clock(edit self, edit tx: Tx, seat: Seat, pulse: Pulse) {
   @stop(edit tx, seat.pair, verdict)
 }
 
-// Handles a line from a seated machine. It's dropped if the pair has stopped. `token` is the
-// machine's, and is kept out of the report.
+// Handles a line from a seated machine. It's dropped if the pair has stopped, or its side is done.
+// `token` is the machine's, and is kept out of the report.
 pub fn Hub.hear(edit self, edit tx: Tx, seat: Seat, line: [u8], token: Str, pulse: Pulse) {
   claim if not (old self).is_seated(seat) { identical(self, old self) }
 
@@ -194,11 +203,11 @@ pub fn Hub.hear(edit self, edit tx: Tx, seat: Seat, line: [u8], token: Str, puls
   // A line that's refused stops the pair. It stops for no other reason than these.
   claim if Pair.hear failed _ { not @is_seated(seat) }
   claim before Hub.stop(hub, _, _, verdict, _) {
-    Pair.overdue returned some(verdict) or hub.is_caused_by_line(verdict, seat)
+    Pair.overdue returned some(verdict) or hub.is_caused_by_line(verdict, seat, line)
   }
 
-  // A pair doesn't go on once it has reached an end.
-  claim if @pairing_of(seat) is some(now) { not now.pair.is_at_an_end() }
+  // A pair doesn't go on once both sides are done.
+  claim if @pairing_of(seat) is some(now) { not now.pair.is_all_said() }
 
   // A refused line is quoted only to its sender.
   claim before Hub.stop(_, _, _, _, quote) { quote?.sender != seat.side.other() }
@@ -240,10 +249,10 @@ pub fn Hub.hear(edit self, edit tx: Tx, seat: Seat, line: [u8], token: Str, puls
 fn Hub.relay(edit self, edit tx: Tx, seat: Seat, line: [u8], token: Str) {
   require @is_paired(seat)
 
-  claim before Hub.stop(hub, _, _, verdict, _) { hub.is_caused_by_line(verdict, seat) }
+  claim before Hub.stop(hub, _, _, verdict, _) { hub.is_caused_by_line(verdict, seat, line) }
   claim before Hub.stop(_, _, _, _, quote) { quote?.sender != seat.side.other() }
   claim if Pair.hear failed _ { not @is_seated(seat) }
-  claim if @pairing_of(seat) is some(now) { not now.pair.is_at_an_end() }
+  claim if @pairing_of(seat) is some(now) { not now.pair.is_all_said() }
   claim (Pair.hear returned some(_)) == (old self).would_pass(seat, line)
   claim every Pair.hear(_, _, _) returned heard {
     if heard is some(entry) { @has_forwarded(old self, seat, line, entry) }
@@ -266,7 +275,8 @@ fn Hub.relay(edit self, edit tx: Tx, seat: Seat, line: [u8], token: Str) {
       and now.pair.sent_by(seat.side.other()) == was.pair.sent_by(seat.side.other())
   }
 
-  if @outboxes.at(seat.id).size() >= max_unsent_lines {
+  if @outboxes.at(seat.id).size() >= max_unsent_lines
+      and not @pairings.at(seat.pair).pair.drops(seat.side, line) {
     return @stop(edit tx, seat.pair, :backlog(seat.side), @quote(seat, line, token))
   }
 
@@ -275,9 +285,9 @@ fn Hub.relay(edit self, edit tx: Tx, seat: Seat, line: [u8], token: Str) {
     return @stop(edit tx, seat.pair, verdict, @quote(seat, line, token))
   }
 
-  has_ended = pair.referee.has_ended()
+  is_finished = pair.are_both_done()
   if heard is some(entry) { @forward(edit tx, seat.pair, entry) }
-  if has_ended { @stop(edit tx, seat.pair, :finished) }
+  if is_finished { @stop(edit tx, seat.pair, :finished) }
 }
 
 fn Hub.quote(self, seat: Seat, line: [u8], token: Str) -> Quote {
@@ -303,14 +313,19 @@ fn receipt(entry: Entry) -> Text {
   if entry.crossed == 0 { "ok {entry.number}" } else { "ok {entry.number} crossed {entry.crossed}" }
 }
 
-// Gives up a seat, and stops its pair with `verdict`. A second call does nothing.
+// Gives up a seat, and stops its pair with `verdict`. But a pair that has reached an end may go on
+// waiting for its other side, and then the seat is kept until it stops.
 pub fn Hub.withdraw(edit self, edit tx: Tx, seat: Seat, verdict: Verdict, pulse: Pulse) {
-  claim not @is_seated(seat)
-  claim if (old self).is_paired(seat) { @has_stopped(old self, seat.pair) }
+  claim @is_seated(seat) == (Pair.withdraw returned none)
+  claim if verdict.blamed() is none { not @is_seated(seat) }
+  claim if @pairing_of(seat) is some(now) { not now.pair.is_all_said() }
+  claim if (old self).is_paired(seat) and not @is_seated(seat) { @has_stopped(old self, seat.pair) }
 
-  // The verdict is the one that was given, unless a deadline had passed.
+  // The pair decides what comes of the verdict, unless a deadline had passed.
   claim before Hub.stop(_, _, _, reported, _) {
-    Pair.overdue returned some(reported) or (Pair.overdue returned none and reported == verdict)
+    Pair.overdue returned some(reported)
+      or (Pair.overdue returned none
+        and Pair.withdraw(_, seat.side, verdict) returned some(reported))
   }
 
   // A seat that isn't paired costs no other machine its place, even one with the same pair's name.
@@ -322,7 +337,11 @@ pub fn Hub.withdraw(edit self, edit tx: Tx, seat: Seat, verdict: Verdict, pulse:
 
   @check_clock(edit tx, seat, pulse)
   if @is_waiting(seat) { @waiters.remove(seat.pair) }
-  if @is_paired(seat) { @stop(edit tx, seat.pair, verdict) }
+  if @is_paired(seat) {
+    outcome = @pairings.at_to_edit(seat.pair).pair.withdraw(seat.side, verdict)
+    if outcome is some(reported) { @stop(edit tx, seat.pair, reported) }
+  }
+
   tx.wake_all(seat.news())
 }
 
@@ -480,6 +499,14 @@ spec fn Hub.has_forwarded_nothing(self, was: Hub, seats: PerSide<Seat>) -> Bool 
   @has_told(was, seats.first, []) and @has_told(was, seats.second, [])
 }
 
+spec fn Hub.has_not_moved(self, was: Hub, name: Str) -> Bool {
+  @pairings.get(name) is some(now)
+    and was.pairings.get(name) is some(before)
+    and now.seats == before.seats
+    and (now.pair.has_only_lost(before.pair, :first)
+      or now.pair.has_only_lost(before.pair, :second))
+}
+
 spec fn Hub.has_same_pairs_but(self, was: Hub, name: Str) -> Bool {
   every other: Text {
     other == name or identical(@pairings.get(other), was.pairings.get(other))
@@ -505,10 +532,13 @@ spec fn Hub.would_pass(self, seat: Seat, line: [u8]) -> Bool {
     and @has_room(seat)
 }
 
-spec fn Hub.is_caused_by_line(self, verdict: Verdict, seat: Seat) -> Bool {
+spec fn Hub.is_caused_by_line(self, verdict: Verdict, seat: Seat, line: [u8]) -> Bool {
   Pair.hear failed verdict
-    or (verdict == :backlog(seat.side) and not @has_room(seat))
-    or (verdict == :finished and @pairing_of(seat) is some(pairing) and pairing.pair.is_at_an_end())
+    or (verdict == :backlog(seat.side)
+      and not @has_room(seat)
+      and @pairing_of(seat) is some(full)
+      and not full.pair.is_after_end(seat.side, line))
+    or (verdict == :finished and @pairing_of(seat) is some(pairing) and pairing.pair.is_all_said())
 }
 
 spec fn Hub.has_room(self, seat: Seat) -> Bool {

@@ -69,3 +69,18 @@ test "a machine that talks without reading can't fill the relay's memory" {
   hub.hear(edit tx, conveyor, "say 0 status", token, steady())
   expect hub.take_output(robot).text.starts_with("stop backlog\n")
 }
+
+test "a line that's sent after the end is dropped, even if its sender's outbox is full" {
+  var hub = Hub {}, tx = Tx.for_test()
+  (conveyor, robot) = hub.pair_up(edit tx)
+  hub.hear(edit tx, conveyor, "say 0 bye", token, steady())
+  for _ in 0..20_000 {
+    hub.tell_both(edit tx, PerSide { first: conveyor, second: robot }, "")
+  }
+
+  hub.hear(edit tx, conveyor, "garbled", token, steady())
+  hub.withdraw(edit tx, conveyor, :garbled(:first), steady())
+  expect hub.is_seated(robot)
+  hub.hear(edit tx, robot, "say 1 status", token, steady())
+  expect hub.report(1)?.first() == "stop finished"
+}

@@ -47,7 +47,10 @@ pub fn serve(edit connection: Connection, pair: Str, chart: Frozen<Chart>, side:
   socket = connection.socket
   _ = tasks.cancel_when(
     () => tasks.all(
-      () => read_input(edit connection, occupant.seat, token),
+      () => {
+        read_input(edit connection, occupant.seat, token)
+        wait_for_stop(seat)
+      },
       // A shutdown cancels these tasks, but the verdict still has to go out.
       () => as_cleanup(() => write_output(socket, seat)),
     ),
@@ -63,12 +66,12 @@ fn read_input(edit connection: Connection, seat: Seat, token: Str) {
   // A hub that ran out of memory couldn't even stop a pair, since that adds a report.
   claim before Hub.hear { last config.has_memory_for_growth returned true }
 
-  while is_seated(seat) {
+  while is_heard(seat) {
     connection.mark_idle()
     input = connection.read_line_or(
       max_line_size,
       seat.news(),
-      () => not is_seated(seat),
+      () => not is_heard(seat),
     ) catch reason {
       // A machine that wasn't paired yet gets no report, so the listener tells it why.
       was_waiting = shared_state.read(Shared, hub => hub.is_waiting(seat))
@@ -105,6 +108,7 @@ fn write_output(socket: net.ConnId, seat: Seat) {
       :closed | :malformed => return
       :timed_out | :canceled => {
         withdraw(seat, if has_just_resumed() { :paused } else { verdict_for(:aborted, seat.side) })
+        wait_for_stop(seat)
         fail EndReason.aborted
       }
     }
@@ -125,7 +129,19 @@ fn deadline_of(seat: Seat) -> MonotonicTime? {
   shared_state.read(Shared, hub => hub.deadline(seat))
 }
 
+fn is_heard(seat: Seat) -> Bool { shared_state.read(Shared, hub => hub.is_heard(seat)) }
+
 fn is_seated(seat: Seat) -> Bool { shared_state.read(Shared, hub => hub.is_seated(seat)) }
+
+// A pair at an end may still be waiting for its other side, and leaving would stop it. Nothing is
+// reading the connection by now, so the listener won't say if there's a shutdown.
+fn wait_for_stop(seat: Seat) {
+  has_stopped = tasks.cancel_when(
+    () => seat.news().wait_until(forever, () => not is_seated(seat)),
+    () => { _ = Signal.wait_for_term() },
+  )
+  if not has_stopped { withdraw(seat, :interrupted) }
+}
 
 fn withdraw(seat: Seat, verdict: Verdict) {
   pulse = beat()

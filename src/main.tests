@@ -143,8 +143,9 @@ test "legal messages are forwarded with their data, up to the end" with scenario
     expect receive("robot") == "msg 1 0 offer lot  7\n"
     expect send("robot", "seen 1\nsay 1 picked\n") == "ok 1\n"
     expect receive("conveyor") == "msg 1 1 picked\n"
-    expect send("conveyor", "say 1 bye\n").starts_with("ok 2\nstop finished\n")
-    expect receive("robot").starts_with("msg 2 1 bye\nstop finished\n")
+    expect send("conveyor", "say 1 bye\n") == "ok 2\n"
+    expect receive("robot") == "msg 2 1 bye\n"
+    expect_stop("robot", "seen 2\n", "finished")
   })
 }
 
@@ -1025,5 +1026,127 @@ test "a fault that the end doesn't allow collides with the goodbye, whichever ar
     expect send(lines[0].0, lines[0].1) == "ok 1\n"
     _ = receive(lines[1].0)
     expect_stop(lines[1].0, lines[1].1, "collision")
+  })
+}
+
+// Pairs the machines, and has the conveyor say goodbye. The robot gets it, but doesn't confirm it.
+fn reach_the_end() -> ignorable MonotonicTime {
+  pair_up()
+  ended_at = Clock.monotonic()
+  expect send("conveyor", "say 0 bye\n") == "ok 1\n" and receive("robot") == "msg 1 0 bye\n"
+  ended_at
+}
+
+test "a fault is recorded though the conveyor has hung up, and doesn't extend the wait"
+    with scenarios {
+  with_relay(() => {
+    ended_at = reach_the_end()
+    close("conveyor")
+    wait_until(ended_at + 500ms)
+    expect send("robot", "say 0 fault\n") == "ok 1 crossed 1\n"
+    wait_until(ended_at + 990ms)
+    expect write_bytes("robot", "", 5ms).bytes() == ""
+    report = write_bytes("robot", "", 10ms).bytes().utf8_lossy()
+    expect report.starts_with("stop finished\n") and report.count("\npassed ") == 2
+    expect send("eve", "hello engineer-token-for-tests\nreport 1\n") == "hello engineer\n{report}"
+  })
+}
+
+test "nothing that a machine sends once it knows of the end is judged" with scenarios {
+  line = each("say 0 offer", "say 9 status", "seen 9", "garbled", "x".repeat(2000))
+  last = each("say 1 status", "say 1 picked")
+  with_relay(() => {
+    reach_the_end()
+    expect send("conveyor", "{line}\n") == ""
+    expect expect_stop("robot", "{last}\n", "finished")[1..]
+      == ["passed T conveyor 1 seen 0 -> closed cases=0: bye"]
+  })
+}
+
+test "a machine that isn't done gets the usual verdicts" with scenarios {
+  (line, kind) = each(
+    ("say 2 status", "miscount"),
+    ("seen 2", "miscount"),
+    ("say 1", "garbled"),
+    ("x".repeat(2000), "garbled"),
+  )
+  with_relay(() => {
+    reach_the_end()
+    expect_stop("robot", "{line}\n", "{kind} blame robot")
+  })
+}
+
+test "hanging up on a goodbye finishes the pair at once" with scenarios {
+  with_relay(() => {
+    reach_the_end()
+    close("robot")
+    expect receive("conveyor").starts_with("stop finished\n")
+  })
+}
+
+test "a pair that waits at an end holds its name, and is listed as running" with scenarios {
+  with_relay(() => {
+    reach_the_end()
+    close("conveyor")
+    expect join("a", "conveyor") == "error that side of line-1 is taken\n"
+    expect send("eve", "hello engineer-token-for-tests\npairs\n")
+      == "hello engineer\nrunning line-1 in closed cases=0\nend\n"
+    wait(1s)
+    expect join("b", "conveyor") == "waiting\n"
+  })
+}
+
+test "the wait at an end is a deadline under the rule for pauses" with scenarios {
+  (resumes_at, reply) =
+    each((900ms, "ok 1 crossed 1\nstop finished\n"), (1100ms, "stop interrupted\n"))
+  with_relay(() => {
+    pause_until(reach_the_end() + resumes_at)
+    expect send("robot", "say 0 fault\n") == ""
+    wait(1s)
+    expect receive("robot").starts_with(reply)
+  })
+}
+
+test "a shutdown interrupts the wait at an end" with scenarios {
+  with_relay(() => {
+    reach_the_end()
+    send_sigterm()
+    expect_stop("robot", "", "interrupted")
+  })
+}
+
+const two_goodbyes = """
+  state open
+    conveyor says bye -> half
+    robot says bye -> half
+  state half
+    conveyor says bye -> closed
+    robot says bye -> closed
+    robot says status
+  end closed
+    robot says status
+  """
+
+test "if a crossing reaches the end, the pair waits for both sides" with scenarios {
+  hangs_up = each(false, true)
+  with_chart(two_goodbyes, () => {
+    expect send("conveyor", "say 0 bye\n") == "ok 1\n"
+    expect send("robot", "say 0 bye\n") == "msg 1 0 bye\nok 1 crossed 1\n"
+    expect send("robot", "say 0 status\n") == "ok 2 crossed 1\n"
+    if hangs_up { close("conveyor") } else { _ = send("conveyor", "seen 1\n") }
+    wait(10ms)
+    expect send("robot", "say 0 status\n") == "ok 3 crossed 1\n"
+    expect send("robot", "seen 1\n").starts_with("stop finished\n")
+  })
+}
+
+test "a write that times out during the wait at an end doesn't cut it short" with scenarios {
+  with_relay(() => {
+    reach_the_end()
+    Net.write_counted.answer_next(:timed_out)
+    expect send("robot", "say 0 fault\n") == "ok 1 crossed 1\n"
+    expect write_bytes("conveyor", "", 10ms).bytes() == ""
+    expect send("robot", "say 0 status\n") == "ok 2 crossed 1\n"
+    expect send("robot", "seen 1\n").starts_with("stop finished\n")
   })
 }

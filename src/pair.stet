@@ -1,5 +1,5 @@
 // A running pair: its referee, its clock and the record of its exchange.
-import ./chart { Chart, Side }
+import ./chart { Chart, PerSide, Side }
 import ./protocol { Message }
 import ./pulse { Pulse }
 import ./referee { Referee }
@@ -10,11 +10,14 @@ pub type Pair {
   name: Text,
   pub readonly referee: Referee,
   exchange: Exchange = Exchange(),
+  is_lost: PerSide<Bool> = PerSide { first: false, second: false },  // during the wait at an end
   started: MonotonicTime,
   start_date: Moment,  // This is only for reports, since the date can be set back or forward.
 }
 
 pub fn Pair.new(name: Str, chart: Frozen<Chart>) -> Pair {
+  claim not result.is_lost.first and not result.is_lost.second
+
   Pair { name, referee: Referee(chart), started: Clock.monotonic(), start_date: Clock.now() }
 }
 
@@ -56,6 +59,23 @@ spec fn Pair.is_excused(self, pulse: Pulse) -> Bool {
     and pulse.excuses(@started + due, now)
 }
 
+// A side is done once nothing that it sent before the end can still be on its way.
+pub fn Pair.is_done(self, side: Side) -> Bool {
+  claim result == @has_said_all(side)
+
+  @is_lost.of(side) or @referee.has_ended_for(side, @referee.views.of(side).seen)
+}
+
+pub fn Pair.are_both_done(self) -> Bool { @is_done(:first) and @is_done(:second) }
+
+// Says whether a line is dropped, since its sender is done or says that it has seen the end.
+pub fn Pair.drops(self, side: Side, line: [u8]) -> Bool {
+  claim result == @is_after_end(side, line)
+
+  @is_done(side)
+    or (protocol.parse(line) is some(:say(message)) and @referee.has_ended_for(side, message.seen))
+}
+
 // Judges a line from `side`, and returns what there is to forward.
 pub fn Pair.hear(edit self, side: Side, line: [u8]) -> Entry? fails Verdict {
   // There's something to forward exactly when the line is a message that this side may send.
@@ -76,12 +96,22 @@ pub fn Pair.hear(edit self, side: Side, line: [u8]) -> Entry? fails Verdict {
   }
 
   // A confirmation is refused only if its count is impossible.
-  claim if protocol.parse(line) is some(:seen(count)) {
+  claim if protocol.parse(line) is some(:seen(count)) and not (old self).has_said_all(side) {
     succeeds == (old @referee).could_have_seen(side, count)
       and if succeeds { @referee.views.of(side).seen == count }
   }
 
-  claim (fails :garbled(_)) == (protocol.parse(line) is none)
+  claim (fails :garbled(_)) == (protocol.parse(line) is none and not (old self).has_said_all(side))
+
+  // A line that's sent after the end is dropped, and leaves its sender done. No other message is.
+  claim if (old self).has_said_all(side) { identical(self, old self) }
+  claim if (old self).is_after_end(side, line) {
+    succeeds and result is none and @has_said_all(side)
+  } else if protocol.parse(line) is some(:say(_)) {
+    fails or result is not none
+  }
+
+  claim @is_lost == old @is_lost
 
   // The record gets each message that's forwarded, once, and no others.
   claim Exchange.record.calls.size == Int(succeeds and result is not none)
@@ -91,13 +121,40 @@ pub fn Pair.hear(edit self, side: Side, line: [u8]) -> Entry? fails Verdict {
       and entry.is_transition == (old @referee).has_transition(side, entry.message.word)
   }
 
+  if @is_done(side) { return none }
   match protocol.parse(line) else fail Verdict.garbled(side) {
-    :say(message) => @accept(side, message)
-    :seen(count) => {
+    :say(message) if not @referee.has_ended_for(side, message.seen) => @accept(side, message)
+    :say(Message { seen: count, .. }) | :seen(count) => {
       @referee.confirm(side, count)
       none
     }
   }
+}
+
+// Notes that `side` can send no more, for the reason that `verdict` gives. Returns what stops the
+// pair, or none if it goes on waiting for the other side.
+pub fn Pair.withdraw(edit self, side: Side, verdict: Verdict) -> Verdict? {
+  claim @has_only_lost(old self, side)
+
+  // At an end, nobody is blamed for a lost connection, or for anything once it's done.
+  spec is_blameless = (old self).is_at_an_end()
+    and (verdict is :disconnected(_)
+      or ((old self).has_said_all(side) and verdict.blamed() == side))
+  claim if is_blameless {
+    @has_said_all(side)
+      and if @has_said_all(side.other()) { result == :finished } else { result is none }
+  } else {
+    result == verdict
+  }
+
+  if not @referee.has_ended() { return verdict }
+  if verdict is :disconnected(_) {
+    @is_lost.of(side) = true
+  } else if not (@is_done(side) and verdict.blamed() == side) {
+    return verdict
+  }
+
+  if @are_both_done() { :finished } else { none }
 }
 
 fn Pair.accept(edit self, side: Side, message: Message) -> Entry {
@@ -117,12 +174,29 @@ spec fn Pair.is_age(self, age: Duration) -> Bool {
 
 pub spec fn Pair.would_pass(self, side: Side, line: [u8]) -> Bool {
   protocol.parse(line) is some(:say(message))
+    and not @is_after_end(side, line)
     and @referee.is_harmless(side, message.seen, message.word)
     and @referee.has_room_for(side.other())
 }
 
-pub spec fn Pair.is_at_an_end(self) -> Bool {
-  @referee.chart.states.get(@referee.position.state) is some(state) and state.is_end
+pub spec fn Pair.is_at_an_end(self) -> Bool { @referee.is_an_end(@referee.position) }
+
+// Its connection was lost at an end, or what it has sent and confirmed puts it in that end.
+pub spec fn Pair.has_said_all(self, side: Side) -> Bool {
+  @is_lost.of(side) or (@is_at_an_end() and @referee.is_an_end(@referee.views.of(side).position))
+}
+
+pub spec fn Pair.is_all_said(self) -> Bool { @has_said_all(:first) and @has_said_all(:second) }
+
+pub spec fn Pair.is_after_end(self, side: Side, line: [u8]) -> Bool {
+  @has_said_all(side)
+    or (protocol.parse(line) is some(:say(message)) and @referee.knows_of_end(side, message.seen))
+}
+
+// Since `was`, nothing has changed but whether this side's connection is lost.
+pub spec fn Pair.has_only_lost(self, was: Pair, side: Side) -> Bool {
+  identical(self, Pair { ..was, is_lost: @is_lost })
+    and @is_lost.of(side.other()) == was.is_lost.of(side.other())
 }
 
 // Returns how many of this side's messages have been forwarded.

@@ -12,6 +12,9 @@ import ./verdict { Verdict }
 // The most messages that a side may have been sent and not yet confirmed.
 pub const max_unseen = 10_000
 
+// How long a conversation that has reached an end waits for messages that are on their way.
+const wait_at_end = 1s
+
 pub data View {
   position: Position,
   seen: Int = 0,            // how many of the other side's messages this side has confirmed
@@ -52,7 +55,19 @@ pub fn Referee.new(chart: Frozen<Chart>) -> Referee {
 
 pub fn Referee.has_ended(self) -> Bool { @chart.states[@position.state].is_end }
 
-// Returns when the next transition is due, if a side owes one.
+// Says whether the conversation has ended, and `side` knows that if it has read `seen` messages.
+pub fn Referee.has_ended_for(self, side: Side, seen: Int) -> Bool {
+  claim result == @knows_of_end(side, seen)
+
+  view = @views.of(side)
+  @has_ended()
+    and view.seen <= seen <= view.forwarded()
+    and replay(@chart.value, view.position, side.other(), view.unseen[..seen - view.seen])
+      is some(at)
+    and @chart.states[at.state].is_end
+}
+
+// Returns when the next transition is due, if a side owes one, or when the wait at an end is over.
 pub fn Referee.deadline(self) -> Duration? {
   require @position.state < @chart.states.size
 
@@ -61,6 +76,7 @@ pub fn Referee.deadline(self) -> Duration? {
     (@overdue(now) is not none) == (result is some(due) and now >= due)
   }
 
+  if @has_ended() { return @moved_at + wait_at_end }
   @moved_at + (try @chart.limit_at(@position)).time
 }
 
@@ -69,12 +85,16 @@ pub fn Referee.overdue(self, now: Duration) -> Verdict? {
   require @position.state < @chart.states.size
 
   spec state = @chart.states[@position.state]
-  claim (result is not none) == any limit in state.limits {
-    limit.condition.holds(@position.values) and now >= @moved_at + limit.time
+  claim if state.is_end {
+    if now >= @moved_at + 1s { result == :finished } else { result is none }
+  } else {
+    (result is not none) == any limit in state.limits {
+      limit.condition.holds(@position.values) and now >= @moved_at + limit.time
+    }
   }
 
   // It's blamed on the side that owed, unless nothing that it could have said would have helped.
-  claim if result is some(verdict) {
+  claim if result is some(verdict) and not state.is_end {
     every limit in state.limits {
       if limit.condition.holds(@position.values) {
         verdict.blamed() != limit.side.other()
@@ -85,7 +105,11 @@ pub fn Referee.overdue(self, now: Duration) -> Verdict? {
     }
   }
 
-  claim if result is some(verdict) { verdict is :timeout(_, _) | :stuck(_) }
+  claim if result is some(verdict) and not state.is_end { verdict is :timeout(_, _) | :stuck(_) }
+
+  if @has_ended() {
+    return if now < @moved_at + wait_at_end { none } else { :finished }
+  }
 
   limit = try @chart.limit_at(@position)
   if now < @moved_at + limit.time { return none }
@@ -223,6 +247,14 @@ spec fn Referee.view_after(self, side: Side, seen: Int) -> Position? {
   if not @could_have_seen(side, seen) { return none }
   view = @views.of(side)
   after(@chart.value, view.position, side.other(), view.unseen[..seen - view.seen])
+}
+
+pub spec fn Referee.is_an_end(self, at: Position) -> Bool {
+  @chart.states.get(at.state) is some(state) and state.is_end
+}
+
+pub spec fn Referee.knows_of_end(self, side: Side, seen: Int) -> Bool {
+  @is_an_end(@position) and @view_after(side, seen) is some(view) and @is_an_end(view)
 }
 
 spec fn Referee.having_said(self, side: Side, seen: Int, word: Str) -> Position? {

@@ -153,6 +153,23 @@ def goodbye_and_hang_up(relay):
     assert lines == ["msg 1 0 status", "msg 2 0 status", "msg 3 0 bye", "stop finished"], lines
 
 
+def faults_after_a_hang_up():
+    """The relay's writes to the conveyor fail, and it still waits out the second."""
+    conveyor, robot = pair_up("crossing")
+    began = time.monotonic()
+    conveyor.send("say 0 bye")
+    conveyor.socket.recv(1, socket.MSG_PEEK)
+    conveyor.close()
+    robot.expect("msg 1 0 bye")
+    for number, word in enumerate(["status", "fault", "status"], 1):
+        time.sleep(0.02)
+        robot.send(f"say 0 {word}")
+        robot.expect(f"ok {number} crossed 1")
+    report = robot.listing()
+    assert report[0] == "stop finished" and len(report) == 7, report
+    assert time.monotonic() - began >= 1
+
+
 def last_words(relay):
     """However a machine hangs up, all that had arrived from it is judged first."""
     for count, has_unread, (last, ending) in itertools.product(
@@ -174,6 +191,7 @@ def last_words(relay):
             robot.expect(f"msg {number} 0 status")
         if ending == "stop finished":
             robot.expect(f"msg {count + 1} 0 bye")
+            robot.send(f"seen {count + 1}")
         robot.expect(ending)
 
 
@@ -262,6 +280,7 @@ def main():
         deadlines_in_a_pause(relay)
         last_words(relay)
         goodbye_and_hang_up(relay)
+        faults_after_a_hang_up()
         machines = pair_up("last")
         relay.terminate()
         assert [machine.listing()[0] for machine in machines] == ["stop interrupted"] * 2
