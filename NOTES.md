@@ -1,10 +1,7 @@
 # Notes
 
 ## Open questions
-- **Who is to blame when two legal messages cross and disagree?** The spec names only harmless crossings. Here the pair stops and nobody is blamed, since the fault is the chart's. Such a chart isn't refused as ambiguous.
-- **Can a machine's count be trusted?** The relay refuses an impossible one, but can't tell that a machine had really read more than it says. Such a machine could pass a violation off as a collision. Its message still isn't forwarded, and the report's times show how old the crossed messages were.
-- **Should old reports give way when memory is short?** Here the last 1,000 are always kept, and can take 130 MB. With less memory than README.md asks for, they can keep the relay full until it's restarted. The alternative is to drop them early, and rely on the log.
-- **Should charts load while the relay runs, and reports survive a restart?** Here charts are files that are read at startup, so a new one needs a restart, which stops every pair. Reports outlive the process only in its log.
+None.
 
 ## Rules that must always hold
 1. What a machine says is judged only on what it had sent and seen, and never on a message that was still on its way to it.
@@ -17,6 +14,12 @@
 8. A message that crosses the last one, and arrives within a second of the end, is judged like any other crossing.
 
 ## Other rules
+- Nobody is blamed for a collision, since the fault is the chart's. A chart that allows one isn't refused as ambiguous.
+- A count that's possible is trusted, even if the machine had really read more than it says.
+- The last 1,000 reports are kept, even when memory is short, and can take 130 MB. They outlive the relay only in its log.
+- Charts load only at startup, so a new one needs a restart, which stops every pair.
+- A signed-in supplier has no quota of connections.
+- The other machine isn't shown a refused line.
 - A message that arrives exactly at its deadline is late. A deadline that has passed comes before any other reason to stop.
 - A limit includes the network, and the time that a machine takes to read what was queued ahead. It's measured as the relay reads each line, and runs whether or not the side that owes has confirmed the message that started it.
 - The relay looks at its clock every 20 ms, and a pause is a gap between two looks. So one that's a little under half a second may count too.
