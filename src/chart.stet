@@ -133,6 +133,7 @@ pub type Chart {
   pub readonly name: Text,
   pub readonly sides: PerSide<Text>,
   pub readonly counters: List<Counter>,
+  pub readonly resume_within: Duration?,  // how long a side may be away, if it may be at all
   pub readonly states: List<State> = [],
 }
   claim every counter in @counters { counter.range.low <= counter.range.high }
@@ -141,10 +142,15 @@ pub type Chart {
     every move in state.moves { move.stays_within(@counters) }
   }
 
-pub fn Chart.new(name: Str, sides: PerSide<Text>, counters: List<Counter>) -> Chart {
+pub fn Chart.new(
+  name: Str,
+  sides: PerSide<Text>,
+  counters: List<Counter>,
+  resume_within: Duration? = none,
+) -> Chart {
   proved require every counter in counters { counter.range.low <= counter.range.high }
 
-  Chart { name, sides, counters }
+  Chart { name, sides, counters, resume_within }
 }
 
 pub fn Chart.add_state(edit self, name: Str, is_end: Bool = false) {

@@ -77,8 +77,16 @@ fn parse_header(lines: [Line]) -> Chart {
   ["sides", first, second] = sides.words else fail bad_start
   if first == second { fail sides.refusal("the two sides need different names") }
 
-  var counters = List<Counter>()
+  var counters = List<Counter>(), resume_within: Duration? = none
   for line in lines[2..] {
+    if line.words is ["resume", ..] {
+      ["resume", "within", duration] =
+        line.words else fail line.refusal("expected `resume within TIME`")
+      if resume_within is not none { fail line.refusal("there's already a `resume` line") }
+      resume_within = line.time_limit(duration)
+      continue
+    }
+
     counter = line.counter()
     if counters.any(earlier => earlier.name == counter.name) {
       fail line.refusal("there's already a counter named {counter.name}")
@@ -91,6 +99,7 @@ fn parse_header(lines: [Line]) -> Chart {
     title.name(name),
     PerSide { first: sides.name(first), second: sides.name(second) },
     counters,
+    resume_within,
   )
 }
 
@@ -154,10 +163,7 @@ fn Line.add_to(self, edit chart: Chart, state: Size) {
 }
 
 fn Line.limit(self, chart: Chart, side: Str, duration: Str, rest: [Text]) -> Limit {
-  allowed = time.parse_duration(duration)
-    else fail @refusal("expected a time like 500ms or 2s, and not `{duration}`")
-
-  if allowed <= 0s { fail @refusal("a time limit has to be more than 0") }
+  allowed = @time_limit(duration)
   Limit {
     side: @side(chart, side),
     time: allowed,
@@ -279,6 +285,14 @@ fn Line.name(self, word: Str) -> Text {
 fn Line.count(self, word: Str) -> Count {
   if word.to_int() is some(number) and Count.of(number) is some(count) { return count }
   fail @refusal("expected a whole number within a billion of 0, and not `{word}`")
+}
+
+fn Line.time_limit(self, word: Str) -> Duration {
+  allowed = time.parse_duration(word)
+    else fail @refusal("expected a time like 500ms or 2s, and not `{word}`")
+
+  if allowed <= 0s { fail @refusal("a time limit has to be more than 0") }
+  allowed
 }
 
 fn Line.side(self, chart: Chart, name: Str) -> Side {

@@ -163,6 +163,29 @@ test "a mistake in the outline is refused" {
   }
 }
 
+test "a chart may say how long a side can be away, before or after its counters" {
+  (lines, allowed): (Text, Duration?) = each(
+    ("resume within 3s\ncounter n from 0 to 1", 3s),
+    ("counter n from 0 to 1\nresume within 250ms", 250ms),
+    ("counter n from 0 to 1", none),
+  )
+  chart = parse("chart c\nsides resume b\n{lines}\nstate s\nresume says x")
+  expect chart.resume_within == allowed and chart.counters.size == 1
+}
+
+test "a `resume` line that's wrong, repeated or out of place is refused" {
+  for (lines, why) in [
+    ("resume within 0s", "line 3: a time limit has to be more than 0"),
+    ("resume within 3", "line 3: expected a time like 500ms or 2s, and not `3`"),
+    ("resume 3s", "line 3: expected `resume within TIME`"),
+    ("resume within 3s if n < 1", "line 3: expected `resume within TIME`"),
+    ("resume within 3s\nresume within 3s", "line 4: there's already a `resume` line"),
+    ("state t\nresume within 3s", "line 4: expected `SIDE says WORD` or `SIDE owes within TIME`"),
+  ] {
+    expect verdict_on("chart c\nsides a b\n{lines}\nstate s\na says x") == why
+  }
+}
+
 const vocabulary: List<Text> = [
   "if n", "and n", "-> s", "with n", "< 1000000000", "> -1000000000", "== 1", "+= 1000000000",
   "-= 1", "= 2", "and", "->", "\na says x", "\nb says x", "\nstate t", "\nend e",

@@ -1150,3 +1150,15 @@ test "a write that times out during the wait at an end doesn't cut it short" wit
     expect send("robot", "seen 1\n").starts_with("stop finished\n")
   })
 }
+
+// Returns the supplied chart, with these lines after its sides.
+fn palletizer_with(lines: Str) -> Text {
+  palletizer.utf8_lossy().replace("\ncounter ", "\n{lines}\ncounter ")
+}
+
+test "a chart with no time to resume, or with two, is refused" with scenarios {
+  chart = palletizer_with(each("resume within 0s", "resume within 3s\nresume within 3s"))
+  scenarios.run(main, autostart: false, files: [("c", chart.bytes)], () => {
+    expect run_command("c").exit_code == 2
+  })
+}
