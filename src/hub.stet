@@ -21,10 +21,12 @@ const report_bytes = 128 << 10
 
 pub shared port Shared = SharedState<Hub>
 
-// A connection's place in a pair. A pair's name is used again after it stops, but an id never is.
+// A connection's place in a pair, or that of the stand-in for a side that's away. A pair's name is
+// used again after it stops, but an id never is.
 pub data Seat { id: Int, pair: Text, side: Side }
 
 const seat_changed = tasks.Notify.new()
+pub const vacancy_added = tasks.Notify.new()
 
 // This is woken whenever the seat has been told something, or is given up.
 pub fn Seat.news(self) -> tasks.Notify { seat_changed.derive(@id) }
@@ -40,6 +42,7 @@ pub type Hub {
   waiters: Table<Text, Waiter> = Table(),
   pairings: Table<Text, Pairing> = Table(),
   outboxes: Table<Int, Outbox> = Table(),
+  vacancies: Queue<Seat> = Queue(),  // These seats have yet to get their stand-ins.
   reports: Queue<Report> = Queue(),
   last_seat_id: Int = 0,
   last_report_number: Int = 0,
@@ -89,6 +92,7 @@ pub type Hub {
 fn Hub.visit_tables(edit self, edit visitor: Visitor) {
   @waiters.visit(edit visitor)
   @pairings.visit(edit visitor)
+  @vacancies.visit(edit visitor)
   @reports.visit(edit visitor)
   @outboxes.visit_with_rows(edit visitor, Outbox.visit_tables)
 }
@@ -314,7 +318,8 @@ fn receipt(entry: Entry) -> Text {
 }
 
 // Gives up a seat, and stops its pair with `verdict`. But a pair that has reached an end may go on
-// waiting for its other side, and then the seat is kept until it stops.
+// waiting for its other side, and then the seat is kept until it stops. And a pair whose chart lets
+// a side be away goes on after a lost connection, with a new seat for a stand-in.
 pub fn Hub.withdraw(edit self, edit tx: Tx, seat: Seat, verdict: Verdict, pulse: Pulse) {
   claim @is_seated(seat) == (Pair.withdraw returned none)
   claim if verdict.blamed() is none { not @is_seated(seat) }
@@ -339,11 +344,31 @@ pub fn Hub.withdraw(edit self, edit tx: Tx, seat: Seat, verdict: Verdict, pulse:
   if @is_waiting(seat) { @waiters.remove(seat.pair) }
   if @is_paired(seat) {
     outcome = @pairings.at_to_edit(seat.pair).pair.withdraw(seat.side, verdict)
-    if outcome is some(reported) { @stop(edit tx, seat.pair, reported) }
+    if outcome is some(reported) {
+      @stop(edit tx, seat.pair, reported)
+    } else if @pairings.at(seat.pair).pair.is_away(seat.side) {
+      vacancy = @reseat(edit tx, seat, Outbox())
+      @vacancies.push_back(vacancy)
+      tx.wake_all(vacancy_added)
+    }
   }
 
   tx.wake_all(seat.news())
 }
+
+// Gives a side a new seat in place of `seat`, so that nothing from the old one counts any more.
+fn Hub.reseat(edit self, edit tx: Tx, seat: Seat, take outbox: Outbox) -> Seat {
+  require @is_paired(seat)
+
+  @last_seat_id += 1
+  successor = Seat { ..seat, id: @last_seat_id }
+  @outboxes.put(successor.id, outbox)
+  @pairings.at_to_edit(seat.pair).seats.of(seat.side) = successor
+  tx.wake_all(seat.news())
+  successor
+}
+
+pub fn Hub.take_vacancy(edit self) -> Seat? { @vacancies.pop_front() }
 
 // Forgets a seat whose connection is over. If its pair is still running, the relay itself ended
 // the connection, so neither machine is blamed.

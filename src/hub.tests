@@ -7,8 +7,8 @@ const token = "token-for-tests"
 fn steady() -> Pulse { Pulse(Clock.monotonic()) }
 
 // Returns the conveyor's seat and the robot's, with nothing in their outboxes.
-fn Hub.pair_up(edit self, edit tx: Tx) -> (Seat, Seat) {
-  chart = Frozen.of(chart_text.parse(palletizer.utf8_lossy()))
+fn Hub.pair_up(edit self, edit tx: Tx, text: [u8] = palletizer) -> (Seat, Seat) {
+  chart = Frozen.of(chart_text.parse(text.utf8_lossy()))
   conveyor = @join(edit tx, "line-1", chart, :first)
   robot = @join(edit tx, "line-1", chart, :second)
   for seat in [conveyor, robot] { _ = @take_output(seat) }
@@ -83,4 +83,39 @@ test "a line that's sent after the end is dropped, even if its sender's outbox i
   expect hub.is_seated(robot)
   hub.hear(edit tx, robot, "say 1 status", token, steady())
   expect hub.report(1)?.first() == "stop finished"
+}
+
+// Like `pair_up`, on a chart that lets a side be away for 3 s.
+fn Hub.pair_up_resumable(edit self, edit tx: Tx) -> (Seat, Seat) {
+  text = palletizer.utf8_lossy().replace("\ncounter ", "\nresume within 3s\ncounter ")
+  @pair_up(edit tx, text)
+}
+
+test "the earliest deadline decides, and the chart's wins a tie, even with no timer" {
+  (fault_after, verdict) = each(
+    (1s - 1us, "timeout blame conveyor"),
+    (1s, "timeout blame conveyor"),
+    (1s + 1us, "disconnected blame conveyor"),
+  )
+  var hub = Hub {}, tx = Tx.for_test()
+  (conveyor, robot) = hub.pair_up_resumable(edit tx)
+  hub.withdraw(edit tx, conveyor, :disconnected(:first), steady())
+  _ = tasks.sleep(fault_after)
+  hub.hear(edit tx, robot, "say 0 fault", token, steady())
+  _ = tasks.sleep(10s)
+  hub.check_clock(edit tx, robot, steady())
+  expect hub.report(1)?.first() == "stop {verdict}"
+}
+
+test "if two absences run out together, the chart's first side is blamed" {
+  var hub = Hub {}, tx = Tx.for_test()
+  (conveyor, robot) = hub.pair_up_resumable(edit tx)
+  for seat in each([conveyor, robot], [robot, conveyor]) {
+    hub.withdraw(edit tx, seat, :disconnected(seat.side), steady())
+  }
+
+  _ = tasks.sleep(3s)
+  stand_in = hub.take_vacancy() else panic("there's no vacancy")
+  hub.check_clock(edit tx, stand_in, steady())
+  expect hub.report(1)?.first() == "stop disconnected blame conveyor"
 }

@@ -99,8 +99,7 @@ fn write_output(socket: net.ConnId, seat: Seat) {
     last Hub.take_output(_, receiver) returned output and receiver == seat and bytes == output.text
   }
 
-  while seat.news()
-      .wait_until(forever, () => shared_state.read(Shared, hub => hub.has_output(seat))) {
+  while wait_for_output(seat) {
     output = shared_state.change(Shared, (hub, _) => hub.take_output(seat))
     match net.write_counted(socket, output.text, write_timeout).0 {
       :sent => if output.is_last { return }
@@ -112,6 +111,32 @@ fn write_output(socket: net.ConnId, seat: Seat) {
         fail EndReason.aborted
       }
     }
+  }
+}
+
+// Returns false if the task is canceled.
+fn wait_for_output(seat: Seat) -> Bool {
+  seat.news().wait_until(forever, () => shared_state.read(Shared, hub => hub.has_output(seat)))
+}
+
+// Each side that's away has a stand-in, which holds its seat with no connection. So a pair's clock
+// keeps running, and a shutdown stops it, even if both of its machines have gone.
+pub fn run_stand_ins() {
+  tasks.workers(
+    max_tasks: tasks.unlimited,
+    () => hub.vacancy_added.wait_for_item(
+      () => shared_state.change(Shared, (hub, _) => hub.take_vacancy())
+    ),
+    seat => {
+      occupant = Occupant { seat }
+      tasks.cancel_when(() => discard_output(occupant.seat), () => keep_time(seat))
+    },
+  )
+}
+
+fn discard_output(seat: Seat) {
+  while wait_for_output(seat) {
+    if shared_state.change(Shared, (hub, _) => hub.take_output(seat)).is_last { return }
   }
 }
 

@@ -24,7 +24,7 @@ claim before listener.serve { load_charts returned _ }
 
 // A line gets to the hub, and leaves it, only by the functions that tie a seat to a connection.
 claim never uses hub.Hub.hear except [machine.read_input]
-claim never uses hub.Hub.take_output except [machine.write_output]
+claim never uses hub.Hub.take_output except [machine.write_output, machine.discard_output]
 claim never uses machine.serve except [talk.handle_connection]
 
 // Pairs and reports are read only to answer the engineer.
@@ -83,7 +83,7 @@ fn main() {
       port => Console.line("listening on {address.line_with_port(port)}"),
       connection => talk.handle_connection(edit connection, tokens, charts),
       talk.send_goodbye,
-      background: pulse.keep_beating,
+      background: () => { _ = tasks.all(pulse.keep_beating, machine.run_stand_ins) },
     )
     if not has_listened { tasks.quit(1) }
   }

@@ -1162,3 +1162,149 @@ test "a chart with no time to resume, or with two, is refused" with scenarios {
     expect run_command("c").exit_code == 2
   })
 }
+
+// Pairs the machines on the supplied chart, with `resume within TIME` added.
+fn with_resumable_pair(time: Str, scenario: fn()) {
+  chart = palletizer_with("resume within {time}")
+  scenarios.run(
+    main,
+    settings: [tokens, "--listen", "127.0.0.1:8090", "palletizer", "gate"],
+    files: [("palletizer", chart.bytes), ("gate", gate.bytes)],
+    () => {
+      pair_up()
+      scenario()
+    },
+  )
+}
+
+// Puts a question to the relay as the engineer.
+fn ask(question: Str) -> Text {
+  answer = send("eve", "hello engineer-token-for-tests\n{question}\n")
+  close("eve")
+  answer.trim_prefix("hello engineer\n")
+}
+
+// Returns a report's verdict, and then the lines that explain it, with each time replaced by T.
+fn outline(report: Str) -> List<Text> {
+  lines = report.lines().map(line => without_times(line))
+  expect lines[1].starts_with("pair line-1 chart ") and lines.last() == "end"
+  lines[..1] + lines[2..lines.size - 1]
+}
+
+// Expects nothing on the connection until `time`, and returns the outline of the report that it
+// gets then.
+fn report_at(time: MonotonicTime, connection: Str) -> List<Text> {
+  wait_until(time - 10ms)
+  expect write_bytes(connection, "", 5ms).bytes() == ""
+  outline(write_bytes(connection, "", 10ms).bytes().utf8_lossy())
+}
+
+// Returns the time at which the connection was dropped.
+fn hang_up(connection: Str) -> ignorable MonotonicTime {
+  time = Clock.monotonic()
+  close(connection)
+  time
+}
+
+test "a side that's away is still taken, and is blamed once its time is up" with scenarios {
+  with_resumable_pair("3s", () => {
+    left_at = hang_up("robot")
+    expect send("conveyor", "say 0 offer\n") == "ok 1\n"
+    expect ask("pairs") == "running line-1 in offered cases=0 owed by robot away robot\nend\n"
+    expect join("a", "robot") == "error that side of line-1 is taken\n"
+    expect report_at(left_at + 3s, "conveyor") == [
+      "stop disconnected blame robot",
+      "why T the connection to robot was lost, and it hadn't resumed within 3s, in offered cases=0",
+      "away T robot",
+      "passed T conveyor 1 seen 0 -> offered cases=0: offer",
+    ]
+  })
+}
+
+test "if both sides are away, the one that left first is blamed on time" with scenarios {
+  (first, second) = each(("conveyor", "robot"), ("robot", "conveyor"))
+  with_resumable_pair("3s", () => {
+    left_at = hang_up(first)
+    wait(1s)
+    hang_up(second)
+    wait(1s)
+    expect ask("pairs") == "running line-1 in idle cases=0 away conveyor away robot\nend\n"
+    since = checkpoint()
+    wait_until(left_at + 2995ms)
+    expect not since.was_logged("stop ")
+    wait(10ms)
+    expect since.was_logged("stop disconnected blame {first}")
+    expect outline(ask("report 1"))[2..] == ["away T {first}", "away T {second}"]
+  })
+}
+
+test "a shutdown stops a pair whose sides are both away" with scenarios {
+  with_resumable_pair("3s", () => {
+    for side in ["conveyor", "robot"] { close(side) }
+    wait(1s)
+    since = checkpoint()
+    send_sigterm()
+    expect since.was_logged("stop interrupted") and since.exit_codes() == [0]
+  })
+}
+
+test "the chart's clock keeps running while a side is away" with scenarios {
+  with_resumable_pair("3s", () => {
+    began = Clock.monotonic()
+    expect send("robot", "say 0 fault\n") == "ok 1\n"
+    wait_until(began + 500ms)
+    close("conveyor")
+    expect report_at(began + 2s, "robot") == [
+      "stop timeout blame conveyor",
+      "why T conveyor owed a move in halting cases=0, within 2s of T",
+      "passed T robot 1 seen 0 -> halting cases=0: fault",
+      "away T conveyor",
+    ]
+  })
+}
+
+test "nobody is blamed if an absence runs out in a pause" with scenarios {
+  (resumes_at, verdict) = each((3500ms, "interrupted"), (2990ms, "disconnected blame robot"))
+  with_resumable_pair("3s", () => {
+    left_at = hang_up("robot")
+    wait_until(left_at + resumes_at - 1s)
+    pause_until(left_at + resumes_at)
+    wait(2s)
+    expect outline(receive("conveyor"))[0] == "stop {verdict}"
+  })
+}
+
+test "the wait at an end replaces the time that an absent side has left" with scenarios {
+  away_for = each(100ms, 2900ms)
+  with_resumable_pair("3s", () => {
+    wait_until(hang_up("robot") + away_for)
+    ended_at = Clock.monotonic()
+    expect send("conveyor", "say 0 bye\n") == "ok 1\n"
+    expect report_at(ended_at + 1s, "conveyor")[0] == "stop finished"
+  })
+}
+
+test "a machine that takes nothing for a minute is away, and loses its connection" with scenarios {
+  with_resumable_pair("1h", () => {
+    for _ in 0..6 {
+      _ = send("conveyor", "say 0 status {"x".repeat(1000)}\n".repeat(50))
+    }
+
+    wait(65s)
+    expect ask("pairs") == "running line-1 in idle cases=0 away robot\nend\n"
+    expect write_bytes("robot", "say 0 fault\n", 100ms).is_closed() and receive("conveyor") == ""
+  })
+}
+
+test "an overlong line still stops a pair that could be resumed" with scenarios {
+  with_resumable_pair("3s", () => expect_stop("robot", "x".repeat(2000), "garbled blame robot"))
+}
+
+test "an absence with a limit far in the future doesn't run out" with scenarios {
+  with_resumable_pair("320255973h", () => {
+    wait(1h)
+    close("robot")
+    wait(1h)
+    expect send("conveyor", "say 0 status\n") == "ok 1\n"
+  })
+}

@@ -11,6 +11,7 @@ pub type Pair {
   pub readonly referee: Referee,
   exchange: Exchange = Exchange(),
   is_lost: PerSide<Bool> = PerSide { first: false, second: false },  // during the wait at an end
+  away_since: PerSide<Duration?> = PerSide { first: none, second: none },
   started: MonotonicTime,
   start_date: Moment,  // This is only for reports, since the date can be set back or forward.
 }
@@ -28,7 +29,29 @@ pub fn Pair.deadline(self) -> MonotonicTime? {
     if due is some(age) { result == @started + age } else { result is none }
   }
 
+  if @decisive_absence() is some(absence) { return @started + absence.due }
   @started + (try @referee.deadline())
+}
+
+// `side` has to resume by `due`, which is `limit` after it left.
+data Absence { side: Side, limit: Duration, due: Duration }
+
+// Returns the absence that will run out first, if that's before any limit in the chart does.
+fn Pair.decisive_absence(self) -> Absence? {
+  limit = try @referee.chart.resume_within
+  if @referee.has_ended() { return none }  // The wait at an end replaces the limit.
+
+  absences = Side.all.filter_map(side => {
+    Absence { side, limit, due: (try @away_since.of(side)) + limit }
+  })
+
+  earliest = try absences.min_by(absence => absence.due)
+  if @referee.deadline() is some(due) and due <= earliest.due { none } else { earliest }
+}
+
+fn Pair.verdict_at(self, age: Duration) -> Verdict? {
+  absence = @decisive_absence() else return @referee.overdue(age)
+  if age < absence.due { none } else { :absent(absence.side, absence.limit) }
 }
 
 pub fn Pair.overdue(self, pulse: Pulse) -> Verdict? {
@@ -48,7 +71,7 @@ pub fn Pair.overdue(self, pulse: Pulse) -> Verdict? {
 
   // The clock is read once, or a pause between two readings could go unnoticed.
   now = Clock.monotonic()
-  verdict = try @referee.overdue(now - @started)
+  verdict = try @verdict_at(now - @started)
   due = @deadline() else panic("an overdue pair has a deadline")
   if pulse.excuses(due, now) { :paused } else { verdict }
 }
@@ -58,6 +81,8 @@ spec fn Pair.is_excused(self, pulse: Pulse) -> Bool {
     and @referee.deadline() is some(due)
     and pulse.excuses(@started + due, now)
 }
+
+pub fn Pair.is_away(self, side: Side) -> Bool { @away_since.of(side) is not none }
 
 // A side is done once nothing that it sent before the end can still be on its way.
 pub fn Pair.is_done(self, side: Side) -> Bool {
@@ -116,7 +141,7 @@ pub fn Pair.hear(edit self, side: Side, line: [u8]) -> Entry? fails Verdict {
   // The record gets each message that's forwarded, once, and no others.
   claim Exchange.record.calls.size == Int(succeeds and result is not none)
   claim if succeeds and result is some(entry) {
-    Exchange.record(entry: entry) called
+    Exchange.record(event: :passed(entry)) called
       and entry.position == @referee.position
       and entry.is_transition == (old @referee).has_transition(side, entry.message.word)
   }
@@ -132,7 +157,7 @@ pub fn Pair.hear(edit self, side: Side, line: [u8]) -> Entry? fails Verdict {
 }
 
 // Notes that `side` can send no more, for the reason that `verdict` gives. Returns what stops the
-// pair, or none if it goes on waiting for the other side.
+// pair, or none if it goes on, with this side away or, at an end, done.
 pub fn Pair.withdraw(edit self, side: Side, verdict: Verdict) -> Verdict? {
   claim @has_only_lost(old self, side)
 
@@ -147,7 +172,14 @@ pub fn Pair.withdraw(edit self, side: Side, verdict: Verdict) -> Verdict? {
     result == verdict
   }
 
-  if not @referee.has_ended() { return verdict }
+  if not @referee.has_ended() {
+    if verdict is not :disconnected(_) or @referee.chart.resume_within is none { return verdict }
+    at = @age()
+    @away_since.of(side) = at
+    @exchange.record(:away(at, side))
+    return none
+  }
+
   if verdict is :disconnected(_) {
     @is_lost.of(side) = true
   } else if not (@is_done(side) and verdict.blamed() == side) {
@@ -163,7 +195,7 @@ fn Pair.accept(edit self, side: Side, message: Message) -> Entry {
   crossed = @referee.accept(side, message.seen, message.word, at)
   number = @referee.views.of(side.other()).forwarded()
   entry = Entry { at, side, number, message, crossed, is_transition, position: @referee.position }
-  @exchange.record(entry)
+  @exchange.record(:passed(entry))
   entry
 }
 
@@ -205,12 +237,19 @@ pub spec fn Pair.sent_by(self, side: Side) -> Int {
   view.seen + view.unseen.size
 }
 
-// Returns a text such as "offered cases=3 owed by robot".
+// Returns a text such as "offered cases=3 owed by robot away robot".
 pub fn Pair.describe(self) -> Text {
   chart = @referee.chart.value
-  here = chart.describe(@referee.position)
-  limit = chart.limit_at(@referee.position) else return here
-  "{here} owed by {chart.sides.of(limit.side)}"
+  var text = chart.describe(@referee.position)
+  if chart.limit_at(@referee.position) is some(limit) {
+    text.add(" owed by {chart.sides.of(limit.side)}")
+  }
+
+  for side in Side.all {
+    if @is_away(side) { text.add(" away {chart.sides.of(side)}") }
+  }
+
+  text
 }
 
 // Both machines get these lines, so they quote no message that wasn't forwarded.

@@ -5,7 +5,7 @@ import ./protocol { Message, max_line_size }
 import ./referee { Referee, max_unseen }
 import ./verdict { Verdict }
 
-const max_entries_of_a_kind = 50
+const max_events_of_a_kind = 50
 
 // A message that was forwarded, and the position that it led to.
 pub data Entry {
@@ -18,34 +18,39 @@ pub data Entry {
   position: Position,
 }
 
-// The entries are Frozen because each change to a pair copies this list.
-pub type Exchange { entries: List<Frozen<Entry>> = [], omitted: Int = 0 }
+pub type Event = passed(Entry) | away(at: Duration, side: Side)
+
+// Any other event counts as a remark.
+fn Event.is_transition(self) -> Bool { self is :passed(entry) and entry.is_transition }
+
+// The events are Frozen because each change to a pair copies this list.
+pub type Exchange { events: List<Frozen<Event>> = [], omitted: Int = 0 }
   // However long a pair runs, its record has at most 50 transitions and 50 remarks.
-  claim @entries.count(kept => kept.is_transition) <= 50
-  claim @entries.count(kept => not kept.is_transition) <= 50
+  claim @events.count(kept => kept.is_transition()) <= 50
+  claim @events.count(kept => not kept.is_transition()) <= 50
 
 pub fn Exchange.new() -> Exchange { Exchange {} }
 
 // Transitions and remarks are limited separately, so that heartbeats can't push out the messages
 // that led to a stop.
-pub fn Exchange.record(edit self, entry: Entry) {
-  // The entry goes last, and the others keep their order. One is dropped only if there were 50 of
+pub fn Exchange.record(edit self, event: Event) {
+  // The event goes last, and the others keep their order. One is dropped only if there were 50 of
   // this kind. It's the oldest of those, and it's counted.
-  spec all = old @entries + [Frozen.of(entry)]
-  spec is_full = (old @entries).count(kept => kept.is_transition == entry.is_transition) == 50
+  spec all = old @events + [Frozen.of(event)]
+  spec is_full = (old @events).count(kept => kept.is_transition() == event.is_transition()) == 50
   claim if is_full {
-    all.find_where(kept => kept.is_transition == entry.is_transition) is some(oldest)
-      and @entries == all.without(oldest)
+    all.find_where(kept => kept.is_transition() == event.is_transition()) is some(oldest)
+      and @events == all.without(oldest)
       and @omitted == old @omitted + 1
   } else {
-    @entries == all and @omitted == old @omitted
+    @events == all and @omitted == old @omitted
   }
 
-  @entries.push(Frozen.of(entry))
-  if @entries.count(kept => kept.is_transition == entry.is_transition) > max_entries_of_a_kind {
-    oldest = @entries.find_where(kept => kept.is_transition == entry.is_transition)
-      else panic("an entry of this kind was just added")
-    _ = @entries.remove(oldest)
+  @events.push(Frozen.of(event))
+  if @events.count(kept => kept.is_transition() == event.is_transition()) > max_events_of_a_kind {
+    oldest = @events.find_where(kept => kept.is_transition() == event.is_transition())
+      else panic("an event of this kind was just added")
+    _ = @events.remove(oldest)
     @omitted += 1
   }
 }
@@ -54,8 +59,15 @@ pub fn Exchange.record(edit self, entry: Entry) {
 pub fn explain(verdict: Verdict, at: Duration, referee: Referee, exchange: Exchange) -> List<Text> {
   var lines: List<Text> = ["why {seconds(at)} {reason(verdict, referee)}"]
   if exchange.omitted > 0 { lines.push("omitted {exchange.omitted}") }
-  for entry in exchange.entries { lines.push(entry.describe(referee.chart.value)) }
+  for event in exchange.events { lines.push(event.describe(referee.chart.value)) }
   lines
+}
+
+fn Event.describe(self, chart: Chart) -> Text {
+  match self {
+    :passed(entry) => entry.describe(chart)
+    :away(at, side) => "away {seconds(at)} {chart.sides.of(side)}"
+  }
 }
 
 fn Entry.describe(self, chart: Chart) -> Text {
@@ -93,6 +105,9 @@ fn reason(verdict: Verdict, referee: Referee) -> Text {
       "{chart.sides.of(side)} sent a line that isn't a valid `say` or `seen` of up to "
         + "{max_line_size} bytes"
     :disconnected(side) => "the connection to {chart.sides.of(side)} was lost in {here}"
+    :absent(side, limit) =>
+      "the connection to {chart.sides.of(side)} was lost, and it hadn't resumed within "
+        + "{time.format_duration(limit)}, in {here}"
     :interrupted => "the relay couldn't go on, in {here}"
     :paused => "the relay was paused when time ran out in {here}"
   }

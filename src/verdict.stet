@@ -11,13 +11,14 @@ pub type Verdict =
   | backlog(receiver: Side)  // Too many messages are unconfirmed.
   | garbled(sender: Side)    // The line isn't part of the protocol.
   | disconnected(side: Side)
-  | interrupted  // The relay couldn't go on.
-  | paused       // Time ran out while the relay was paused.
+  | absent(side: Side, limit: Duration)  // It lost its connection, and didn't resume in time.
+  | interrupted                          // The relay couldn't go on.
+  | paused                               // Time ran out while the relay was paused.
 
 pub fn Verdict.blamed(self) -> Side? {
   match self {
     :illegal(side, _) | :miscount(side, _, _) | :timeout(side, _) => side
-    :garbled(side) | :disconnected(side) => side
+    :garbled(side) | :disconnected(side) | :absent(side, _) => side
     :finished | :collision(_, _) | :stuck(_) | :backlog(_) | :interrupted | :paused => none
   }
 }
@@ -33,7 +34,7 @@ pub fn Verdict.summary(self, chart: Chart) -> Text {
     :stuck(_) => "stuck"
     :backlog(_) => "backlog"
     :garbled(_) => "garbled"
-    :disconnected(_) => "disconnected"
+    :disconnected(_) | :absent(_, _) => "disconnected"
     :interrupted | :paused => "interrupted"
   }
 
