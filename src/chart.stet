@@ -187,6 +187,11 @@ pub fn Chart.side_named(self, name: Str) -> Side? {
   if name == @sides.first { :first } else if name == @sides.second { :second } else { none }
 }
 
+// Returns the side with this name, if the chart lets it resume.
+pub fn Chart.resumable_side(self, name: Str) -> Side? {
+  if @resume_within is none { none } else { @side_named(name) }
+}
+
 pub fn Chart.find_move(self, at: Position, side: Side, word: Str) -> read Move? {
   (try @states.get(at.state)).moves.first_where(move => move.matches(side, word, at.values))
 }

@@ -91,11 +91,13 @@ pub type Hub {
 
 fn Hub.visit_tables(edit self, edit visitor: Visitor) {
   @waiters.visit(edit visitor)
-  @pairings.visit(edit visitor)
+  @pairings.visit_with_rows(edit visitor, Pairing.visit_tables)
   @vacancies.visit(edit visitor)
   @reports.visit(edit visitor)
   @outboxes.visit_with_rows(edit visitor, Outbox.visit_tables)
 }
+
+fn Pairing.visit_tables(edit self, edit visitor: Visitor) { @pair.visit_tables(edit visitor) }
 
 pub fn new() -> SharedState<Hub> { shared_state.new(Hub {}, Hub.visit_tables) }
 
@@ -140,6 +142,27 @@ pub fn Hub.join(edit self, edit tx: Tx, name: Str, chart: Frozen<Chart>, side: S
   @pairings.put(name, Pairing { seats, pair: Pair(name, chart) })
   @tell_both(edit tx, seats, "start {chart.describe(chart.start())}")
   seat
+}
+
+pub type ResumeError = nothing_to_resume | impossible_count
+
+// Seats a machine in a pair that it was in, in place of its stand-in or its old connection. It has
+// read `count` messages, and `caller` is its side's name.
+pub fn Hub.resume(edit self, edit tx: Tx, name: Str, caller: Str, count: Int, pulse: Pulse) -> Seat
+    fails ResumeError {
+  holder = @resumable_seat(name, caller) else fail ResumeError.nothing_to_resume
+  @check_clock(edit tx, holder, pulse)
+  if not @is_paired(holder) { fail ResumeError.nothing_to_resume }
+
+  outbox = @pairings.at_to_edit(name).pair.resume(holder.side, count)
+    else fail ResumeError.impossible_count
+  @tell(edit tx, holder, "error replaced")
+  @reseat(edit tx, holder, outbox)
+}
+
+fn Hub.resumable_seat(self, name: Str, caller: Str) -> Seat? {
+  pairing = try @pairings.get(name)
+  pairing.seats.of(try pairing.pair.referee.chart.resumable_side(caller))
 }
 
 pub fn Hub.is_seated(self, seat: Seat) -> Bool { @is_waiting(seat) or @is_paired(seat) }
@@ -301,16 +324,12 @@ fn Hub.quote(self, seat: Seat, line: [u8], token: Str) -> Quote {
 fn Hub.forward(edit self, edit tx: Tx, name: Str, entry: Entry) {
   claim (old @pairings).get(name) is some(pairing)
     and @has_only_told(old self, pairing.seats)
-    and @has_told(old self, pairing.seats.of(entry.side.other()), [delivery(entry)])
+    and @has_told(old self, pairing.seats.of(entry.side.other()), [entry.delivery()])
     and @has_told(old self, pairing.seats.of(entry.side), [receipt(entry)])
 
   seats = copy @pairings.at(name).seats
-  @tell(edit tx, seats.of(entry.side.other()), delivery(entry))
+  @tell(edit tx, seats.of(entry.side.other()), entry.delivery())
   @tell(edit tx, seats.of(entry.side), receipt(entry))
-}
-
-fn delivery(entry: Entry) -> Text {
-  "msg {entry.number} {entry.message.seen} {entry.message.body()}"
 }
 
 fn receipt(entry: Entry) -> Text {
@@ -516,7 +535,7 @@ spec fn Hub.has_forwarded(self, was: Hub, seat: Seat, line: [u8], entry: Entry) 
   was.pairing_of(seat) is some(pairing)
     and protocol.parse(line) == :say(entry.message)
     and entry.number == pairing.pair.sent_by(seat.side) + 1
-    and @has_told(was, pairing.seats.of(seat.side.other()), [delivery(entry)])
+    and @has_told(was, pairing.seats.of(seat.side.other()), [entry.delivery()])
     and @has_told(was, seat, [receipt(entry)])
 }
 

@@ -1,4 +1,4 @@
-// Serves a controller that has asked to join a pair.
+// Serves a controller that has asked to join a pair or to resume one.
 import net
 import shared_state
 import tasks
@@ -20,15 +20,14 @@ fn leave(seat: Seat) {
   shared_state.change(Shared, (hub, tx) => hub.leave(edit tx, seat, pulse))
 }
 
-pub fn serve(edit connection: Connection, pair: Str, chart: Frozen<Chart>, side: Side, token: Str) {
+pub fn join(edit connection: Connection, pair: Str, chart: Frozen<Chart>, side: Side, token: Str) {
   // A machine joins as the side that it was given, and speaks and listens only from that seat.
   claim before Hub.join(_, _, name, joined, as_side) {
     name == pair and identical(joined, chart) and as_side == side
   }
 
   claim before Hub.join { last config.has_memory_for_growth returned true }
-  claim before read_input(_, reader, _) { Hub.join returned reader }
-  claim before write_output(_, writer) { Hub.join returned writer }
+  claim before serve(_, served, _) { Hub.join returned served }
 
   connection.flush()  // Earlier replies have to go out before write_output takes over.
   if not has_memory_for(hub => hub.reserve_for_join()) { fail EndReason.full }
@@ -38,6 +37,36 @@ pub fn serve(edit connection: Connection, pair: Str, chart: Frozen<Chart>, side:
       :other_chart(name) => "error {pair} is waiting with the chart {name}\n"
     })
   }
+
+  serve(edit connection, seat, token)
+}
+
+// `caller` is the name of the machine's token, and `count` is how many messages it has read.
+pub fn resume(edit connection: Connection, pair: Str, count: Int, caller: Str, token: Str) {
+  claim before Hub.resume(_, _, name, as_caller, as_count, _) {
+    name == pair and as_caller == caller and as_count == count
+  }
+
+  claim before serve(_, served, _) { Hub.resume returned served }
+
+  connection.flush()
+  pulse = beat()
+  seat = shared_state.change(
+    Shared,
+    (hub, tx) => hub.resume(edit tx, pair, caller, count, pulse),
+  ) catch e {
+    return connection.send(match e {
+      :nothing_to_resume => "error nothing to resume\n"
+      :impossible_count => "error impossible count\n"
+    })
+  }
+
+  serve(edit connection, seat, token)
+}
+
+fn serve(edit connection: Connection, seat: Seat, token: Str) {
+  claim before read_input(_, reader, _) { reader == seat }
+  claim before write_output(_, writer) { writer == seat }
 
   occupant = Occupant { seat }
   connection.idle_timeout = forever  // Only the chart says how long a machine may be silent.

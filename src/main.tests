@@ -1248,18 +1248,27 @@ test "a shutdown stops a pair whose sides are both away" with scenarios {
   })
 }
 
-test "the chart's clock keeps running while a side is away" with scenarios {
+test "neither leaving nor returning restarts the chart's clock" with scenarios {
+  returns = each(false, true)
   with_resumable_pair("3s", () => {
     began = Clock.monotonic()
     expect send("robot", "say 0 fault\n") == "ok 1\n"
     wait_until(began + 500ms)
     close("conveyor")
-    expect report_at(began + 2s, "robot") == [
+    wait_until(began + 1.5s)
+    var expected: List<Text> = [
       "stop timeout blame conveyor",
       "why T conveyor owed a move in halting cases=0, within 2s of T",
       "passed T robot 1 seen 0 -> halting cases=0: fault",
       "away T conveyor",
     ]
+
+    if returns {
+      expect resume("conveyor", "conveyor", "line-1 0") == "resumed 0\nmsg 1 0 fault\n"
+      expected.push("back T conveyor")
+    }
+
+    expect report_at(began + 2s, "robot") == expected
   })
 }
 
@@ -1306,5 +1315,168 @@ test "an absence with a limit far in the future doesn't run out" with scenarios 
     close("robot")
     wait(1h)
     expect send("conveyor", "say 0 status\n") == "ok 1\n"
+  })
+}
+
+// Signs in as `side` on the named connection, and returns the reply to resuming.
+fn resume(connection: Str, side: Str, what: Str) -> Text {
+  send(connection, "hello {side}-token-for-tests\nresume {what}\n").trim_prefix("hello {side}\n")
+}
+
+// Like `resume`, on a new connection that the relay has to close.
+fn resume_in_vain(side: Str, what: Str) -> Text {
+  reply = write_bytes("late", "hello {side}-token-for-tests\nresume {what}\n", 100ms)
+  expect reply.is_closed()
+  close("late")
+  reply.bytes().utf8_lossy().trim_prefix("hello {side}\n")
+}
+
+test "a robot that resumes carries on with the cases that are on the pallet" with scenarios {
+  with_resumable_pair("3s", () => {
+    for case in 1..=7 {
+      expect send("conveyor", "say {case - 1} offer\n") == "ok {case}\n"
+      expect send("robot", "say {case} picked\n") == "msg {case} {case - 1} offer\nok {case}\n"
+      expect receive("conveyor") == "msg {case} {case} picked\n"
+    }
+
+    close("robot")
+    expect receive("conveyor") == ""
+    expect ask("pairs") == "running line-1 in idle cases=7 away robot\nend\n"
+    expect send("conveyor", "say 7 offer lot 8\n") == "ok 8\n"
+    expect resume("robot", "robot", "line-1 7") == "resumed 7\nmsg 8 7 offer lot 8\n"
+    expect send("robot", "say 8 picked\n") == "ok 8\n"
+    expect receive("conveyor") == "msg 8 8 picked\n"
+    expect ask("pairs") == "running line-1 in idle cases=8\nend\n"
+  })
+}
+
+test "a message that's sent again is judged by its own count, and not by READ" with scenarios {
+  (count, missed) = each((1, ""), (0, "msg 1 0 offer\n"))
+  with_resumable_pair("3s", () => {
+    expect send("conveyor", "say 0 offer\n") == "ok 1\n" and receive("robot") == "msg 1 0 offer\n"
+    expect send("robot", "say 0 fault grip") == ""
+    close("robot")
+    expect resume("robot", "robot", "line-1 {count}") == "resumed 0\n{missed}"
+    expect send("robot", "say 0 fault gripper\n") == "ok 1 crossed 1\n"
+    expect receive("conveyor") == "msg 1 0 fault gripper\n"
+  })
+}
+
+test "a possible count takes over a side that's still connected" with scenarios {
+  with_resumable_pair("3s", () => {
+    expect send("conveyor", "say 0 offer\n") == "ok 1\n"
+    expect send("robot", "say 1 picked\n") == "msg 1 0 offer\nok 1\n"
+    for count in [0, 2] {
+      expect resume_in_vain("robot", "line-1 {count}") == "error impossible count\n"
+    }
+
+    expect receive("robot") == ""
+    expect resume("new", "robot", "line-1 1") == "resumed 1\n"
+    reply = write_bytes("robot", "say 1 fault\n", 100ms)
+    expect reply.bytes() == "error replaced\n" and reply.is_closed()
+    close("robot")
+    wait(4s)
+    expect ask("pairs") == "running line-1 in idle cases=1\nend\n"
+    expect receive("conveyor") == "msg 1 1 picked\n"
+    expect outline(send("new", "say 1 picked\n"))[2..] == [
+      "passed T conveyor 1 seen 0 -> offered cases=0: offer",
+      "passed T robot 1 seen 1 -> idle cases=1: picked",
+      "back T robot",
+      "refused T say 1 picked",
+    ]
+  })
+}
+
+test "each absence gets the whole time, and a refusal doesn't end one" with scenarios {
+  with_resumable_pair("3s", () => {
+    wait_until(hang_up("robot") + 2900ms)
+    expect resume("robot", "robot", "line-1 0") == "resumed 0\n"
+    left_at = hang_up("robot")
+    wait(1s)
+    expect resume_in_vain("robot", "line-1 1") == "error impossible count\n"
+    report = report_at(left_at + 3s, "conveyor")
+    expect report[0] == "stop disconnected blame robot"
+    expect report[2..] == ["away T robot", "back T robot", "away T robot"]
+  })
+}
+
+test "absences and returns count toward a report's 50 remarks" with scenarios {
+  with_resumable_pair("3s", () => {
+    expect send("conveyor", "say 0 offer\nsay 0 status\n") == "ok 1\nok 2\n"
+    for _ in 0..26 {
+      close("robot")
+      wait(10ms)
+      expect resume("robot", "robot", "line-1 2") == "resumed 0\n"
+    }
+
+    lines = expect_stop("robot", "say 2 ready\n", "illegal blame robot")
+    expect lines.size == 54
+    expect lines[1..4]
+      == ["omitted 3", "passed T conveyor 1 seen 0 -> offered cases=0: offer", "away T robot"]
+  })
+}
+
+test "a machine can resume during the wait at an end, and cross the goodbye" with scenarios {
+  with_resumable_pair("3s", () => {
+    close("robot")
+    wait(10ms)
+    expect send("conveyor", "say 0 bye\n") == "ok 1\n"
+    wait(200ms)
+    expect resume("robot", "robot", "line-1 0") == "resumed 0\nmsg 1 0 bye\n"
+    expect send("robot", "say 0 fault\n") == "ok 1 crossed 1\n"
+    expect receive("conveyor") == "msg 1 0 fault\n"
+    expect_stop("robot", "seen 1\n", "finished")
+  })
+}
+
+test "a side that's lost during the wait at an end stays done, even if it resumes" with scenarios {
+  with_chart("resume within 3s\n{two_goodbyes}", () => {
+    expect send("conveyor", "say 0 bye\n") == "ok 1\n"
+    expect send("robot", "say 0 bye\n") == "msg 1 0 bye\nok 1 crossed 1\n"
+    close("robot")
+    wait(10ms)
+    expect ask("pairs") == "running line-1 in closed\nend\n"
+    expect resume("robot", "robot", "line-1 0") == "resumed 1\nmsg 1 0 bye\n"
+    expect send("robot", "say 0 status\n") == "" and receive("conveyor") == "msg 1 0 bye\n"
+    expect expect_stop("conveyor", "seen 1\n", "finished")[3..] == ["back T robot"]
+  })
+}
+
+test "a `resume` that's malformed, or that names nothing, changes nothing" with scenarios {
+  with_resumable_pair("3s", () => {
+    for what in [
+      "",
+      "line-1",
+      "line-1 0 0",
+      "line-1 -1",
+      "line-1 x",
+      "line:1 0",
+      "line-1 {"9".repeat(20)}",
+    ] {
+      expect resume_in_vain("robot", what) == "error expected: resume PAIR READ\n"
+    }
+
+    expect join("a", "robot", "line-3 palletizer") == "waiting\n"
+    for (side, what) in [("robot", "line-2 0"), ("robot", "line-3 0"), ("capper", "line-1 0")] {
+      expect resume_in_vain(side, what) == "error nothing to resume\n"
+    }
+
+    expect receive("a") == ""
+    expect expect_stop("robot", "say 0 picked\n", "illegal blame robot").size == 2
+  })
+}
+
+test "a pair whose chart has no `resume` line can't be resumed" with scenarios {
+  with_relay(() => {
+    pair_up()
+    expect resume_in_vain("robot", "line-1 0") == "error nothing to resume\n"
+    expect send("robot", "say 0 status\n") == "ok 1\n" and receive("conveyor") == "msg 1 0 status\n"
+    close("robot")
+    expect outline(receive("conveyor")) == [
+      "stop disconnected blame robot",
+      "why T the connection to robot was lost in idle cases=0",
+      "passed T robot 1 seen 0 -> idle cases=0: status",
+    ]
+    expect resume_in_vain("robot", "line-1 0") == "error nothing to resume\n"
   })
 }

@@ -1,9 +1,12 @@
 // A running pair: its referee, its clock and the record of its exchange.
+import shared_state { Visitor }
 import ./chart { Chart, PerSide, Side }
+import ./outbox { Outbox }
 import ./protocol { Message }
 import ./pulse { Pulse }
 import ./referee { Referee }
 import ./report { Entry, Exchange }
+import ./unconfirmed { Unconfirmed }
 import ./verdict { Verdict }
 
 pub type Pair {
@@ -12,6 +15,8 @@ pub type Pair {
   exchange: Exchange = Exchange(),
   is_lost: PerSide<Bool> = PerSide { first: false, second: false },  // during the wait at an end
   away_since: PerSide<Duration?> = PerSide { first: none, second: none },
+  // What each side may have missed. Nothing is kept unless the chart lets a side resume.
+  unconfirmed: PerSide<Unconfirmed> = PerSide { first: Unconfirmed(), second: Unconfirmed() },
   started: MonotonicTime,
   start_date: Moment,  // This is only for reports, since the date can be set back or forward.
 }
@@ -21,6 +26,13 @@ pub fn Pair.new(name: Str, chart: Frozen<Chart>) -> Pair {
 
   Pair { name, referee: Referee(chart), started: Clock.monotonic(), start_date: Clock.now() }
 }
+
+pub fn Pair.visit_tables(edit self, edit visitor: Visitor) {
+  @unconfirmed.first.visit_tables(edit visitor)
+  @unconfirmed.second.visit_tables(edit visitor)
+}
+
+pub fn Pair.is_resumable(self) -> Bool { @referee.chart.resume_within is not none }
 
 fn Pair.age(self) -> Duration { Clock.monotonic() - @started }
 
@@ -151,6 +163,7 @@ pub fn Pair.hear(edit self, side: Side, line: [u8]) -> Entry? fails Verdict {
     :say(message) if not @referee.has_ended_for(side, message.seen) => @accept(side, message)
     :say(Message { seen: count, .. }) | :seen(count) => {
       @referee.confirm(side, count)
+      if @is_resumable() { @unconfirmed.of(side).confirm(count) }
       none
     }
   }
@@ -173,7 +186,7 @@ pub fn Pair.withdraw(edit self, side: Side, verdict: Verdict) -> Verdict? {
   }
 
   if not @referee.has_ended() {
-    if verdict is not :disconnected(_) or @referee.chart.resume_within is none { return verdict }
+    if verdict is not :disconnected(_) or not @is_resumable() { return verdict }
     at = @age()
     @away_since.of(side) = at
     @exchange.record(:away(at, side))
@@ -189,6 +202,22 @@ pub fn Pair.withdraw(edit self, side: Side, verdict: Verdict) -> Verdict? {
   if @are_both_done() { :finished } else { none }
 }
 
+// Brings back a side that has read `count` messages, and returns an outbox with what it gets first.
+// Returns none if that count is impossible.
+pub fn Pair.resume(edit self, side: Side, count: Int) -> Outbox? {
+  require @is_resumable()
+
+  view = @referee.views.of(side)
+  if not (view.seen <= count <= view.forwarded()) { return none }
+  @away_since.of(side) = none
+  @exchange.record(:back(@age(), side))
+
+  var outbox = Outbox()
+  outbox.add("resumed {@referee.views.of(side.other()).forwarded()}")
+  @unconfirmed.of(side).resend(count, edit outbox)
+  outbox
+}
+
 fn Pair.accept(edit self, side: Side, message: Message) -> Entry {
   at = @age()
   is_transition = @referee.chart.is_transition(@referee.position, side, message.word)
@@ -196,6 +225,11 @@ fn Pair.accept(edit self, side: Side, message: Message) -> Entry {
   number = @referee.views.of(side.other()).forwarded()
   entry = Entry { at, side, number, message, crossed, is_transition, position: @referee.position }
   @exchange.record(:passed(entry))
+  if @is_resumable() {
+    @unconfirmed.of(side).confirm(message.seen)
+    @unconfirmed.of(side.other()).add(entry.delivery())
+  }
+
   entry
 }
 

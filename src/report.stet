@@ -18,7 +18,10 @@ pub data Entry {
   position: Position,
 }
 
-pub type Event = passed(Entry) | away(at: Duration, side: Side)
+// Returns the line that the message's receiver gets.
+pub fn Entry.delivery(self) -> Text { "msg {@number} {@message.seen} {@message.body()}" }
+
+pub type Event = passed(Entry) | away(at: Duration, side: Side) | back(at: Duration, side: Side)
 
 // Any other event counts as a remark.
 fn Event.is_transition(self) -> Bool { self is :passed(entry) and entry.is_transition }
@@ -67,6 +70,7 @@ fn Event.describe(self, chart: Chart) -> Text {
   match self {
     :passed(entry) => entry.describe(chart)
     :away(at, side) => "away {seconds(at)} {chart.sides.of(side)}"
+    :back(at, side) => "back {seconds(at)} {chart.sides.of(side)}"
   }
 }
 

@@ -22,8 +22,12 @@ pub fn handle_connection(
   charts: [Frozen<Chart>],
 ) {
   // A caller speaks only for the side that its token names, and only the engineer's asks questions.
-  claim before machine.serve(_, _, chart, side, _) {
+  claim before machine.join(_, _, chart, side, _) {
     last auth_throttle.verify_token_text returned :valid(name) and chart.sides.of(side) == name
+  }
+
+  claim before machine.resume(_, _, _, resumer, _) {
+    last auth_throttle.verify_token_text returned :valid(name) and resumer == name
   }
 
   claim before engineer.answer(_) {
@@ -56,8 +60,17 @@ fn serve_engineer(edit connection: Connection) {
 
 fn serve_machine(edit connection: Connection, caller: Str, token: Str, charts: [Frozen<Chart>]) {
   command = read_command(edit connection)
+  words = command.words().list()
+  if words is ["resume", ..] {
+    if words is [_, name, digits] and is_name(name) and digits.parse_digits(10) is some(count) {
+      return machine.resume(edit connection, name, count, caller, token)
+    }
+
+    return connection.send("error expected: resume PAIR READ\n")
+  }
+
   ["join", pair, chart_name] =
-    command.words().list() else return connection.send("error expected: join PAIR CHART\n")
+    words else return connection.send("error expected: join PAIR CHART\n")
 
   if not is_name(pair) {
     return connection.send("error a name has only letters, digits, _ and -\n")
@@ -69,7 +82,7 @@ fn serve_machine(edit connection: Connection, caller: Str, token: Str, charts: [
   // The token decides the side, so that one supplier can't speak for the other.
   side = chart.side_named(caller)
     else return connection.send("error {chart.name} has no side named {caller}\n")
-  machine.serve(edit connection, pair, chart, side, token)
+  machine.join(edit connection, pair, chart, side, token)
 }
 
 fn read_command(edit connection: Connection) -> Text {
