@@ -383,9 +383,12 @@ fn Hub.reseat(edit self, edit tx: Tx, seat: Seat, take outbox: Outbox) -> Seat {
   successor = Seat { ..seat, id: @last_seat_id }
   @outboxes.put(successor.id, outbox)
   @pairings.at_to_edit(seat.pair).seats.of(seat.side) = successor
+  @outboxes.at_to_edit(seat.id).is_superseded = true
   tx.wake_all(seat.news())
   successor
 }
+
+pub fn Hub.is_superseded(self, seat: Seat) -> Bool { @outboxes.at(seat.id).is_superseded }
 
 pub fn Hub.take_vacancy(edit self) -> Seat? { @vacancies.pop_front() }
 

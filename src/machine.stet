@@ -12,6 +12,9 @@ import ./verdict { Verdict }
 
 const write_timeout = 60s
 
+// How long a connection that's lost or replaced has to take its last lines.
+const parting_timeout = 100ms
+
 // However the connection ends, even in a panic, this frees its seat.
 unique type Occupant { seat: Seat } cleanup leave(seat)
 
@@ -83,7 +86,12 @@ fn serve(edit connection: Connection, seat: Seat, token: Str) {
       // A shutdown cancels these tasks, but the verdict still has to go out.
       () => as_cleanup(() => write_output(socket, seat)),
     ),
-    () => keep_time(seat),
+    () => {
+      keep_time(seat)
+
+      // A write to a dead connection would otherwise hold it, and its backlog, for a minute.
+      if tasks.sleep(parting_timeout) is :woke { net.reset(socket) }
+    },
   )
 }
 
@@ -169,11 +177,13 @@ fn discard_output(seat: Seat) {
   }
 }
 
+// Returns once the side has a new seat, or the task is canceled.
 fn keep_time(seat: Seat) {
-  while not tasks.is_canceled() {
+  while not tasks.is_canceled() and not is_superseded(seat) {
     deadline = deadline_of(seat)
     time_left = deadline.map(due => due - Clock.monotonic()) else forever
-    _ = seat.news().wait_until(time_left, () => deadline_of(seat) != deadline)
+    _ = seat.news()
+      .wait_until(time_left, () => deadline_of(seat) != deadline or is_superseded(seat))
     pulse = beat()
     shared_state.change(Shared, (hub, tx) => hub.check_clock(edit tx, seat, pulse))
   }
@@ -186,6 +196,8 @@ fn deadline_of(seat: Seat) -> MonotonicTime? {
 fn is_heard(seat: Seat) -> Bool { shared_state.read(Shared, hub => hub.is_heard(seat)) }
 
 fn is_seated(seat: Seat) -> Bool { shared_state.read(Shared, hub => hub.is_seated(seat)) }
+
+fn is_superseded(seat: Seat) -> Bool { shared_state.read(Shared, hub => hub.is_superseded(seat)) }
 
 // A pair at an end may still be waiting for its other side, and leaving would stop it. Nothing is
 // reading the connection by now, so the listener won't say if there's a shutdown.

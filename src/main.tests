@@ -1480,3 +1480,18 @@ test "a pair whose chart has no `resume` line can't be resumed" with scenarios {
     expect resume_in_vain("robot", "line-1 0") == "error nothing to resume\n"
   })
 }
+
+test "a replaced connection that takes nothing is closed, and holds nothing up" with scenarios {
+  data = "x".repeat(1000)
+  with_resumable_pair("3s", () => {
+    for _ in 0..6 { _ = send("conveyor", "say 0 status {data}\n".repeat(50)) }
+    expect resume("new", "robot", "line-1 299") == "resumed 0\nmsg 300 0 status {data}\n"
+    wait(10ms)
+    reply = write_bytes("robot", "", 100ms)
+    expect reply.is_closed() and not reply.bytes().contains("msg 300 ")
+
+    wait(2m)
+    expect send("new", "say 300 status\n") == "ok 1\n"
+    expect ask("pairs") == "running line-1 in idle cases=0\nend\n"
+  })
+}

@@ -5,6 +5,7 @@ import shared_state { Queue, Visitor }
 // queue is private, and no line can get in any other way.
 pub type Outbox {
   lines: Queue<Text> = Queue(),
+  pub is_superseded: Bool = false,  // The side has a new seat, so these lines aren't waited for.
   pub readonly history: ProofOnly<List<Text>> = proof_only([]),
 }
 
