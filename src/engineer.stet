@@ -1,6 +1,7 @@
 // Answers an engineer's questions. None of them changes anything.
 import shared_state
 import ./hub { Shared }
+import ./protocol { listing }
 
 // Whoever holds a token with this name in TOKENS is an engineer.
 pub const token_name = "engineer"
@@ -18,5 +19,3 @@ pub fn answer(command: Str) -> Text? {
     else => none
   }
 }
-
-fn listing(lines: [Text]) -> Text { lines.map(line => "{line}\n").join("") + "end\n" }

@@ -33,10 +33,23 @@ pub fn Seat.news(self) -> tasks.Notify { seat_changed.derive(@id) }
 
 data Waiter { seat: Seat, chart: Frozen<Chart> }
 data Pairing { seats: PerSide<Seat>, pair: Pair }
-data Report { number: Int, headline: Text, lines: List<Text> }
+
+// Both machines get `lines`.
+data Report {
+  number: Int,
+  headline: Text,
+  pair: Text,
+  chart: Frozen<Chart>,
+  lines: List<Text>,
+  quote: Quote?,
+}
 
 // The line of a report that shows what was refused. The other machine mustn't get it.
 data Quote { sender: Side, text: Text }
+
+fn Report.with_quote(self) -> List<Text> {
+  if @quote is some(refused) { @lines + [refused.text] } else { @lines }
+}
 
 pub type Hub {
   waiters: Table<Text, Waiter> = Table(),
@@ -144,20 +157,40 @@ pub fn Hub.join(edit self, edit tx: Tx, name: Str, chart: Frozen<Chart>, side: S
   seat
 }
 
+// If the pair has stopped, the machine gets the lines of its report, all but the `end`.
+pub type Resumption = seated(Seat) | stopped(List<Text>)
 pub type ResumeError = nothing_to_resume | impossible_count
 
 // Seats a machine in a pair that it was in, in place of its stand-in or its old connection. It has
 // read `count` messages, and `caller` is its side's name.
-pub fn Hub.resume(edit self, edit tx: Tx, name: Str, caller: Str, count: Int, pulse: Pulse) -> Seat
-    fails ResumeError {
-  holder = @resumable_seat(name, caller) else fail ResumeError.nothing_to_resume
-  @check_clock(edit tx, holder, pulse)
-  if not @is_paired(holder) { fail ResumeError.nothing_to_resume }
+pub fn Hub.resume(
+  edit self,
+  edit tx: Tx,
+  name: Str,
+  caller: Str,
+  count: Int,
+  pulse: Pulse,
+) -> Resumption fails ResumeError {
+  if @resumable_seat(name, caller) is some(seat) { @check_clock(edit tx, copy seat, pulse) }
+  if not @pairings.has(name) { return :stopped(@report_for(name, caller)) }
 
+  holder = @resumable_seat(name, caller) else fail ResumeError.nothing_to_resume
   outbox = @pairings.at_to_edit(name).pair.resume(holder.side, count)
     else fail ResumeError.impossible_count
   @tell(edit tx, holder, "error replaced")
-  @reseat(edit tx, holder, outbox)
+  :seated(@reseat(edit tx, holder, outbox))
+}
+
+// Returns the latest report of the pair with this name, as the side named `caller` would get it.
+fn Hub.report_for(self, name: Str, caller: Str) -> List<Text> fails ResumeError {
+  for index in reverse 0..@reports.size() {
+    kept = @reports.get(index) else panic("the index is below the size")
+    if kept.pair != name { continue }
+    side = kept.chart.resumable_side(caller) else fail ResumeError.nothing_to_resume
+    return if kept.quote?.sender == side { kept.with_quote() } else { kept.lines }
+  }
+
+  fail ResumeError.nothing_to_resume
 }
 
 fn Hub.resumable_seat(self, name: Str, caller: Str) -> Seat? {
@@ -416,17 +449,18 @@ fn Hub.stop(edit self, edit tx: Tx, name: Str, verdict: Verdict, quote: Quote? =
 
   Pairing { seats, pair } = copy @pairings.at(name)
   @pairings.remove(name)
-  var lines = pair.report(verdict)
+  lines = pair.report(verdict)
   @last_report = proof_only(lines)
   @last_quote = proof_only(quote)
   @tell_report(edit tx, seats, lines, quote)
 
-  if quote is some(refused) { lines.push(refused.text) }
   @last_report_number += 1
   number = @last_report_number
-  for line in lines { tx.log_after_commit("report {number}: {line}") }
-  headline = "report {number} {Clock.now()} {name} {verdict.summary(pair.referee.chart.value)}"
-  @reports.push_back(Report { number, headline, lines })
+  chart = pair.referee.chart
+  headline = "report {number} {Clock.now()} {name} {verdict.summary(chart.value)}"
+  kept = Report { number, headline, pair: name, chart, lines, quote }
+  for line in kept.with_quote() { tx.log_after_commit("report {number}: {line}") }
+  @reports.push_back(kept)
   if @reports.size() > max_reports { @reports.pop_front() }
 }
 
@@ -497,7 +531,7 @@ pub fn Hub.headlines(self) -> List<Text> {
 pub fn Hub.report(self, number: Int) -> List<Text>? {
   require number >= 0
 
-  @reports.get(number - (try @reports.first()).number)?.lines
+  (try @reports.get(number - (try @reports.first()).number)).with_quote()
 }
 
 // Returns every line that has been put in the outbox with this id.

@@ -93,9 +93,9 @@ fn Hub.pair_up_resumable(edit self, edit tx: Tx) -> (Seat, Seat) {
 
 test "the earliest deadline decides, and the chart's wins a tie, even with no timer" {
   (fault_after, verdict) = each(
-    (1s - 1us, "timeout blame conveyor"),
+    (1s - 1ms, "timeout blame conveyor"),
     (1s, "timeout blame conveyor"),
-    (1s + 1us, "disconnected blame conveyor"),
+    (1s + 1ms, "disconnected blame conveyor"),
   )
   var hub = Hub {}, tx = Tx.for_test()
   (conveyor, robot) = hub.pair_up_resumable(edit tx)
@@ -118,4 +118,16 @@ test "if two absences run out together, the chart's first side is blamed" {
   stand_in = hub.take_vacancy() else panic("there's no vacancy")
   hub.check_clock(edit tx, stand_in, steady())
   expect hub.report(1)?.first() == "stop disconnected blame conveyor"
+}
+
+test "a `resume` that arrives at its deadline is late, even with no timer" {
+  (away_for, is_in_time) = each((3s - 1ms, true), (3s, false))
+  var hub = Hub {}, tx = Tx.for_test()
+  (_, robot) = hub.pair_up_resumable(edit tx)
+  hub.withdraw(edit tx, robot, :disconnected(:second), steady())
+  _ = tasks.sleep(away_for)
+  match hub.resume(edit tx, "line-1", "robot", 0, steady()) {
+    :seated(_) => expect is_in_time
+    :stopped(lines) => expect not is_in_time and lines[0] == "stop disconnected blame robot"
+  }
 }

@@ -6,7 +6,7 @@ import server/config
 import server/listener { Connection, EndReason }
 import ./chart { Chart, Side }
 import ./hub { Hub, Seat, Shared }
-import ./protocol { max_line_size }
+import ./protocol { listing, max_line_size }
 import ./pulse { beat, shortest_pause }
 import ./verdict { Verdict }
 
@@ -50,11 +50,11 @@ pub fn resume(edit connection: Connection, pair: Str, count: Int, caller: Str, t
     name == pair and as_caller == caller and as_count == count
   }
 
-  claim before serve(_, served, _) { Hub.resume returned served }
+  claim before serve(_, served, _) { Hub.resume returned :seated(served) }
 
   connection.flush()
   pulse = beat()
-  seat = shared_state.change(
+  resumption = shared_state.change(
     Shared,
     (hub, tx) => hub.resume(edit tx, pair, caller, count, pulse),
   ) catch e {
@@ -64,7 +64,10 @@ pub fn resume(edit connection: Connection, pair: Str, count: Int, caller: Str, t
     })
   }
 
-  serve(edit connection, seat, token)
+  match resumption {
+    :seated(seat) => serve(edit connection, seat, token)
+    :stopped(report) => connection.send(listing(report))
+  }
 }
 
 fn serve(edit connection: Connection, seat: Seat, token: Str) {

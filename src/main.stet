@@ -28,7 +28,7 @@ claim never uses hub.Hub.take_output except [machine.write_output, machine.disca
 claim never uses machine.join except [talk.handle_connection]
 claim never uses machine.resume except [talk.handle_connection]
 
-// Pairs and reports are read only to answer the engineer.
+// These are used only to answer the engineer. A machine can get only a report for its own side.
 claim never uses hub.Hub.describe_pairs except [engineer.answer]
 claim never uses hub.Hub.headlines except [engineer.answer]
 claim never uses hub.Hub.report except [engineer.answer]

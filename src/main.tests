@@ -1495,3 +1495,54 @@ test "a replaced connection that takes nothing is closed, and holds nothing up" 
     expect ask("pairs") == "running line-1 in idle cases=0\nend\n"
   })
 }
+
+test "a machine that comes back too late gets the report, and disturbs nobody" with scenarios {
+  with_resumable_pair("3s", () => {
+    wait_until(hang_up("robot") + 3s)
+    report = receive("conveyor")
+    expect outline(report)[0] == "stop disconnected blame robot"
+    expect outline(report)[2..] == ["away T robot"]
+    close("conveyor")
+    expect join("conveyor", "conveyor") == "waiting\n"
+    for count in [0, 99] { expect resume_in_vain("robot", "line-1 {count}") == report }
+    expect resume_in_vain("robot", "line-2 0") == "error nothing to resume\n"
+    expect resume_in_vain("capper", "line-1 0") == "error nothing to resume\n"
+    expect receive("conveyor") == "" and join("robot", "robot") == "start idle cases=0\n"
+  })
+}
+
+test "a report that's asked for later shows the refused line only to its sender" with scenarios {
+  (sender, other) = each(("conveyor", "robot"), ("robot", "conveyor"))
+  with_resumable_pair("3s", () => {
+    close(other)
+    expect send(sender, "say 0 status\n") == "ok 1\n"
+    report = send(sender, "say 0 picked lot 7\n")
+    expect report.ends_with(": say 0 picked lot 7\nend\n")
+    expect resume_in_vain(sender, "line-1 0") == report
+    expect resume_in_vain(other, "line-1 0") == without_quote(report)
+  })
+}
+
+test "only the latest pair with a name counts, and only if its chart can resume" with scenarios {
+  (chart_name, stops) = each(("palletizer", true), ("gate", true), ("gate", false))
+  with_resumable_pair("3s", () => {
+    expect_stop("robot", "say 0 picked\n", "illegal blame robot")
+    for side in ["conveyor", "robot"] { close(side) }
+    pair_up(chart_name)
+    report = if stops { send("robot", "garbled\n") } else { "" }
+    expect resume_in_vain("robot", "line-1 0")
+      == if chart_name == "gate" { "error nothing to resume\n" } else { report }
+  })
+}
+
+test "a machine isn't blamed for a `resume` that waited out a pause" with scenarios {
+  with_resumable_pair("3s", () => {
+    left_at = hang_up("robot")
+    expect send("robot", "hello robot-token-for-tests\n") == "hello robot\n"
+    wait_until(left_at + 2.5s)
+    pause_until(left_at + 3.5s)
+    expect send("robot", "resume line-1 0\n") == ""
+    wait(1s)
+    expect_stop("robot", "", "interrupted")
+  })
+}

@@ -1,4 +1,4 @@
-// The lines that a machine sends once it's paired.
+// The lines that a machine sends once it's paired, and the form of the relay's longer answers.
 import ./names { is_name }
 
 pub const max_line_size = 1024
@@ -29,6 +29,8 @@ pub fn parse(line: [u8]) -> Input? {
     else => none
   }
 }
+
+pub fn listing(lines: [Text]) -> Text { lines.map(line => "{line}\n").join("") + "end\n" }
 
 expect parse("seen 12") == :seen(12)
 expect parse("say 3 offer") == :say(Message { seen: 3, word: "offer", data: none })
