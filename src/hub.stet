@@ -509,7 +509,7 @@ pub data Output { text: Text, is_last: Bool }
 
 pub fn Hub.take_output(edit self, seat: Seat) -> Output {
   text = @outboxes.at_to_edit(seat.id).take_text()
-  Output { text, is_last: not @is_seated(seat) }
+  Output { text, is_last: not @is_seated(seat) and @outboxes.at(seat.id).size() == 0 }
 }
 
 pub fn Hub.describe_pairs(self) -> List<Text> {

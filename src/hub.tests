@@ -131,3 +131,24 @@ test "a `resume` that arrives at its deadline is late, even with no timer" {
     :stopped(lines) => expect not is_in_time and lines[0] == "stop disconnected blame robot"
   }
 }
+
+test "a backlog comes out in whole lines, and only the report's last batch ends the connection" {
+  var hub = Hub {}, tx = Tx.for_test(), expected = ""
+  (conveyor, robot) = hub.pair_up(edit tx)
+  for number in 1..=200 {
+    body = "0 status {number} {"x".repeat(1000)}"
+    hub.hear(edit tx, conveyor, "say {body}", token, steady())
+    expected.add("msg {number} {body}\n")
+  }
+
+  hub.leave(edit tx, conveyor, steady())
+  var text = ""
+  loop {
+    output = hub.take_output(robot)
+    expect output.text.size < 67_000 and output.text.ends_with("\n")
+    text.add(output.text)
+    if output.is_last { break }
+  }
+
+  expect text.starts_with("{expected}stop interrupted\n") and text.ends_with("\nend\n")
+}

@@ -1,10 +1,13 @@
 // The lines that a machine has yet to be sent.
 import shared_state { Queue, Visitor }
 
+// A backlog is written about this many bytes at a time, so that a dead connection holds no copy.
+const batch_size = 64 << 10
+
 // `history` is every line that has been added, in order. The hub's claims are about it, so the
 // queue is private, and no line can get in any other way.
 pub type Outbox {
-  lines: Queue<Text> = Queue(),
+  lines: Queue<Frozen<Text>> = Queue(),  // Those that are sent again are shared, and not copied.
   pub is_superseded: Bool = false,  // The side has a new seat, so these lines aren't waited for.
   pub readonly history: ProofOnly<List<Text>> = proof_only([]),
 }
@@ -15,23 +18,25 @@ pub fn Outbox.visit_tables(edit self, edit visitor: Visitor) { @lines.visit(edit
 
 pub fn Outbox.size(self) -> Size { @lines.size() }
 
-pub fn Outbox.add(edit self, line: Str) {
-  claim @history == old @history + [line]
+pub fn Outbox.add(edit self, line: Str) { @add_shared(Frozen.of(copy line)) }
+
+pub fn Outbox.add_shared(edit self, line: Frozen<Text>) {
+  claim @history == old @history + [line.value]
 
   // The line goes behind those that are waiting.
   claim @lines.get((old self).size()) == line
   claim every i in 0..(old self).size() { @lines.get(i) == (old @lines).get(i) }
 
   @lines.push_back(line)
-  @history = proof_only(@history + [line])
+  @history = proof_only(@history + [line.value])
 }
 
-// Empties the outbox, and returns its lines.
+// Removes the next batch of whole lines, and returns them.
 pub fn Outbox.take_text(edit self) -> Text {
   claim @history == old @history
 
   var text = ""
-  while @lines.pop_front() is some(line) { text.add("{line}\n") }
+  while text.size < batch_size and @lines.pop_front() is some(line) { text.add("{line.value}\n") }
   text
 }
 

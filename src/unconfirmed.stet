@@ -4,7 +4,7 @@ import ./outbox { Outbox }
 
 // `history` is every line that has been added, in order.
 pub type Unconfirmed {
-  lines: Queue<Text> = Queue(),
+  lines: Queue<Frozen<Text>> = Queue(),
   pub readonly confirmed: Int = 0,  // how many came before these
   pub readonly history: ProofOnly<List<Text>> = proof_only([]),
 }
@@ -16,7 +16,7 @@ pub fn Unconfirmed.visit_tables(edit self, edit visitor: Visitor) { @lines.visit
 pub fn Unconfirmed.size(self) -> Size { @lines.size() }
 
 pub fn Unconfirmed.add(edit self, line: Str) {
-  @lines.push_back(line)
+  @lines.push_back(Frozen.of(copy line))
   @history = proof_only(@history + [line])
 }
 
@@ -35,6 +35,6 @@ pub fn Unconfirmed.resend(self, count: Int, edit outbox: Outbox) {
   require @confirmed <= count <= @confirmed + @size()
 
   for index in count - @confirmed..@size() {
-    outbox.add(@lines.get(index) else panic("the index is below the size"))
+    outbox.add_shared(@lines.get(index) else panic("the index is below the size"))
   }
 }
