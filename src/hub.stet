@@ -19,6 +19,9 @@ const max_unsent_lines = 2 * max_unseen
 // A record or a report that has 100 of the longest messages takes about this much memory.
 const report_bytes = 128 << 10
 
+// Sending the largest backlog again takes less than this, since its lines are shared.
+const resume_bytes = 1 << 20
+
 pub shared port Shared = SharedState<Hub>
 
 // A connection's place in a pair, or that of the stand-in for a side that's away. A pair's name is
@@ -162,21 +165,31 @@ pub type Resumption = seated(Seat) | stopped(List<Text>)
 pub type ResumeError = nothing_to_resume | impossible_count
 
 // Seats a machine in a pair that it was in, in place of its stand-in or its old connection. It has
-// read `count` messages, and `caller` is its side's name.
+// read `count` messages, and `caller` is its side's name. Without memory the pair is stopped, since
+// a machine that was only refused would be blamed for staying away.
 pub fn Hub.resume(
   edit self,
   edit tx: Tx,
   name: Str,
   caller: Str,
   count: Int,
+  has_memory: Bool,
   pulse: Pulse,
 ) -> Resumption fails ResumeError {
   if @resumable_seat(name, caller) is some(seat) { @check_clock(edit tx, copy seat, pulse) }
   if not @pairings.has(name) { return :stopped(@report_for(name, caller)) }
 
   holder = @resumable_seat(name, caller) else fail ResumeError.nothing_to_resume
+  if not @pairings.at(name).pair.could_have_read(holder.side, count) {
+    fail ResumeError.impossible_count
+  }
+
+  if not has_memory {
+    @stop(edit tx, name, :interrupted)
+    return :stopped(@report_for(name, caller))
+  }
+
   outbox = @pairings.at_to_edit(name).pair.resume(holder.side, count)
-    else fail ResumeError.impossible_count
   @tell(edit tx, holder, "error replaced")
   :seated(@reseat(edit tx, holder, outbox))
 }
@@ -229,10 +242,16 @@ pub fn Hub.reserve_for_join(self) -> Int { 4 * report_bytes * @pairings.size() }
 // and to write out the receiver's backlog, so that a pair with a backlog is stopped before others.
 pub fn Hub.reserve_for_line(self, seat: Seat) -> Int {
   if not @is_paired(seat) { return 0 }
-  receiver = @pairings.at(seat.pair).seats.of(seat.side.other())
-  backlog = @outboxes.at(receiver.id).size()
-  2 * report_bytes * @pairings.size() + 3 * protocol.max_line_size * backlog
+  pairing = @pairings.at(seat.pair)
+  receiver = pairing.seats.of(seat.side.other())
+  backlog = max(@outboxes.at(receiver.id).size(), pairing.pair.kept_for(receiver.side))
+  @reserve_for_reports() + 3 * protocol.max_line_size * backlog
 }
+
+// Returns how many have to be free for a machine to resume.
+pub fn Hub.reserve_for_resume(self) -> Int { @reserve_for_reports() + resume_bytes }
+
+fn Hub.reserve_for_reports(self) -> Int { 2 * report_bytes * @pairings.size() }
 
 // Stops the seat's pair if its time has run out. This also comes before any other event, so that a
 // verdict doesn't depend on how promptly a timer fires.

@@ -126,7 +126,7 @@ test "a `resume` that arrives at its deadline is late, even with no timer" {
   (_, robot) = hub.pair_up_resumable(edit tx)
   hub.withdraw(edit tx, robot, :disconnected(:second), steady())
   _ = tasks.sleep(away_for)
-  match hub.resume(edit tx, "line-1", "robot", 0, steady()) {
+  match hub.resume(edit tx, "line-1", "robot", 0, true, steady()) {
     :seated(_) => expect is_in_time
     :stopped(lines) => expect not is_in_time and lines[0] == "stop disconnected blame robot"
   }
@@ -151,4 +151,29 @@ test "a backlog comes out in whole lines, and only the report's last batch ends 
   }
 
   expect text.starts_with("{expected}stop interrupted\n") and text.ends_with("\nend\n")
+}
+
+test "with no memory, a `resume` blames nobody, and an impossible one still changes nothing" {
+  var hub = Hub {}, tx = Tx.for_test()
+  (conveyor, robot) = hub.pair_up_resumable(edit tx)
+  hub.withdraw(edit tx, robot, :disconnected(:second), steady())
+  expect hub.resume(edit tx, "line-1", "robot", 1, false, steady()) fails :impossible_count
+  expect not hub.has_output(conveyor)
+  expect hub.resume(edit tx, "line-1", "robot", 0, false, steady()) is :stopped(lines)
+    and lines[0] == "stop interrupted"
+  expect hub.take_output(conveyor).text.starts_with("stop interrupted\n")
+}
+
+test "a message is kept until it's confirmed, and only if its receiver could resume" {
+  (is_resumable, confirmation) = (each(false, true), each("seen 2", "say 2 status"))
+  var hub = Hub {}, tx = Tx.for_test()
+  (conveyor, robot) = if is_resumable {
+    hub.pair_up_resumable(edit tx)
+  } else {
+    hub.pair_up(edit tx)
+  }
+
+  for _ in 0..3 { hub.hear(edit tx, conveyor, "say 0 status", token, steady()) }
+  hub.hear(edit tx, robot, confirmation, token, steady())
+  expect hub.pairings.at("line-1").pair.kept_for(:second) == Int(is_resumable)
 }

@@ -46,17 +46,19 @@ pub fn join(edit connection: Connection, pair: Str, chart: Frozen<Chart>, side: 
 
 // `caller` is the name of the machine's token, and `count` is how many messages it has read.
 pub fn resume(edit connection: Connection, pair: Str, count: Int, caller: Str, token: Str) {
-  claim before Hub.resume(_, _, name, as_caller, as_count, _) {
+  claim before Hub.resume(_, _, name, as_caller, as_count, _, _) {
     name == pair and as_caller == caller and as_count == count
   }
 
+  claim before Hub.resume(has_memory: found) { last config.has_memory_for_growth returned found }
   claim before serve(_, served, _) { Hub.resume returned :seated(served) }
 
   connection.flush()
+  has_memory = has_memory_for(hub => hub.reserve_for_resume())
   pulse = beat()
   resumption = shared_state.change(
     Shared,
-    (hub, tx) => hub.resume(edit tx, pair, caller, count, pulse),
+    (hub, tx) => hub.resume(edit tx, pair, caller, count, has_memory, pulse),
   ) catch e {
     return connection.send(match e {
       :nothing_to_resume => "error nothing to resume\n"

@@ -202,13 +202,18 @@ pub fn Pair.withdraw(edit self, side: Side, verdict: Verdict) -> Verdict? {
   if @are_both_done() { :finished } else { none }
 }
 
-// Brings back a side that has read `count` messages, and returns an outbox with what it gets first.
-// Returns none if that count is impossible.
-pub fn Pair.resume(edit self, side: Side, count: Int) -> Outbox? {
-  require @is_resumable()
-
+pub fn Pair.could_have_read(self, side: Side, count: Int) -> Bool {
   view = @referee.views.of(side)
-  if not (view.seen <= count <= view.forwarded()) { return none }
+  view.seen <= count <= view.forwarded()
+}
+
+// Returns how many messages are being kept for this side.
+pub fn Pair.kept_for(self, side: Side) -> Size { @unconfirmed.of(side).size() }
+
+// Brings back a side that has read `count` messages, and returns an outbox with what it gets first.
+pub fn Pair.resume(edit self, side: Side, count: Int) -> Outbox {
+  require @is_resumable() and @could_have_read(side, count)
+
   @away_since.of(side) = none
   @exchange.record(:back(@age(), side))
 

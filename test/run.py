@@ -73,6 +73,25 @@ def pair_up(name, chart="palletizer"):
     return conveyor, robot
 
 
+def resume(side, name, count):
+    machine = Client(side)
+    machine.send(f"resume {name} {count}")
+    return machine
+
+
+def go_away(machine, name, side):
+    """Returns once the relay has noticed."""
+    machine.close()
+    with contextlib.closing(Client("engineer")) as engineer:
+        for _ in range(1000):
+            engineer.send("pairs")
+            lines = engineer.listing()
+            if any(f" {name} " in line and f" away {side}" in line for line in lines):
+                return
+            time.sleep(0.01)
+    raise AssertionError(f"{side} isn't away from {name}")
+
+
 def expect_refusal(sender, other, line, verdict):
     *report, quote = sender.listing()
     assert report[0] == f"stop {verdict}" and other.listing() == report
@@ -118,6 +137,81 @@ def largest_backlog():
     conveyor.expect("msg 1 0 status")
     conveyor.send(line)
     expect_refusal(conveyor, robot, line, "backlog")
+
+
+def numbered_status(number):
+    return f"say 0 status {number} ".ljust(1024, "x")
+
+
+def send_largest_backlog(conveyor):
+    for number in range(1, 10_001):
+        conveyor.send(numbered_status(number))
+        conveyor.expect(f"ok {number}")
+
+
+def expect_largest_backlog(robot):
+    robot.expect("resumed 0")
+    for number in range(1, 10_001):
+        robot.expect(f"msg {number} {numbered_status(number)[4:]}")
+
+
+def largest_backlog_while_away():
+    """READ confirms nothing, so the robot can have it all twice, and there's no room for more."""
+    conveyor, robot = pair_up("away", "resumable")
+    go_away(robot, "away", "robot")
+    send_largest_backlog(conveyor)
+    for _ in range(2):
+        robot = resume("robot", "away", 0)
+        expect_largest_backlog(robot)
+        go_away(robot, "away", "robot")
+    conveyor.send(LONGEST_STATUS)
+    conveyor.socket.recv(1, socket.MSG_PEEK)
+    expect_refusal(conveyor, resume("robot", "away", 0), LONGEST_STATUS, "backlog")
+
+
+def takeovers_of_dead_connections():
+    """None of them reads. A copy of the backlog for each would be more than the relay has."""
+    conveyor, robot = pair_up("takeovers", "resumable")
+    send_largest_backlog(conveyor)
+    dead = [Client("robot") for _ in range(100)]
+    for machine in dead:
+        machine.send("resume takeovers 0")
+    for machine in dead:
+        with contextlib.suppress(ConnectionResetError):
+            machine.expect("resumed 0")
+    dead.append(robot)
+    robot = resume("robot", "takeovers", 0)
+    expect_largest_backlog(robot)
+    for machine in dead:
+        with contextlib.suppress(ConnectionResetError):
+            machine.lines.read()
+    robot.send("say 10000 status")
+    robot.expect("ok 1")
+
+
+def blink(relay):
+    """Every connection drops, and half of the pairs come back. A shutdown stops them all."""
+    names = [f"blink-{number}" for number in range(200)]
+    for conveyor, robot in [pair_up(name, "resumable") for name in names]:
+        conveyor.send("say 0 status")
+        conveyor.expect("ok 1")
+        conveyor.close()
+        robot.close()
+
+    def carry_on(name):
+        conveyor, robot = resume("conveyor", name, 0), resume("robot", name, 0)
+        conveyor.expect("resumed 1")
+        robot.expect("resumed 0")
+        robot.expect("msg 1 0 status")
+        robot.send("say 1 status")
+        conveyor.expect("msg 1 1 status")
+
+    with ThreadPoolExecutor(100) as pool:
+        list(pool.map(carry_on, names[::2]))
+    relay.terminate()
+    assert relay.wait(10) == 0
+    with open("relay.log") as log:
+        assert log.read().count("stop interrupted") == len(names)
 
 
 def timeout():
@@ -204,6 +298,12 @@ def write_large_chart(path, states=5000):
                 file.write(f"robot says next if n == {n} -> s{(state + n) % states}\n")
 
 
+def write_resumable_chart(path):
+    with open(PALLETIZER) as supplied, open(path, "w") as file:
+        text = supplied.read().replace("chart palletizer", "chart resumable")
+        file.write(text.replace("\ncounter ", "\nresume within 60s\ncounter "))
+
+
 @contextlib.contextmanager
 def running_relay(*charts, **settings):
     tokens = ",".join(f"{name}:{name}-token-for-tests" for name in NAMES)
@@ -231,6 +331,21 @@ def full_memory():
             conveyor.send(LONGEST_STATUS)
             reply = conveyor.read()
         assert reply == "stop interrupted", reply
+    offer(*bystanders)
+
+
+def full_memory_while_away():
+    """What's kept for robots that are away would need several times the relay's memory."""
+    bystanders = pair_up("bystanders", "resumable")
+    for name in [f"flood-{number}" for number in range(8)]:
+        conveyor, robot = pair_up(name, "resumable")
+        go_away(robot, name, "robot")
+        reply = "ok"
+        while reply.startswith("ok"):
+            conveyor.send(LONGEST_STATUS)
+            reply = conveyor.read()
+        assert reply == "stop interrupted", reply
+        assert resume("robot", name, 0).listing() == [reply] + conveyor.listing()
     offer(*bystanders)
 
 
@@ -286,6 +401,14 @@ def main():
         assert [machine.listing()[0] for machine in machines] == ["stop interrupted"] * 2
         assert relay.wait(10) == 0
 
+    write_resumable_chart("resumable.chart")
+    with running_relay("resumable.chart", STET_MEMORY="256M"):
+        largest_backlog_while_away()
+        takeovers_of_dead_connections()
+    with running_relay("resumable.chart", STET_MEMORY="456M") as relay:
+        blink(relay)
+    with running_relay("resumable.chart", STET_MEMORY="16M"):
+        full_memory_while_away()
     with running_relay(STET_MEMORY="16M"):
         full_memory()
     with running_relay(STET_MEMORY="16M"):
