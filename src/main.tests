@@ -23,8 +23,13 @@ const gate = """
 fn with_relay(scenario: fn()) {
   scenarios.run(
     main,
-    settings: [tokens, "--listen", "127.0.0.1:8090", "palletizer", "gate", "belt"],
-    files: [("palletizer", palletizer), ("gate", gate.bytes), ("belt", belt.bytes)],
+    settings: [tokens, "--listen", "127.0.0.1:8090", "palletizer", "gate", "belt", "chain"],
+    files: [
+      ("palletizer", palletizer),
+      ("gate", gate.bytes),
+      ("belt", belt.bytes),
+      ("chain", chain.bytes),
+    ],
     scenario,
   )
 }
@@ -509,6 +514,10 @@ const belt = """
     robot says beat
   """
 
+// This is the belt, for machines that may resume.
+const chain: Text =
+  belt.replace("chart belt", "chart chain").replace("counter ", "resume within 50m\ncounter ")
+
 // This model has the belt's rules written out by hand, and shares no code with the relay.
 // `is_fresh` says that the last word restarted the clock.
 data Belt { state: Text = "running", cases: Int = 0, is_fresh: Bool = false }
@@ -543,7 +552,7 @@ table Role | words: List<Text> {
 
 // A controller remembers all that it has sent and read. It has yet to read its `inbox`, and `due`
 // is what the relay should write to it next. It's done once it has let the relay know that it's in
-// an end, or has hung up.
+// an end, or has hung up in one. `messages` has every `msg` that it's ever been due.
 data Controller {
   history: List<Text> = [],
   inbox: List<Text> = [],
@@ -552,12 +561,16 @@ data Controller {
   due: Text = "",
   is_done: Bool = false,
   has_hung_up: Bool = false,
+  away_since: MonotonicTime? = none,
+  messages: List<Text> = [],
+  resumes: Int = 0,
 }
 
 fn Controller.is_in_end(self) -> Bool { run_belt(@history)?.state == "closed" }
 
 data ModelPair {
   name: Text,
+  chart_name: Text,
   controllers: [Controller; 2] = [Controller {}, Controller {}],
   quiet_for: Duration = 0s,
   ended_at: MonotonicTime? = none,
@@ -565,17 +578,49 @@ data ModelPair {
   refused: (Role, Text)? = none,
 }
 
-fn ModelPair.start(name: Str) -> ModelPair {
-  expect join("{name} conveyor", "conveyor", "{name} belt") == "waiting\n"
-  expect join("{name} robot", "robot", "{name} belt") == "start running cases=0\n"
+fn ModelPair.start(name: Str, chart_name: Str = "belt") -> ModelPair {
+  expect join("{name} conveyor", "conveyor", "{name} {chart_name}") == "waiting\n"
+  expect join("{name} robot", "robot", "{name} {chart_name}") == "start running cases=0\n"
   expect receive("{name} conveyor") == "start running cases=0\n"
-  ModelPair { name }
+  ModelPair { name, chart_name }
+}
+
+fn ModelPair.connection(self, role: Role) -> Text {
+  "{@name} {role.name}" + "+".repeat(@controllers[Int(role)].resumes)
+}
+
+fn ModelPair.hang_up(edit self, role: Role) {
+  if @controllers[Int(role)].has_hung_up { return }
+  close(@connection(role))
+  edit leaver = @controllers[Int(role)]
+  leaver.has_hung_up = true
+  if @ended_at is none { leaver.away_since = Clock.monotonic() } else { leaver.is_done = true }
+}
+
+// If the machine hasn't hung up, this takes over from its old connection.
+fn ModelPair.resume(edit self, role: Role) {
+  var machine = @controllers[Int(role)]
+  replaced: Text? = if machine.has_hung_up { none } else { @connection(role) }
+  machine.has_hung_up = false
+  machine.away_since = none
+  machine.resumes += 1
+  machine.due =
+    "hello {role.name}\nresumed {machine.sent}\n" + machine.messages[machine.seen..].join("")
+  @controllers[Int(role)] = machine
+  request = "hello {role.name}-token-for-tests\nresume {@name} {machine.seen}\n"
+  _ = write_bytes(@connection(role), request, 0s)
+
+  if replaced is some(connection) {
+    reply = write_bytes(connection, "", 5ms)
+    expect reply.bytes() == "error replaced\n" and reply.is_closed()
+    close(connection)
+  }
 }
 
 // Returns the line that says `word`.
 fn ModelPair.say(edit self, role: Role, word: Str) -> Text {
   var sender = @controllers[Int(role)], receiver = @controllers[1 - Int(role)]
-  if sender.is_in_end() {
+  if sender.is_done or sender.is_in_end() {
     @controllers[Int(role)].is_done = true
     return "say {sender.seen} {word}\n"
   }
@@ -595,6 +640,7 @@ fn ModelPair.say(edit self, role: Role, word: Str) -> Text {
     crossing = if sender.inbox.is_empty() { "" } else { " crossed {sender.inbox.size}" }
     sender.due.add("ok {sender.sent}{crossing}\n")
     receiver.due.add("msg {sender.sent} {body}\n")
+    receiver.messages.push("msg {sender.sent} {body}\n")
     if theirs.is_fresh { @quiet_for = 0s }
     if theirs.state == "closed" and @ended_at is none { @ended_at = Clock.monotonic() }
   } else {
@@ -609,10 +655,21 @@ fn ModelPair.say(edit self, role: Role, word: Str) -> Text {
 
 fn ModelPair.pass_time(edit self, time: Duration) {
   @quiet_for += time
-  if @quiet_for < 1h { return }
+  if @ended_at is not none { return }
   now = run_belt(@controllers[0].history + @controllers[0].inbox) else panic("it was all legal")
-  if now.state == "halted" { @stop = "timeout blame conveyor" }
-  if now.cases > 0 { @stop = "timeout blame robot" }
+
+  // Each deadline's verdict, and how long ago it passed.
+  var deadlines = List<(Text, Duration)>()
+  if now.state == "halted" { deadlines.push(("timeout blame conveyor", @quiet_for - 1h)) }
+  if now.cases > 0 { deadlines.push(("timeout blame robot", @quiet_for - 1h)) }
+  for role in Role.all {
+    since = @controllers[Int(role)].away_since else continue
+    deadlines.push(("disconnected blame {role.name}", Clock.monotonic() - since - 50m))
+  }
+
+  if deadlines.max_by(deadline => deadline.1) is some((verdict, ago)) and ago >= 0s {
+    @stop = verdict
+  }
 }
 
 // Too little of the second after an end is left to check the pair before it runs out.
@@ -630,8 +687,15 @@ fn ModelPair.check(edit self) {
 
   var endings = List<Text>()
   for role in Role.all {
-    if @controllers[Int(role)].has_hung_up { continue }
-    reply = write_bytes("{@name} {role.name}", "", 5ms)
+    if @controllers[Int(role)].has_hung_up {
+      if @stop is not none and @chart_name == "chain" {
+        endings.push(resume_in_vain(role.name, "{@name} 0"))
+      }
+
+      continue
+    }
+
+    reply = write_bytes(@connection(role), "", 5ms)
     text = reply.bytes().utf8_lossy()
     due = replace(edit @controllers[Int(role)].due, "")
     expect text.first_bytes(due.size) == due and reply.is_closed() == (@stop is not none)
@@ -649,16 +713,16 @@ fn ModelPair.check(edit self) {
     for ending in endings {
       lines = ending.lines()
       expect lines[0] == "stop {verdict}" and lines.find("end") == lines.size - 1
-      expect lines[1].starts_with("pair {@name} chart belt ")
+      expect lines[1].starts_with("pair {@name} chart {@chart_name} ")
     }
 
     for role in Role.all {
-      if not @controllers[Int(role)].has_hung_up { close("{@name} {role.name}") }
+      if not @controllers[Int(role)].has_hung_up { close(@connection(role)) }
     }
 
-    self = ModelPair.start(copy @name)
+    self = ModelPair.start(copy @name, copy @chart_name)
   } else {
-    expect endings[0] == ""
+    expect endings.all(ending => ending == "")
   }
 }
 
@@ -672,51 +736,58 @@ type Event =
   | leaves_if_ended(Line, Role)
   | lull
 
-fn play(events: [Event]) {
-  var pairs = Line.all.map(line => ModelPair.start(line.name))
-  for event in events {
-    match event {
-      :says(line, role, choice) | :blurts(line, role, choice) => {
-        edit pair = pairs[Int(line)]
-        sender = pair.controllers[Int(role)]
-        if sender.has_hung_up { continue }
-        words = role.words.filter(word => {
-          event is :blurts(..)
-            or sender.is_in_end()
-            or run_belt(sender.history + [word]) is not none
-        })
+type Step = usual(Event) | drops(Line, Role) | resumes(Line, Role)
 
-        text = pair.say(role, words[Int(choice) % words.size])
-        _ = write_bytes("{line.name} {role.name}", text, 0s)
-      }
-      :reads(line, role, confirms) => {
-        edit reader = pairs[Int(line)].controllers[Int(role)]
-        if reader.inbox.is_empty() or reader.has_hung_up { continue }
-        reader.history.push(reader.inbox.remove(0))
-        reader.seen += 1
-        if confirms {
-          reader.is_done = reader.is_in_end()
-          _ = write_bytes("{line.name} {role.name}", "seen {reader.seen}\n", 0s)
-        }
-      }
-      :leaves_if_ended(line, role) => {
-        edit pair = pairs[Int(line)]
-        if pair.ended_at is none or pair.controllers[Int(role)].has_hung_up { continue }
-        pair.controllers[Int(role)].has_hung_up = true
-        pair.controllers[Int(role)].is_done = true
-        close("{line.name} {role.name}")
-      }
-      // The other events take a second or so, which never adds up to the rest of the hour.
-      :lull => {
-        wait(40m)
-        for edit pair in pairs { pair.pass_time(40m) }
-      }
+fn play(events: [Event]) { play_on("belt", events.map(event => Step.usual(event))) }
+
+fn play_on(chart_name: Str, steps: [Step]) {
+  var pairs = Line.all.map(line => ModelPair.start(line.name, chart_name))
+  for step in steps {
+    match step {
+      :usual(event) => act(edit pairs, event)
+      :drops(line, role) => pairs[Int(line)].hang_up(role)
+      :resumes(line, role) => pairs[Int(line)].resume(role)
     }
 
     wait(10ms)
     loop {
       for edit pair in pairs { pair.check() }
       if not pairs.any(pair => pair.is_nearly_over()) { break }
+    }
+  }
+}
+
+fn act(edit pairs: List<ModelPair>, event: Event) {
+  match event {
+    :says(line, role, choice) | :blurts(line, role, choice) => {
+      edit pair = pairs[Int(line)]
+      sender = pair.controllers[Int(role)]
+      if sender.has_hung_up { return }
+      words = role.words.filter(word => {
+        event is :blurts(..) or sender.is_in_end() or run_belt(sender.history + [word]) is not none
+      })
+
+      text = pair.say(role, words[Int(choice) % words.size])
+      _ = write_bytes(pair.connection(role), text, 0s)
+    }
+    :reads(line, role, confirms) => {
+      connection = pairs[Int(line)].connection(role)
+      edit reader = pairs[Int(line)].controllers[Int(role)]
+      if reader.inbox.is_empty() or reader.has_hung_up { return }
+      reader.history.push(reader.inbox.remove(0))
+      reader.seen += 1
+      if confirms {
+        reader.is_done = reader.is_done or reader.is_in_end()
+        _ = write_bytes(connection, "seen {reader.seen}\n", 0s)
+      }
+    }
+    :leaves_if_ended(line, role) => {
+      if pairs[Int(line)].ended_at is not none { pairs[Int(line)].hang_up(role) }
+    }
+    // The other events take a second or so, which never adds up to the rest of the hour.
+    :lull => {
+      wait(40m)
+      for edit pair in pairs { pair.pass_time(40m) }
     }
   }
 }
@@ -734,6 +805,24 @@ test "whatever follows an end is judged as the model judges it" (events: FewEven
   ending = [put, put, bye].map(word => Event.blurts(:north, :conveyor, word))
   reads = List.filled(each(0..=3), Event.reads(:north, :robot, false))
   with_relay(() => play(ending + reads + events))
+}
+
+// Each step follows a usual event, so that the machines get to talk between their drops.
+type Rounds = List<(Event, Step)> where it.size <= 30
+
+test "machines that drop and resume get just the lines that the model gives them" (rounds: Rounds)
+    with scenarios {
+  with_relay(() => play_on("chain", rounds.flat_map(((event, step)) => [Step.usual(event), step])))
+}
+
+type FewSteps = List<Step> where it.size <= 12
+
+test "drops and returns around an end are judged as the model judges them" (steps: FewSteps)
+    with scenarios {
+  (put, bye): (u8, u8) = (0, 4)
+  var ending = [put, put, bye].map(word => Step.usual(:blurts(:north, :conveyor, word)))
+  ending.insert(each(0, 2, 3), :drops(:north, :robot))
+  with_relay(() => play_on("chain", ending + steps))
 }
 
 test "the model agrees on each way of crossing and stopping" with scenarios {
