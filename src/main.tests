@@ -1635,3 +1635,100 @@ test "a machine isn't blamed for a `resume` that waited out a pause" with scenar
     expect_stop("robot", "", "interrupted")
   })
 }
+
+// A machine that follows README.md's steps for resuming. It knows nothing of its partner.
+data Dialer {
+  role: Role,
+  dials: Int = 0,
+  said: List<Text> = [],  // what follows `say` in each of its lines
+  read: List<Text> = [],  // its `msg` lines
+  unread: Text = "",      // This has arrived, and is lost if the connection is.
+}
+
+fn Dialer.connection(self) -> Text { @role.name + "+".repeat(@dials) }
+
+fn Dialer.write(edit self, text: Str, timeout: Duration = 0s) {
+  @unread.add(write_bytes(@connection(), text, timeout).bytes().utf8_lossy())
+}
+
+fn Dialer.next_say(edit self) -> Text {
+  body = "{@read.size} status {@role.name}  é {@said.size}"
+  @said.push(body)
+  "say {body}\n"
+}
+
+fn Dialer.read_line(edit self) -> Text? {
+  (first, rest) = @unread.cut('\n')
+  line = copy first
+  @unread = copy (try rest)
+  if line.starts_with("msg ") { @read.push(line) }
+  line
+}
+
+// What becomes of the last line on a connection that's given up.
+type Fate = arrives | cut_short | races_the_resume | comes_after_resumed
+
+fn Dialer.redial(edit self, fate: Fate) {
+  dead = @connection()
+  line = @next_say()
+  if fate is :arrives | :cut_short {
+    @write(if fate is :arrives { line } else { line.trim_suffix("\n") })
+    close(dead)
+  }
+
+  @dials += 1
+  @unread = ""
+  @write("hello {@role.name}-token-for-tests\nresume line-1 {@read.size}\n")
+  if fate is :races_the_resume { _ = write_bytes(dead, line, 0s) }
+  @write("", 100ms)
+  expect @read_line() == "hello {@role.name}"
+  sent = @read_line()?.trim_prefix("resumed ").to_int() else panic("it wasn't resumed")
+  if fate is :comes_after_resumed { _ = write_bytes(dead, line, 0s) }
+  @write(@said[sent..].map(body => "say {body}\n").join(""))
+}
+
+type Deed = speaks | reads | confirms | redials(Fate)
+type Deeds = List<Deed> where it.size <= 15
+
+test "however two machines drop and resume at once, each reads every message once and in order" (
+  deeds: [Deeds; 2],
+) with scenarios {
+  with_resumable_pair("3s", () => {
+    var dialers = simulate(only: [], () => tasks.map(Role.all, role => {
+      var dialer = Dialer { role }
+      for deed in deeds[Int(role)] {
+        match deed {
+          :speaks => dialer.write(dialer.next_say())
+          :reads => _ = dialer.read_line()
+          :confirms => dialer.write("seen {dialer.read.size}\n", 50ms)
+          :redials(fate) => dialer.redial(fate)
+        }
+      }
+
+      dialer
+    }))
+
+    wait(5s)
+    for role in Role.all {
+      said = copy dialers[1 - Int(role)].said
+      edit reader = dialers[Int(role)]
+      reader.write("", 100ms)
+      while reader.read_line() is some(line) { expect line.cut(' ').0 is "msg" | "ok" }
+      expect reader.read == List.filled_by(said.size, index => "msg {index + 1} {said[index]}")
+    }
+
+    expect ask("pairs") == "running line-1 in idle cases=0\nend\n"
+  })
+}
+
+test "of several connections that resume a side at once, only one speaks for it" with scenarios {
+  names: List<Text> = ["a", "b", "c"]
+  with_resumable_pair("3s", () => {
+    if each(false, true) { close("robot") }
+    replies = simulate(only: [], () => tasks.map(names, name => resume(name, "robot", "line-1 0")))
+    winner = replies.find("resumed 0\n") else panic("none is left")
+    expect replies.count(reply => reply == "resumed 0\nerror replaced\n") == 2
+    expect send(names[winner], "say 0 status\n") == "ok 1\n"
+    expect receive("conveyor") == "msg 1 0 status\n"
+  })
+}
