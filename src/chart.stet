@@ -189,6 +189,9 @@ pub fn Chart.side_named(self, name: Str) -> Side? {
 
 // Returns the side with this name, if the chart lets it resume.
 pub fn Chart.resumable_side(self, name: Str) -> Side? {
+  claim (result is not none)
+    == (@resume_within is not none and (name == @sides.first or name == @sides.second))
+
   if @resume_within is none { none } else { @side_named(name) }
 }
 

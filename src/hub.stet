@@ -95,12 +95,14 @@ pub type Hub {
     }
   }
   // Only `hear` moves a pair on or forwards anything. Any other event can at most stop it, or note
-  // a lost connection.
+  // that a side has come or gone.
   claim every pub method except [hear] {
     every seat: Seat {
       if (old self).is_paired(seat) {
-        (not @outboxes.has(seat.id) or @has_told(old self, seat, []))
-          and (not @is_paired(seat) or @has_not_moved(old self, seat.pair))
+        (not @outboxes.has(seat.id)
+            or @has_told(old self, seat, [])
+            or @has_superseded(old self, seat))
+          and (not @pairings.has(seat.pair) or @has_not_moved(old self, seat.pair))
       }
     }
   }
@@ -176,6 +178,23 @@ pub fn Hub.resume(
   has_memory: Bool,
   pulse: Pulse,
 ) -> Resumption fails ResumeError {
+  // A machine is seated exactly when its side may resume, in time and with a possible count.
+  claim (succeeds and result is :seated(_))
+    == ((old self).resumable_seat(name, caller) is some(former)
+      and (old self).pairing_of(former) is some(was)
+      and was.pair.referee.could_have_seen(former.side, count)
+      and has_memory
+      and not (Pair.overdue returned some(_)))
+  claim before Pair.resume { last Pair.overdue returned none }
+
+  // It takes over just that side, and is first told what it has missed.
+  claim if succeeds and result is :seated(seat) {
+    (old self).resumable_seat(name, caller) is some(former)
+      and @has_reseated(old self, former, seat)
+      and @pairing_of(seat) is some(now)
+      and now.pair.is_greeting(seat.side, count, @told(seat.id))
+  }
+
   if @resumable_seat(name, caller) is some(seat) { @check_clock(edit tx, copy seat, pulse) }
   if not @pairings.has(name) { return :stopped(@report_for(name, caller)) }
 
@@ -196,6 +215,13 @@ pub fn Hub.resume(
 
 // Returns the latest report of the pair with this name, as the side named `caller` would get it.
 fn Hub.report_for(self, name: Str, caller: Str) -> List<Text> fails ResumeError {
+  // A refused line is quoted only to its sender.
+  claim before Report.with_quote(shown) {
+    shown.pair == name
+      and shown.quote is some(refused)
+      and shown.chart.sides.of(refused.sender) == caller
+  }
+
   for index in reverse 0..@reports.size() {
     kept = @reports.get(index) else panic("the index is below the size")
     if kept.pair != name { continue }
@@ -207,6 +233,13 @@ fn Hub.report_for(self, name: Str, caller: Str) -> List<Text> fails ResumeError 
 }
 
 fn Hub.resumable_seat(self, name: Str, caller: Str) -> Seat? {
+  claim if result is some(seat) {
+    seat.pair == name
+      and @pairing_of(seat) is some(pairing)
+      and pairing.pair.is_resumable()
+      and pairing.pair.referee.chart.sides.of(seat.side) == caller
+  }
+
   pairing = try @pairings.get(name)
   pairing.seats.of(try pairing.pair.referee.chart.resumable_side(caller))
 }
@@ -392,10 +425,17 @@ fn receipt(entry: Entry) -> Text {
 // waiting for its other side, and then the seat is kept until it stops. And a pair whose chart lets
 // a side be away goes on after a lost connection, with a new seat for a stand-in.
 pub fn Hub.withdraw(edit self, edit tx: Tx, seat: Seat, verdict: Verdict, pulse: Pulse) {
-  claim @is_seated(seat) == (Pair.withdraw returned none)
+  claim @is_seated(seat) == (Pair.withdraw returned none and not (Hub.reseat called))
   claim if verdict.blamed() is none { not @is_seated(seat) }
   claim if @pairing_of(seat) is some(now) { not now.pair.is_all_said() }
-  claim if (old self).is_paired(seat) and not @is_seated(seat) { @has_stopped(old self, seat.pair) }
+  claim if (old self).is_paired(seat) and not (Pair.withdraw returned none) {
+    @has_stopped(old self, seat.pair)
+  }
+
+  // A pair goes on without this seat exactly when its side is away.
+  claim if Pair.withdraw returned none {
+    @pairings.get(seat.pair) is some(now) and @is_paired(seat) != now.pair.is_away(seat.side)
+  }
 
   // The pair decides what comes of the verdict, unless a deadline had passed.
   claim before Hub.stop(_, _, _, reported, _) {
@@ -430,6 +470,13 @@ pub fn Hub.withdraw(edit self, edit tx: Tx, seat: Seat, verdict: Verdict, pulse:
 // Gives a side a new seat in place of `seat`, so that nothing from the old one counts any more.
 fn Hub.reseat(edit self, edit tx: Tx, seat: Seat, take outbox: Outbox) -> Seat {
   require @is_paired(seat)
+
+  claim @has_reseated(old self, seat, result)
+  claim @told(result.id) == outbox.history and @told(seat.id) == (old self).told(seat.id)
+  claim @pairings.get(seat.pair) is some(now)
+    and (old @pairings).get(seat.pair) is some(was)
+    and identical(now.pair, was.pair)
+    and now.seats.of(seat.side.other()) == was.seats.of(seat.side.other())
 
   @last_seat_id += 1
   successor = Seat { ..seat, id: @last_seat_id }
@@ -602,9 +649,29 @@ spec fn Hub.has_forwarded_nothing(self, was: Hub, seats: PerSide<Seat>) -> Bool 
 spec fn Hub.has_not_moved(self, was: Hub, name: Str) -> Bool {
   @pairings.get(name) is some(now)
     and was.pairings.get(name) is some(before)
-    and now.seats == before.seats
-    and (now.pair.has_only_lost(before.pair, :first)
-      or now.pair.has_only_lost(before.pair, :second))
+    and (now.seats == before.seats or before.pair.is_resumable())
+    and (now.pair.has_only_come_or_gone(before.pair, :first)
+      or now.pair.has_only_come_or_gone(before.pair, :second))
+}
+
+// Since `was`, the pair has gone on without this seat, which has been told that at most.
+spec fn Hub.has_superseded(self, was: Hub, seat: Seat) -> Bool {
+  @pairings.has(seat.pair)
+    and not @is_seated(seat)
+    and (@told(seat.id) == was.told(seat.id)
+      or @told(seat.id) == was.told(seat.id) + ["error replaced"])
+}
+
+// Since `was`, `seat` has taken the place of `former`, and nobody else has come or gone.
+spec fn Hub.has_reseated(self, was: Hub, former: Seat, seat: Seat) -> Bool {
+  seat == Seat { ..former, id: @last_seat_id }
+    and @last_seat_id == was.last_seat_id + 1
+    and @is_paired(seat)
+    and every other: Seat {
+      @is_seated(other) == (other == seat or (was.is_seated(other) and other != former))
+    }
+    and @has_same_pairs_but(was, seat.pair)
+    and @has_only_told(was, PerSide { first: former, second: seat })
 }
 
 spec fn Hub.has_same_pairs_but(self, was: Hub, name: Str) -> Bool {

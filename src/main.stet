@@ -25,6 +25,9 @@ claim before listener.serve { load_charts returned _ }
 // A line gets to the hub, and leaves it, only by the functions that tie a seat to a connection.
 claim never uses hub.Hub.hear except [machine.read_input]
 claim never uses hub.Hub.take_output except [machine.write_output, machine.discard_output]
+claim never uses hub.Hub.resume except [machine.resume]
+claim never uses machine.discard_output except [machine.run_stand_ins]
+claim never uses machine.serve except [machine.join, machine.resume]
 claim never uses machine.join except [talk.handle_connection]
 claim never uses machine.resume except [talk.handle_connection]
 

@@ -20,6 +20,15 @@ pub type Pair {
   started: MonotonicTime,
   start_date: Moment,  // This is only for reports, since the date can be set back or forward.
 }
+  // A side is away only if the chart allows that.
+  claim @is_resumable() or (@away_since.first is none and @away_since.second is none)
+  // If a side may resume, each message to it is kept until it has confirmed that message.
+  claim every side: Side {
+    if @is_resumable() {
+      @unconfirmed.of(side).history.size == @sent_by(side.other())
+        and @unconfirmed.of(side).confirmed <= @referee.views.of(side).seen
+    }
+  }
 
 pub fn Pair.new(name: Str, chart: Frozen<Chart>) -> Pair {
   claim not result.is_lost.first and not result.is_lost.second
@@ -37,9 +46,10 @@ pub fn Pair.is_resumable(self) -> Bool { @referee.chart.resume_within is not non
 fn Pair.age(self) -> Duration { Clock.monotonic() - @started }
 
 pub fn Pair.deadline(self) -> MonotonicTime? {
-  claim any Referee.deadline(_) returned due {
-    if due is some(age) { result == @started + age } else { result is none }
-  }
+  claim if @first_due() is some(age) { result == @started + age } else { result is none }
+
+  // Being away never gains a machine time.
+  claim if @referee.deadline() is some(age) { result is some(due) and due <= @started + age }
 
   if @decisive_absence() is some(absence) { return @started + absence.due }
   @started + (try @referee.deadline())
@@ -50,6 +60,17 @@ data Absence { side: Side, limit: Duration, due: Duration }
 
 // Returns the absence that will run out first, if that's before any limit in the chart does.
 fn Pair.decisive_absence(self) -> Absence? {
+  require @referee.position.state < @referee.chart.states.size
+
+  claim if result is some(absence) {
+    @first_due() == absence.due
+      and @referee.deadline() != absence.due
+      and absence.side == @first_absentee()
+      and @referee.chart.resume_within == absence.limit
+  } else {
+    @first_due() == @referee.deadline()
+  }
+
   limit = try @referee.chart.resume_within
   if @referee.has_ended() { return none }  // The wait at an end replaces the limit.
 
@@ -62,13 +83,30 @@ fn Pair.decisive_absence(self) -> Absence? {
 }
 
 fn Pair.verdict_at(self, age: Duration) -> Verdict? {
+  claim (result is not none) == (@first_due() is some(due) and age >= due)
+
+  // The referee decides, even in a tie, unless an absence runs out sooner.
+  claim if @first_due() == @referee.deadline() {
+    result == @referee.overdue(age)
+  } else if result is some(verdict) {
+    verdict is :absent(side, _) and side == @first_absentee()
+  }
+
+  // Only a machine that's been away for the whole time is blamed for that, and never at an end.
+  claim if result is some(:absent(side, limit)) {
+    @away_since.of(side) is some(since)
+      and @referee.chart.resume_within == limit
+      and age >= since + limit
+      and not @is_at_an_end()
+  }
+
   absence = @decisive_absence() else return @referee.overdue(age)
   if age < absence.due { none } else { :absent(absence.side, absence.limit) }
 }
 
 pub fn Pair.overdue(self, pulse: Pulse) -> Verdict? {
-  // The referee's verdict stands, unless a pause excuses the deadline.
-  claim any Referee.overdue(_, age) returned verdict {
+  // The earliest deadline's verdict stands, unless a pause excuses that deadline.
+  claim any Pair.verdict_at(_, age) returned verdict {
     @is_age(age)
       and result == if verdict is not none and @is_excused(pulse) { :paused } else { verdict }
   }
@@ -77,7 +115,7 @@ pub fn Pair.overdue(self, pulse: Pulse) -> Verdict? {
   claim if result?.blamed() is not none {
     last Clock.monotonic returned now
       and now - pulse.beat_at < 500ms
-      and @referee.deadline() is some(due)
+      and @first_due() is some(due)
       and pulse.resumed_at < @started + due
   }
 
@@ -90,8 +128,26 @@ pub fn Pair.overdue(self, pulse: Pulse) -> Verdict? {
 
 spec fn Pair.is_excused(self, pulse: Pulse) -> Bool {
   last Clock.monotonic returned now
-    and @referee.deadline() is some(due)
+    and @first_due() is some(due)
     and pulse.excuses(@started + due, now)
+}
+
+// Returns the age at which the first of the pair's deadlines falls.
+spec fn Pair.first_due(self) -> Duration? {
+  earlier(@referee.deadline(), earlier(@return_due(:first), @return_due(:second)))
+}
+
+spec fn Pair.first_absentee(self) -> Side {
+  if @return_due(:first) == @first_due() { :first } else { :second }
+}
+
+spec fn Pair.return_due(self, side: Side) -> Duration? {
+  if @is_at_an_end() { return none }
+  (try @away_since.of(side)) + (try @referee.chart.resume_within)
+}
+
+spec fn earlier(a: Duration?, b: Duration?) -> Duration? {
+  if a is some(x) and b is some(y) { min(x, y) } else { a else b }
 }
 
 pub fn Pair.is_away(self, side: Side) -> Bool { @away_since.of(side) is not none }
@@ -148,7 +204,15 @@ pub fn Pair.hear(edit self, side: Side, line: [u8]) -> Entry? fails Verdict {
     fails or result is not none
   }
 
-  claim @is_lost == old @is_lost
+  claim @is_lost == old @is_lost and @away_since == old @away_since
+
+  // What's kept for the receiver is the line that it's sent.
+  claim @deliveries_to(side) == (old self).deliveries_to(side)
+  claim if succeeds and result is some(entry) and @is_resumable() {
+    @deliveries_to(side.other()) == (old self).deliveries_to(side.other()) + [entry.delivery()]
+  } else {
+    @deliveries_to(side.other()) == (old self).deliveries_to(side.other())
+  }
 
   // The record gets each message that's forwarded, once, and no others.
   claim Exchange.record.calls.size == Int(succeeds and result is not none)
@@ -172,7 +236,16 @@ pub fn Pair.hear(edit self, side: Side, line: [u8]) -> Entry? fails Verdict {
 // Notes that `side` can send no more, for the reason that `verdict` gives. Returns what stops the
 // pair, or none if it goes on, with this side away or, at an end, done.
 pub fn Pair.withdraw(edit self, side: Side, verdict: Verdict) -> Verdict? {
-  claim @has_only_lost(old self, side)
+  claim @has_only_come_or_gone(old self, side)
+
+  // Before an end, a lost connection begins an absence if the chart allows one. Nothing else does.
+  spec goes_away =
+    verdict is :disconnected(_) and (old self).is_resumable() and not (old self).is_at_an_end()
+  claim if goes_away {
+    @away_since.of(side) is some(since) and @is_age(since) and @is_lost == old @is_lost
+  } else {
+    @away_since == old @away_since and identical(@exchange, old @exchange)
+  }
 
   // At an end, nobody is blamed for a lost connection, or for anything once it's done.
   spec is_blameless = (old self).is_at_an_end()
@@ -181,6 +254,8 @@ pub fn Pair.withdraw(edit self, side: Side, verdict: Verdict) -> Verdict? {
   claim if is_blameless {
     @has_said_all(side)
       and if @has_said_all(side.other()) { result == :finished } else { result is none }
+  } else if goes_away {
+    result is none
   } else {
     result == verdict
   }
@@ -203,6 +278,8 @@ pub fn Pair.withdraw(edit self, side: Side, verdict: Verdict) -> Verdict? {
 }
 
 pub fn Pair.could_have_read(self, side: Side, count: Int) -> Bool {
+  claim result == @referee.could_have_seen(side, count)
+
   view = @referee.views.of(side)
   view.seen <= count <= view.forwarded()
 }
@@ -214,23 +291,33 @@ pub fn Pair.kept_for(self, side: Side) -> Size { @unconfirmed.of(side).size() }
 pub fn Pair.resume(edit self, side: Side, count: Int) -> Outbox {
   require @is_resumable() and @could_have_read(side, count)
 
+  claim @is_greeting(side, count, result.history)
+
+  // It confirms nothing, restarts no clock, and leaves a side that's done so.
+  claim @has_only_come_or_gone(old self, side) and @is_lost == old @is_lost and not @is_away(side)
+
   @away_since.of(side) = none
   @exchange.record(:back(@age(), side))
 
   var outbox = Outbox()
-  outbox.add("resumed {@referee.views.of(side.other()).forwarded()}")
+  outbox.add(@resumed_line(side))
   @unconfirmed.of(side).resend(count, edit outbox)
   outbox
 }
 
+fn Pair.resumed_line(self, side: Side) -> Text {
+  "resumed {@referee.views.of(side.other()).forwarded()}"
+}
+
 fn Pair.accept(edit self, side: Side, message: Message) -> Entry {
   at = @age()
+  is_resumable = @is_resumable()
   is_transition = @referee.chart.is_transition(@referee.position, side, message.word)
   crossed = @referee.accept(side, message.seen, message.word, at)
   number = @referee.views.of(side.other()).forwarded()
   entry = Entry { at, side, number, message, crossed, is_transition, position: @referee.position }
   @exchange.record(:passed(entry))
-  if @is_resumable() {
+  if is_resumable {
     @unconfirmed.of(side).confirm(message.seen)
     @unconfirmed.of(side.other()).add(entry.delivery())
   }
@@ -264,10 +351,21 @@ pub spec fn Pair.is_after_end(self, side: Side, line: [u8]) -> Bool {
     or (protocol.parse(line) is some(:say(message)) and @referee.knows_of_end(side, message.seen))
 }
 
-// Since `was`, nothing has changed but whether this side's connection is lost.
-pub spec fn Pair.has_only_lost(self, was: Pair, side: Side) -> Bool {
-  identical(self, Pair { ..was, is_lost: @is_lost })
+// Since `was`, nothing has changed but whether this side is connected, and the record of that.
+pub spec fn Pair.has_only_come_or_gone(self, was: Pair, side: Side) -> Bool {
+  identical(self, Pair { ..was, is_lost: @is_lost, away_since: @away_since, exchange: @exchange })
     and @is_lost.of(side.other()) == was.is_lost.of(side.other())
+    and @away_since.of(side.other()) == was.away_since.of(side.other())
+    and (@is_resumable() or (@away_since == was.away_since and identical(@exchange, was.exchange)))
+}
+
+// Returns every `msg` line that this side has been sent, if the chart lets it resume.
+pub spec fn Pair.deliveries_to(self, side: Side) -> [Text] { @unconfirmed.of(side).history }
+
+// `lines` are the count of this side's messages, and then each one to it after number `count`.
+pub spec fn Pair.is_greeting(self, side: Side, count: Int, lines: [Text]) -> Bool {
+  0 <= count <= @deliveries_to(side).size
+    and lines == [@resumed_line(side)] + @deliveries_to(side)[count..]
 }
 
 // Returns how many of this side's messages have been forwarded.
