@@ -9,7 +9,7 @@ A TCP relay between two machines. It checks their messages against a chart of wh
     export TOKENS=conveyor:demo-conveyor-token,robot:demo-robot-token,engineer:demo-engineer-token
     tmp/main --listen 127.0.0.1:7400 charts/palletizer.chart
 
-A token's name is the side that its holder speaks for. In a plant, use random tokens and a trusted network, since nothing is encrypted. You can list several charts. If one is refused, the relay says why and exits with 2 before it listens. Allow it 256 MB of memory, and 1 MB more for each pair.
+A token's name is the side that its holder speaks for. In a plant, use random tokens and a trusted network, since nothing is encrypted. You can list several charts. If one is refused, the relay says why and exits with 2 before it listens. Allow it 256 MB of memory, and 1 MB more for each pair. A chart that lets machines resume needs [more](#memory-for-resuming).
 
 Open two connections to the port. Here `>` marks what each one sends:
 
@@ -59,6 +59,7 @@ The robot's `0` says that it hadn't seen the offer when it reported the fault. T
 - A condition compares a counter with a number, by `<`, `<=`, `==`, `>=` or `>`. A change is `=`, `+=` or `-=`. Join several of either with `and`. A move that would take a counter out of its range isn't allowed.
 - A move with `->` is a *transition*, and restarts the clock. One without is a *remark*, which changes nothing and leaves the clock running, so heartbeats can't hide a stall.
 - A chart is *ambiguous*, and is refused, if some values of the counters fit two moves with the same state, side and word, or two time limits in one state.
+- One line `resume within TIME`, between `sides` and the first state, lets a machine [reconnect](#reconnecting). The supplied chart doesn't have it.
 - A crossing is *harmless* if each machine's order of the messages is legal, and both orders end with the same state and counters. To allow one, give each message a move in the state that the other leads to. An end may have remarks for that.
 
 ## The protocol
@@ -69,6 +70,7 @@ Each line that you send is UTF-8, has up to 1,024 bytes, and ends with LF or CR 
 |-|-|
 | `hello TOKEN` | Signs in. |
 | `join PAIR CHART` | Takes your side of the pair with that name. Wait for `start` before you speak. |
+| `resume PAIR READ` | Takes your side back, in place of `join`. See [Reconnecting](#reconnecting). |
 | `say SEEN WORD [DATA]` | Sends a message, having read SEEN messages from the other side. You get `ok NUMBER [crossed COUNT]`, and the other side gets `msg NUMBER SEEN WORD [DATA]`. Each side's are numbered from 1. |
 | `seen SEEN` | Confirms messages without saying anything. It has no reply. |
 | `pairs`, `reports`, `report NUMBER` | For `engineer` only: lists the pairs, lists the last 1,000 stops, or shows one. Each answer closes with `end`. |
@@ -81,7 +83,7 @@ A refused request gets `error …`. A stop begins with `stop KIND [blame SIDE]`,
 | `miscount` | SEEN went down, or is more than was forwarded. | the sender |
 | `garbled` | The line isn't a valid `say` or `seen`. | the sender |
 | `timeout` | A time limit ran out. | the side that owed |
-| `disconnected` | A connection was lost before an end. | its side |
+| `disconnected` | A connection was lost before an end, and wasn't resumed in any time that the chart allows. | its side |
 | `collision` | Legal messages crossed, and not harmlessly. | nobody |
 | `stuck` | A time limit ran out, but the chart gave that side no transition. | nobody |
 | `backlog` | A side had 10,000 messages unconfirmed, or 20,000 lines unread. | nobody |
@@ -95,6 +97,45 @@ A pair that reaches an end waits for messages that are still on their way. **Con
 - A side is *done* once what it has sent and confirmed puts it in an end, or once its connection is lost, which isn't blamed now.
 - Lines from a side that's done are dropped with no reply. So is a `say` whose own SEEN makes its sender done. Any other line is judged as usual, even if the other machine has hung up.
 - The pair stops as `finished` as soon as both sides are done, or else one second after it reached the end. Nothing extends that second, and it's a deadline under the rule for pauses. Until then the pair holds its name, and is listed as running.
+
+### Reconnecting
+
+If the chart has a line such as `resume within 3s`, a side that loses its connection is *away*, and its pair goes on. The other machine isn't told, and its messages are judged as usual and kept. Both sides may be away.
+
+To be able to come back, a machine counts the `msg` lines that it has read, and keeps each `say` line until it gets the `ok`. Then:
+
+1. It gives up the old connection, with anything unread there, opens a new one and says `hello`.
+2. It sends `resume PAIR READ`, where READ is that count. READ confirms nothing.
+3. It gets `resumed SENT`, where SENT is how many of its own messages were accepted. No `ok` is repeated. Every `msg` after number READ follows, exactly as first written and before anything newer.
+4. Before it sends anything else, it sends its messages after number SENT again, each with its original SEEN.
+
+This robot had read one message, and its fault was lost with the connection:
+
+    > hello demo-robot-token
+    hello robot
+    > resume line-1 1
+    resumed 0
+    msg 2 0 status
+    > say 0 fault gripper
+    ok 1 crossed 2
+
+In place of `resumed`, it may get one of these. The connection then closes.
+
+| Answer | Cause |
+|-|-|
+| A report | The pair has stopped. This is the latest report of that name, as this side would have got it. |
+| `error impossible count` | READ is below what this side has confirmed, or above what was forwarded to it. |
+| `error nothing to resume` | There's no such pair or report, or its chart lacks the `resume` line or this side. |
+| `error expected: resume PAIR READ` | The request is malformed. |
+
+- `resume` also takes over a side that still looks connected. The old connection gets `error replaced` if it can take it, and is closed. Nothing from it counts after `resumed`.
+- The chart's clock keeps running. A side that stays away for the whole TIME is blamed as `disconnected`. Each absence gets the whole TIME. The earliest deadline decides, and the chart's limit wins a tie.
+- At an end, the one-second wait replaces TIME. A side that was already away may resume during it, and isn't blamed if it doesn't. One that's lost during the wait is done for good.
+- `pairs` adds `away SIDE` for each absent side. A report has lines such as `away 1.200s robot` and `back 3.400s robot`, which count toward its 50 remarks. A takeover shows only `back`.
+
+### Memory for resuming
+
+On such a chart, the relay keeps each message until its receiver confirms it, even while both are connected. So a machine with little to say should send `seen` now and then. Allow 2.5 KB more for each message that may be unconfirmed at once, which is 25 MB for a side at the limit of 10,000. Add 45 MB once, for the room that the relay keeps free beside such a backlog. If it runs short, the pair stops as `interrupted`.
 
 ### If the relay is paused
 
@@ -119,16 +160,17 @@ These start from the conditions, changes and limits that were read. That they're
 - The referee restarts the clock exactly when it accepts a message that's a transition where its receiver reads it.
 - Before an end, it finds a pair overdue exactly when a limit that applies has run out. It blames the side that owed if that side had a transition to make, and never the other.
 - At an end, it finds the pair finished exactly when a second has passed since the transition that led there.
-- The relay notices a pause as a gap of half a second or more between its own beats. Nobody is blamed for a time limit that ran out before such a gap was over. Otherwise the referee's verdict stands.
+- The relay notices a pause as a gap of half a second or more between its own beats. Nobody is blamed for a time limit that ran out before such a gap was over. Otherwise the earliest deadline's verdict stands.
+- A pair's deadline is the earliest of the referee's and those of its absences, and the referee's wins a tie. A side is blamed for an absence only once it's been away for the chart's whole time, and never at an end. The rule for pauses covers those deadlines too.
 - A pair's deadline is the first moment at which it's overdue. No line is judged until the pair has been found not to be overdue.
 
 That the timer fires at that deadline is only tested. So is that the relay beats whenever it's running, and that each pair is judged by those beats.
 
 **Forwarding.** Each machine has an outbox, which holds the lines that are waiting for its socket.
-- A machine joins as the side that its token names, and a line from its connection is judged only as that side's. Only the engineer's token can ask about pairs and reports.
+- A machine joins as the side that its token names, and a line from its connection is judged only as that side's. Only the engineer's token can list pairs and reports, or ask for a report by its number.
 - A machine is refused its place in a pair exactly when its side is taken, or its partner is waiting with another chart. If its partner is waiting with the same one, they're paired.
 - A message is forwarded exactly when it's one that the referee accepts, its pair isn't overdue, its sender isn't done or made so by its SEEN, and its sender's outbox isn't full. It's put once in the outbox of that pair's other side, with its sender's next number, so the order is kept.
-- A paired machine's outbox gets nothing but those messages, its own receipts and a report. A line from one pair changes no other pair, and adds nothing to its outboxes.
+- A paired machine's outbox gets nothing but those messages, its own receipts, a report and the lines under Resuming below. A line from one pair changes no other pair, and adds nothing to its outboxes.
 - A line that the referee refuses stops the pair, and so does one that leaves both sides done. A line stops it only for those, a deadline that has passed or a full outbox.
 - A line from a side that's done, or a `say` whose SEEN makes it done, is neither forwarded nor refused. A connection that's lost at an end makes its side done, and isn't blamed.
 - No machine joins, and no line is judged, unless the relay has just found that it has memory to spare. The rules above are about the lines that pass that check. That the reserve is big enough is only tested.
@@ -137,6 +179,15 @@ That the timer fires at that deadline is only tested. So is that the relay beats
 
 These stop at the outbox. That its lines come out in order and reach the right socket is only tested. So are keeping a machine's place through the wait at an end, checking a token, reading a line, the wording of `msg`, `ok` and the reports, which verdicts name someone to blame, and hiding tokens in a refused line.
 
+**Resuming**
+- Before an end, a lost connection makes its side away exactly when the chart allows that. Leaving and returning change nothing that the referee judges by, including its clock and what each side has confirmed.
+- On such a chart, the line that a message's receiver is sent is also kept for it, unchanged, at least until it has confirmed that message.
+- A machine is seated again exactly when its pair is running and not overdue, the chart lets its token's side resume, READ is possible and the relay has just found that it has memory. Its new outbox then holds `resumed` and the kept lines after number READ, once each and in order.
+- It takes only that side's place. The old connection never gets its place back, no more of its lines are judged, and its outbox gets only `error replaced`.
+- A machine that asks after a stop is given the report with its refused line only if its token names that line's sender.
+
+The number in `resumed`, finding the latest report, closing the old connection, letting go of confirmed messages, and the timer of a side that's away are only tested. So is that the steps for reconnecting, taken together, deliver each message exactly once.
+
 ## What's checked at run time
 
 Indexes, sums and the lookups of a pair or an outbox are checked as they run, where the compiler couldn't rule out a mistake. Nothing proves that those checks never fail. If one did, its change would be dropped and its connection would end.
@@ -144,7 +195,8 @@ Indexes, sums and the lookups of a pair or an outbox are checked as they run, wh
 ## What's tested
 
 - Every run of up to eight steps on a small chart is compared with a separate model of two machines.
-- Generated runs of two pairs, with crossings, violations, timeouts and waits at an end, go through the whole relay on a simulated network. Each `msg`, `ok` and verdict that a machine gets is compared with a second model. In another test, four machines talk at once.
+- Generated runs of two pairs, with crossings, violations, timeouts and waits at an end, go through the whole relay on a simulated network. Each `msg`, `ok` and verdict that a machine gets is compared with a second model. So are runs in which machines drop, resume and take over. In another test, four machines talk at once.
+- Two machines follow the steps for reconnecting at the same time, with lines lost, cut short or late on the old connection, and each has to read just what the other said.
 - Generated pauses fall before, across and after a deadline, with each kind of input waiting.
-- test/run.py puts 1,001 pairs through the built relay, up to 200 at a time, and tries the largest backlog and a chart of 5,000 states.
-- It also suspends the relay across 100 deadlines, hangs up with lines in flight, fills the relay's connections, and fills its memory, both with machines that don't read and with pairs that all stop at once.
+- test/run.py puts 1,001 pairs through the built relay, up to 200 at a time, and tries the largest backlog and a chart of 5,000 states. It resumes behind the largest backlog, takes that side over 100 times at once, and drops every connection of 200 pairs.
+- It also suspends the relay across 100 deadlines, hangs up with lines in flight, fills the relay's connections, and fills its memory, with machines that don't read, with machines that are away and with pairs that all stop at once.
