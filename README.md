@@ -183,10 +183,9 @@ These stop at the outbox. That its lines come out in order and reach the right s
 - Before an end, a lost connection makes its side away exactly when the chart allows that. Leaving and returning change nothing that the referee judges by, including its clock and what each side has confirmed.
 - On such a chart, the line that a message's receiver is sent is also kept for it, unchanged, at least until it has confirmed that message.
 - A machine is seated again exactly when its pair is running and not overdue, the chart lets its token's side resume, READ is possible and the relay has just found that it has memory. Its new outbox then holds `resumed` and the kept lines after number READ, once each and in order.
-- It takes only that side's place. The old connection never gets its place back, no more of its lines are judged, and its outbox gets only `error replaced`.
-- A machine that asks after a stop is given the report with its refused line only if its token names that line's sender.
+- It takes only that side's place. The old connection never gets its place back, no more of its lines are judged, and its outbox gets nothing more but `error replaced`.
 
-The number in `resumed`, finding the latest report, closing the old connection, letting go of confirmed messages, and the timer of a side that's away are only tested. So is that the steps for reconnecting, taken together, deliver each message exactly once.
+The number in `resumed`, the report that a machine gets after a stop and whether it has the refused line, closing the old connection, letting go of confirmed messages, and the timer of a side that's away are only tested. So is that the steps for reconnecting, taken together, deliver each message exactly once.
 
 ## What's checked at run time
 

@@ -233,6 +233,9 @@ fn Hub.report_for(self, name: Str, caller: Str) -> List<Text> fails ResumeError 
 }
 
 fn Hub.resumable_seat(self, name: Str, caller: Str) -> Seat? {
+  claim (result is not none)
+    == (@pairings.get(name) is some(running)
+      and running.pair.referee.chart.resumable_side(caller) is not none)
   claim if result is some(seat) {
     seat.pair == name
       and @pairing_of(seat) is some(pairing)

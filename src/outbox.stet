@@ -18,7 +18,11 @@ pub fn Outbox.visit_tables(edit self, edit visitor: Visitor) { @lines.visit(edit
 
 pub fn Outbox.size(self) -> Size { @lines.size() }
 
-pub fn Outbox.add(edit self, line: Str) { @add_shared(Frozen.of(copy line)) }
+pub fn Outbox.add(edit self, line: Str) {
+  claim @history == old @history + [line]
+
+  @add_shared(Frozen.of(copy line))
+}
 
 pub fn Outbox.add_shared(edit self, line: Frozen<Text>) {
   claim @history == old @history + [line.value]
