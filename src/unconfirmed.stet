@@ -43,9 +43,5 @@ pub fn Unconfirmed.resend(self, count: Int, edit outbox: Outbox) {
 
   claim outbox.history == (old outbox).history + @history[count..]
 
-  for index in count..@added {
-    invariant outbox.history == (old outbox).history + @history[count..index]
-
-    outbox.add_shared(@lines.at(index))
-  }
+  for index in count..@added { outbox.add_shared(@lines.at(index)) }
 }
