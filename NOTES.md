@@ -1,8 +1,8 @@
 # Notes
 
 ## Open questions
-1. What should `resume` do for a side whose connection was lost during the wait at an end? It's "done for good", but its pair is still running. For now it gets `resumed`, the messages that it missed and the report, and whatever it sends is dropped, even a message that crossed the last one.
-2. What should `resume` do when memory is too short to send the missed messages? Refusing it would get the machine blamed for staying away. So for now the pair stops as `interrupted`, as it would at its next line, and the machine gets that report.
+1. What should happen when the two machines give different values for one counter? The ticket has each start with its own, but then they wouldn't agree on the counters (rule 3), and a truthful `full` could be illegal where it's read (rule 2). So for now the second `join` gets `error line-1 is waiting with cases=7`, and the first machine goes on waiting and isn't told, even if it's the one that's wrong.
+2. Should `resume` repeat the `start` line? A machine that loses its connection before it reads `start` can resume, but doesn't learn the values that its partner gave. For now the answer to `resume` is unchanged, since controllers expect no such line there. A machine that gives every counter knows where it started.
 
 ## Rules that must always hold
 1. What a machine says is judged only on what it had sent and seen, and never on a message that was still on its way to it.
@@ -16,6 +16,8 @@
 9. However often connections drop or are replaced, a machine that follows the steps for resuming reads each accepted message exactly once, in order and unchanged. If its pair stops first, it gets the report in place of the rest.
 10. Only one connection speaks for a side at a time.
 11. Dropping and resuming never gains a machine time, and never changes how a message is judged.
+12. No counter starts outside its range.
+13. A pair whose machines give no values starts with each counter at its lowest, and its report has no `from` line.
 
 ## Other rules
 - Nobody is blamed for a collision, since the fault is the chart's. A chart that allows one isn't refused as ambiguous.
@@ -32,10 +34,14 @@
 - A name has only ASCII letters, digits, `_` and `-`, and its case matters. No side may be named `engineer`. A chart's numbers are within a billion of 0.
 - A chart is also refused for a move that can never apply, a state with no moves, or a time limit whose side never has a transition to meet it.
 - The fields of `say` and `seen` are separated by one space. A blank line is garbled, and so is one with a control character, even a tab or a right-to-left mark in its data.
-- A pair that has stopped can't be resumed. Its name is free at once, and the next pair with that name starts the chart afresh.
+- A pair that has stopped can't be resumed. Its name is free at once, and the next pair with that name starts in the first state, with only the values that its own machines give.
+- A starting value that's in range is trusted. A report doesn't say which machine gave it.
+- A field of `join` is malformed if its NAME isn't a name. A value may have any number of leading zeros, and `-0` is 0.
+- Giving a counter its lowest value isn't leaving it out, so `cases=0` disagrees with `cases=7`. A `join` is refused for that only if its place is free and its chart is the same. The error has the waiting machine's value for the first such counter in the chart.
 - `join` can't take a side that's held, even by a machine that's away or a dead connection that TCP hasn't yet noticed. Only `resume` can.
 - An absence begins when the relay notices that the connection is lost. If both sides' absences run out at the same moment, the chart's first side is blamed.
 - A machine that loses its connection before `start`, or during the wait at an end, isn't listed or reported as away.
+- A side that's lost during the wait at an end may still `resume`. It gets the messages that it missed and the report, but stays done, so whatever it sends is dropped.
 - A `resume` is malformed if PAIR isn't a name, or if READ isn't digits that `seen` would take.
 - For a stopped pair, `resume` looks only at the latest report of that name. If that one's chart has no `resume` line, or lacks the side, an earlier report isn't used.
 - A connection that's lost or replaced has 100 ms to take the lines that were waiting for it, and is then reset, perhaps in the middle of a line.
@@ -43,7 +49,7 @@
 - Every whole line that arrived before a connection was lost is judged first, so a machine may hang up straight after its last message. Half a line is dropped.
 - A line that arrives after a stop, even a `finished`, is dropped and gets no `ok`.
 - A pair that's waiting at an end is still running, so a shutdown stops it as `interrupted`.
-- As memory runs short, newcomers get `error the relay is full`, and a pair is stopped as `interrupted` at its next line or `resume`, sooner if it has a backlog. On a chart with `resume within`, every unconfirmed message counts toward that backlog. A machine that has megabytes unread may lose its connection without the report.
+- As memory runs short, newcomers get `error the relay is full`, and a pair is stopped as `interrupted` at its next line or `resume`, sooner if it has a backlog. The machine that was resuming gets that report. On a chart with `resume within`, every unconfirmed message counts toward that backlog. A machine that has megabytes unread may lose its connection without the report.
 - A report shows the last 50 transitions and the last 50 remarks, and `omitted N` counts the rest. Its times are from the pair's start. Reports are numbered from 1 at each startup, and the log cuts their lines at 1,000 bytes.
 - A refused line is quoted with its sender's token replaced by `<hidden>`. One that begins with the word `hello` is quoted as `hello <hidden>`. A legal message's data is forwarded, reported and logged as it came, whatever it holds.
 - Every `error` but `no such report` closes the connection. So does a minute of silence before joining, an hour of it from an engineer, or a minute in which a client takes nothing that's being written to it. If that last minute runs out in a pause, or within half a second of one, the pair stops as `interrupted`. Otherwise the machine is `disconnected`, or away if its chart allows that.
