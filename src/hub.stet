@@ -3,6 +3,7 @@
 import shared_state { Queue, SharedState, Table, Tx, Visitor }
 import tasks
 import ./chart { Chart, PerSide, Side }
+import ./opening { Disagreement, Opening }
 import ./outbox { Outbox }
 import ./pair { Pair }
 import ./protocol
@@ -34,7 +35,7 @@ pub const vacancy_added = tasks.Notify.new()
 // This is woken whenever the seat has been told something, or is given up.
 pub fn Seat.news(self) -> tasks.Notify { seat_changed.derive(@id) }
 
-data Waiter { seat: Seat, chart: Frozen<Chart> }
+data Waiter { seat: Seat, opening: Opening }
 data Pairing { seats: PerSide<Seat>, pair: Pair }
 
 // Both machines get `lines`.
@@ -119,10 +120,10 @@ fn Pairing.visit_tables(edit self, edit visitor: Visitor) { @pair.visit_tables(e
 
 pub fn new() -> SharedState<Hub> { shared_state.new(Hub {}, Hub.visit_tables) }
 
-pub type JoinError = taken | other_chart(Text)
+pub type JoinError = taken | other_chart(Text) | other_value(Disagreement)
 
 // Seats a machine, and starts the pair if the other side is already waiting.
-pub fn Hub.join(edit self, edit tx: Tx, name: Str, chart: Frozen<Chart>, side: Side) -> Seat
+pub fn Hub.join(edit self, edit tx: Tx, name: Str, opening: Opening, side: Side) -> Seat
     fails JoinError {
   claim if succeeds {
     result.pair == name and result.side == side and @is_seated(result)
@@ -130,7 +131,7 @@ pub fn Hub.join(edit self, edit tx: Tx, name: Str, chart: Frozen<Chart>, side: S
 
   // It's refused only if its side is taken, or the other side asked for another chart.
   claim succeeds == match (old @waiters).get(name) {
-    some(other) => other.seat.side != side and other.chart.name == chart.name
+    some(other) => other.seat.side != side and other.opening.chart.name == opening.chart.name
     none => not (old @pairings).has(name)
   }
 
@@ -144,21 +145,25 @@ pub fn Hub.join(edit self, edit tx: Tx, name: Str, chart: Frozen<Chart>, side: S
   @outboxes.put(seat.id, Outbox())
 
   waiter = @waiters.get(name) else {
-    @waiters.put(name, Waiter { seat, chart })
+    @waiters.put(name, Waiter { seat, opening })
     @tell(edit tx, seat, "waiting")
     return seat
   }
 
-  if waiter.chart.name != chart.name { fail JoinError.other_chart(waiter.chart.name) }
+  chart = waiter.opening.chart
+  if chart.name != opening.chart.name { fail JoinError.other_chart(chart.name) }
   if waiter.seat.side == side { fail JoinError.taken }
+
+  // If the two started apart, a message that's legal for one could be illegal for the other.
+  agreed = waiter.opening.merge(opening) catch e { fail JoinError.other_value(e) }
   seats = match side {
     :first => PerSide { first: seat, second: waiter.seat }
     :second => PerSide { first: waiter.seat, second: seat }
   }
 
   @waiters.remove(name)
-  @pairings.put(name, Pairing { seats, pair: Pair(name, chart) })
-  @tell_both(edit tx, seats, "start {chart.describe(chart.start())}")
+  @pairings.put(name, Pairing { seats, pair: Pair(name, agreed) })
+  @tell_both(edit tx, seats, "start {chart.describe(agreed.position())}")
   seat
 }
 
@@ -585,7 +590,7 @@ pub fn Hub.describe_pairs(self) -> List<Text> {
   var lines = List<Text>()
   @pairings.each((name, pairing) => lines.push("running {name} in {pairing.pair.describe()}"))
   @waiters.each((name, waiter) => {
-    lines.push("waiting {name} for {waiter.chart.sides.of(waiter.seat.side.other())}")
+    lines.push("waiting {name} for {waiter.opening.chart.sides.of(waiter.seat.side.other())}")
   })
 
   lines.sorted()

@@ -8,9 +8,9 @@ fn steady() -> Pulse { Pulse(Clock.monotonic()) }
 
 // Returns the conveyor's seat and the robot's, with nothing in their outboxes.
 fn Hub.pair_up(edit self, edit tx: Tx, text: [u8] = palletizer) -> (Seat, Seat) {
-  chart = Frozen.of(chart_text.parse(text.utf8_lossy()))
-  conveyor = @join(edit tx, "line-1", chart, :first)
-  robot = @join(edit tx, "line-1", chart, :second)
+  opening = Opening(Frozen.of(chart_text.parse(text.utf8_lossy())))
+  conveyor = @join(edit tx, "line-1", opening, :first)
+  robot = @join(edit tx, "line-1", opening, :second)
   for seat in [conveyor, robot] { _ = @take_output(seat) }
   (conveyor, robot)
 }
@@ -43,8 +43,8 @@ test "a stopped pair's connections can't unseat a machine that waits with its na
   var hub = Hub {}, tx = Tx.for_test()
   (old_conveyor, old_robot) = hub.pair_up(edit tx)
   hub.leave(edit tx, old_robot, steady())
-  chart = Frozen.of(chart_text.parse(palletizer.utf8_lossy()))
-  conveyor = hub.join(edit tx, "line-1", chart, :first)
+  opening = Opening(Frozen.of(chart_text.parse(palletizer.utf8_lossy())))
+  conveyor = hub.join(edit tx, "line-1", opening, :first)
   hub.hear(edit tx, old_conveyor, "say 0 offer", token, steady())
   hub.leave(edit tx, old_conveyor, steady())
   expect hub.take_output(conveyor) == Output { text: "waiting\n", is_last: false }

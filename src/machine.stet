@@ -4,8 +4,9 @@ import shared_state
 import tasks
 import server/config
 import server/listener { Connection, EndReason }
-import ./chart { Chart, Side }
+import ./chart { Side }
 import ./hub { Hub, Seat, Shared }
+import ./opening { Opening }
 import ./protocol { listing, max_line_size }
 import ./pulse { beat, shortest_pause }
 import ./verdict { Verdict }
@@ -23,10 +24,10 @@ fn leave(seat: Seat) {
   shared_state.change(Shared, (hub, tx) => hub.leave(edit tx, seat, pulse))
 }
 
-pub fn join(edit connection: Connection, pair: Str, chart: Frozen<Chart>, side: Side, token: Str) {
+pub fn join(edit connection: Connection, pair: Str, opening: Opening, side: Side, token: Str) {
   // A machine joins as the side that it was given, and speaks and listens only from that seat.
   claim before Hub.join(_, _, name, joined, as_side) {
-    name == pair and identical(joined, chart) and as_side == side
+    name == pair and identical(joined, opening) and as_side == side
   }
 
   claim before Hub.join { last config.has_memory_for_growth returned true }
@@ -34,10 +35,11 @@ pub fn join(edit connection: Connection, pair: Str, chart: Frozen<Chart>, side: 
 
   connection.flush()  // Earlier replies have to go out before write_output takes over.
   if not has_memory_for(hub => hub.reserve_for_join()) { fail EndReason.full }
-  seat = shared_state.change(Shared, (hub, tx) => hub.join(edit tx, pair, chart, side)) catch e {
+  seat = shared_state.change(Shared, (hub, tx) => hub.join(edit tx, pair, opening, side)) catch e {
     return connection.send(match e {
       :taken => "error that side of {pair} is taken\n"
       :other_chart(name) => "error {pair} is waiting with the chart {name}\n"
+      :other_value(given) => "error {pair} is waiting with {given.counter}={given.value}\n"
     })
   }
 

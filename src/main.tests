@@ -1252,18 +1252,22 @@ test "a chart with no time to resume, or with two, is refused" with scenarios {
   })
 }
 
-// Pairs the machines on the supplied chart, with `resume within TIME` added.
-fn with_resumable_pair(time: Str, scenario: fn()) {
-  chart = palletizer_with("resume within {time}")
+// Runs a relay that has this text in place of the supplied chart.
+fn with_palletizer(chart: Str, scenario: fn()) {
   scenarios.run(
     main,
     settings: [tokens, "--listen", "127.0.0.1:8090", "palletizer", "gate"],
     files: [("palletizer", chart.bytes), ("gate", gate.bytes)],
-    () => {
-      pair_up()
-      scenario()
-    },
+    scenario,
   )
+}
+
+// Pairs the machines on the supplied chart, with `resume within TIME` added.
+fn with_resumable_pair(time: Str, scenario: fn()) {
+  with_palletizer(palletizer_with("resume within {time}"), () => {
+    pair_up()
+    scenario()
+  })
 }
 
 // Puts a question to the relay as the engineer.
@@ -1412,9 +1416,11 @@ fn resume(connection: Str, side: Str, what: Str) -> Text {
   send(connection, "hello {side}-token-for-tests\nresume {what}\n").trim_prefix("hello {side}\n")
 }
 
-// Like `resume`, on a new connection that the relay has to close.
-fn resume_in_vain(side: Str, what: Str) -> Text {
-  reply = write_bytes("late", "hello {side}-token-for-tests\nresume {what}\n", 100ms)
+fn resume_in_vain(side: Str, what: Str) -> Text { request_in_vain(side, "resume {what}") }
+
+// Returns the reply to a request from `side`, on a new connection that the relay has to close.
+fn request_in_vain(side: Str, request: Str) -> Text {
+  reply = write_bytes("late", "hello {side}-token-for-tests\n{request}\n", 100ms)
   expect reply.is_closed()
   close("late")
   reply.bytes().utf8_lossy().trim_prefix("hello {side}\n")
@@ -1730,5 +1736,129 @@ test "of several connections that resume a side at once, only one speaks for it"
     expect replies.count(reply => reply == "resumed 0\nerror replaced\n") == 2
     expect send(names[winner], "say 0 status\n") == "ok 1\n"
     expect receive("conveyor") == "msg 1 0 status\n"
+  })
+}
+
+// Joins line-1 with these starting values, on the connection that's named after the side.
+fn join_with(side: Str, values: Str) -> Text {
+  join(side, side, "line-1 palletizer {values}".trim())
+}
+
+fn join_in_vain(side: Str, values: Str) -> Text {
+  request_in_vain(side, "join line-1 palletizer {values}")
+}
+
+// Pairs machines that give these values, and returns the `start` line that both get.
+fn start_with(conveyor: Str, robot: Str) -> Text {
+  expect join_with("conveyor", conveyor) == "waiting\n"
+  start = join_with("robot", robot)
+  expect receive("conveyor") == start
+  start
+}
+
+test "a part-filled pallet is full after the rest of its cases, whoever gave the count"
+    with scenarios {
+  (first, second) = each(("conveyor", "robot"), ("robot", "conveyor"))
+  values = each(("", "cases=7"), ("cases=7", ""), ("cases=7", "cases=7"))
+  with_relay(() => {
+    expect join_with(first, values.0) == "waiting\n"
+    expect join_with(second, values.1) == "start idle cases=7\n"
+    expect receive(first) == "start idle cases=7\n"
+    for case in 1..=5 {
+      expect send("conveyor", "say {case - 1} offer\n") == "ok {case}\n"
+      expect send("robot", "say {case} picked\n") == "msg {case} {case - 1} offer\nok {case}\n"
+      expect receive("conveyor") == "msg {case} {case} picked\n"
+    }
+
+    expect send("robot", "say 5 full\n") == "ok 6\n"
+    expect ask("pairs") == "running line-1 in swapping cases=12 owed by conveyor\nend\n"
+  })
+}
+
+test "a join with a bad field changes nothing, and is refused before its place is checked"
+    with scenarios {
+  out_of_range = "error cases runs from 0 to 12\n"
+  with_relay(() => {
+    expect join_with("conveyor", "") == "waiting\n"
+    for values in ["cases=13", "cases=-1", "cases=99999999999999999999999", "cases=13 layers=1"] {
+      expect join_in_vain("robot", values) == out_of_range
+    }
+
+    expect join_in_vain("robot", "layers=1 cases=13")
+      == "error palletizer has no counter named layers\n"
+    for values in ["cases=7 cases=7", "cases=7 cases=13"] {
+      expect join_in_vain("robot", values) == "error cases is given twice\n"
+    }
+
+    for values in ["cases", "cases=", "=7", "cases=+7", "cases = 7", "layers=1 cases=x"] {
+      expect join_in_vain("robot", values) == "error expected: join PAIR CHART\n"
+    }
+
+    expect join_with("robot", "cases=7") == "start idle cases=7\n"
+    expect receive("conveyor") == "start idle cases=7\n"
+    expect join_in_vain("robot", "cases=13") == out_of_range
+    expect join_in_vain("robot", "cases=7") == "error that side of line-1 is taken\n"
+  })
+}
+
+test "a field's form is checked before the name, the chart and the side, and its value after"
+    with scenarios {
+  (side, request, error) = each(
+    ("robot", "join line:1 palletizer", "a name has only letters, digits, _ and -"),
+    ("robot", "join line-1 other", "no such chart"),
+    ("capper", "join line-1 palletizer", "palletizer has no side named capper"),
+  )
+  with_relay(() => {
+    expect request_in_vain(side, "{request} cases=x") == "error expected: join PAIR CHART\n"
+    expect request_in_vain(side, "{request} cases=13") == "error {error}\n"
+  })
+}
+
+const tilting: Text =
+  palletizer.utf8_lossy().replace(" 0 to 12\n", " 0 to 12\ncounter tilt from -3 to 3\n")
+
+test "a counter that a machine leaves out has its partner's value, or else the lowest"
+    with scenarios {
+  (conveyor, robot, values) = each(
+    ("tilt=-1", "cases=7", "cases=7 tilt=-1"),
+    ("", "tilt=2 cases=07", "cases=7 tilt=2"),
+    ("", "cases=7", "cases=7 tilt=-3"),
+    ("tilt=0", "", "cases=0 tilt=0"),
+  )
+  with_palletizer(tilting, () => {
+    expect start_with(conveyor, robot) == "start idle {values}\n"
+  })
+}
+
+test "a waiting machine's values are forgotten when it leaves" with scenarios {
+  with_relay(() => {
+    expect join_with("robot", "cases=7") == "waiting\n"
+    expect ask("pairs") == "waiting line-1 for conveyor\nend\n"
+    close("robot")
+    expect start_with("", "") == "start idle cases=0\n"
+  })
+}
+
+test "a machine whose value disagrees with its partner's is refused, and changes nothing"
+    with scenarios {
+  (given, other) = each(("cases=7", "cases=5"), ("cases=7", "cases=0"), ("cases=0", "cases=12"))
+  with_relay(() => {
+    expect join_with("conveyor", given) == "waiting\n"
+    expect join_in_vain("robot", other) == "error line-1 is waiting with {given}\n"
+    expect join_in_vain("conveyor", other) == "error that side of line-1 is taken\n"
+    expect ask("pairs\nreports") == "waiting line-1 for robot\nend\nend\n"
+    expect join_with("robot", "") == "start idle {given}\n"
+    expect receive("conveyor") == "start idle {given}\n"
+  })
+}
+
+test "of two machines that join at once and disagree, one waits and the other is refused"
+    with scenarios {
+  joins = [("conveyor", "cases=5"), ("robot", "cases=7")]
+  with_relay(() => {
+    replies =
+      simulate(only: [], () => tasks.map(joins, ((side, values)) => join_with(side, values)))
+    expect replies == ["waiting\n", "error line-1 is waiting with cases=5\n"]
+      or replies == ["error line-1 is waiting with cases=7\n", "waiting\n"]
   })
 }

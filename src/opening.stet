@@ -43,6 +43,23 @@ pub fn Opening.new(chart: Frozen<Chart>, fields: [Field] = []) -> Opening fails 
   Opening { chart, values }
 }
 
+// The value that the first of two openings gives a counter, where the second gives it another.
+pub data Disagreement { counter: Text, value: Int }
+
+// Returns an opening with the values that either gives.
+pub fn Opening.merge(self, other: Opening) -> Opening fails Disagreement {
+  require @chart.counters == other.chart.counters
+
+  for i, counter in @chart.counters {
+    if @values[i] is some(ours) and other.values[i] is some(theirs) and ours != theirs {
+      fail Disagreement { counter: counter.name, value: ours }
+    }
+  }
+
+  values = List.filled_by(@values.size, i => @values[i] else other.values[i])
+  Opening { chart: @chart, values }
+}
+
 // Returns the first state, with the lowest value for each counter that was left out.
 pub fn Opening.position(self) -> Position {
   lowest = @chart.start()

@@ -40,3 +40,16 @@ test "the first bad field decides, and a repeat comes before its range" {
   expect opening_with("cases=13 cases=7") fails :out_of_range(Counter { name: "cases", .. })
   expect opening_with("tilt=4 cases=13") fails :out_of_range(Counter { name: "tilt", .. })
 }
+
+test "two openings disagree on the first of the chart's counters that they give different values" {
+  waiting = opening_with("tilt=1 cases=7")
+  expect waiting.merge(opening_with("tilt=2 cases=0")) fails Disagreement {
+    counter: "cases",
+    value: 7,
+  }
+
+  expect waiting.merge(opening_with("cases=07 tilt=2")) fails Disagreement {
+    counter: "tilt",
+    value: 1,
+  }
+}

@@ -1,6 +1,7 @@
 // A running pair: its referee, its clock and the record of its exchange.
 import shared_state { Visitor }
-import ./chart { Chart, PerSide, Side }
+import ./chart { PerSide, Side }
+import ./opening { Opening }
 import ./outbox { Outbox }
 import ./protocol { Message }
 import ./pulse { Pulse }
@@ -30,10 +31,10 @@ pub type Pair {
     }
   }
 
-pub fn Pair.new(name: Str, chart: Frozen<Chart>) -> Pair {
+pub fn Pair.new(name: Str, opening: Opening) -> Pair {
   claim not result.is_lost.first and not result.is_lost.second
 
-  Pair { name, referee: Referee(chart), started: Clock.monotonic(), start_date: Clock.now() }
+  Pair { name, referee: Referee(opening), started: Clock.monotonic(), start_date: Clock.now() }
 }
 
 pub fn Pair.visit_tables(edit self, edit visitor: Visitor) {

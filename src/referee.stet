@@ -7,6 +7,7 @@
 //
 // Times are counted from the start of the conversation.
 import ./chart { Chart, PerSide, Position, Side, are_in_range }
+import ./opening { Opening }
 import ./verdict { Verdict }
 
 // The most messages that a side may have been sent and not yet confirmed.
@@ -40,17 +41,17 @@ pub type Referee {
   claim are_in_range(@chart.counters, @views.second.position.values)
   claim every method { identical(@chart, old @chart) }
 
-pub fn Referee.new(chart: Frozen<Chart>) -> Referee {
-  // Both sides begin at the chart's start, with nothing sent, and the clock runs from then.
-  claim identical(result.chart, chart) and result.position == chart.start()
+pub fn Referee.new(opening: Opening) -> Referee {
+  // Both sides begin at the opening's position, with nothing sent, and the clock runs from then.
+  claim identical(result.chart, opening.chart) and result.position == opening.position()
   claim result.moved_at == 0s
   claim every side: Side {
     result.views.of(side) == View { position: result.position, seen: 0 }
   }
 
-  position = chart.start()
+  position = opening.position()
   view = View { position }
-  Referee { chart, position, views: PerSide { first: view, second: view } }
+  Referee { chart: opening.chart, position, views: PerSide { first: view, second: view } }
 }
 
 pub fn Referee.has_ended(self) -> Bool { @chart.states[@position.state].is_end }

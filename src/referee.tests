@@ -2,7 +2,7 @@ import ./chart_text
 
 const palletizer: [u8] = embed "../charts/palletizer.chart"
 
-fn referee_for(text: Str) -> Referee { Referee(Frozen.of(chart_text.parse(text))) }
+fn referee_for(text: Str) -> Referee { Referee(Opening(Frozen.of(chart_text.parse(text)))) }
 
 fn palletizing() -> Referee { referee_for(palletizer.utf8_lossy()) }
 

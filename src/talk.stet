@@ -4,10 +4,11 @@ import tasks
 import server/auth_throttle
 import server/config
 import server/listener { Connection, EndReason }
-import ./chart { Chart }
+import ./chart { Chart, Counter }
 import ./engineer
 import ./machine
 import ./names { is_name }
+import ./opening { Opening, parse_fields }
 import ./protocol { max_line_size }
 
 pub const options: listener.Options = listener.Options {
@@ -22,8 +23,9 @@ pub fn handle_connection(
   charts: [Frozen<Chart>],
 ) {
   // A caller speaks only for the side that its token names, and only the engineer's asks questions.
-  claim before machine.join(_, _, chart, side, _) {
-    last auth_throttle.verify_token_text returned :valid(name) and chart.sides.of(side) == name
+  claim before machine.join(_, _, opening, side, _) {
+    last auth_throttle.verify_token_text returned :valid(name)
+      and opening.chart.sides.of(side) == name
   }
 
   claim before machine.resume(_, _, _, resumer, _) {
@@ -69,8 +71,9 @@ fn serve_machine(edit connection: Connection, caller: Str, token: Str, charts: [
     return connection.send("error expected: resume PAIR READ\n")
   }
 
-  ["join", pair, chart_name] =
-    words else return connection.send("error expected: join PAIR CHART\n")
+  malformed = "error expected: join PAIR CHART\n"
+  ["join", pair, chart_name, ..] = words else return connection.send(malformed)
+  fields = parse_fields(words[3..]) else return connection.send(malformed)
 
   if not is_name(pair) {
     return connection.send("error a name has only letters, digits, _ and -\n")
@@ -82,7 +85,17 @@ fn serve_machine(edit connection: Connection, caller: Str, token: Str, charts: [
   // The token decides the side, so that one supplier can't speak for the other.
   side = chart.side_named(caller)
     else return connection.send("error {chart.name} has no side named {caller}\n")
-  machine.join(edit connection, pair, chart, side, token)
+
+  opening = Opening(chart, fields) catch e {
+    return connection.send(match e {
+      :no_counter(name) => "error {chart.name} has no counter named {name}\n"
+      :given_twice(name) => "error {name} is given twice\n"
+      :out_of_range(Counter { name, range }) =>
+        "error {name} runs from {range.low} to {range.high}\n"
+    })
+  }
+
+  machine.join(edit connection, pair, opening, side, token)
 }
 
 fn read_command(edit connection: Connection) -> Text {
