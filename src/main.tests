@@ -1862,3 +1862,70 @@ test "of two machines that join at once and disagree, one waits and the other is
       or replies == ["error line-1 is waiting with cases=7\n", "waiting\n"]
   })
 }
+
+test "a limit on a full pallet runs from the start, which every copy of the report shows"
+    with scenarios {
+  with_relay(() => {
+    since = checkpoint()
+    expect join_with("robot", "cases=12") == "waiting\n"
+    wait(3s)
+    started_at = Clock.monotonic()
+    expect join_with("conveyor", "") == "start idle cases=12\n"
+    expect receive("robot") == "start idle cases=12\n"
+    report = report_at(started_at + 5s, "conveyor")
+    expect report == [
+      "stop timeout blame robot",
+      "why T robot owed a move in idle cases=12, within 5s of T",
+      "from idle cases=12",
+    ]
+
+    expect outline(receive("robot")) == report and outline(ask("report 1")) == report
+    expect since.was_logged("from idle cases=12")
+  })
+}
+
+test "the next pair doesn't inherit a start, and the lowest values get no `from` line"
+    with scenarios {
+  values = each("", "cases=0")
+  with_relay(() => {
+    expect start_with("cases=12", "cases=12") == "start idle cases=12\n"
+    expect expect_stop("conveyor", "say 0 offer\n", "illegal blame conveyor")[1..]
+      == ["from idle cases=12", "refused T say 0 offer"]
+    for side in ["conveyor", "robot"] { close(side) }
+
+    expect start_with(values, values) == "start idle cases=0\n"
+    expect expect_stop("robot", "say 0 full\n", "illegal blame robot")[1..]
+      == ["refused T say 0 full"]
+  })
+}
+
+test "a `from` line has every counter as it started, if any was above its lowest" with scenarios {
+  (given, values) = each(("cases=7", "cases=7 tilt=-3"), ("tilt=0", "cases=0 tilt=0"))
+  with_palletizer(tilting, () => {
+    _ = start_with("", given)
+    expect send("conveyor", "say 0 offer\n") == "ok 1\n"
+    expect send("robot", "say 1 picked\n") == "msg 1 0 offer\nok 1\n"
+    close("conveyor")
+    expect outline(receive("robot"))[2] == "from idle {values}"
+  })
+}
+
+test "a `from` line is never omitted, even for a machine that comes back too late" with scenarios {
+  with_palletizer(palletizer_with("resume within 3s"), () => {
+    _ = start_with("", "cases=7")
+    expect send("conveyor", "say 0 status\n".repeat(60)).ends_with("ok 60\n")
+    report = report_at(hang_up("robot") + 3s, "conveyor")
+    expect report[0] == "stop disconnected blame robot" and report[1].starts_with("why ")
+    expect report[2..4] == ["from idle cases=7", "omitted 11"]
+    expect outline(resume_in_vain("robot", "line-1 0")) == report
+  })
+}
+
+test "a machine that resumes is still judged from its pair's start" with scenarios {
+  with_palletizer(palletizer_with("resume within 3s"), () => {
+    _ = start_with("cases=12", "")
+    close("robot")
+    expect resume("robot", "robot", "line-1 0") == "resumed 0\n"
+    expect send("robot", "say 0 full\n") == "ok 1\n"
+  })
+}

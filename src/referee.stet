@@ -27,6 +27,7 @@ pub fn View.forwarded(self) -> Int { @seen + @unseen.size }
 
 pub type Referee {
   pub readonly chart: Frozen<Chart>,
+  pub readonly start: Frozen<Position>,  // It's Frozen because each change to a pair copies this.
   pub readonly position: Position,  // after all the forwarded messages, in the order they arrived
   pub readonly views: PerSide<View>,
   pub readonly moved_at: Duration = 0s,  // the time of the last transition
@@ -51,7 +52,8 @@ pub fn Referee.new(opening: Opening) -> Referee {
 
   position = opening.position()
   view = View { position }
-  Referee { chart: opening.chart, position, views: PerSide { first: view, second: view } }
+  views = PerSide { first: view, second: view }
+  Referee { chart: opening.chart, start: Frozen.of(position), position, views }
 }
 
 pub fn Referee.has_ended(self) -> Bool { @chart.states[@position.state].is_end }

@@ -60,9 +60,14 @@ pub fn Exchange.record(edit self, event: Event) {
 
 // Returns the lines of a report that say why the pair stopped, and what led there.
 pub fn explain(verdict: Verdict, at: Duration, referee: Referee, exchange: Exchange) -> List<Text> {
+  chart = referee.chart.value
   var lines: List<Text> = ["why {seconds(at)} {reason(verdict, referee)}"]
+  if referee.start.value != chart.start() {
+    lines.push("from {chart.describe(referee.start.value)}")
+  }
+
   if exchange.omitted > 0 { lines.push("omitted {exchange.omitted}") }
-  for event in exchange.events { lines.push(event.describe(referee.chart.value)) }
+  for event in exchange.events { lines.push(event.describe(chart)) }
   lines
 }
 
