@@ -523,8 +523,8 @@ const chain: Text =
 data Belt { state: Text = "running", cases: Int = 0, is_fresh: Bool = false }
 
 // Returns none for an illegal history.
-fn run_belt(history: [Text]) -> Belt? {
-  var now = Belt {}
+fn run_belt(start: Int, history: [Text]) -> Belt? {
+  var now = Belt { cases: start }
   for word in history {
     now = match (now.state[..], word[..]) {
       ("running", "put") if now.cases < 2 => Belt { cases: now.cases + 1, is_fresh: true }
@@ -554,6 +554,7 @@ table Role | words: List<Text> {
 // is what the relay should write to it next. It's done once it has let the relay know that it's in
 // an end, or has hung up in one. `messages` has every `msg` that it's ever been due.
 data Controller {
+  start: Int,  // how many cases it began with
   history: List<Text> = [],
   inbox: List<Text> = [],
   seen: Int = 0,
@@ -566,23 +567,45 @@ data Controller {
   resumes: Int = 0,
 }
 
-fn Controller.is_in_end(self) -> Bool { run_belt(@history)?.state == "closed" }
+fn Controller.is_in_end(self) -> Bool { run_belt(@start, @history)?.state == "closed" }
+
+type Cases = Int where 0 <= it <= 2
+
+// Who joins first, and the count of cases that it and its partner give.
+data Joining { waiter: Role = :conveyor, first: Cases? = none, second: Cases? = none }
 
 data ModelPair {
   name: Text,
   chart_name: Text,
-  controllers: [Controller; 2] = [Controller {}, Controller {}],
+  controllers: [Controller; 2],
+  restarts: List<Joining>,  // how the next pairs with this name join
   quiet_for: Duration = 0s,
   ended_at: MonotonicTime? = none,
   stop: Text? = none,
   refused: (Role, Text)? = none,
 }
 
-fn ModelPair.start(name: Str, chart_name: Str = "belt") -> ModelPair {
-  expect join("{name} conveyor", "conveyor", "{name} {chart_name}") == "waiting\n"
-  expect join("{name} robot", "robot", "{name} {chart_name}") == "start running cases=0\n"
-  expect receive("{name} conveyor") == "start running cases=0\n"
-  ModelPair { name, chart_name }
+fn Role.join(self, name: Str, chart_name: Str, cases: Cases?) -> Text {
+  field = if cases is some(count) { " cases={count}" } else { "" }
+  join("{name} {@name}", @name, "{name} {chart_name}{field}")
+}
+
+// Once `joinings` run out, the machines give no values.
+fn ModelPair.start(name: Str, chart_name: Str = "belt", joinings: [Joining] = []) -> ModelPair {
+  Joining { waiter, first, second } = (joinings.first() else Joining {})
+  partner = Role.all[1 - Int(waiter)]
+  expect waiter.join(name, chart_name, first) == "waiting\n"
+  var reply = partner.join(name, chart_name, second)
+  if first is some(ours) and second is some(theirs) and ours != theirs {
+    expect reply == "error {name} is waiting with cases={ours}\n"
+    close("{name} {partner.name}")
+    reply = partner.join(name, chart_name, none)
+  }
+
+  start = first else second else 0
+  expect reply == "start running cases={start}\n" and receive("{name} {waiter.name}") == reply
+  controllers = [Controller { start }, Controller { start }]
+  ModelPair { name, chart_name, controllers, restarts: joinings[min(1, joinings.size)..] }
 }
 
 fn ModelPair.connection(self, role: Role) -> Text {
@@ -631,11 +654,11 @@ fn ModelPair.say(edit self, role: Role, word: Str) -> Text {
   sender.sent += 1
   body = "{sender.seen} {word} {@name} {role.name} {sender.sent}"
 
-  if run_belt(sender.history) is none {
+  if run_belt(sender.start, sender.history) is none {
     @stop = "illegal blame {role.name}"
     @refused = (role, "say {body}")
-  } else if run_belt(sender.history + sender.inbox) is some(ours)
-      and run_belt(receiver.history + receiver.inbox) is some(theirs)
+  } else if run_belt(sender.start, sender.history + sender.inbox) is some(ours)
+      and run_belt(receiver.start, receiver.history + receiver.inbox) is some(theirs)
       and (ours.state, ours.cases) == (theirs.state, theirs.cases) {
     crossing = if sender.inbox.is_empty() { "" } else { " crossed {sender.inbox.size}" }
     sender.due.add("ok {sender.sent}{crossing}\n")
@@ -656,7 +679,8 @@ fn ModelPair.say(edit self, role: Role, word: Str) -> Text {
 fn ModelPair.pass_time(edit self, time: Duration) {
   @quiet_for += time
   if @ended_at is not none { return }
-  now = run_belt(@controllers[0].history + @controllers[0].inbox) else panic("it was all legal")
+  conveyor = @controllers[0]
+  now = run_belt(conveyor.start, conveyor.history + conveyor.inbox) else panic("it was all legal")
 
   // Each deadline's verdict, and how long ago it passed.
   var deadlines = List<(Text, Duration)>()
@@ -714,13 +738,16 @@ fn ModelPair.check(edit self) {
       lines = ending.lines()
       expect lines[0] == "stop {verdict}" and lines.find("end") == lines.size - 1
       expect lines[1].starts_with("pair {@name} chart {@chart_name} ")
+      start = @controllers[0].start
+      expect lines.count(line => line.starts_with("from ")) == Int(start > 0)
+      if start > 0 { expect lines[3] == "from running cases={start}" }
     }
 
     for role in Role.all {
       if not @controllers[Int(role)].has_hung_up { close(@connection(role)) }
     }
 
-    self = ModelPair.start(copy @name, copy @chart_name)
+    self = ModelPair.start(copy @name, copy @chart_name, copy @restarts)
   } else {
     expect endings.all(ending => ending == "")
   }
@@ -737,11 +764,12 @@ type Event =
   | lull
 
 type Step = usual(Event) | drops(Line, Role) | resumes(Line, Role)
+type Joinings = List<Joining> where it.size <= 10
 
 fn play(events: [Event]) { play_on("belt", events.map(event => Step.usual(event))) }
 
-fn play_on(chart_name: Str, steps: [Step]) {
-  var pairs = Line.all.map(line => ModelPair.start(line.name, chart_name))
+fn play_on(chart_name: Str, steps: [Step], joinings: [Joinings; 2] = [[], []]) {
+  var pairs = Line.all.map(line => ModelPair.start(line.name, chart_name, joinings[Int(line)]))
   for step in steps {
     match step {
       :usual(event) => act(edit pairs, event)
@@ -764,7 +792,9 @@ fn act(edit pairs: List<ModelPair>, event: Event) {
       sender = pair.controllers[Int(role)]
       if sender.has_hung_up { return }
       words = role.words.filter(word => {
-        event is :blurts(..) or sender.is_in_end() or run_belt(sender.history + [word]) is not none
+        event is :blurts(..)
+          or sender.is_in_end()
+          or run_belt(sender.start, sender.history + [word]) is not none
       })
 
       text = pair.say(role, words[Int(choice) % words.size])
@@ -813,6 +843,14 @@ type Rounds = List<(Event, Step)> where it.size <= 30
 test "machines that drop and resume get just the lines that the model gives them" (rounds: Rounds)
     with scenarios {
   with_relay(() => play_on("chain", rounds.flat_map(((event, step)) => [Step.usual(event), step])))
+}
+
+test "pairs that start with values get just the lines that the model gives them" (
+  rounds: Rounds,
+  joinings: [Joinings; 2],
+) with scenarios {
+  steps = rounds.flat_map(((event, step)) => [Step.usual(event), step])
+  with_relay(() => play_on("chain", steps, joinings))
 }
 
 type FewSteps = List<Step> where it.size <= 12

@@ -5,6 +5,7 @@ import itertools
 import os
 import signal
 import socket
+import string
 import subprocess
 import time
 from concurrent.futures import ThreadPoolExecutor
@@ -13,6 +14,7 @@ PORT = int(os.environ["PORT"])
 NAMES = ["conveyor", "robot", "engineer"]
 PALLETIZER = os.path.join(os.path.dirname(__file__), "..", "charts", "palletizer.chart")
 LONGEST_STATUS = "say 0 status ".ljust(1024, "x")
+WIDE_COUNTERS = [a + b for a in string.ascii_letters for b in string.ascii_letters]
 
 
 class RelayFull(Exception):
@@ -298,6 +300,36 @@ def write_large_chart(path, states=5000):
                 file.write(f"robot says next if n == {n} -> s{(state + n) % states}\n")
 
 
+def write_wide_chart(path):
+    with open(path, "w") as file:
+        file.write("chart wide\nsides conveyor robot\n")
+        for name in WIDE_COUNTERS:
+            file.write(f"counter {name} from -1000000000 to 1000000000\n")
+        file.write("state idle\nrobot says status\n")
+
+
+def longest_joins():
+    """Each machine fills its line with values, for counters that the other leaves out."""
+    conveyor, robot = Client("conveyor"), Client("robot")
+    for machine, names in [(conveyor, WIDE_COUNTERS[:202]), (robot, WIDE_COUNTERS[202:404])]:
+        line = "join long wide " + " ".join(f"{name}=7" for name in reversed(names))
+        assert len(line) == 1024
+        machine.send(line)
+        if machine is conveyor:
+            machine.expect("waiting")
+    values = [7] * 404 + [-1_000_000_000] * (len(WIDE_COUNTERS) - 404)
+    position = "idle " + " ".join(f"{name}={value}" for name, value in zip(WIDE_COUNTERS, values))
+    conveyor.expect(f"start {position}")
+    robot.expect(f"start {position}")
+    robot.close()
+    assert conveyor.listing()[3:] == [f"from {position}"]
+
+    for digit, reply in [("9", "error cases runs from 0 to 12"), ("0", "waiting")]:
+        with contextlib.closing(Client("robot")) as robot:
+            robot.send("join long palletizer cases=".ljust(1024, digit))
+            robot.expect(reply)
+
+
 def write_resumable_chart(path):
     with open(PALLETIZER) as supplied, open(path, "w") as file:
         text = supplied.read().replace("chart palletizer", "chart resumable")
@@ -387,8 +419,9 @@ def offer(conveyor, robot):
 
 def main():
     write_large_chart("ring.chart")
-    with running_relay("ring.chart", STET_MEMORY="456M") as relay:
-        for check in [many_pairs_at_once, largest_backlog, timeout]:
+    write_wide_chart("wide.chart")
+    with running_relay("ring.chart", "wide.chart", STET_MEMORY="456M") as relay:
+        for check in [many_pairs_at_once, largest_backlog, longest_joins, timeout]:
             began = time.monotonic()
             check()
             print(f"{check.__name__}: {time.monotonic() - began:.2f} s")
