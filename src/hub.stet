@@ -3,7 +3,7 @@
 import shared_state { Queue, SharedState, Table, Tx, Visitor }
 import tasks
 import ./chart { Chart, PerSide, Side }
-import ./opening { Disagreement, Opening }
+import ./opening { Disagreement, Opening, is_start_for }
 import ./outbox { Outbox }
 import ./pair { Pair }
 import ./protocol
@@ -95,6 +95,14 @@ pub type Hub {
       }
     }
   }
+  // Nothing changes the values that a machine is waiting with.
+  claim every pub method {
+    every name: Text {
+      if @waiters.get(name) is some(now) and (old @waiters).get(name) is some(was) {
+        identical(now, was)
+      }
+    }
+  }
   // Only `hear` moves a pair on or forwards anything. Any other event can at most stop it, or note
   // that a side has come or gone.
   claim every pub method except [hear] {
@@ -129,14 +137,30 @@ pub fn Hub.join(edit self, edit tx: Tx, name: Str, opening: Opening, side: Side)
     result.pair == name and result.side == side and @is_seated(result)
   }
 
-  // It's refused only if its side is taken, or the other side asked for another chart.
+  // It's refused only if its side is taken, or the other side asked for another chart or value.
   claim succeeds == match (old @waiters).get(name) {
-    some(other) => other.seat.side != side and other.opening.chart.name == opening.chart.name
+    some(other) => other.seat.side != side
+      and other.opening.chart.name == opening.chart.name
+      and other.opening.agrees_with(opening)
     none => not (old @pairings).has(name)
   }
 
   claim if succeeds and (old @waiters).get(name) is some(other) {
     @is_paired(other.seat) and @is_paired(result)
+  }
+
+  // Both are judged from one position, which has every value that either gave.
+  claim if succeeds and (old @waiters).get(name) is some(other) {
+    @pairings.get(name) is some(now)
+      and is_start_for(now.pair.referee.position, other.opening, opening)
+      and every either: Side {
+        now.pair.referee.views.of(either).position == now.pair.referee.position
+      }
+  }
+
+  // A machine that waits has only its own values.
+  claim if succeeds and not (old @waiters).has(name) {
+    @waiters.get(name) is some(now) and identical(now.opening, opening)
   }
 
   if @pairings.has(name) { fail JoinError.taken }

@@ -41,10 +41,12 @@ pub type Referee {
   claim are_in_range(@chart.counters, @views.first.position.values)
   claim are_in_range(@chart.counters, @views.second.position.values)
   claim every method { identical(@chart, old @chart) }
+  claim every method { @start == old @start }
 
 pub fn Referee.new(opening: Opening) -> Referee {
   // Both sides begin at the opening's position, with nothing sent, and the clock runs from then.
   claim identical(result.chart, opening.chart) and result.position == opening.position()
+  claim result.start.value == result.position
   claim result.moved_at == 0s
   claim every side: Side {
     result.views.of(side) == View { position: result.position, seen: 0 }

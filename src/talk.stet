@@ -28,6 +28,11 @@ pub fn handle_connection(
       and opening.chart.sides.of(side) == name
   }
 
+  // It joins with the values that were checked.
+  claim before machine.join(_, _, opening, _, _) {
+    last Opening.new returned checked and identical(checked, opening)
+  }
+
   claim before machine.resume(_, _, _, resumer, _) {
     last auth_throttle.verify_token_text returned :valid(name) and resumer == name
   }
