@@ -41,7 +41,7 @@ The robot's `0` says that it hadn't seen the offer when it reported the fault. T
 
     chart stacker
     sides conveyor robot
-    counter cases from 0 to 12     # It starts at its lowest value.
+    counter cases from 0 to 12     # It starts at its lowest value, unless a `join` gives one.
 
     state idle                     # The conversation starts in the first state.
       conveyor says offer if cases < 12 -> offered
@@ -69,7 +69,7 @@ Each line that you send is UTF-8, has up to 1,024 bytes, and ends with LF or CR 
 | Send | Meaning |
 |-|-|
 | `hello TOKEN` | Signs in. |
-| `join PAIR CHART` | Takes your side of the pair with that name. Wait for `start` before you speak. |
+| `join PAIR CHART [NAME=VALUE …]` | Takes your side of the pair with that name, with any [starting values](#restarting-with-a-part-filled-pallet). Wait for `start` before you speak. |
 | `resume PAIR READ` | Takes your side back, in place of `join`. See [Reconnecting](#reconnecting). |
 | `say SEEN WORD [DATA]` | Sends a message, having read SEEN messages from the other side. You get `ok NUMBER [crossed COUNT]`, and the other side gets `msg NUMBER SEEN WORD [DATA]`. Each side's are numbered from 1. |
 | `seen SEEN` | Confirms messages without saying anything. It has no reply. |
@@ -89,6 +89,31 @@ A refused request gets `error …`. A stop begins with `stop KIND [blame SIDE]`,
 | `backlog` | A side had 10,000 messages unconfirmed, or 20,000 lines unread. | nobody |
 | `interrupted` | The relay shut down, was short of memory, or was paused at a deadline. | nobody |
 | `finished` | The conversation reached an end, and the wait there is over. | nobody |
+
+### Restarting with a part-filled pallet
+
+A new pair knows nothing of the one that stopped. If seven cases are on the pallet, either machine says so as it joins, or both do:
+
+    conveyor                         robot
+    > join line-1 palletizer
+    waiting                          > join line-1 palletizer cases=7
+    start idle cases=7               start idle cases=7
+
+The robot's `full` is then legal after five more cases.
+
+- Give any of the chart's counters, in any order. A value is decimal digits, perhaps after `-`. A counter that you leave out has your partner's value, or else its lowest, so read the `start` line.
+- The pair still starts in the first state, and a time limit that applies there runs from `start`. With `cases=12`, the robot owes a move within 5s.
+- If a waiting machine leaves, its values are forgotten.
+- If any counter started above its lowest value, the report always has a line such as `from idle cases=7`, with every counter, straight after `why`.
+- `resume` doesn't repeat `start`. A machine that may lose its connection before it reads that line can be sure of its values by giving them all.
+
+A field that isn't NAME=VALUE gets `error expected: join PAIR CHART`. Once the pair's name, the chart and the side are found valid, the fields are checked from the left, and the first bad one gets the first of these that fits:
+
+1. `error palletizer has no counter named layers`
+2. `error cases is given twice`
+3. `error cases runs from 0 to 12`
+
+Then the place has to be free, and **the two machines have to agree on any counter that both give.** If they don't, the second gets an error with the first one's value, such as `error line-1 is waiting with cases=7`, and the first goes on waiting. If that one was wrong, it has to hang up and join again. Each of these errors closes that connection and changes nothing else.
 
 ### At an end
 
@@ -151,6 +176,13 @@ The relay can't tell when a line arrived if it was suspended or frozen at the ti
 
 These start from the conditions, changes and limits that were read. That they're what the chart's text says is only tested.
 
+**Starting values**
+- No counter starts outside its range.
+- A join's fields are refused exactly when one names no counter, repeats a name or is out of range. Otherwise the machine has just those values, and they don't change while it waits.
+- The relay and both sides' views begin at one position. It's in the first state, and has every value that either machine gave, and the lowest for each other counter.
+
+These start from the fields that were read. Reading them, which error a bad one gets, and the `start` and `from` lines are only tested.
+
 **Judging**
 - The referee calls a message illegal exactly when the chart forbids it after what its sender had sent and seen. It never blames the receiver for a message, and blames nobody for a collision.
 - The referee accepts every legal message that crossed nothing or crossed harmlessly, unless the receiver has 10,000 unconfirmed. It accepts no others.
@@ -168,7 +200,7 @@ That the timer fires at that deadline is only tested. So is that the relay beats
 
 **Forwarding.** Each machine has an outbox, which holds the lines that are waiting for its socket.
 - A machine joins as the side that its token names, and a line from its connection is judged only as that side's. Only the engineer's token can list pairs and reports, or ask for a report by its number.
-- A machine is refused its place in a pair exactly when its side is taken, or its partner is waiting with another chart. If its partner is waiting with the same one, they're paired.
+- A machine is refused its place in a pair exactly when its side is taken, or its partner is waiting with another chart, or with another value for a counter that both give. Otherwise, if its partner is waiting, they're paired.
 - A message is forwarded exactly when it's one that the referee accepts, its pair isn't overdue, its sender isn't done or made so by its SEEN, and its sender's outbox isn't full. It's put once in the outbox of that pair's other side, with its sender's next number, so the order is kept.
 - A paired machine's outbox gets nothing but those messages, its own receipts, a report and the lines under Resuming below. A line from one pair changes no other pair, and adds nothing to its outboxes.
 - A line that the referee refuses stops the pair, and so does one that leaves both sides done. A line stops it only for those, a deadline that has passed or a full outbox.
@@ -189,13 +221,13 @@ The number in `resumed`, the report that a machine gets after a stop and whether
 
 ## What's checked at run time
 
-Indexes, sums and the lookups of a pair or an outbox are checked as they run, where the compiler couldn't rule out a mistake. Nothing proves that those checks never fail. If one did, its change would be dropped and its connection would end.
+Indexes, sums and the lookups of a pair or an outbox are checked as they run, where the compiler couldn't rule out a mistake. So is that two machines which name the same chart have the same counters. Nothing proves that those checks never fail. If one did, its change would be dropped and its connection would end.
 
 ## What's tested
 
 - Every run of up to eight steps on a small chart is compared with a separate model of two machines.
-- Generated runs of two pairs, with crossings, violations, timeouts and waits at an end, go through the whole relay on a simulated network. Each `msg`, `ok` and verdict that a machine gets is compared with a second model. So are runs in which machines drop, resume and take over. In another test, four machines talk at once.
+- Generated runs of two pairs, with crossings, violations, timeouts and waits at an end, go through the whole relay on a simulated network. Each `msg`, `ok` and verdict that a machine gets is compared with a second model. So are runs in which machines drop, resume and take over, and runs in which they give starting values. In another test, four machines talk at once.
 - Two machines follow the steps for reconnecting at the same time, with lines lost, cut short or late on the old connection, and each has to read just what the other said.
 - Generated pauses fall before, across and after a deadline, with each kind of input waiting.
-- test/run.py puts 1,001 pairs through the built relay, up to 200 at a time, and tries the largest backlog and a chart of 5,000 states. It resumes behind the largest backlog, takes that side over 100 times at once, and drops every connection of 200 pairs.
+- test/run.py puts 1,001 pairs through the built relay, up to 200 at a time, and tries the largest backlog, the longest joins and a chart of 5,000 states. It resumes behind the largest backlog, takes that side over 100 times at once, and drops every connection of 200 pairs.
 - It also suspends the relay across 100 deadlines, hangs up with lines in flight, fills the relay's connections, and fills its memory, with machines that don't read, with machines that are away and with pairs that all stop at once.
