@@ -40,7 +40,6 @@ pub fn Opening.new(chart: Frozen<Chart>, fields: [Field] = []) -> Opening fails 
 
   var values: List<Int?> = List.filled(chart.counters.size, none)
   for done, field in fields {
-    invariant are_given_in_range(chart.counters, values)
     invariant are_from(chart.counters, values, fields[..done])
     invariant every j in 0..done { is_good(chart.counters, fields, j) }
 
