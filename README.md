@@ -168,9 +168,19 @@ The relay can't tell when a line arrived if it was suspended or frozen at the ti
 
 ## What's proved
 
+The proofs cover what the relay decides, up to the lines that it puts in a machine's *outbox*, where they wait to be sent. Every rule below relies on these, which are only tested:
+
+- **What comes in:** checking a token, reading a line, passing on the pair, chart and values that it names, and recognizing a lost connection.
+- **What a line says:** the text of `start`, `msg`, `ok`, `resumed` and reports. That includes the `from` line, the exchange that's shown and the side that's named for blame.
+- **Delivery:** that an outbox's lines reach the right machine, in order.
+- **Shutting down:** that it stops every pair and blames nobody.
+- **Memory:** that the amounts given above, and the relay's own reserve, are enough.
+
+[REVIEWS.md](REVIEWS.md) has a case where each of the last three fails.
+
 **Charts**
-- No state holds two moves, or two time limits, that could apply at once. A move or a limit is called ambiguous only if it does overlap another. One that is refuses its whole chart, and the relay doesn't listen if any chart was refused.
-- A message is legal in a position exactly when a move there has its side and word, and that move's condition holds. It then leads to the move's target, with just the move's changes.
+- No message ever fits two moves, and no two time limits apply at once. A chart is refused as ambiguous only if that could happen. The relay doesn't listen if any chart was refused.
+- A message is legal exactly when a move in the current state has its side and word, and that move's condition holds. It then leads to the move's target, with just the move's changes.
 - No transition leads out of an end.
 - No counter ever leaves its range, for the relay or in either side's view.
 
@@ -179,45 +189,45 @@ These start from the conditions, changes and limits that were read. That they're
 **Starting values**
 - No counter starts outside its range.
 - A join's fields are refused exactly when one names no counter, repeats a name or is out of range. Otherwise the machine has just those values, and they don't change while it waits.
-- The relay and both sides' views begin at one position. It's in the first state, and has every value that either machine gave, and the lowest for each other counter.
+- Both machines are judged from the same start: the first state, with every value that either gave, and the lowest for each other counter.
 
-These start from the fields that were read. Reading them, which error a bad one gets, and the `start` and `from` lines are only tested.
+Which error a bad field gets is only tested.
 
 **Judging**
-- The referee calls a message illegal exactly when the chart forbids it after what its sender had sent and seen. It never blames the receiver for a message, and blames nobody for a collision.
-- The referee accepts every legal message that crossed nothing or crossed harmlessly, unless the receiver has 10,000 unconfirmed. It accepts no others.
+- A message whose SEEN is possible is called illegal exactly when the chart forbids it after what its sender had sent and seen. Its receiver is never blamed for it, and nobody is blamed for a collision.
+- A message that's judged is accepted exactly when it's legal, any crossing is harmless, and its receiver has fewer than 10,000 unconfirmed.
 - Each accepted message is legal at the point where its receiver reads it. Once both sides have read everything, they agree on the state and the counters.
 
 **Time**
-- The referee restarts the clock exactly when it accepts a message that's a transition where its receiver reads it.
-- Before an end, it finds a pair overdue exactly when a limit that applies has run out. It blames the side that owed if that side had a transition to make, and never the other.
-- At an end, it finds the pair finished exactly when a second has passed since the transition that led there.
-- The relay notices a pause as a gap of half a second or more between its own beats. Nobody is blamed for a time limit that ran out before such a gap was over. Otherwise the earliest deadline's verdict stands.
-- A pair's deadline is the earliest of the referee's and those of its absences, and the referee's wins a tie. A side is blamed for an absence only once it's been away for the chart's whole time, and never at an end. The rule for pauses covers those deadlines too.
-- A pair's deadline is the first moment at which it's overdue. No line is judged until the pair has been found not to be overdue.
+- The clock restarts exactly when an accepted message is a transition where its receiver reads it.
+- A pair is *overdue* exactly when its earliest deadline has come. Before an end, the deadlines are the time limit that applies and each absent side's time to resume, and the limit wins a tie. At an end, the only one is a second after the transition that led there, and it finishes the pair.
+- A time limit is blamed on the side that owed, if that side had a transition to make, and never on the other.
+- A side is blamed for an absence only once it's been away for the chart's whole time, and never at an end.
+- Pauses are the one exception. The relay keeps looking at its clock, and takes a gap of half a second or more for a pause. Nobody is blamed for a deadline that came before such a gap was over.
+- No line is judged until its pair has been found not to be overdue.
 
-That the timer fires at that deadline is only tested. So is that the relay beats whenever it's running, and that each pair is judged by those beats.
+That a silent pair is stopped as soon as it's overdue is only tested. So is that the relay looks at its clock often enough, and uses the latest look for each pair.
 
-**Forwarding.** Each machine has an outbox, which holds the lines that are waiting for its socket.
+**Forwarding**
 - A machine joins as the side that its token names, and a line from its connection is judged only as that side's. Only the engineer's token can list pairs and reports, or ask for a report by its number.
 - A machine is refused its place in a pair exactly when its side is taken, or its partner is waiting with another chart, or with another value for a counter that both give. Otherwise, if its partner is waiting, they're paired.
-- A message is forwarded exactly when it's one that the referee accepts, its pair isn't overdue, its sender isn't done or made so by its SEEN, and its sender's outbox isn't full. It's put once in the outbox of that pair's other side, with its sender's next number, so the order is kept.
+- A message is forwarded exactly when the rules under Judging accept it, its pair isn't overdue, its sender isn't done or made so by its SEEN, and its sender's outbox isn't full. It's put once in the outbox of that pair's other side, with its sender's next number, so the order is kept.
 - A paired machine's outbox gets nothing but those messages, its own receipts, a report and the lines under Resuming below. A line from one pair changes no other pair, and adds nothing to its outboxes.
-- A line that the referee refuses stops the pair, and so does one that leaves both sides done. A line stops it only for those, a deadline that has passed or a full outbox.
+- A refused line stops the pair, and so does one that leaves both sides done. Any other line stops it only if it's overdue or the sender's outbox is full.
 - A line from a side that's done, or a `say` whose SEEN makes it done, is neither forwarded nor refused. A connection that's lost at an end makes its side done, and isn't blamed.
-- No machine joins, and no line is judged, unless the relay has just found that it has memory to spare. The rules above are about the lines that pass that check. That the reserve is big enough is only tested.
-- At a stop, both outboxes get the same report, which is written without the refused line. Only the sender's then gets that line, and both get `end`. Nothing is ever added to either again.
+- No machine joins, and no line is judged, unless the relay has just found that it has memory to spare. The rules above are about the joins and lines that pass that check.
+- At a stop, both outboxes get the same report, which is written without the refused line. Only the sender's can then get that line, and both get `end`. Nothing is ever added to either again.
 - A pair's record holds at most 50 transitions and 50 remarks. Each forwarded message is added to it, and only the oldest of a kind is dropped, and counted.
 
-These stop at the outbox. That its lines come out in order and reach the right socket is only tested. So are keeping a machine's place through the wait at an end, checking a token, reading a line, the wording of `msg`, `ok` and the reports, which verdicts name someone to blame, and hiding tokens in a refused line.
+That a machine keeps its place through the wait at an end is only tested. So is that a sender is shown its refused line, with its token hidden.
 
 **Resuming**
-- Before an end, a lost connection makes its side away exactly when the chart allows that. Leaving and returning change nothing that the referee judges by, including its clock and what each side has confirmed.
+- Before an end, a lost connection makes its side away exactly when the chart allows that. Leaving and returning change nothing that a message is judged by, including the chart's clock and what each side has confirmed.
 - On such a chart, the line that a message's receiver is sent is also kept for it, unchanged, at least until it has confirmed that message.
-- A machine is seated again exactly when its pair is running and not overdue, the chart lets its token's side resume, READ is possible and the relay has just found that it has memory. Its new outbox then holds `resumed` and the kept lines after number READ, once each and in order.
+- A machine gets its side back exactly when its pair is running and not overdue, the chart lets its token's side resume, READ is possible and the relay has just found that it has memory. Its new outbox then holds `resumed` and the kept lines after number READ, once each and in order.
 - It takes only that side's place. The old connection never gets its place back, no more of its lines are judged, and its outbox gets nothing more but `error replaced`.
 
-The number in `resumed`, the report that a machine gets after a stop and whether it has the refused line, closing the old connection, letting go of confirmed messages, and the timer of a side that's away are only tested. So is that the steps for reconnecting, taken together, deliver each message exactly once.
+That the steps for reconnecting, taken together, deliver each message exactly once is only tested. So are closing the old connection, letting go of confirmed messages, and which report a `resume` gets after a stop, with or without the refused line.
 
 ## What's checked at run time
 
