@@ -34,3 +34,39 @@ README.md or NOTES.md allows each of these, but they could hurt a user. I saw ea
 5. **The log cuts a `from` line at 1,000 bytes.** On the chart in bug 3, `valve_99_faults=3` was the only value given, and the log's `from` line ended before it.
 6. **A control character in data is blamed as `garbled`.** That includes byte 0x1D, which separates the fields of a GS1 barcode.
 7. **The supplied chart lets the conveyor offer after it has seen a fault.** After the robot's `say 0 fault`, `say 1 offer` is forwarded. A chart can't allow a move only when it crosses.
+
+## 2027-01-08, second review, at 7c4b0e3
+
+The code is unchanged, so I looked where the first review didn't, on the built relay with real sockets. These went well:
+- 400 random charts with conditions and changes, and 55,000 messages with crossings and resumes, compared with a model of my own.
+- Charts with a BOM, CR LF, keywords for names, 10,000 moves in one state, or limits of up to 9,999 years.
+- A million messages through one pair, 20,000 resumes and 40,000 refused or abandoned joins, all in 6 MB. Also a shutdown with 2,000 full pairs.
+- 900 strangers during a resume, an engineer's flood of questions, a log that nobody reads, steady slow readers over two minutes, and a hang-up behind 5,000 lines.
+
+I found two bugs. Both come from catching up after an outage, and neither forwards a wrong message.
+
+### Bugs, worst first
+
+**1. Resent messages are judged so slowly that a machine which answered at once is blamed for a timeout.**
+- Input: the supplied chart with `resume within 10m`, and 20 pairs. Every conveyor hangs up, and each robot sends `say 0 status` 2,000 times, which is 200s of heartbeats at ten a second. Each conveyor resumes with READ 0 and reads what it missed. Then they all resend their own 2,000 `say 0 status`, with the original SEEN, as README.md's step 4 requires. One robot says `say 0 fault`, and its conveyor answers `say 2001 stopped` 2 ms later.
+- Right answer: `ok 2001`. The conveyor used 2 ms of its 2s, had only 26 KB ahead of its answer, and was at a fifth of the limit on unconfirmed messages. It does get that if the robots were silent during the outage. NOTES.md measures a limit as the relay reads each line, but here nearly all of the 2s was the relay's own work.
+- What it did: `stop timeout blame conveyor`, with about 1,400 of that conveyor's lines judged. Nothing in the report says that the relay was behind.
+- I saw the same with one pair and 9,000 messages each way, 3 pairs and 6,000, and 200 pairs and 600. The sizes will vary with the computer. With no fault, 20 pairs with 9,000 each way took 64s to catch up, where 250,000 messages that crossed nothing and were promptly confirmed took 4s.
+
+**2. A `resume` that a machine has given up on can throw out the one that it sent later.**
+- Input: the supplied chart with `resume within 3s`. The robot hangs up, and the relay is then suspended for 0.75s. In that time the robot dials in three times, 0.3s apart, and sends `hello` and `resume line-1 0` together. It closes each of the first two connections before it opens the next, as step 1 says, and keeps the third.
+- Right answer: the robot keeps its side. Its newest connection is its only open one, and it came back with 2s to spare. README.md says that a pause that's over before the deadline changes nothing.
+- What it did: the third connection got `resumed 0`, then `error replaced`, and was closed. My robot took that as final, and 3s later the pair got `stop disconnected blame robot`.
+- It's a race. I saw it in 1 of 20 runs as above, and in 11 of 20 with three abandoned tries 50 ms apart. I never saw it with just one.
+
+### For the owner to decide
+
+README.md, NOTES.md or the supplied chart allows all but the last of these. I saw each one, and none is in the first review.
+
+1. **One supplier can get the other blamed by taking every connection.** With a limit of 1,024 open files, the conveyor's token held 703 waiting joins. The robot was away, got `error the relay is full` five times, and was blamed as `disconnected`. The report doesn't say that it was turned away. A `resume` that's short of memory blames nobody.
+2. **A pause can still get a prompt machine blamed.** The relay was suspended for 1.5s, until 30 ms before the deadlines of 200 pairs. Each conveyor sent ten `status` and its `stopped` as the pause began, and 159 were blamed for a timeout. So was a lone conveyor that answered 0.3s early, during a pause of 0.4s.
+3. **A token can reach the other supplier.** A robot that restarts after `say 0 status temp`, with no line end, signs in again on the same connection. The conveyor gets `msg 1 0 status temphello TOKEN`, and the log has it too. Tokens aren't tied to a pair, so on a chart with `resume`, that one can take over any line's robot.
+4. **One side's counted messages can hide the other's stall.** I added a counter, and `conveyor says arrived -> offered with queued += 1` in `offered`. With an `arrived` every 5s, a robot that owed within 10s had been silent for 30s, and the pair was still running.
+5. **One failing pair can push out every other pair's report.** A pair that joined and stopped in a loop made 1,000 reports in 0.2s. Another line's robot, blamed while it was away, then got `error nothing to resume` in place of its report.
+6. **The supplied chart blames a robot for reporting a fault during a pallet swap.** After `full`, its `fault` gets `stop illegal blame robot`, and the conveyor isn't shown it.
+7. **A line that's too long isn't quoted to anyone,** though README.md says that a sender is shown its refused line. At 1,025 bytes, neither the sender's `garbled` report nor the engineer's has a `refused` line, and `why` is the same as for any other garbled line.
