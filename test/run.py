@@ -42,6 +42,10 @@ class Client:
         line = self.read()
         assert line == expected, f"expected {expected!r}, got {line!r}"
 
+    def skip_to(self, *starts):
+        """Returns the next line that begins in one of these ways."""
+        return next(line for line in iter(self.read, None) if line.startswith(starts))
+
     def listing(self):
         return list(iter(self.read, "end"))
 
@@ -216,6 +220,46 @@ def blink(relay):
         assert log.read().count("stop interrupted") == len(names)
 
 
+def statuses(count):
+    return "\n".join(["say 0 status"] * count)
+
+
+def answer_after_an_outage(pairs, missed, resent):
+    """Each conveyor resends heartbeats that cross its robot's. Returns the reply to one's answer."""
+    names = [f"line-{number}" for number in range(pairs)]
+    robots = []
+    for name in names:
+        conveyor, robot = pair_up(name, "resumable")
+        conveyor.close()
+        robots.append(robot)
+    if missed:
+        for robot in robots:
+            robot.send(statuses(missed))
+        for robot in robots:
+            robot.skip_to(f"ok {missed}")
+    conveyors = [resume("conveyor", name, 0) for name in names]
+    for conveyor in conveyors:
+        conveyor.skip_to(f"msg {missed} 0 status" if missed else "resumed 0")
+    for conveyor in conveyors:
+        conveyor.send(statuses(resent))
+    robots[-1].send("say 0 fault")
+    conveyors[-1].skip_to(f"msg {missed + 1} 0 fault")
+    conveyors[-1].send(f"say {missed + 1} stopped")
+    return conveyors[-1].skip_to(f"ok {resent + 1}", "stop ")
+
+
+def prompt_answers_after_outages():
+    for pairs, missed, resent, replies in [
+        (20, 2000, 2000, ["ok 2001"]),
+        (1, 9000, 9000, ["ok 9001"]),
+        (200, 600, 600, ["ok 601", "stop interrupted"]),
+        (200, 0, 600, ["ok 601", "stop interrupted"]),
+    ]:
+        with running_relay("resumable.chart", STET_MEMORY="1G"):
+            reply = answer_after_an_outage(pairs, missed, resent)
+            assert reply in replies, (pairs, missed, reply)
+
+
 def timeout():
     began = time.monotonic()
     conveyor, robot = pair_up("slow", "ring")
@@ -333,7 +377,7 @@ def longest_joins():
 def write_resumable_chart(path):
     with open(PALLETIZER) as supplied, open(path, "w") as file:
         text = supplied.read().replace("chart palletizer", "chart resumable")
-        file.write(text.replace("\ncounter ", "\nresume within 60s\ncounter "))
+        file.write(text.replace("\ncounter ", "\nresume within 10m\ncounter "))
 
 
 @contextlib.contextmanager
@@ -435,6 +479,7 @@ def main():
         assert relay.wait(10) == 0
 
     write_resumable_chart("resumable.chart")
+    prompt_answers_after_outages()
     with running_relay("resumable.chart", STET_MEMORY="256M"):
         largest_backlog_while_away()
         takeovers_of_dead_connections()
@@ -450,4 +495,5 @@ def main():
         all_stop_with_full_memory(relay)
 
 
-main()
+if __name__ == "__main__":
+    main()
