@@ -372,7 +372,7 @@ pub spec fn Pair.is_greeting(self, side: Side, count: Int, lines: [Text]) -> Boo
 // Returns how many of this side's messages have been forwarded.
 pub spec fn Pair.sent_by(self, side: Side) -> Int {
   view = @referee.views.of(side.other())
-  view.seen + view.unseen.size
+  view.seen + view.unseen.size()
 }
 
 // Returns a text such as "offered cases=3 owed by robot away robot".

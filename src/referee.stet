@@ -8,6 +8,7 @@
 // Times are counted from the start of the conversation.
 import ./chart { Chart, PerSide, Position, Side, are_in_range }
 import ./opening { Opening }
+import ./unseen { Unseen, after, after_splits }
 import ./verdict { Verdict }
 
 // The most messages that a side may have been sent and not yet confirmed.
@@ -18,12 +19,12 @@ const wait_at_end = 1s
 
 pub data View {
   position: Position,
-  seen: Int = 0,            // how many of the other side's messages this side has confirmed
-  unseen: List<Text> = [],  // the words of those that have been forwarded since
+  seen: Int = 0,              // how many of the other side's messages this side has confirmed
+  unseen: Unseen = Unseen(),  // the words of those that have been forwarded since
 }
 
 // Returns how many messages have been forwarded to this side.
-pub fn View.forwarded(self) -> Int { @seen + @unseen.size }
+pub fn View.forwarded(self) -> Int { @seen + @unseen.size() }
 
 pub type Referee {
   pub readonly chart: Frozen<Chart>,
@@ -34,8 +35,10 @@ pub type Referee {
 }
   // Each side will find every message that's on its way to it legal, and will then stand where the
   // relay and the other side do.
-  claim after(@chart.value, @views.first.position, :second, @views.first.unseen) == @position
-  claim after(@chart.value, @views.second.position, :first, @views.second.unseen) == @position
+  claim after(@chart.value, @views.first.position, :second, @views.first.unseen.words())
+    == @position
+  claim after(@chart.value, @views.second.position, :first, @views.second.unseen.words())
+    == @position
   // Every counter is always in its range, for the relay and for each side.
   claim are_in_range(@chart.counters, @position.values)
   claim are_in_range(@chart.counters, @views.first.position.values)
@@ -67,8 +70,7 @@ pub fn Referee.has_ended_for(self, side: Side, seen: Int) -> Bool {
   view = @views.of(side)
   @has_ended()
     and view.seen <= seen <= view.forwarded()
-    and replay(@chart.value, view.position, side.other(), view.unseen[..seen - view.seen])
-      is some(at)
+    and view.unseen.replay(@chart.value, view.position, side.other(), seen - view.seen) is some(at)
     and @chart.states[at.state].is_end
 }
 
@@ -130,7 +132,7 @@ pub fn Referee.confirm(edit self, side: Side, seen: Int) fails Verdict {
   claim if succeeds {
     @views.of(side).position == (old self).view_after(side, seen)
       and @views.of(side).seen == seen
-      and @views.of(side).unseen == before.unseen[seen - before.seen..]
+      and @views.of(side).unseen.words() == before.unseen.words()[seen - before.seen..]
   }
 
   claim @views.of(side.other()) == (old @views).of(side.other())
@@ -142,10 +144,10 @@ pub fn Referee.confirm(edit self, side: Side, seen: Int) fails Verdict {
   }
 
   count = seen - view.seen
-  proof after_splits(@chart.value, view.position, side.other(), view.unseen, count)
-  view.position = replay(@chart.value, view.position, side.other(), view.unseen[..count])
+  proof after_splits(@chart.value, view.position, side.other(), view.unseen.words(), count)
+  view.position = view.unseen.replay(@chart.value, view.position, side.other(), count)
     else panic("a forwarded message is legal for its receiver")
-  view.unseen.remove_range(0, count)
+  view.unseen.remove_first(count)
   view.seen = seen
 }
 
@@ -185,13 +187,14 @@ pub fn Referee.accept(edit self, side: Side, seen: Int, word: Str, now: Duration
   claim @views.of(side.other()).position == (old @views).of(side.other()).position
   claim @views.of(side.other()).seen == (old @views).of(side.other()).seen
   claim if succeeds {
-    @views.of(side.other()).unseen == (old @views).of(side.other()).unseen + [word]
+    @views.of(side.other()).unseen.words() == (old @views).of(side.other()).unseen.words() + [word]
   }
 
   // The sender has still to read the messages that this one crossed.
   spec before = (old @views).of(side)
   claim if succeeds {
-    @views.of(side).seen == seen and @views.of(side).unseen == before.unseen[seen - before.seen..]
+    @views.of(side).seen == seen
+      and @views.of(side).unseen.words() == before.unseen.words()[seen - before.seen..]
   }
 
   // Nobody is charged for time that passed before the conversation reached its position.
@@ -206,11 +209,17 @@ pub fn Referee.accept(edit self, side: Side, seen: Int, word: Str, now: Duration
   view = @views.of(side)
   sent = @chart.step(view.position, side, word) else fail Verdict.illegal(side, view.position)
 
-  for_sender = replay(@chart.value, sent, side.other(), view.unseen)
+  // After a message that changed nothing, those that it crossed lead where they did before.
+  for_sender: Position? = if sent == view.position {
+    @position
+  } else {
+    view.unseen.replay(@chart.value, sent, side.other(), view.unseen.size())
+  }
+
   for_receiver = @chart.step(@position, side, word)
   agreed = (if for_sender == for_receiver { for_receiver } else { none })
     else fail Verdict.collision(side, view.position)
-  if @views.of(side.other()).unseen.size >= max_unseen { fail Verdict.backlog(side.other()) }
+  if @views.of(side.other()).unseen.size() >= max_unseen { fail Verdict.backlog(side.other()) }
 
   // A remark leaves the clock running, or a stalled machine's heartbeats would hide the stall.
   if @chart.is_transition(@position, side, word) { @moved_at = now }
@@ -218,40 +227,18 @@ pub fn Referee.accept(edit self, side: Side, seen: Int, word: Str, now: Duration
   @position = agreed
   @views.of(side).position = sent
   @views.of(side.other()).unseen.push(word)
-  @views.of(side).unseen.size
-}
-
-// Returns the position after `side` says each of `words`, or none if one of them is illegal.
-fn replay(chart: Chart, from: Position, side: Side, words: [Text]) -> Position? {
-  claim result == after(chart, from, side, words)
-  claim if result is some(to) and are_in_range(chart.counters, from.values) {
-    are_in_range(chart.counters, to.values)
-  }
-
-  var position = from
-  for index, word in words {
-    invariant after(chart, from, side, words[..index]) == position
-
-    position = try chart.step(position, side, word)
-  }
-
-  position
-}
-
-spec fn after(chart: Chart, from: Position, side: Side, words: [Text]) -> Position? {
-  last = words.last() else return from
-  chart.step(try after(chart, from, side, words[..words.size - 1]), side, last)
+  @views.of(side).unseen.size()
 }
 
 pub spec fn Referee.could_have_seen(self, side: Side, seen: Int) -> Bool {
-  0 <= seen - @views.of(side).seen <= @views.of(side).unseen.size
+  0 <= seen - @views.of(side).seen <= @views.of(side).unseen.size()
 }
 
 // Where `side` stands once it has read `seen` messages. The later ones play no part in this.
 spec fn Referee.view_after(self, side: Side, seen: Int) -> Position? {
   if not @could_have_seen(side, seen) { return none }
   view = @views.of(side)
-  after(@chart.value, view.position, side.other(), view.unseen[..seen - view.seen])
+  after(@chart.value, view.position, side.other(), view.unseen.words()[..seen - view.seen])
 }
 
 pub spec fn Referee.is_an_end(self, at: Position) -> Bool {
@@ -267,7 +254,7 @@ spec fn Referee.having_said(self, side: Side, seen: Int, word: Str) -> Position?
 }
 
 pub spec fn Referee.has_room_for(self, receiver: Side) -> Bool {
-  @views.of(receiver).unseen.size < 10_000
+  @views.of(receiver).unseen.size() < 10_000
 }
 
 // The chart has a move with a `->` for this message, after all those that have been forwarded.
@@ -283,17 +270,5 @@ pub spec fn Referee.is_harmless(self, side: Side, seen: Int, word: Str) -> Bool 
   sent = @having_said(side, seen, word) else return false
   received = @chart.step(@position, side, word) else return false
   view = @views.of(side)
-  after(@chart.value, sent, side.other(), view.unseen[seen - view.seen..]) == received
-}
-
-proof fn after_splits(chart: Chart, from: Position, side: Side, words: [Text], count: Int) {
-  require 0 <= count <= words.size
-  claim after(chart, from, side, words) == match after(chart, from, side, words[..count]) {
-    some(middle) => after(chart, middle, side, words[count..])
-    none => none
-  }
-
-  if count < words.size {
-    after_splits(chart, from, side, words[..words.size - 1], count)
-  }
+  after(@chart.value, sent, side.other(), view.unseen.words()[seen - view.seen..]) == received
 }

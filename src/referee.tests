@@ -32,7 +32,7 @@ test "a count can't run ahead or go back" {
 
 test "only so many messages may be unconfirmed" {
   var referee = palletizing()
-  referee.views.second.unseen = List.filled(max_unseen - 1, "status")
+  for _ in 1..max_unseen { referee.views.second.unseen.push("status") }
   _ = referee.accept(:first, 0, "status", 0s)
   expect referee.accept(:first, 0, "status", 0s) fails :backlog(:second)
   referee.confirm(:second, 1)
@@ -131,7 +131,7 @@ test "machines that keep to the palletizer's chart are never stopped" (acts: Lis
     match act {
       :reads(side) => {
         view = referee.views.of(side)
-        if not view.unseen.is_empty() { referee.confirm(side, view.seen + 1) }
+        if view.unseen.size() > 0 { referee.confirm(side, view.seen + 1) }
       }
       :speaks(side, choice) => {
         view = referee.views.of(side)

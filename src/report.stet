@@ -100,7 +100,7 @@ fn reason(verdict: Verdict, referee: Referee) -> Text {
       "{chart.sides.of(side)} gave an impossible count, since it had confirmed {low} "
         + "and been sent {high}"
     :collision(side, view) => {
-      crossed = referee.views.of(side).unseen.size
+      crossed = referee.views.of(side).unseen.size()
       "{chart.sides.of(side)} spoke legally in {chart.describe(view)}, but crossed {crossed} "
         + "that led to {here}, and the chart doesn't reconcile the two orders"
     }
