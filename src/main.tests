@@ -295,6 +295,25 @@ test "a robot that sends only heartbeats is blamed when its time is up" with sce
   })
 }
 
+test "a hundred heartbeats a second don't hide a stall, or put off its verdict" with scenarios {
+  with_relay(() => {
+    pair_up()
+    deadline = Clock.monotonic() + 2s
+    expect send("robot", "say 0 fault\n") == "ok 1\n"
+    while Clock.monotonic() < deadline {
+      _ = write_bytes("conveyor", "say 1 status\n", 0s)
+      wait(10ms)
+    }
+
+    for side in ["conveyor", "robot"] {
+      expect receive(side).contains("\nstop timeout blame conveyor\npair line-1 ")
+    }
+
+    expect ask("report 1").lines()[2]
+      == "why 2.209s conveyor owed a move in halting cases=0, within 2s of 0.209s"
+  })
+}
+
 test "a shorter limit on the other side takes over" with scenarios {
   with_relay(() => {
     pair_up()

@@ -4,6 +4,7 @@ import contextlib
 import itertools
 import os
 import random
+import resource
 import signal
 import socket
 import string
@@ -261,6 +262,77 @@ def prompt_answers_after_outages():
             assert reply in replies, (pairs, missed, reply)
 
 
+def send_heartbeats(conveyor, robot):
+    """The conveyor sends 100 a second, and never its answer. Returns the verdict."""
+    with ThreadPoolExecutor(1) as pool:
+        verdict = pool.submit(robot.skip_to, "stop ")
+        while not verdict.done():
+            conveyor.send("say 1 status")
+            time.sleep(0.01)
+    assert conveyor.skip_to("stop ") == verdict.result()
+    return verdict.result()
+
+
+def blame_under_load(relay, floods, pause):
+    """Each flood is ahead of a conveyor's answer. Two other conveyors never answer."""
+    silent, beating, *busy = [pair_up(f"line-{number}") for number in range(len(floods) + 2)]
+    earliest_deadline = time.monotonic() + 2
+    for _, robot in [*busy, silent, beating]:
+        robot.send("say 0 fault")
+    for conveyor, _ in [*busy, silent, beating]:
+        conveyor.expect("msg 1 0 fault")
+    with paused(relay):
+        for (conveyor, _), flood in zip(busy, floods):
+            conveyor.send(f"{statuses(flood)}\nsay 1 stopped")
+        assert time.monotonic() < earliest_deadline - 0.5, "the test itself was too slow"
+        if pause:
+            time.sleep(earliest_deadline - 0.03 - time.monotonic())
+    if not pause:
+        assert send_heartbeats(*beating) == "stop timeout blame conveyor"
+        silent[0].expect("stop timeout blame conveyor")
+    for (conveyor, _), flood in zip(busy, floods):
+        reply = conveyor.skip_to(f"ok {flood + 1}", "stop ")
+        if reply != f"ok {flood + 1}":
+            assert reply == "stop interrupted", reply
+            why = conveyor.listing()[1]
+            assert "too far behind with conveyor" in why or (pause and "was paused" in why), why
+
+
+def returns_under_load(relay):
+    """Each robot but the first dials in again in time, with its heartbeats behind its `resume`."""
+    busy = [pair_up(f"busy-{number}") for number in range(40)]
+    absent, *returning = [pair_up(f"line-{number}", "resumable") for number in range(601)]
+    with paused(relay):
+        for machine in itertools.chain(*busy):
+            machine.send(statuses(5000))
+    absent[1].close()
+    time.sleep(1.2)
+    earliest_deadline = time.monotonic() + 2
+    for _, robot in returning:
+        robot.close()
+    absent[0].expect("stop disconnected blame robot")
+    time.sleep(max(0, earliest_deadline - 0.8 - time.monotonic()))
+    robots = [socket.create_connection(("127.0.0.1", PORT), timeout=60) for _ in returning]
+    for number, robot in enumerate(robots, 1):
+        request = f"hello robot-token-for-tests\nresume line-{number} 0\n{statuses(600)}\n"
+        robot.sendall(request.encode())
+    assert time.monotonic() < earliest_deadline - 0.5, "the test itself was too slow"
+    for robot in robots:
+        _, reply = itertools.islice(robot.makefile(), 2)
+        assert reply in ["resumed 0\n", "stop interrupted\n"], reply
+
+
+def blame_under_drawn_loads():
+    """Only a stall is blamed. A pause that ends just before the deadlines makes a backlog too."""
+    draw = random.Random(1)
+    for pairs, longest, pause in [(40, 4000, False), (400, 1000, False), (200, 20, True)]:
+        with running_relay(STET_MEMORY="1G") as relay:
+            blame_under_load(relay, [draw.randint(1, longest) for _ in range(pairs)], pause)
+    write_resumable_chart("brief.chart", "2s")
+    with running_relay("brief.chart", STET_MEMORY="2G") as relay:
+        returns_under_load(relay)
+
+
 LAMPS = """chart lamps
 sides conveyor robot
 counter belt from 0 to 1
@@ -420,10 +492,10 @@ def longest_joins():
             robot.expect(reply)
 
 
-def write_resumable_chart(path):
+def write_resumable_chart(path, within="10m"):
     with open(PALLETIZER) as supplied, open(path, "w") as file:
         text = supplied.read().replace("chart palletizer", "chart resumable")
-        file.write(text.replace("\ncounter ", "\nresume within 10m\ncounter "))
+        file.write(text.replace("\ncounter ", f"\nresume within {within}\ncounter "))
 
 
 @contextlib.contextmanager
@@ -508,6 +580,8 @@ def offer(conveyor, robot):
 
 
 def main():
+    _, most_files = resource.getrlimit(resource.RLIMIT_NOFILE)
+    resource.setrlimit(resource.RLIMIT_NOFILE, (most_files, most_files))
     write_large_chart("ring.chart")
     write_wide_chart("wide.chart")
     with running_relay("ring.chart", "wide.chart", STET_MEMORY="456M") as relay:
@@ -530,6 +604,7 @@ def main():
     with running_relay("lamps.chart"):
         crossing_costs_little()
     prompt_answers_after_outages()
+    blame_under_drawn_loads()
     with running_relay("resumable.chart", STET_MEMORY="256M"):
         largest_backlog_while_away()
         takeovers_of_dead_connections()
