@@ -8,7 +8,7 @@
 1. What a machine says is judged only on what it had sent and seen, and never on a message that was still on its way to it.
 2. An illegal message never reaches the other machine, even as a quotation in a report. What does reach it is legal at the point where it reads it.
 3. A harmless crossing never stops the pair, and once both machines have read everything, they agree on the state and the counters.
-4. A timeout is blamed on the side that owed the next message, and never before its time is up.
+4. A timeout is blamed only on the side that owed the next message, and never before its time is up.
 5. An ambiguous chart is refused before any pairing.
 6. After a stop nothing more is forwarded, and both machines are shown the same verdict and the exchange that led there. One that was away is shown them when it sends `resume`.
 7. No machine is blamed for a deadline that passed while the relay was paused for half a second or more.
@@ -18,6 +18,7 @@
 11. Dropping and resuming never gains a machine time, and never changes how a message is judged.
 12. No counter starts outside its range.
 13. A pair whose machines give no values starts with each counter at its lowest, and its report has no `from` line.
+14. No machine is blamed for the relay's own backlog: an answer that reached it half a second before its deadline isn't blamed as late.
 
 ## Other rules
 - Nobody is blamed for a collision, since the fault is the chart's. A chart that allows one isn't refused as ambiguous.
@@ -28,6 +29,7 @@
 - The other machine isn't shown a refused line.
 - A message that arrives exactly at its deadline is late. A deadline that has passed comes before any other reason to stop.
 - A limit includes the network, and the time that a machine takes to read what was queued ahead. It's measured as the relay reads each line, and runs whether or not the side that owes has confirmed the message that started it.
+- An answer that arrives in the last half second, after the relay had caught up with its side, may still be read late and blamed. Being behind adds no time, and doesn't lengthen the wait at an end.
 - The relay looks at its clock every 20 ms, and a pause is a gap between two looks. So one that's a little under half a second may count too.
 - Either side's transition restarts the clock, even one that leads back to the same state. A message that crossed others counts as what it is where its receiver reads it. So an offer that a fault has made void doesn't restart the clock, and a remark that has become a transition does.
 - Ambiguity is judged over the counters' whole ranges, including values that no conversation could reach.

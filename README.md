@@ -87,7 +87,7 @@ A refused request gets `error …`. A stop begins with `stop KIND [blame SIDE]`,
 | `collision` | Legal messages crossed, and not harmlessly. | nobody |
 | `stuck` | A time limit ran out, but the chart gave that side no transition. | nobody |
 | `backlog` | A side had 10,000 messages unconfirmed, or 20,000 lines unread. | nobody |
-| `interrupted` | The relay shut down, was short of memory, or was paused at a deadline. | nobody |
+| `interrupted` | The relay shut down, was short of memory, or was [paused](#if-the-relay-is-paused) or [behind](#if-the-relay-is-behind) at a deadline. | nobody |
 | `finished` | The conversation reached an end, and the wait there is over. | nobody |
 
 ### Restarting with a part-filled pallet
@@ -164,7 +164,17 @@ On such a chart, the relay keeps each message until its receiver confirms it, ev
 
 ### If the relay is paused
 
-The relay can't tell when a line arrived if it was suspended or frozen at the time. So if a deadline passes while it's paused for half a second or more, that pair stops as `interrupted`, whether or not an answer is waiting, and the `why` line says that the relay was paused. A pause that's over before the deadline changes nothing, and adds no time. A shorter pause may still count against the side that owes.
+The relay can't tell when a line arrived if it was suspended or frozen at the time. So if a deadline passes while it's paused for half a second or more, that pair stops as `interrupted`, whether or not an answer is waiting, and the `why` line says that the relay was paused. A pause that's over before the deadline adds no time, and changes nothing unless it leaves the relay behind. A shorter pause may still count against an answer in the last half second.
+
+### If the relay is behind
+
+A line counts when the relay reads it, which may be late if thousands are ahead of it. **An answer that reached the relay half a second before its deadline is never blamed as late.** A side is blamed only if, at some moment in that last half second, the relay had judged every whole line from it. Otherwise the pair stops as `interrupted`, with a line such as:
+
+    why 2.003s the relay was too far behind with conveyor to tell if it was in time, in halting cases=0
+
+So heartbeats hide a stall only if they keep the relay behind for the whole of that half second. On the computer where this was written, it judges about 50,000 lines a second in all, however many heartbeats they crossed, and busy connections share that. A hundred heartbeats a second hid nothing there beside 400 flooding connections, but did beside 1,000.
+
+For a side that's away, the same goes for a `resume` that may be waiting to be let in. That side is blamed only if the relay found a moment in the last half second with no new connections waiting.
 
 ## What's proved
 
@@ -203,10 +213,11 @@ Which error a bad field gets is only tested.
 - A pair is *overdue* exactly when its earliest deadline has come. Before an end, the deadlines are the time limit that applies and each absent side's time to resume, and the limit wins a tie. At an end, the only one is a second after the transition that led there, and it finishes the pair.
 - A time limit is blamed on the side that owed, if that side had a transition to make, and never on the other.
 - A side is blamed for an absence only once it's been away for the chart's whole time, and never at an end.
-- Pauses are the one exception. The relay keeps looking at its clock, and takes a gap of half a second or more for a pause. Nobody is blamed for a deadline that came before such a gap was over.
+- Pauses are one exception. The relay keeps looking at its clock, and takes a gap of half a second or more for a pause. Nobody is blamed for a deadline that came before such a gap was over.
+- The relay's backlog is another. A side is blamed for a deadline only if the relay was noted to have caught up with it half a second before, or later. A connection notes that only for its own side, when it has no whole line buffered and nothing more has arrived.
 - No line is judged until its pair has been found not to be overdue.
 
-That a silent pair is stopped as soon as it's overdue is only tested. So is that the relay looks at its clock often enough, and uses the latest look for each pair.
+That a silent pair is stopped as soon as it's overdue is only tested. So is that the relay looks at its clock often enough, and uses the latest look for each pair. It's also only tested that the relay notes in time that it has caught up, so that a stall is blamed, and that it can tell when no `resume` is waiting.
 
 **Forwarding**
 - A machine joins as the side that its token names, and a line from its connection is judged only as that side's. Only the engineer's token can list pairs and reports, or ask for a report by its number.
@@ -240,4 +251,5 @@ Indexes, sums and the lookups of a pair or an outbox are checked as they run, wh
 - Two machines follow the steps for reconnecting at the same time, with lines lost, cut short or late on the old connection, and each has to read just what the other said.
 - Generated pauses fall before, across and after a deadline, with each kind of input waiting.
 - test/run.py puts 1,001 pairs through the built relay, up to 200 at a time, and tries the largest backlog, the longest joins and a chart of 5,000 states. It resumes behind the largest backlog, takes that side over 100 times at once, and drops every connection of 200 pairs.
+- It times lines that cross 9,000 heartbeats, and floods the relay from up to 400 pairs ahead of prompt answers, stalls and 600 resumes.
 - It also suspends the relay across 100 deadlines, hangs up with lines in flight, fills the relay's connections, and fills its memory, with machines that don't read, with machines that are away and with pairs that all stop at once.

@@ -104,7 +104,7 @@ pub type Hub {
     }
   }
   // Only `hear` moves a pair on or forwards anything. Any other event can at most stop it, or note
-  // that a side has come or gone.
+  // that a side has come or gone, or that the relay has caught up with it.
   claim every pub method except [hear] {
     every seat: Seat {
       if (old self).is_paired(seat) {
@@ -297,6 +297,21 @@ pub fn Hub.deadline(self, seat: Seat) -> MonotonicTime? {
   claim if @is_paired(seat) { Pair.deadline returned result } else { result is none }
 
   if @is_paired(seat) { @pairings.at(seat.pair).pair.deadline() } else { none }
+}
+
+pub fn Hub.catch_up_from(self, seat: Seat) -> MonotonicTime? {
+  if @is_paired(seat) { @pairings.at(seat.pair).pair.catch_up_from(seat.side) } else { none }
+}
+
+// Notes that all that had reached the relay for this seat by `time` has been judged.
+pub fn Hub.catch_up(edit self, seat: Seat, time: MonotonicTime) {
+  claim before Pair.catch_up(_, side, noted) {
+    (old self).is_paired(seat) and side == seat.side and noted == time
+  }
+
+  if @is_paired(seat) {
+    @pairings.at_to_edit(seat.pair).pair.catch_up(seat.side, time)
+  }
 }
 
 // Returns how many bytes have to be free for a machine to join. That leaves the running pairs room
@@ -683,7 +698,9 @@ spec fn Hub.has_not_moved(self, was: Hub, name: Str) -> Bool {
     and was.pairings.get(name) is some(before)
     and (now.seats == before.seats or before.pair.is_resumable())
     and (now.pair.has_only_come_or_gone(before.pair, :first)
-      or now.pair.has_only_come_or_gone(before.pair, :second))
+      or now.pair.has_only_come_or_gone(before.pair, :second)
+      or now.pair.has_only_caught_up(before.pair, :first)
+      or now.pair.has_only_caught_up(before.pair, :second))
 }
 
 // Since `was`, the pair has gone on without this seat, which has been told that at most.

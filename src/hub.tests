@@ -15,11 +15,40 @@ fn Hub.pair_up(edit self, edit tx: Tx, text: [u8] = palletizer) -> (Seat, Seat) 
   (conveyor, robot)
 }
 
+// This is what the connections' tasks do as a deadline nears, if nothing is waiting to be read.
+fn Hub.catch_up_with_both(edit self) {
+  seats = copy @pairings.at("line-1").seats
+  for side in Side.all { @catch_up(seats.of(side), Clock.monotonic()) }
+}
+
+test "a side is blamed only if the relay caught up with it in the last half second" {
+  (caught_up_after, is_blamed) = each((0s, false), (2499ms, false), (2500ms, true), (3s, true))
+  (is_away, kind) = each((false, "timeout"), (true, "disconnected"))
+  var hub = Hub {}, tx = Tx.for_test()
+  (conveyor, robot) = hub.pair_up_resumable(edit tx)
+  began = Clock.monotonic()
+  if is_away {
+    hub.withdraw(edit tx, conveyor, :disconnected(:first), steady())
+  }
+
+  _ = tasks.sleep(if is_away { 0s } else { 1s })
+  if not is_away { hub.hear(edit tx, robot, "say 0 fault", token, steady()) }
+
+  _ = tasks.sleep(5s)
+  hub.catch_up(copy hub.pairings.at("line-1").seats.first, began + caught_up_after)
+  hub.catch_up(robot, Clock.monotonic())
+  hub.check_clock(edit tx, robot, steady())
+  lines = hub.report(1) else panic("it didn't stop")
+  expect lines[0] == if is_blamed { "stop {kind} blame conveyor" } else { "stop interrupted" }
+  expect lines[2].contains("the relay was too far behind with conveyor ") == not is_blamed
+}
+
 test "a passed deadline comes before a late answer or a lost connection, even with no timer" {
   var hub = Hub {}, tx = Tx.for_test()
   (conveyor, robot) = hub.pair_up(edit tx)
   hub.hear(edit tx, conveyor, "say 0 offer", token, steady())
   _ = tasks.sleep(10s)
+  hub.catch_up_with_both()
   if each(false, true) {
     hub.hear(edit tx, robot, "say 1 picked", token, steady())
   } else {
@@ -103,6 +132,7 @@ test "the earliest deadline decides, and the chart's wins a tie, even with no ti
   _ = tasks.sleep(fault_after)
   hub.hear(edit tx, robot, "say 0 fault", token, steady())
   _ = tasks.sleep(10s)
+  hub.catch_up_with_both()
   hub.check_clock(edit tx, robot, steady())
   expect hub.report(1)?.first() == "stop {verdict}"
 }
@@ -115,6 +145,7 @@ test "if two absences run out together, the chart's first side is blamed" {
   }
 
   _ = tasks.sleep(3s)
+  hub.catch_up_with_both()
   stand_in = hub.take_vacancy() else panic("there's no vacancy")
   hub.check_clock(edit tx, stand_in, steady())
   expect hub.report(1)?.first() == "stop disconnected blame conveyor"
@@ -126,6 +157,7 @@ test "a `resume` that arrives at its deadline is late, even with no timer" {
   (_, robot) = hub.pair_up_resumable(edit tx)
   hub.withdraw(edit tx, robot, :disconnected(:second), steady())
   _ = tasks.sleep(away_for)
+  hub.catch_up_with_both()
   match hub.resume(edit tx, "line-1", "robot", 0, true, steady()) {
     :seated(_) => expect is_in_time
     :stopped(lines) => expect not is_in_time and lines[0] == "stop disconnected blame robot"

@@ -16,6 +16,15 @@ const write_timeout = 60s
 // How long a connection that's lost or replaced has to take its last lines.
 const parting_timeout = 100ms
 
+// Busy connections take turns at a line each, but one whose deadline is near gets this many.
+const hurried_lines = 16
+
+// This is woken for each new connection, which may be from a machine that's coming back.
+pub const caller_arrived = tasks.Notify.new()
+
+// A `resume` that has arrived is acted on by the time that every task has had this many turns.
+const turns_to_resume = 4
+
 // However the connection ends, even in a panic, this frees its seat.
 unique type Occupant { seat: Seat } cleanup leave(seat)
 
@@ -104,18 +113,20 @@ fn serve(edit connection: Connection, seat: Seat, token: Str) {
 
 fn read_input(edit connection: Connection, seat: Seat, token: Str) {
   claim before Hub.hear(_, _, sender, line, _, _) {
-    sender == seat and last Connection.read_line_or returned some(line)
+    sender == seat and last next_line returned some(line)
   }
 
   // A hub that ran out of memory couldn't even stop a pair, since that adds a report.
   claim before Hub.hear { last config.has_memory_for_growth returned true }
 
+  var lines_read = 0
   while is_heard(seat) {
-    connection.mark_idle()
-    input = connection.read_line_or(
-      max_line_size,
-      seat.news(),
-      () => not is_heard(seat),
+    catch_up_with_lines(connection, seat)
+    lines_read += 1
+    input = next_line(
+      edit connection,
+      seat,
+      may_hurry: lines_read % hurried_lines != 0,
     ) catch reason {
       // A machine that wasn't paired yet gets no report, so the listener tells it why.
       was_waiting = shared_state.read(Shared, hub => hub.is_waiting(seat))
@@ -132,6 +143,68 @@ fn read_input(edit connection: Connection, seat: Seat, token: Str) {
     pulse = beat()
     shared_state.change(Shared, (hub, tx) => hub.hear(edit tx, seat, line, token, pulse))
   }
+}
+
+// Returns none if the side is no longer heard, or it's time to note that it has nothing waiting.
+fn next_line(edit connection: Connection, seat: Seat, may_hurry: Bool) -> List<u8>? {
+  claim if succeeds and result is some(line) {
+    Connection.read_line returned line or Connection.read_line_or returned some(line)
+  }
+
+  socket = connection.socket
+  connection.mark_idle()
+  if may_hurry and connection.buffered().has('\n') and must_catch_up(seat) {
+    return connection.read_line(max_line_size)  // This one doesn't end the task's turn.
+  }
+
+  connection.read_line_or(
+    max_line_size,
+    seat.news(),
+    () => not is_heard(seat) or (must_catch_up(seat) and net.read_would_block(socket)),
+  )
+}
+
+// Call this only between lines. The time at which a line arrived isn't known, but a connection that
+// has none waiting can't be hiding an answer.
+fn catch_up_with_lines(connection: Connection, seat: Seat) {
+  claim before catch_up(noted, time) {
+    noted == seat
+      and last Clock.monotonic returned time
+      and last net.read_would_block(connection.socket) returned true
+      and not connection.buffered().has('\n')
+  }
+
+  if not must_catch_up(seat) or connection.buffered().has('\n') { return }
+  now = Clock.monotonic()
+  if net.read_would_block(connection.socket) { catch_up(seat, now) }
+}
+
+// A side that's away may be among the callers that have yet to be let in. The listener lets some in
+// at each turn, so there are none left once several turns have brought none.
+fn catch_up_with_callers(seat: Seat) {
+  while tasks.may_wait() and seat.news().wait_until(forever, () => must_catch_up(seat)) {
+    now = Clock.monotonic()
+    is_quiet = caller_arrived.watch(watch => {
+      for _ in 0..turns_to_resume {
+        if tasks.sleep(0s) is not :woke { return false }
+      }
+
+      not watch.was_woken()
+    })
+
+    if is_quiet { catch_up(seat, now) }
+  }
+}
+
+fn catch_up(seat: Seat, time: MonotonicTime) {
+  claim before Hub.catch_up(_, noted, at) { noted == seat and at == time }
+
+  shared_state.change(Shared, (hub, _) => hub.catch_up(seat, time))
+}
+
+fn must_catch_up(seat: Seat) -> Bool {
+  shared_state.read(Shared, hub => hub.catch_up_from(seat)) is some(from)
+    and Clock.monotonic() >= from
 }
 
 fn has_memory_for(reserve: pure fn(Hub) -> Int) -> Bool {
@@ -173,7 +246,10 @@ pub fn run_stand_ins() {
     ),
     seat => {
       occupant = Occupant { seat }
-      tasks.cancel_when(() => discard_output(occupant.seat), () => keep_time(seat))
+      tasks.cancel_when(
+        () => discard_output(occupant.seat),
+        () => tasks.cancel_when(() => keep_time(seat), () => catch_up_with_callers(seat)),
+      )
     },
   )
 }
@@ -187,17 +263,27 @@ fn discard_output(seat: Seat) {
 // Returns once the side has a new seat, or the task is canceled.
 fn keep_time(seat: Seat) {
   while not tasks.is_canceled() and not is_superseded(seat) {
-    deadline = deadline_of(seat)
-    time_left = deadline.map(due => due - Clock.monotonic()) else forever
-    _ = seat.news()
-      .wait_until(time_left, () => deadline_of(seat) != deadline or is_superseded(seat))
+    alarms = alarms_of(seat)
+    now = Clock.monotonic()
+    var time_left = alarms.deadline.map(due => due - now) else forever
+    if alarms.catch_up_from is some(from) {
+      // Whatever is waiting for this side's input has to say that there is none.
+      if now >= from { seat.news().wake_all() } else { time_left = min(time_left, from - now) }
+    }
+
+    _ = seat.news().wait_until(time_left, () => alarms_of(seat) != alarms or is_superseded(seat))
     pulse = beat()
     shared_state.change(Shared, (hub, tx) => hub.check_clock(edit tx, seat, pulse))
   }
 }
 
-fn deadline_of(seat: Seat) -> MonotonicTime? {
-  shared_state.read(Shared, hub => hub.deadline(seat))
+data Alarms { deadline: MonotonicTime?, catch_up_from: MonotonicTime? }
+
+fn alarms_of(seat: Seat) -> Alarms {
+  shared_state.read(Shared, hub => Alarms {
+    deadline: hub.deadline(seat),
+    catch_up_from: hub.catch_up_from(seat),
+  })
 }
 
 fn is_heard(seat: Seat) -> Bool { shared_state.read(Shared, hub => hub.is_heard(seat)) }

@@ -26,6 +26,13 @@ claim before listener.serve { load_charts returned _ }
 claim never uses hub.Hub.hear except [machine.read_input]
 claim never uses hub.Hub.take_output except [machine.write_output, machine.discard_output]
 claim never uses hub.Hub.resume except [machine.resume]
+
+claim never uses hub.Hub.catch_up except [
+  machine.catch_up_with_lines,
+  machine.catch_up_with_callers,
+]
+
+claim never uses machine.catch_up_with_callers except [machine.run_stand_ins]
 claim never uses machine.discard_output except [machine.run_stand_ins]
 claim never uses machine.serve except [machine.join, machine.resume]
 claim never uses machine.join except [talk.handle_connection]

@@ -10,12 +10,17 @@ import ./report { Entry, Exchange }
 import ./unconfirmed { Unconfirmed }
 import ./verdict { Verdict }
 
+// A side isn't blamed for a deadline while a line that it sent this much earlier may be unread.
+const max_lag = 500ms
+
 pub type Pair {
   name: Text,
   pub readonly referee: Referee,
   exchange: Exchange = Exchange(),
   is_lost: PerSide<Bool> = PerSide { first: false, second: false },  // during the wait at an end
   away_since: PerSide<Duration?> = PerSide { first: none, second: none },
+  // All that had reached the relay from each side by this age has been judged.
+  caught_up_at: PerSide<Duration> = PerSide { first: 0s, second: 0s },
   // What each side may have missed. Nothing is kept unless the chart lets a side resume.
   unconfirmed: PerSide<Unconfirmed> = PerSide { first: Unconfirmed(), second: Unconfirmed() },
   started: MonotonicTime,
@@ -101,16 +106,30 @@ fn Pair.verdict_at(self, age: Duration) -> Verdict? {
       and not @is_at_an_end()
   }
 
+  // The deadline that a side is blamed for is its own first one.
+  claim if result?.blamed() is some(side) {
+    @first_due() == earlier(@referee.deadline_for(side), @return_due(side))
+  }
+
   absence = @decisive_absence() else return @referee.overdue(age)
   if age < absence.due { none } else { :absent(absence.side, absence.limit) }
 }
 
 pub fn Pair.overdue(self, pulse: Pulse) -> Verdict? {
-  // The earliest deadline's verdict stands, unless a pause excuses that deadline.
+  // The earliest deadline's verdict stands, unless a pause or the relay's backlog excuses it.
   claim any Pair.verdict_at(_, age) returned verdict {
     @is_age(age)
-      and result == if verdict is not none and @is_excused(pulse) { :paused } else { verdict }
+      and if verdict is not none and @is_excused(pulse) {
+        result == :paused
+      } else if verdict?.blamed() is some(side) and not @has_heard_out(side) {
+        result == :behind(side)
+      } else {
+        result == verdict
+      }
   }
+
+  // Nobody is blamed for a line that the relay has had for half a second, and hasn't judged.
+  claim if result?.blamed() is some(side) { @has_heard_out(side) }
 
   // Nobody is blamed unless the relay has been running since before the deadline.
   claim if result?.blamed() is not none {
@@ -124,7 +143,41 @@ pub fn Pair.overdue(self, pulse: Pulse) -> Verdict? {
   now = Clock.monotonic()
   verdict = try @verdict_at(now - @started)
   due = @deadline() else panic("an overdue pair has a deadline")
-  if pulse.excuses(due, now) { :paused } else { verdict }
+  if pulse.excuses(due, now) { return :paused }
+  side = verdict.blamed() else return verdict
+  if @catch_up_from(side) is none { verdict } else { :behind(side) }
+}
+
+// Before a deadline can be blamed on `side`, the relay has to be found to have caught up with it,
+// at the time that this returns or later. Returns none if it has been, or there's no such deadline.
+pub fn Pair.catch_up_from(self, side: Side) -> MonotonicTime? {
+  from = (try @due_from(side)) - max_lag
+  if @caught_up_at.of(side) >= from { none } else { @started + from }
+}
+
+// Returns the age at which the first of this side's own deadlines falls.
+fn Pair.due_from(self, side: Side) -> Duration? {
+  require @referee.position.state < @referee.chart.states.size
+
+  claim result == earlier(@referee.deadline_for(side), @return_due(side))
+
+  limit_due = @referee.deadline_for(side)
+  if @referee.has_ended() { return limit_due }
+  (some(since), some(limit)) =
+    (@away_since.of(side), @referee.chart.resume_within) else return limit_due
+  if limit_due is some(due) { min(due, since + limit) } else { since + limit }
+}
+
+// Notes that all that had reached the relay from `side` by `time` has been judged.
+pub fn Pair.catch_up(edit self, side: Side, time: MonotonicTime) {
+  claim @has_only_caught_up(old self, side) and @caught_up_at.of(side) == time - @started
+
+  @caught_up_at.of(side) = time - @started
+}
+
+// The relay has judged all that this side had sent by half a second before the first deadline.
+spec fn Pair.has_heard_out(self, side: Side) -> Bool {
+  @first_due() is some(due) and @caught_up_at.of(side) >= due - 500ms
 }
 
 spec fn Pair.is_excused(self, pulse: Pulse) -> Bool {
@@ -206,6 +259,7 @@ pub fn Pair.hear(edit self, side: Side, line: [u8]) -> Entry? fails Verdict {
   }
 
   claim @is_lost == old @is_lost and @away_since == old @away_since
+  claim @caught_up_at == old @caught_up_at
 
   // What's kept for the receiver is the line that it's sent.
   claim @deliveries_to(side) == (old self).deliveries_to(side)
@@ -358,6 +412,12 @@ pub spec fn Pair.has_only_come_or_gone(self, was: Pair, side: Side) -> Bool {
     and @is_lost.of(side.other()) == was.is_lost.of(side.other())
     and @away_since.of(side.other()) == was.away_since.of(side.other())
     and (@is_resumable() or (@away_since == was.away_since and identical(@exchange, was.exchange)))
+}
+
+// Since `was`, nothing has changed but when the relay last caught up with this side.
+pub spec fn Pair.has_only_caught_up(self, was: Pair, side: Side) -> Bool {
+  identical(self, Pair { ..was, caught_up_at: @caught_up_at })
+    and @caught_up_at.of(side.other()) == was.caught_up_at.of(side.other())
 }
 
 // Returns every `msg` line that this side has been sent, if the chart lets it resume.

@@ -87,6 +87,13 @@ pub fn Referee.deadline(self) -> Duration? {
   @moved_at + (try @chart.limit_at(@position)).time
 }
 
+// Returns when a transition is due from `side`, if it owes one.
+pub fn Referee.deadline_for(self, side: Side) -> Duration? {
+  require @position.state < @chart.states.size
+
+  if @has_ended() or @chart.limit_at(@position)?.side != side { none } else { @deadline() }
+}
+
 // Returns the verdict if time has run out.
 pub fn Referee.overdue(self, now: Duration) -> Verdict? {
   require @position.state < @chart.states.size

@@ -119,6 +119,9 @@ fn reason(verdict: Verdict, referee: Referee) -> Text {
         + "{time.format_duration(limit)}, in {here}"
     :interrupted => "the relay couldn't go on, in {here}"
     :paused => "the relay was paused when time ran out in {here}"
+    :behind(side) =>
+      "the relay was too far behind with {chart.sides.of(side)} to tell if it was in time, "
+        + "in {here}"
   }
 }
 

@@ -14,6 +14,7 @@ import ./protocol { max_line_size }
 pub const options: listener.Options = listener.Options {
   shutdown_timeout: 4s,
   files_per_connection: 0,
+  queues_new_callers: false,  // A machine that's kept in line could run out of time to resume.
   limits: tasks.Limits { cpu: :per_slice(10s), memory: 64 << 20 },
 }
 
@@ -41,6 +42,7 @@ pub fn handle_connection(
     last auth_throttle.verify_token_text returned :valid(name) and name == "engineer"
   }
 
+  machine.caller_arrived.wake_all()
   greeting = read_command(edit connection)
   ["hello", token] =
     greeting.words().list() else return connection.send("error expected: hello TOKEN\n")

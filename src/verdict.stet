@@ -12,14 +12,16 @@ pub type Verdict =
   | garbled(sender: Side)    // The line isn't part of the protocol.
   | disconnected(side: Side)
   | absent(side: Side, limit: Duration)  // It lost its connection, and didn't resume in time.
-  | interrupted                          // The relay couldn't go on.
-  | paused                               // Time ran out while the relay was paused.
+  | interrupted  // The relay couldn't go on.
+  | paused  // Time ran out while the relay was paused.
+  | behind(side: Side)  // Time ran out while the relay was behind with what this side had sent.
 
 pub fn Verdict.blamed(self) -> Side? {
   match self {
     :illegal(side, _) | :miscount(side, _, _) | :timeout(side, _) => side
     :garbled(side) | :disconnected(side) | :absent(side, _) => side
-    :finished | :collision(_, _) | :stuck(_) | :backlog(_) | :interrupted | :paused => none
+    :finished | :collision(_, _) | :stuck(_) | :backlog(_) => none
+    :interrupted | :paused | :behind(_) => none
   }
 }
 
@@ -35,7 +37,7 @@ pub fn Verdict.summary(self, chart: Chart) -> Text {
     :backlog(_) => "backlog"
     :garbled(_) => "garbled"
     :disconnected(_) | :absent(_, _) => "disconnected"
-    :interrupted | :paused => "interrupted"
+    :interrupted | :paused | :behind(_) => "interrupted"
   }
 
   if @blamed() is some(side) { "{kind} blame {chart.sides.of(side)}" } else { kind }

@@ -262,13 +262,13 @@ def prompt_answers_after_outages():
             assert reply in replies, (pairs, missed, reply)
 
 
-def send_heartbeats(conveyor, robot):
-    """The conveyor sends 100 a second, and never its answer. Returns the verdict."""
+def send_heartbeats(conveyor, robot, rate):
+    """The conveyor sends `rate` a second, and never its answer. Returns the verdict."""
     with ThreadPoolExecutor(1) as pool:
         verdict = pool.submit(robot.skip_to, "stop ")
         while not verdict.done():
             conveyor.send("say 1 status")
-            time.sleep(0.01)
+            time.sleep(1 / rate)
     assert conveyor.skip_to("stop ") == verdict.result()
     return verdict.result()
 
@@ -288,7 +288,9 @@ def blame_under_load(relay, floods, pause):
         if pause:
             time.sleep(earliest_deadline - 0.03 - time.monotonic())
     if not pause:
-        assert send_heartbeats(*beating) == "stop timeout blame conveyor"
+        # Beside hundreds of floods, a slow computer really is behind with 100 lines a second.
+        rate = 100 if len(floods) < 100 else 10
+        assert send_heartbeats(*beating, rate) == "stop timeout blame conveyor"
         silent[0].expect("stop timeout blame conveyor")
     for (conveyor, _), flood in zip(busy, floods):
         reply = conveyor.skip_to(f"ok {flood + 1}", "stop ")
