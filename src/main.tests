@@ -389,13 +389,26 @@ test "a machine that signs in again doesn't give its token away in the report" w
   })
 }
 
-test "a controller that restarts in the middle of a line doesn't get its token logged"
+test "a controller that restarts in the middle of a line doesn't give its token away"
     with scenarios {
+  half = each("say 0 status temp", "say 0 sta")
   with_relay(() => {
     since = checkpoint()
     pair_up()
-    expect_stop("robot", "say 0 stahello robot-token-for-tests\n", "illegal blame robot")
+    expect send("robot", half) == ""
+    lines = expect_stop("robot", "hello robot-token-for-tests\n", "garbled blame robot")
+    expect lines[1..] == ["refused T {half}hello <hidden>"]
+    expect not ask("report 1").contains("token-for-tests")
     expect not since.was_logged("token-for-tests")
+  })
+}
+
+test "data that doesn't hold its sender's token is forwarded unchanged" with scenarios {
+  data = each("hello gripper-2", "hello robot-token-for-test", "conveyor-token-for-tests")
+  with_relay(() => {
+    pair_up()
+    expect send("robot", "say 0 status {data}\n") == "ok 1\n"
+    expect receive("conveyor") == "msg 1 0 status {data}\n"
   })
 }
 
