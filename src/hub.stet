@@ -368,6 +368,9 @@ pub fn Hub.hear(edit self, edit tx: Tx, seat: Seat, line: [u8], token: Str, puls
   // A pair doesn't go on once both sides are done.
   claim if @pairing_of(seat) is some(now) { not now.pair.is_all_said() }
 
+  // A line that holds its sender's token is never forwarded or recorded.
+  claim if line.contains(token) { (Pair.hear never returned some(_)) }
+
   // A refused line is quoted only to its sender.
   claim before Hub.stop(_, _, _, _, quote) { quote?.sender != seat.side.other() }
 

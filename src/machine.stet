@@ -40,7 +40,7 @@ pub fn join(edit connection: Connection, pair: Str, opening: Opening, side: Side
   }
 
   claim before Hub.join { last config.has_memory_for_growth returned true }
-  claim before serve(_, served, _) { Hub.join returned served }
+  claim before serve(_, served, secret) { Hub.join returned served and secret == token }
 
   connection.flush()  // Earlier replies have to go out before write_output takes over.
   if not has_memory_for(hub => hub.reserve_for_join()) { fail EndReason.full }
@@ -62,7 +62,7 @@ pub fn resume(edit connection: Connection, pair: Str, count: Int, caller: Str, t
   }
 
   claim before Hub.resume(has_memory: found) { last config.has_memory_for_growth returned found }
-  claim before serve(_, served, _) { Hub.resume returned :seated(served) }
+  claim before serve(_, served, secret) { Hub.resume returned :seated(served) and secret == token }
 
   connection.flush()
   has_memory = has_memory_for(hub => hub.reserve_for_resume())
@@ -84,7 +84,7 @@ pub fn resume(edit connection: Connection, pair: Str, count: Int, caller: Str, t
 }
 
 fn serve(edit connection: Connection, seat: Seat, token: Str) {
-  claim before read_input(_, reader, _) { reader == seat }
+  claim before read_input(_, reader, secret) { reader == seat and secret == token }
   claim before write_output(_, writer) { writer == seat }
 
   occupant = Occupant { seat }
@@ -112,8 +112,8 @@ fn serve(edit connection: Connection, seat: Seat, token: Str) {
 }
 
 fn read_input(edit connection: Connection, seat: Seat, token: Str) {
-  claim before Hub.hear(_, _, sender, line, _, _) {
-    sender == seat and last next_line returned some(line)
+  claim before Hub.hear(_, _, sender, line, secret, _) {
+    sender == seat and secret == token and last next_line returned some(line)
   }
 
   // A hub that ran out of memory couldn't even stop a pair, since that adds a report.

@@ -429,6 +429,42 @@ test "no refused line shows its sender's token" (before: Noise, after: Noise) wi
   })
 }
 
+test "a line that holds its sender's token is garbled, wherever that is" (at: u8) with scenarios {
+  line = each("say 0 fault arm 2", "say 9 status", "say 0 picked", "say 0 status ", "seen 0")
+  cut = Int(at) % (line.size + 1)
+  has_resumed = each(false, true)
+  with_resumable_pair("3s", () => {
+    since = checkpoint()
+    if has_resumed {
+      close("robot")
+      expect resume("robot", "robot", "line-1 0") == "resumed 0\n"
+    }
+
+    text = "{line[..cut]}robot-token-for-tests{line[cut..]}\n"
+    lines = expect_stop("robot", text, "garbled blame robot")
+    expect lines.last() == "refused T {line[..cut]}<hidden>{line[cut..]}"
+    expect not ask("report 1").contains("token-for-tests")
+    expect not since.was_logged("token-for-tests")
+  })
+}
+
+test "a token is dropped from a side that's done, and garbled from one that isn't yet"
+    with scenarios {
+  with_relay(() => {
+    reach_the_end()
+    expect send("conveyor", "say 0 status conveyor-token-for-tests\n") == ""
+    expect_stop("robot", "say 1 status robot-token-for-tests\n", "garbled blame robot")
+  })
+}
+
+test "a machine can't put its token in its pair's name" with scenarios {
+  name = each("robot-token-for-tests", "line-robot-token-for-tests-1")
+  with_relay(() => {
+    expect request_in_vain("robot", "join {name} palletizer") == "error expected: join PAIR CHART\n"
+    expect ask("pairs") == "end\n"
+  })
+}
+
 test "heartbeats don't push the cause of a timeout out of its report" with scenarios {
   with_relay(() => {
     pair_up()

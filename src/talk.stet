@@ -38,6 +38,15 @@ pub fn handle_connection(
     last auth_throttle.verify_token_text returned :valid(name) and resumer == name
   }
 
+  // The token that's kept secret is the one that it signed in with. A pair's name is in its report.
+  claim before machine.join(_, pair, _, _, secret) {
+    last auth_throttle.verify_token_text(_, secret, _) returned _ and not pair.contains(secret)
+  }
+
+  claim before machine.resume(_, _, _, _, secret) {
+    last auth_throttle.verify_token_text(_, secret, _) returned _
+  }
+
   claim before engineer.answer(_) {
     last auth_throttle.verify_token_text returned :valid(name) and name == "engineer"
   }
