@@ -19,6 +19,7 @@
 12. No counter starts outside its range.
 13. A pair whose machines give no values starts with each counter at its lowest, and its report has no `from` line.
 14. No machine is blamed for the relay's own backlog: an answer that reached it half a second before its deadline isn't blamed as late.
+15. The token that a machine signed in with never reaches the other machine, a report or the log.
 
 ## Other rules
 - Nobody is blamed for a collision, since the fault is the chart's. A chart that allows one isn't refused as ambiguous.
@@ -53,5 +54,6 @@
 - A pair that's waiting at an end is still running, so a shutdown stops it as `interrupted`.
 - As memory runs short, newcomers get `error the relay is full`, and a pair is stopped as `interrupted` at its next line or `resume`, sooner if it has a backlog. The machine that was resuming gets that report. On a chart with `resume within`, every unconfirmed message counts toward that backlog. A machine that has megabytes unread may lose its connection without the report.
 - A report shows the last 50 transitions and the last 50 remarks, and `omitted N` counts the rest. Its times are from the pair's start. Reports are numbered from 1 at each startup, and the log cuts their lines at 1,000 bytes.
-- A refused line is quoted with its sender's token replaced by `<hidden>`. One that begins with the word `hello` is quoted as `hello <hidden>`. A legal message's data is forwarded, reported and logged as it came, whatever it holds.
+- A refused line is quoted with its sender's token replaced by `<hidden>`. One that begins with the word `hello` is quoted as `hello <hidden>`.
+- A `say` that holds its sender's token is garbled even if its SEEN would have made that side done. A `join` whose PAIR holds it gets `error expected: join PAIR CHART`, since the name would be in the report.
 - Every `error` but `no such report` closes the connection. So does a minute of silence before joining, an hour of it from an engineer, or a minute in which a client takes nothing that's being written to it. If that last minute runs out in a pause, or within half a second of one, the pair stops as `interrupted`. Otherwise the machine is `disconnected`, or away if its chart allows that.

@@ -77,11 +77,13 @@ Each line that you send is UTF-8, has up to 1,024 bytes, and ends with LF or CR 
 
 A refused request gets `error …`. A stop begins with `stop KIND [blame SIDE]`, goes to the log too, and closes both connections. The line that was refused is shown only to its sender, to the engineer and in the log.
 
+A line that holds its sender's token anywhere is `garbled`, and is quoted with `<hidden>` in its place. That can happen when a controller restarts in the middle of a line. **Only the token that the connection signed in with is looked for,** so any other token in a legal message's data is forwarded, reported and logged.
+
 | Kind | Cause | Blame |
 |-|-|-|
 | `illegal` | The chart forbids the message, given what its sender had seen. | the sender |
 | `miscount` | SEEN went down, or is more than was forwarded. | the sender |
-| `garbled` | The line isn't a valid `say` or `seen`. | the sender |
+| `garbled` | The line isn't a valid `say` or `seen`, or holds its sender's token. | the sender |
 | `timeout` | A time limit ran out. | the side that owed |
 | `disconnected` | A connection was lost before an end, and wasn't resumed in any time that the chart allows. | its side |
 | `collision` | Legal messages crossed, and not harmlessly. | nobody |
@@ -222,10 +224,11 @@ That a silent pair is stopped as soon as it's overdue is only tested. So is that
 **Forwarding**
 - A machine joins as the side that its token names, and a line from its connection is judged only as that side's. Only the engineer's token can list pairs and reports, or ask for a report by its number.
 - A machine is refused its place in a pair exactly when its side is taken, or its partner is waiting with another chart, or with another value for a counter that both give. Otherwise, if its partner is waiting, they're paired.
-- A message is forwarded exactly when the rules under Judging accept it, its pair isn't overdue, its sender isn't done or made so by its SEEN, and its sender's outbox isn't full. It's put once in the outbox of that pair's other side, with its sender's next number, so the order is kept.
+- A message is forwarded exactly when the rules under Judging accept it, its line doesn't hold the token that its connection signed in with, its pair isn't overdue, its sender isn't done or made so by its SEEN, and its sender's outbox isn't full. It's put once in the outbox of that pair's other side, with its sender's next number, so the order is kept.
 - A paired machine's outbox gets nothing but those messages, its own receipts, a report and the lines under Resuming below. A line from one pair changes no other pair, and adds nothing to its outboxes.
+- A line that's judged and holds that token is garbled, and no machine joins a pair whose name holds its token.
 - A refused line stops the pair, and so does one that leaves both sides done. Any other line stops it only if it's overdue or the sender's outbox is full.
-- A line from a side that's done, or a `say` whose SEEN makes it done, is neither forwarded nor refused. A connection that's lost at an end makes its side done, and isn't blamed.
+- A line from a side that's done, or a valid `say` whose SEEN makes it done, is neither forwarded nor refused. A connection that's lost at an end makes its side done, and isn't blamed.
 - No machine joins, and no line is judged, unless the relay has just found that it has memory to spare. The rules above are about the joins and lines that pass that check.
 - At a stop, both outboxes get the same report, which is written without the refused line. Only the sender's can then get that line, and both get `end`. Nothing is ever added to either again.
 - A pair's record holds at most 50 transitions and 50 remarks. Each forwarded message is added to it, and only the oldest of a kind is dropped, and counted.

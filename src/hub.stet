@@ -350,19 +350,19 @@ pub fn Hub.check_clock(edit self, edit tx: Tx, seat: Seat, pulse: Pulse) {
 }
 
 // Handles a line from a seated machine. It's dropped if the pair has stopped, or its side is done.
-// `token` is the machine's, and is kept out of the report.
+// `token` is the machine's, and is kept from the other machine and the report.
 pub fn Hub.hear(edit self, edit tx: Tx, seat: Seat, line: [u8], token: Str, pulse: Pulse) {
   claim if not (old self).is_seated(seat) { identical(self, old self) }
 
   // A line is judged only as its sender's, and only if its pair's time hasn't run out.
-  claim before Pair.hear(_, side, heard) {
-    side == seat.side and heard == line and last Pair.overdue returned none
+  claim before Pair.hear(_, side, heard, secret) {
+    side == seat.side and heard == line and secret == token and last Pair.overdue returned none
   }
 
   // A line that's refused stops the pair. It stops for no other reason than these.
   claim if Pair.hear failed _ { not @is_seated(seat) }
   claim before Hub.stop(hub, _, _, verdict, _) {
-    Pair.overdue returned some(verdict) or hub.is_caused_by_line(verdict, seat, line)
+    Pair.overdue returned some(verdict) or hub.is_caused_by_line(verdict, seat, line, token)
   }
 
   // A pair doesn't go on once both sides are done.
@@ -380,11 +380,11 @@ pub fn Hub.hear(edit self, edit tx: Tx, seat: Seat, line: [u8], token: Str, puls
 
   // A message passes exactly when it's in time, the chart allows it and there's room.
   claim (Pair.hear returned some(_))
-    == ((old self).would_pass(seat, line) and not (Pair.overdue returned some(_)))
+    == ((old self).would_pass(seat, line, token) and not (Pair.overdue returned some(_)))
 
   // Then it's forwarded, and otherwise nothing is.
-  claim every Pair.hear(_, _, _) returned heard {
-    if heard is some(entry) { @has_forwarded(old self, seat, line, entry) }
+  claim every Pair.hear(_, _, _, _) returned heard {
+    if heard is some(entry) { @has_forwarded(old self, seat, line, token, entry) }
   }
 
   claim if (old self).pairing_of(seat) is some(was) and not (Pair.hear returned some(_)) {
@@ -411,13 +411,13 @@ pub fn Hub.hear(edit self, edit tx: Tx, seat: Seat, line: [u8], token: Str, puls
 fn Hub.relay(edit self, edit tx: Tx, seat: Seat, line: [u8], token: Str) {
   require @is_paired(seat)
 
-  claim before Hub.stop(hub, _, _, verdict, _) { hub.is_caused_by_line(verdict, seat, line) }
+  claim before Hub.stop(hub, _, _, verdict, _) { hub.is_caused_by_line(verdict, seat, line, token) }
   claim before Hub.stop(_, _, _, _, quote) { quote?.sender != seat.side.other() }
   claim if Pair.hear failed _ { not @is_seated(seat) }
   claim if @pairing_of(seat) is some(now) { not now.pair.is_all_said() }
-  claim (Pair.hear returned some(_)) == (old self).would_pass(seat, line)
-  claim every Pair.hear(_, _, _) returned heard {
-    if heard is some(entry) { @has_forwarded(old self, seat, line, entry) }
+  claim (Pair.hear returned some(_)) == (old self).would_pass(seat, line, token)
+  claim every Pair.hear(_, _, _, _) returned heard {
+    if heard is some(entry) { @has_forwarded(old self, seat, line, token, entry) }
   }
 
   claim if (old self).pairing_of(seat) is some(was) and not (Pair.hear returned some(_)) {
@@ -438,12 +438,12 @@ fn Hub.relay(edit self, edit tx: Tx, seat: Seat, line: [u8], token: Str) {
   }
 
   if @outboxes.at(seat.id).size() >= max_unsent_lines
-      and not @pairings.at(seat.pair).pair.drops(seat.side, line) {
+      and not @pairings.at(seat.pair).pair.drops(seat.side, line, token) {
     return @stop(edit tx, seat.pair, :backlog(seat.side), @quote(seat, line, token))
   }
 
   edit pair = @pairings.at_to_edit(seat.pair).pair
-  heard = pair.hear(seat.side, line) catch verdict {
+  heard = pair.hear(seat.side, line, token) catch verdict {
     return @stop(edit tx, seat.pair, verdict, @quote(seat, line, token))
   }
 
@@ -684,9 +684,16 @@ spec fn Hub.has_stopped(self, was: Hub, name: Str) -> Bool {
 
 // Since `was`, the line's message has been put once in the other side's outbox, with its sender's
 // next number, and its receipt in the sender's.
-spec fn Hub.has_forwarded(self, was: Hub, seat: Seat, line: [u8], entry: Entry) -> Bool {
+spec fn Hub.has_forwarded(
+  self,
+  was: Hub,
+  seat: Seat,
+  line: [u8],
+  token: Str,
+  entry: Entry,
+) -> Bool {
   was.pairing_of(seat) is some(pairing)
-    and protocol.parse(line) == :say(entry.message)
+    and protocol.parse(line, token) == :say(entry.message)
     and entry.number == pairing.pair.sent_by(seat.side) + 1
     and @has_told(was, pairing.seats.of(seat.side.other()), [entry.delivery()])
     and @has_told(was, seat, [receipt(entry)])
@@ -745,18 +752,18 @@ spec fn Hub.pairing_of(self, seat: Seat) -> Pairing? {
   if @is_paired(seat) { @pairings.get(seat.pair) } else { none }
 }
 
-spec fn Hub.would_pass(self, seat: Seat, line: [u8]) -> Bool {
+spec fn Hub.would_pass(self, seat: Seat, line: [u8], token: Str) -> Bool {
   @pairing_of(seat) is some(pairing)
-    and pairing.pair.would_pass(seat.side, line)
+    and pairing.pair.would_pass(seat.side, line, token)
     and @has_room(seat)
 }
 
-spec fn Hub.is_caused_by_line(self, verdict: Verdict, seat: Seat, line: [u8]) -> Bool {
+spec fn Hub.is_caused_by_line(self, verdict: Verdict, seat: Seat, line: [u8], token: Str) -> Bool {
   Pair.hear failed verdict
     or (verdict == :backlog(seat.side)
       and not @has_room(seat)
       and @pairing_of(seat) is some(full)
-      and not full.pair.is_after_end(seat.side, line))
+      and not full.pair.is_after_end(seat.side, line, token))
     or (verdict == :finished and @pairing_of(seat) is some(pairing) and pairing.pair.is_all_said())
 }
 

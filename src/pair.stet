@@ -216,24 +216,25 @@ pub fn Pair.is_done(self, side: Side) -> Bool {
 pub fn Pair.are_both_done(self) -> Bool { @is_done(:first) and @is_done(:second) }
 
 // Says whether a line is dropped, since its sender is done or says that it has seen the end.
-pub fn Pair.drops(self, side: Side, line: [u8]) -> Bool {
-  claim result == @is_after_end(side, line)
+pub fn Pair.drops(self, side: Side, line: [u8], token: Str) -> Bool {
+  claim result == @is_after_end(side, line, token)
 
   @is_done(side)
-    or (protocol.parse(line) is some(:say(message)) and @referee.has_ended_for(side, message.seen))
+    or (protocol.parse(line, token) is some(:say(message))
+      and @referee.has_ended_for(side, message.seen))
 }
 
 // Judges a line from `side`, and returns what there is to forward.
-pub fn Pair.hear(edit self, side: Side, line: [u8]) -> Entry? fails Verdict {
+pub fn Pair.hear(edit self, side: Side, line: [u8], token: Str) -> Entry? fails Verdict {
   // There's something to forward exactly when the line is a message that this side may send.
-  claim (succeeds and result is not none) == (old self).would_pass(side, line)
+  claim (succeeds and result is not none) == (old self).would_pass(side, line, token)
   claim if fails Verdict(verdict) { verdict.blamed() != side.other() }
   claim before Referee.accept(_, _, _, _, now) { (old self).is_age(now) }
 
   // It's that message, from that side, and it has the side's next number.
   claim if succeeds and result is some(entry) {
     entry.side == side
-      and protocol.parse(line) == :say(entry.message)
+      and protocol.parse(line, token) == :say(entry.message)
       and entry.number == (old self).sent_by(side) + 1
   }
 
@@ -243,18 +244,21 @@ pub fn Pair.hear(edit self, side: Side, line: [u8]) -> Entry? fails Verdict {
   }
 
   // A confirmation is refused only if its count is impossible.
-  claim if protocol.parse(line) is some(:seen(count)) and not (old self).has_said_all(side) {
+  claim if protocol.parse(line, token) is some(:seen(count)) and not (old self).has_said_all(side) {
     succeeds == (old @referee).could_have_seen(side, count)
       and if succeeds { @referee.views.of(side).seen == count }
   }
 
-  claim (fails :garbled(_)) == (protocol.parse(line) is none and not (old self).has_said_all(side))
+  claim (fails :garbled(_))
+    == (protocol.parse(line, token) is none and not (old self).has_said_all(side))
+
+  claim if line.contains(token) and not (old self).has_said_all(side) { fails :garbled(_) }
 
   // A line that's sent after the end is dropped, and leaves its sender done. No other message is.
   claim if (old self).has_said_all(side) { identical(self, old self) }
-  claim if (old self).is_after_end(side, line) {
+  claim if (old self).is_after_end(side, line, token) {
     succeeds and result is none and @has_said_all(side)
-  } else if protocol.parse(line) is some(:say(_)) {
+  } else if protocol.parse(line, token) is some(:say(_)) {
     fails or result is not none
   }
 
@@ -278,7 +282,7 @@ pub fn Pair.hear(edit self, side: Side, line: [u8]) -> Entry? fails Verdict {
   }
 
   if @is_done(side) { return none }
-  match protocol.parse(line) else fail Verdict.garbled(side) {
+  match protocol.parse(line, token) else fail Verdict.garbled(side) {
     :say(message) if not @referee.has_ended_for(side, message.seen) => @accept(side, message)
     :say(Message { seen: count, .. }) | :seen(count) => {
       @referee.confirm(side, count)
@@ -385,9 +389,9 @@ spec fn Pair.is_age(self, age: Duration) -> Bool {
   last Clock.monotonic returned now and age == now - @started
 }
 
-pub spec fn Pair.would_pass(self, side: Side, line: [u8]) -> Bool {
-  protocol.parse(line) is some(:say(message))
-    and not @is_after_end(side, line)
+pub spec fn Pair.would_pass(self, side: Side, line: [u8], token: Str) -> Bool {
+  protocol.parse(line, token) is some(:say(message))
+    and not @is_after_end(side, line, token)
     and @referee.is_harmless(side, message.seen, message.word)
     and @referee.has_room_for(side.other())
 }
@@ -401,9 +405,10 @@ pub spec fn Pair.has_said_all(self, side: Side) -> Bool {
 
 pub spec fn Pair.is_all_said(self) -> Bool { @has_said_all(:first) and @has_said_all(:second) }
 
-pub spec fn Pair.is_after_end(self, side: Side, line: [u8]) -> Bool {
+pub spec fn Pair.is_after_end(self, side: Side, line: [u8], token: Str) -> Bool {
   @has_said_all(side)
-    or (protocol.parse(line) is some(:say(message)) and @referee.knows_of_end(side, message.seen))
+    or (protocol.parse(line, token) is some(:say(message))
+      and @referee.knows_of_end(side, message.seen))
 }
 
 // Since `was`, nothing has changed but whether this side is connected, and the record of that.

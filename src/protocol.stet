@@ -12,7 +12,12 @@ pub fn Message.body(self) -> Text {
 
 pub type Input = say(Message) | seen(Int)
 
-pub fn parse(line: [u8]) -> Input? {
+// `token` is the one that the line's sender signed in with.
+pub fn parse(line: [u8], token: Str) -> Input? {
+  claim if line.contains(token) { result is none }
+
+  // A controller that restarts in the middle of a line signs in again as the rest of that line.
+  if line.contains(token) { return none }
   text = try line.utf8()
 
   // With a control character, such as CR, a message's data could pass for a line from the relay.
@@ -32,12 +37,15 @@ pub fn parse(line: [u8]) -> Input? {
 
 pub fn listing(lines: [Text]) -> Text { lines.map(line => "{line}\n").join("") + "end\n" }
 
-expect parse("seen 12") == :seen(12)
-expect parse("say 3 offer") == :say(Message { seen: 3, word: "offer", data: none })
-expect parse("say 0 offer  lot é ") is some(:say(message)) and message.body() == "offer  lot é "
+expect parse("seen 12", "key") == :seen(12)
+expect parse("say 3 offer", "key") == :say(Message { seen: 3, word: "offer", data: none })
+
+expect parse("say 0 offer  lot é ", "key") is some(:say(message))
+  and message.body() == "offer  lot é "
 
 test "anything else is garbled" {
-  expect parse(each("", "say", "say 1", "say 1 ", "say offer", "say -1 offer", "seen 1 2")) is none
-  expect parse(each("say 1 a:b", "say 1 offer \rstop", "seen 99999999999999999999")) is none
-  expect parse(concat(["say 1 offer ", [0xff]])) is none
+  expect parse(each("", "say", "say 1", "say 1 ", "say offer", "say -1 offer", "seen 1 2"), "key")
+    is none
+  expect parse(each("say 1 a:b", "say 1 offer \rstop", "seen 99999999999999999999"), "key") is none
+  expect parse(concat(["say 1 offer ", [0xff]]), "key") is none
 }

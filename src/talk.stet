@@ -91,6 +91,7 @@ fn serve_machine(edit connection: Connection, caller: Str, token: Str, charts: [
   ["join", pair, chart_name, ..] = words else return connection.send(malformed)
   fields = parse_fields(words[3..]) else return connection.send(malformed)
 
+  if pair.contains(token) { return connection.send(malformed) }
   if not is_name(pair) {
     return connection.send("error a name has only letters, digits, _ and -\n")
   }
