@@ -2031,7 +2031,30 @@ test "a machine that resumes is still judged from its pair's start" with scenari
   with_palletizer(palletizer_with("resume within 3s"), () => {
     _ = start_with("cases=12", "")
     close("robot")
-    expect resume("robot", "robot", "line-1 0") == "resumed 0\n"
+    expect resume("robot", "robot", "line-1 0") == "resumed 0 from idle cases=12\n"
     expect send("robot", "say 0 full\n") == "ok 1\n"
+  })
+}
+
+test "a machine that missed `start` is told where its pair started, each time that it resumes"
+    with scenarios {
+  with_palletizer(palletizer_with("resume within 3s"), () => {
+    expect join_with("conveyor", "") == "waiting\n"
+    expect join_with("robot", "cases=12") == "start idle cases=12\n"
+    close("conveyor")
+    expect resume("conveyor", "conveyor", "line-1 0") == "resumed 0 from idle cases=12\n"
+    expect send("robot", "say 0 full\n") == "ok 1\n"
+    expect send("conveyor", "say 1 swapped\n") == "msg 1 0 full\nok 1\n"
+    close("robot")
+    expect resume("robot", "robot", "line-1 0") == "resumed 1 from idle cases=12\nmsg 1 1 swapped\n"
+  })
+}
+
+test "a bare `resumed` means the lowest values" with scenarios {
+  values = each("", "cases=0")
+  with_palletizer(palletizer_with("resume within 3s"), () => {
+    _ = start_with("", values)
+    close("conveyor")
+    expect resume("conveyor", "conveyor", "line-1 0") == "resumed 0\n"
   })
 }
