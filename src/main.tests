@@ -695,8 +695,9 @@ fn ModelPair.resume(edit self, role: Role) {
   machine.has_hung_up = false
   machine.away_since = none
   machine.resumes += 1
+  from = if machine.start > 0 { " from running cases={machine.start}" } else { "" }
   machine.due =
-    "hello {role.name}\nresumed {machine.sent}\n" + machine.messages[machine.seen..].join("")
+    "hello {role.name}\nresumed {machine.sent}{from}\n" + machine.messages[machine.seen..].join("")
   @controllers[Int(role)] = machine
   request = "hello {role.name}-token-for-tests\nresume {@name} {machine.seen}\n"
   _ = write_bytes(@connection(role), request, 0s)
@@ -2047,6 +2048,24 @@ test "a machine that missed `start` is told where its pair started, each time th
     expect send("conveyor", "say 1 swapped\n") == "msg 1 0 full\nok 1\n"
     close("robot")
     expect resume("robot", "robot", "line-1 0") == "resumed 1 from idle cases=12\nmsg 1 1 swapped\n"
+  })
+}
+
+type Tilt = Int where -3 <= it <= 3
+
+test "`resumed` alone tells a machine all that `start` did" (cases: Cases?, tilt: Tilt?)
+    with scenarios {
+  side = each("conveyor", "robot")
+  with_palletizer(tilting.replace("\ncounter cases", "\nresume within 3s\ncounter cases"), () => {
+    start = start_with(cases.map(n => "cases={n}") else "", tilt.map(n => "tilt={n}") else "")
+    expect send("conveyor", "say 0 offer\n") == "ok 1\n"
+    expect send("robot", "say 1 picked\n").ends_with("ok 1\n")
+    close(side)
+    (count, from) = resume(side, side, "line-1 1").trim_end().cut_text(" from ")
+    expect count == "resumed 1" and start == "start {from else "idle cases=0 tilt=-3"}\n"
+
+    report = outline(send(side, "garbled\n"))
+    expect report.first_where(line => line.starts_with("from ")) == from.map(text => "from {text}")
   })
 }
 
