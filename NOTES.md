@@ -1,8 +1,7 @@
 # Notes
 
 ## Open questions
-1. What should happen when the two machines give different values for one counter? The ticket has each start with its own, but then they wouldn't agree on the counters (rule 3), and a truthful `full` could be illegal where it's read (rule 2). So for now the second `join` gets `error line-1 is waiting with cases=7`, and the first machine goes on waiting and isn't told, even if it's the one that's wrong.
-2. Should `resume` repeat the `start` line? A machine that loses its connection before it reads `start` can resume, but doesn't learn the values that its partner gave. For now the answer to `resume` is unchanged, since controllers expect no such line there. A machine that gives every counter knows where it started.
+None.
 
 ## Rules that must always hold
 1. What a machine says is judged only on what it had sent and seen, and never on a message that was still on its way to it.
@@ -20,6 +19,7 @@
 13. A pair whose machines give no values starts with each counter at its lowest, and its report has no `from` line.
 14. No machine is blamed for the relay's own backlog: an answer that reached it half a second before its deadline isn't blamed as late.
 15. The token that a machine signed in with never reaches the other machine, a report or the log.
+16. No machine is blamed for a starting value that it wasn't told.
 
 ## Other rules
 - Nobody is blamed for a collision, since the fault is the chart's. A chart that allows one isn't refused as ambiguous.

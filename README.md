@@ -107,7 +107,7 @@ The robot's `full` is then legal after five more cases.
 - The pair still starts in the first state, and a time limit that applies there runs from `start`. With `cases=12`, the robot owes a move within 5s.
 - If a waiting machine leaves, its values are forgotten.
 - If any counter started above its lowest value, the report always has a line such as `from idle cases=7`, with every counter, straight after `why`.
-- `resume` doesn't repeat `start`. A machine that may lose its connection before it reads that line can be sure of its values by giving them all.
+- Every `resumed` for such a pair ends with that same text, as in `resumed 0 from idle cases=7`, for a machine that never read `start`. It's where the pair started, and not where it stands now. A bare `resumed` means the lowest values.
 
 A field that isn't NAME=VALUE gets `error expected: join PAIR CHART`. Once the pair's name, the chart and the side are found valid, the fields are checked from the left, and the first bad one gets the first of these that fits:
 
@@ -133,7 +133,7 @@ To be able to come back, a machine counts the `msg` lines that it has read, and 
 
 1. It gives up the old connection, with anything unread there, opens a new one and says `hello`.
 2. It sends `resume PAIR READ`, where READ is that count. READ confirms nothing.
-3. It gets `resumed SENT`, where SENT is how many of its own messages were accepted. No `ok` is repeated. Every `msg` after number READ follows, exactly as first written and before anything newer.
+3. It gets `resumed SENT`, where SENT is how many of its own messages were accepted, and perhaps then [where the pair started](#restarting-with-a-part-filled-pallet). No `ok` is repeated. Every `msg` after number READ follows, exactly as first written and before anything newer.
 4. Before it sends anything else, it sends its messages after number SENT again, each with its original SEEN.
 
 This robot had read one message, and its fault was lost with the connection:

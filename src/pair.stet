@@ -364,8 +364,10 @@ pub fn Pair.resume(edit self, side: Side, count: Int) -> Outbox {
   outbox
 }
 
+// The machine may have lost its connection before it read `start`.
 fn Pair.resumed_line(self, side: Side) -> Text {
-  "resumed {@referee.views.of(side.other()).forwarded()}"
+  sent = @referee.views.of(side.other()).forwarded()
+  if report.origin(@referee) is some(from) { "resumed {sent} {from}" } else { "resumed {sent}" }
 }
 
 fn Pair.accept(edit self, side: Side, message: Message) -> Entry {

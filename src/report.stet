@@ -62,13 +62,17 @@ pub fn Exchange.record(edit self, event: Event) {
 pub fn explain(verdict: Verdict, at: Duration, referee: Referee, exchange: Exchange) -> List<Text> {
   chart = referee.chart.value
   var lines: List<Text> = ["why {seconds(at)} {reason(verdict, referee)}"]
-  if referee.start.value != chart.start() {
-    lines.push("from {chart.describe(referee.start.value)}")
-  }
-
+  if origin(referee) is some(line) { lines.push(line) }
   if exchange.omitted > 0 { lines.push("omitted {exchange.omitted}") }
   for event in exchange.events { lines.push(event.describe(chart)) }
   lines
+}
+
+// Returns a text such as "from idle cases=7", unless the pair started with the lowest values.
+pub fn origin(referee: Referee) -> Text? {
+  chart = referee.chart.value
+  if referee.start.value == chart.start() { return none }
+  "from {chart.describe(referee.start.value)}"
 }
 
 fn Event.describe(self, chart: Chart) -> Text {
