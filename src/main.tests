@@ -1448,6 +1448,26 @@ test "a shutdown stops a pair whose sides are both away" with scenarios {
   })
 }
 
+test "an engineer's half line doesn't get a machine blamed after a shutdown" with scenarios {
+  (has_fault, signal_after, verdict) = each(
+    (false, 1.5s, "interrupted"),
+    (true, 1.5s, "interrupted"),
+    (false, 3.5s, "disconnected blame robot"),
+  )
+  with_resumable_pair("3s", () => {
+    expect send("eve", "hello engineer-token-for-tests\npai") == "hello engineer\n"
+    since = checkpoint()
+    began = Clock.monotonic()
+    if has_fault { expect send("robot", "say 0 fault\n") == "ok 1\n" }
+    close("robot")
+    wait(10ms)
+    close("conveyor")
+    wait_until(began + signal_after)
+    send_sigterm()
+    expect since.was_logged("stop {verdict}") and since.was_logged("blame") == (signal_after > 3s)
+  })
+}
+
 test "neither leaving nor returning restarts the chart's clock" with scenarios {
   returns = each(false, true)
   with_resumable_pair("3s", () => {
