@@ -1468,6 +1468,58 @@ test "an engineer's half line doesn't get a machine blamed after a shutdown" wit
   })
 }
 
+type Pose = idle | in_mid_line | away
+type Bystander = absent | signing_in | joining | asking | not_reading
+
+fn Bystander.act(self) {
+  _ = match self {
+    :absent => ""
+    :signing_in => send("a", "hello rob")
+    :joining => send("a", "hello robot-token-for-tests\njoin line-2 pall")
+    :asking => send("a", "hello engineer-token-for-tests\npai")
+    :not_reading => {
+      for side in ["conveyor", "robot"] { _ = join("other {side}", side, "line-2 palletizer") }
+      send("other conveyor", "say 0 status {"x".repeat(1000)}\n".repeat(60))
+        + send("other conveyor", "say 0 status {"x".repeat(1000)}\n".repeat(60))
+    }
+  }
+}
+
+test "a shutdown interrupts a running pair, whatever any connection is doing" (
+  poses: [Pose; 2],
+  bystander: Bystander,
+  has_fault: Bool,
+  ticks: Ticks,
+) with scenarios {
+  with_resumable_pair("3s", () => {
+    bystander.act()
+    since = checkpoint()
+    var deadlines = List<(MonotonicTime, Text)>()
+    if has_fault {
+      deadlines.push((Clock.monotonic() + 2s, "timeout blame conveyor"))
+      expect send("robot", "say 0 fault\n") == "ok 1\n"
+    }
+
+    for role in Role.all {
+      match poses[Int(role)] {
+        :idle => {}
+        :in_mid_line => _ = send(role.name, "say 0 sta")
+        :away => deadlines.push((hang_up(role.name) + 3s, "disconnected blame {role.name}"))
+      }
+    }
+
+    wait(15ms + 30ms * ticks)
+    deadlines.push((Clock.monotonic(), "interrupted"))
+    (_, verdict) = deadlines.min_by(deadline => deadline.0) else panic("there's the signal")
+    send_sigterm()
+    expect since.was_logged("stop {verdict}") and since.exit_codes() == [0]
+    expect since.was_logged("blame") == (verdict != "interrupted")
+    for role in Role.all {
+      if poses[Int(role)] is not :away { expect receive(role.name).contains("stop {verdict}\n") }
+    }
+  })
+}
+
 test "neither leaving nor returning restarts the chart's clock" with scenarios {
   returns = each(false, true)
   with_resumable_pair("3s", () => {
