@@ -20,6 +20,7 @@ None.
 14. No machine is blamed for the relay's own backlog: an answer that reached it half a second before its deadline isn't blamed as late.
 15. The token that a machine signed in with never reaches the other machine, a report or the log.
 16. No machine is blamed for a starting value that it wasn't told.
+17. No machine is blamed for the relay's shutdown. Every pair that's running at the signal stops as `interrupted`, unless a deadline had passed.
 
 ## Other rules
 - Nobody is blamed for a collision, since the fault is the chart's. A chart that allows one isn't refused as ambiguous.
@@ -51,7 +52,7 @@ None.
 - A side that's away holds no connection, and none is reserved for it. If the relay has none left, the machine gets `error the relay is full`, and its time keeps running.
 - Every whole line that arrived before a connection was lost is judged first, so a machine may hang up straight after its last message. Half a line is dropped.
 - A line that arrives after a stop, even a `finished`, is dropped and gets no `ok`.
-- A pair that's waiting at an end is still running, so a shutdown stops it as `interrupted`.
+- A pair that's waiting at an end is still running, so a shutdown stops it as `interrupted`. So does a pair that starts after the signal. Lines that the relay hadn't judged by the signal are dropped.
 - As memory runs short, newcomers get `error the relay is full`, and a pair is stopped as `interrupted` at its next line or `resume`, sooner if it has a backlog. The machine that was resuming gets that report. On a chart with `resume within`, every unconfirmed message counts toward that backlog. A machine that has megabytes unread may lose its connection without the report.
 - A report shows the last 50 transitions and the last 50 remarks, and `omitted N` counts the rest. Its times are from the pair's start. Reports are numbered from 1 at each startup, and the log cuts their lines at 1,000 bytes.
 - A refused line is quoted with its sender's token replaced by `<hidden>`. One that begins with the word `hello` is quoted as `hello <hidden>`.

@@ -164,6 +164,10 @@ In place of `resumed`, it may get one of these. The connection then closes.
 
 On such a chart, the relay keeps each message until its receiver confirms it, even while both are connected. So a machine with little to say should send `seen` now and then. Allow 2.5 KB more for each message that may be unconfirmed at once, which is 25 MB for a side at the limit of 10,000. Add 45 MB once, for the room that the relay keeps free beside such a backlog. If it runs short, the pair stops as `interrupted`.
 
+### If the relay shuts down
+
+At SIGTERM, every running pair stops as `interrupted`, whatever any connection is doing. A deadline that had already passed still decides.
+
 ### If the relay is paused
 
 The relay can't tell when a line arrived if it was suspended or frozen at the time. So if a deadline passes while it's paused for half a second or more, that pair stops as `interrupted`, whether or not an answer is waiting, and the `why` line says that the relay was paused. A pause that's over before the deadline adds no time, and changes nothing unless it leaves the relay behind. A shorter pause may still count against an answer in the last half second.
@@ -185,7 +189,7 @@ The proofs cover what the relay decides, up to the lines that it puts in a machi
 - **What comes in:** checking a token, reading a line, passing on the pair, chart and values that it names, and recognizing a lost connection.
 - **What a line says:** the text of `start`, `msg`, `ok`, `resumed` and reports. That includes the `from` line, the exchange that's shown and the side that's named for blame.
 - **Delivery:** that an outbox's lines reach the right machine, in order.
-- **Shutting down:** that it stops every pair and blames nobody.
+- **Shutting down:** noticing the signal, and then visiting every pair.
 - **Memory:** that the amounts given above, and the relay's own reserve, are enough.
 
 [REVIEWS.md](REVIEWS.md) has a case where each of the last three fails.
@@ -216,7 +220,8 @@ Which error a bad field gets is only tested.
 - A time limit is blamed on the side that owed, if that side had a transition to make, and never on the other.
 - A side is blamed for an absence only once it's been away for the chart's whole time, and never at an end.
 - Pauses are one exception. The relay keeps looking at its clock, and takes a gap of half a second or more for a pause. Nobody is blamed for a deadline that came before such a gap was over.
-- The relay's backlog is another. A side is blamed for a deadline only if the relay was noted to have caught up with it half a second before, or later. A connection notes that only for its own side, when it has no whole line buffered and nothing more has arrived.
+- A shutdown is another. Once the relay has noticed the signal, a pair counts as overdue and is `interrupted`, unless a deadline came before the relay's last look without it.
+- The relay's backlog is the last. A side is blamed for a deadline only if the relay was noted to have caught up with it half a second before, or later. A connection notes that only for its own side, when it has no whole line buffered and nothing more has arrived.
 - No line is judged until its pair has been found not to be overdue.
 
 That a silent pair is stopped as soon as it's overdue is only tested. So is that the relay looks at its clock often enough, and uses the latest look for each pair. It's also only tested that the relay notes in time that it has caught up, so that a stall is blamed, and that it can tell when no `resume` is waiting.
@@ -252,7 +257,7 @@ Indexes, sums and the lookups of a pair or an outbox are checked as they run, wh
 - Every run of up to eight steps on a small chart is compared with a separate model of two machines.
 - Generated runs of two pairs, with crossings, violations, timeouts and waits at an end, go through the whole relay on a simulated network. Each `msg`, `ok` and verdict that a machine gets is compared with a second model. So are runs in which machines drop, resume and take over, and runs in which they give starting values. In another test, four machines talk at once.
 - Two machines follow the steps for reconnecting at the same time, with lines lost, cut short or late on the old connection, and each has to read just what the other said.
-- Generated pauses fall before, across and after a deadline, with each kind of input waiting.
+- Generated pauses fall before, across and after a deadline, with each kind of input waiting. Generated shutdowns come while machines are away or in mid-line, and other connections are busy.
 - test/run.py puts 1,001 pairs through the built relay, up to 200 at a time, and tries the largest backlog, the longest joins and a chart of 5,000 states. It resumes behind the largest backlog, takes that side over 100 times at once, and drops every connection of 200 pairs.
 - It times lines that cross 9,000 heartbeats, and floods the relay from up to 400 pairs ahead of prompt answers, stalls and 600 resumes.
 - It also suspends the relay across 100 deadlines, hangs up with lines in flight, fills the relay's connections, and fills its memory, with machines that don't read, with machines that are away and with pairs that all stop at once.

@@ -333,8 +333,8 @@ pub fn Hub.reserve_for_resume(self) -> Int { @reserve_for_reports() + resume_byt
 
 fn Hub.reserve_for_reports(self) -> Int { 2 * report_bytes * @pairings.size() }
 
-// Stops the seat's pair if its time has run out. This also comes before any other event, so that a
-// verdict doesn't depend on how promptly a timer fires.
+// Stops the seat's pair if its time has run out, or the relay is shutting down. This also comes
+// before any other event, so that a verdict doesn't depend on how promptly a timer fires.
 pub fn Hub.check_clock(edit self, edit tx: Tx, seat: Seat, pulse: Pulse) {
   claim (Pair.overdue called) == (old self).is_paired(seat)
   claim if not (old self).is_paired(seat) { identical(self, old self) }
@@ -626,6 +626,10 @@ pub data Output { text: Text, is_last: Bool }
 pub fn Hub.take_output(edit self, seat: Seat) -> Output {
   text = @outboxes.at_to_edit(seat.id).take_text()
   Output { text, is_last: not @is_seated(seat) and @outboxes.at(seat.id).size() == 0 }
+}
+
+pub fn Hub.a_seat_of_each_pair(self) -> List<Seat> {
+  @pairings.keys().map(name => @pairings.at(name).seats.first)
 }
 
 pub fn Hub.describe_pairs(self) -> List<Text> {

@@ -272,8 +272,7 @@ fn keep_time(seat: Seat) {
     }
 
     _ = seat.news().wait_until(time_left, () => alarms_of(seat) != alarms or is_superseded(seat))
-    pulse = beat()
-    shared_state.change(Shared, (hub, tx) => hub.check_clock(edit tx, seat, pulse))
+    check_clock(seat)
   }
 }
 
@@ -292,14 +291,23 @@ fn is_seated(seat: Seat) -> Bool { shared_state.read(Shared, hub => hub.is_seate
 
 fn is_superseded(seat: Seat) -> Bool { shared_state.read(Shared, hub => hub.is_superseded(seat)) }
 
-// A pair at an end may still be waiting for its other side, and leaving would stop it. Nothing is
-// reading the connection by now, so the listener won't say if there's a shutdown.
+// A pair at an end may still be waiting for its other side, and leaving would stop it.
 fn wait_for_stop(seat: Seat) {
-  has_stopped = tasks.cancel_when(
-    () => seat.news().wait_until(forever, () => not is_seated(seat)),
-    () => { _ = Signal.wait_for_term() },
-  )
-  if not has_stopped { withdraw(seat, :interrupted) }
+  _ = seat.news().wait_until(forever, () => not is_seated(seat))
+}
+
+// The listener ends a pair's own tasks only once other connections let it.
+pub fn stop_pairs_at_shutdown() {
+  if Signal.wait_for_term() is not :stop { return }
+  for seat in shared_state.read(Shared, hub => hub.a_seat_of_each_pair()) {
+    check_clock(seat)
+    if not tasks.yield_now() { return }  // Reports that have been sent free their memory.
+  }
+}
+
+fn check_clock(seat: Seat) {
+  pulse = beat()
+  shared_state.change(Shared, (hub, tx) => hub.check_clock(edit tx, seat, pulse))
 }
 
 fn withdraw(seat: Seat, verdict: Verdict) {
@@ -318,7 +326,6 @@ fn verdict_for(reason: EndReason, side: Side) -> Verdict {
   claim result.blamed() != side.other()
   claim if reason is :full | :draining | :stopped(_) { result.blamed() is none }
 
-  if listener.is_draining() { return :interrupted }
   match reason {
     :too_long => :garbled(side)
     :closed | :aborted | :idle => :disconnected(side)

@@ -94,7 +94,9 @@ fn main() {
       port => Console.line("listening on {address.line_with_port(port)}"),
       connection => talk.handle_connection(edit connection, tokens, charts),
       talk.send_goodbye,
-      background: () => { _ = tasks.all(pulse.keep_beating, machine.run_stand_ins) },
+      background: () => {
+        _ = tasks.all(pulse.keep_beating, machine.run_stand_ins, machine.stop_pairs_at_shutdown)
+      },
     )
     if not has_listened { tasks.quit(1) }
   }

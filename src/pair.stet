@@ -116,17 +116,23 @@ fn Pair.verdict_at(self, age: Duration) -> Verdict? {
 }
 
 pub fn Pair.overdue(self, pulse: Pulse) -> Verdict? {
+  // A shutdown stops the pair with no blame, unless a deadline came first.
+  spec is_cut_short = pulse.shutdown_at is some(signal)
+    and not (@first_due() is some(due) and @started + due <= signal)
+  claim if is_cut_short { result == :interrupted }
+
   // The earliest deadline's verdict stands, unless a pause or the relay's backlog excuses it.
-  claim any Pair.verdict_at(_, age) returned verdict {
-    @is_age(age)
-      and if verdict is not none and @is_excused(pulse) {
-        result == :paused
-      } else if verdict?.blamed() is some(side) and not @has_heard_out(side) {
-        result == :behind(side)
-      } else {
-        result == verdict
-      }
-  }
+  claim is_cut_short
+    or any Pair.verdict_at(_, age) returned verdict {
+      @is_age(age)
+        and if verdict is not none and @is_excused(pulse) {
+          result == :paused
+        } else if verdict?.blamed() is some(side) and not @has_heard_out(side) {
+          result == :behind(side)
+        } else {
+          result == verdict
+        }
+    }
 
   // Nobody is blamed for a line that the relay has had for half a second, and hasn't judged.
   claim if result?.blamed() is some(side) { @has_heard_out(side) }
@@ -137,6 +143,10 @@ pub fn Pair.overdue(self, pulse: Pulse) -> Verdict? {
       and now - pulse.beat_at < 500ms
       and @first_due() is some(due)
       and pulse.resumed_at < @started + due
+  }
+
+  if pulse.shutdown_at is some(signal) and not (@deadline() is some(due) and due <= signal) {
+    return :interrupted
   }
 
   // The clock is read once, or a pause between two readings could go unnoticed.

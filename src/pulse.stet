@@ -1,7 +1,9 @@
-// Notices when the relay itself has been paused, as by a signal or a frozen virtual machine.
+// Notices when the relay itself has been paused, as by a signal or a frozen virtual machine, and
+// when it was told to shut down.
 //
-// A program isn't told that. So the relay beats often, and takes a long gap for a pause.
+// A program isn't told of a pause. So the relay beats often, and takes a long gap for a pause.
 import tasks
+import server/listener
 
 pub const shortest_pause = 500ms
 
@@ -14,18 +16,24 @@ pub shared port Heart = Pulse { beat }
 pub type Pulse {
   pub readonly beat_at: MonotonicTime,
   pub readonly resumed_at: MonotonicTime = MonotonicTime.distant_past(),  // from the last pause
+  pub readonly shutdown_at: MonotonicTime? = none,  // the last beat before the signal
 } where resumed_at <= beat_at
 
 pub fn Pulse.new(now: MonotonicTime) -> Pulse { Pulse { beat_at: now } }
 
-pub fn Pulse.beat(edit self, now: MonotonicTime) -> Pulse {
+pub fn Pulse.beat(edit self, now: MonotonicTime, is_stopping: Bool) -> Pulse {
   claim never panics
   claim result == self and @beat_at == max(old @beat_at, now)
 
   // A beat neither forgets a pause nor makes one up.
   claim every due: MonotonicTime { @excuses(due, now) == (old self).excuses(due, now) }
 
-  self = Pulse { beat_at: max(@beat_at, now), resumed_at: @paused_until(now) }
+  // Nor does it forget a shutdown, or put one later than the signal.
+  claim @shutdown_at
+    == if is_stopping and old @shutdown_at is none { old @beat_at } else { old @shutdown_at }
+
+  if is_stopping and @shutdown_at is none { @shutdown_at = @beat_at }
+  self = Pulse { ..self, beat_at: max(@beat_at, now), resumed_at: @paused_until(now) }
   self
 }
 
@@ -43,7 +51,7 @@ fn Pulse.paused_until(self, now: MonotonicTime) -> MonotonicTime {
 }
 
 // Each event beats too, so that a relay that's only busy isn't taken to be paused.
-pub fn beat() -> Pulse { Heart.beat(Clock.monotonic()) }
+pub fn beat() -> Pulse { Heart.beat(Clock.monotonic(), listener.is_stopping()) }
 
 pub fn keep_beating() {
   while tasks.sleep(beat_interval) is :woke { _ = beat() }
