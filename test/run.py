@@ -24,8 +24,12 @@ class RelayFull(Exception):
 
 
 class Client:
-    def __init__(self, name):
-        self.socket = socket.create_connection(("127.0.0.1", PORT), timeout=60)
+    def __init__(self, name, receive_buffer=None):
+        self.socket = socket.socket()
+        self.socket.settimeout(60)
+        if receive_buffer:
+            self.socket.setsockopt(socket.SOL_SOCKET, socket.SO_RCVBUF, receive_buffer)
+        self.socket.connect(("127.0.0.1", PORT))
         self.lines = self.socket.makefile(encoding="utf-8")
         self.send(f"hello {name}-token-for-tests")
         self.expect(f"hello {name}")
@@ -70,8 +74,8 @@ def paused(relay):
     relay.send_signal(signal.SIGCONT)
 
 
-def pair_up(name, chart="palletizer"):
-    conveyor, robot = Client("conveyor"), Client("robot")
+def pair_up(name, chart="palletizer", robot_buffer=None):
+    conveyor, robot = Client("conveyor"), Client("robot", robot_buffer)
     conveyor.send(f"join {name} {chart}")
     conveyor.expect("waiting")
     robot.send(f"join {name} {chart}")
