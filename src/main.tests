@@ -998,6 +998,26 @@ test "a machine that takes nothing for a minute is disconnected, and blamed" wit
   })
 }
 
+type Seconds = Int where 0 <= it <= 59
+
+test "a machine has a minute from the stop to read, however long it had stalled" (
+  before: Seconds,
+  after: Seconds,
+) with scenarios {
+  said = each("", "say 0 status\n")
+  line = "0 status {"x".repeat(1000)}\n"
+  with_relay(() => {
+    pair_up()
+    for _ in 0..2 { _ = send("conveyor", "say {line}".repeat(50)) }
+    wait(1s * before)
+    report = without_quote(send("conveyor", "garbled\n"))
+    wait(1s * after)
+    reply = write_bytes("robot", said, 100ms)
+    expect reply.bytes() == List.filled_by(100, i => "msg {i + 1} {line}").join("") + report
+    expect reply.is_closed()
+  })
+}
+
 fn with_chart(body: Str, scenario: fn()) {
   chart = "chart c\nsides conveyor robot\n{body}"
   settings: List<Text> = [tokens, "--listen", "127.0.0.1:8090", "c"]
