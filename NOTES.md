@@ -21,6 +21,7 @@ None.
 15. The token that a machine signed in with never reaches the other machine, a report or the log.
 16. No machine is blamed for a starting value that it wasn't told.
 17. No machine is blamed for the relay's shutdown. Every pair that's running at the signal stops as `interrupted`, unless a deadline had passed.
+18. Speaking after a stop never costs a machine its report.
 
 ## Other rules
 - Nobody is blamed for a collision, since the fault is the chart's. A chart that allows one isn't refused as ambiguous.
@@ -58,3 +59,4 @@ None.
 - A refused line is quoted with its sender's token replaced by `<hidden>`. One that begins with the word `hello` is quoted as `hello <hidden>`.
 - A `say` that holds its sender's token is garbled even if its SEEN would have made that side done. A `join` whose PAIR holds it gets `error expected: join PAIR CHART`, since the name would be in the report.
 - Every `error` but `no such report` closes the connection. So does a minute of silence before joining, an hour of it from an engineer, or a minute in which a client takes nothing that's being written to it. If that last minute runs out in a pause, or within half a second of one, the pair stops as `interrupted`. Otherwise the machine is `disconnected`, or away if its chart allows that.
+- After any stop, even that one, a machine's connection is kept until it hangs up or has taken nothing for a minute, and counts toward the relay's connections until then. The same goes for one that gets a report in answer to `resume`.

@@ -77,6 +77,8 @@ Each line that you send is UTF-8, has up to 1,024 bytes, and ends with LF or CR 
 
 A refused request gets `error …`. A stop begins with `stop KIND [blame SIDE]`, goes to the log too, and closes both connections. The line that was refused is shown only to its sender, to the engineer and in the log.
 
+A machine that starts to read within a minute of the stop gets its messages and its report, whatever it says first, unless the relay is short of memory or shuts down. Its connection ends straight after `end`, and the pair's name is free at once. Hang up then, since the relay otherwise keeps the socket for a minute.
+
 A line that holds its sender's token anywhere is `garbled`, and is quoted with `<hidden>` in its place. That can happen when a controller restarts in the middle of a line. **Only the token that the connection signed in with is looked for,** so any other token in a legal message's data is forwarded, reported and logged.
 
 | Kind | Cause | Blame |
@@ -188,11 +190,11 @@ The proofs cover what the relay decides, up to the lines that it puts in a machi
 
 - **What comes in:** checking a token, reading a line, passing on the pair, chart and values that it names, and recognizing a lost connection.
 - **What a line says:** the text of `start`, `msg`, `ok`, `resumed` and reports. That includes the `from` line, the exchange that's shown and the side that's named for blame.
-- **Delivery:** that an outbox's lines reach the right machine, in order.
+- **Delivery:** that an outbox's lines reach the right machine, in order, even if it stalls or speaks after a stop.
 - **Shutting down:** noticing the signal, and then visiting every pair.
 - **Memory:** that the amounts given above, and the relay's own reserve, are enough.
 
-[REVIEWS.md](REVIEWS.md) has a case where each of the last three fails.
+[REVIEWS.md](REVIEWS.md) has a case, with many counters, where the last of these fails.
 
 **Charts**
 - No message ever fits two moves, and no two time limits apply at once. A chart is refused as ambiguous only if that could happen. The relay doesn't listen if any chart was refused.
@@ -261,3 +263,4 @@ Indexes, sums and the lookups of a pair or an outbox are checked as they run, wh
 - test/run.py puts 1,001 pairs through the built relay, up to 200 at a time, and tries the largest backlog, the longest joins and a chart of 5,000 states. It resumes behind the largest backlog, takes that side over 100 times at once, and drops every connection of 200 pairs.
 - It times lines that cross 9,000 heartbeats, and floods the relay from up to 400 pairs ahead of prompt answers, stalls and 600 resumes.
 - It also suspends the relay across 100 deadlines, hangs up with lines in flight, fills the relay's connections, and fills its memory, with machines that don't read, with machines that are away and with pairs that all stop at once.
+- test/stalled.py has robots stall at a stop, and speak before they read. slow/last_moment.py, which the gate doesn't run, has them wake at the end of their minute.

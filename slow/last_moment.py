@@ -1,21 +1,55 @@
 #!/usr/bin/env python3
-"""Has robots stall before a stop, and wake just under a minute after it. This takes 90 s.
+"""Has robots stall before a stop, and wake around a minute after it. This takes 90 s.
 
     PROGRAM=tmp/main PORT=7400 slow/last_moment.py
 """
 import os
 import sys
 import tempfile
+import time
 from concurrent.futures import ThreadPoolExecutor
 
 sys.path.append(os.path.join(os.path.dirname(os.path.abspath(__file__)), "..", "test"))
-from run import running_relay, write_resumable_chart
+from run import LONGEST_STATUS, pair_up, running_relay, write_resumable_chart
 from stalled import each_way_of_speaking
+
+
+def stop_behind_a_backlog(name):
+    conveyor, robot = pair_up(name, robot_buffer=4096)
+    for number in range(1, 6001):
+        conveyor.send(LONGEST_STATUS)
+        conveyor.expect(f"ok {number}")
+    conveyor.send("garbled")
+    conveyor.listing()
+    return robot
+
+
+def read_slowly():
+    """It starts within the minute, and keeps its connection while it reads and speaks."""
+    robot = stop_behind_a_backlog("slow")
+    time.sleep(55)
+    for number in range(1, 6001):
+        robot.expect(f"msg {number} {LONGEST_STATUS[4:]}")
+        robot.send(f"seen {number}")
+        time.sleep(0.003)
+    robot.expect("stop garbled blame conveyor")
+
+
+def wake_too_late():
+    robot = stop_behind_a_backlog("late")
+    time.sleep(70)
+    try:
+        robot.listing()
+    except ConnectionResetError:
+        return
+    raise AssertionError("the connection was kept")
+
 
 os.environ["PROGRAM"] = os.path.abspath(os.environ["PROGRAM"])
 with tempfile.TemporaryDirectory() as folder:
     os.chdir(folder)
     write_resumable_chart("resumable.chart")
     with running_relay("resumable.chart"), ThreadPoolExecutor(100) as pool:
-        for check in each_way_of_speaking(pool, stall=58, stall_before=20):
+        checks = [pool.submit(read_slowly), pool.submit(wake_too_late)]
+        for check in checks + each_way_of_speaking(pool, stall=58, stall_before=20):
             check.result()

@@ -7,6 +7,7 @@ import server/listener { Connection, EndReason }
 import ./chart { Side }
 import ./hub { Hub, Seat, Shared }
 import ./opening { Opening }
+import ./parting
 import ./protocol { listing, max_line_size }
 import ./pulse { beat, shortest_pause }
 import ./verdict { Verdict }
@@ -79,8 +80,20 @@ pub fn resume(edit connection: Connection, pair: Str, count: Int, caller: Str, t
 
   match resumption {
     :seated(seat) => serve(edit connection, seat, token)
-    :stopped(report) => connection.send(listing(report))
+    :stopped(report) => send_report(edit connection, report)
   }
+}
+
+fn send_report(edit connection: Connection, report: [Text]) {
+  socket = connection.socket
+  tasks.cancel_when(
+    () => {
+      connection.send(listing(report))
+      connection.flush()
+      parting.finish(socket)
+    },
+    () => parting.hold_open(socket),
+  )
 }
 
 fn serve(edit connection: Connection, seat: Seat, token: Str) {
@@ -93,17 +106,21 @@ fn serve(edit connection: Connection, seat: Seat, token: Str) {
   // Reading, writing and timing each have a task. So a machine that's slow to read can't stop the
   // clock, and an answer that it sends in time is heard in time.
   socket = connection.socket
-  _ = tasks.cancel_when(
-    () => tasks.all(
-      () => {
-        read_input(edit connection, occupant.seat, token)
-        wait_for_stop(seat)
-      },
-      // A shutdown cancels these tasks, but the verdict still has to go out.
-      () => as_cleanup(() => write_output(socket, seat)),
-    ),
+  tasks.cancel_when(
+    () => {
+      _ = tasks.all(
+        () => {
+          read_input(edit connection, occupant.seat, token)
+          wait_for_stop(seat)
+        },
+        // A shutdown cancels these tasks, but the verdict still has to go out.
+        () => as_cleanup(() => write_output(socket, seat)),
+      )
+      if not is_superseded(seat) { parting.finish(socket) }
+    },
     () => {
       keep_time(seat)
+      if not is_superseded(seat) { return parting.hold_open(socket) }
 
       // A write to a dead connection would otherwise hold it, and its backlog, for a minute.
       if tasks.sleep(parting_timeout) is :woke { net.reset(socket) }
@@ -212,23 +229,40 @@ fn has_memory_for(reserve: pure fn(Hub) -> Int) -> Bool {
 }
 
 fn write_output(socket: net.ConnId, seat: Seat) {
-  claim before net.write_counted(_, bytes, _) {
+  claim before write(_, _, bytes) {
     last Hub.take_output(_, receiver) returned output and receiver == seat and bytes == output.text
   }
 
+  claim never uses net.write_counted except [write]
+
   while wait_for_output(seat) {
     output = shared_state.change(Shared, (hub, _) => hub.take_output(seat))
-    match net.write_counted(socket, output.text, write_timeout).0 {
+    match write(socket, seat, output.text) {
       :sent => if output.is_last { return }
       // read_input reports a lost connection, once it has judged the lines that came before.
       :closed | :malformed => return
-      :timed_out | :canceled => {
-        withdraw(seat, if has_just_resumed() { :paused } else { verdict_for(:aborted, seat.side) })
-        wait_for_stop(seat)
-        fail EndReason.aborted
-      }
+      :timed_out | :canceled => fail EndReason.aborted
     }
   }
+}
+
+// A machine that takes nothing for a minute loses its seat. It may still take the rest, for as long
+// as the connection is held open.
+fn write(socket: net.ConnId, seat: Seat, bytes: [u8]) -> Net.write {
+  // It writes all of the bytes, and after that only those that the last write left.
+  claim before net.write_counted(_, part, _) {
+    if net.write_counted called {
+      last net.write_counted returned (_, count) and part == bytes[count..]
+    } else {
+      part == bytes
+    }
+  }
+
+  (outcome, sent) = net.write_counted(socket, bytes, write_timeout)
+  if outcome is not :timed_out | :canceled { return outcome }
+  withdraw(seat, if has_just_resumed() { :paused } else { verdict_for(:aborted, seat.side) })
+  wait_for_stop(seat)
+  net.write_counted(socket, bytes[sent..], forever).0
 }
 
 // Returns false if the task is canceled.
@@ -260,9 +294,9 @@ fn discard_output(seat: Seat) {
   }
 }
 
-// Returns once the side has a new seat, or the task is canceled.
+// Returns once the seat is given up, or the task is canceled.
 fn keep_time(seat: Seat) {
-  while not tasks.is_canceled() and not is_superseded(seat) {
+  while not tasks.is_canceled() and is_seated(seat) {
     alarms = alarms_of(seat)
     now = Clock.monotonic()
     var time_left = alarms.deadline.map(due => due - now) else forever
@@ -271,7 +305,7 @@ fn keep_time(seat: Seat) {
       if now >= from { seat.news().wake_all() } else { time_left = min(time_left, from - now) }
     }
 
-    _ = seat.news().wait_until(time_left, () => alarms_of(seat) != alarms or is_superseded(seat))
+    _ = seat.news().wait_until(time_left, () => alarms_of(seat) != alarms or not is_seated(seat))
     check_clock(seat)
   }
 }

@@ -1018,6 +1018,31 @@ test "a machine has a minute from the stop to read, however long it had stalled"
   })
 }
 
+test "a machine that's stopped for taking nothing has one more minute, and no more" with scenarios {
+  (wakes_after, gets_report) = each((115s, true), (130s, false))
+  with_relay(() => {
+    pair_up()
+    for _ in 0..2 {
+      _ = send("conveyor", "say 0 status {"x".repeat(1000)}\n".repeat(50))
+    }
+
+    wait(wakes_after)
+    reply = write_bytes("robot", "", 100ms)
+    expect reply.bytes().contains("\nstop disconnected blame robot\n") == gets_report
+    expect reply.is_closed()
+  })
+}
+
+test "a shutdown doesn't wait for a machine that has its report to hang up" with scenarios {
+  with_relay(() => {
+    pair_up()
+    expect_stop("robot", "garbled\n", "garbled blame robot")
+    since = checkpoint()
+    send_sigterm()
+    expect since.exit_codes() == [0] and checkpoint().at - since.at < 1000
+  })
+}
+
 fn with_chart(body: Str, scenario: fn()) {
   chart = "chart c\nsides conveyor robot\n{body}"
   settings: List<Text> = [tokens, "--listen", "127.0.0.1:8090", "c"]
