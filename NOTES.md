@@ -1,7 +1,7 @@
 # Notes
 
 ## Open questions
-None.
+1. Should a limit run against a machine that's away and may never have read `start`? If the conveyor joins with `cases=12`, a robot that lost its connection just then owes a move within 5s, and learns why only by resuming. For now it's blamed if it doesn't resume and answer in that time. `start` was sent to it (rule 16), the relay can't tell whether that was read, and dropping never gains a machine time (rule 11).
 
 ## Rules that must always hold
 1. What a machine says is judged only on what it had sent and seen, and never on a message that was still on its way to it.
@@ -58,5 +58,5 @@ None.
 - A report shows the last 50 transitions and the last 50 remarks, and `omitted N` counts the rest. Its times are from the pair's start. Reports are numbered from 1 at each startup, and the log cuts their lines at 1,000 bytes.
 - A refused line is quoted with its sender's token replaced by `<hidden>`. One that begins with the word `hello` is quoted as `hello <hidden>`.
 - A `say` that holds its sender's token is garbled even if its SEEN would have made that side done. A `join` whose PAIR holds it gets `error expected: join PAIR CHART`, since the name would be in the report.
-- Every `error` but `no such report` closes the connection. So does a minute of silence before joining, an hour of it from an engineer, or a minute in which a client takes nothing that's being written to it. If that last minute runs out in a pause, or within half a second of one, the pair stops as `interrupted`. Otherwise the machine is `disconnected`, or away if its chart allows that.
+- Every `error` but `no such report` closes the connection. So does a minute of silence before joining, or an hour of it from an engineer. A client that takes nothing that's being written to it for a minute counts as lost. If that minute runs out in a pause, or within half a second of one, the pair stops as `interrupted`. Otherwise the machine is `disconnected`, or away if its chart allows that.
 - After any stop, even that one, a machine's connection is kept until it hangs up or has taken nothing for a minute, and counts toward the relay's connections until then. The same goes for one that gets a report in answer to `resume`.
