@@ -56,7 +56,6 @@ pub fn Unseen.replay(self, chart: Chart, from: Position, side: Side, count: Size
   var position = from, is_idle = List.filled(@vocabulary.size, false)
   for done, index in @indexes[..count] {
     invariant after(chart, from, side, @words()[..done]) == position
-    invariant is_idle.size == @vocabulary.size
     invariant every i, word in @vocabulary {
       if is_idle[i] { chart.step(position, side, word) == position }
     }
