@@ -6,7 +6,7 @@ import server/scenarios {
 
 const callers: List<Text> = ["conveyor", "robot", "capper", "engineer"]
 const tokens: Text = "TOKENS=" + callers.map(name => "{name}:{name}-token-for-tests").join(",")
-const palletizer: [u8] = embed "../charts/palletizer.chart"
+const palletizer: Str = embed "../charts/palletizer.chart"
 const ambiguous = "chart c\nsides a b\nstate s\na says x -> s\na says x -> e\nend e\n"
 
 // Either side may take the gate, so two that try at once collide.
@@ -20,18 +20,30 @@ const gate = """
     conveyor says done -> free
   """
 
-fn with_relay(scenario: fn()) {
+fn chart_of(body: Str) -> Text { "chart c\nsides conveyor robot\n{body}" }
+
+// Returns the chart with `resume within TIME` added.
+fn resumable(chart: Str = palletizer, time: Str = "3s") -> Text {
+  chart.replace("\nsides conveyor robot\n", "\nsides conveyor robot\nresume within {time}\n")
+}
+
+// Runs a relay that has this chart and the gate.
+fn with_relay(chart: Str = palletizer, scene: fn()) {
   scenarios.run(
     main,
-    settings: [tokens, "--listen", "127.0.0.1:8090", "palletizer", "gate", "belt", "chain"],
-    files: [
-      ("palletizer", palletizer),
-      ("gate", gate.bytes),
-      ("belt", belt.bytes),
-      ("chain", chain.bytes),
-    ],
-    scenario,
+    settings: [tokens, "--listen", "127.0.0.1:8090", "chart", "gate"],
+    files: [("chart", chart.bytes), ("gate", gate.bytes)],
+    scene,
   )
+}
+
+// Like `with_relay`, with line-1 already paired on the chart.
+fn with_pair(chart: Str = palletizer, scene: fn()) {
+  title = chart.lines().first_where(line => line.starts_with("chart ")) else panic("it has no name")
+  with_relay(chart, () => {
+    pair_up(title.trim_prefix("chart "))
+    scene()
+  })
 }
 
 // Sends text on the named connection, and returns what arrives. This takes 100 ms.
@@ -130,7 +142,7 @@ test "a shutdown doesn't wait for an idle client" with scenarios {
 }
 
 test "an ambiguous chart is refused before the relay listens" with scenarios {
-  files = [("good", palletizer), ("bad", ambiguous.bytes)]
+  files = [("good", palletizer.bytes), ("bad", ambiguous.bytes)]
   scenarios.run(main, autostart: false, settings: [tokens], files: files, () => {
     expect run_command("good").stdout == "accepted palletizer\n"
 
@@ -142,8 +154,7 @@ test "an ambiguous chart is refused before the relay listens" with scenarios {
 }
 
 test "legal messages are forwarded with their data, up to the end" with scenarios {
-  with_relay(() => {
-    pair_up()
+  with_pair(() => {
     expect send("conveyor", "say 0 offer lot  7\n") == "ok 1\n"
     expect receive("robot") == "msg 1 0 offer lot  7\n"
     expect send("robot", "seen 1\nsay 1 picked\n") == "ok 1\n"
@@ -162,15 +173,13 @@ test "neither a violation nor what follows it reaches the other machine" with sc
     ("seen 1", "miscount"),
     ("status", "garbled"),
   )
-  with_relay(() => {
-    pair_up()
+  with_pair(() => {
     expect_stop("robot", "{line}\nsay 0 status\n", "{kind} blame robot")
   })
 }
 
 test "an illegal message doesn't reach the other machine inside the report" with scenarios {
-  with_relay(() => {
-    pair_up()
+  with_pair(() => {
     expect send("robot", "say 0 picked lot 7\n").contains("picked lot 7")
     report = receive("conveyor")
     expect report.starts_with("stop illegal blame robot\n")
@@ -209,8 +218,7 @@ fn send_together(conveyor: Str, robot: Str) -> List<Text> {
 }
 
 test "a harmless crossing is forwarded both ways" with scenarios {
-  with_relay(() => {
-    pair_up()
+  with_pair(() => {
     replies = send_together("say 0 offer\n", "say 0 fault\n")
     expect replies == ["ok 1\nmsg 1 0 fault\n", "msg 1 0 offer\nok 1 crossed 1\n"]
       or replies == ["msg 1 0 fault\nok 1 crossed 1\n", "ok 1\nmsg 1 0 offer\n"]
@@ -263,8 +271,7 @@ test "a waiting machine that sends an overlong line is told so at once" with sce
 
 test "a lost connection or an overlong line stops the pair, which can dial in again"
     with scenarios {
-  with_relay(() => {
-    pair_up()
+  with_pair(() => {
     close("robot")
     expect receive("conveyor").starts_with("stop disconnected blame robot\n")
     close("conveyor")
@@ -275,16 +282,14 @@ test "a lost connection or an overlong line stops the pair, which can dial in ag
 }
 
 test "a shutdown blames neither machine" with scenarios {
-  with_relay(() => {
-    pair_up()
+  with_pair(() => {
     send_sigterm()
     expect_stop("robot", "", "interrupted")
   })
 }
 
 test "a robot that sends only heartbeats is blamed when its time is up" with scenarios {
-  with_relay(() => {
-    pair_up()
+  with_pair(() => {
     expect send("conveyor", "say 0 offer\n") == "ok 1\n"
     move_clock(1h)
     wait(9.5s)
@@ -296,8 +301,7 @@ test "a robot that sends only heartbeats is blamed when its time is up" with sce
 }
 
 test "a hundred heartbeats a second don't hide a stall, or put off its verdict" with scenarios {
-  with_relay(() => {
-    pair_up()
+  with_pair(() => {
     deadline = Clock.monotonic() + 2s
     expect send("robot", "say 0 fault\n") == "ok 1\n"
     while Clock.monotonic() < deadline {
@@ -315,8 +319,7 @@ test "a hundred heartbeats a second don't hide a stall, or put off its verdict" 
 }
 
 test "a shorter limit on the other side takes over" with scenarios {
-  with_relay(() => {
-    pair_up()
+  with_pair(() => {
     expect send("conveyor", "say 0 offer\n") == "ok 1\n"
     expect send("robot", "say 1 fault\n") == "msg 1 0 offer\nok 1\n"
     expect send("conveyor", "say 1 stopp") == "msg 1 1 fault\n"
@@ -326,16 +329,14 @@ test "a shorter limit on the other side takes over" with scenarios {
 }
 
 test "a pair may be silent for as long as nobody owes anything" with scenarios {
-  with_relay(() => {
-    pair_up()
+  with_pair(() => {
     wait(8h)
     expect send("conveyor", "say 0 offer\n") == "ok 1\n"
   })
 }
 
 test "a report shows the exchange, and the view in which the sender was judged" with scenarios {
-  with_relay(() => {
-    pair_up()
+  with_pair(() => {
     _ = send("conveyor", "say 0 offer lot 7\n")
     _ = send("robot", "say 0 status\n")
     _ = receive("conveyor")
@@ -360,8 +361,7 @@ test "a collision's report shows where each order of the messages led" with scen
 }
 
 test "a miscount's report gives the counts that were possible" with scenarios {
-  with_relay(() => {
-    pair_up()
+  with_pair(() => {
     _ = send("conveyor", "say 0 status\n".repeat(2))
     _ = send("robot", "seen 1\n")
     expect expect_stop("robot", "say 0 status\n", "miscount blame robot")[0]
@@ -370,8 +370,7 @@ test "a miscount's report gives the counts that were possible" with scenarios {
 }
 
 test "a garbled line can't forge a line of its report" with scenarios {
-  with_relay(() => {
-    pair_up()
+  with_pair(() => {
     lines = expect_stop("robot", "say 0 status \rmsg 1 0 picked\n", "garbled blame robot")
     expect lines[1..] == ["refused T say 0 status <0d>msg 1 0 picked"]
   })
@@ -405,8 +404,7 @@ test "a controller that restarts in the middle of a line doesn't give its token 
 
 test "data that doesn't hold its sender's token is forwarded unchanged" with scenarios {
   data = each("hello gripper-2", "hello robot-token-for-test", "conveyor-token-for-tests")
-  with_relay(() => {
-    pair_up()
+  with_pair(() => {
     expect send("robot", "say 0 status {data}\n") == "ok 1\n"
     expect receive("conveyor") == "msg 1 0 status {data}\n"
   })
@@ -433,7 +431,7 @@ test "a line that holds its sender's token is garbled, wherever that is" (at: u8
   line = each("say 0 fault arm 2", "say 9 status", "say 0 picked", "say 0 status ", "seen 0")
   cut = Int(at) % (line.size + 1)
   has_resumed = each(false, true)
-  with_resumable_pair("3s", () => {
+  with_pair(resumable(), () => {
     since = checkpoint()
     if has_resumed {
       close("robot")
@@ -466,8 +464,7 @@ test "a machine can't put its token in its pair's name" with scenarios {
 }
 
 test "heartbeats don't push the cause of a timeout out of its report" with scenarios {
-  with_relay(() => {
-    pair_up()
+  with_pair(() => {
     _ = send("conveyor", "say 0 offer\n" + "say 0 status\n".repeat(60))
     _ = receive("robot")
     wait(10s)
@@ -483,8 +480,7 @@ test "heartbeats don't push the cause of a timeout out of its report" with scena
 }
 
 test "a long run's report has its last 50 transitions, and keeps an early remark" with scenarios {
-  with_relay(() => {
-    pair_up()
+  with_pair(() => {
     _ = send("robot", "say 0 status early\n")
     for round in 0..20 {
       _ = send("robot", "say {round} fault\n")
@@ -505,8 +501,7 @@ test "a long run's report has its last 50 transitions, and keeps an early remark
 }
 
 test "an engineer can see each pair, and read a report once its machines have gone" with scenarios {
-  with_relay(() => {
-    pair_up()
+  with_pair(() => {
     _ = join("a", "conveyor", "line-2 palletizer")
     _ = join("b", "robot", "line-2 palletizer")
     _ = join("c", "robot", "line-3 gate")
@@ -533,8 +528,7 @@ test "a chart can't give the engineer a side" with scenarios {
 }
 
 test "a robot that answers in time isn't blamed, however much it has yet to read" with scenarios {
-  with_relay(() => {
-    pair_up()
+  with_pair(() => {
     _ = send("conveyor", "say 0 offer\n")
     _ = receive("robot")
     for _ in 0..6 {
@@ -583,8 +577,7 @@ const belt = """
   """
 
 // This is the belt, for machines that may resume.
-const chain: Text =
-  belt.replace("chart belt", "chart chain").replace("counter ", "resume within 50m\ncounter ")
+const chain: Text = resumable(belt.replace("chart belt", "chart chain"), "50m")
 
 // This model has the belt's rules written out by hand, and shares no code with the relay.
 // `is_fresh` says that the last word restarted the clock.
@@ -894,7 +887,7 @@ fn act(edit pairs: List<ModelPair>, event: Event) {
 type Events = List<Event> where it.size <= 60
 
 test "two pairs get just the lines that a model gives them" (events: Events) with scenarios {
-  with_relay(() => play(events))
+  with_relay(belt, () => play(events))
 }
 
 type FewEvents = List<Event> where it.size <= 12
@@ -903,7 +896,7 @@ test "whatever follows an end is judged as the model judges it" (events: FewEven
   (put, bye): (u8, u8) = (0, 4)
   ending = [put, put, bye].map(word => Event.blurts(:north, :conveyor, word))
   reads = List.filled(each(0..=3), Event.reads(:north, :robot, false))
-  with_relay(() => play(ending + reads + events))
+  with_relay(belt, () => play(ending + reads + events))
 }
 
 // Each step follows a usual event, so that the machines get to talk between their drops.
@@ -911,7 +904,10 @@ type Rounds = List<(Event, Step)> where it.size <= 30
 
 test "machines that drop and resume get just the lines that the model gives them" (rounds: Rounds)
     with scenarios {
-  with_relay(() => play_on("chain", rounds.flat_map(((event, step)) => [Step.usual(event), step])))
+  with_relay(chain, () => play_on("chain", rounds.flat_map(((event, step)) => [
+    Step.usual(event),
+    step,
+  ])))
 }
 
 test "pairs that start with values get just the lines that the model gives them" (
@@ -919,7 +915,7 @@ test "pairs that start with values get just the lines that the model gives them"
   joinings: [Joinings; 2],
 ) with scenarios {
   steps = rounds.flat_map(((event, step)) => [Step.usual(event), step])
-  with_relay(() => play_on("chain", steps, joinings))
+  with_relay(chain, () => play_on("chain", steps, joinings))
 }
 
 type FewSteps = List<Step> where it.size <= 12
@@ -929,7 +925,7 @@ test "drops and returns around an end are judged as the model judges them" (step
   (put, bye): (u8, u8) = (0, 4)
   var ending = [put, put, bye].map(word => Step.usual(:blurts(:north, :conveyor, word)))
   ending.insert(each(0, 2, 3), :drops(:north, :robot))
-  with_relay(() => play_on("chain", ending + steps))
+  with_relay(chain, () => play_on("chain", ending + steps))
 }
 
 test "the model agrees on each way of crossing and stopping" with scenarios {
@@ -937,7 +933,7 @@ test "the model agrees on each way of crossing and stopping" with scenarios {
   (pick, busy, halt): (u8, u8, u8) = (0, 1, 2)
   conveyor_reads = Event.reads(:north, :conveyor, true)
   robot_reads = Event.reads(:north, :robot, false)
-  with_relay(() => play([
+  with_relay(belt, () => play([
     // A `busy` restarts the clock, and a `put` that crossed a `halt` doesn't.
     :blurts(:north, :conveyor, put),
     :lull,
@@ -961,7 +957,7 @@ test "the model agrees on each way of crossing and stopping" with scenarios {
 
 test "four machines that talk at once each get their partner's messages, once and in order"
     with scenarios {
-  with_relay(() => {
+  with_relay(belt, () => {
     for line in Line.all { _ = ModelPair.start(line.name) }
     names = ["north conveyor", "north robot", "south conveyor", "south robot"]
     replies = simulate(only: [], () => tasks.map(names, name => {
@@ -985,8 +981,7 @@ test "four machines that talk at once each get their partner's messages, once an
 }
 
 test "a machine that takes nothing for a minute is disconnected, and blamed" with scenarios {
-  with_relay(() => {
-    pair_up()
+  with_pair(() => {
     for _ in 0..6 {
       _ = send("conveyor", "say 0 status {"x".repeat(1000)}\n".repeat(50))
     }
@@ -1006,8 +1001,7 @@ test "a machine has a minute from the stop to read, however long it had stalled"
 ) with scenarios {
   said = each("", "say 0 status\n")
   line = "0 status {"x".repeat(1000)}\n"
-  with_relay(() => {
-    pair_up()
+  with_pair(() => {
     for _ in 0..2 { _ = send("conveyor", "say {line}".repeat(50)) }
     wait(1s * before)
     report = without_quote(send("conveyor", "garbled\n"))
@@ -1020,8 +1014,7 @@ test "a machine has a minute from the stop to read, however long it had stalled"
 
 test "a machine that's stopped for taking nothing has one more minute, and no more" with scenarios {
   (wakes_after, gets_report) = each((115s, true), (130s, false))
-  with_relay(() => {
-    pair_up()
+  with_pair(() => {
     for _ in 0..2 {
       _ = send("conveyor", "say 0 status {"x".repeat(1000)}\n".repeat(50))
     }
@@ -1034,21 +1027,11 @@ test "a machine that's stopped for taking nothing has one more minute, and no mo
 }
 
 test "a shutdown doesn't wait for a machine that has its report to hang up" with scenarios {
-  with_relay(() => {
-    pair_up()
+  with_pair(() => {
     expect_stop("robot", "garbled\n", "garbled blame robot")
     since = checkpoint()
     send_sigterm()
     expect since.exit_codes() == [0] and checkpoint().at - since.at < 1000
-  })
-}
-
-fn with_chart(body: Str, scenario: fn()) {
-  chart = "chart c\nsides conveyor robot\n{body}"
-  settings: List<Text> = [tokens, "--listen", "127.0.0.1:8090", "c"]
-  scenarios.run(main, settings: settings, files: [("c", chart.bytes)], () => {
-    pair_up("c")
-    scenario()
   })
 }
 
@@ -1060,7 +1043,7 @@ const one_shot = """
   """
 
 test "a report blames nobody when the chart left the side that owed no move" with scenarios {
-  with_chart(one_shot, () => {
+  with_pair(chart_of(one_shot), () => {
     expect send("robot", "say 0 up\n") == "ok 1\n"
     _ = receive("conveyor")
     wait(1s)
@@ -1070,14 +1053,14 @@ test "a report blames nobody when the chart left the side that owed no move" wit
 }
 
 test "a report says so when the sender could have said nothing" with scenarios {
-  with_chart(one_shot, () => {
+  with_pair(chart_of(one_shot), () => {
     expect expect_stop("conveyor", "say 0 up\n", "illegal blame conveyor")[0]
       == "why T by what it had seen, conveyor was in s n=0, where it may say nothing"
   })
 }
 
 test "the timer fires at the deadline, to the millisecond" with scenarios {
-  with_chart("state s\nrobot owes within 1050ms\nrobot says up -> s\n", () => {
+  with_pair(chart_of("state s\nrobot owes within 1050ms\nrobot says up -> s\n"), () => {
     wait(5s)
     expect receive("conveyor").lines()[2]
       == "why 1.050s robot owed a move in s, within 1.05s of 0.000s"
@@ -1086,7 +1069,7 @@ test "the timer fires at the deadline, to the millisecond" with scenarios {
 
 test "a limit far in the future doesn't run out" with scenarios {
   hours = each(100_000, 1_000_000, 2_000_000, 320_255_973)  // A chart can't give more.
-  with_chart("state s\nrobot owes within {hours}h\nrobot says up -> s\n", () => {
+  with_pair(chart_of("state s\nrobot owes within {hours}h\nrobot says up -> s\n"), () => {
     wait(8h)
     expect send("robot", "say 0 up\n") == "ok 1\n"
     wait(8h)
@@ -1106,8 +1089,7 @@ test "a pair's clock starts when its second machine joins" with scenarios {
 }
 
 test "a stop is logged, line for line" with scenarios {
-  with_relay(() => {
-    pair_up()
+  with_pair(() => {
     since = checkpoint()
     report = send("robot", "say 0 picked\n")
     expect report.lines().size == 5
@@ -1131,8 +1113,7 @@ test "a connection is closed after a minute's silence, or an engineer's after an
 test "a conveyor isn't blamed for a deadline that passed while the relay was paused"
     with scenarios {
   (resumes_at, answer) = each((3s, "say 1 stopped\n"), (2050ms, "say 1 stopped\n"), (3s, ""))
-  with_relay(() => {
-    pair_up()
+  with_pair(() => {
     began = Clock.monotonic()
     expect send("robot", "say 0 fault\n") == "ok 1\n"
     expect receive("conveyor") == "msg 1 0 fault\n"
@@ -1148,8 +1129,7 @@ test "a conveyor isn't blamed for a deadline that passed while the relay was pau
 
 test "a pause that's over before the deadline changes nothing" with scenarios {
   answers = each(false, true)
-  with_relay(() => {
-    pair_up()
+  with_pair(() => {
     began = Clock.monotonic()
     expect send("conveyor", "say 0 offer\n") == "ok 1\n"
     expect receive("robot") == "msg 1 0 offer\n"
@@ -1178,7 +1158,7 @@ test "whatever waits for a paused relay, a deadline in a long pause blames nobod
 ) with scenarios {
   // The robot sends this during the pause that takes in its deadline. With `none`, it hangs up.
   line: Text? = each("", "seen 0\n", "say 0 up\n", "say 0 down\n", "x".repeat(2000), none)
-  with_chart("state s\nrobot owes within 1505ms\nrobot says up -> s\n", () => {
+  with_pair(chart_of("state s\nrobot owes within 1505ms\nrobot says up -> s\n"), () => {
     began = Clock.monotonic()
     expect send("robot", "say 0 up\n") == "ok 1\n" and receive("conveyor") == "msg 1 0 up\n"
     deadline = began + 1505ms
@@ -1209,7 +1189,7 @@ test "half a second is a pause, however narrowly it takes in the deadline" with 
     (998ms, "interrupted"),
     (1002ms, "timeout blame robot"),
   )
-  with_chart("state s\nrobot owes within 1s\nrobot says up -> s\n", () => {
+  with_pair(chart_of("state s\nrobot owes within 1s\nrobot says up -> s\n"), () => {
     began = Clock.monotonic()
     expect send("robot", "say 0 up\n") == "ok 1\n" and receive("conveyor") == "msg 1 0 up\n"
     wait_until(began + from)
@@ -1220,8 +1200,7 @@ test "half a second is a pause, however narrowly it takes in the deadline" with 
 }
 
 test "a machine isn't blamed if its minute to take a line runs out in a pause" with scenarios {
-  with_relay(() => {
-    pair_up()
+  with_pair(() => {
     for _ in 0..6 {
       _ = send("conveyor", "say 0 status {"x".repeat(1000)}\n".repeat(50))
     }
@@ -1234,8 +1213,7 @@ test "a machine isn't blamed if its minute to take a line runs out in a pause" w
 }
 
 test "a fault that crosses the goodbye is forwarded and recorded" with scenarios {
-  with_relay(() => {
-    pair_up()
+  with_pair(() => {
     expect send("conveyor", "say 0 bye\n") == "ok 1\n"
     expect send("robot", "say 0 fault gripper\n") == "msg 1 0 bye\nok 1 crossed 1\n"
     expect receive("conveyor") == "msg 1 0 fault gripper\n"
@@ -1248,8 +1226,7 @@ test "a fault that crosses the goodbye is forwarded and recorded" with scenarios
 }
 
 test "an illegal message that crosses the goodbye is blamed" with scenarios {
-  with_relay(() => {
-    pair_up()
+  with_pair(() => {
     _ = send("conveyor", "say 0 bye\n")
     expect send("robot", "say 0 picked\n").starts_with("msg 1 0 bye\nstop illegal blame robot\n")
     report = receive("conveyor")
@@ -1262,8 +1239,8 @@ test "a fault that the end doesn't allow collides with the goodbye, whichever ar
   var lines: List<(Text, Text)> = [("conveyor", "say 0 bye\n"), ("robot", "say 0 fault\n")]
   if each(false, true) { lines.reverse() }
 
-  body = palletizer.utf8_lossy().lines()[3..].join("\n").replace("robot says fault  #", "#")
-  with_chart(body, () => {
+  body = palletizer.lines()[3..].join("\n").replace("robot says fault  #", "#")
+  with_pair(chart_of(body), () => {
     expect send(lines[0].0, lines[0].1) == "ok 1\n"
     _ = receive(lines[1].0)
     expect_stop(lines[1].0, lines[1].1, "collision")
@@ -1370,7 +1347,7 @@ const two_goodbyes = """
 
 test "if a crossing reaches the end, the pair waits for both sides" with scenarios {
   hangs_up = each(false, true)
-  with_chart(two_goodbyes, () => {
+  with_pair(chart_of(two_goodbyes), () => {
     expect send("conveyor", "say 0 bye\n") == "ok 1\n"
     expect send("robot", "say 0 bye\n") == "msg 1 0 bye\nok 1 crossed 1\n"
     expect send("robot", "say 0 status\n") == "ok 2 crossed 1\n"
@@ -1392,33 +1369,10 @@ test "a write that times out during the wait at an end doesn't cut it short" wit
   })
 }
 
-// Returns the supplied chart, with these lines after its sides.
-fn palletizer_with(lines: Str) -> Text {
-  palletizer.utf8_lossy().replace("\ncounter ", "\n{lines}\ncounter ")
-}
-
 test "a chart with no time to resume, or with two, is refused" with scenarios {
-  chart = palletizer_with(each("resume within 0s", "resume within 3s\nresume within 3s"))
+  chart = each(resumable(time: "0s"), resumable(resumable()))
   scenarios.run(main, autostart: false, files: [("c", chart.bytes)], () => {
     expect run_command("c").exit_code == 2
-  })
-}
-
-// Runs a relay that has this text in place of the supplied chart.
-fn with_palletizer(chart: Str, scenario: fn()) {
-  scenarios.run(
-    main,
-    settings: [tokens, "--listen", "127.0.0.1:8090", "palletizer", "gate"],
-    files: [("palletizer", chart.bytes), ("gate", gate.bytes)],
-    scenario,
-  )
-}
-
-// Pairs the machines on the supplied chart, with `resume within TIME` added.
-fn with_resumable_pair(time: Str, scenario: fn()) {
-  with_palletizer(palletizer_with("resume within {time}"), () => {
-    pair_up()
-    scenario()
   })
 }
 
@@ -1452,7 +1406,7 @@ fn hang_up(connection: Str) -> ignorable MonotonicTime {
 }
 
 test "a side that's away is still taken, and is blamed once its time is up" with scenarios {
-  with_resumable_pair("3s", () => {
+  with_pair(resumable(), () => {
     left_at = hang_up("robot")
     expect send("conveyor", "say 0 offer\n") == "ok 1\n"
     expect ask("pairs") == "running line-1 in offered cases=0 owed by robot away robot\nend\n"
@@ -1468,7 +1422,7 @@ test "a side that's away is still taken, and is blamed once its time is up" with
 
 test "if both sides are away, the one that left first is blamed on time" with scenarios {
   (first, second) = each(("conveyor", "robot"), ("robot", "conveyor"))
-  with_resumable_pair("3s", () => {
+  with_pair(resumable(), () => {
     left_at = hang_up(first)
     wait(1s)
     hang_up(second)
@@ -1484,7 +1438,7 @@ test "if both sides are away, the one that left first is blamed on time" with sc
 }
 
 test "a shutdown stops a pair whose sides are both away" with scenarios {
-  with_resumable_pair("3s", () => {
+  with_pair(resumable(), () => {
     for side in ["conveyor", "robot"] { close(side) }
     wait(1s)
     since = checkpoint()
@@ -1499,7 +1453,7 @@ test "an engineer's half line doesn't get a machine blamed after a shutdown" wit
     (true, 1.5s, "interrupted"),
     (false, 3.5s, "disconnected blame robot"),
   )
-  with_resumable_pair("3s", () => {
+  with_pair(resumable(), () => {
     expect send("eve", "hello engineer-token-for-tests\npai") == "hello engineer\n"
     since = checkpoint()
     began = Clock.monotonic()
@@ -1536,7 +1490,7 @@ test "a shutdown interrupts a running pair, whatever any connection is doing" (
   has_fault: Bool,
   ticks: Ticks,
 ) with scenarios {
-  with_resumable_pair("3s", () => {
+  with_pair(resumable(), () => {
     bystander.act()
     since = checkpoint()
     var deadlines = List<(MonotonicTime, Text)>()
@@ -1567,7 +1521,7 @@ test "a shutdown interrupts a running pair, whatever any connection is doing" (
 
 test "neither leaving nor returning restarts the chart's clock" with scenarios {
   returns = each(false, true)
-  with_resumable_pair("3s", () => {
+  with_pair(resumable(), () => {
     began = Clock.monotonic()
     expect send("robot", "say 0 fault\n") == "ok 1\n"
     wait_until(began + 500ms)
@@ -1591,7 +1545,7 @@ test "neither leaving nor returning restarts the chart's clock" with scenarios {
 
 test "nobody is blamed if an absence runs out in a pause" with scenarios {
   (resumes_at, verdict) = each((3500ms, "interrupted"), (2990ms, "disconnected blame robot"))
-  with_resumable_pair("3s", () => {
+  with_pair(resumable(), () => {
     left_at = hang_up("robot")
     wait_until(left_at + resumes_at - 1s)
     pause_until(left_at + resumes_at)
@@ -1602,7 +1556,7 @@ test "nobody is blamed if an absence runs out in a pause" with scenarios {
 
 test "the wait at an end replaces the time that an absent side has left" with scenarios {
   away_for = each(100ms, 2900ms)
-  with_resumable_pair("3s", () => {
+  with_pair(resumable(), () => {
     wait_until(hang_up("robot") + away_for)
     ended_at = Clock.monotonic()
     expect send("conveyor", "say 0 bye\n") == "ok 1\n"
@@ -1611,7 +1565,7 @@ test "the wait at an end replaces the time that an absent side has left" with sc
 }
 
 test "a machine that takes nothing for a minute is away, and loses its connection" with scenarios {
-  with_resumable_pair("1h", () => {
+  with_pair(resumable(time: "1h"), () => {
     for _ in 0..6 {
       _ = send("conveyor", "say 0 status {"x".repeat(1000)}\n".repeat(50))
     }
@@ -1623,11 +1577,11 @@ test "a machine that takes nothing for a minute is away, and loses its connectio
 }
 
 test "an overlong line still stops a pair that could be resumed" with scenarios {
-  with_resumable_pair("3s", () => expect_stop("robot", "x".repeat(2000), "garbled blame robot"))
+  with_pair(resumable(), () => expect_stop("robot", "x".repeat(2000), "garbled blame robot"))
 }
 
 test "an absence with a limit far in the future doesn't run out" with scenarios {
-  with_resumable_pair("320255973h", () => {
+  with_pair(resumable(time: "320255973h"), () => {
     wait(1h)
     close("robot")
     wait(1h)
@@ -1651,7 +1605,7 @@ fn request_in_vain(side: Str, request: Str) -> Text {
 }
 
 test "a robot that resumes carries on with the cases that are on the pallet" with scenarios {
-  with_resumable_pair("3s", () => {
+  with_pair(resumable(), () => {
     for case in 1..=7 {
       expect send("conveyor", "say {case - 1} offer\n") == "ok {case}\n"
       expect send("robot", "say {case} picked\n") == "msg {case} {case - 1} offer\nok {case}\n"
@@ -1671,7 +1625,7 @@ test "a robot that resumes carries on with the cases that are on the pallet" wit
 
 test "a message that's sent again is judged by its own count, and not by READ" with scenarios {
   (count, missed) = each((1, ""), (0, "msg 1 0 offer\n"))
-  with_resumable_pair("3s", () => {
+  with_pair(resumable(), () => {
     expect send("conveyor", "say 0 offer\n") == "ok 1\n" and receive("robot") == "msg 1 0 offer\n"
     expect send("robot", "say 0 fault grip") == ""
     close("robot")
@@ -1682,7 +1636,7 @@ test "a message that's sent again is judged by its own count, and not by READ" w
 }
 
 test "a possible count takes over a side that's still connected" with scenarios {
-  with_resumable_pair("3s", () => {
+  with_pair(resumable(), () => {
     expect send("conveyor", "say 0 offer\n") == "ok 1\n"
     expect send("robot", "say 1 picked\n") == "msg 1 0 offer\nok 1\n"
     for count in [0, 2] {
@@ -1707,7 +1661,7 @@ test "a possible count takes over a side that's still connected" with scenarios 
 }
 
 test "each absence gets the whole time, and a refusal doesn't end one" with scenarios {
-  with_resumable_pair("3s", () => {
+  with_pair(resumable(), () => {
     wait_until(hang_up("robot") + 2900ms)
     expect resume("robot", "robot", "line-1 0") == "resumed 0\n"
     left_at = hang_up("robot")
@@ -1720,7 +1674,7 @@ test "each absence gets the whole time, and a refusal doesn't end one" with scen
 }
 
 test "absences and returns count toward a report's 50 remarks" with scenarios {
-  with_resumable_pair("3s", () => {
+  with_pair(resumable(), () => {
     expect send("conveyor", "say 0 offer\nsay 0 status\n") == "ok 1\nok 2\n"
     for _ in 0..26 {
       close("robot")
@@ -1736,7 +1690,7 @@ test "absences and returns count toward a report's 50 remarks" with scenarios {
 }
 
 test "a machine can resume during the wait at an end, and cross the goodbye" with scenarios {
-  with_resumable_pair("3s", () => {
+  with_pair(resumable(), () => {
     close("robot")
     wait(10ms)
     expect send("conveyor", "say 0 bye\n") == "ok 1\n"
@@ -1749,7 +1703,7 @@ test "a machine can resume during the wait at an end, and cross the goodbye" wit
 }
 
 test "a side that's lost during the wait at an end stays done, even if it resumes" with scenarios {
-  with_chart("resume within 3s\n{two_goodbyes}", () => {
+  with_pair(resumable(chart_of(two_goodbyes)), () => {
     expect send("conveyor", "say 0 bye\n") == "ok 1\n"
     expect send("robot", "say 0 bye\n") == "msg 1 0 bye\nok 1 crossed 1\n"
     close("robot")
@@ -1762,7 +1716,7 @@ test "a side that's lost during the wait at an end stays done, even if it resume
 }
 
 test "a `resume` that's malformed, or that names nothing, changes nothing" with scenarios {
-  with_resumable_pair("3s", () => {
+  with_pair(resumable(), () => {
     for what in [
       "",
       "line-1",
@@ -1786,8 +1740,7 @@ test "a `resume` that's malformed, or that names nothing, changes nothing" with 
 }
 
 test "a pair whose chart has no `resume` line can't be resumed" with scenarios {
-  with_relay(() => {
-    pair_up()
+  with_pair(() => {
     expect resume_in_vain("robot", "line-1 0") == "error nothing to resume\n"
     expect send("robot", "say 0 status\n") == "ok 1\n" and receive("conveyor") == "msg 1 0 status\n"
     close("robot")
@@ -1802,7 +1755,7 @@ test "a pair whose chart has no `resume` line can't be resumed" with scenarios {
 
 test "a replaced connection that takes nothing is closed, and holds nothing up" with scenarios {
   data = "x".repeat(1000)
-  with_resumable_pair("3s", () => {
+  with_pair(resumable(), () => {
     for _ in 0..6 { _ = send("conveyor", "say 0 status {data}\n".repeat(50)) }
     expect resume("new", "robot", "line-1 299") == "resumed 0\nmsg 300 0 status {data}\n"
     wait(10ms)
@@ -1816,7 +1769,7 @@ test "a replaced connection that takes nothing is closed, and holds nothing up" 
 }
 
 test "a machine that comes back too late gets the report, and disturbs nobody" with scenarios {
-  with_resumable_pair("3s", () => {
+  with_pair(resumable(), () => {
     wait_until(hang_up("robot") + 3s)
     report = receive("conveyor")
     expect outline(report)[0] == "stop disconnected blame robot"
@@ -1832,7 +1785,7 @@ test "a machine that comes back too late gets the report, and disturbs nobody" w
 
 test "a report that's asked for later shows the refused line only to its sender" with scenarios {
   (sender, other) = each(("conveyor", "robot"), ("robot", "conveyor"))
-  with_resumable_pair("3s", () => {
+  with_pair(resumable(), () => {
     close(other)
     expect send(sender, "say 0 status\n") == "ok 1\n"
     report = send(sender, "say 0 picked lot 7\n")
@@ -1844,7 +1797,7 @@ test "a report that's asked for later shows the refused line only to its sender"
 
 test "only the latest pair with a name counts, and only if its chart can resume" with scenarios {
   (chart_name, stops) = each(("palletizer", true), ("gate", true), ("gate", false))
-  with_resumable_pair("3s", () => {
+  with_pair(resumable(), () => {
     expect_stop("robot", "say 0 picked\n", "illegal blame robot")
     for side in ["conveyor", "robot"] { close(side) }
     pair_up(chart_name)
@@ -1855,7 +1808,7 @@ test "only the latest pair with a name counts, and only if its chart can resume"
 }
 
 test "a machine isn't blamed for a `resume` that waited out a pause" with scenarios {
-  with_resumable_pair("3s", () => {
+  with_pair(resumable(), () => {
     left_at = hang_up("robot")
     expect send("robot", "hello robot-token-for-tests\n") == "hello robot\n"
     wait_until(left_at + 2.5s)
@@ -1923,7 +1876,7 @@ type Deeds = List<Deed> where it.size <= 15
 test "however two machines drop and resume at once, each reads every message once and in order" (
   deeds: [Deeds; 2],
 ) with scenarios {
-  with_resumable_pair("3s", () => {
+  with_pair(resumable(), () => {
     var dialers = simulate(only: [], () => tasks.map(Role.all, role => {
       var dialer = Dialer { role }
       for deed in deeds[Int(role)] {
@@ -1953,7 +1906,7 @@ test "however two machines drop and resume at once, each reads every message onc
 
 test "of several connections that resume a side at once, only one speaks for it" with scenarios {
   names: List<Text> = ["a", "b", "c"]
-  with_resumable_pair("3s", () => {
+  with_pair(resumable(), () => {
     if each(false, true) { close("robot") }
     replies = simulate(only: [], () => tasks.map(names, name => resume(name, "robot", "line-1 0")))
     winner = replies.find("resumed 0\n") else panic("none is left")
@@ -2038,8 +1991,7 @@ test "a field's form is checked before the name, the chart and the side, and its
   })
 }
 
-const tilting: Text =
-  palletizer.utf8_lossy().replace(" 0 to 12\n", " 0 to 12\ncounter tilt from -3 to 3\n")
+const tilting: Text = palletizer.replace(" 0 to 12\n", " 0 to 12\ncounter tilt from -3 to 3\n")
 
 test "a counter that a machine leaves out has its partner's value, or else the lowest"
     with scenarios {
@@ -2049,7 +2001,7 @@ test "a counter that a machine leaves out has its partner's value, or else the l
     ("", "cases=7", "cases=7 tilt=-3"),
     ("tilt=0", "", "cases=0 tilt=0"),
   )
-  with_palletizer(tilting, () => {
+  with_relay(tilting, () => {
     expect start_with(conveyor, robot) == "start idle {values}\n"
   })
 }
@@ -2125,7 +2077,7 @@ test "the next pair doesn't inherit a start, and the lowest values get no `from`
 
 test "a `from` line has every counter as it started, if any was above its lowest" with scenarios {
   (given, values) = each(("cases=7", "cases=7 tilt=-3"), ("tilt=0", "cases=0 tilt=0"))
-  with_palletizer(tilting, () => {
+  with_relay(tilting, () => {
     _ = start_with("", given)
     expect send("conveyor", "say 0 offer\n") == "ok 1\n"
     expect send("robot", "say 1 picked\n") == "msg 1 0 offer\nok 1\n"
@@ -2135,7 +2087,7 @@ test "a `from` line has every counter as it started, if any was above its lowest
 }
 
 test "a `from` line is never omitted, even for a machine that comes back too late" with scenarios {
-  with_palletizer(palletizer_with("resume within 3s"), () => {
+  with_relay(resumable(), () => {
     _ = start_with("", "cases=7")
     expect send("conveyor", "say 0 status\n".repeat(60)).ends_with("ok 60\n")
     report = report_at(hang_up("robot") + 3s, "conveyor")
@@ -2146,7 +2098,7 @@ test "a `from` line is never omitted, even for a machine that comes back too lat
 }
 
 test "a machine that resumes is still judged from its pair's start" with scenarios {
-  with_palletizer(palletizer_with("resume within 3s"), () => {
+  with_relay(resumable(), () => {
     _ = start_with("cases=12", "")
     close("robot")
     expect resume("robot", "robot", "line-1 0") == "resumed 0 from idle cases=12\n"
@@ -2156,7 +2108,7 @@ test "a machine that resumes is still judged from its pair's start" with scenari
 
 test "a machine that missed `start` is told where its pair started, each time that it resumes"
     with scenarios {
-  with_palletizer(palletizer_with("resume within 3s"), () => {
+  with_relay(resumable(), () => {
     expect join_with("conveyor", "") == "waiting\n"
     expect join_with("robot", "cases=12") == "start idle cases=12\n"
     close("conveyor")
@@ -2173,7 +2125,7 @@ type Tilt = Int where -3 <= it <= 3
 test "`resumed` alone tells a machine all that `start` did" (cases: Cases?, tilt: Tilt?)
     with scenarios {
   side = each("conveyor", "robot")
-  with_palletizer(tilting.replace("\ncounter cases", "\nresume within 3s\ncounter cases"), () => {
+  with_relay(resumable(tilting), () => {
     start = start_with(cases.map(n => "cases={n}") else "", tilt.map(n => "tilt={n}") else "")
     expect send("conveyor", "say 0 offer\n") == "ok 1\n"
     expect send("robot", "say 1 picked\n").ends_with("ok 1\n")
@@ -2188,7 +2140,7 @@ test "`resumed` alone tells a machine all that `start` did" (cases: Cases?, tilt
 
 test "a bare `resumed` means the lowest values" with scenarios {
   values = each("", "cases=0")
-  with_palletizer(palletizer_with("resume within 3s"), () => {
+  with_relay(resumable(), () => {
     _ = start_with("", values)
     close("conveyor")
     expect resume("conveyor", "conveyor", "line-1 0") == "resumed 0\n"
