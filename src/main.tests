@@ -58,9 +58,45 @@ fn wait_until(time: MonotonicTime) { wait(time - Clock.monotonic()) }
 // Freezes the relay, and returns at once.
 fn pause_until(time: MonotonicTime) { main_host().pause(time - Clock.monotonic()) }
 
-// Signs in as `side` on the named connection, and returns the reply to joining.
+fn hello(caller: Str) -> Text { "hello {caller}-token-for-tests\n" }
+
+// Signs in as `caller` on the named connection, and returns the reply to `line`.
+fn request(connection: Str, caller: Str, line: Str, must_close: Bool = false) -> Text {
+  reply = write_bytes(connection, "{hello(caller)}{line}\n", 100ms)
+  expect reply.is_closed() or not must_close
+  reply.bytes().utf8_lossy().strip_prefix("hello {caller}\n") else panic("it wasn't signed in")
+}
+
 fn join(connection: Str, side: Str, what: Str = "line-1 palletizer") -> Text {
-  send(connection, "hello {side}-token-for-tests\njoin {what}\n").trim_prefix("hello {side}\n")
+  request(connection, side, "join {what}")
+}
+
+fn resume(connection: Str, side: Str, count: Int) -> Text {
+  request(connection, side, "resume line-1 {count}")
+}
+
+// Makes a request on a new connection, which the relay has to close.
+fn request_in_vain(side: Str, line: Str) -> Text {
+  reply = request("late", side, line, must_close: true)
+  close("late")
+  reply
+}
+
+// Puts a question to the relay as the engineer.
+fn ask(question: Str) -> Text {
+  answer = request("eve", "engineer", question)
+  close("eve")
+  answer
+}
+
+const long_status: Text = "0 status {"x".repeat(1000)}\n"
+
+// Has the conveyor say `long_status` that many times. A hundred are more than the simulated network
+// holds, so the relay's write waits until the robot reads.
+fn fill_backlog(count: Int, conveyor: Str = "conveyor") {
+  for sent in 0..count by 50 {
+    _ = send(conveyor, "say {long_status}".repeat(min(50, count - sent)))
+  }
 }
 
 // Pairs the connections named "conveyor" and "robot".
@@ -383,7 +419,7 @@ test "a machine that signs in again doesn't give its token away in the report" w
     pair_up()
     lines = expect_stop("robot", "{greeting}robot-token-for-tests\n", "garbled blame robot")
     expect lines[1..] == ["refused T hello <hidden>"]
-    expect not send("eve", "hello engineer-token-for-tests\nreport 1\n").contains("token-for-tests")
+    expect not ask("report 1").contains("token-for-tests")
     expect not since.was_logged("token-for-tests")
   })
 }
@@ -422,7 +458,7 @@ test "no refused line shows its sender's token" (before: Noise, after: Noise) wi
     report = write_bytes("robot", concat([line, line, "\n"]), 100ms).bytes().utf8_lossy()
     expect report.contains("<hidden>") and not report.contains(token)
     expect receive("conveyor") == without_quote(report)
-    expect send("eve", "hello engineer-token-for-tests\nreport 1\n") == "hello engineer\n{report}"
+    expect ask("report 1") == report
     expect not since.was_logged(token)
   })
 }
@@ -435,7 +471,7 @@ test "a line that holds its sender's token is garbled, wherever that is" (at: u8
     since = checkpoint()
     if has_resumed {
       close("robot")
-      expect resume("robot", "robot", "line-1 0") == "resumed 0\n"
+      expect resume("robot", "robot", 0) == "resumed 0\n"
     }
 
     text = "{line[..cut]}robot-token-for-tests{line[cut..]}\n"
@@ -515,8 +551,7 @@ test "an engineer can see each pair, and read a report once its machines have go
     expect send("eve", "report 1\n") == report
     expect send("eve", "report 0\nreport 2\n") == "error no such report\n".repeat(2)
     expect send("eve", "join line-3 gate\n") == "error expected: pairs, reports or report NUMBER\n"
-    expect send("d", "hello capper-token-for-tests\nreport 1\n")
-      == "hello capper\nerror expected: join PAIR CHART\n"
+    expect request("d", "capper", "report 1") == "error expected: join PAIR CHART\n"
   })
 }
 
@@ -531,10 +566,7 @@ test "a robot that answers in time isn't blamed, however much it has yet to read
   with_pair(() => {
     _ = send("conveyor", "say 0 offer\n")
     _ = receive("robot")
-    for _ in 0..6 {
-      _ = send("conveyor", "say 0 status {"x".repeat(1000)}\n".repeat(50))
-    }
-
+    fill_backlog(300)
     _ = write_bytes("robot", "say 1 picked\n", 0s)
     wait(11s)
     expect receive("conveyor") == "msg 1 1 picked\n"
@@ -692,8 +724,7 @@ fn ModelPair.resume(edit self, role: Role) {
   machine.due =
     "hello {role.name}\nresumed {machine.sent}{from}\n" + machine.messages[machine.seen..].join("")
   @controllers[Int(role)] = machine
-  request = "hello {role.name}-token-for-tests\nresume {@name} {machine.seen}\n"
-  _ = write_bytes(@connection(role), request, 0s)
+  _ = write_bytes(@connection(role), "{hello(role.name)}resume {@name} {machine.seen}\n", 0s)
 
   if replaced is some(connection) {
     reply = write_bytes(connection, "", 5ms)
@@ -775,7 +806,7 @@ fn ModelPair.check(edit self) {
   for role in Role.all {
     if @controllers[Int(role)].has_hung_up {
       if @stop is not none and @chart_name == "chain" {
-        endings.push(resume_in_vain(role.name, "{@name} 0"))
+        endings.push(request_in_vain(role.name, "resume {@name} 0"))
       }
 
       continue
@@ -982,10 +1013,7 @@ test "four machines that talk at once each get their partner's messages, once an
 
 test "a machine that takes nothing for a minute is disconnected, and blamed" with scenarios {
   with_pair(() => {
-    for _ in 0..6 {
-      _ = send("conveyor", "say 0 status {"x".repeat(1000)}\n".repeat(50))
-    }
-
+    fill_backlog(300)
     wait(55s)
     expect receive("conveyor") == ""
     wait(10s)
@@ -1000,14 +1028,13 @@ test "a machine has a minute from the stop to read, however long it had stalled"
   after: Seconds,
 ) with scenarios {
   said = each("", "say 0 status\n")
-  line = "0 status {"x".repeat(1000)}\n"
   with_pair(() => {
-    for _ in 0..2 { _ = send("conveyor", "say {line}".repeat(50)) }
+    fill_backlog(100)
     wait(1s * before)
     report = without_quote(send("conveyor", "garbled\n"))
     wait(1s * after)
     reply = write_bytes("robot", said, 100ms)
-    expect reply.bytes() == List.filled_by(100, i => "msg {i + 1} {line}").join("") + report
+    expect reply.bytes() == List.filled_by(100, i => "msg {i + 1} {long_status}").join("") + report
     expect reply.is_closed()
   })
 }
@@ -1015,10 +1042,7 @@ test "a machine has a minute from the stop to read, however long it had stalled"
 test "a machine that's stopped for taking nothing has one more minute, and no more" with scenarios {
   (wakes_after, gets_report) = each((115s, true), (130s, false))
   with_pair(() => {
-    for _ in 0..2 {
-      _ = send("conveyor", "say 0 status {"x".repeat(1000)}\n".repeat(50))
-    }
-
+    fill_backlog(100)
     wait(wakes_after)
     reply = write_bytes("robot", "", 100ms)
     expect reply.bytes().contains("\nstop disconnected blame robot\n") == gets_report
@@ -1201,10 +1225,7 @@ test "half a second is a pause, however narrowly it takes in the deadline" with 
 
 test "a machine isn't blamed if its minute to take a line runs out in a pause" with scenarios {
   with_pair(() => {
-    for _ in 0..6 {
-      _ = send("conveyor", "say 0 status {"x".repeat(1000)}\n".repeat(50))
-    }
-
+    fill_backlog(300)
     wait(55s)
     main_host().pause(20s)
     wait(25s)
@@ -1266,7 +1287,7 @@ test "a fault is recorded though the conveyor has hung up, and doesn't extend th
     expect write_bytes("robot", "", 5ms).bytes() == ""
     report = write_bytes("robot", "", 10ms).bytes().utf8_lossy()
     expect report.starts_with("stop finished\n") and report.count("\npassed ") == 2
-    expect send("eve", "hello engineer-token-for-tests\nreport 1\n") == "hello engineer\n{report}"
+    expect ask("report 1") == report
   })
 }
 
@@ -1307,8 +1328,7 @@ test "a pair that waits at an end holds its name, and is listed as running" with
     reach_the_end()
     close("conveyor")
     expect join("a", "conveyor") == "error that side of line-1 is taken\n"
-    expect send("eve", "hello engineer-token-for-tests\npairs\n")
-      == "hello engineer\nrunning line-1 in closed cases=0\nend\n"
+    expect ask("pairs") == "running line-1 in closed cases=0\nend\n"
     wait(1s)
     expect join("b", "conveyor") == "waiting\n"
   })
@@ -1374,13 +1394,6 @@ test "a chart with no time to resume, or with two, is refused" with scenarios {
   scenarios.run(main, autostart: false, files: [("c", chart.bytes)], () => {
     expect run_command("c").exit_code == 2
   })
-}
-
-// Puts a question to the relay as the engineer.
-fn ask(question: Str) -> Text {
-  answer = send("eve", "hello engineer-token-for-tests\n{question}\n")
-  close("eve")
-  answer.trim_prefix("hello engineer\n")
 }
 
 // Returns a report's verdict, and then the lines that explain it, with each time replaced by T.
@@ -1454,7 +1467,7 @@ test "an engineer's half line doesn't get a machine blamed after a shutdown" wit
     (false, 3.5s, "disconnected blame robot"),
   )
   with_pair(resumable(), () => {
-    expect send("eve", "hello engineer-token-for-tests\npai") == "hello engineer\n"
+    expect send("eve", "{hello("engineer")}pai") == "hello engineer\n"
     since = checkpoint()
     began = Clock.monotonic()
     if has_fault { expect send("robot", "say 0 fault\n") == "ok 1\n" }
@@ -1471,15 +1484,14 @@ type Pose = idle | in_mid_line | away
 type Bystander = absent | signing_in | joining | asking | not_reading
 
 fn Bystander.act(self) {
-  _ = match self {
-    :absent => ""
-    :signing_in => send("a", "hello rob")
-    :joining => send("a", "hello robot-token-for-tests\njoin line-2 pall")
-    :asking => send("a", "hello engineer-token-for-tests\npai")
+  match self {
+    :absent => {}
+    :signing_in => _ = send("a", "hello rob")
+    :joining => _ = send("a", "{hello("robot")}join line-2 pall")
+    :asking => _ = send("a", "{hello("engineer")}pai")
     :not_reading => {
       for side in ["conveyor", "robot"] { _ = join("other {side}", side, "line-2 palletizer") }
-      send("other conveyor", "say 0 status {"x".repeat(1000)}\n".repeat(60))
-        + send("other conveyor", "say 0 status {"x".repeat(1000)}\n".repeat(60))
+      fill_backlog(120, "other conveyor")
     }
   }
 }
@@ -1535,7 +1547,7 @@ test "neither leaving nor returning restarts the chart's clock" with scenarios {
     ]
 
     if returns {
-      expect resume("conveyor", "conveyor", "line-1 0") == "resumed 0\nmsg 1 0 fault\n"
+      expect resume("conveyor", "conveyor", 0) == "resumed 0\nmsg 1 0 fault\n"
       expected.push("back T conveyor")
     }
 
@@ -1566,10 +1578,7 @@ test "the wait at an end replaces the time that an absent side has left" with sc
 
 test "a machine that takes nothing for a minute is away, and loses its connection" with scenarios {
   with_pair(resumable(time: "1h"), () => {
-    for _ in 0..6 {
-      _ = send("conveyor", "say 0 status {"x".repeat(1000)}\n".repeat(50))
-    }
-
+    fill_backlog(300)
     wait(65s)
     expect ask("pairs") == "running line-1 in idle cases=0 away robot\nend\n"
     expect write_bytes("robot", "say 0 fault\n", 100ms).is_closed() and receive("conveyor") == ""
@@ -1589,21 +1598,6 @@ test "an absence with a limit far in the future doesn't run out" with scenarios 
   })
 }
 
-// Signs in as `side` on the named connection, and returns the reply to resuming.
-fn resume(connection: Str, side: Str, what: Str) -> Text {
-  send(connection, "hello {side}-token-for-tests\nresume {what}\n").trim_prefix("hello {side}\n")
-}
-
-fn resume_in_vain(side: Str, what: Str) -> Text { request_in_vain(side, "resume {what}") }
-
-// Returns the reply to a request from `side`, on a new connection that the relay has to close.
-fn request_in_vain(side: Str, request: Str) -> Text {
-  reply = write_bytes("late", "hello {side}-token-for-tests\n{request}\n", 100ms)
-  expect reply.is_closed()
-  close("late")
-  reply.bytes().utf8_lossy().trim_prefix("hello {side}\n")
-}
-
 test "a robot that resumes carries on with the cases that are on the pallet" with scenarios {
   with_pair(resumable(), () => {
     for case in 1..=7 {
@@ -1616,7 +1610,7 @@ test "a robot that resumes carries on with the cases that are on the pallet" wit
     expect receive("conveyor") == ""
     expect ask("pairs") == "running line-1 in idle cases=7 away robot\nend\n"
     expect send("conveyor", "say 7 offer lot 8\n") == "ok 8\n"
-    expect resume("robot", "robot", "line-1 7") == "resumed 7\nmsg 8 7 offer lot 8\n"
+    expect resume("robot", "robot", 7) == "resumed 7\nmsg 8 7 offer lot 8\n"
     expect send("robot", "say 8 picked\n") == "ok 8\n"
     expect receive("conveyor") == "msg 8 8 picked\n"
     expect ask("pairs") == "running line-1 in idle cases=8\nend\n"
@@ -1629,7 +1623,7 @@ test "a message that's sent again is judged by its own count, and not by READ" w
     expect send("conveyor", "say 0 offer\n") == "ok 1\n" and receive("robot") == "msg 1 0 offer\n"
     expect send("robot", "say 0 fault grip") == ""
     close("robot")
-    expect resume("robot", "robot", "line-1 {count}") == "resumed 0\n{missed}"
+    expect resume("robot", "robot", count) == "resumed 0\n{missed}"
     expect send("robot", "say 0 fault gripper\n") == "ok 1 crossed 1\n"
     expect receive("conveyor") == "msg 1 0 fault gripper\n"
   })
@@ -1640,11 +1634,11 @@ test "a possible count takes over a side that's still connected" with scenarios 
     expect send("conveyor", "say 0 offer\n") == "ok 1\n"
     expect send("robot", "say 1 picked\n") == "msg 1 0 offer\nok 1\n"
     for count in [0, 2] {
-      expect resume_in_vain("robot", "line-1 {count}") == "error impossible count\n"
+      expect request_in_vain("robot", "resume line-1 {count}") == "error impossible count\n"
     }
 
     expect receive("robot") == ""
-    expect resume("new", "robot", "line-1 1") == "resumed 1\n"
+    expect resume("new", "robot", 1) == "resumed 1\n"
     reply = write_bytes("robot", "say 1 fault\n", 100ms)
     expect reply.bytes() == "error replaced\n" and reply.is_closed()
     close("robot")
@@ -1663,10 +1657,10 @@ test "a possible count takes over a side that's still connected" with scenarios 
 test "each absence gets the whole time, and a refusal doesn't end one" with scenarios {
   with_pair(resumable(), () => {
     wait_until(hang_up("robot") + 2900ms)
-    expect resume("robot", "robot", "line-1 0") == "resumed 0\n"
+    expect resume("robot", "robot", 0) == "resumed 0\n"
     left_at = hang_up("robot")
     wait(1s)
-    expect resume_in_vain("robot", "line-1 1") == "error impossible count\n"
+    expect request_in_vain("robot", "resume line-1 1") == "error impossible count\n"
     report = report_at(left_at + 3s, "conveyor")
     expect report[0] == "stop disconnected blame robot"
     expect report[2..] == ["away T robot", "back T robot", "away T robot"]
@@ -1679,7 +1673,7 @@ test "absences and returns count toward a report's 50 remarks" with scenarios {
     for _ in 0..26 {
       close("robot")
       wait(10ms)
-      expect resume("robot", "robot", "line-1 2") == "resumed 0\n"
+      expect resume("robot", "robot", 2) == "resumed 0\n"
     }
 
     lines = expect_stop("robot", "say 2 ready\n", "illegal blame robot")
@@ -1695,7 +1689,7 @@ test "a machine can resume during the wait at an end, and cross the goodbye" wit
     wait(10ms)
     expect send("conveyor", "say 0 bye\n") == "ok 1\n"
     wait(200ms)
-    expect resume("robot", "robot", "line-1 0") == "resumed 0\nmsg 1 0 bye\n"
+    expect resume("robot", "robot", 0) == "resumed 0\nmsg 1 0 bye\n"
     expect send("robot", "say 0 fault\n") == "ok 1 crossed 1\n"
     expect receive("conveyor") == "msg 1 0 fault\n"
     expect_stop("robot", "seen 1\n", "finished")
@@ -1709,7 +1703,7 @@ test "a side that's lost during the wait at an end stays done, even if it resume
     close("robot")
     wait(10ms)
     expect ask("pairs") == "running line-1 in closed\nend\n"
-    expect resume("robot", "robot", "line-1 0") == "resumed 1\nmsg 1 0 bye\n"
+    expect resume("robot", "robot", 0) == "resumed 1\nmsg 1 0 bye\n"
     expect send("robot", "say 0 status\n") == "" and receive("conveyor") == "msg 1 0 bye\n"
     expect expect_stop("conveyor", "seen 1\n", "finished")[3..] == ["back T robot"]
   })
@@ -1726,12 +1720,12 @@ test "a `resume` that's malformed, or that names nothing, changes nothing" with 
       "line:1 0",
       "line-1 {"9".repeat(20)}",
     ] {
-      expect resume_in_vain("robot", what) == "error expected: resume PAIR READ\n"
+      expect request_in_vain("robot", "resume {what}") == "error expected: resume PAIR READ\n"
     }
 
     expect join("a", "robot", "line-3 palletizer") == "waiting\n"
     for (side, what) in [("robot", "line-2 0"), ("robot", "line-3 0"), ("capper", "line-1 0")] {
-      expect resume_in_vain(side, what) == "error nothing to resume\n"
+      expect request_in_vain(side, "resume {what}") == "error nothing to resume\n"
     }
 
     expect receive("a") == ""
@@ -1741,7 +1735,7 @@ test "a `resume` that's malformed, or that names nothing, changes nothing" with 
 
 test "a pair whose chart has no `resume` line can't be resumed" with scenarios {
   with_pair(() => {
-    expect resume_in_vain("robot", "line-1 0") == "error nothing to resume\n"
+    expect request_in_vain("robot", "resume line-1 0") == "error nothing to resume\n"
     expect send("robot", "say 0 status\n") == "ok 1\n" and receive("conveyor") == "msg 1 0 status\n"
     close("robot")
     expect outline(receive("conveyor")) == [
@@ -1749,15 +1743,14 @@ test "a pair whose chart has no `resume` line can't be resumed" with scenarios {
       "why T the connection to robot was lost in idle cases=0",
       "passed T robot 1 seen 0 -> idle cases=0: status",
     ]
-    expect resume_in_vain("robot", "line-1 0") == "error nothing to resume\n"
+    expect request_in_vain("robot", "resume line-1 0") == "error nothing to resume\n"
   })
 }
 
 test "a replaced connection that takes nothing is closed, and holds nothing up" with scenarios {
-  data = "x".repeat(1000)
   with_pair(resumable(), () => {
-    for _ in 0..6 { _ = send("conveyor", "say 0 status {data}\n".repeat(50)) }
-    expect resume("new", "robot", "line-1 299") == "resumed 0\nmsg 300 0 status {data}\n"
+    fill_backlog(300)
+    expect resume("new", "robot", 299) == "resumed 0\nmsg 300 {long_status}"
     wait(10ms)
     reply = write_bytes("robot", "", 100ms)
     expect reply.is_closed() and not reply.bytes().contains("msg 300 ")
@@ -1776,9 +1769,12 @@ test "a machine that comes back too late gets the report, and disturbs nobody" w
     expect outline(report)[2..] == ["away T robot"]
     close("conveyor")
     expect join("conveyor", "conveyor") == "waiting\n"
-    for count in [0, 99] { expect resume_in_vain("robot", "line-1 {count}") == report }
-    expect resume_in_vain("robot", "line-2 0") == "error nothing to resume\n"
-    expect resume_in_vain("capper", "line-1 0") == "error nothing to resume\n"
+    for count in [0, 99] {
+      expect request_in_vain("robot", "resume line-1 {count}") == report
+    }
+
+    expect request_in_vain("robot", "resume line-2 0") == "error nothing to resume\n"
+    expect request_in_vain("capper", "resume line-1 0") == "error nothing to resume\n"
     expect receive("conveyor") == "" and join("robot", "robot") == "start idle cases=0\n"
   })
 }
@@ -1790,8 +1786,8 @@ test "a report that's asked for later shows the refused line only to its sender"
     expect send(sender, "say 0 status\n") == "ok 1\n"
     report = send(sender, "say 0 picked lot 7\n")
     expect report.ends_with(": say 0 picked lot 7\nend\n")
-    expect resume_in_vain(sender, "line-1 0") == report
-    expect resume_in_vain(other, "line-1 0") == without_quote(report)
+    expect request_in_vain(sender, "resume line-1 0") == report
+    expect request_in_vain(other, "resume line-1 0") == without_quote(report)
   })
 }
 
@@ -1802,7 +1798,7 @@ test "only the latest pair with a name counts, and only if its chart can resume"
     for side in ["conveyor", "robot"] { close(side) }
     pair_up(chart_name)
     report = if stops { send("robot", "garbled\n") } else { "" }
-    expect resume_in_vain("robot", "line-1 0")
+    expect request_in_vain("robot", "resume line-1 0")
       == if chart_name == "gate" { "error nothing to resume\n" } else { report }
   })
 }
@@ -1861,7 +1857,7 @@ fn Dialer.redial(edit self, fate: Fate) {
 
   @dials += 1
   @unread = ""
-  @write("hello {@role.name}-token-for-tests\nresume line-1 {@read.size}\n")
+  @write("{hello(@role.name)}resume line-1 {@read.size}\n")
   if fate is :races_the_resume { _ = write_bytes(dead, line, 0s) }
   @write("", 100ms)
   expect @read_line() == "hello {@role.name}"
@@ -1908,7 +1904,7 @@ test "of several connections that resume a side at once, only one speaks for it"
   names: List<Text> = ["a", "b", "c"]
   with_pair(resumable(), () => {
     if each(false, true) { close("robot") }
-    replies = simulate(only: [], () => tasks.map(names, name => resume(name, "robot", "line-1 0")))
+    replies = simulate(only: [], () => tasks.map(names, name => resume(name, "robot", 0)))
     winner = replies.find("resumed 0\n") else panic("none is left")
     expect replies.count(reply => reply == "resumed 0\nerror replaced\n") == 2
     expect send(names[winner], "say 0 status\n") == "ok 1\n"
@@ -2093,7 +2089,7 @@ test "a `from` line is never omitted, even for a machine that comes back too lat
     report = report_at(hang_up("robot") + 3s, "conveyor")
     expect report[0] == "stop disconnected blame robot" and report[1].starts_with("why ")
     expect report[2..4] == ["from idle cases=7", "omitted 11"]
-    expect outline(resume_in_vain("robot", "line-1 0")) == report
+    expect outline(request_in_vain("robot", "resume line-1 0")) == report
   })
 }
 
@@ -2101,7 +2097,7 @@ test "a machine that resumes is still judged from its pair's start" with scenari
   with_relay(resumable(), () => {
     _ = start_with("cases=12", "")
     close("robot")
-    expect resume("robot", "robot", "line-1 0") == "resumed 0 from idle cases=12\n"
+    expect resume("robot", "robot", 0) == "resumed 0 from idle cases=12\n"
     expect send("robot", "say 0 full\n") == "ok 1\n"
   })
 }
@@ -2112,11 +2108,11 @@ test "a machine that missed `start` is told where its pair started, each time th
     expect join_with("conveyor", "") == "waiting\n"
     expect join_with("robot", "cases=12") == "start idle cases=12\n"
     close("conveyor")
-    expect resume("conveyor", "conveyor", "line-1 0") == "resumed 0 from idle cases=12\n"
+    expect resume("conveyor", "conveyor", 0) == "resumed 0 from idle cases=12\n"
     expect send("robot", "say 0 full\n") == "ok 1\n"
     expect send("conveyor", "say 1 swapped\n") == "msg 1 0 full\nok 1\n"
     close("robot")
-    expect resume("robot", "robot", "line-1 0") == "resumed 1 from idle cases=12\nmsg 1 1 swapped\n"
+    expect resume("robot", "robot", 0) == "resumed 1 from idle cases=12\nmsg 1 1 swapped\n"
   })
 }
 
@@ -2130,7 +2126,7 @@ test "`resumed` alone tells a machine all that `start` did" (cases: Cases?, tilt
     expect send("conveyor", "say 0 offer\n") == "ok 1\n"
     expect send("robot", "say 1 picked\n").ends_with("ok 1\n")
     close(side)
-    (count, from) = resume(side, side, "line-1 1").trim_end().cut_text(" from ")
+    (count, from) = resume(side, side, 1).trim_end().cut_text(" from ")
     expect count == "resumed 1" and start == "start {from else "idle cases=0 tilt=-3"}\n"
 
     report = outline(send(side, "garbled\n"))
@@ -2143,6 +2139,6 @@ test "a bare `resumed` means the lowest values" with scenarios {
   with_relay(resumable(), () => {
     _ = start_with("", values)
     close("conveyor")
-    expect resume("conveyor", "conveyor", "line-1 0") == "resumed 0\n"
+    expect resume("conveyor", "conveyor", 0) == "resumed 0\n"
   })
 }
