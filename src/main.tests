@@ -106,18 +106,38 @@ fn pair_up(chart_name: Str = "palletizer") {
   expect start.starts_with("start ") and receive("conveyor") == start
 }
 
+// A report of line-1, with each time replaced by T. `details` are the lines after `why`.
+data Outline { verdict: Text, why: Text, details: List<Text> }
+
+fn outline(report: Str) -> Outline {
+  lines = report.lines().map(line => without_times(line))
+  expect lines[0].starts_with("stop ") and lines[1].starts_with("pair line-1 chart ")
+  expect lines[2].starts_with("why T ") and lines.last() == "end"
+  Outline {
+    verdict: lines[0].trim_prefix("stop "),
+    why: lines[2].trim_prefix("why T "),
+    details: lines[3..lines.size - 1],
+  }
+}
+
 // Sends text as `side`, and expects both machines to get the same stop and nothing else, apart from
-// the sender's refused line. Returns the lines that explain it, with each time replaced by T.
-fn expect_stop(side: Str, text: Str, verdict: Str) -> ignorable List<Text> {
+// the sender's refused line. Returns the sender's report.
+fn expect_stop(side: Str, text: Str, verdict: Str) -> ignorable Outline {
   reply = write_bytes(side, text, 100ms)
   other = write_bytes(if side == "robot" { "conveyor" } else { "robot" }, "", 100ms)
   expect other.bytes() == without_quote(reply.bytes().utf8_lossy())
   expect reply.is_closed() and other.is_closed()
 
-  lines = reply.bytes().utf8_lossy().lines().map(line => without_times(line))
-  expect lines.first() == "stop {verdict}" and lines.last() == "end"
-  expect lines[1].starts_with("pair line-1 chart ")
-  lines[2..lines.size - 1]
+  report = outline(reply.bytes().utf8_lossy())
+  expect report.verdict == verdict
+  report
+}
+
+// Expects nothing on the connection until `time`, and returns the report that it gets then.
+fn report_at(time: MonotonicTime, connection: Str) -> Outline {
+  wait_until(time - 10ms)
+  expect write_bytes(connection, "", 5ms).bytes() == ""
+  outline(write_bytes(connection, "", 10ms).bytes().utf8_lossy())
 }
 
 fn without_quote(report: Str) -> Text {
@@ -376,8 +396,10 @@ test "a report shows the exchange, and the view in which the sender was judged" 
     _ = send("conveyor", "say 0 offer lot 7\n")
     _ = send("robot", "say 0 status\n")
     _ = receive("conveyor")
-    expect expect_stop("robot", "say 0 picked\n", "illegal blame robot") == [
-      "why T by what it had seen, robot was in idle cases=0, where it may say fault or status",
+    report = expect_stop("robot", "say 0 picked\n", "illegal blame robot")
+    expect report.why
+      == "by what it had seen, robot was in idle cases=0, where it may say fault or status"
+    expect report.details == [
       "passed T conveyor 1 seen 0 -> offered cases=0: offer lot 7",
       "passed T robot 1 seen 0 crossed 1 -> offered cases=0: status",
       "refused T say 0 picked",
@@ -390,8 +412,8 @@ test "a collision's report shows where each order of the messages led" with scen
     pair_up("gate")
     _ = send("conveyor", "say 0 mine\n")
     _ = receive("robot")
-    expect expect_stop("robot", "say 0 mine\n", "collision")[0]
-      == "why T robot spoke legally in free, but crossed 1 that led to taken, "
+    expect expect_stop("robot", "say 0 mine\n", "collision").why
+      == "robot spoke legally in free, but crossed 1 that led to taken, "
         + "and the chart doesn't reconcile the two orders"
   })
 }
@@ -400,15 +422,15 @@ test "a miscount's report gives the counts that were possible" with scenarios {
   with_pair(() => {
     _ = send("conveyor", "say 0 status\n".repeat(2))
     _ = send("robot", "seen 1\n")
-    expect expect_stop("robot", "say 0 status\n", "miscount blame robot")[0]
-      == "why T robot gave an impossible count, since it had confirmed 1 and been sent 2"
+    expect expect_stop("robot", "say 0 status\n", "miscount blame robot").why
+      == "robot gave an impossible count, since it had confirmed 1 and been sent 2"
   })
 }
 
 test "a garbled line can't forge a line of its report" with scenarios {
   with_pair(() => {
-    lines = expect_stop("robot", "say 0 status \rmsg 1 0 picked\n", "garbled blame robot")
-    expect lines[1..] == ["refused T say 0 status <0d>msg 1 0 picked"]
+    report = expect_stop("robot", "say 0 status \rmsg 1 0 picked\n", "garbled blame robot")
+    expect report.details == ["refused T say 0 status <0d>msg 1 0 picked"]
   })
 }
 
@@ -417,8 +439,8 @@ test "a machine that signs in again doesn't give its token away in the report" w
   with_relay(() => {
     since = checkpoint()
     pair_up()
-    lines = expect_stop("robot", "{greeting}robot-token-for-tests\n", "garbled blame robot")
-    expect lines[1..] == ["refused T hello <hidden>"]
+    report = expect_stop("robot", "{greeting}robot-token-for-tests\n", "garbled blame robot")
+    expect report.details == ["refused T hello <hidden>"]
     expect not ask("report 1").contains("token-for-tests")
     expect not since.was_logged("token-for-tests")
   })
@@ -431,8 +453,8 @@ test "a controller that restarts in the middle of a line doesn't give its token 
     since = checkpoint()
     pair_up()
     expect send("robot", half) == ""
-    lines = expect_stop("robot", "hello robot-token-for-tests\n", "garbled blame robot")
-    expect lines[1..] == ["refused T {half}hello <hidden>"]
+    report = expect_stop("robot", "hello robot-token-for-tests\n", "garbled blame robot")
+    expect report.details == ["refused T {half}hello <hidden>"]
     expect not ask("report 1").contains("token-for-tests")
     expect not since.was_logged("token-for-tests")
   })
@@ -475,8 +497,8 @@ test "a line that holds its sender's token is garbled, wherever that is" (at: u8
     }
 
     text = "{line[..cut]}robot-token-for-tests{line[cut..]}\n"
-    lines = expect_stop("robot", text, "garbled blame robot")
-    expect lines.last() == "refused T {line[..cut]}<hidden>{line[cut..]}"
+    report = expect_stop("robot", text, "garbled blame robot")
+    expect report.details.last() == "refused T {line[..cut]}<hidden>{line[cut..]}"
     expect not ask("report 1").contains("token-for-tests")
     expect not since.was_logged("token-for-tests")
   })
@@ -504,10 +526,10 @@ test "heartbeats don't push the cause of a timeout out of its report" with scena
     _ = send("conveyor", "say 0 offer\n" + "say 0 status\n".repeat(60))
     _ = receive("robot")
     wait(10s)
-    lines = expect_stop("robot", "", "timeout blame robot")
-    expect lines.size == 53
-    expect lines[..4] == [
-      "why T robot owed a move in offered cases=0, within 10s of T",
+    report = expect_stop("robot", "", "timeout blame robot")
+    expect report.why == "robot owed a move in offered cases=0, within 10s of T"
+    expect report.details.size == 52
+    expect report.details[..3] == [
       "omitted 10",
       "passed T conveyor 1 seen 0 -> offered cases=0: offer",
       "passed T conveyor 12 seen 0 -> offered cases=0: status",
@@ -525,14 +547,14 @@ test "a long run's report has its last 50 transitions, and keeps an early remark
     }
 
     _ = receive("conveyor")
-    lines = expect_stop("robot", "say 20 picked\n", "illegal blame robot")
-    expect lines.size == 54
-    expect lines[1..4] == [
+    report = expect_stop("robot", "say 20 picked\n", "illegal blame robot")
+    expect report.details.size == 53
+    expect report.details[..3] == [
       "omitted 10",
       "passed T robot 1 seen 0 -> idle cases=0: status early",
       "passed T conveyor 4 seen 8 -> halted cases=0: stopped",
     ]
-    expect lines[52] == "passed T robot 41 seen 20 -> idle cases=0: ready"
+    expect report.details[51] == "passed T robot 41 seen 20 -> idle cases=0: ready"
   })
 }
 
@@ -1071,15 +1093,15 @@ test "a report blames nobody when the chart left the side that owed no move" wit
     expect send("robot", "say 0 up\n") == "ok 1\n"
     _ = receive("conveyor")
     wait(1s)
-    expect expect_stop("robot", "", "stuck")[0]
-      == "why T robot owed a move in s n=1, where the chart gives it none"
+    expect expect_stop("robot", "", "stuck").why
+      == "robot owed a move in s n=1, where the chart gives it none"
   })
 }
 
 test "a report says so when the sender could have said nothing" with scenarios {
   with_pair(chart_of(one_shot), () => {
-    expect expect_stop("conveyor", "say 0 up\n", "illegal blame conveyor")[0]
-      == "why T by what it had seen, conveyor was in s n=0, where it may say nothing"
+    expect expect_stop("conveyor", "say 0 up\n", "illegal blame conveyor").why
+      == "by what it had seen, conveyor was in s n=0, where it may say nothing"
   })
 }
 
@@ -1144,10 +1166,9 @@ test "a conveyor isn't blamed for a deadline that passed while the relay was pau
     pause_until(began + resumes_at)
     expect send("conveyor", answer) == ""
     wait_until(began + resumes_at)
-    expect expect_stop("robot", "", "interrupted") == [
-      "why T the relay was paused when time ran out in halting cases=0",
-      "passed T robot 1 seen 0 -> halting cases=0: fault",
-    ]
+    report = expect_stop("robot", "", "interrupted")
+    expect report.why == "the relay was paused when time ran out in halting cases=0"
+    expect report.details == ["passed T robot 1 seen 0 -> halting cases=0: fault"]
   })
 }
 
@@ -1238,8 +1259,9 @@ test "a fault that crosses the goodbye is forwarded and recorded" with scenarios
     expect send("conveyor", "say 0 bye\n") == "ok 1\n"
     expect send("robot", "say 0 fault gripper\n") == "msg 1 0 bye\nok 1 crossed 1\n"
     expect receive("conveyor") == "msg 1 0 fault gripper\n"
-    expect expect_stop("robot", "seen 1\n", "finished") == [
-      "why T the conversation ended in closed cases=0",
+    report = expect_stop("robot", "seen 1\n", "finished")
+    expect report.why == "the conversation ended in closed cases=0"
+    expect report.details == [
       "passed T conveyor 1 seen 0 -> closed cases=0: bye",
       "passed T robot 1 seen 0 crossed 1 -> closed cases=0: fault gripper",
     ]
@@ -1297,7 +1319,7 @@ test "nothing that a machine sends once it knows of the end is judged" with scen
   with_relay(() => {
     reach_the_end()
     expect send("conveyor", "{line}\n") == ""
-    expect expect_stop("robot", "{last}\n", "finished")[1..]
+    expect expect_stop("robot", "{last}\n", "finished").details
       == ["passed T conveyor 1 seen 0 -> closed cases=0: bye"]
   })
 }
@@ -1396,21 +1418,6 @@ test "a chart with no time to resume, or with two, is refused" with scenarios {
   })
 }
 
-// Returns a report's verdict, and then the lines that explain it, with each time replaced by T.
-fn outline(report: Str) -> List<Text> {
-  lines = report.lines().map(line => without_times(line))
-  expect lines[1].starts_with("pair line-1 chart ") and lines.last() == "end"
-  lines[..1] + lines[2..lines.size - 1]
-}
-
-// Expects nothing on the connection until `time`, and returns the outline of the report that it
-// gets then.
-fn report_at(time: MonotonicTime, connection: Str) -> List<Text> {
-  wait_until(time - 10ms)
-  expect write_bytes(connection, "", 5ms).bytes() == ""
-  outline(write_bytes(connection, "", 10ms).bytes().utf8_lossy())
-}
-
 // Returns the time at which the connection was dropped.
 fn hang_up(connection: Str) -> ignorable MonotonicTime {
   time = Clock.monotonic()
@@ -1424,12 +1431,11 @@ test "a side that's away is still taken, and is blamed once its time is up" with
     expect send("conveyor", "say 0 offer\n") == "ok 1\n"
     expect ask("pairs") == "running line-1 in offered cases=0 owed by robot away robot\nend\n"
     expect join("a", "robot") == "error that side of line-1 is taken\n"
-    expect report_at(left_at + 3s, "conveyor") == [
-      "stop disconnected blame robot",
-      "why T the connection to robot was lost, and it hadn't resumed within 3s, in offered cases=0",
-      "away T robot",
-      "passed T conveyor 1 seen 0 -> offered cases=0: offer",
-    ]
+    expect report_at(left_at + 3s, "conveyor") == Outline {
+      verdict: "disconnected blame robot",
+      why: "the connection to robot was lost, and it hadn't resumed within 3s, in offered cases=0",
+      details: ["away T robot", "passed T conveyor 1 seen 0 -> offered cases=0: offer"],
+    }
   })
 }
 
@@ -1446,7 +1452,7 @@ test "if both sides are away, the one that left first is blamed on time" with sc
     expect not since.was_logged("stop ")
     wait(10ms)
     expect since.was_logged("stop disconnected blame {first}")
-    expect outline(ask("report 1"))[2..] == ["away T {first}", "away T {second}"]
+    expect outline(ask("report 1")).details == ["away T {first}", "away T {second}"]
   })
 }
 
@@ -1539,16 +1545,15 @@ test "neither leaving nor returning restarts the chart's clock" with scenarios {
     wait_until(began + 500ms)
     close("conveyor")
     wait_until(began + 1.5s)
-    var expected: List<Text> = [
-      "stop timeout blame conveyor",
-      "why T conveyor owed a move in halting cases=0, within 2s of T",
-      "passed T robot 1 seen 0 -> halting cases=0: fault",
-      "away T conveyor",
-    ]
+    var expected = Outline {
+      verdict: "timeout blame conveyor",
+      why: "conveyor owed a move in halting cases=0, within 2s of T",
+      details: ["passed T robot 1 seen 0 -> halting cases=0: fault", "away T conveyor"],
+    }
 
     if returns {
       expect resume("conveyor", "conveyor", 0) == "resumed 0\nmsg 1 0 fault\n"
-      expected.push("back T conveyor")
+      expected.details.push("back T conveyor")
     }
 
     expect report_at(began + 2s, "robot") == expected
@@ -1562,7 +1567,7 @@ test "nobody is blamed if an absence runs out in a pause" with scenarios {
     wait_until(left_at + resumes_at - 1s)
     pause_until(left_at + resumes_at)
     wait(2s)
-    expect outline(receive("conveyor"))[0] == "stop {verdict}"
+    expect outline(receive("conveyor")).verdict == "{verdict}"
   })
 }
 
@@ -1572,7 +1577,7 @@ test "the wait at an end replaces the time that an absent side has left" with sc
     wait_until(hang_up("robot") + away_for)
     ended_at = Clock.monotonic()
     expect send("conveyor", "say 0 bye\n") == "ok 1\n"
-    expect report_at(ended_at + 1s, "conveyor")[0] == "stop finished"
+    expect report_at(ended_at + 1s, "conveyor").verdict == "finished"
   })
 }
 
@@ -1645,7 +1650,7 @@ test "a possible count takes over a side that's still connected" with scenarios 
     wait(4s)
     expect ask("pairs") == "running line-1 in idle cases=1\nend\n"
     expect receive("conveyor") == "msg 1 1 picked\n"
-    expect outline(send("new", "say 1 picked\n"))[2..] == [
+    expect outline(send("new", "say 1 picked\n")).details == [
       "passed T conveyor 1 seen 0 -> offered cases=0: offer",
       "passed T robot 1 seen 1 -> idle cases=1: picked",
       "back T robot",
@@ -1662,8 +1667,8 @@ test "each absence gets the whole time, and a refusal doesn't end one" with scen
     wait(1s)
     expect request_in_vain("robot", "resume line-1 1") == "error impossible count\n"
     report = report_at(left_at + 3s, "conveyor")
-    expect report[0] == "stop disconnected blame robot"
-    expect report[2..] == ["away T robot", "back T robot", "away T robot"]
+    expect report.verdict == "disconnected blame robot"
+    expect report.details == ["away T robot", "back T robot", "away T robot"]
   })
 }
 
@@ -1676,9 +1681,9 @@ test "absences and returns count toward a report's 50 remarks" with scenarios {
       expect resume("robot", "robot", 2) == "resumed 0\n"
     }
 
-    lines = expect_stop("robot", "say 2 ready\n", "illegal blame robot")
-    expect lines.size == 54
-    expect lines[1..4]
+    report = expect_stop("robot", "say 2 ready\n", "illegal blame robot")
+    expect report.details.size == 53
+    expect report.details[..3]
       == ["omitted 3", "passed T conveyor 1 seen 0 -> offered cases=0: offer", "away T robot"]
   })
 }
@@ -1705,7 +1710,7 @@ test "a side that's lost during the wait at an end stays done, even if it resume
     expect ask("pairs") == "running line-1 in closed\nend\n"
     expect resume("robot", "robot", 0) == "resumed 1\nmsg 1 0 bye\n"
     expect send("robot", "say 0 status\n") == "" and receive("conveyor") == "msg 1 0 bye\n"
-    expect expect_stop("conveyor", "seen 1\n", "finished")[3..] == ["back T robot"]
+    expect expect_stop("conveyor", "seen 1\n", "finished").details[2..] == ["back T robot"]
   })
 }
 
@@ -1729,7 +1734,7 @@ test "a `resume` that's malformed, or that names nothing, changes nothing" with 
     }
 
     expect receive("a") == ""
-    expect expect_stop("robot", "say 0 picked\n", "illegal blame robot").size == 2
+    expect expect_stop("robot", "say 0 picked\n", "illegal blame robot").details.size == 1
   })
 }
 
@@ -1738,11 +1743,12 @@ test "a pair whose chart has no `resume` line can't be resumed" with scenarios {
     expect request_in_vain("robot", "resume line-1 0") == "error nothing to resume\n"
     expect send("robot", "say 0 status\n") == "ok 1\n" and receive("conveyor") == "msg 1 0 status\n"
     close("robot")
-    expect outline(receive("conveyor")) == [
-      "stop disconnected blame robot",
-      "why T the connection to robot was lost in idle cases=0",
-      "passed T robot 1 seen 0 -> idle cases=0: status",
-    ]
+    expect outline(receive("conveyor")) == Outline {
+      verdict: "disconnected blame robot",
+      why: "the connection to robot was lost in idle cases=0",
+      details: ["passed T robot 1 seen 0 -> idle cases=0: status"],
+    }
+
     expect request_in_vain("robot", "resume line-1 0") == "error nothing to resume\n"
   })
 }
@@ -1765,8 +1771,8 @@ test "a machine that comes back too late gets the report, and disturbs nobody" w
   with_pair(resumable(), () => {
     wait_until(hang_up("robot") + 3s)
     report = receive("conveyor")
-    expect outline(report)[0] == "stop disconnected blame robot"
-    expect outline(report)[2..] == ["away T robot"]
+    expect outline(report).verdict == "disconnected blame robot"
+    expect outline(report).details == ["away T robot"]
     close("conveyor")
     expect join("conveyor", "conveyor") == "waiting\n"
     for count in [0, 99] {
@@ -2045,11 +2051,11 @@ test "a limit on a full pallet runs from the start, which every copy of the repo
     expect join_with("conveyor", "") == "start idle cases=12\n"
     expect receive("robot") == "start idle cases=12\n"
     report = report_at(started_at + 5s, "conveyor")
-    expect report == [
-      "stop timeout blame robot",
-      "why T robot owed a move in idle cases=12, within 5s of T",
-      "from idle cases=12",
-    ]
+    expect report == Outline {
+      verdict: "timeout blame robot",
+      why: "robot owed a move in idle cases=12, within 5s of T",
+      details: ["from idle cases=12"],
+    }
 
     expect outline(receive("robot")) == report and outline(ask("report 1")) == report
     expect since.was_logged("from idle cases=12")
@@ -2061,12 +2067,12 @@ test "the next pair doesn't inherit a start, and the lowest values get no `from`
   values = each("", "cases=0")
   with_relay(() => {
     expect start_with("cases=12", "cases=12") == "start idle cases=12\n"
-    expect expect_stop("conveyor", "say 0 offer\n", "illegal blame conveyor")[1..]
+    expect expect_stop("conveyor", "say 0 offer\n", "illegal blame conveyor").details
       == ["from idle cases=12", "refused T say 0 offer"]
     for side in ["conveyor", "robot"] { close(side) }
 
     expect start_with(values, values) == "start idle cases=0\n"
-    expect expect_stop("robot", "say 0 full\n", "illegal blame robot")[1..]
+    expect expect_stop("robot", "say 0 full\n", "illegal blame robot").details
       == ["refused T say 0 full"]
   })
 }
@@ -2078,7 +2084,7 @@ test "a `from` line has every counter as it started, if any was above its lowest
     expect send("conveyor", "say 0 offer\n") == "ok 1\n"
     expect send("robot", "say 1 picked\n") == "msg 1 0 offer\nok 1\n"
     close("conveyor")
-    expect outline(receive("robot"))[2] == "from idle {values}"
+    expect outline(receive("robot")).details[0] == "from idle {values}"
   })
 }
 
@@ -2087,8 +2093,8 @@ test "a `from` line is never omitted, even for a machine that comes back too lat
     _ = start_with("", "cases=7")
     expect send("conveyor", "say 0 status\n".repeat(60)).ends_with("ok 60\n")
     report = report_at(hang_up("robot") + 3s, "conveyor")
-    expect report[0] == "stop disconnected blame robot" and report[1].starts_with("why ")
-    expect report[2..4] == ["from idle cases=7", "omitted 11"]
+    expect report.verdict == "disconnected blame robot"
+    expect report.details[..2] == ["from idle cases=7", "omitted 11"]
     expect outline(request_in_vain("robot", "resume line-1 0")) == report
   })
 }
@@ -2130,7 +2136,8 @@ test "`resumed` alone tells a machine all that `start` did" (cases: Cases?, tilt
     expect count == "resumed 1" and start == "start {from else "idle cases=0 tilt=-3"}\n"
 
     report = outline(send(side, "garbled\n"))
-    expect report.first_where(line => line.starts_with("from ")) == from.map(text => "from {text}")
+    expect report.details.first_where(line => line.starts_with("from "))
+      == from.map(text => "from {text}")
   })
 }
 
