@@ -3,10 +3,15 @@ import tasks
 import server/scenarios {
   checkpoint, close, main_host, move_clock, run_command, send_sigterm, wait, write_bytes,
 }
+import ./scenes/helpers {
+  Outline, Role, Ticks, ask, chart_of, expect_stop, fill_backlog, hang_up, hello, join, long_status,
+  outline, pair_up, pause_until, reach_the_end, receive, report_at, request, request_in_vain,
+  resumable, resume, send, two_goodbyes, wait_until, with_pair, without_quote, without_times,
+}
 
 const callers: List<Text> = ["conveyor", "robot", "capper", "engineer"]
 const tokens: Text = "TOKENS=" + callers.map(name => "{name}:{name}-token-for-tests").join(",")
-const palletizer: Str = embed "../charts/palletizer.chart"
+pub const palletizer: Str = embed "../charts/palletizer.chart"
 const ambiguous = "chart c\nsides a b\nstate s\na says x -> s\na says x -> e\nend e\n"
 
 // Either side may take the gate, so two that try at once collide.
@@ -20,132 +25,14 @@ const gate = """
     conveyor says done -> free
   """
 
-fn chart_of(body: Str) -> Text { "chart c\nsides conveyor robot\n{body}" }
-
-// Returns the chart with `resume within TIME` added.
-fn resumable(chart: Str = palletizer, time: Str = "3s") -> Text {
-  chart.replace("\nsides conveyor robot\n", "\nsides conveyor robot\nresume within {time}\n")
-}
-
 // Runs a relay that has this chart and the gate.
-fn with_relay(chart: Str = palletizer, scene: fn()) {
+pub fn with_relay(chart: Str = palletizer, scene: fn()) {
   scenarios.run(
     main,
     settings: [tokens, "--listen", "127.0.0.1:8090", "chart", "gate"],
     files: [("chart", chart.bytes), ("gate", gate.bytes)],
     scene,
   )
-}
-
-// Like `with_relay`, with line-1 already paired on the chart.
-fn with_pair(chart: Str = palletizer, scene: fn()) {
-  title = chart.lines().first_where(line => line.starts_with("chart ")) else panic("it has no name")
-  with_relay(chart, () => {
-    pair_up(title.trim_prefix("chart "))
-    scene()
-  })
-}
-
-// Sends text on the named connection, and returns what arrives. This takes 100 ms.
-fn send(connection: Str, text: Str) -> Text {
-  write_bytes(connection, text, 100ms).bytes().utf8_lossy()
-}
-
-fn receive(connection: Str) -> Text { send(connection, "") }
-
-fn wait_until(time: MonotonicTime) { wait(time - Clock.monotonic()) }
-
-// Freezes the relay, and returns at once.
-fn pause_until(time: MonotonicTime) { main_host().pause(time - Clock.monotonic()) }
-
-fn hello(caller: Str) -> Text { "hello {caller}-token-for-tests\n" }
-
-// Signs in as `caller` on the named connection, and returns the reply to `line`.
-fn request(connection: Str, caller: Str, line: Str, must_close: Bool = false) -> Text {
-  reply = write_bytes(connection, "{hello(caller)}{line}\n", 100ms)
-  expect reply.is_closed() or not must_close
-  reply.bytes().utf8_lossy().strip_prefix("hello {caller}\n") else panic("it wasn't signed in")
-}
-
-fn join(connection: Str, side: Str, what: Str = "line-1 palletizer") -> Text {
-  request(connection, side, "join {what}")
-}
-
-fn resume(connection: Str, side: Str, count: Int) -> Text {
-  request(connection, side, "resume line-1 {count}")
-}
-
-// Makes a request on a new connection, which the relay has to close.
-fn request_in_vain(side: Str, line: Str) -> Text {
-  reply = request("late", side, line, must_close: true)
-  close("late")
-  reply
-}
-
-// Puts a question to the relay as the engineer.
-fn ask(question: Str) -> Text {
-  answer = request("eve", "engineer", question)
-  close("eve")
-  answer
-}
-
-const long_status: Text = "0 status {"x".repeat(1000)}\n"
-
-// Has the conveyor say `long_status` that many times. A hundred are more than the simulated network
-// holds, so the relay's write waits until the robot reads.
-fn fill_backlog(count: Int, conveyor: Str = "conveyor") {
-  for sent in 0..count by 50 {
-    _ = send(conveyor, "say {long_status}".repeat(min(50, count - sent)))
-  }
-}
-
-// Pairs the connections named "conveyor" and "robot".
-fn pair_up(chart_name: Str = "palletizer") {
-  expect join("conveyor", "conveyor", "line-1 {chart_name}") == "waiting\n"
-  start = join("robot", "robot", "line-1 {chart_name}")
-  expect start.starts_with("start ") and receive("conveyor") == start
-}
-
-// A report of line-1, with each time replaced by T. `details` are the lines after `why`.
-data Outline { verdict: Text, why: Text, details: List<Text> }
-
-fn outline(report: Str) -> Outline {
-  lines = report.lines().map(line => without_times(line))
-  expect lines[0].starts_with("stop ") and lines[1].starts_with("pair line-1 chart ")
-  expect lines[2].starts_with("why T ") and lines.last() == "end"
-  Outline {
-    verdict: lines[0].trim_prefix("stop "),
-    why: lines[2].trim_prefix("why T "),
-    details: lines[3..lines.size - 1],
-  }
-}
-
-// Sends text as `side`, and expects both machines to get the same stop and nothing else, apart from
-// the sender's refused line. Returns the sender's report.
-fn expect_stop(side: Str, text: Str, verdict: Str) -> ignorable Outline {
-  reply = write_bytes(side, text, 100ms)
-  other = write_bytes(if side == "robot" { "conveyor" } else { "robot" }, "", 100ms)
-  expect other.bytes() == without_quote(reply.bytes().utf8_lossy())
-  expect reply.is_closed() and other.is_closed()
-
-  report = outline(reply.bytes().utf8_lossy())
-  expect report.verdict == verdict
-  report
-}
-
-// Expects nothing on the connection until `time`, and returns the report that it gets then.
-fn report_at(time: MonotonicTime, connection: Str) -> Outline {
-  wait_until(time - 10ms)
-  expect write_bytes(connection, "", 5ms).bytes() == ""
-  outline(write_bytes(connection, "", 10ms).bytes().utf8_lossy())
-}
-
-fn without_quote(report: Str) -> Text {
-  report.split('\n').filter(line => not line.starts_with("refused ")).join("\n")
-}
-
-fn without_times(line: Str) -> Text {
-  line.split(' ').map(word => if word.has('.') { "T" } else { word }).join(" ")
 }
 
 test "a token says who is calling" with scenarios {
@@ -660,9 +547,9 @@ fn run_belt(start: Int, history: [Text]) -> Belt? {
   now
 }
 
-table Role | words: List<Text> {
-  conveyor | ["put", "clear", "go", "beat", "bye"]
-  robot    | ["pick", "busy", "halt", "beat"]
+table words_of(role: Role) -> List<Text> {
+  :conveyor => ["put", "clear", "go", "beat", "bye"]
+  :robot    => ["pick", "busy", "halt", "beat"]
 }
 
 // A controller remembers all that it has sent and read. It has yet to read its `inbox`, and `due`
@@ -906,7 +793,7 @@ fn act(edit pairs: List<ModelPair>, event: Event) {
       edit pair = pairs[Int(line)]
       sender = pair.controllers[Int(role)]
       if sender.has_hung_up { return }
-      words = role.words.filter(word => {
+      words = words_of(role).filter(word => {
         event is :blurts(..)
           or sender.is_in_end()
           or run_belt(sender.start, sender.history + [word]) is not none
@@ -1193,9 +1080,6 @@ test "a pause that's over before the deadline changes nothing" with scenarios {
   })
 }
 
-// A time in tens of milliseconds.
-type Ticks = Int where 0 <= it <= 120
-
 test "whatever waits for a paused relay, a deadline in a long pause blames nobody" (
   first: Ticks,
   between: Ticks,
@@ -1290,14 +1174,6 @@ test "a fault that the end doesn't allow collides with the goodbye, whichever ar
   })
 }
 
-// Pairs the machines, and has the conveyor say goodbye. The robot gets it, but doesn't confirm it.
-fn reach_the_end() -> ignorable MonotonicTime {
-  pair_up()
-  ended_at = Clock.monotonic()
-  expect send("conveyor", "say 0 bye\n") == "ok 1\n" and receive("robot") == "msg 1 0 bye\n"
-  ended_at
-}
-
 test "a fault is recorded though the conveyor has hung up, and doesn't extend the wait"
     with scenarios {
   with_relay(() => {
@@ -1375,18 +1251,6 @@ test "a shutdown interrupts the wait at an end" with scenarios {
   })
 }
 
-const two_goodbyes = """
-  state open
-    conveyor says bye -> half
-    robot says bye -> half
-  state half
-    conveyor says bye -> closed
-    robot says bye -> closed
-    robot says status
-  end closed
-    robot says status
-  """
-
 test "if a crossing reaches the end, the pair waits for both sides" with scenarios {
   hangs_up = each(false, true)
   with_pair(chart_of(two_goodbyes), () => {
@@ -1416,13 +1280,6 @@ test "a chart with no time to resume, or with two, is refused" with scenarios {
   scenarios.run(main, autostart: false, files: [("c", chart.bytes)], () => {
     expect run_command("c").exit_code == 2
   })
-}
-
-// Returns the time at which the connection was dropped.
-fn hang_up(connection: Str) -> ignorable MonotonicTime {
-  time = Clock.monotonic()
-  close(connection)
-  time
 }
 
 test "a side that's away is still taken, and is blamed once its time is up" with scenarios {
