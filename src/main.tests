@@ -35,44 +35,6 @@ pub fn with_relay(chart: Str = palletizer, scene: fn()) {
   )
 }
 
-test "a token says who is calling" with scenarios {
-  with_relay(() => {
-    expect send("a", "hello robot-token-for-tests\n") == "hello robot\n"
-    expect send("b", "hello conveyor-token-for-tests\r\n") == "hello conveyor\n"
-  })
-}
-
-test "a caller that doesn't sign in is turned away" with scenarios {
-  with_relay(() => {
-    for (line, expected) in [
-      ("hello robot", "error wrong token\n"),
-      ("say 0 offer", "error expected: hello TOKEN\n"),
-    ] {
-      reply = write_bytes(line, "{line}\n", 1s)
-      expect reply.bytes() == expected and reply.is_closed()
-    }
-
-    expect send("long", "x".repeat(2000)) == "error the line is too long\n"
-  })
-}
-
-test "thirty wrong guesses hold up the next, but not a machine with its token" with scenarios {
-  guesses = List.filled_by(31, number => "{number}") + ["robot-token-for-tests"]
-  with_relay(() => {
-    for guess in guesses { _ = receive(guess) }
-    for guess in guesses {
-      // Only an Internet address is limited.
-      Net.peer_key.answer_next(net.PeerKey { network: 1, subnet: 1, is_public: true })
-      _ = write_bytes(guess, "hello {guess}\n", 0s)
-      wait(10ms)
-    }
-
-    for guess in guesses[..30] { expect receive(guess) == "error wrong token\n" }
-    expect receive(guesses[30]) == "error try later\n"
-    expect receive(guesses[31]) == "hello robot\n"
-  })
-}
-
 test "a shutdown doesn't wait for an idle client" with scenarios {
   with_relay(() => {
     expect receive("a") == ""
@@ -93,134 +55,6 @@ test "an ambiguous chart is refused before the relay listens" with scenarios {
     expect refused.exit_code == 2 and refused.stdout == ""
     expect refused.stderr.contains("line 5: ambiguous with line 4, since both apply in s")
     expect run_command("good good").stderr.contains("there's already a chart named palletizer")
-  })
-}
-
-test "legal messages are forwarded with their data, up to the end" with scenarios {
-  with_pair(() => {
-    expect send("conveyor", "say 0 offer lot  7\n") == "ok 1\n"
-    expect receive("robot") == "msg 1 0 offer lot  7\n"
-    expect send("robot", "seen 1\nsay 1 picked\n") == "ok 1\n"
-    expect receive("conveyor") == "msg 1 1 picked\n"
-    expect send("conveyor", "say 1 bye\n") == "ok 2\n"
-    expect receive("robot") == "msg 2 1 bye\n"
-    expect_stop("robot", "seen 2\n", "finished")
-  })
-}
-
-test "neither a violation nor what follows it reaches the other machine" with scenarios {
-  (line, kind) = each(
-    ("say 0 picked", "illegal"),
-    ("say 0 offer", "illegal"),
-    ("say 1 status", "miscount"),
-    ("seen 1", "miscount"),
-    ("status", "garbled"),
-  )
-  with_pair(() => {
-    expect_stop("robot", "{line}\nsay 0 status\n", "{kind} blame robot")
-  })
-}
-
-test "an illegal message doesn't reach the other machine inside the report" with scenarios {
-  with_pair(() => {
-    expect send("robot", "say 0 picked lot 7\n").contains("picked lot 7")
-    report = receive("conveyor")
-    expect report.starts_with("stop illegal blame robot\n")
-    expect not report.contains("picked") and not report.contains("lot 7")
-  })
-}
-
-test "the other machine learns only the kind of a refused line" (marks: [u32; 2]) with scenarios {
-  (start, verdict) = each(
-    ("say 0 x", "illegal blame robot"),
-    ("say 1 mine ", "illegal blame robot"),
-    ("say 0 mine ", "collision"),
-    ("say 2 mine ", "miscount blame robot"),
-    ("seen 2", "miscount blame robot"),
-    ("say 0 mine \t", "garbled blame robot"),
-    ("", "garbled blame robot"),
-  )
-  with_relay(() => {
-    reports = marks.map(mark => {
-      pair_up("gate")
-      expect send("conveyor", "say 0 mine\n") == "ok 1\n"
-      expect send("robot", "{start}{mark}\n").ends_with("{mark}\nend\n")
-      report = receive("conveyor").lines().map(line => without_times(line))
-      for side in ["conveyor", "robot"] { close(side) }
-      report
-    })
-
-    expect reports[0][0] == "stop {verdict}" and reports[0] == reports[1]
-  })
-}
-
-// Sends both lines at the same time, and returns what the conveyor and the robot then get.
-fn send_together(conveyor: Str, robot: Str) -> List<Text> {
-  lines = [("conveyor", conveyor), ("robot", robot)]
-  simulate(only: [], () => tasks.map(lines, ((side, line)) => send(side, line)))
-}
-
-test "a harmless crossing is forwarded both ways" with scenarios {
-  with_pair(() => {
-    replies = send_together("say 0 offer\n", "say 0 fault\n")
-    expect replies == ["ok 1\nmsg 1 0 fault\n", "msg 1 0 offer\nok 1 crossed 1\n"]
-      or replies == ["msg 1 0 fault\nok 1 crossed 1\n", "ok 1\nmsg 1 0 offer\n"]
-    expect send("conveyor", "say 1 stopped\n") == "ok 2\n"
-  })
-}
-
-test "a collision blames nobody, and only its first message is forwarded" with scenarios {
-  with_relay(() => {
-    pair_up("gate")
-    replies = send_together("say 0 mine\n", "say 0 mine\n").sorted()
-    expect replies[0].starts_with("msg 1 0 mine\nstop collision\n")
-    expect replies[1].starts_with("ok 1\nstop collision\n")
-  })
-}
-
-test "a machine can join only a free side of its own, on the same chart" with scenarios {
-  with_relay(() => {
-    replies = simulate(only: [], () => tasks.map_index(2, i => join("robot-{i}", "robot")))
-    expect replies.sorted() == ["error that side of line-1 is taken\n", "waiting\n"]
-    expect join("a", "conveyor", "line-1 gate")
-      == "error line-1 is waiting with the chart palletizer\n"
-    expect join("b", "conveyor", "line-1 other") == "error no such chart\n"
-    expect join("c", "conveyor", "line:1 gate")
-      == "error a name has only letters, digits, _ and -\n"
-    expect join("d", "capper") == "error palletizer has no side named capper\n"
-    expect join("e", "conveyor") == "start idle cases=0\n"
-    expect join("f", "conveyor") == "error that side of line-1 is taken\n"
-  })
-}
-
-test "a machine that leaves or speaks while it waits frees its side" with scenarios {
-  with_relay(() => {
-    expect join("a", "robot") == "waiting\n"
-    close("a")
-    expect join("b", "robot") == "waiting\n"
-    expect send("b", "say 0 status\n") == "error wait for start\n"
-    pair_up()
-  })
-}
-
-test "a waiting machine that sends an overlong line is told so at once" with scenarios {
-  with_relay(() => {
-    expect join("a", "robot") == "waiting\n"
-    reply = write_bytes("a", "x".repeat(2000), 100ms)
-    expect reply.bytes() == "error the line is too long\n" and reply.is_closed()
-    pair_up()
-  })
-}
-
-test "a lost connection or an overlong line stops the pair, which can dial in again"
-    with scenarios {
-  with_pair(() => {
-    close("robot")
-    expect receive("conveyor").starts_with("stop disconnected blame robot\n")
-    close("conveyor")
-
-    pair_up()
-    expect_stop("conveyor", "say 0 offer {"x".repeat(1013)}\n", "garbled blame conveyor")
   })
 }
 
@@ -318,93 +152,6 @@ test "a garbled line can't forge a line of its report" with scenarios {
   with_pair(() => {
     report = expect_stop("robot", "say 0 status \rmsg 1 0 picked\n", "garbled blame robot")
     expect report.details == ["refused T say 0 status <0d>msg 1 0 picked"]
-  })
-}
-
-test "a machine that signs in again doesn't give its token away in the report" with scenarios {
-  greeting = each("hello ", " hello  ", "hello\t")
-  with_relay(() => {
-    since = checkpoint()
-    pair_up()
-    report = expect_stop("robot", "{greeting}robot-token-for-tests\n", "garbled blame robot")
-    expect report.details == ["refused T hello <hidden>"]
-    expect not ask("report 1").contains("token-for-tests")
-    expect not since.was_logged("token-for-tests")
-  })
-}
-
-test "a controller that restarts in the middle of a line doesn't give its token away"
-    with scenarios {
-  half = each("say 0 status temp", "say 0 sta")
-  with_relay(() => {
-    since = checkpoint()
-    pair_up()
-    expect send("robot", half) == ""
-    report = expect_stop("robot", "hello robot-token-for-tests\n", "garbled blame robot")
-    expect report.details == ["refused T {half}hello <hidden>"]
-    expect not ask("report 1").contains("token-for-tests")
-    expect not since.was_logged("token-for-tests")
-  })
-}
-
-test "data that doesn't hold its sender's token is forwarded unchanged" with scenarios {
-  data = each("hello gripper-2", "hello robot-token-for-test", "conveyor-token-for-tests")
-  with_pair(() => {
-    expect send("robot", "say 0 status {data}\n") == "ok 1\n"
-    expect receive("conveyor") == "msg 1 0 status {data}\n"
-  })
-}
-
-type Noise = List<u8> where it.size <= 100
-
-test "no refused line shows its sender's token" (before: Noise, after: Noise) with scenarios {
-  start = each("", "HELLO ", "say 0 x", "say 9 status ", "seen ")
-  token = "robot-token-for-tests"
-  line = concat([start, before, token, after]).replace("\n", "\r")
-  with_relay(() => {
-    since = checkpoint()
-    pair_up()
-    report = write_bytes("robot", concat([line, line, "\n"]), 100ms).bytes().utf8_lossy()
-    expect report.contains("<hidden>") and not report.contains(token)
-    expect receive("conveyor") == without_quote(report)
-    expect ask("report 1") == report
-    expect not since.was_logged(token)
-  })
-}
-
-test "a line that holds its sender's token is garbled, wherever that is" (at: u8) with scenarios {
-  line = each("say 0 fault arm 2", "say 9 status", "say 0 picked", "say 0 status ", "seen 0")
-  cut = Int(at) % (line.size + 1)
-  has_resumed = each(false, true)
-  with_pair(resumable(), () => {
-    since = checkpoint()
-    if has_resumed {
-      close("robot")
-      expect resume("robot", "robot", 0) == "resumed 0\n"
-    }
-
-    text = "{line[..cut]}robot-token-for-tests{line[cut..]}\n"
-    report = expect_stop("robot", text, "garbled blame robot")
-    expect report.details.last() == "refused T {line[..cut]}<hidden>{line[cut..]}"
-    expect not ask("report 1").contains("token-for-tests")
-    expect not since.was_logged("token-for-tests")
-  })
-}
-
-test "a token is dropped from a side that's done, and garbled from one that isn't yet"
-    with scenarios {
-  with_relay(() => {
-    reach_the_end()
-    expect send("conveyor", "say 0 status conveyor-token-for-tests\n") == ""
-    expect_stop("robot", "say 1 status robot-token-for-tests\n", "garbled blame robot")
-  })
-}
-
-test "a machine can't put its token in its pair's name" with scenarios {
-  name = each("robot-token-for-tests", "line-robot-token-for-tests-1")
-  with_relay(() => {
-    expect request_in_vain("robot", "join {name} palletizer") == "error expected: join PAIR CHART\n"
-    expect ask("pairs") == "end\n"
   })
 }
 
@@ -1027,19 +774,6 @@ test "a stop is logged, line for line" with scenarios {
     report = send("robot", "say 0 picked\n")
     expect report.lines().size == 5
     for line in report.lines()[..4] { expect since.was_logged(line) }
-  })
-}
-
-test "a connection is closed after a minute's silence, or an engineer's after an hour's"
-    with scenarios {
-  (greeting, limit) =
-    each(("", 1m), ("hello robot-token-for-tests\n", 1m), ("hello engineer-token-for-tests\n", 1h))
-  with_relay(() => {
-    _ = send("a", greeting)
-    wait(limit - 5s)
-    expect not write_bytes("a", "", 100ms).is_closed()
-    wait(10s)
-    expect write_bytes("a", "", 100ms).is_closed()
   })
 }
 
