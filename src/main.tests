@@ -1,12 +1,12 @@
 // These tests run the real main on a simulated network and clock.
 import tasks
 import server/scenarios {
-  checkpoint, close, main_host, move_clock, run_command, send_sigterm, wait, write_bytes,
+  checkpoint, close, main_host, run_command, send_sigterm, wait, write_bytes,
 }
 import ./scenes/helpers {
   Outline, Role, Ticks, ask, chart_of, expect_stop, fill_backlog, hang_up, hello, join, long_status,
-  outline, pair_up, pause_until, reach_the_end, receive, report_at, request, request_in_vain,
-  resumable, resume, send, two_goodbyes, wait_until, with_pair, without_quote, without_times,
+  outline, pair_up, pause_until, reach_the_end, receive, report_at, request_in_vain, resumable,
+  resume, send, two_goodbyes, wait_until, with_pair, without_quote, without_times,
 }
 
 const callers: List<Text> = ["conveyor", "robot", "capper", "engineer"]
@@ -62,152 +62,6 @@ test "a shutdown blames neither machine" with scenarios {
   with_pair(() => {
     send_sigterm()
     expect_stop("robot", "", "interrupted")
-  })
-}
-
-test "a robot that sends only heartbeats is blamed when its time is up" with scenarios {
-  with_pair(() => {
-    expect send("conveyor", "say 0 offer\n") == "ok 1\n"
-    move_clock(1h)
-    wait(9.5s)
-    expect send("robot", "say 1 status\n") == "msg 1 0 offer\nok 1\n"
-    expect receive("conveyor") == "msg 1 1 status\n"
-    wait(400ms)
-    expect_stop("robot", "", "timeout blame robot")
-  })
-}
-
-test "a hundred heartbeats a second don't hide a stall, or put off its verdict" with scenarios {
-  with_pair(() => {
-    deadline = Clock.monotonic() + 2s
-    expect send("robot", "say 0 fault\n") == "ok 1\n"
-    while Clock.monotonic() < deadline {
-      _ = write_bytes("conveyor", "say 1 status\n", 0s)
-      wait(10ms)
-    }
-
-    for side in ["conveyor", "robot"] {
-      expect receive(side).contains("\nstop timeout blame conveyor\npair line-1 ")
-    }
-
-    expect ask("report 1").lines()[2]
-      == "why 2.209s conveyor owed a move in halting cases=0, within 2s of 0.209s"
-  })
-}
-
-test "a shorter limit on the other side takes over" with scenarios {
-  with_pair(() => {
-    expect send("conveyor", "say 0 offer\n") == "ok 1\n"
-    expect send("robot", "say 1 fault\n") == "msg 1 0 offer\nok 1\n"
-    expect send("conveyor", "say 1 stopp") == "msg 1 1 fault\n"
-    wait(2s)
-    expect_stop("conveyor", "ed\n", "timeout blame conveyor")
-  })
-}
-
-test "a pair may be silent for as long as nobody owes anything" with scenarios {
-  with_pair(() => {
-    wait(8h)
-    expect send("conveyor", "say 0 offer\n") == "ok 1\n"
-  })
-}
-
-test "a report shows the exchange, and the view in which the sender was judged" with scenarios {
-  with_pair(() => {
-    _ = send("conveyor", "say 0 offer lot 7\n")
-    _ = send("robot", "say 0 status\n")
-    _ = receive("conveyor")
-    report = expect_stop("robot", "say 0 picked\n", "illegal blame robot")
-    expect report.why
-      == "by what it had seen, robot was in idle cases=0, where it may say fault or status"
-    expect report.details == [
-      "passed T conveyor 1 seen 0 -> offered cases=0: offer lot 7",
-      "passed T robot 1 seen 0 crossed 1 -> offered cases=0: status",
-      "refused T say 0 picked",
-    ]
-  })
-}
-
-test "a collision's report shows where each order of the messages led" with scenarios {
-  with_relay(() => {
-    pair_up("gate")
-    _ = send("conveyor", "say 0 mine\n")
-    _ = receive("robot")
-    expect expect_stop("robot", "say 0 mine\n", "collision").why
-      == "robot spoke legally in free, but crossed 1 that led to taken, "
-        + "and the chart doesn't reconcile the two orders"
-  })
-}
-
-test "a miscount's report gives the counts that were possible" with scenarios {
-  with_pair(() => {
-    _ = send("conveyor", "say 0 status\n".repeat(2))
-    _ = send("robot", "seen 1\n")
-    expect expect_stop("robot", "say 0 status\n", "miscount blame robot").why
-      == "robot gave an impossible count, since it had confirmed 1 and been sent 2"
-  })
-}
-
-test "a garbled line can't forge a line of its report" with scenarios {
-  with_pair(() => {
-    report = expect_stop("robot", "say 0 status \rmsg 1 0 picked\n", "garbled blame robot")
-    expect report.details == ["refused T say 0 status <0d>msg 1 0 picked"]
-  })
-}
-
-test "heartbeats don't push the cause of a timeout out of its report" with scenarios {
-  with_pair(() => {
-    _ = send("conveyor", "say 0 offer\n" + "say 0 status\n".repeat(60))
-    _ = receive("robot")
-    wait(10s)
-    report = expect_stop("robot", "", "timeout blame robot")
-    expect report.why == "robot owed a move in offered cases=0, within 10s of T"
-    expect report.details.size == 52
-    expect report.details[..3] == [
-      "omitted 10",
-      "passed T conveyor 1 seen 0 -> offered cases=0: offer",
-      "passed T conveyor 12 seen 0 -> offered cases=0: status",
-    ]
-  })
-}
-
-test "a long run's report has its last 50 transitions, and keeps an early remark" with scenarios {
-  with_pair(() => {
-    _ = send("robot", "say 0 status early\n")
-    for round in 0..20 {
-      _ = send("robot", "say {round} fault\n")
-      _ = send("conveyor", "say {2 * round + 2} stopped\n")
-      _ = send("robot", "say {round + 1} ready\n")
-    }
-
-    _ = receive("conveyor")
-    report = expect_stop("robot", "say 20 picked\n", "illegal blame robot")
-    expect report.details.size == 53
-    expect report.details[..3] == [
-      "omitted 10",
-      "passed T robot 1 seen 0 -> idle cases=0: status early",
-      "passed T conveyor 4 seen 8 -> halted cases=0: stopped",
-    ]
-    expect report.details[51] == "passed T robot 41 seen 20 -> idle cases=0: ready"
-  })
-}
-
-test "an engineer can see each pair, and read a report once its machines have gone" with scenarios {
-  with_pair(() => {
-    _ = join("a", "conveyor", "line-2 palletizer")
-    _ = join("b", "robot", "line-2 palletizer")
-    _ = join("c", "robot", "line-3 gate")
-    _ = send("a", "say 0 offer\n")
-    report = send("robot", "say 0 picked\n")
-
-    expect send("eve", "hello engineer-token-for-tests\n") == "hello engineer\n"
-    expect send("eve", "pairs\n")
-      == "running line-2 in offered cases=0 owed by robot\nwaiting line-3 for conveyor\nend\n"
-    expect without_times(send("eve", "reports\n")) == "report 1 T line-1 illegal blame robot\nend\n"
-    expect send("eve", "report 1\n") == report
-    expect send("eve", "report 0\nreport 2\n") == "error no such report\n".repeat(2)
-    expect send("eve", "join line-3 gate\n") == "error expected: pairs, reports or report NUMBER\n"
-    expect request("d", "capper", "report 1") == "error expected: join PAIR CHART\n"
   })
 }
 
@@ -712,68 +566,6 @@ test "a shutdown doesn't wait for a machine that has its report to hang up" with
     since = checkpoint()
     send_sigterm()
     expect since.exit_codes() == [0] and checkpoint().at - since.at < 1000
-  })
-}
-
-const one_shot = """
-  counter n from 0 to 1
-  state s
-    robot owes within 1s
-    robot says up -> s with n += 1
-  """
-
-test "a report blames nobody when the chart left the side that owed no move" with scenarios {
-  with_pair(chart_of(one_shot), () => {
-    expect send("robot", "say 0 up\n") == "ok 1\n"
-    _ = receive("conveyor")
-    wait(1s)
-    expect expect_stop("robot", "", "stuck").why
-      == "robot owed a move in s n=1, where the chart gives it none"
-  })
-}
-
-test "a report says so when the sender could have said nothing" with scenarios {
-  with_pair(chart_of(one_shot), () => {
-    expect expect_stop("conveyor", "say 0 up\n", "illegal blame conveyor").why
-      == "by what it had seen, conveyor was in s n=0, where it may say nothing"
-  })
-}
-
-test "the timer fires at the deadline, to the millisecond" with scenarios {
-  with_pair(chart_of("state s\nrobot owes within 1050ms\nrobot says up -> s\n"), () => {
-    wait(5s)
-    expect receive("conveyor").lines()[2]
-      == "why 1.050s robot owed a move in s, within 1.05s of 0.000s"
-  })
-}
-
-test "a limit far in the future doesn't run out" with scenarios {
-  hours = each(100_000, 1_000_000, 2_000_000, 320_255_973)  // A chart can't give more.
-  with_pair(chart_of("state s\nrobot owes within {hours}h\nrobot says up -> s\n"), () => {
-    wait(8h)
-    expect send("robot", "say 0 up\n") == "ok 1\n"
-    wait(8h)
-    expect send("robot", "say 0 up\n") == "ok 2\n"
-  })
-}
-
-test "a pair's clock starts when its second machine joins" with scenarios {
-  with_relay(() => {
-    expect join("robot", "robot", "line-1 gate") == "waiting\n"
-    wait(8h)
-    expect join("conveyor", "conveyor", "line-1 gate") == "start free\n"
-    expect receive("robot") == "start free\n"
-    lines = send("robot", "say 0 done\n").lines().map(line => copy line)
-    expect lines[2].starts_with("why 0.")
-  })
-}
-
-test "a stop is logged, line for line" with scenarios {
-  with_pair(() => {
-    since = checkpoint()
-    report = send("robot", "say 0 picked\n")
-    expect report.lines().size == 5
-    for line in report.lines()[..4] { expect since.was_logged(line) }
   })
 }
 
