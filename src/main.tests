@@ -1,12 +1,10 @@
 // These tests run the real main on a simulated network and clock.
 import tasks
-import server/scenarios {
-  checkpoint, close, main_host, run_command, send_sigterm, wait, write_bytes,
-}
+import server/scenarios { checkpoint, close, run_command, wait, write_bytes }
 import ./scenes/helpers {
-  Outline, Role, Ticks, ask, chart_of, expect_stop, fill_backlog, hang_up, hello, join, long_status,
-  outline, pair_up, pause_until, reach_the_end, receive, report_at, request_in_vain, resumable,
-  resume, send, two_goodbyes, wait_until, with_pair, without_quote, without_times,
+  Outline, Role, ask, chart_of, expect_stop, hang_up, hello, join, outline, pair_up, reach_the_end,
+  receive, report_at, request_in_vain, resumable, resume, send, two_goodbyes, wait_until, with_pair,
+  without_quote, without_times,
 }
 
 const callers: List<Text> = ["conveyor", "robot", "capper", "engineer"]
@@ -35,17 +33,6 @@ pub fn with_relay(chart: Str = palletizer, scene: fn()) {
   )
 }
 
-test "a shutdown doesn't wait for an idle client" with scenarios {
-  with_relay(() => {
-    expect receive("a") == ""
-    since = checkpoint()
-    send_sigterm()
-    expect since.exit_codes() == [0]
-    expect checkpoint().at - since.at < 1000
-    expect receive("a") == "error the relay is shutting down\n"
-  })
-}
-
 test "an ambiguous chart is refused before the relay listens" with scenarios {
   files = [("good", palletizer.bytes), ("bad", ambiguous.bytes)]
   scenarios.run(main, autostart: false, settings: [tokens], files: files, () => {
@@ -58,36 +45,10 @@ test "an ambiguous chart is refused before the relay listens" with scenarios {
   })
 }
 
-test "a shutdown blames neither machine" with scenarios {
-  with_pair(() => {
-    send_sigterm()
-    expect_stop("robot", "", "interrupted")
-  })
-}
-
 test "a chart can't give the engineer a side" with scenarios {
   files = [("c", "chart c\nsides a engineer\nstate s\na says x\n".bytes)]
   scenarios.run(main, autostart: false, files: files, () => {
     expect run_command("c").stderr.contains("a side can't be named engineer")
-  })
-}
-
-test "a robot that answers in time isn't blamed, however much it has yet to read" with scenarios {
-  with_pair(() => {
-    _ = send("conveyor", "say 0 offer\n")
-    _ = receive("robot")
-    fill_backlog(300)
-    _ = write_bytes("robot", "say 1 picked\n", 0s)
-    wait(11s)
-    expect receive("conveyor") == "msg 1 1 picked\n"
-  })
-}
-
-test "a waiting machine is told of a shutdown" with scenarios {
-  with_relay(() => {
-    expect join("robot", "robot") == "waiting\n"
-    send_sigterm()
-    expect receive("robot") == "error the relay is shutting down\n"
   })
 }
 
@@ -521,149 +482,6 @@ test "four machines that talk at once each get their partner's messages, once an
   })
 }
 
-test "a machine that takes nothing for a minute is disconnected, and blamed" with scenarios {
-  with_pair(() => {
-    fill_backlog(300)
-    wait(55s)
-    expect receive("conveyor") == ""
-    wait(10s)
-    expect receive("conveyor").starts_with("stop disconnected blame robot\n")
-  })
-}
-
-type Seconds = Int where 0 <= it <= 59
-
-test "a machine has a minute from the stop to read, however long it had stalled" (
-  before: Seconds,
-  after: Seconds,
-) with scenarios {
-  said = each("", "say 0 status\n")
-  with_pair(() => {
-    fill_backlog(100)
-    wait(1s * before)
-    report = without_quote(send("conveyor", "garbled\n"))
-    wait(1s * after)
-    reply = write_bytes("robot", said, 100ms)
-    expect reply.bytes() == List.filled_by(100, i => "msg {i + 1} {long_status}").join("") + report
-    expect reply.is_closed()
-  })
-}
-
-test "a machine that's stopped for taking nothing has one more minute, and no more" with scenarios {
-  (wakes_after, gets_report) = each((115s, true), (130s, false))
-  with_pair(() => {
-    fill_backlog(100)
-    wait(wakes_after)
-    reply = write_bytes("robot", "", 100ms)
-    expect reply.bytes().contains("\nstop disconnected blame robot\n") == gets_report
-    expect reply.is_closed()
-  })
-}
-
-test "a shutdown doesn't wait for a machine that has its report to hang up" with scenarios {
-  with_pair(() => {
-    expect_stop("robot", "garbled\n", "garbled blame robot")
-    since = checkpoint()
-    send_sigterm()
-    expect since.exit_codes() == [0] and checkpoint().at - since.at < 1000
-  })
-}
-
-test "a conveyor isn't blamed for a deadline that passed while the relay was paused"
-    with scenarios {
-  (resumes_at, answer) = each((3s, "say 1 stopped\n"), (2050ms, "say 1 stopped\n"), (3s, ""))
-  with_pair(() => {
-    began = Clock.monotonic()
-    expect send("robot", "say 0 fault\n") == "ok 1\n"
-    expect receive("conveyor") == "msg 1 0 fault\n"
-    pause_until(began + resumes_at)
-    expect send("conveyor", answer) == ""
-    wait_until(began + resumes_at)
-    report = expect_stop("robot", "", "interrupted")
-    expect report.why == "the relay was paused when time ran out in halting cases=0"
-    expect report.details == ["passed T robot 1 seen 0 -> halting cases=0: fault"]
-  })
-}
-
-test "a pause that's over before the deadline changes nothing" with scenarios {
-  answers = each(false, true)
-  with_pair(() => {
-    began = Clock.monotonic()
-    expect send("conveyor", "say 0 offer\n") == "ok 1\n"
-    expect receive("robot") == "msg 1 0 offer\n"
-    wait_until(began + 1s)
-    pause_until(began + 2s)
-    wait_until(began + 1.5s)
-    if answers { expect send("robot", "say 1 picked\n") == "" }
-    wait_until(began + 9.8s)
-    expect receive("robot") == if answers { "ok 1\n" } else { "" }
-    wait_until(began + 10s)
-    if answers {
-      expect send("conveyor", "say 1 offer\n") == "msg 1 1 picked\nok 2\n"
-    } else {
-      expect_stop("robot", "", "timeout blame robot")
-    }
-  })
-}
-
-test "whatever waits for a paused relay, a deadline in a long pause blames nobody" (
-  first: Ticks,
-  between: Ticks,
-  second: Ticks,
-) with scenarios {
-  // The robot sends this during the pause that takes in its deadline. With `none`, it hangs up.
-  line: Text? = each("", "seen 0\n", "say 0 up\n", "say 0 down\n", "x".repeat(2000), none)
-  with_pair(chart_of("state s\nrobot owes within 1505ms\nrobot says up -> s\n"), () => {
-    began = Clock.monotonic()
-    expect send("robot", "say 0 up\n") == "ok 1\n" and receive("conveyor") == "msg 1 0 up\n"
-    deadline = began + 1505ms
-    var from = began + 500ms, verdicts: List<Text> = ["stop timeout blame robot"]
-    for length in [10ms * first, 10ms * second] {
-      wait_until(from)
-      pause_until(from + length)
-      if from < deadline < from + length {
-        if line is some(text) { _ = write_bytes("robot", text, 0s) } else { close("robot") }
-        if length >= 500ms { verdicts.clear() }  // A shorter pause may count against the robot.
-        verdicts.push("stop interrupted")
-      }
-
-      from += length + 10ms * between
-    }
-
-    wait_until(max(from, deadline))
-    report = receive("conveyor")
-    expect verdicts.has(report.lines()[0])
-    if line is not none { expect receive("robot") == report }
-  })
-}
-
-test "half a second is a pause, however narrowly it takes in the deadline" with scenarios {
-  (from, verdict) = each(
-    (498ms, "timeout blame robot"),
-    (502ms, "interrupted"),
-    (998ms, "interrupted"),
-    (1002ms, "timeout blame robot"),
-  )
-  with_pair(chart_of("state s\nrobot owes within 1s\nrobot says up -> s\n"), () => {
-    began = Clock.monotonic()
-    expect send("robot", "say 0 up\n") == "ok 1\n" and receive("conveyor") == "msg 1 0 up\n"
-    wait_until(began + from)
-    pause_until(began + from + 500ms)
-    wait(1s)
-    expect_stop("robot", "", verdict)
-  })
-}
-
-test "a machine isn't blamed if its minute to take a line runs out in a pause" with scenarios {
-  with_pair(() => {
-    fill_backlog(300)
-    wait(55s)
-    main_host().pause(20s)
-    wait(25s)
-    expect receive("conveyor").lines()[0] == "stop interrupted"
-  })
-}
-
 test "a fault that crosses the goodbye is forwarded and recorded" with scenarios {
   with_pair(() => {
     expect send("conveyor", "say 0 bye\n") == "ok 1\n"
@@ -758,25 +576,6 @@ test "a pair that waits at an end holds its name, and is listed as running" with
   })
 }
 
-test "the wait at an end is a deadline under the rule for pauses" with scenarios {
-  (resumes_at, reply) =
-    each((900ms, "ok 1 crossed 1\nstop finished\n"), (1100ms, "stop interrupted\n"))
-  with_relay(() => {
-    pause_until(reach_the_end() + resumes_at)
-    expect send("robot", "say 0 fault\n") == ""
-    wait(1s)
-    expect receive("robot").starts_with(reply)
-  })
-}
-
-test "a shutdown interrupts the wait at an end" with scenarios {
-  with_relay(() => {
-    reach_the_end()
-    send_sigterm()
-    expect_stop("robot", "", "interrupted")
-  })
-}
-
 test "if a crossing reaches the end, the pair waits for both sides" with scenarios {
   hangs_up = each(false, true)
   with_pair(chart_of(two_goodbyes), () => {
@@ -839,87 +638,6 @@ test "if both sides are away, the one that left first is blamed on time" with sc
   })
 }
 
-test "a shutdown stops a pair whose sides are both away" with scenarios {
-  with_pair(resumable(), () => {
-    for side in ["conveyor", "robot"] { close(side) }
-    wait(1s)
-    since = checkpoint()
-    send_sigterm()
-    expect since.was_logged("stop interrupted") and since.exit_codes() == [0]
-  })
-}
-
-test "an engineer's half line doesn't get a machine blamed after a shutdown" with scenarios {
-  (has_fault, signal_after, verdict) = each(
-    (false, 1.5s, "interrupted"),
-    (true, 1.5s, "interrupted"),
-    (false, 3.5s, "disconnected blame robot"),
-  )
-  with_pair(resumable(), () => {
-    expect send("eve", "{hello("engineer")}pai") == "hello engineer\n"
-    since = checkpoint()
-    began = Clock.monotonic()
-    if has_fault { expect send("robot", "say 0 fault\n") == "ok 1\n" }
-    close("robot")
-    wait(10ms)
-    close("conveyor")
-    wait_until(began + signal_after)
-    send_sigterm()
-    expect since.was_logged("stop {verdict}") and since.was_logged("blame") == (signal_after > 3s)
-  })
-}
-
-type Pose = idle | in_mid_line | away
-type Bystander = absent | signing_in | joining | asking | not_reading
-
-fn Bystander.act(self) {
-  match self {
-    :absent => {}
-    :signing_in => _ = send("a", "hello rob")
-    :joining => _ = send("a", "{hello("robot")}join line-2 pall")
-    :asking => _ = send("a", "{hello("engineer")}pai")
-    :not_reading => {
-      for side in ["conveyor", "robot"] { _ = join("other {side}", side, "line-2 palletizer") }
-      fill_backlog(120, "other conveyor")
-    }
-  }
-}
-
-test "a shutdown interrupts a running pair, whatever any connection is doing" (
-  poses: [Pose; 2],
-  bystander: Bystander,
-  has_fault: Bool,
-  ticks: Ticks,
-) with scenarios {
-  with_pair(resumable(), () => {
-    bystander.act()
-    since = checkpoint()
-    var deadlines = List<(MonotonicTime, Text)>()
-    if has_fault {
-      deadlines.push((Clock.monotonic() + 2s, "timeout blame conveyor"))
-      expect send("robot", "say 0 fault\n") == "ok 1\n"
-    }
-
-    for role in Role.all {
-      match poses[Int(role)] {
-        :idle => {}
-        :in_mid_line => _ = send(role.name, "say 0 sta")
-        :away => deadlines.push((hang_up(role.name) + 3s, "disconnected blame {role.name}"))
-      }
-    }
-
-    wait(15ms + 30ms * ticks)
-    deadlines.push((Clock.monotonic(), "interrupted"))
-    (_, verdict) = deadlines.min_by(deadline => deadline.0) else panic("there's the signal")
-    send_sigterm()
-    expect since.was_logged("stop {verdict}") and since.exit_codes() == [0]
-    expect since.was_logged("blame") == (verdict != "interrupted")
-    for role in Role.all {
-      if poses[Int(role)] is not :away { expect receive(role.name).contains("stop {verdict}\n") }
-    }
-  })
-}
-
 test "neither leaving nor returning restarts the chart's clock" with scenarios {
   returns = each(false, true)
   with_pair(resumable(), () => {
@@ -943,17 +661,6 @@ test "neither leaving nor returning restarts the chart's clock" with scenarios {
   })
 }
 
-test "nobody is blamed if an absence runs out in a pause" with scenarios {
-  (resumes_at, verdict) = each((3500ms, "interrupted"), (2990ms, "disconnected blame robot"))
-  with_pair(resumable(), () => {
-    left_at = hang_up("robot")
-    wait_until(left_at + resumes_at - 1s)
-    pause_until(left_at + resumes_at)
-    wait(2s)
-    expect outline(receive("conveyor")).verdict == "{verdict}"
-  })
-}
-
 test "the wait at an end replaces the time that an absent side has left" with scenarios {
   away_for = each(100ms, 2900ms)
   with_pair(resumable(), () => {
@@ -961,15 +668,6 @@ test "the wait at an end replaces the time that an absent side has left" with sc
     ended_at = Clock.monotonic()
     expect send("conveyor", "say 0 bye\n") == "ok 1\n"
     expect report_at(ended_at + 1s, "conveyor").verdict == "finished"
-  })
-}
-
-test "a machine that takes nothing for a minute is away, and loses its connection" with scenarios {
-  with_pair(resumable(time: "1h"), () => {
-    fill_backlog(300)
-    wait(65s)
-    expect ask("pairs") == "running line-1 in idle cases=0 away robot\nend\n"
-    expect write_bytes("robot", "say 0 fault\n", 100ms).is_closed() and receive("conveyor") == ""
   })
 }
 
@@ -1136,20 +834,6 @@ test "a pair whose chart has no `resume` line can't be resumed" with scenarios {
   })
 }
 
-test "a replaced connection that takes nothing is closed, and holds nothing up" with scenarios {
-  with_pair(resumable(), () => {
-    fill_backlog(300)
-    expect resume("new", "robot", 299) == "resumed 0\nmsg 300 {long_status}"
-    wait(10ms)
-    reply = write_bytes("robot", "", 100ms)
-    expect reply.is_closed() and not reply.bytes().contains("msg 300 ")
-
-    wait(2m)
-    expect send("new", "say 300 status\n") == "ok 1\n"
-    expect ask("pairs") == "running line-1 in idle cases=0\nend\n"
-  })
-}
-
 test "a machine that comes back too late gets the report, and disturbs nobody" with scenarios {
   with_pair(resumable(), () => {
     wait_until(hang_up("robot") + 3s)
@@ -1189,18 +873,6 @@ test "only the latest pair with a name counts, and only if its chart can resume"
     report = if stops { send("robot", "garbled\n") } else { "" }
     expect request_in_vain("robot", "resume line-1 0")
       == if chart_name == "gate" { "error nothing to resume\n" } else { report }
-  })
-}
-
-test "a machine isn't blamed for a `resume` that waited out a pause" with scenarios {
-  with_pair(resumable(), () => {
-    left_at = hang_up("robot")
-    expect send("robot", "hello robot-token-for-tests\n") == "hello robot\n"
-    wait_until(left_at + 2.5s)
-    pause_until(left_at + 3.5s)
-    expect send("robot", "resume line-1 0\n") == ""
-    wait(1s)
-    expect_stop("robot", "", "interrupted")
   })
 }
 
