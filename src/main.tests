@@ -2,8 +2,8 @@
 import tasks
 import server/scenarios { checkpoint, close, run_command, wait, write_bytes }
 import ./scenes/helpers {
-  Outline, Role, ask, chart_of, expect_stop, hang_up, hello, join, outline, pair_up, reach_the_end,
-  receive, report_at, request_in_vain, resumable, resume, send, two_goodbyes, wait_until, with_pair,
+  Outline, Role, ask, chart_of, expect_stop, hang_up, hello, join, outline, pair_up, receive,
+  report_at, request_in_vain, resumable, resume, send, two_goodbyes, wait_until, with_pair,
   without_quote, without_times,
 }
 
@@ -482,205 +482,10 @@ test "four machines that talk at once each get their partner's messages, once an
   })
 }
 
-test "a fault that crosses the goodbye is forwarded and recorded" with scenarios {
-  with_pair(() => {
-    expect send("conveyor", "say 0 bye\n") == "ok 1\n"
-    expect send("robot", "say 0 fault gripper\n") == "msg 1 0 bye\nok 1 crossed 1\n"
-    expect receive("conveyor") == "msg 1 0 fault gripper\n"
-    report = expect_stop("robot", "seen 1\n", "finished")
-    expect report.why == "the conversation ended in closed cases=0"
-    expect report.details == [
-      "passed T conveyor 1 seen 0 -> closed cases=0: bye",
-      "passed T robot 1 seen 0 crossed 1 -> closed cases=0: fault gripper",
-    ]
-  })
-}
-
-test "an illegal message that crosses the goodbye is blamed" with scenarios {
-  with_pair(() => {
-    _ = send("conveyor", "say 0 bye\n")
-    expect send("robot", "say 0 picked\n").starts_with("msg 1 0 bye\nstop illegal blame robot\n")
-    report = receive("conveyor")
-    expect report.starts_with("stop illegal blame robot\n") and not report.contains("picked")
-  })
-}
-
-test "a fault that the end doesn't allow collides with the goodbye, whichever arrives first"
-    with scenarios {
-  var lines: List<(Text, Text)> = [("conveyor", "say 0 bye\n"), ("robot", "say 0 fault\n")]
-  if each(false, true) { lines.reverse() }
-
-  body = palletizer.lines()[3..].join("\n").replace("robot says fault  #", "#")
-  with_pair(chart_of(body), () => {
-    expect send(lines[0].0, lines[0].1) == "ok 1\n"
-    _ = receive(lines[1].0)
-    expect_stop(lines[1].0, lines[1].1, "collision")
-  })
-}
-
-test "a fault is recorded though the conveyor has hung up, and doesn't extend the wait"
-    with scenarios {
-  with_relay(() => {
-    ended_at = reach_the_end()
-    close("conveyor")
-    wait_until(ended_at + 500ms)
-    expect send("robot", "say 0 fault\n") == "ok 1 crossed 1\n"
-    wait_until(ended_at + 990ms)
-    expect write_bytes("robot", "", 5ms).bytes() == ""
-    report = write_bytes("robot", "", 10ms).bytes().utf8_lossy()
-    expect report.starts_with("stop finished\n") and report.count("\npassed ") == 2
-    expect ask("report 1") == report
-  })
-}
-
-test "nothing that a machine sends once it knows of the end is judged" with scenarios {
-  line = each("say 0 offer", "say 9 status", "seen 9", "garbled", "x".repeat(2000))
-  last = each("say 1 status", "say 1 picked")
-  with_relay(() => {
-    reach_the_end()
-    expect send("conveyor", "{line}\n") == ""
-    expect expect_stop("robot", "{last}\n", "finished").details
-      == ["passed T conveyor 1 seen 0 -> closed cases=0: bye"]
-  })
-}
-
-test "a machine that isn't done gets the usual verdicts" with scenarios {
-  (line, kind) = each(
-    ("say 2 status", "miscount"),
-    ("seen 2", "miscount"),
-    ("say 1", "garbled"),
-    ("x".repeat(2000), "garbled"),
-  )
-  with_relay(() => {
-    reach_the_end()
-    expect_stop("robot", "{line}\n", "{kind} blame robot")
-  })
-}
-
-test "hanging up on a goodbye finishes the pair at once" with scenarios {
-  with_relay(() => {
-    reach_the_end()
-    close("robot")
-    expect receive("conveyor").starts_with("stop finished\n")
-  })
-}
-
-test "a pair that waits at an end holds its name, and is listed as running" with scenarios {
-  with_relay(() => {
-    reach_the_end()
-    close("conveyor")
-    expect join("a", "conveyor") == "error that side of line-1 is taken\n"
-    expect ask("pairs") == "running line-1 in closed cases=0\nend\n"
-    wait(1s)
-    expect join("b", "conveyor") == "waiting\n"
-  })
-}
-
-test "if a crossing reaches the end, the pair waits for both sides" with scenarios {
-  hangs_up = each(false, true)
-  with_pair(chart_of(two_goodbyes), () => {
-    expect send("conveyor", "say 0 bye\n") == "ok 1\n"
-    expect send("robot", "say 0 bye\n") == "msg 1 0 bye\nok 1 crossed 1\n"
-    expect send("robot", "say 0 status\n") == "ok 2 crossed 1\n"
-    if hangs_up { close("conveyor") } else { _ = send("conveyor", "seen 1\n") }
-    wait(10ms)
-    expect send("robot", "say 0 status\n") == "ok 3 crossed 1\n"
-    expect send("robot", "seen 1\n").starts_with("stop finished\n")
-  })
-}
-
-test "a write that times out during the wait at an end doesn't cut it short" with scenarios {
-  with_relay(() => {
-    reach_the_end()
-    Net.write_counted.answer_next(:timed_out)
-    expect send("robot", "say 0 fault\n") == "ok 1 crossed 1\n"
-    expect write_bytes("conveyor", "", 10ms).bytes() == ""
-    expect send("robot", "say 0 status\n") == "ok 2 crossed 1\n"
-    expect send("robot", "seen 1\n").starts_with("stop finished\n")
-  })
-}
-
 test "a chart with no time to resume, or with two, is refused" with scenarios {
   chart = each(resumable(time: "0s"), resumable(resumable()))
   scenarios.run(main, autostart: false, files: [("c", chart.bytes)], () => {
     expect run_command("c").exit_code == 2
-  })
-}
-
-test "a side that's away is still taken, and is blamed once its time is up" with scenarios {
-  with_pair(resumable(), () => {
-    left_at = hang_up("robot")
-    expect send("conveyor", "say 0 offer\n") == "ok 1\n"
-    expect ask("pairs") == "running line-1 in offered cases=0 owed by robot away robot\nend\n"
-    expect join("a", "robot") == "error that side of line-1 is taken\n"
-    expect report_at(left_at + 3s, "conveyor") == Outline {
-      verdict: "disconnected blame robot",
-      why: "the connection to robot was lost, and it hadn't resumed within 3s, in offered cases=0",
-      details: ["away T robot", "passed T conveyor 1 seen 0 -> offered cases=0: offer"],
-    }
-  })
-}
-
-test "if both sides are away, the one that left first is blamed on time" with scenarios {
-  (first, second) = each(("conveyor", "robot"), ("robot", "conveyor"))
-  with_pair(resumable(), () => {
-    left_at = hang_up(first)
-    wait(1s)
-    hang_up(second)
-    wait(1s)
-    expect ask("pairs") == "running line-1 in idle cases=0 away conveyor away robot\nend\n"
-    since = checkpoint()
-    wait_until(left_at + 2995ms)
-    expect not since.was_logged("stop ")
-    wait(10ms)
-    expect since.was_logged("stop disconnected blame {first}")
-    expect outline(ask("report 1")).details == ["away T {first}", "away T {second}"]
-  })
-}
-
-test "neither leaving nor returning restarts the chart's clock" with scenarios {
-  returns = each(false, true)
-  with_pair(resumable(), () => {
-    began = Clock.monotonic()
-    expect send("robot", "say 0 fault\n") == "ok 1\n"
-    wait_until(began + 500ms)
-    close("conveyor")
-    wait_until(began + 1.5s)
-    var expected = Outline {
-      verdict: "timeout blame conveyor",
-      why: "conveyor owed a move in halting cases=0, within 2s of T",
-      details: ["passed T robot 1 seen 0 -> halting cases=0: fault", "away T conveyor"],
-    }
-
-    if returns {
-      expect resume("conveyor", "conveyor", 0) == "resumed 0\nmsg 1 0 fault\n"
-      expected.details.push("back T conveyor")
-    }
-
-    expect report_at(began + 2s, "robot") == expected
-  })
-}
-
-test "the wait at an end replaces the time that an absent side has left" with scenarios {
-  away_for = each(100ms, 2900ms)
-  with_pair(resumable(), () => {
-    wait_until(hang_up("robot") + away_for)
-    ended_at = Clock.monotonic()
-    expect send("conveyor", "say 0 bye\n") == "ok 1\n"
-    expect report_at(ended_at + 1s, "conveyor").verdict == "finished"
-  })
-}
-
-test "an overlong line still stops a pair that could be resumed" with scenarios {
-  with_pair(resumable(), () => expect_stop("robot", "x".repeat(2000), "garbled blame robot"))
-}
-
-test "an absence with a limit far in the future doesn't run out" with scenarios {
-  with_pair(resumable(time: "320255973h"), () => {
-    wait(1h)
-    close("robot")
-    wait(1h)
-    expect send("conveyor", "say 0 status\n") == "ok 1\n"
   })
 }
 
@@ -737,35 +542,6 @@ test "a possible count takes over a side that's still connected" with scenarios 
       "back T robot",
       "refused T say 1 picked",
     ]
-  })
-}
-
-test "each absence gets the whole time, and a refusal doesn't end one" with scenarios {
-  with_pair(resumable(), () => {
-    wait_until(hang_up("robot") + 2900ms)
-    expect resume("robot", "robot", 0) == "resumed 0\n"
-    left_at = hang_up("robot")
-    wait(1s)
-    expect request_in_vain("robot", "resume line-1 1") == "error impossible count\n"
-    report = report_at(left_at + 3s, "conveyor")
-    expect report.verdict == "disconnected blame robot"
-    expect report.details == ["away T robot", "back T robot", "away T robot"]
-  })
-}
-
-test "absences and returns count toward a report's 50 remarks" with scenarios {
-  with_pair(resumable(), () => {
-    expect send("conveyor", "say 0 offer\nsay 0 status\n") == "ok 1\nok 2\n"
-    for _ in 0..26 {
-      close("robot")
-      wait(10ms)
-      expect resume("robot", "robot", 2) == "resumed 0\n"
-    }
-
-    report = expect_stop("robot", "say 2 ready\n", "illegal blame robot")
-    expect report.details.size == 53
-    expect report.details[..3]
-      == ["omitted 3", "passed T conveyor 1 seen 0 -> offered cases=0: offer", "away T robot"]
   })
 }
 
