@@ -28,6 +28,16 @@ pub fn with_relay(chart: Str = palletizer, scene: fn()) {
   )
 }
 
+test "with nowhere to listen, each chart is only checked" with scenarios {
+  from_windows = "\u{feff}" + palletizer.replace("\n", "\r\n")
+  files = [("supplied", palletizer.bytes), ("gate", gate.bytes), ("windows", from_windows.bytes)]
+  scenarios.run(main, autostart: false, files: files, () => {
+    checked = run_command("supplied gate")
+    expect checked.stdout == "accepted palletizer\naccepted gate\n" and checked.exit_code == 0
+    expect run_command("windows").stdout == "accepted palletizer\n"
+  })
+}
+
 test "an ambiguous chart is refused before the relay listens" with scenarios {
   files = [("good", palletizer.bytes), ("bad", ambiguous.bytes)]
   scenarios.run(main, autostart: false, settings: [tokens], files: files, () => {

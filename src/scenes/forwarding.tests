@@ -2,7 +2,9 @@
 import tasks
 import server/scenarios { close }
 import ../main { with_relay }
-import ./helpers { expect_stop, pair_up, receive, send, with_pair, without_times }
+import ./helpers {
+  ask, expect_stop, join, outline, pair_up, receive, send, with_pair, without_times,
+}
 
 test "legal messages are forwarded with their data, up to the end" with scenarios {
   with_pair(() => {
@@ -95,5 +97,29 @@ test "a lost connection or an overlong line stops the pair, which can dial in ag
 
     pair_up()
     expect_stop("conveyor", "say 0 offer {"x".repeat(1013)}\n", "garbled blame conveyor")
+  })
+}
+
+test "the longest line is forwarded whole, and a longer one isn't even quoted" with scenarios {
+  data = "x".repeat(1011)
+  with_pair(() => {
+    expect send("robot", "say 0 status {data}\r\n") == "ok 1\n"
+    expect receive("conveyor") == "msg 1 0 status {data}\n"
+
+    report = send("robot", "say 0 status {data}x\n")
+    expect receive("conveyor") == report and ask("report 1") == report
+    expect outline(report).verdict == "garbled blame robot"
+    expect outline(report).details == ["passed T robot 1 seen 0 -> idle cases=0: status {data}"]
+  })
+}
+
+test "the supplied chart blames a fault during a pallet swap" with scenarios {
+  with_relay(() => {
+    expect join("conveyor", "conveyor", "line-1 palletizer cases=12") == "waiting\n"
+    expect join("robot", "robot") == "start idle cases=12\n"
+    expect send("robot", "say 0 full\n") == "ok 1\n"
+    expect receive("conveyor") == "start idle cases=12\nmsg 1 0 full\n"
+    expect expect_stop("robot", "say 0 fault\n", "illegal blame robot").why
+      == "by what it had seen, robot was in swapping cases=12, where it may say status"
   })
 }

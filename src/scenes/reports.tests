@@ -2,7 +2,7 @@
 import server/scenarios { checkpoint, wait }
 import ../main { with_relay }
 import ./helpers {
-  chart_of, expect_stop, join, pair_up, receive, request, send, with_pair, without_times,
+  ask, chart_of, expect_stop, join, pair_up, receive, request, send, with_pair, without_times,
 }
 
 test "a report shows the exchange, and the view in which the sender was judged" with scenarios {
@@ -134,5 +134,24 @@ test "an engineer can see each pair, and read a report once its machines have go
     expect send("eve", "report 0\nreport 2\n") == "error no such report\n".repeat(2)
     expect send("eve", "join line-3 gate\n") == "error expected: pairs, reports or report NUMBER\n"
     expect request("d", "capper", "report 1") == "error expected: join PAIR CHART\n"
+  })
+}
+
+test "running pairs are listed before waiting ones, each in the order of their bytes"
+    with scenarios {
+  with_relay(() => {
+    for name in ["line-2", "line-10"] {
+      for side in ["conveyor", "robot"] { _ = join("{name} {side}", side, "{name} palletizer") }
+    }
+
+    expect join("a", "robot", "line-1 palletizer") == "waiting\n"
+    expect join("b", "conveyor", "Line-1 palletizer") == "waiting\n"
+    expect ask("pairs").lines() == [
+      "running line-10 in idle cases=0",
+      "running line-2 in idle cases=0",
+      "waiting Line-1 for robot",
+      "waiting line-1 for conveyor",
+      "end",
+    ]
   })
 }

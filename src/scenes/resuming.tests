@@ -169,6 +169,17 @@ test "a report that's asked for later shows the refused line only to its sender"
   })
 }
 
+test "a `resume` gets the last report, and leaves its side waiting with its values" with scenarios {
+  with_pair(resumable(), () => {
+    report = send("robot", "say 0 picked\n")
+    expect outline(report).details == ["refused T say 0 picked"]
+    expect join("a", "robot", "line-1 palletizer cases=7") == "waiting\n"
+    expect request_in_vain("robot", "resume line-1 0") == report
+    expect join("b", "conveyor") == "start idle cases=7\n"
+      and receive("a") == "start idle cases=7\n"
+  })
+}
+
 test "only the latest pair with a name counts, and only if its chart can resume" with scenarios {
   (chart_name, stops) = each(("palletizer", true), ("gate", true), ("gate", false))
   with_pair(resumable(), () => {

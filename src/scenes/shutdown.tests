@@ -1,9 +1,10 @@
 // What SIGTERM does to each kind of connection and pair.
+import tasks
 import server/scenarios { checkpoint, close, send_sigterm, wait }
 import ../main { with_relay }
 import ./helpers {
-  Role, Ticks, expect_stop, fill_backlog, hang_up, hello, join, reach_the_end, receive, resumable,
-  send, wait_until, with_pair,
+  Role, Ticks, expect_stop, fill_backlog, hang_up, hello, join, outline, reach_the_end, receive,
+  resumable, send, wait_until, with_pair,
 }
 
 test "a shutdown doesn't wait for an idle client" with scenarios {
@@ -76,6 +77,37 @@ test "an engineer's half line doesn't get a machine blamed after a shutdown" wit
     wait_until(began + signal_after)
     send_sigterm()
     expect since.was_logged("stop {verdict}") and since.was_logged("blame") == (signal_after > 3s)
+  })
+}
+
+test "an engineer's half line doesn't delay the stop at a shutdown" with scenarios {
+  have_hung_up = each(false, true)
+  with_relay(resumable(), () => {
+    expect send("eve", "{hello("engineer")}pai") == "hello engineer\n"
+    expect join("conveyor", "conveyor") == "waiting\n"
+    started_at = Clock.monotonic()
+    expect join("robot", "robot") == "start idle cases=0\n"
+    expect receive("conveyor") == "start idle cases=0\n"
+    if have_hung_up {
+      for side in ["conveyor", "robot"] { close(side) }
+    }
+
+    wait_until(started_at + 500ms)
+    since = checkpoint()
+
+    // send_sigterm returns only once the relay has exited.
+    (_, was_prompt) = tasks.all(send_sigterm, () => {
+      wait(100ms)
+      since.was_logged("stop interrupted")
+    })
+
+    expect was_prompt
+    why = since.log_lines().join("\n").cut_text("why ").1 else panic("no reason was logged")
+    expect why.cut('s').0.to_float() is some(seconds) and seconds < 0.6
+    if not have_hung_up {
+      report = receive("conveyor")
+      expect outline(report).verdict == "interrupted" and receive("robot") == report
+    }
   })
 }
 

@@ -1,7 +1,9 @@
 // The chart's time limits, and who is blamed when one runs out.
 import server/scenarios { move_clock, wait, write_bytes }
 import ../main { with_relay }
-import ./helpers { ask, chart_of, expect_stop, join, receive, send, with_pair }
+import ./helpers {
+  ask, chart_of, expect_stop, join, outline, receive, report_at, send, wait_until, with_pair,
+}
 
 test "the timer fires at the deadline, to the millisecond" with scenarios {
   with_pair(chart_of("state s\nrobot owes within 1050ms\nrobot says up -> s\n"), () => {
@@ -29,6 +31,17 @@ test "a shorter limit on the other side takes over" with scenarios {
     expect send("conveyor", "say 1 stopp") == "msg 1 1 fault\n"
     wait(2s)
     expect_stop("conveyor", "ed\n", "timeout blame conveyor")
+  })
+}
+
+test "an offer after a fault is forwarded, and doesn't restart the clock" with scenarios {
+  with_pair(() => {
+    began = Clock.monotonic()
+    expect send("robot", "say 0 fault\n") == "ok 1\n" and receive("conveyor") == "msg 1 0 fault\n"
+    wait_until(began + 1s)
+    expect send("conveyor", "say 1 offer\n") == "ok 1\n" and receive("robot") == "msg 1 1 offer\n"
+    report = report_at(began + 2s, "robot")
+    expect report.verdict == "timeout blame conveyor" and outline(receive("conveyor")) == report
   })
 }
 
