@@ -14,8 +14,8 @@ import ./verdict { Verdict }
 
 const write_timeout = 60s
 
-// How long a connection that's lost or replaced has to take its last lines.
-const parting_timeout = 100ms
+// How long a connection whose side has a new seat gets to take its last lines.
+const time_until_reset = 100ms
 
 // Busy connections take turns at a line each, but one whose deadline is near gets this many.
 const hurried_lines = 16
@@ -96,6 +96,8 @@ fn send_report(edit connection: Connection, report: [Text]) {
   )
 }
 
+// Reading, writing and timing each have a task. So a machine that's slow to read can't stop the
+// clock, and an answer that it sends in time is heard in time.
 fn serve(edit connection: Connection, seat: Seat, token: Str) {
   claim before read_input(_, reader, secret) { reader == seat and secret == token }
   claim before write_output(_, writer) { writer == seat }
@@ -103,29 +105,40 @@ fn serve(edit connection: Connection, seat: Seat, token: Str) {
   occupant = Occupant { seat }
   connection.idle_timeout = forever  // Only the chart says how long a machine may be silent.
 
-  // Reading, writing and timing each have a task. So a machine that's slow to read can't stop the
-  // clock, and an answer that it sends in time is heard in time.
+  // The connection ends as soon as either of these does.
   socket = connection.socket
   tasks.cancel_when(
-    () => {
-      _ = tasks.all(
-        () => {
-          read_input(edit connection, occupant.seat, token)
-          wait_for_stop(seat)
-        },
-        // A shutdown cancels these tasks, but the verdict still has to go out.
-        () => as_cleanup(() => write_output(socket, seat)),
-      )
-      if not is_superseded(seat) { parting.finish(socket) }
-    },
-    () => {
-      keep_time(seat)
-      if not is_superseded(seat) { return parting.hold_open(socket) }
-
-      // A write to a dead connection would otherwise hold it, and its backlog, for a minute.
-      if tasks.sleep(parting_timeout) is :woke { net.reset(socket) }
-    },
+    () => converse(edit connection, occupant.seat, token),
+    () => supervise(socket, seat),
   )
+}
+
+// Reads and writes until the seat is given up and its last line is sent. After a stop, it then
+// waits for the machine to hang up.
+fn converse(edit connection: Connection, seat: Seat, token: Str) {
+  socket = connection.socket
+  _ = tasks.all(
+    () => {
+      read_input(edit connection, seat, token)
+      wait_until_unseated(seat)
+    },
+    // A shutdown cancels these tasks, but the verdict still has to go out.
+    () => as_cleanup(() => write_output(socket, seat)),
+  )
+  if not is_superseded(seat) { parting.finish(socket) }
+}
+
+// Keeps time until the seat is given up, and then limits how much longer the connection lasts.
+fn supervise(socket: net.ConnId, seat: Seat) {
+  keep_time(seat)
+  if is_superseded(seat) {
+    // It was lost or replaced, and the pair goes on without it. A write to a dead connection would
+    // hold it, and its backlog, for a minute.
+    if tasks.sleep(time_until_reset) is :woke { net.reset(socket) }
+  } else {
+    // The pair has stopped, or never started, and the machine gets time to read why.
+    parting.hold_open(socket)
+  }
 }
 
 fn read_input(edit connection: Connection, seat: Seat, token: Str) {
@@ -261,7 +274,7 @@ fn write(socket: net.ConnId, seat: Seat, bytes: [u8]) -> Net.write {
   (outcome, sent) = net.write_counted(socket, bytes, write_timeout)
   if outcome is not :timed_out | :canceled { return outcome }
   withdraw(seat, if has_just_resumed() { :paused } else { verdict_for(:aborted, seat.side) })
-  wait_for_stop(seat)
+  wait_until_unseated(seat)
   net.write_counted(socket, bytes[sent..], forever).0
 }
 
@@ -326,7 +339,7 @@ fn is_seated(seat: Seat) -> Bool { shared_state.read(Shared, hub => hub.is_seate
 fn is_superseded(seat: Seat) -> Bool { shared_state.read(Shared, hub => hub.is_superseded(seat)) }
 
 // A pair at an end may still be waiting for its other side, and leaving would stop it.
-fn wait_for_stop(seat: Seat) {
+fn wait_until_unseated(seat: Seat) {
   _ = seat.news().wait_until(forever, () => not is_seated(seat))
 }
 
