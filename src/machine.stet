@@ -23,7 +23,9 @@ const hurried_lines = 16
 // This is woken for each new connection, which may be from a machine that's coming back.
 pub const caller_arrived = tasks.Notify.new()
 
-// A `resume` that has arrived is acted on by the time that every task has had this many turns.
+// A `resume` that has arrived is acted on by the time that every task has had this many turns. When
+// measured, it nearly always took one or two, and the other two are a margin, since the listener
+// promises no number. Each extra turn makes a quiet spell harder to find on a busy relay.
 const turns_to_resume = 4
 
 // However the connection ends, even in a panic, this frees its seat.
@@ -149,15 +151,11 @@ fn read_input(edit connection: Connection, seat: Seat, token: Str) {
   // A hub that ran out of memory couldn't even stop a pair, since that adds a report.
   claim before Hub.hear { last config.has_memory_for_growth returned true }
 
-  var lines_read = 0
+  var reads = 0
   while is_heard(seat) {
     catch_up_with_lines(connection, seat)
-    lines_read += 1
-    input = next_line(
-      edit connection,
-      seat,
-      may_hurry: lines_read % hurried_lines != 0,
-    ) catch reason {
+    reads += 1
+    input = next_line(edit connection, seat, reads) catch reason {
       // A machine that wasn't paired yet gets no report, so the listener tells it why.
       was_waiting = shared_state.read(Shared, hub => hub.is_waiting(seat))
       withdraw(seat, verdict_for(reason, seat.side))
@@ -176,15 +174,18 @@ fn read_input(edit connection: Connection, seat: Seat, token: Str) {
 }
 
 // Returns none if the side is no longer heard, or it's time to note that it has nothing waiting.
-fn next_line(edit connection: Connection, seat: Seat, may_hurry: Bool) -> List<u8>? {
+// `reads` counts this connection's calls.
+fn next_line(edit connection: Connection, seat: Seat, reads: Int) -> List<u8>? {
   claim if succeeds and result is some(line) {
     Connection.read_line returned line or Connection.read_line_or returned some(line)
   }
 
   socket = connection.socket
   connection.mark_idle()
-  if may_hurry and connection.buffered().has('\n') and must_catch_up(seat) {
-    return connection.read_line(max_line_size)  // This one doesn't end the task's turn.
+
+  // read_line_or lets the other connections have a turn, and read_line doesn't.
+  if reads % hurried_lines != 0 and connection.buffered().has('\n') and must_catch_up(seat) {
+    return connection.read_line(max_line_size)
   }
 
   connection.read_line_or(
@@ -273,7 +274,7 @@ fn write(socket: net.ConnId, seat: Seat, bytes: [u8]) -> Net.write {
 
   (outcome, sent) = net.write_counted(socket, bytes, write_timeout)
   if outcome is not :timed_out | :canceled { return outcome }
-  withdraw(seat, if has_just_resumed() { :paused } else { verdict_for(:aborted, seat.side) })
+  withdraw(seat, if was_just_paused() { :paused } else { verdict_for(:aborted, seat.side) })
   wait_until_unseated(seat)
   net.write_counted(socket, bytes[sent..], forever).0
 }
@@ -362,8 +363,9 @@ fn withdraw(seat: Seat, verdict: Verdict) {
   shared_state.change(Shared, (hub, tx) => hub.withdraw(edit tx, seat, verdict, pulse))
 }
 
-// A write doesn't say when its time ran out, but after a pause it gives up as the relay resumes.
-fn has_just_resumed() -> Bool {
+// A write doesn't say when its time ran out, but if that was in a pause, it gives up straight
+// after.
+fn was_just_paused() -> Bool {
   now = Clock.monotonic()
   beat().excuses(now - shortest_pause, now)
 }

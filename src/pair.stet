@@ -142,7 +142,7 @@ pub fn Pair.overdue(self, pulse: Pulse) -> Verdict? {
     last Clock.monotonic returned now
       and now - pulse.beat_at < 500ms
       and @first_due() is some(due)
-      and pulse.resumed_at < @started + due
+      and pulse.pause_ended_at < @started + due
   }
 
   if pulse.shutdown_at is some(signal) and not (@deadline() is some(due) and due <= signal) {

@@ -15,9 +15,9 @@ pub shared port Heart = Pulse { beat }
 
 pub type Pulse {
   pub readonly beat_at: MonotonicTime,
-  pub readonly resumed_at: MonotonicTime = MonotonicTime.distant_past(),  // from the last pause
+  pub readonly pause_ended_at: MonotonicTime = MonotonicTime.distant_past(),
   pub readonly shutdown_at: MonotonicTime? = none,  // the last beat before the signal
-} where resumed_at <= beat_at
+} where pause_ended_at <= beat_at
 
 pub fn Pulse.new(now: MonotonicTime) -> Pulse { Pulse { beat_at: now } }
 
@@ -33,21 +33,23 @@ pub fn Pulse.beat(edit self, now: MonotonicTime, is_stopping: Bool) -> Pulse {
     == if is_stopping and old @shutdown_at is none { old @beat_at } else { old @shutdown_at }
 
   if is_stopping and @shutdown_at is none { @shutdown_at = @beat_at }
-  self = Pulse { ..self, beat_at: max(@beat_at, now), resumed_at: @paused_until(now) }
+  self = Pulse { ..self, beat_at: max(@beat_at, now), pause_ended_at: @paused_until(now) }
   self
 }
 
 // Says whether a pause kept the relay from acting on a deadline that has passed. A deadline is
 // acted on at once, so one that's older than the end of a pause fell in that pause.
 pub fn Pulse.excuses(self, due: MonotonicTime, now: MonotonicTime) -> Bool {
-  claim if due <= now { result == (due <= @resumed_at or now - @beat_at >= 500ms) }
+  claim if due <= now {
+    result == (due <= @pause_ended_at or now - @beat_at >= 500ms)
+  }
 
   due <= @paused_until(now)
 }
 
 // A pause can come between any two instructions, so there may have been one since the last beat.
 fn Pulse.paused_until(self, now: MonotonicTime) -> MonotonicTime {
-  if now - @beat_at >= shortest_pause { now } else { @resumed_at }
+  if now - @beat_at >= shortest_pause { now } else { @pause_ended_at }
 }
 
 // Each event beats too, so that a relay that's only busy isn't taken to be paused.
