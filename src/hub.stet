@@ -3,13 +3,13 @@
 import shared_state { Queue, SharedState, Table, Tx, Visitor }
 import tasks
 import ./chart { Chart, PerSide, Side }
+import ./exchange { Entry }
 import ./opening { Disagreement, Opening, is_start_for }
 import ./outbox { Outbox }
 import ./pair { Pair }
 import ./protocol
 import ./pulse { Pulse }
 import ./referee { max_unseen }
-import ./report { Entry }
 import ./verdict { Verdict }
 
 const max_reports = 1000
@@ -460,15 +460,11 @@ fn Hub.forward(edit self, edit tx: Tx, name: Str, entry: Entry) {
   claim (old @pairings).get(name) is some(pairing)
     and @has_only_told(old self, pairing.seats)
     and @has_told(old self, pairing.seats.of(entry.side.other()), [entry.delivery()])
-    and @has_told(old self, pairing.seats.of(entry.side), [receipt(entry)])
+    and @has_told(old self, pairing.seats.of(entry.side), [entry.receipt()])
 
   seats = copy @pairings.at(name).seats
   @tell(edit tx, seats.of(entry.side.other()), entry.delivery())
-  @tell(edit tx, seats.of(entry.side), receipt(entry))
-}
-
-fn receipt(entry: Entry) -> Text {
-  if entry.crossed == 0 { "ok {entry.number}" } else { "ok {entry.number} crossed {entry.crossed}" }
+  @tell(edit tx, seats.of(entry.side), entry.receipt())
 }
 
 // Gives up a seat, and stops its pair with `verdict`. But a pair that has reached an end may go on
@@ -700,7 +696,7 @@ spec fn Hub.has_forwarded(
     and protocol.parse(line, token) == :say(entry.message)
     and entry.number == pairing.pair.sent_by(seat.side) + 1
     and @has_told(was, pairing.seats.of(seat.side.other()), [entry.delivery()])
-    and @has_told(was, seat, [receipt(entry)])
+    and @has_told(was, seat, [entry.receipt()])
 }
 
 spec fn Hub.has_forwarded_nothing(self, was: Hub, seats: PerSide<Seat>) -> Bool {

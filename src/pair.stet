@@ -1,12 +1,13 @@
 // A running pair: its referee, its clock and the record of its exchange.
 import shared_state { Visitor }
 import ./chart { PerSide, Side }
+import ./exchange { Entry, Exchange }
 import ./opening { Opening }
 import ./outbox { Outbox }
 import ./protocol { Message }
 import ./pulse { Pulse }
 import ./referee { Referee }
-import ./report { Entry, Exchange }
+import ./report
 import ./unconfirmed { Unconfirmed }
 import ./verdict { Verdict }
 

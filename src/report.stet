@@ -1,62 +1,10 @@
-// Keeps a pair's recent exchange, and writes the report that explains why it stopped.
+// Writes the report that explains why a pair stopped.
 import time
 import ./chart { Chart, Position, Side }
-import ./protocol { Message, max_line_size }
+import ./exchange { Entry, Event, Exchange }
+import ./protocol { max_line_size }
 import ./referee { Referee, max_unseen }
 import ./verdict { Verdict }
-
-const max_events_of_a_kind = 50
-
-// A message that was forwarded, and the position that it led to.
-pub data Entry {
-  at: Duration,
-  side: Side,
-  number: Int,
-  message: Message,
-  crossed: Size,
-  is_transition: Bool,
-  position: Position,
-}
-
-// Returns the line that the message's receiver gets.
-pub fn Entry.delivery(self) -> Text { "msg {@number} {@message.seen} {@message.body()}" }
-
-pub type Event = passed(Entry) | away(at: Duration, side: Side) | back(at: Duration, side: Side)
-
-// Any other event counts as a remark.
-fn Event.is_transition(self) -> Bool { self is :passed(entry) and entry.is_transition }
-
-// The events are Frozen because each change to a pair copies this list.
-pub type Exchange { events: List<Frozen<Event>> = [], omitted: Int = 0 }
-  // However long a pair runs, its record has at most 50 transitions and 50 remarks.
-  claim @events.count(kept => kept.is_transition()) <= 50
-  claim @events.count(kept => not kept.is_transition()) <= 50
-
-pub fn Exchange.new() -> Exchange { Exchange {} }
-
-// Transitions and remarks are limited separately, so that heartbeats can't push out the messages
-// that led to a stop.
-pub fn Exchange.record(edit self, event: Event) {
-  // The event goes last, and the others keep their order. One is dropped only if there were 50 of
-  // this kind. It's the oldest of those, and it's counted.
-  spec all = old @events + [Frozen.of(event)]
-  spec is_full = (old @events).count(kept => kept.is_transition() == event.is_transition()) == 50
-  claim if is_full {
-    all.find_where(kept => kept.is_transition() == event.is_transition()) is some(oldest)
-      and @events == all.without(oldest)
-      and @omitted == old @omitted + 1
-  } else {
-    @events == all and @omitted == old @omitted
-  }
-
-  @events.push(Frozen.of(event))
-  if @events.count(kept => kept.is_transition() == event.is_transition()) > max_events_of_a_kind {
-    oldest = @events.find_where(kept => kept.is_transition() == event.is_transition())
-      else panic("an event of this kind was just added")
-    _ = @events.remove(oldest)
-    @omitted += 1
-  }
-}
 
 // Returns the lines of a report that say why the pair stopped, and what led there.
 pub fn explain(verdict: Verdict, at: Duration, referee: Referee, exchange: Exchange) -> List<Text> {
@@ -64,7 +12,7 @@ pub fn explain(verdict: Verdict, at: Duration, referee: Referee, exchange: Excha
   var lines: List<Text> = ["why {seconds(at)} {reason(verdict, referee)}"]
   if origin(referee) is some(line) { lines.push(line) }
   if exchange.omitted > 0 { lines.push("omitted {exchange.omitted}") }
-  for event in exchange.events { lines.push(event.describe(chart)) }
+  for event in exchange.events { lines.push(describe_event(event, chart)) }
   lines
 }
 
@@ -75,18 +23,18 @@ pub fn origin(referee: Referee) -> Text? {
   "from {chart.describe(referee.start.value)}"
 }
 
-fn Event.describe(self, chart: Chart) -> Text {
-  match self {
-    :passed(entry) => entry.describe(chart)
+fn describe_event(event: Event, chart: Chart) -> Text {
+  match event {
+    :passed(entry) => describe_entry(entry, chart)
     :away(at, side) => "away {seconds(at)} {chart.sides.of(side)}"
     :back(at, side) => "back {seconds(at)} {chart.sides.of(side)}"
   }
 }
 
-fn Entry.describe(self, chart: Chart) -> Text {
-  crossing = if @crossed > 0 { " crossed {@crossed}" } else { "" }
-  sender = "{chart.sides.of(@side)} {@number} seen {@message.seen}{crossing}"
-  "passed {seconds(@at)} {sender} -> {chart.describe(@position)}: {@message.body()}"
+fn describe_entry(entry: Entry, chart: Chart) -> Text {
+  crossing = if entry.crossed > 0 { " crossed {entry.crossed}" } else { "" }
+  sender = "{chart.sides.of(entry.side)} {entry.number} seen {entry.message.seen}{crossing}"
+  "passed {seconds(entry.at)} {sender} -> {chart.describe(entry.position)}: {entry.message.body()}"
 }
 
 fn reason(verdict: Verdict, referee: Referee) -> Text {
