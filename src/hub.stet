@@ -10,6 +10,7 @@ import ./pair { Pair }
 import ./protocol
 import ./pulse { Pulse }
 import ./referee { max_unseen }
+import ./report { Quote, Report }
 import ./verdict { Verdict }
 
 const max_reports = 1000
@@ -37,23 +38,6 @@ pub fn Seat.news(self) -> tasks.Notify { seat_changed.derive(@id) }
 
 data Waiter { seat: Seat, opening: Opening }
 data Pairing { seats: PerSide<Seat>, pair: Pair }
-
-// Both machines get `lines`.
-data Report {
-  number: Int,
-  headline: Text,
-  pair: Text,
-  chart: Frozen<Chart>,
-  lines: List<Text>,
-  quote: Quote?,
-}
-
-// The line of a report that shows what was refused. The other machine mustn't get it.
-data Quote { sender: Side, text: Text }
-
-fn Report.with_quote(self) -> List<Text> {
-  if @quote is some(refused) { @lines + [refused.text] } else { @lines }
-}
 
 pub type Hub {
   waiters: Table<Text, Waiter> = Table(),
@@ -439,21 +423,18 @@ fn Hub.relay(edit self, edit tx: Tx, seat: Seat, line: [u8], token: Str) {
 
   if @outboxes.at(seat.id).size() >= max_unsent_lines
       and not @pairings.at(seat.pair).pair.drops(seat.side, line, token) {
-    return @stop(edit tx, seat.pair, :backlog(seat.side), @quote(seat, line, token))
+    quote = Quote(@pairings.at(seat.pair).pair, seat.side, line, token)
+    return @stop(edit tx, seat.pair, :backlog(seat.side), quote)
   }
 
   edit pair = @pairings.at_to_edit(seat.pair).pair
   heard = pair.hear(seat.side, line, token) catch verdict {
-    return @stop(edit tx, seat.pair, verdict, @quote(seat, line, token))
+    return @stop(edit tx, seat.pair, verdict, Quote(pair, seat.side, line, token))
   }
 
   is_finished = pair.are_both_done()
   if heard is some(entry) { @forward(edit tx, seat.pair, entry) }
   if is_finished { @stop(edit tx, seat.pair, :finished) }
-}
-
-fn Hub.quote(self, seat: Seat, line: [u8], token: Str) -> Quote {
-  Quote { sender: seat.side, text: @pairings.at(seat.pair).pair.quote(line, token) }
 }
 
 fn Hub.forward(edit self, edit tx: Tx, name: Str, entry: Entry) {
@@ -551,7 +532,7 @@ fn Hub.stop(edit self, edit tx: Tx, name: Str, verdict: Verdict, quote: Quote? =
 
   claim @has_stopped(old self, name)
   claim @last_quote == quote
-  claim any Pair.report(_, reported) returned lines {
+  claim any report.explain(_, reported) returned lines {
     reported == verdict and lines == @last_report
   }
 
@@ -561,18 +542,14 @@ fn Hub.stop(edit self, edit tx: Tx, name: Str, verdict: Verdict, quote: Quote? =
 
   Pairing { seats, pair } = copy @pairings.at(name)
   @pairings.remove(name)
-  lines = pair.report(verdict)
-  @last_report = proof_only(lines)
-  @last_quote = proof_only(quote)
-  @tell_report(edit tx, seats, lines, quote)
-
   @last_report_number += 1
-  number = @last_report_number
-  chart = pair.referee.chart
-  headline = "report {number} {Clock.now()} {name} {verdict.summary(chart.value)}"
-  kept = Report { number, headline, pair: name, chart, lines, quote }
-  for line in kept.with_quote() { tx.log_after_commit("report {number}: {line}") }
-  @reports.push_back(kept)
+  written = Report(@last_report_number, pair, verdict, quote)
+  @last_report = proof_only(written.lines)
+  @last_quote = proof_only(quote)
+  @tell_report(edit tx, seats, written.lines, quote)
+
+  for line in written.with_quote() { tx.log_after_commit("report {written.number}: {line}") }
+  @reports.push_back(written)
   if @reports.size() > max_reports { @reports.pop_front() }
 }
 
@@ -640,7 +617,7 @@ pub fn Hub.describe_pairs(self) -> List<Text> {
 
 pub fn Hub.headlines(self) -> List<Text> {
   var lines = List<Text>()
-  @reports.each(report => lines.push(report.headline))
+  @reports.each(kept => lines.push(kept.headline))
   lines
 }
 

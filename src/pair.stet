@@ -7,7 +7,6 @@ import ./outbox { Outbox }
 import ./protocol { Message }
 import ./pulse { Pulse }
 import ./referee { Referee }
-import ./report
 import ./unconfirmed { Unconfirmed }
 import ./verdict { Verdict }
 
@@ -15,9 +14,9 @@ import ./verdict { Verdict }
 const max_lag = 500ms
 
 pub type Pair {
-  name: Text,
+  pub readonly name: Text,
   pub readonly referee: Referee,
-  exchange: Exchange = Exchange(),
+  pub readonly exchange: Exchange = Exchange(),
   is_lost: PerSide<Bool> = PerSide { first: false, second: false },  // during the wait at an end
   away_since: PerSide<Duration?> = PerSide { first: none, second: none },
   // All that had reached the relay from each side by this age has been judged.
@@ -25,7 +24,7 @@ pub type Pair {
   // What each side may have missed. Nothing is kept unless the chart lets a side resume.
   unconfirmed: PerSide<Unconfirmed> = PerSide { first: Unconfirmed(), second: Unconfirmed() },
   started: MonotonicTime,
-  start_date: Moment,  // This is only for reports, since the date can be set back or forward.
+  pub readonly start_date: Moment,  // This is only for reports, since the date can be changed.
 }
   // A side is away only if the chart allows that.
   claim @is_resumable() or (@away_since.first is none and @away_since.second is none)
@@ -50,7 +49,7 @@ pub fn Pair.visit_tables(edit self, edit visitor: Visitor) {
 
 pub fn Pair.is_resumable(self) -> Bool { @referee.chart.resume_within is not none }
 
-fn Pair.age(self) -> Duration { Clock.monotonic() - @started }
+pub fn Pair.age(self) -> Duration { Clock.monotonic() - @started }
 
 pub fn Pair.deadline(self) -> MonotonicTime? {
   claim if @first_due() is some(age) { result == @started + age } else { result is none }
@@ -378,7 +377,14 @@ pub fn Pair.resume(edit self, side: Side, count: Int) -> Outbox {
 // The machine may have lost its connection before it read `start`.
 fn Pair.resumed_line(self, side: Side) -> Text {
   sent = @referee.views.of(side.other()).forwarded()
-  if report.origin(@referee) is some(from) { "resumed {sent} {from}" } else { "resumed {sent}" }
+  if @origin() is some(from) { "resumed {sent} {from}" } else { "resumed {sent}" }
+}
+
+// Returns a text such as "from idle cases=7", unless the pair started with the lowest values.
+pub fn Pair.origin(self) -> Text? {
+  chart = @referee.chart.value
+  if @referee.start.value == chart.start() { return none }
+  "from {chart.describe(@referee.start.value)}"
 }
 
 fn Pair.accept(edit self, side: Side, message: Message) -> Entry {
@@ -467,17 +473,3 @@ pub fn Pair.describe(self) -> Text {
 
   text
 }
-
-// Both machines get these lines, so they quote no message that wasn't forwarded.
-pub fn Pair.report(self, verdict: Verdict) -> List<Text> {
-  chart = @referee.chart.value
-  var lines: List<Text> = [
-    "stop {verdict.summary(chart)}",
-    "pair {@name} chart {chart.name} started {@start_date}",
-  ]
-
-  lines.append(report.explain(verdict, @age(), @referee, @exchange))
-  lines
-}
-
-pub fn Pair.quote(self, refused: [u8], token: Str) -> Text { report.quote(refused, token, @age()) }

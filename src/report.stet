@@ -1,26 +1,46 @@
 // Writes the report that explains why a pair stopped.
 import time
 import ./chart { Chart, Position, Side }
-import ./exchange { Entry, Event, Exchange }
+import ./exchange { Entry, Event }
+import ./pair { Pair }
 import ./protocol { max_line_size }
 import ./referee { Referee, max_unseen }
 import ./verdict { Verdict }
 
-// Returns the lines of a report that say why the pair stopped, and what led there.
-pub fn explain(verdict: Verdict, at: Duration, referee: Referee, exchange: Exchange) -> List<Text> {
-  chart = referee.chart.value
-  var lines: List<Text> = ["why {seconds(at)} {reason(verdict, referee)}"]
-  if origin(referee) is some(line) { lines.push(line) }
-  if exchange.omitted > 0 { lines.push("omitted {exchange.omitted}") }
-  for event in exchange.events { lines.push(describe_event(event, chart)) }
-  lines
+// Both machines get `lines`.
+pub data Report {
+  number: Int,
+  headline: Text,
+  pair: Text,
+  chart: Frozen<Chart>,
+  lines: List<Text>,
+  quote: Quote?,
 }
 
-// Returns a text such as "from idle cases=7", unless the pair started with the lowest values.
-pub fn origin(referee: Referee) -> Text? {
-  chart = referee.chart.value
-  if referee.start.value == chart.start() { return none }
-  "from {chart.describe(referee.start.value)}"
+pub fn Report.new(number: Int, pair: Pair, verdict: Verdict, quote: Quote?) -> Report {
+  chart = pair.referee.chart
+  headline = "report {number} {Clock.now()} {pair.name} {verdict.summary(chart.value)}"
+  Report { number, headline, pair: pair.name, chart, lines: explain(pair, verdict), quote }
+}
+
+pub fn Report.with_quote(self) -> List<Text> {
+  if @quote is some(refused) { @lines + [refused.text] } else { @lines }
+}
+
+// Returns the lines that say why the pair stopped, and what led there. They hold no message that
+// wasn't forwarded.
+pub fn explain(pair: Pair, verdict: Verdict) -> List<Text> {
+  chart = pair.referee.chart.value
+  var lines: List<Text> = [
+    "stop {verdict.summary(chart)}",
+    "pair {pair.name} chart {chart.name} started {pair.start_date}",
+    "why {seconds(pair.age())} {reason(verdict, pair.referee)}",
+  ]
+
+  if pair.origin() is some(line) { lines.push(line) }
+  if pair.exchange.omitted > 0 { lines.push("omitted {pair.exchange.omitted}") }
+  for event in pair.exchange.events { lines.push(describe_event(event, chart)) }
+  lines
 }
 
 fn describe_event(event: Event, chart: Chart) -> Text {
@@ -79,9 +99,12 @@ fn reason(verdict: Verdict, referee: Referee) -> Text {
 
 fn seconds(at: Duration) -> Text { "{at.seconds()}.{(at.ms() % 1000).zero_pad(3)}s" }
 
+// The line of a report that shows what was refused. The other machine mustn't get it.
+pub data Quote { sender: Side, text: Text }
+
 // `token` is the one that the line's sender signed in with.
-pub fn quote(line: [u8], token: Str, at: Duration) -> Text {
-  "refused {seconds(at)}: {shown(line, token)}"
+pub fn Quote.new(pair: Pair, sender: Side, line: [u8], token: Str) -> Quote {
+  Quote { sender, text: "refused {seconds(pair.age())}: {shown(line, token)}" }
 }
 
 // A controller that restarts may sign in again on the same connection, perhaps with a new token.
