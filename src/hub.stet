@@ -2,6 +2,7 @@
 // sent, and the latest reports.
 import shared_state { Queue, SharedState, Table, Tx, Visitor }
 import tasks
+import ./archive { Archive }
 import ./chart { Chart, PerSide, Side }
 import ./exchange { Entry }
 import ./opening { Disagreement, Opening, is_start_for }
@@ -12,8 +13,6 @@ import ./pulse { Pulse }
 import ./referee { max_unseen }
 import ./report { Quote, Report }
 import ./verdict { Verdict }
-
-const max_reports = 1000
 
 // The referee limits what a silent machine can be sent. This limits one that talks without reading.
 const max_unsent_lines = 2 * max_unseen
@@ -44,9 +43,8 @@ pub type Hub {
   pairings: Table<Text, Pairing> = Table(),
   outboxes: Table<Int, Outbox> = Table(),
   vacancies: Queue<Seat> = Queue(),  // These seats have yet to get their stand-ins.
-  reports: Queue<Report> = Queue(),
+  archive: Archive = Archive(),
   last_seat_id: Int = 0,
-  last_report_number: Int = 0,
   last_report: ProofOnly<List<Text>> = proof_only([]),
   last_quote: ProofOnly<Quote?> = proof_only(none),
 }
@@ -104,7 +102,7 @@ fn Hub.visit_tables(edit self, edit visitor: Visitor) {
   @waiters.visit(edit visitor)
   @pairings.visit_with_rows(edit visitor, Pairing.visit_tables)
   @vacancies.visit(edit visitor)
-  @reports.visit(edit visitor)
+  @archive.visit_tables(edit visitor)
   @outboxes.visit_with_rows(edit visitor, Outbox.visit_tables)
 }
 
@@ -209,7 +207,7 @@ pub fn Hub.resume(
   }
 
   if @resumable_seat(name, caller) is some(seat) { @check_clock(edit tx, copy seat, pulse) }
-  if not @pairings.has(name) { return :stopped(@report_for(name, caller)) }
+  if not @pairings.has(name) { return @answer_with_report(name, caller) }
 
   holder = @resumable_seat(name, caller) else fail ResumeError.nothing_to_resume
   if not @pairings.at(name).pair.could_have_read(holder.side, count) {
@@ -218,7 +216,7 @@ pub fn Hub.resume(
 
   if not has_memory {
     @stop(edit tx, name, :interrupted)
-    return :stopped(@report_for(name, caller))
+    return @answer_with_report(name, caller)
   }
 
   outbox = @pairings.at_to_edit(name).pair.resume(holder.side, count)
@@ -226,23 +224,8 @@ pub fn Hub.resume(
   :seated(@reseat(edit tx, holder, outbox))
 }
 
-// Returns the latest report of the pair with this name, as the side named `caller` would get it.
-fn Hub.report_for(self, name: Str, caller: Str) -> List<Text> fails ResumeError {
-  // A refused line is quoted only to its sender.
-  claim before Report.with_quote(shown) {
-    shown.pair == name
-      and shown.quote is some(refused)
-      and shown.chart.sides.of(refused.sender) == caller
-  }
-
-  for index in reverse 0..@reports.size() {
-    kept = @reports.get(index) else panic("the index is below the size")
-    if kept.pair != name { continue }
-    side = kept.chart.resumable_side(caller) else fail ResumeError.nothing_to_resume
-    return if kept.quote?.sender == side { kept.with_quote() } else { kept.lines }
-  }
-
-  fail ResumeError.nothing_to_resume
+fn Hub.answer_with_report(self, name: Str, caller: Str) -> Resumption fails ResumeError {
+  :stopped(@archive.latest_for(name, caller) else fail ResumeError.nothing_to_resume)
 }
 
 fn Hub.resumable_seat(self, name: Str, caller: Str) -> Seat? {
@@ -542,15 +525,11 @@ fn Hub.stop(edit self, edit tx: Tx, name: Str, verdict: Verdict, quote: Quote? =
 
   Pairing { seats, pair } = copy @pairings.at(name)
   @pairings.remove(name)
-  @last_report_number += 1
-  written = Report(@last_report_number, pair, verdict, quote)
+  written = Report(@archive.next_number, pair, verdict, quote)
   @last_report = proof_only(written.lines)
   @last_quote = proof_only(quote)
   @tell_report(edit tx, seats, written.lines, quote)
-
-  for line in written.with_quote() { tx.log_after_commit("report {written.number}: {line}") }
-  @reports.push_back(written)
-  if @reports.size() > max_reports { @reports.pop_front() }
+  @archive.add(edit tx, written)
 }
 
 fn Hub.tell_report(edit self, edit tx: Tx, seats: PerSide<Seat>, lines: [Text], quote: Quote?) {
@@ -615,17 +594,9 @@ pub fn Hub.describe_pairs(self) -> List<Text> {
   lines.sorted()
 }
 
-pub fn Hub.headlines(self) -> List<Text> {
-  var lines = List<Text>()
-  @reports.each(kept => lines.push(kept.headline))
-  lines
-}
+pub fn Hub.headlines(self) -> List<Text> { @archive.headlines() }
 
-pub fn Hub.report(self, number: Int) -> List<Text>? {
-  require number >= 0
-
-  (try @reports.get(number - (try @reports.first()).number)).with_quote()
-}
+pub fn Hub.report(self, number: Int) -> List<Text>? { @archive.numbered(number) }
 
 // Returns every line that has been put in the outbox with this id.
 spec fn Hub.told(self, id: Int) -> [Text] {
