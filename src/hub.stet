@@ -1,5 +1,7 @@
 // The state that all connections share: who is waiting, who is paired, what each has yet to be
 // sent, and the latest reports.
+part hub/listings, hub/reserves
+
 import shared_state { Queue, SharedState, Table, Tx, Visitor }
 import tasks
 import ./archive { Archive }
@@ -16,12 +18,6 @@ import ./verdict { Verdict }
 
 // The referee limits what a silent machine can be sent. This limits one that talks without reading.
 const max_unsent_lines = 2 * max_unseen
-
-// A record or a report that has 100 of the longest messages takes about this much memory.
-const report_bytes = 128 << 10
-
-// Sending the largest backlog again takes less than this, since its lines are shared.
-const resume_bytes = 1 << 20
 
 pub shared port Shared = SharedState<Hub>
 
@@ -280,25 +276,6 @@ pub fn Hub.catch_up(edit self, seat: Seat, time: MonotonicTime) {
     @pairings.at_to_edit(seat.pair).pair.catch_up(seat.side, time)
   }
 }
-
-// Returns how many bytes have to be free for a machine to join. That leaves the running pairs room
-// to fill their records, so that newcomers are turned away before any of those is stopped.
-pub fn Hub.reserve_for_join(self) -> Int { 4 * report_bytes * @pairings.size() }
-
-// Returns how many have to be free to hear a line. That's enough to send every pair's two reports,
-// and to write out the receiver's backlog, so that a pair with a backlog is stopped before others.
-pub fn Hub.reserve_for_line(self, seat: Seat) -> Int {
-  if not @is_paired(seat) { return 0 }
-  pairing = @pairings.at(seat.pair)
-  receiver = pairing.seats.of(seat.side.other())
-  backlog = max(@outboxes.at(receiver.id).size(), pairing.pair.kept_for(receiver.side))
-  @reserve_for_reports() + 3 * protocol.max_line_size * backlog
-}
-
-// Returns how many have to be free for a machine to resume.
-pub fn Hub.reserve_for_resume(self) -> Int { @reserve_for_reports() + resume_bytes }
-
-fn Hub.reserve_for_reports(self) -> Int { 2 * report_bytes * @pairings.size() }
 
 // Stops the seat's pair if its time has run out, or the relay is shutting down. This also comes
 // before any other event, so that a verdict doesn't depend on how promptly a timer fires.
@@ -583,20 +560,6 @@ pub fn Hub.take_output(edit self, seat: Seat) -> Output {
 pub fn Hub.a_seat_of_each_pair(self) -> List<Seat> {
   @pairings.keys().map(name => @pairings.at(name).seats.first)
 }
-
-pub fn Hub.describe_pairs(self) -> List<Text> {
-  var lines = List<Text>()
-  @pairings.each((name, pairing) => lines.push("running {name} in {pairing.pair.describe()}"))
-  @waiters.each((name, waiter) => {
-    lines.push("waiting {name} for {waiter.opening.chart.sides.of(waiter.seat.side.other())}")
-  })
-
-  lines.sorted()
-}
-
-pub fn Hub.headlines(self) -> List<Text> { @archive.headlines() }
-
-pub fn Hub.report(self, number: Int) -> List<Text>? { @archive.numbered(number) }
 
 // Returns every line that has been put in the outbox with this id.
 spec fn Hub.told(self, id: Int) -> [Text] {
