@@ -1,6 +1,6 @@
 // The state that all connections share: who is waiting, who is paired, what each has yet to be
 // sent, and the latest reports.
-part hub/listings, hub/reserves
+part hub/forwarding, hub/listings, hub/reserves, hub/resuming
 
 import shared_state { Queue, SharedState, Table, Tx, Visitor }
 import tasks
@@ -15,9 +15,6 @@ import ./pulse { Pulse }
 import ./referee { max_unseen }
 import ./report { Quote, Report }
 import ./verdict { Verdict }
-
-// The referee limits what a silent machine can be sent. This limits one that talks without reading.
-const max_unsent_lines = 2 * max_unseen
 
 pub shared port Shared = SharedState<Hub>
 
@@ -169,76 +166,6 @@ pub fn Hub.join(edit self, edit tx: Tx, name: Str, opening: Opening, side: Side)
   seat
 }
 
-// If the pair has stopped, the machine gets the lines of its report, all but the `end`.
-pub type Resumption = seated(Seat) | stopped(List<Text>)
-pub type ResumeError = nothing_to_resume | impossible_count
-
-// Seats a machine in a pair that it was in, in place of its stand-in or its old connection. It has
-// read `count` messages, and `caller` is its side's name. Without memory the pair is stopped, since
-// a machine that was only refused would be blamed for staying away.
-pub fn Hub.resume(
-  edit self,
-  edit tx: Tx,
-  name: Str,
-  caller: Str,
-  count: Int,
-  has_memory: Bool,
-  pulse: Pulse,
-) -> Resumption fails ResumeError {
-  // A machine is seated exactly when its side may resume, in time and with a possible count.
-  claim (succeeds and result is :seated(_))
-    == ((old self).resumable_seat(name, caller) is some(former)
-      and (old self).pairing_of(former) is some(was)
-      and was.pair.referee.could_have_seen(former.side, count)
-      and has_memory
-      and not (Pair.overdue returned some(_)))
-  claim before Pair.resume { last Pair.overdue returned none }
-
-  // It takes over just that side, and is first told what it has missed.
-  claim if succeeds and result is :seated(seat) {
-    (old self).resumable_seat(name, caller) is some(former)
-      and @has_reseated(old self, former, seat)
-      and @pairing_of(seat) is some(now)
-      and now.pair.is_greeting(seat.side, count, @told(seat.id))
-  }
-
-  if @resumable_seat(name, caller) is some(seat) { @check_clock(edit tx, copy seat, pulse) }
-  if not @pairings.has(name) { return @answer_with_report(name, caller) }
-
-  holder = @resumable_seat(name, caller) else fail ResumeError.nothing_to_resume
-  if not @pairings.at(name).pair.could_have_read(holder.side, count) {
-    fail ResumeError.impossible_count
-  }
-
-  if not has_memory {
-    @stop(edit tx, name, :interrupted)
-    return @answer_with_report(name, caller)
-  }
-
-  outbox = @pairings.at_to_edit(name).pair.resume(holder.side, count)
-  @tell(edit tx, holder, "error replaced")
-  :seated(@reseat(edit tx, holder, outbox))
-}
-
-fn Hub.answer_with_report(self, name: Str, caller: Str) -> Resumption fails ResumeError {
-  :stopped(@archive.latest_for(name, caller) else fail ResumeError.nothing_to_resume)
-}
-
-fn Hub.resumable_seat(self, name: Str, caller: Str) -> Seat? {
-  claim (result is not none)
-    == (@pairings.get(name) is some(running)
-      and running.pair.referee.chart.resumable_side(caller) is not none)
-  claim if result is some(seat) {
-    seat.pair == name
-      and @pairing_of(seat) is some(pairing)
-      and pairing.pair.is_resumable()
-      and pairing.pair.referee.chart.sides.of(seat.side) == caller
-  }
-
-  pairing = try @pairings.get(name)
-  pairing.seats.of(try pairing.pair.referee.chart.resumable_side(caller))
-}
-
 pub fn Hub.is_seated(self, seat: Seat) -> Bool { @is_waiting(seat) or @is_paired(seat) }
 
 pub fn Hub.is_waiting(self, seat: Seat) -> Bool { @waiters.get(seat.pair)?.seat == seat }
@@ -291,121 +218,6 @@ pub fn Hub.check_clock(edit self, edit tx: Tx, seat: Seat, pulse: Pulse) {
   if not @is_paired(seat) { return }
   verdict = @pairings.at(seat.pair).pair.overdue(pulse) else return
   @stop(edit tx, seat.pair, verdict)
-}
-
-// Handles a line from a seated machine. It's dropped if the pair has stopped, or its side is done.
-// `token` is the machine's, and is kept from the other machine and the report.
-pub fn Hub.hear(edit self, edit tx: Tx, seat: Seat, line: [u8], token: Str, pulse: Pulse) {
-  claim if not (old self).is_seated(seat) { identical(self, old self) }
-
-  // A line is judged only as its sender's, and only if its pair's time hasn't run out.
-  claim before Pair.hear(_, side, heard, secret) {
-    side == seat.side and heard == line and secret == token and last Pair.overdue returned none
-  }
-
-  // A line that's refused stops the pair. It stops for no other reason than these.
-  claim if Pair.hear failed _ { not @is_seated(seat) }
-  claim before Hub.stop(hub, _, _, verdict, _) {
-    Pair.overdue returned some(verdict) or hub.is_caused_by_line(verdict, seat, line, token)
-  }
-
-  // A pair doesn't go on once both sides are done.
-  claim if @pairing_of(seat) is some(now) { not now.pair.is_all_said() }
-
-  // A line that holds its sender's token is never forwarded or recorded.
-  claim if line.contains(token) { (Pair.hear never returned some(_)) }
-
-  // A refused line is quoted only to its sender.
-  claim before Hub.stop(_, _, _, _, quote) { quote?.sender != seat.side.other() }
-
-  // No other pair is changed, or told anything.
-  claim @has_same_pairs_but(old self, seat.pair)
-  claim if (old self).pairing_of(seat) is some(was) { @has_only_told(old self, was.seats) }
-
-  // A message passes exactly when it's in time, the chart allows it and there's room.
-  claim (Pair.hear returned some(_))
-    == ((old self).would_pass(seat, line, token) and not (Pair.overdue returned some(_)))
-
-  // Then it's forwarded, and otherwise nothing is.
-  claim every Pair.hear(_, _, _, _) returned heard {
-    if heard is some(entry) { @has_forwarded(old self, seat, line, token, entry) }
-  }
-
-  claim if (old self).pairing_of(seat) is some(was) and not (Pair.hear returned some(_)) {
-    @has_forwarded_nothing(old self, was.seats)
-  }
-
-  // A pair that goes on has counted the message, so the next one gets the next number.
-  claim if (old self).pairing_of(seat) is some(was) and @pairing_of(seat) is some(now) {
-    now.seats == was.seats
-      and now.pair.sent_by(seat.side)
-        == was.pair.sent_by(seat.side) + Int(Pair.hear returned some(_))
-      and now.pair.sent_by(seat.side.other()) == was.pair.sent_by(seat.side.other())
-  }
-
-  @check_clock(edit tx, seat, pulse)
-  if @is_waiting(seat) {
-    @waiters.remove(seat.pair)
-    @tell(edit tx, seat, "error wait for start")
-  } else if @is_paired(seat) {
-    @relay(edit tx, seat, line, token)
-  }
-}
-
-fn Hub.relay(edit self, edit tx: Tx, seat: Seat, line: [u8], token: Str) {
-  require @is_paired(seat)
-
-  claim before Hub.stop(hub, _, _, verdict, _) { hub.is_caused_by_line(verdict, seat, line, token) }
-  claim before Hub.stop(_, _, _, _, quote) { quote?.sender != seat.side.other() }
-  claim if Pair.hear failed _ { not @is_seated(seat) }
-  claim if @pairing_of(seat) is some(now) { not now.pair.is_all_said() }
-  claim (Pair.hear returned some(_)) == (old self).would_pass(seat, line, token)
-  claim every Pair.hear(_, _, _, _) returned heard {
-    if heard is some(entry) { @has_forwarded(old self, seat, line, token, entry) }
-  }
-
-  claim if (old self).pairing_of(seat) is some(was) and not (Pair.hear returned some(_)) {
-    @has_forwarded_nothing(old self, was.seats)
-  }
-
-  claim @has_same_pairs_but(old self, seat.pair)
-  claim if (old self).pairing_of(seat) is some(was) { @has_only_told(old self, was.seats) }
-  claim every other: Seat {
-    if @is_seated(other) { (old self).is_seated(other) }
-  }
-
-  claim if (old self).pairing_of(seat) is some(was) and @pairing_of(seat) is some(now) {
-    now.seats == was.seats
-      and now.pair.sent_by(seat.side)
-        == was.pair.sent_by(seat.side) + Int(Pair.hear returned some(_))
-      and now.pair.sent_by(seat.side.other()) == was.pair.sent_by(seat.side.other())
-  }
-
-  if @outboxes.at(seat.id).size() >= max_unsent_lines
-      and not @pairings.at(seat.pair).pair.drops(seat.side, line, token) {
-    quote = Quote(@pairings.at(seat.pair).pair, seat.side, line, token)
-    return @stop(edit tx, seat.pair, :backlog(seat.side), quote)
-  }
-
-  edit pair = @pairings.at_to_edit(seat.pair).pair
-  heard = pair.hear(seat.side, line, token) catch verdict {
-    return @stop(edit tx, seat.pair, verdict, Quote(pair, seat.side, line, token))
-  }
-
-  is_finished = pair.are_both_done()
-  if heard is some(entry) { @forward(edit tx, seat.pair, entry) }
-  if is_finished { @stop(edit tx, seat.pair, :finished) }
-}
-
-fn Hub.forward(edit self, edit tx: Tx, name: Str, entry: Entry) {
-  claim (old @pairings).get(name) is some(pairing)
-    and @has_only_told(old self, pairing.seats)
-    and @has_told(old self, pairing.seats.of(entry.side.other()), [entry.delivery()])
-    and @has_told(old self, pairing.seats.of(entry.side), [entry.receipt()])
-
-  seats = copy @pairings.at(name).seats
-  @tell(edit tx, seats.of(entry.side.other()), entry.delivery())
-  @tell(edit tx, seats.of(entry.side), entry.receipt())
 }
 
 // Gives up a seat, and stops its pair with `verdict`. But a pair that has reached an end may go on
@@ -593,23 +405,6 @@ spec fn Hub.has_stopped(self, was: Hub, name: Str) -> Bool {
     and @has_forwarded_nothing(was, pairing.seats)
 }
 
-// Since `was`, the line's message has been put once in the other side's outbox, with its sender's
-// next number, and its receipt in the sender's.
-spec fn Hub.has_forwarded(
-  self,
-  was: Hub,
-  seat: Seat,
-  line: [u8],
-  token: Str,
-  entry: Entry,
-) -> Bool {
-  was.pairing_of(seat) is some(pairing)
-    and protocol.parse(line, token) == :say(entry.message)
-    and entry.number == pairing.pair.sent_by(seat.side) + 1
-    and @has_told(was, pairing.seats.of(seat.side.other()), [entry.delivery()])
-    and @has_told(was, seat, [entry.receipt()])
-}
-
 spec fn Hub.has_forwarded_nothing(self, was: Hub, seats: PerSide<Seat>) -> Bool {
   @has_told(was, seats.first, []) and @has_told(was, seats.second, [])
 }
@@ -661,25 +456,6 @@ spec fn Hub.has_only_told(self, was: Hub, seats: PerSide<Seat>) -> Bool {
 
 spec fn Hub.pairing_of(self, seat: Seat) -> Pairing? {
   if @is_paired(seat) { @pairings.get(seat.pair) } else { none }
-}
-
-spec fn Hub.would_pass(self, seat: Seat, line: [u8], token: Str) -> Bool {
-  @pairing_of(seat) is some(pairing)
-    and pairing.pair.would_pass(seat.side, line, token)
-    and @has_room(seat)
-}
-
-spec fn Hub.is_caused_by_line(self, verdict: Verdict, seat: Seat, line: [u8], token: Str) -> Bool {
-  Pair.hear failed verdict
-    or (verdict == :backlog(seat.side)
-      and not @has_room(seat)
-      and @pairing_of(seat) is some(full)
-      and not full.pair.is_after_end(seat.side, line, token))
-    or (verdict == :finished and @pairing_of(seat) is some(pairing) and pairing.pair.is_all_said())
-}
-
-spec fn Hub.has_room(self, seat: Seat) -> Bool {
-  @outboxes.get(seat.id) is some(outbox) and outbox.size() < 20_000
 }
 
 spec fn Hub.is_retired(self, id: Int) -> Bool {
