@@ -349,8 +349,7 @@ pub fn Pair.withdraw(edit self, side: Side, verdict: Verdict) -> Verdict? {
 pub fn Pair.could_have_read(self, side: Side, count: Int) -> Bool {
   claim result == @referee.could_have_seen(side, count)
 
-  view = @referee.views.of(side)
-  view.seen <= count <= view.forwarded()
+  @referee.views.of(side).could_have_read(count)
 }
 
 // Returns how many messages are being kept for this side.

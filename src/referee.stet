@@ -26,6 +26,9 @@ pub data View {
 // Returns how many messages have been forwarded to this side.
 pub fn View.forwarded(self) -> Int { @seen + @unseen.size() }
 
+// A side has read all that it has confirmed, and no more than it was sent.
+pub fn View.could_have_read(self, count: Int) -> Bool { @seen <= count <= @forwarded() }
+
 pub type Referee {
   pub readonly chart: Frozen<Chart>,
   pub readonly start: Frozen<Position>,  // It's Frozen because each change to a pair copies this.
@@ -69,7 +72,7 @@ pub fn Referee.has_ended_for(self, side: Side, seen: Int) -> Bool {
 
   view = @views.of(side)
   @has_ended()
-    and view.seen <= seen <= view.forwarded()
+    and view.could_have_read(seen)
     and view.unseen.replay(@chart.value, view.position, side.other(), seen - view.seen) is some(at)
     and @chart.states[at.state].is_end
 }
@@ -146,9 +149,7 @@ pub fn Referee.confirm(edit self, side: Side, seen: Int) fails Verdict {
   claim @position == old @position and @moved_at == old @moved_at
 
   edit view = @views.of(side)
-  if not (view.seen <= seen <= view.forwarded()) {
-    fail Verdict.miscount(side, view.seen, view.forwarded())
-  }
+  if not view.could_have_read(seen) { fail Verdict.miscount(side, view.seen, view.forwarded()) }
 
   count = seen - view.seen
   proof after_splits(@chart.value, view.position, side.other(), view.unseen.words(), count)
