@@ -189,8 +189,8 @@ pub fn Hub.deadline(self, seat: Seat) -> MonotonicTime? {
   if @is_paired(seat) { @pairings.at(seat.pair).pair.deadline() } else { none }
 }
 
-pub fn Hub.catch_up_from(self, seat: Seat) -> MonotonicTime? {
-  if @is_paired(seat) { @pairings.at(seat.pair).pair.catch_up_from(seat.side) } else { none }
+pub fn Hub.catch_up_time(self, seat: Seat) -> MonotonicTime? {
+  if @is_paired(seat) { @pairings.at(seat.pair).pair.catch_up_time(seat.side) } else { none }
 }
 
 // Notes that all that had reached the relay for this seat by `time` has been judged.

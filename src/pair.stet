@@ -64,6 +64,15 @@ pub fn Pair.deadline(self) -> MonotonicTime? {
 // `side` has to resume by `due`, which is `limit` after it left.
 data Absence { side: Side, limit: Duration, due: Duration }
 
+fn Pair.absence_of(self, side: Side) -> Absence? {
+  require @referee.position.state < @referee.chart.states.size
+
+  since = try @away_since.of(side)
+  limit = try @referee.chart.resume_within
+  if @referee.has_ended() { return none }  // The wait at an end replaces the limit.
+  Absence { side, limit, due: since + limit }
+}
+
 // Returns the absence that will run out first, if that's before any limit in the chart does.
 fn Pair.decisive_absence(self) -> Absence? {
   require @referee.position.state < @referee.chart.states.size
@@ -77,13 +86,7 @@ fn Pair.decisive_absence(self) -> Absence? {
     @first_due() == @referee.deadline()
   }
 
-  limit = try @referee.chart.resume_within
-  if @referee.has_ended() { return none }  // The wait at an end replaces the limit.
-
-  absences = Side.all.filter_map(side => {
-    Absence { side, limit, due: (try @away_since.of(side)) + limit }
-  })
-
+  absences = Side.all.filter_map(side => @absence_of(side))
   earliest = try absences.min_by(absence => absence.due)
   if @referee.deadline() is some(due) and due <= earliest.due { none } else { earliest }
 }
@@ -155,27 +158,25 @@ pub fn Pair.overdue(self, pulse: Pulse) -> Verdict? {
   due = @deadline() else panic("an overdue pair has a deadline")
   if pulse.excuses(due, now) { return :paused }
   side = verdict.blamed() else return verdict
-  if @catch_up_from(side) is none { verdict } else { :behind(side) }
+  if @catch_up_time(side) is none { verdict } else { :behind(side) }
 }
 
 // Before a deadline can be blamed on `side`, the relay has to be found to have caught up with it,
 // at the time that this returns or later. Returns none if it has been, or there's no such deadline.
-pub fn Pair.catch_up_from(self, side: Side) -> MonotonicTime? {
-  from = (try @due_from(side)) - max_lag
-  if @caught_up_at.of(side) >= from { none } else { @started + from }
+pub fn Pair.catch_up_time(self, side: Side) -> MonotonicTime? {
+  age = (try @first_due_of(side)) - max_lag
+  if @caught_up_at.of(side) >= age { none } else { @started + age }
 }
 
 // Returns the age at which the first of this side's own deadlines falls.
-fn Pair.due_from(self, side: Side) -> Duration? {
+fn Pair.first_due_of(self, side: Side) -> Duration? {
   require @referee.position.state < @referee.chart.states.size
 
   claim result == earlier(@referee.deadline_for(side), @return_due(side))
 
   limit_due = @referee.deadline_for(side)
-  if @referee.has_ended() { return limit_due }
-  (some(since), some(limit)) =
-    (@away_since.of(side), @referee.chart.resume_within) else return limit_due
-  if limit_due is some(due) { min(due, since + limit) } else { since + limit }
+  absence = @absence_of(side) else return limit_due
+  if limit_due is some(due) { min(due, absence.due) } else { absence.due }
 }
 
 // Notes that all that had reached the relay from `side` by `time` has been judged.

@@ -12,8 +12,8 @@ pub const caller_arrived = tasks.Notify.new()
 const turns_to_resume = 4
 
 fn must_catch_up(seat: Seat) -> Bool {
-  shared_state.read(Shared, hub => hub.catch_up_from(seat)) is some(from)
-    and Clock.monotonic() >= from
+  shared_state.read(Shared, hub => hub.catch_up_time(seat)) is some(time)
+    and Clock.monotonic() >= time
 }
 
 // Call this only between lines. The time at which a line arrived isn't known, but a connection that

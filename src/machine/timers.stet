@@ -7,9 +7,9 @@ fn keep_time(seat: Seat) {
     alarms = alarms_of(seat)
     now = Clock.monotonic()
     var time_left = alarms.deadline.map(due => due - now) else forever
-    if alarms.catch_up_from is some(from) {
+    if alarms.catch_up_time is some(time) {
       // Whatever is waiting for this side's input has to say that there is none.
-      if now >= from { seat.news().wake_all() } else { time_left = min(time_left, from - now) }
+      if now >= time { seat.news().wake_all() } else { time_left = min(time_left, time - now) }
     }
 
     _ = seat.news().wait_until(time_left, () => alarms_of(seat) != alarms or not is_seated(seat))
@@ -17,12 +17,12 @@ fn keep_time(seat: Seat) {
   }
 }
 
-data Alarms { deadline: MonotonicTime?, catch_up_from: MonotonicTime? }
+data Alarms { deadline: MonotonicTime?, catch_up_time: MonotonicTime? }
 
 fn alarms_of(seat: Seat) -> Alarms {
   shared_state.read(Shared, hub => Alarms {
     deadline: hub.deadline(seat),
-    catch_up_from: hub.catch_up_from(seat),
+    catch_up_time: hub.catch_up_time(seat),
   })
 }
 
