@@ -13,21 +13,25 @@ import ./verdict { Verdict }
 // A side isn't blamed for a deadline while a line that it sent this much earlier may be unread.
 const max_lag = 500ms
 
+// What's known of a side's connection. Its times are ages of the pair.
+data Link {
+  away_since: Duration? = none,   // It was lost then, before any end, and the side hasn't resumed.
+  was_lost_at_end: Bool = false,  // That leaves the side done, even if it resumes.
+  caught_up_at: Duration = 0s,    // All that had reached the relay from it by then has been judged.
+}
+
 pub type Pair {
   pub readonly name: Text,
   pub readonly referee: Referee,
   pub readonly exchange: Exchange = Exchange(),
-  is_lost: PerSide<Bool> = PerSide { first: false, second: false },  // during the wait at an end
-  away_since: PerSide<Duration?> = PerSide { first: none, second: none },
-  // All that had reached the relay from each side by this age has been judged.
-  caught_up_at: PerSide<Duration> = PerSide { first: 0s, second: 0s },
+  links: PerSide<Link> = PerSide { first: Link {}, second: Link {} },
   // What each side may have missed. Nothing is kept unless the chart lets a side resume.
   unconfirmed: PerSide<Unconfirmed> = PerSide { first: Unconfirmed(), second: Unconfirmed() },
   started: MonotonicTime,
   pub readonly start_date: Moment,  // This is only for reports, since the date can be changed.
 }
   // A side is away only if the chart allows that.
-  claim @is_resumable() or (@away_since.first is none and @away_since.second is none)
+  claim @is_resumable() or (@links.first.away_since is none and @links.second.away_since is none)
   // If a side may resume, each message to it is kept until it has confirmed that message.
   claim every side: Side {
     if @is_resumable() {
@@ -37,7 +41,7 @@ pub type Pair {
   }
 
 pub fn Pair.new(name: Str, opening: Opening) -> Pair {
-  claim not result.is_lost.first and not result.is_lost.second
+  claim not result.links.first.was_lost_at_end and not result.links.second.was_lost_at_end
 
   Pair { name, referee: Referee(opening), started: Clock.monotonic(), start_date: Clock.now() }
 }
@@ -67,7 +71,7 @@ data Absence { side: Side, limit: Duration, due: Duration }
 fn Pair.absence_of(self, side: Side) -> Absence? {
   require @referee.position.state < @referee.chart.states.size
 
-  since = try @away_since.of(side)
+  since = try @links.of(side).away_since
   limit = try @referee.chart.resume_within
   if @referee.has_ended() { return none }  // The wait at an end replaces the limit.
   Absence { side, limit, due: since + limit }
@@ -103,7 +107,7 @@ fn Pair.verdict_at(self, age: Duration) -> Verdict? {
 
   // Only a machine that's been away for the whole time is blamed for that, and never at an end.
   claim if result is some(:absent(side, limit)) {
-    @away_since.of(side) is some(since)
+    @links.of(side).away_since is some(since)
       and @referee.chart.resume_within == limit
       and age >= since + limit
       and not @is_at_an_end()
@@ -165,7 +169,7 @@ pub fn Pair.overdue(self, pulse: Pulse) -> Verdict? {
 // at the time that this returns or later. Returns none if it has been, or there's no such deadline.
 pub fn Pair.catch_up_time(self, side: Side) -> MonotonicTime? {
   age = (try @first_due_of(side)) - max_lag
-  if @caught_up_at.of(side) >= age { none } else { @started + age }
+  if @links.of(side).caught_up_at >= age { none } else { @started + age }
 }
 
 // Returns the age at which the first of this side's own deadlines falls.
@@ -181,14 +185,14 @@ fn Pair.first_due_of(self, side: Side) -> Duration? {
 
 // Notes that all that had reached the relay from `side` by `time` has been judged.
 pub fn Pair.catch_up(edit self, side: Side, time: MonotonicTime) {
-  claim @has_only_caught_up(old self, side) and @caught_up_at.of(side) == time - @started
+  claim @has_only_caught_up(old self, side) and @links.of(side).caught_up_at == time - @started
 
-  @caught_up_at.of(side) = time - @started
+  @links.of(side).caught_up_at = time - @started
 }
 
 // The relay has judged all that this side had sent by half a second before the first deadline.
 spec fn Pair.has_heard_out(self, side: Side) -> Bool {
-  @first_due() is some(due) and @caught_up_at.of(side) >= due - 500ms
+  @first_due() is some(due) and @links.of(side).caught_up_at >= due - 500ms
 }
 
 spec fn Pair.is_excused(self, pulse: Pulse) -> Bool {
@@ -208,20 +212,20 @@ spec fn Pair.first_absentee(self) -> Side {
 
 spec fn Pair.return_due(self, side: Side) -> Duration? {
   if @is_at_an_end() { return none }
-  (try @away_since.of(side)) + (try @referee.chart.resume_within)
+  (try @links.of(side).away_since) + (try @referee.chart.resume_within)
 }
 
 spec fn earlier(a: Duration?, b: Duration?) -> Duration? {
   if a is some(x) and b is some(y) { min(x, y) } else { a else b }
 }
 
-pub fn Pair.is_away(self, side: Side) -> Bool { @away_since.of(side) is not none }
+pub fn Pair.is_away(self, side: Side) -> Bool { @links.of(side).away_since is not none }
 
 // A side is done once nothing that it sent before the end can still be on its way.
 pub fn Pair.is_done(self, side: Side) -> Bool {
   claim result == @has_said_all(side)
 
-  @is_lost.of(side) or @referee.has_ended_for(side, @referee.views.of(side).seen)
+  @links.of(side).was_lost_at_end or @referee.has_ended_for(side, @referee.views.of(side).seen)
 }
 
 pub fn Pair.are_both_done(self) -> Bool { @is_done(:first) and @is_done(:second) }
@@ -273,8 +277,7 @@ pub fn Pair.hear(edit self, side: Side, line: [u8], token: Str) -> Entry? fails 
     fails or result is not none
   }
 
-  claim @is_lost == old @is_lost and @away_since == old @away_since
-  claim @caught_up_at == old @caught_up_at
+  claim @links == old @links
 
   // What's kept for the receiver is the line that it's sent.
   claim @deliveries_to(side) == (old self).deliveries_to(side)
@@ -312,9 +315,12 @@ pub fn Pair.withdraw(edit self, side: Side, verdict: Verdict) -> Verdict? {
   spec goes_away =
     verdict is :disconnected(_) and (old self).is_resumable() and not (old self).is_at_an_end()
   claim if goes_away {
-    @away_since.of(side) is some(since) and @is_age(since) and @is_lost == old @is_lost
+    @links.of(side).away_since is some(since)
+      and @is_age(since)
+      and @links.of(side).was_lost_at_end == (old @links).of(side).was_lost_at_end
   } else {
-    @away_since == old @away_since and identical(@exchange, old @exchange)
+    @links.of(side).away_since == (old @links).of(side).away_since
+      and identical(@exchange, old @exchange)
   }
 
   // At an end, nobody is blamed for a lost connection, or for anything once it's done.
@@ -333,13 +339,13 @@ pub fn Pair.withdraw(edit self, side: Side, verdict: Verdict) -> Verdict? {
   if not @referee.has_ended() {
     if verdict is not :disconnected(_) or not @is_resumable() { return verdict }
     at = @age()
-    @away_since.of(side) = at
+    @links.of(side).away_since = at
     @exchange.record(:away(at, side))
     return none
   }
 
   if verdict is :disconnected(_) {
-    @is_lost.of(side) = true
+    @links.of(side).was_lost_at_end = true
   } else if not (@is_done(side) and verdict.blamed() == side) {
     return verdict
   }
@@ -363,9 +369,11 @@ pub fn Pair.resume(edit self, side: Side, count: Int) -> Outbox {
   claim @is_greeting(side, count, result.history)
 
   // It confirms nothing, restarts no clock, and leaves a side that's done so.
-  claim @has_only_come_or_gone(old self, side) and @is_lost == old @is_lost and not @is_away(side)
+  claim @has_only_come_or_gone(old self, side)
+    and @links.of(side).was_lost_at_end == (old @links).of(side).was_lost_at_end
+    and not @is_away(side)
 
-  @away_since.of(side) = none
+  @links.of(side).away_since = none
   @exchange.record(:back(@age(), side))
 
   var outbox = Outbox()
@@ -419,7 +427,8 @@ pub spec fn Pair.is_at_an_end(self) -> Bool { @referee.is_an_end(@referee.positi
 
 // Its connection was lost at an end, or what it has sent and confirmed puts it in that end.
 pub spec fn Pair.has_said_all(self, side: Side) -> Bool {
-  @is_lost.of(side) or (@is_at_an_end() and @referee.is_an_end(@referee.views.of(side).position))
+  @links.of(side).was_lost_at_end
+    or (@is_at_an_end() and @referee.is_an_end(@referee.views.of(side).position))
 }
 
 pub spec fn Pair.is_all_said(self) -> Bool { @has_said_all(:first) and @has_said_all(:second) }
@@ -432,16 +441,19 @@ pub spec fn Pair.is_after_end(self, side: Side, line: [u8], token: Str) -> Bool 
 
 // Since `was`, nothing has changed but whether this side is connected, and the record of that.
 pub spec fn Pair.has_only_come_or_gone(self, was: Pair, side: Side) -> Bool {
-  identical(self, Pair { ..was, is_lost: @is_lost, away_since: @away_since, exchange: @exchange })
-    and @is_lost.of(side.other()) == was.is_lost.of(side.other())
-    and @away_since.of(side.other()) == was.away_since.of(side.other())
-    and (@is_resumable() or (@away_since == was.away_since and identical(@exchange, was.exchange)))
+  (link, former) = (@links.of(side), was.links.of(side))
+  identical(self, Pair { ..was, links: @links, exchange: @exchange })
+    and @links.of(side.other()) == was.links.of(side.other())
+    and link.caught_up_at == former.caught_up_at
+    and (@is_resumable()
+      or (link.away_since == former.away_since and identical(@exchange, was.exchange)))
 }
 
 // Since `was`, nothing has changed but when the relay last caught up with this side.
 pub spec fn Pair.has_only_caught_up(self, was: Pair, side: Side) -> Bool {
-  identical(self, Pair { ..was, caught_up_at: @caught_up_at })
-    and @caught_up_at.of(side.other()) == was.caught_up_at.of(side.other())
+  identical(self, Pair { ..was, links: @links })
+    and @links.of(side.other()) == was.links.of(side.other())
+    and @links.of(side) == Link { ..was.links.of(side), caught_up_at: @links.of(side).caught_up_at }
 }
 
 // Returns every `msg` line that this side has been sent, if the chart lets it resume.
