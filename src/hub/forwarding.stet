@@ -63,6 +63,8 @@ pub fn Hub.hear(edit self, edit tx: Tx, seat: Seat, line: [u8], token: Str, puls
   }
 }
 
+// This is `hear` for a pair that's in time. It repeats those claims as the first half of their
+// proof, since the prover's search runs out if it has to take both functions at once.
 fn Hub.relay(edit self, edit tx: Tx, seat: Seat, line: [u8], token: Str) {
   require @is_paired(seat)
 
