@@ -10,8 +10,9 @@ import time
 from concurrent.futures import ThreadPoolExecutor
 
 sys.path.append(os.path.join(os.path.dirname(os.path.abspath(__file__)), "..", "test"))
-from run import LONGEST_STATUS, pair_up, running_relay, write_resumable_chart
-from stalled import each_way_of_speaking
+from support.charts import resumable
+from support.relay import LONGEST_STATUS, pair_up, running_relay
+from support.stalls import each_way_of_speaking
 
 
 def stop_behind_a_backlog(name):
@@ -45,11 +46,9 @@ def wake_too_late():
     raise AssertionError("the connection was kept")
 
 
-os.environ["PROGRAM"] = os.path.abspath(os.environ["PROGRAM"])
 with tempfile.TemporaryDirectory() as folder:
     os.chdir(folder)
-    write_resumable_chart("resumable.chart")
-    with running_relay("resumable.chart"), ThreadPoolExecutor(100) as pool:
+    with running_relay(resumable()), ThreadPoolExecutor(100) as pool:
         checks = [pool.submit(read_slowly), pool.submit(wake_too_late)]
         for check in checks + each_way_of_speaking(pool, stall=58, stall_before=20):
             check.result()

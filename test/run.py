@@ -2,112 +2,20 @@
 """Tries the built relay on real sockets, with a real clock and its largest sizes."""
 import contextlib
 import itertools
-import os
 import random
 import resource
-import signal
 import socket
 import string
-import subprocess
 import time
 from concurrent.futures import ThreadPoolExecutor
 
-PORT = int(os.environ["PORT"])
-NAMES = ["conveyor", "robot", "engineer"]
-PALLETIZER = os.path.join(os.path.dirname(__file__), "..", "charts", "palletizer.chart")
-LONGEST_STATUS = "say 0 status ".ljust(1024, "x")
+from support.charts import resumable
+from support.relay import (
+    LONGEST_STATUS, PORT, Client, RelayFull, expect_refusal, go_away, pair_up, paused, resume,
+    running_relay,
+)
+
 WIDE_COUNTERS = [a + b for a in string.ascii_letters for b in string.ascii_letters]
-
-
-class RelayFull(Exception):
-    pass
-
-
-class Client:
-    def __init__(self, name, receive_buffer=None):
-        self.socket = socket.socket()
-        self.socket.settimeout(60)
-        if receive_buffer:
-            self.socket.setsockopt(socket.SOL_SOCKET, socket.SO_RCVBUF, receive_buffer)
-        self.socket.connect(("127.0.0.1", PORT))
-        self.lines = self.socket.makefile(encoding="utf-8")
-        self.send(f"hello {name}-token-for-tests")
-        self.expect(f"hello {name}")
-
-    def send(self, line):
-        self.socket.sendall(f"{line}\n".encode())
-
-    def read(self):
-        line = self.lines.readline()
-        assert line, "the relay closed the connection"
-        if line == "error the relay is full\n":
-            raise RelayFull
-        return line.rstrip("\n")
-
-    def expect(self, expected):
-        line = self.read()
-        assert line == expected, f"expected {expected!r}, got {line!r}"
-
-    def skip_to(self, *starts):
-        """Returns the next line that begins in one of these ways."""
-        return next(line for line in iter(self.read, None) if line.startswith(starts))
-
-    def listing(self):
-        return list(iter(self.read, "end"))
-
-    def close(self):
-        self.lines.close()
-        self.socket.close()
-
-    def send_and_hang_up(self, line, relay):
-        """Pauses the relay, so that it can't answer before the socket has closed."""
-        with paused(relay):
-            self.send(line)
-            self.close()
-
-
-@contextlib.contextmanager
-def paused(relay):
-    relay.send_signal(signal.SIGSTOP)
-    os.waitpid(relay.pid, os.WUNTRACED)
-    yield
-    relay.send_signal(signal.SIGCONT)
-
-
-def pair_up(name, chart="palletizer", robot_buffer=None):
-    conveyor, robot = Client("conveyor"), Client("robot", robot_buffer)
-    conveyor.send(f"join {name} {chart}")
-    conveyor.expect("waiting")
-    robot.send(f"join {name} {chart}")
-    start = robot.read()
-    assert start.startswith("start "), start
-    conveyor.expect(start)
-    return conveyor, robot
-
-
-def resume(side, name, count):
-    machine = Client(side)
-    machine.send(f"resume {name} {count}")
-    return machine
-
-
-def go_away(machine, name, side):
-    """Returns once the relay has noticed."""
-    machine.close()
-    with contextlib.closing(Client("engineer")) as engineer:
-        for _ in range(1000):
-            engineer.send("pairs")
-            lines = engineer.listing()
-            if any(f" {name} " in line and f" away {side}" in line for line in lines):
-                return
-            time.sleep(0.01)
-    raise AssertionError(f"{side} isn't away from {name}")
-
-
-def expect_refusal(sender, other, line, verdict):
-    *report, quote = sender.listing()
-    assert report[0] == f"stop {verdict}" and other.listing() == report
-    assert quote.startswith("refused ") and quote.endswith(f": {line}")
 
 
 def stack_cases(number):
@@ -261,7 +169,7 @@ def prompt_answers_after_outages():
         (200, 600, 600, ["ok 601", "stop interrupted"]),
         (200, 0, 600, ["ok 601", "stop interrupted"]),
     ]:
-        with running_relay("resumable.chart", STET_MEMORY="1G"):
+        with running_relay(resumable(), STET_MEMORY="1G"):
             reply = answer_after_an_outage(pairs, missed, resent)
             assert reply in replies, (pairs, missed, reply)
 
@@ -334,8 +242,7 @@ def blame_under_drawn_loads():
     for pairs, longest, pause in [(40, 4000, False), (400, 1000, False), (200, 20, True)]:
         with running_relay(STET_MEMORY="1G") as relay:
             blame_under_load(relay, [draw.randint(1, longest) for _ in range(pairs)], pause)
-    write_resumable_chart("brief.chart", "2s")
-    with running_relay("brief.chart", STET_MEMORY="2G") as relay:
+    with running_relay(resumable("2s"), STET_MEMORY="2G") as relay:
         returns_under_load(relay)
 
 
@@ -459,21 +366,17 @@ def last_words(relay):
         robot.expect(ending)
 
 
-def write_large_chart(path, states=5000):
-    with open(path, "w") as file:
-        file.write("chart ring\nsides conveyor robot\ncounter n from 0 to 9\n")
-        for state in range(states):
-            file.write(f"state s{state}\nrobot owes within 300ms\n")
-            for n in range(10):
-                file.write(f"robot says next if n == {n} -> s{(state + n) % states}\n")
+def ring_chart(states=5000):
+    lines = ["chart ring", "sides conveyor robot", "counter n from 0 to 9"]
+    for state in range(states):
+        lines += [f"state s{state}", "robot owes within 300ms"]
+        lines += [f"robot says next if n == {n} -> s{(state + n) % states}" for n in range(10)]
+    return "\n".join(lines)
 
 
-def write_wide_chart(path):
-    with open(path, "w") as file:
-        file.write("chart wide\nsides conveyor robot\n")
-        for name in WIDE_COUNTERS:
-            file.write(f"counter {name} from -1000000000 to 1000000000\n")
-        file.write("state idle\nrobot says status\n")
+def wide_chart():
+    counters = "".join(f"counter {name} from -1000000000 to 1000000000\n" for name in WIDE_COUNTERS)
+    return f"chart wide\nsides conveyor robot\n{counters}state idle\nrobot says status\n"
 
 
 def longest_joins():
@@ -496,29 +399,6 @@ def longest_joins():
         with contextlib.closing(Client("robot")) as robot:
             robot.send("join long palletizer cases=".ljust(1024, digit))
             robot.expect(reply)
-
-
-def write_resumable_chart(path, within="10m"):
-    with open(PALLETIZER) as supplied, open(path, "w") as file:
-        text = supplied.read().replace("chart palletizer", "chart resumable")
-        file.write(text.replace("\ncounter ", f"\nresume within {within}\ncounter "))
-
-
-@contextlib.contextmanager
-def running_relay(*charts, **settings):
-    tokens = ",".join(f"{name}:{name}-token-for-tests" for name in NAMES)
-    relay = subprocess.Popen(
-        [os.environ["PROGRAM"], "--listen", f"127.0.0.1:{PORT}", PALLETIZER, *charts],
-        env={**os.environ, "TOKENS": tokens, **settings},
-        stdout=subprocess.PIPE,
-        stderr=open("relay.log", "w"),
-    )
-    try:
-        assert relay.stdout.readline().startswith(b"listening")
-        yield relay
-    finally:
-        relay.kill()
-        relay.wait()
 
 
 def full_memory():
@@ -588,9 +468,7 @@ def offer(conveyor, robot):
 def main():
     _, most_files = resource.getrlimit(resource.RLIMIT_NOFILE)
     resource.setrlimit(resource.RLIMIT_NOFILE, (most_files, most_files))
-    write_large_chart("ring.chart")
-    write_wide_chart("wide.chart")
-    with running_relay("ring.chart", "wide.chart", STET_MEMORY="456M") as relay:
+    with running_relay(ring_chart(), wide_chart(), STET_MEMORY="456M") as relay:
         for check in [many_pairs_at_once, largest_backlog, longest_joins, timeout]:
             began = time.monotonic()
             check()
@@ -604,19 +482,16 @@ def main():
         assert [machine.listing()[0] for machine in machines] == ["stop interrupted"] * 2
         assert relay.wait(10) == 0
 
-    write_resumable_chart("resumable.chart")
-    with open("lamps.chart", "w") as file:
-        file.write(LAMPS)
-    with running_relay("lamps.chart"):
+    with running_relay(LAMPS):
         crossing_costs_little()
     prompt_answers_after_outages()
     blame_under_drawn_loads()
-    with running_relay("resumable.chart", STET_MEMORY="256M"):
+    with running_relay(resumable(), STET_MEMORY="256M"):
         largest_backlog_while_away()
         takeovers_of_dead_connections()
-    with running_relay("resumable.chart", STET_MEMORY="456M") as relay:
+    with running_relay(resumable(), STET_MEMORY="456M") as relay:
         blink(relay)
-    with running_relay("resumable.chart", STET_MEMORY="16M"):
+    with running_relay(resumable(), STET_MEMORY="16M"):
         full_memory_while_away()
     with running_relay(STET_MEMORY="16M"):
         full_memory()
