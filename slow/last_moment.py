@@ -10,34 +10,33 @@ import time
 from concurrent.futures import ThreadPoolExecutor
 
 sys.path.append(os.path.join(os.path.dirname(os.path.abspath(__file__)), "..", "test"))
+from support.backlog import fill_backlog
 from support.charts import resumable
-from support.relay import LONGEST_STATUS, pair_up, running_relay
+from support.relay import pair_up, running_relay
 from support.stalls import each_way_of_speaking
 
 
 def stop_behind_a_backlog(name):
     conveyor, robot = pair_up(name, robot_buffer=4096)
-    for number in range(1, 6001):
-        conveyor.send(LONGEST_STATUS)
-        conveyor.expect(f"ok {number}")
+    due = fill_backlog(conveyor, 6000)
     conveyor.send("garbled")
     conveyor.listing()
-    return robot
+    return robot, due
 
 
 def read_slowly():
     """It starts within the minute, and keeps its connection while it reads and speaks."""
-    robot = stop_behind_a_backlog("slow")
+    robot, due = stop_behind_a_backlog("slow")
     time.sleep(55)
-    for number in range(1, 6001):
-        robot.expect(f"msg {number} {LONGEST_STATUS[4:]}")
+    for number, line in enumerate(due, 1):
+        robot.expect(line)
         robot.send(f"seen {number}")
         time.sleep(0.003)
     robot.expect("stop garbled blame conveyor")
 
 
 def wake_too_late():
-    robot = stop_behind_a_backlog("late")
+    robot, _ = stop_behind_a_backlog("late")
     time.sleep(70)
     try:
         robot.listing()

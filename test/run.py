@@ -9,10 +9,10 @@ import string
 import time
 from concurrent.futures import ThreadPoolExecutor
 
+from support.backlog import LARGEST_BACKLOG, expect_backlog, fill_backlog, longest_status
 from support.charts import resumable
 from support.relay import (
-    LONGEST_STATUS, PORT, Client, RelayFull, expect_refusal, go_away, pair_up, paused, resume,
-    running_relay,
+    PORT, Client, RelayFull, expect_refusal, go_away, pair_up, paused, resume, running_relay,
 )
 
 WIDE_COUNTERS = [a + b for a in string.ascii_letters for b in string.ascii_letters]
@@ -46,53 +46,36 @@ def many_pairs_at_once():
 def largest_backlog():
     """The robot reads nothing until it has crossed 10,000 of the longest messages."""
     conveyor, robot = pair_up("backlog")
-    line = LONGEST_STATUS
-    for number in range(1, 10_001):
-        conveyor.send(line)
-        conveyor.expect(f"ok {number}")
+    due = fill_backlog(conveyor, LARGEST_BACKLOG)
     robot.send("say 0 status")
-    for number in range(1, 10_001):
-        robot.expect(f"msg {number} {line[4:]}")
+    expect_backlog(robot, due)
     robot.expect("ok 1 crossed 10000")
     conveyor.expect("msg 1 0 status")
+    line = longest_status(LARGEST_BACKLOG + 1)
     conveyor.send(line)
     expect_refusal(conveyor, robot, line, "backlog")
-
-
-def numbered_status(number):
-    return f"say 0 status {number} ".ljust(1024, "x")
-
-
-def send_largest_backlog(conveyor):
-    for number in range(1, 10_001):
-        conveyor.send(numbered_status(number))
-        conveyor.expect(f"ok {number}")
-
-
-def expect_largest_backlog(robot):
-    robot.expect("resumed 0")
-    for number in range(1, 10_001):
-        robot.expect(f"msg {number} {numbered_status(number)[4:]}")
 
 
 def largest_backlog_while_away():
     """READ confirms nothing, so the robot can have it all twice, and there's no room for more."""
     conveyor, robot = pair_up("away", "resumable")
     go_away(robot, "away", "robot")
-    send_largest_backlog(conveyor)
+    due = fill_backlog(conveyor, LARGEST_BACKLOG)
     for _ in range(2):
         robot = resume("robot", "away", 0)
-        expect_largest_backlog(robot)
+        robot.expect("resumed 0")
+        expect_backlog(robot, due)
         go_away(robot, "away", "robot")
-    conveyor.send(LONGEST_STATUS)
+    line = longest_status(LARGEST_BACKLOG + 1)
+    conveyor.send(line)
     conveyor.socket.recv(1, socket.MSG_PEEK)
-    expect_refusal(conveyor, resume("robot", "away", 0), LONGEST_STATUS, "backlog")
+    expect_refusal(conveyor, resume("robot", "away", 0), line, "backlog")
 
 
 def takeovers_of_dead_connections():
     """None of them reads. A copy of the backlog for each would be more than the relay has."""
     conveyor, robot = pair_up("takeovers", "resumable")
-    send_largest_backlog(conveyor)
+    due = fill_backlog(conveyor, LARGEST_BACKLOG)
     dead = [Client("robot") for _ in range(100)]
     for machine in dead:
         machine.send("resume takeovers 0")
@@ -101,7 +84,8 @@ def takeovers_of_dead_connections():
             machine.expect("resumed 0")
     dead.append(robot)
     robot = resume("robot", "takeovers", 0)
-    expect_largest_backlog(robot)
+    robot.expect("resumed 0")
+    expect_backlog(robot, due)
     for machine in dead:
         with contextlib.suppress(ConnectionResetError):
             machine.lines.read()
@@ -401,16 +385,22 @@ def longest_joins():
             robot.expect(reply)
 
 
+def flood_until_interrupted(conveyor):
+    """Returns the report."""
+    for number in itertools.count(1):
+        conveyor.send(longest_status(number))
+        reply = conveyor.read()
+        if reply != f"ok {number}":
+            assert reply == "stop interrupted", reply
+            return [reply] + conveyor.listing()
+
+
 def full_memory():
     """Robots that read nothing would need several times the relay's memory."""
     bystanders = pair_up("bystanders")
     floods = [pair_up(f"flood-{number}") for number in range(8)]
     for conveyor, _ in floods:
-        reply = "ok"
-        while reply.startswith("ok"):
-            conveyor.send(LONGEST_STATUS)
-            reply = conveyor.read()
-        assert reply == "stop interrupted", reply
+        flood_until_interrupted(conveyor)
     offer(*bystanders)
 
 
@@ -420,12 +410,8 @@ def full_memory_while_away():
     for name in [f"flood-{number}" for number in range(8)]:
         conveyor, robot = pair_up(name, "resumable")
         go_away(robot, name, "robot")
-        reply = "ok"
-        while reply.startswith("ok"):
-            conveyor.send(LONGEST_STATUS)
-            reply = conveyor.read()
-        assert reply == "stop interrupted", reply
-        assert resume("robot", name, 0).listing() == [reply] + conveyor.listing()
+        report = flood_until_interrupted(conveyor)
+        assert resume("robot", name, 0).listing() == report
     offer(*bystanders)
 
 
@@ -437,10 +423,7 @@ def all_stop_with_full_memory(relay):
             pairs.append(pair_up(f"line-{len(pairs)}"))
     assert len(pairs) >= 15, len(pairs)
     for conveyor, robot in pairs:
-        for number in range(1, 51):
-            conveyor.send(LONGEST_STATUS)
-            conveyor.expect(f"ok {number}")
-            robot.expect(f"msg {number} {LONGEST_STATUS[4:]}")
+        expect_backlog(robot, fill_backlog(conveyor, 50))
     relay.terminate()
     for conveyor, robot in pairs:
         report = robot.listing()

@@ -12,7 +12,6 @@ from support.charts import PALLETIZER
 PROGRAM = os.path.abspath(os.environ["PROGRAM"])
 PORT = int(os.environ["PORT"])
 NAMES = ["conveyor", "robot", "engineer"]
-LONGEST_STATUS = "say 0 status ".ljust(1024, "x")
 
 
 @contextlib.contextmanager

@@ -3,7 +3,8 @@ import itertools
 import socket
 import time
 
-from support.relay import LONGEST_STATUS, Client, pair_up
+from support.backlog import fill_backlog
+from support.relay import Client, pair_up
 
 
 def sleep_until(moment):
@@ -35,10 +36,7 @@ def close_own_half(robot, wakes_at):
 def speak_after_a_stop(name, unread, stopper, speak, stall, stall_before=0):
     """The robot reads nothing until `stall` seconds after the stop, and then gets everything."""
     conveyor, robot = pair_up(name, "resumable", robot_buffer=4096)
-    for number in range(1, unread + 1):
-        conveyor.send(LONGEST_STATUS)
-        conveyor.expect(f"ok {number}")
-    expected = [f"msg {number} {LONGEST_STATUS[4:]}" for number in range(1, unread + 1)]
+    expected = fill_backlog(conveyor, unread)
     time.sleep(stall_before)
     (robot if stopper == "robot" else conveyor).send("x" * 2000)
     report = conveyor.listing()
