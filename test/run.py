@@ -169,31 +169,51 @@ def send_heartbeats(conveyor, robot, rate):
     return verdict.result()
 
 
-def blame_under_load(relay, floods, pause):
-    """Each flood is ahead of a conveyor's answer. Two other conveyors never answer."""
-    silent, beating, *busy = [pair_up(f"line-{number}") for number in range(len(floods) + 2)]
+def pairs_at_a_fault(count):
+    """Returns pairs whose conveyors owe an answer, and the earliest that one can be due."""
+    pairs = [pair_up(f"line-{number}") for number in range(count)]
     earliest_deadline = time.monotonic() + 2
-    for _, robot in [*busy, silent, beating]:
+    for _, robot in pairs:
         robot.send("say 0 fault")
-    for conveyor, _ in [*busy, silent, beating]:
+    for conveyor, _ in pairs:
         conveyor.expect("msg 1 0 fault")
-    with paused(relay):
-        for (conveyor, _), flood in zip(busy, floods):
-            conveyor.send(f"{statuses(flood)}\nsay 1 stopped")
-        assert time.monotonic() < earliest_deadline - 0.5, "the test itself was too slow"
-        if pause:
-            time.sleep(earliest_deadline - 0.03 - time.monotonic())
-    if not pause:
-        # Beside hundreds of floods, a slow computer really is behind with 100 lines a second.
-        rate = 100 if len(floods) < 100 else 10
-        assert send_heartbeats(*beating, rate) == "stop timeout blame conveyor"
-        silent[0].expect("stop timeout blame conveyor")
-    for (conveyor, _), flood in zip(busy, floods):
+    return pairs, earliest_deadline
+
+
+def answer_behind_floods(pairs, floods, deadline):
+    for (conveyor, _), flood in zip(pairs, floods):
+        conveyor.send(f"{statuses(flood)}\nsay 1 stopped")
+    assert time.monotonic() < deadline - 0.5, "the test itself was too slow"
+
+
+def expect_no_blame(pairs, floods, *excuses):
+    for (conveyor, _), flood in zip(pairs, floods):
         reply = conveyor.skip_to(f"ok {flood + 1}", "stop ")
         if reply != f"ok {flood + 1}":
             assert reply == "stop interrupted", reply
             why = conveyor.listing()[1]
-            assert "too far behind with conveyor" in why or (pause and "was paused" in why), why
+            assert any(excuse in why for excuse in excuses), why
+
+
+def stalls_beside_floods(relay, floods):
+    """Each flood is ahead of an answer. Only the two conveyors that never answer are blamed."""
+    (*busy, silent, beating), deadline = pairs_at_a_fault(len(floods) + 2)
+    with paused(relay):
+        answer_behind_floods(busy, floods, deadline)
+    # Beside hundreds of floods, a slow computer really is behind with 100 lines a second.
+    rate = 100 if len(floods) < 100 else 10
+    assert send_heartbeats(*beating, rate) == "stop timeout blame conveyor"
+    silent[0].expect("stop timeout blame conveyor")
+    expect_no_blame(busy, floods, "too far behind with conveyor")
+
+
+def floods_behind_a_pause(relay, floods):
+    """A pause that ends just before the deadlines leaves the relay behind."""
+    busy, deadline = pairs_at_a_fault(len(floods))
+    with paused(relay):
+        answer_behind_floods(busy, floods, deadline)
+        time.sleep(deadline - 0.03 - time.monotonic())
+    expect_no_blame(busy, floods, "too far behind with conveyor", "was paused")
 
 
 def returns_under_load(relay):
@@ -221,11 +241,14 @@ def returns_under_load(relay):
 
 
 def blame_under_drawn_loads():
-    """Only a stall is blamed. A pause that ends just before the deadlines makes a backlog too."""
     draw = random.Random(1)
-    for pairs, longest, pause in [(40, 4000, False), (400, 1000, False), (200, 20, True)]:
+    for check, pairs, longest in [
+        (stalls_beside_floods, 40, 4000),
+        (stalls_beside_floods, 400, 1000),
+        (floods_behind_a_pause, 200, 20),
+    ]:
         with running_relay(STET_MEMORY="1G") as relay:
-            blame_under_load(relay, [draw.randint(1, longest) for _ in range(pairs)], pause)
+            check(relay, [draw.randint(1, longest) for _ in range(pairs)])
     with running_relay(resumable("2s"), STET_MEMORY="2G") as relay:
         returns_under_load(relay)
 
