@@ -16,6 +16,7 @@
 13. The token that a machine signed in with never reaches the other machine, a report or the log.
 
 ## Other rules
+These add to README.md and its reference, PROTOCOL.md.
 
 ### Charts
 - Charts load only at startup, so a new one needs a restart, which stops every pair.

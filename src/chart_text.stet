@@ -1,4 +1,4 @@
-// Reads a chart from its text. README.md describes the format.
+// Reads a chart from its text. PROTOCOL.md describes the format.
 import time
 import ./chart {
   Ambiguity, Chart, Counter, Limit, Move, PerSide, Position, Side, State, Transition,

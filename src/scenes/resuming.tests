@@ -192,7 +192,7 @@ test "only the latest pair with a name counts, and only if its chart can resume"
   })
 }
 
-// A machine that follows README.md's steps for resuming. It knows nothing of its partner.
+// A machine that follows PROTOCOL.md's steps for resuming. It knows nothing of its partner.
 data Dialer {
   role: Role,
   dials: Int = 0,
