@@ -1,17 +1,22 @@
 # Handshake Referee
 
-A TCP relay between two machines. It checks their messages against a chart of who may say what, forwards the legal ones, and allows for messages that crossed in transit. At a violation it stops the pair, says who broke the chart, and shows the exchange that led there.
+When two machines from different suppliers stall, each supplier blames the other. This program is a TCP relay that sits between the two and says who was at fault.
+
+You give it a *chart* of who may say what, and how soon. Both machines dial in and become a *pair*. The relay forwards their legal messages, and allows for ones that crossed in transit. If a machine breaks the chart, the relay stops the pair, names that machine, and shows the exchange that led there.
 
 ## Try it
 
+The supplied chart, [charts/palletizer.chart](charts/palletizer.chart), has a conveyor that offers cases of bottles and a robot that stacks them. Build the relay and start it with that chart:
+
     stet build
-    tmp/main charts/palletizer.chart    # only checks the chart
     export TOKENS=conveyor:demo-conveyor-token,robot:demo-robot-token,engineer:demo-engineer-token
     tmp/main --listen 127.0.0.1:7400 charts/palletizer.chart
 
-A token's name is the side that its holder speaks for. In a plant, use random tokens and a trusted network, since nothing is encrypted. You can list several charts. If one is refused, the relay says why and exits with 2 before it listens. Allow it 256 MB of memory, and 1 MB more for each pair. A chart that lets machines resume needs [more](PROTOCOL.md#memory-for-resuming).
+You'll play both machines. Open a terminal for each, and connect it with this command, or with `nc 127.0.0.1 7400` if you have netcat:
 
-Open two connections to the port. Here `>` marks what each one sends:
+    bash -c 'exec 3<>/dev/tcp/127.0.0.1/7400; cat >&3 | cat <&3'
+
+Type the lines marked `>`, without that mark, from the top down. The relay hangs up on a caller that's silent for a minute before its `join`. After that, you can take as long as you like.
 
     conveyor                         robot
     > hello demo-conveyor-token      > hello demo-robot-token
@@ -19,101 +24,94 @@ Open two connections to the port. Here `>` marks what each one sends:
     > join line-1 palletizer
     waiting                          > join line-1 palletizer
     start idle cases=0               start idle cases=0
-    > say 0 offer lot 7
-    ok 1                             msg 1 0 offer lot 7
-                                     > say 0 fault gripper
-    msg 1 0 fault gripper            ok 1 crossed 1
+    > say 0 status belt on
+    ok 1                             msg 1 0 status belt on
+                                     > say 0 status arm home
+    msg 1 0 status arm home          ok 1 crossed 1
                                      > say 1 picked
 
-The robot's `0` says that it hadn't seen the offer when it reported the fault. That crossing is harmless. Picking after a fault isn't, so the conveyor never gets that message. The robot gets this, and the conveyor gets it without the `refused` line:
+The number after `say` is how many of the other machine's messages the sender had read. The robot's `0` means that it spoke before it read the conveyor's status, so the two messages crossed, which is harmless here. But it can't pick a case that was never offered, so the conveyor doesn't get that message, and the pair stops. The robot gets this report, with your own times in it. The conveyor gets the same without the `refused` line.
 
     stop illegal blame robot
-    pair line-1 chart palletizer started 2027-01-07T09:00:00.167922Z
-    why 0.603s by what it had seen, robot was in halting cases=0, where it may say status
-    passed 0.201s conveyor 1 seen 0 -> offered cases=0: offer lot 7
-    passed 0.402s robot 1 seen 0 crossed 1 -> halting cases=0: fault gripper
-    refused 0.603s: say 1 picked
+    pair line-1 chart palletizer started 2027-01-08T09:00:00.167922Z
+    why 21.603s by what it had seen, robot was in idle cases=0, where it may say fault or status
+    passed 7.201s conveyor 1 seen 0 -> idle cases=0: status belt on
+    passed 15.402s robot 1 seen 0 crossed 1 -> idle cases=0: status arm home
+    refused 21.603s: say 1 picked
     end
 
-[PROTOCOL.md](PROTOCOL.md) says how to write a chart or a controller.
+The report also goes to the relay's log. To read it as the engineer, connect again, and type `hello demo-engineer-token` and then `report 1`. Ctrl-C ends a connection, or the relay.
+
+## Running it in a plant
+
+A chart lists the *moves* that each side may make in each state, and may keep counters. In this state of the supplied chart, the robot has ten seconds to make a move with a `->`, and either side may send heartbeats:
+
+    state offered
+      robot owes within 10s
+      robot says picked -> idle with cases += 1
+      robot says fault -> halting
+      conveyor says status
+      robot says status
+
+[PROTOCOL.md](PROTOCOL.md) says how to write a chart or a controller, including how a machine reconnects, and how a pair restarts with a part-filled pallet. [NOTES.md](NOTES.md) has the rules and their corner cases.
+
+- A token's name is the side that its holder speaks for. Use random tokens and a trusted network, since nothing is encrypted.
+- You can list several charts. If one is refused, the relay says why and exits with 2. Without `--listen`, it only checks them.
+- Allow 256 MB of memory, and 1 MB more for each pair. A chart needs [more](PROTOCOL.md#memory-for-resuming) if it lets machines reconnect.
+
+### Limits
+
+- Charts with many counters need more memory than any of these figures. With 100 counters and 257 MB, old reports got healthy pairs interrupted from the 862nd on.
+- A line that's too long, which is over 1,024 bytes, stops its pair and isn't quoted, even to its sender.
+- `resume` can't take a side that's waiting for `start`. If that connection is dead, the side stays taken until the relay notices.
+- A supplier has no quota of connections, and none is reserved for a machine that's away. So one supplier can take them all. If the other is away, it then gets `error the relay is full` while its time runs out, and is blamed as `disconnected`.
+- The relay keeps the last 1,000 reports in all, so a pair that keeps stopping can push out every other pair's report.
+- The supplied chart blames a robot that reports a `fault` during a pallet swap.
 
 ## What's proved
 
-The proofs cover what the relay decides, up to the lines that it puts in a machine's *outbox*, where they wait to be sent. Every rule below relies on these, which are only tested:
+`stet prove` proves the rules below for every input. They cover what the relay decides, up to the lines that it queues for each machine. Reading and sending those lines is [only tested](#whats-only-tested).
 
-- **What comes in:** checking a token, reading a line, passing on the pair, chart and values that it names, and recognizing a lost connection.
-- **What a line says:** the text of `start`, `msg`, `ok`, `resumed` and reports. That includes the `from` line, the exchange that's shown and the side that's named for blame.
-- **Delivery:** that an outbox's lines reach the right machine, in order, even if it stalls or speaks after a stop.
-- **Shutting down:** noticing the signal, and then visiting every pair.
-- **Memory:** that the amounts given above, and the relay's own reserve, are enough.
-
-[REVIEWS.md](REVIEWS.md) has a case, with many counters, where the last of these fails.
-
-**Charts**
-- No message ever fits two moves, and no two time limits apply at once. A chart is refused as ambiguous only if that could happen. The relay doesn't listen if any chart was refused.
-- A message is legal exactly when a move in the current state has its side and word, and that move's condition holds. It then leads to the move's target, with just the move's changes.
-- No transition leads out of an end.
-- No counter ever leaves its range, for the relay or in either side's view.
-
-These start from the conditions, changes and limits that were read. That they're what the chart's text says is only tested.
-
-**Starting values**
-- No counter starts outside its range.
-- A join's fields are refused exactly when one names no counter, repeats a name or is out of range. Otherwise the machine has just those values, and they don't change while it waits.
-- Both machines are judged from the same start: the first state, with every value that either gave, and the lowest for each other counter.
-
-Which error a bad field gets is only tested.
+**Charts and starting values**
+- In a chart that's accepted, no message fits two moves, no two time limits apply at once, and no move leads out of an end. A chart is called ambiguous only if it is, and the relay doesn't listen if any chart was refused.
+- A message is legal exactly when the chart has a move for it, and it then does just what that move says. No counter ever starts outside its range, or leaves it.
+- A machine's starting values are refused exactly when one names no counter, repeats a name or is out of range. Both machines are judged from the same start, which has every value that either gave, and the lowest for the rest.
+- If the relay has memory to spare, a machine is refused its place exactly when its side is taken, or its partner is waiting with another chart or a conflicting value.
 
 **Judging**
-- A message whose SEEN is possible is called illegal exactly when the chart forbids it after what its sender had sent and seen. Its receiver is never blamed for it, and nobody is blamed for a collision.
-- A message that's judged is accepted exactly when it's legal, any crossing is harmless, and its receiver has fewer than 10,000 unconfirmed.
-- Each accepted message is legal at the point where its receiver reads it. Once both sides have read everything, they agree on the state and the counters.
-
-**Time**
-- The clock restarts exactly when an accepted message is a transition where its receiver reads it.
-- A pair is *overdue* exactly when its earliest deadline has come. Before an end, the deadlines are the time limit that applies and each absent side's time to resume, and the limit wins a tie. At an end, the only one is a second after the transition that led there, and it finishes the pair.
-- A time limit is blamed on the side that owed, if that side had a transition to make, and never on the other.
-- A side is blamed for an absence only once it's been away for the chart's whole time, and never at an end.
-- Pauses are one exception. The relay keeps looking at its clock, and takes a gap of half a second or more for a pause. Nobody is blamed for a deadline that came before such a gap was over.
-- A shutdown is another. Once the relay has noticed the signal, a pair counts as overdue and is `interrupted`, unless a deadline came before the relay's last look without it.
-- The relay's backlog is the last. A side is blamed for a deadline only if the relay was noted to have caught up with it half a second before, or later. A connection notes that only for its own side, when it has no whole line buffered and nothing more has arrived.
-- No line is judged until its pair has been found not to be overdue.
-
-That a silent pair is stopped as soon as it's overdue is only tested. So is that the relay looks at its clock often enough, and uses the latest look for each pair. It's also only tested that the relay notes in time that it has caught up, so that a stall is blamed, and that it can tell when no `resume` is waiting.
+- If a message's count is possible, it's called illegal exactly when the chart forbids it after what its sender had sent and seen. Its receiver is never blamed for it.
+- A crossing is harmless if both orders of the messages are legal and lead to the same place. Nobody is blamed for legal messages that cross in any other way.
+- Each forwarded message is legal where its receiver reads it. Once both machines have read everything, they agree on the state and the counters.
 
 **Forwarding**
-- A machine joins as the side that its token names, and a line from its connection is judged only as that side's. Only the engineer's token can list pairs and reports, or ask for a report by its number.
-- A machine is refused its place in a pair exactly when its side is taken, or its partner is waiting with another chart, or with another value for a counter that both give. Otherwise, if its partner is waiting, they're paired.
-- A message is forwarded exactly when the rules under Judging accept it, its line doesn't hold the token that its connection signed in with, its pair isn't overdue, its sender isn't done or made so by its SEEN, and its sender's outbox isn't full. It's put once in the outbox of that pair's other side, with its sender's next number, so the order is kept.
-- A paired machine's outbox gets nothing but those messages, its own receipts, a report and the lines under Resuming below. A line from one pair changes no other pair, and adds nothing to its outboxes.
-- A line that's judged and holds that token is garbled, and no machine joins a pair whose name holds its token.
-- A refused line stops the pair, and so does one that leaves both sides done. Any other line stops it only if it's overdue or the sender's outbox is full.
-- A line from a side that's done, or a valid `say` whose SEEN makes it done, is neither forwarded nor refused. A connection that's lost at an end makes its side done, and isn't blamed.
-- No machine joins, and no line is judged, unless the relay has just found that it has memory to spare. The rules above are about the joins and lines that pass that check.
-- At a stop, both outboxes get the same report, which is written without the refused line. Only the sender's can then get that line, and both get `end`. Nothing is ever added to either again.
-- A pair's record holds at most 50 transitions and 50 remarks. Each forwarded message is added to it, and only the oldest of a kind is dropped, and counted.
+- An illegal message is never forwarded. Nor is a line that holds its sender's token, and a machine can't join a pair whose name holds it.
+- Any other legal message that crossed nothing, or crossed harmlessly, is queued for the other machine once and in order. That holds unless a deadline has passed, a backlog is at its limit, its sender is already [done](PROTOCOL.md#at-an-end), or the relay is shutting down or short of memory.
+- A line from one pair changes no other pair, and sends its machines nothing.
+- A refused line stops its pair. Both machines get the same report and nothing after it, and only the sender's can quote that line.
+- A pair's record keeps the last 50 moves with a `->`, and the last 50 other events. It counts those that it drops.
+- A machine speaks only for the side that its token names. Only the engineer can list pairs and reports, or ask for a report by its number.
 
-That a machine keeps its place through the wait at an end is only tested. So is that a sender is shown its refused line, with its token hidden.
+**Time**
+- The clock restarts exactly when a forwarded message is a move with a `->` where its receiver reads it, so heartbeats don't restart it.
+- The earliest deadline decides, and no line is judged once one has passed.
+- A timeout is blamed only on the side that owed a move, only if it had one to make, and never early. An absence is blamed only once the chart's whole time for it is up.
+- At an end, the only deadline is a second later, and nobody is blamed for it or for hanging up.
+- Nobody is blamed for a deadline that fell while the relay went half a second without looking at its clock, or that came after it noticed a shutdown.
+- A side is blamed for a deadline only if the relay was found to have caught up with it half a second before, or later.
 
-**Resuming**
-- Before an end, a lost connection makes its side away exactly when the chart allows that. Leaving and returning change nothing that a message is judged by, including the chart's clock and what each side has confirmed.
-- On such a chart, the line that a message's receiver is sent is also kept for it, unchanged, at least until it has confirmed that message.
-- A machine gets its side back exactly when its pair is running and not overdue, the chart lets its token's side resume, READ is possible and the relay has just found that it has memory. Its new outbox then holds `resumed` and the kept lines after number READ, once each and in order.
-- It takes only that side's place. The old connection never gets its place back, no more of its lines are judged, and its outbox gets nothing more but `error replaced`.
+**Reconnecting**
+- Before an end, a lost connection leaves its pair running exactly when the chart allows that. Leaving and returning change neither the clock nor how a message is judged.
+- A machine gets its side back exactly when its pair is still running, its chart allows that, it's in time, its count is possible and the relay has memory to spare. The messages that it missed are queued for it unchanged, once each and in order.
+- The connection that it replaces is never heard again.
 
-That the steps for reconnecting, taken together, deliver each message exactly once is only tested. So are closing the old connection, letting go of confirmed messages, and which report a `resume` gets after a stop, with or without the refused line.
+## What's only tested
 
-## What's checked at run time
+- Reading is only tested. That covers a chart's text, a token, a request and a line, and noticing a lost connection or SIGTERM.
+- So is the wording of every reply and report, including the side that a report names, the hiding of a token in a refused line, and which report a late `resume` gets.
+- So is delivery: that queued lines reach the right machine, even if it stalls or speaks after a stop, that each connection is closed at the right time, and that the steps for reconnecting add up to each message arriving exactly once.
+- So is promptness: that a silent pair stops at its deadline, that a shutdown stops every pair at once, and that the relay notices its own pauses, catches up in time to blame a stall, and can tell when no `resume` is waiting.
+- So are the figures for memory, which don't hold for charts with many counters.
 
-Indexes, sums and the lookups of a pair or an outbox are checked as they run, where the compiler couldn't rule out a mistake. So is that two machines which name the same chart have the same counters. Nothing proves that those checks never fail. If one did, its change would be dropped and its connection would end.
+Indexes, sums and lookups are checked as the relay runs, where the compiler couldn't rule out a mistake. Nothing proves that those checks never fail. If one did, its change would be dropped and its connection would end.
 
-## What's tested
-
-- Every run of up to eight steps on a small chart is compared with a separate model of two machines.
-- Generated runs of two pairs, with crossings, violations, timeouts and waits at an end, go through the whole relay on a simulated network. Each `msg`, `ok` and verdict that a machine gets is compared with a second model. So are runs in which machines drop, resume and take over, and runs in which they give starting values. In another test, four machines talk at once.
-- Two machines follow the steps for reconnecting at the same time, with lines lost, cut short or late on the old connection, and each has to read just what the other said.
-- Generated pauses fall before, across and after a deadline, with each kind of input waiting. Generated shutdowns come while machines are away or in mid-line, and other connections are busy.
-- test/run.py puts 1,001 pairs through the built relay, up to 200 at a time, and tries the largest backlog, the longest joins and a chart of 5,000 states. It resumes behind the largest backlog, takes that side over 100 times at once, and drops every connection of 200 pairs.
-- It times lines that cross 9,000 heartbeats, and floods the relay from up to 400 pairs ahead of prompt answers, stalls and 600 resumes.
-- It also suspends the relay across 100 deadlines, hangs up with lines in flight, fills the relay's connections, and fills its memory, with machines that don't read, with machines that are away and with pairs that all stop at once.
-- test/stalled.py has robots stall at a stop, and speak before they read. slow/last_moment.py, which the gate doesn't run, has them wake at the end of their minute.
+`stet test` runs the whole relay on a simulated network and clock, with generated crossings, drops, pauses and shutdowns. Its verdicts are compared with models that share no code with it. `stet test --scripts` also tries the built relay on real sockets, with hundreds of pairs, the largest backlogs, floods and full memory.

@@ -1,9 +1,28 @@
 // What reaches the other machine: legal messages and harmless crossings, and no violation.
 import tasks
-import server/scenarios { close }
+import server/scenarios { close, wait }
 import ../main { with_relay }
 import ./helpers {
   ask, expect_stop, join, outline, pair_up, receive, send, with_pair, without_times,
+}
+
+test "README.md's example runs as shown, however slowly it's typed" with scenarios {
+  with_pair(() => {
+    wait(2m)
+    expect send("conveyor", "say 0 status belt on\n") == "ok 1\n"
+    wait(2m)
+    expect send("robot", "say 0 status arm home\n") == "msg 1 0 status belt on\nok 1 crossed 1\n"
+    expect receive("conveyor") == "msg 1 0 status arm home\n"
+    wait(2m)
+    report = expect_stop("robot", "say 1 picked\n", "illegal blame robot")
+    expect report.why
+      == "by what it had seen, robot was in idle cases=0, where it may say fault or status"
+    expect report.details == [
+      "passed T conveyor 1 seen 0 -> idle cases=0: status belt on",
+      "passed T robot 1 seen 0 crossed 1 -> idle cases=0: status arm home",
+      "refused T say 1 picked",
+    ]
+  })
 }
 
 test "legal messages are forwarded with their data, up to the end" with scenarios {
